@@ -3,7 +3,19 @@
 /* Ink on warm paper, with a drafting blue. */
 @palette { color: #3346d3; gray: warm; buttons: ink }
 
-:root { --radius: 0.5rem }
+:root {
+  --radius: 0.5rem;
+  --tint: color-mix(in oklab, var(--primary-text) 9%, var(--card));
+}
+
+/* Cards side by side, as many as fit. */
+.tiles { display: grid; gap: 1.25rem; grid-template-columns: repeat(auto-fill, minmax(min(100%, 20rem), 1fr)) }
+
+/* A drawing, a heading, and perhaps some buttons. */
+.titled { display: flex; align-items: center; gap: 1rem }
+.titled > hgroup { flex: 1; min-width: 0 }
+.icon-buttons { display: flex; flex: none; color: var(--muted-foreground) }
+.card > .add-entry { margin-top: auto; align-self: start }
 
 .form-card { max-width: 32rem }
 

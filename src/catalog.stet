@@ -1,13 +1,105 @@
 // The common list: the kinds of component, and the abilities that teams can tick for each.
-import server/backend { User }
-import ./state { Sketch, State, Wording }
+import calls { Edit, Seen }
+import unicode
+import server/backend { Staff, Tx, User }
+import ./state { Ability, Kind, Place, Sketch, State, Wording }
 
-pub data ListedKind { key id: Text, wording: Wording, sketch: Sketch }
+// A kind or an ability.
+pub data Entry { key id: Text, wording: Wording }
 
-export query list(_user: User, db: State) -> List<ListedKind> {
-  db.kinds.all().map(row => ListedKind {
-    id: row.key(),
-    wording: row.value().wording,
-    sketch: row.value().sketch,
-  })
+pub data ListedKind { entry: Entry, sketch: Sketch, abilities: List<Entry> }
+pub data Catalog { kinds: List<ListedKind>, for_every_kind: List<Entry> }
+
+export query list(_user: User, db: State) -> Catalog {
+  Catalog {
+    kinds: db.kinds.all().map(row => ListedKind {
+      entry: Entry { id: row.key(), wording: row.value().wording },
+      sketch: row.value().sketch,
+      abilities: abilities_where(db, ability => ability.kind_id == row.key()),
+    }),
+    for_every_kind: abilities_where(db, ability => ability.kind_id is none),
+  }
 }
+
+export mutation add(_: Staff, edit db: State, edit tx: Tx, place: Place, wording: Wording) {
+  add_entry(edit db, tx.new_id(), place, wording)
+}
+
+export mutation reword(_: Staff, edit db: State, id: Text, change: Edit<Wording>) -> Wording {
+  (place, saved) = find(db, id)
+  wording = tidied(change.over(saved))
+  check_name_is_free(db, place, wording.name, except_id: id)
+  _ = db.kinds.update(id, kind => { kind.wording = wording })
+  _ = db.abilities.update(id, ability => { ability.wording = wording })
+  wording
+}
+
+// A kind's own abilities go with it.
+export mutation remove(_: Staff, edit db: State, seen: Seen<Entry>) {
+  id = seen.value.id
+  (_, wording) = find(db, id)
+  seen.check_unchanged(Entry { id, wording })
+  for own in abilities_where(db, ability => ability.kind_id == id) { db.abilities.remove(own.id) }
+  db.abilities.remove(id)
+  db.kinds.remove(id)
+}
+
+pub fn add_entry(edit db: State, id: Str, place: Place, typed: Wording) {
+  wording = tidied(typed)
+  check_name_is_free(db, place, wording.name)
+  match place {
+    :kinds => db.kinds.insert(id, Kind { wording })
+    :every_kind => db.abilities.insert(id, Ability { wording, kind_id: none })
+    :one_kind(kind_id) => db.abilities.insert(id, Ability { wording, kind_id })
+  }
+}
+
+pub fn kind(db: State, id: Str) -> Kind {
+  db.kinds.get(id) else fail calls.not_found("That kind of component isn't on the common list.")
+}
+
+// The abilities that can be ticked for a kind, with its own first.
+pub fn abilities_for(db: State, kind_id: Str) -> List<Entry> {
+  abilities_where(db, ability => ability.kind_id == kind_id)
+    + abilities_where(db, ability => ability.kind_id is none)
+}
+
+// Two abilities may share a name only if no component could be offered both.
+pub fn check_name_is_free(db: State, place: Place, name: Str, except_id: Str = "") {
+  neighbors = match place {
+    :kinds => db.kinds.all().map(row => Entry { id: row.key(), wording: row.value().wording })
+    :every_kind => abilities_where(db, _ => true)
+    :one_kind(kind_id) => {
+      _ = kind(db, kind_id)
+      abilities_for(db, kind_id)
+    }
+  }
+
+  key = unicode.name_key(name)
+  for other in neighbors {
+    if other.id != except_id and unicode.name_key(other.wording.name) == key {
+      fail calls.invalid("“{other.wording.name}” is already on the list.", field: "name")
+    }
+  }
+}
+
+fn abilities_where(db: State, is_wanted: fn(Ability) -> Bool) -> List<Entry> {
+  var found = List<Entry>()
+  for row in db.abilities.all() {
+    ability = row.value()
+    if is_wanted(ability) {
+      found.push(Entry { id: row.key(), wording: ability.wording })
+    }
+  }
+
+  found
+}
+
+fn find(db: State, id: Str) -> (Place, Wording) {
+  if db.kinds.get(id) is some(saved) { return (:kinds, saved.wording) }
+  ability = db.abilities.get(id) else fail calls.not_found("That has been taken off the list.")
+  place: Place = if ability.kind_id is some(kind_id) { :one_kind(kind_id) } else { :every_kind }
+  (place, ability.wording)
+}
+
+fn tidied(typed: Wording) -> Wording { Wording { ..typed, name: state.trimmed_name(typed.name) } }

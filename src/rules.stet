@@ -9,7 +9,7 @@ pub State is saved_state.Stored {
 
   fn rules(before: State, after: State, edit tx: saved_state.Tx) {
     // A new table won't compile until it's listed here.
-    State { names, kinds, has_starter_list } = after
+    State { names, kinds, abilities, has_starter_list } = after
     is_keeper = tx.role >= Role.keeper.rank()
 
     only_own_name = names.all_changes(before.names, (id, _, _) => id == tx.user_id)
@@ -17,6 +17,7 @@ pub State is saved_state.Stored {
 
     is_first_start = has_starter_list and not before.has_starter_list
     list_is_untouched = kinds.all_changes(before.kinds, (_, _, _) => false)
+      and abilities.all_changes(before.abilities, (_, _, _) => false)
       and has_starter_list == before.has_starter_list
     kept_list = tx.keeps_rule(
       "only a keeper changes the common list",

@@ -1,6 +1,7 @@
 // What the server saves. rules.stet says how it may change, and access.stet who may do what.
 part rules
 
+import unicode
 import server/members
 import server/saved_state
 import server/store
@@ -11,9 +12,14 @@ pub type UserName = Text
   where not it.is_blank() and it.char_count() <= 100, "Enter a name of up to 100 characters."
 
 pub type Name = Text
-  where not it.is_blank() and it.char_count() <= 60, "Enter a name of up to 60 characters."
+  where not unicode.trim(it).is_empty() and it.char_count() <= 60,
+    "Enter a name of up to 60 characters."
 
 pub type Summary = Text where it.char_count() <= 200, "Keep this to 200 characters."
+
+pub fn trimmed_name(name: Name) -> Name {
+  Name.of(unicode.trim(name)) else panic("trimming a name leaves a name")
+}
 
 // ## The common list
 
@@ -25,10 +31,19 @@ pub type Sketch = plain | calendar | dropdown | grid | dialog | upload | slider
 
 pub data Kind { wording: Wording, sketch: Sketch = :plain }
 
+// `kind_id` is none for an ability that every kind of component may have.
+pub data Ability { wording: Wording, kind_id: Text? }
+
+// Where a new entry goes: among the kinds, or among the abilities of every kind or of one.
+pub type Place = kinds | every_kind | one_kind(Text)
+
+// ## The tables
+
 pub type State {
   // By user id. Show these to others, and not email addresses.
   pub names: store.Table<Text, UserName> = store.Table(),
   pub kinds: store.Table<Text, Kind> = store.Table(),
+  pub abilities: store.Table<Text, Ability> = store.Table(),
   // Whether the first start has filled in the common list.
   pub has_starter_list: Bool = false,
 }

@@ -6,6 +6,7 @@ const keeper = "kim"
 fn sample_state() -> State {
   var sample = State { has_starter_list: true }
   sample.kinds.insert("picker", Kind { wording: Wording { name: "Date picker" } })
+  sample.abilities.insert("ranges", Ability { wording: Wording { name: "Ranges" }, kind_id: none })
   sample
 }
 
@@ -27,5 +28,6 @@ test "only a keeper changes the common list" {
   tabs = Kind { wording: Wording { name: "Tabs" } }
   expect is_allowed(keeper, db => db.kinds.put("tabs", tabs))
   expect not is_allowed(each("ann", ""), db => db.kinds.put(each("tabs", "picker"), tabs))
+  expect not is_allowed("ann", db => db.abilities.remove("ranges"))
   expect not is_allowed("ann", db => { db.has_starter_list = false })
 }

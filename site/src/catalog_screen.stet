@@ -1,12 +1,94 @@
-// The common list of kinds and abilities.
-import ../../src/catalog
+// The common list of kinds and abilities, which everyone reads and keepers edit.
+import calls
+import icons { Icon }
+import widgets/dialog
+import ../../src/account
+import ../../src/catalog { Entry }
+import ../../src/state { Place, Sketch }
+import ./catalog_forms { AddButton, RewordDialog }
 import ./layout { Shell }
+import ./sketches { KindSketch }
 
 view CatalogScreen() at "/abilities" in Shell {
-  live kinds = await Server.catalog.list()
+  live me = await Server.account.me()
+  live common = await Server.catalog.list()
 
-  <h1>"The common list"</h1>
-  for kind in @kinds { <h2>{kind.wording.name}</h2> }
+  <title>"The common list"</title>
+  <header>
+    <hgroup>
+      <h1>"The common list"</h1>
+      <p>"Every team describes its components in these words, so that they can be compared."</p>
+    </hgroup>
+    <AddButton place={:kinds} subject="the list" is_keeper={@me.is_keeper}/>
+  </header>
+  <div class="tiles">
+    <article class="card stack">
+      <header class="titled">
+        <KindSketch sketch={Sketch.plain}/>
+        <hgroup><h2>"Every kind"</h2><p>"Any component may have these."</p></hgroup>
+      </header>
+      <Abilities abilities={@common.for_every_kind} is_keeper={@me.is_keeper}/>
+      <AddButton place={:every_kind} subject="every kind" is_keeper={@me.is_keeper}/>
+    </article>
+    for kind in @common.kinds key kind.entry.id {
+      wording = kind.entry.wording
+      <article class="card stack">
+        <header class="titled">
+          <KindSketch sketch={kind.sketch}/>
+          <hgroup><h2>{wording.name}</h2><p>{wording.description}</p></hgroup>
+          if @me.is_keeper { <EntryButtons entry={kind.entry}/> }
+        </header>
+        <Abilities abilities={kind.abilities} is_keeper={@me.is_keeper}/>
+        <AddButton
+          place={Place.one_kind(kind.entry.id)}
+          subject={wording.name}
+          is_keeper={@me.is_keeper}
+        />
+      </article>
+    }
+  </div>
+}
+
+view Abilities(abilities: List<Entry>, is_keeper: Bool) {
+  if abilities.is_empty() { <p class="muted">"No abilities yet."</p> }
+  <ul class="list">
+    for ability in abilities {
+      <li>
+        <div><span>{ability.wording.name}</span><small>{ability.wording.description}</small></div>
+        if is_keeper { <EntryButtons entry={ability}/> }
+      </li>
+    }
+  </ul>
+}
+
+view EntryButtons(entry: Entry) {
+  live name = entry.wording.name
+  live decision = calls.deciding_on(entry)
+  var is_editing = false
+
+  <span class="icon-buttons">
+    <button class="ghost icon small" aria-label="Reword {@name}" on.click={@is_editing = true}>
+      <Icon name={icons.pencil}/>
+    </button>
+    <button
+      class="ghost icon small"
+      aria-label="Remove {@name}"
+      on.click={
+        if await dialog.confirm(
+          "Take “{@name}” off the list?",
+          accept: "Remove",
+          is_destructive: true,
+        ) {
+          await Server.catalog.remove(@decision.seen)
+        }
+      }
+    >
+      <Icon name={icons.trash}/>
+    </button>
+  </span>
+  if @is_editing {
+    <RewordDialog entry={entry} on.close={@is_editing = false}/>
+  }
 }
 
 view Home() at "/" in Shell { <h1>"Ready for the shared library"</h1> }
