@@ -11,6 +11,19 @@
 /* Cards side by side, as many as fit. */
 .tiles { display: grid; gap: 1.25rem; grid-template-columns: repeat(auto-fill, minmax(min(100%, 20rem), 1fr)) }
 
+/* A card whose heading's link covers all of it. */
+.linked { position: relative }
+.linked:hover { border-color: var(--primary-text) }
+.linked :is(h2, h3) a { color: inherit; text-decoration: none }
+.linked :is(h2, h3) a::after { content: ""; position: absolute; inset: 0 }
+.linked > footer { margin-top: auto }
+.linked button { position: relative }
+
+.with-aside { display: grid; gap: 2rem; align-items: start; grid-template-columns: minmax(0, 1fr) }
+@media (min-width: 60rem) { .with-aside { grid-template-columns: minmax(0, 1fr) 21rem } }
+
+.faces { display: flex; gap: 0.125rem }
+
 /* A drawing, a heading, and perhaps some buttons. */
 .titled { display: flex; align-items: center; gap: 1rem }
 .titled > hgroup { flex: 1; min-width: 0 }

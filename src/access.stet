@@ -1,6 +1,40 @@
 // Who may do what. Queries and mutations ask these functions, and don't test the user themselves.
+// Everyone who is signed in may read the register, and a keeper's exports take `Staff`.
+import calls
 import server/backend { User }
 import ./roles { Role }
+import ./state { State, Team }
 
 pub fn is_keeper(user: User) -> Bool { user.role >= Role.keeper.rank() }
 pub fn is_admin(user: User) -> Bool { user.role >= Role.admin.rank() }
+
+pub fn own_team_id(db: State, user: User) -> Text? { db.memberships.get(user.id) }
+
+pub fn is_member(db: State, user: User, team_id: Str) -> Bool { own_team_id(db, user) == team_id }
+
+pub fn team(db: State, id: Str) -> Team {
+  db.teams.get(id) else fail calls.not_found("There's no such team.")
+}
+
+// Returns the team if the user may act for it. Being a keeper or an admin makes no difference.
+pub fn own_team(db: State, user: User, team_id: Str) -> Team {
+  claim succeeds
+    == (db.memberships.row(user.id) == team_id
+      and db.teams.row(team_id) is some(saved)
+      and not saved.is_archived)
+
+  found = team(db, team_id)
+  if not is_member(db, user, team_id) {
+    fail calls.forbidden("Only a member of that team can do that.")
+  }
+
+  if found.is_archived {
+    fail calls.forbidden("Your team is archived. Ask a keeper to restore it.")
+  }
+
+  found
+}
+
+pub fn may_act_for(db: State, user: User, team_id: Str) -> Bool {
+  is_member(db, user, team_id) and db.is_active(team_id)
+}

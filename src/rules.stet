@@ -9,20 +9,71 @@ pub State is saved_state.Stored {
 
   fn rules(before: State, after: State, edit tx: saved_state.Tx) {
     // A new table won't compile until it's listed here.
-    State { names, kinds, abilities, has_starter_list } = after
+    State { names, kinds: _, abilities: _, has_starter_list: _, teams: _, memberships: _ } = after
     is_keeper = tx.role >= Role.keeper.rank()
 
     only_own_name = names.all_changes(before.names, (id, _, _) => id == tx.user_id)
     tx.guard_rule("only a keeper can set someone else's name", only_own_name or is_keeper)
 
-    is_first_start = has_starter_list and not before.has_starter_list
-    list_is_untouched = kinds.all_changes(before.kinds, (_, _, _) => false)
-      and abilities.all_changes(before.abilities, (_, _, _) => false)
-      and has_starter_list == before.has_starter_list
     kept_list = tx.keeps_rule(
       "only a keeper changes the common list",
-      list_is_untouched or is_keeper or is_first_start,
+      is_keeper or leaves_list_alone(before, after),
     )
     proved require kept_list
+
+    kept_teams = tx.keeps_rule(
+      "only a team describes itself, and only a keeper restores one",
+      teams_change_by_right(before, after, tx.user_id, is_keeper),
+    )
+    proved require kept_teams
+
+    kept_members = tx.keeps_rule(
+      "a team decides who is in it",
+      members_change_by_right(before, after, tx.user_id),
+    )
+    proved require kept_members
   }
+
+  // These are also tested on all the rows when a new release starts.
+  fn invariants(before: State, after: State, edit checks: saved_state.Checks) {
+    kept_staffed = checks.keeps_rule(
+      "a team that everyone has left is archived",
+      active_teams_have_members(before, after),
+    )
+    proved require kept_staffed
+  }
+}
+
+// The first start fills in the list, before there's a keeper.
+fn leaves_list_alone(before: State, after: State) -> Bool {
+  if after.has_starter_list != before.has_starter_list { return after.has_starter_list }
+  after.kinds.all_changes(before.kinds, (_, _, _) => false)
+    and after.abilities.all_changes(before.abilities, (_, _, _) => false)
+}
+
+fn teams_change_by_right(before: State, after: State, user_id: Str, is_keeper: Bool) -> Bool {
+  after.teams.all_changes(before.teams, (id, old_team, new_team) => {
+    was = old_team else return after.memberships.get(user_id) == id
+    is_member = before.memberships.get(user_id) == id
+    now = new_team else return false
+    (now.profile == was.profile or is_member)
+      and (now.is_archived == was.is_archived or is_keeper or (is_member and now.is_archived))
+  })
+}
+
+fn members_change_by_right(before: State, after: State, user_id: Str) -> Bool {
+  after.memberships.all_changes(before.memberships, (person_id, _, new_team_id) => {
+    team_id = new_team_id else return person_id == user_id
+    person_id == user_id and not before.teams.has(team_id)
+  })
+}
+
+// This could be broken by starting or restoring a team, or by taking someone out of one.
+fn active_teams_have_members(before: State, after: State) -> Bool {
+  after.teams.all_changes(before.teams, (id, _, _) => {
+    before.is_active(id) or not after.is_active(id) or after.member_count(id) > 0
+  })
+    and after.memberships.all_old_rows(before.memberships, id => {
+      not after.is_active(id) or after.member_count(id) > 0
+    })
 }

@@ -37,6 +37,27 @@ pub data Ability { wording: Wording, kind_id: Text? }
 // Where a new entry goes: among the kinds, or among the abilities of every kind or of one.
 pub type Place = kinds | every_kind | one_kind(Text)
 
+// ## Teams
+
+pub data Profile { name: Name, project: Summary = "" }
+
+// An archived team can be read, but it isn't counted and can't change anything.
+pub data Team { profile: Profile, is_archived: Bool = false }
+
+pub data TeamIndexes { name: store.Index<Text> }
+
+pub TeamIndexes is store.Indexes<Text, Team> {
+  fn add_keys(edit self, _id: Text, team: Team) {
+    @name.add_unique(unicode.name_key(team.profile.name))
+  }
+}
+
+pub data MembershipIndexes { team: store.Index<Text> }
+
+pub MembershipIndexes is store.Indexes<Text, Text> {
+  fn add_keys(edit self, _user_id: Text, team_id: Text) { @team.add(team_id) }
+}
+
 // ## The tables
 
 pub type State {
@@ -46,9 +67,18 @@ pub type State {
   pub abilities: store.Table<Text, Ability> = store.Table(),
   // Whether the first start has filled in the common list.
   pub has_starter_list: Bool = false,
+  pub teams: store.Table<Text, Team, store.InMemory, TeamIndexes> = store.Table(),
+  // Each person's team, by user id, so nobody can be in two.
+  pub memberships: store.Table<Text, Text, store.InMemory, MembershipIndexes> = store.Table(),
 }
 
 pub State is store.Tables
+
+pub fn State.is_active(self, team_id: Str) -> Bool { @teams.get(team_id)?.is_archived == false }
+
+pub fn State.member_count(self, team_id: Str) -> Int {
+  @memberships.count_by(it => it.team, team_id)
+}
 
 pub const database = saved_state.Database<State>.new()
 

@@ -3,11 +3,24 @@
 
 const keeper = "kim"
 
+// Ann and Amy are in Wren, Bo is in Otter, and Cy is in Moth, which is archived.
 fn sample_state() -> State {
   var sample = State { has_starter_list: true }
   sample.kinds.insert("picker", Kind { wording: Wording { name: "Date picker" } })
   sample.abilities.insert("ranges", Ability { wording: Wording { name: "Ranges" }, kind_id: none })
+  for id in ["wren", "otter"] { sample.teams.insert(id, team_named(id)) }
+  sample.teams.insert("moth", Team { ..team_named("moth"), is_archived: true })
+  for (person, team_id) in [("ann", "wren"), ("amy", "wren"), ("bo", "otter"), ("cy", "moth")] {
+    sample.memberships.insert(person, team_id)
+  }
+
   sample
+}
+
+fn team_named(name: Name) -> Team { Team { profile: Profile { name } } }
+
+fn set_archived(edit db: State, id: Str, is_archived: Bool) {
+  _ = db.teams.update(id, team => { team.is_archived = is_archived })
 }
 
 fn is_allowed(user_id: Str, make_edit: fn(edit State)) -> Bool {
@@ -30,4 +43,27 @@ test "only a keeper changes the common list" {
   expect not is_allowed(each("ann", ""), db => db.kinds.put(each("tabs", "picker"), tabs))
   expect not is_allowed("ann", db => db.abilities.remove("ranges"))
   expect not is_allowed("ann", db => { db.has_starter_list = false })
+}
+
+test "only a team describes itself, and only a keeper restores one" {
+  expect is_allowed("ann", db => db.teams.put("wren", team_named("Jay")))
+  expect not is_allowed(each("bo", keeper), db => db.teams.put("wren", team_named("Jay")))
+  expect not is_allowed("bo", db => set_archived(edit db, "wren", true))
+  expect not is_allowed("bo", db => db.teams.remove("wren"))
+  expect is_allowed(keeper, db => set_archived(edit db, "moth", false))
+  expect not is_allowed("cy", db => set_archived(edit db, "moth", false))
+}
+
+test "a team decides who is in it" {
+  expect is_allowed("amy", db => db.memberships.remove("amy"))
+  expect not is_allowed(each("bo", keeper), db => db.memberships.remove("amy"))
+  expect not is_allowed(each("di", "ann", keeper), db => db.memberships.put("di", "wren"))
+}
+
+test "a team that everyone has left is archived" {
+  expect not is_allowed("bo", db => db.memberships.remove("bo"))
+  expect is_allowed("bo", db => {
+    db.memberships.remove("bo")
+    set_archived(edit db, "otter", true)
+  })
 }

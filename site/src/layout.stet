@@ -5,7 +5,7 @@ import router
 import widgets/dialog
 import widgets/menus
 import widgets/toasts
-import ../../src/account
+import ../../src/account { Me }
 import ./sign_in { SignInAgain }
 
 // Goes around every screen.
@@ -28,7 +28,6 @@ pub view Lobby(children: view()) in Layout { <main class="flow narrow">children(
 // Goes around the screens that need an account.
 pub view Shell(children: view()) in Layout {
   live me = await Server.account.me()
-  live section = router.segments().first() else ""
 
   // Shows what the rest of the studio has done meanwhile.
   task live { await Server.follow_changes() }
@@ -36,26 +35,38 @@ pub view Shell(children: view()) in Layout {
   <div class="shell">
     <header>
       <a class="brand" href="/"><Icon name={icons.component}/>"Shared Library"</a>
-      <nav>
-        <a href="/abilities" aria-current={if @section == "abilities" { "page" }}>
-          <Icon name={icons.list_checks}/>"Abilities"
-        </a>
-        if @me.is_keeper {
-          <a href="/people" aria-current={if @section == "people" { "page" }}>
-            <Icon name={icons.contact}/>"People"
-          </a>
-        }
-      </nav>
+      <Navigation me={@me}/>
       <menus.Menu class="ghost" aria-label="Account menu">
         view label() {
           <Avatar name={@me.name}/> <span class="wide-only">{@me.name}</span>
         }
         <menus.MenuLink href="/account">"Your account"</menus.MenuLink>
+        if @me.is_keeper { <menus.MenuLink href="/people">"People"</menus.MenuLink> }
         <menus.MenuItem on.click={Server.sign_out("/")}>"Sign out"</menus.MenuItem>
       </menus.Menu>
     </header>
     <main class="flow">children()</main>
   </div>
+}
+
+view Navigation(me: Me) {
+  live path = router.segments()
+  live section = @path.first() else ""
+  live is_own_team = @section == "teams" and @path.size > 1 and @path[1] == me.team?.id
+
+  <nav>
+    if me.team is some(team) {
+      <a href="/teams/{team.id}" aria-current={if @is_own_team { "page" }}>
+        <Icon name={icons.flag}/>"My team"
+      </a>
+    }
+    <a href="/teams" aria-current={if @section == "teams" and not @is_own_team { "page" }}>
+      <Icon name={icons.users}/>"Teams"
+    </a>
+    <a href="/abilities" aria-current={if @section == "abilities" { "page" }}>
+      <Icon name={icons.list_checks}/>"Abilities"
+    </a>
+  </nav>
 }
 
 // An input and its label. If what's typed is refused, Stet puts the reason after the label, inside

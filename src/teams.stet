@@ -1,0 +1,90 @@
+// Starting a team, describing it, leaving it and archiving it.
+import calls { Edit, Seen }
+import unicode
+import server/backend { Staff, Tx, User }
+import ./access
+import ./account
+import ./state { Profile, State, Team }
+
+pub data Member { key id: Text, name: Text }
+
+// A team as someone saw it when they chose to leave it or to archive it.
+pub data Roster { key id: Text, members: List<Member>, is_archived: Bool }
+
+pub data ListedTeam { profile: Profile, roster: Roster, is_mine: Bool }
+
+export query list(user: User, db: State) -> List<ListedTeam> {
+  db.teams.all().keys().map(id => listed(db, user, id))
+}
+
+export query get(user: User, db: State, id: Text) -> ListedTeam { listed(db, user, id) }
+
+export mutation start(user: User, edit db: State, edit tx: Tx, profile: Profile) -> Text {
+  if access.own_team_id(db, user) is not none {
+    fail calls.invalid("You're already in a team. Leave it before you start another.")
+  }
+
+  id = tx.new_id()
+  db.teams.insert(id, Team { profile: checked(db, id, profile) })
+  db.memberships.insert(user.id, id)
+  id
+}
+
+export mutation describe(user: User, edit db: State, id: Text, change: Edit<Profile>) -> Profile {
+  team = access.own_team(db, user, id)
+  profile = checked(db, id, change.over(team.profile))
+  db.teams.put(id, Team { ..team, profile })
+  profile
+}
+
+// The last one out archives the team. Otherwise one person could start team after team, and be
+// counted for each.
+export mutation leave(user: User, edit db: State, seen: Seen<Roster>) {
+  id = seen.value.id
+  if not access.is_member(db, user, id) { fail calls.forbidden("You aren't in that team.") }
+  seen.check_unchanged(roster(db, id))
+  db.memberships.remove(user.id)
+  if db.member_count(id) == 0 { archive(edit db, id) }
+}
+
+export mutation set_archived(_: Staff, edit db: State, id: Text, is_archived: Bool) {
+  team = access.team(db, id)
+  if is_archived { return archive(edit db, id) }
+  if db.member_count(id) == 0 {
+    fail calls.invalid("Everyone has left this team, so it can't be restored.")
+  }
+
+  db.teams.put(id, Team { ..team, is_archived: false })
+}
+
+fn archive(edit db: State, id: Str) {
+  db.teams.put(id, Team { ..access.team(db, id), is_archived: true })
+}
+
+fn listed(db: State, user: User, id: Str) -> ListedTeam {
+  ListedTeam {
+    profile: access.team(db, id).profile,
+    roster: roster(db, id),
+    is_mine: access.is_member(db, user, id),
+  }
+}
+
+fn roster(db: State, id: Str) -> Roster {
+  member_ids = db.memberships.all_with_key(it => it.team, id).keys()
+  members =
+    member_ids.map(member_id => Member { id: member_id, name: account.name_of(db, member_id) })
+  Roster {
+    id,
+    members: members.sorted_by(member => unicode.name_key(member.name)),
+    is_archived: access.team(db, id).is_archived,
+  }
+}
+
+fn checked(db: State, id: Str, typed: Profile) -> Profile {
+  if db.teams.find(it => it.name, unicode.name_key(typed.name)) is some((holder, _))
+      and holder != id {
+    fail calls.invalid("Another team has that name.", field: "name")
+  }
+
+  Profile { ..typed, name: state.trimmed_name(typed.name) }
+}

@@ -1,0 +1,98 @@
+import calls { Edit, Seen }
+import tasks
+import test_tabs { css }
+import server/scenarios { TestClient }
+import ./account { joined }
+import ./catalog { keeper }
+import ./main { play }
+import ./state { Name }
+
+with scenarios
+
+// A team, and the student who started it.
+pub data TestTeam { id: Text, student: TestClient }
+
+pub fn new_team(name: Name) -> TestTeam {
+  student = joined(name.lower_ascii())
+  TestTeam { id: student.send(Server.teams.start(Profile { name })), student }
+}
+
+pub fn leave_team(student: TestClient, id: Str) {
+  student.send(Server.teams.leave(Seen.of(student.send(Server.teams.get(id)).roster)))
+}
+
+test "a student starts a team, under a name of its own, and describes it" with test_tabs {
+  play(() => {
+    _ = new_team("Otter")
+    tab = joined("ann").open_tab("/teams")
+    tab.click("Start a team")
+    tab.type("Team name", " OTTER")
+    tab.click("Start")
+    expect tab.is_visible("Another team has that name.")
+    tab.type("Team name", "Wren")
+    tab.click("Start")
+    tab.click("Edit details")
+    tab.type("What you're making", "A bird atlas")
+    tab.click("Save")
+    tab.click("Teams")
+    expect tab.texts(css("article header")) == ["Wren A bird atlas Your team", "Otter"]
+    expect not tab.is_visible("Start a team")
+  })
+}
+
+test "one student can't be in two teams, even by starting both at once" {
+  play(() => {
+    simulate(only: [], () => {
+      ann = joined("ann")
+      profiles = [Profile { name: "Wren" }, Profile { name: "Otter" }]
+      replies = tasks.map_index(2, i => ann.post_call(Server.teams.start(profiles[i])))
+      expect replies.count(reply => reply.status() == 200) == 1
+      expect ann.send(Server.teams.list()).size == 1
+    })
+  })
+}
+
+test "nobody else can describe a team or leave it" {
+  play(() => {
+    wren = new_team("Wren")
+    seen = wren.student.send(Server.teams.get(wren.id))
+    for outsider in [new_team("Otter").student, keeper()] {
+      renaming = Server.teams.describe(wren.id, Edit.of(seen.profile, Profile { name: "Mine" }))
+      expect outsider.send(renaming) fails e
+        and e.message == "Only a member of that team can do that."
+      expect outsider.send(Server.teams.leave(Seen.of(seen.roster))) fails e
+        and e.kind is :forbidden
+    }
+  })
+}
+
+test "a keeper archives a team and restores it, and a student can do neither" with test_tabs {
+  play(() => {
+    wren = new_team("Wren")
+    tab = keeper().open_tab("/teams/{wren.id}")
+    tab.click("Archive team")
+    tab.click("Archive")
+    expect tab.is_visible("This team is archived, so its needs aren't counted.")
+    expect wren.student.send(Server.teams.set_archived(wren.id, each(true, false))) fails e
+      and e.kind is :forbidden
+
+    renaming =
+      Server.teams.describe(wren.id, Edit.of(Profile { name: "Wren" }, Profile { name: "Jay" }))
+    expect wren.student.send(renaming) fails e and e.message.contains("archived")
+    tab.click("Restore team")
+    expect wren.student.send(renaming).name == "Jay"
+  })
+}
+
+test "the last one to leave a team is warned, and closes it for good" with test_tabs {
+  play(() => {
+    wren = new_team("Wren")
+    tab = wren.student.open_tab("/teams/{wren.id}")
+    tab.click("Leave team")
+    expect tab.has_text(css("dialog"), "You're its last member")
+    tab.click("Leave")
+    expect tab.is_visible("Start a team") and tab.is_visible("Archived")
+    expect keeper().send(Server.teams.set_archived(wren.id, false)) fails e
+      and e.message == "Everyone has left this team, so it can't be restored."
+  })
+}
