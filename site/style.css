@@ -22,6 +22,7 @@
 .with-aside { display: grid; gap: 2rem; align-items: start; grid-template-columns: minmax(0, 1fr) }
 @media (min-width: 60rem) { .with-aside { grid-template-columns: minmax(0, 1fr) 21rem } }
 
+.request { --gap: 0.5rem; padding: 0.75rem; border-radius: var(--radius); background: var(--tint); overflow-wrap: anywhere }
 .faces { display: flex; gap: 0.125rem }
 
 /* A drawing, a heading, and perhaps some buttons. */

@@ -2,8 +2,9 @@
 // Everyone who is signed in may read the register, and a keeper's exports take `Staff`.
 import calls
 import server/backend { User }
+import server/private_rows { Private }
 import ./roles { Role }
-import ./state { State, Team }
+import ./state { JoinRequest, State, Team }
 
 pub fn is_keeper(user: User) -> Bool { user.role >= Role.keeper.rank() }
 pub fn is_admin(user: User) -> Bool { user.role >= Role.admin.rank() }
@@ -37,4 +38,11 @@ pub fn own_team(db: State, user: User, team_id: Str) -> Team {
 
 pub fn may_act_for(db: State, user: User, team_id: Str) -> Bool {
   is_member(db, user, team_id) and db.is_active(team_id)
+}
+
+// Returns none unless the request is to the user's own team.
+pub fn join_request(db: State, user: User, stored: Private<JoinRequest>) -> JoinRequest? {
+  claim (result is not none) == (db.memberships.row(user.id) == stored.owner)
+
+  stored.read(private_rows.read_as(try own_team_id(db, user)))
 }

@@ -4,6 +4,8 @@ import server/two_worlds
 import ./account { joined, signed_in }
 import ./main { play }
 import ./people { invited }
+import ./teams { new_team }
+import ./membership
 
 // This fails if a user can see or change what's another's, or use what's only for staff. It finds
 // each export by itself, so keep it when you replace the example. If the app is meant to share
@@ -15,13 +17,14 @@ test "each route keeps users apart" with scenarios {
     :shared("/_calls/reset/*"),
     :shared("/_calls/catalog/list"),
     :shared("/_calls/teams/list /_calls/teams/get"),
+    :shared_input("/_calls/membership/ask /_calls/membership/applicants", "team_id"),
   ])
 }
 
 // The test above lets a `:shared` route send anything. This one plays a scene twice, changing only
 // a secret, and fails if any route then sends an outsider something different. Copy it for each
 // thing that your app hides, such as a private title or a bid.
-test "only staff can tell what a member's email address is" with scenarios {
+test "only keepers can tell what a student's email address is" with scenarios {
   set_time_limit(5m)
   two_worlds.run(play, worlds => {
     (admin, (bo, _)) = (signed_in("admin"), invited("bo"))
@@ -30,6 +33,18 @@ test "only staff can tell what a member's email address is" with scenarios {
       outsiders: [bo, anonymous()],
       () => admin.post_call(Server.people.invite("Ann", "ann@example.com", :student)),
       () => admin.post_call(Server.people.invite("Ann", "amy@example.com", :student)),
+    )
+  })
+}
+
+test "only the team that was asked can tell who wants to join it" with scenarios {
+  set_time_limit(5m)
+  two_worlds.run(play, worlds => {
+    (wren, otter, ann) = (new_team("Wren"), new_team("Otter"), joined("ann"))
+    _ = worlds.secretly(
+      owner: ann,
+      outsiders: [otter.student, anonymous()],
+      () => ann.post_call(Server.membership.ask(wren.id)),
     )
   })
 }

@@ -11,18 +11,33 @@ pub type UserName = state.UserName
 pub fn name_of(db: State, user_id: Str) -> Text { db.names.get(user_id) else "" }
 
 // What the page needs in order to offer someone only what they may do.
-pub data Me { name: Text, is_keeper: Bool, is_admin: Bool, team: OwnTeam? }
-pub data OwnTeam { id: Text, name: Text, is_archived: Bool }
+pub data Me {
+  id: Text,
+  name: Text,
+  is_keeper: Bool,
+  is_admin: Bool,
+  team: OwnTeam?,
+  asked_team_id: Text?,
+}
+
+pub data OwnTeam { id: Text, name: Text, is_archived: Bool, applicant_count: Int }
 
 export query me(user: User, db: State) -> Me {
   Me {
+    id: user.id,
     name: name_of(db, user.id),
     is_keeper: access.is_keeper(user),
     is_admin: access.is_admin(user),
     team: access.own_team_id(db, user).map(id => {
       team = access.team(db, id)
-      OwnTeam { id, name: team.profile.name, is_archived: team.is_archived }
+      OwnTeam {
+        id,
+        name: team.profile.name,
+        is_archived: team.is_archived,
+        applicant_count: db.requests.count_by(it => it.team, id),
+      }
     }),
+    asked_team_id: db.asked_team_id(user.id),
   }
 }
 

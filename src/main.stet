@@ -10,11 +10,16 @@ import server/compression
 import server/config
 import server/earlier_pages
 import server/http
+import server/private_rows
 import server/saved_state
+import ./access
 import ./people
 import ./routes
 import ./starter_list
 import ./state { database }
+
+// Only access.join_request can look inside a request to join, which has an email address.
+claim never uses private_rows.read_as except [access.join_request]
 
 fn main() {
   system.private_file_modes()  // so that this machine's other users can't read what it saves

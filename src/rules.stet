@@ -9,7 +9,16 @@ pub State is saved_state.Stored {
 
   fn rules(before: State, after: State, edit tx: saved_state.Tx) {
     // A new table won't compile until it's listed here.
-    State { names, kinds: _, abilities: _, has_starter_list: _, teams: _, memberships: _ } = after
+    State {
+      names,
+      kinds: _,
+      abilities: _,
+      has_starter_list: _,
+      teams: _,
+      memberships: _,
+      requests,
+    } = after
+
     is_keeper = tx.role >= Role.keeper.rank()
 
     only_own_name = names.all_changes(before.names, (id, _, _) => id == tx.user_id)
@@ -32,6 +41,13 @@ pub State is saved_state.Stored {
       members_change_by_right(before, after, tx.user_id),
     )
     proved require kept_members
+
+    only_own_request = requests.all_changes(before.requests, (id, _, request) => {
+      request is none or id == tx.user_id
+    })
+
+    kept_requests = tx.keeps_rule("nobody asks to join in someone else's name", only_own_request)
+    proved require kept_requests
   }
 
   // These are also tested on all the rows when a new release starts.
@@ -62,9 +78,12 @@ fn teams_change_by_right(before: State, after: State, user_id: Str, is_keeper: B
 }
 
 fn members_change_by_right(before: State, after: State, user_id: Str) -> Bool {
-  after.memberships.all_changes(before.memberships, (person_id, _, new_team_id) => {
-    team_id = new_team_id else return person_id == user_id
-    person_id == user_id and not before.teams.has(team_id)
+  own_team_id = before.memberships.get(user_id)
+  after.memberships.all_changes(before.memberships, (person_id, old_team_id, new_team_id) => {
+    team_id = new_team_id else return old_team_id == own_team_id
+    is_founder = person_id == user_id and not before.teams.has(team_id)
+    is_let_in = own_team_id == team_id and before.asked_team_id(person_id) == team_id
+    old_team_id is none and (is_founder or is_let_in)
   })
 }
 

@@ -3,6 +3,7 @@ part rules
 
 import unicode
 import server/members
+import server/private_rows { Private }
 import server/saved_state
 import server/store
 import ./roles { Role }
@@ -58,6 +59,15 @@ pub MembershipIndexes is store.Indexes<Text, Text> {
   fn add_keys(edit self, _user_id: Text, team_id: Text) { @team.add(team_id) }
 }
 
+// It's private to the team that was asked.
+pub data JoinRequest { email: Text }
+
+pub data RequestIndexes { team: store.Index<Text> }
+
+pub RequestIndexes is store.Indexes<Text, Private<JoinRequest>> {
+  fn add_keys(edit self, _user_id: Text, request: Private<JoinRequest>) { @team.add(request.owner) }
+}
+
 // ## The tables
 
 pub type State {
@@ -70,11 +80,16 @@ pub type State {
   pub teams: store.Table<Text, Team, store.InMemory, TeamIndexes> = store.Table(),
   // Each person's team, by user id, so nobody can be in two.
   pub memberships: store.Table<Text, Text, store.InMemory, MembershipIndexes> = store.Table(),
+  // By the user id of whoever is asking.
+  pub requests: store.Table<Text, Private<JoinRequest>, store.InMemory, RequestIndexes> =
+    store.Table(),
 }
 
 pub State is store.Tables
 
 pub fn State.is_active(self, team_id: Str) -> Bool { @teams.get(team_id)?.is_archived == false }
+
+pub fn State.asked_team_id(self, user_id: Str) -> Text? { @requests.get(user_id)?.owner }
 
 pub fn State.member_count(self, team_id: Str) -> Int {
   @memberships.count_by(it => it.team, team_id)

@@ -3,7 +3,8 @@
 
 const keeper = "kim"
 
-// Ann and Amy are in Wren, Bo is in Otter, and Cy is in Moth, which is archived.
+// Ann and Amy are in Wren, Bo is in Otter, and Cy is in Moth, which is archived. Di has asked to
+// join Wren.
 fn sample_state() -> State {
   var sample = State { has_starter_list: true }
   sample.kinds.insert("picker", Kind { wording: Wording { name: "Date picker" } })
@@ -14,8 +15,11 @@ fn sample_state() -> State {
     sample.memberships.insert(person, team_id)
   }
 
+  sample.requests.insert("di", request_to("wren"))
   sample
 }
+
+fn request_to(team_id: Str) -> Private<JoinRequest> { Private(team_id, JoinRequest { email: "" }) }
 
 fn team_named(name: Name) -> Team { Team { profile: Profile { name } } }
 
@@ -55,9 +59,17 @@ test "only a team describes itself, and only a keeper restores one" {
 }
 
 test "a team decides who is in it" {
-  expect is_allowed("amy", db => db.memberships.remove("amy"))
+  expect is_allowed(each("amy", "ann"), db => db.memberships.remove("amy"))
   expect not is_allowed(each("bo", keeper), db => db.memberships.remove("amy"))
-  expect not is_allowed(each("di", "ann", keeper), db => db.memberships.put("di", "wren"))
+  expect is_allowed("ann", db => db.memberships.put("di", "wren"))
+  expect not is_allowed(each("di", "bo", keeper), db => db.memberships.put("di", "wren"))
+  expect not is_allowed("ann", db => db.memberships.put(each("ed", "cy"), "wren"))
+  expect not is_allowed("bo", db => db.memberships.put("di", "otter"))
+}
+
+test "nobody asks to join in someone else's name" {
+  expect is_allowed("ed", db => db.requests.put("ed", request_to("wren")))
+  expect not is_allowed("ann", db => db.requests.put("ed", request_to("wren")))
 }
 
 test "a team that everyone has left is archived" {

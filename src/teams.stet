@@ -11,7 +11,7 @@ pub data Member { key id: Text, name: Text }
 // A team as someone saw it when they chose to leave it or to archive it.
 pub data Roster { key id: Text, members: List<Member>, is_archived: Bool }
 
-pub data ListedTeam { profile: Profile, roster: Roster, is_mine: Bool }
+pub data ListedTeam { profile: Profile, roster: Roster, is_mine: Bool, may_act: Bool }
 
 export query list(user: User, db: State) -> List<ListedTeam> {
   db.teams.all().keys().map(id => listed(db, user, id))
@@ -27,6 +27,7 @@ export mutation start(user: User, edit db: State, edit tx: Tx, profile: Profile)
   id = tx.new_id()
   db.teams.insert(id, Team { profile: checked(db, id, profile) })
   db.memberships.insert(user.id, id)
+  db.requests.remove(user.id)
   id
 }
 
@@ -59,6 +60,9 @@ export mutation set_archived(_: Staff, edit db: State, id: Text, is_archived: Bo
 
 fn archive(edit db: State, id: Str) {
   db.teams.put(id, Team { ..access.team(db, id), is_archived: true })
+  for person_id in db.requests.all_with_key(it => it.team, id).keys() {
+    db.requests.remove(person_id)
+  }
 }
 
 fn listed(db: State, user: User, id: Str) -> ListedTeam {
@@ -66,6 +70,7 @@ fn listed(db: State, user: User, id: Str) -> ListedTeam {
     profile: access.team(db, id).profile,
     roster: roster(db, id),
     is_mine: access.is_member(db, user, id),
+    may_act: access.may_act_for(db, user, id),
   }
 }
 

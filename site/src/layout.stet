@@ -58,6 +58,9 @@ view Navigation(me: Me) {
     if me.team is some(team) {
       <a href="/teams/{team.id}" aria-current={if @is_own_team { "page" }}>
         <Icon name={icons.flag}/>"My team"
+        if team.applicant_count > 0 {
+          <span class="badge primary" title="Waiting to join">{team.applicant_count}</span>
+        }
       </a>
     }
     <a href="/teams" aria-current={if @section == "teams" and not @is_own_team { "page" }}>

@@ -2,6 +2,7 @@
 import icons { Icon }
 import widgets/dialog
 import ../../src/account
+import ../../src/membership
 import ../../src/teams { ListedTeam }
 import ./layout { Shell }
 import ./team_forms { ProfileDialog }
@@ -10,14 +11,14 @@ import ./team_members { Members }
 view TeamScreen(id: Text) at "/teams/{id}" in Shell {
   live me = await Server.account.me()
   live team = await Server.teams.get(id)
-  live may_act = @team.is_mine and not @team.roster.is_archived
+  live applicants = await Server.membership.applicants(id)
   var is_editing = false
 
   <title>{@team.profile.name}</title>
   <header>
     <hgroup><h1>{@team.profile.name}</h1><p>{@team.profile.project}</p></hgroup>
     if @me.is_keeper { <ArchiveButton team={@team}/> }
-    if @may_act {
+    if @team.may_act {
       <button class="ghost" on.click={@is_editing = true}>
         <Icon name={icons.pencil}/>"Edit details"
       </button>
@@ -31,7 +32,7 @@ view TeamScreen(id: Text) at "/teams/{id}" in Shell {
   }
   <div class="with-aside">
     <div class="stack"></div>
-    <Members team={@team}/>
+    <Members team={@team} applicants={@applicants} me={@me}/>
   </div>
 }
 

@@ -1,10 +1,11 @@
 // The studio's teams, where a newcomer finds theirs or starts one.
 import avatar { Avatar }
 import icons { Icon }
-import ../../src/account
+import ../../src/account { Me }
 import ../../src/teams { ListedTeam }
 import ./layout { Shell }
 import ./team_forms { StartTeamDialog }
+import ./team_members { AskButton }
 
 view TeamsScreen() at "/teams" in Shell {
   live me = await Server.account.me()
@@ -31,19 +32,19 @@ view TeamsScreen() at "/teams" in Shell {
     <p class="empty">"No teams yet. Yours could be the first."</p>
   }
   <div class="tiles">
-    for team in @active key team.roster.id { <TeamCard team={team}/> }
+    for team in @active key team.roster.id { <TeamCard team={team} me={@me}/> }
   </div>
   if not @archived.is_empty() {
     <section>
       <hgroup><h2>"Archived"</h2><p>"These teams no longer count toward a suggestion."</p></hgroup>
       <div class="tiles">
-        for team in @archived key team.roster.id { <TeamCard team={team}/> }
+        for team in @archived key team.roster.id { <TeamCard team={team} me={@me}/> }
       </div>
     </section>
   }
 }
 
-view TeamCard(team: ListedTeam) {
+view TeamCard(team: ListedTeam, me: Me) {
   <article class="card stack linked">
     <header class="titled">
       <hgroup>
@@ -57,6 +58,9 @@ view TeamCard(team: ListedTeam) {
         for member in team.roster.members.first_items(6) { <Avatar name={member.name}/> }
       </span>
       <small class="muted">{team.roster.members.size.with_noun("member", "members")}</small>
+      if me.team is none and not team.roster.is_archived {
+        <span class="end"><AskButton team_id={team.roster.id} me={me}/></span>
+      }
     </footer>
   </article>
 }

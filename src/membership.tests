@@ -1,0 +1,113 @@
+import calls { Seen }
+import tasks
+import test_tabs { css }
+import server/scenarios { TestClient, becomes_true }
+import ./account { joined }
+import ./catalog { keeper }
+import ./main { play }
+import ./state { Profile }
+import ./teams
+import ./teams { leave_team, new_team, TestTeam }
+
+with scenarios
+
+fn id_of(student: TestClient) -> Text { student.send(Server.account.me()).id }
+
+pub fn new_teammate(team: TestTeam, name: Str) -> TestClient {
+  student = joined(name)
+  student.send(Server.membership.ask(team.id))
+  team.student.send(Server.membership.let_in(team.id, id_of(student)))
+  student
+}
+
+test "a student asks to join, is let in, and is later removed" with test_tabs {
+  play(() => {
+    wren = new_team("Wren")
+    (inside, outside) =
+      (wren.student.open_tab("/teams/{wren.id}"), joined("ann").open_tab("/teams"))
+    outside.click("Ask to join")
+    expect outside.is_visible("You've asked to join")
+    expect becomes_true(15s, () => inside.is_visible("ann@example.com"))
+    inside.click("Let ann in")
+    expect inside.texts(css(".members li div")) == ["ann", "wren"]
+    expect becomes_true(15s, () => outside.is_visible("My team"))
+
+    inside.click("Remove ann")
+    inside.click("Remove")
+    expect becomes_true(15s, () => outside.is_visible("Ask to join"))
+  })
+}
+
+test "nobody gets in by themselves, through a keeper, or without asking" {
+  play(() => {
+    (wren, ann) = (new_team("Wren"), joined("ann"))
+    letting_in = Server.membership.let_in(wren.id, id_of(ann))
+    expect wren.student.send(letting_in) fails e and e.kind is :not_found
+    ann.send(Server.membership.ask(wren.id))
+    for outsider in [copy ann, keeper(), new_team("Otter").student] {
+      expect outsider.send(Server.membership.applicants(wren.id)).is_empty()
+      expect outsider.send(letting_in) fails e and e.kind is :forbidden
+      expect outsider.send(Server.membership.turn_down(wren.id, id_of(ann))) fails e
+        and e.kind is :forbidden
+      expect outsider.send(Server.membership.remove_teammate(wren.id, id_of(wren.student))) fails e
+        and e.kind is :forbidden
+    }
+  })
+}
+
+type Ending = withdrawn | turned_down | asked_elsewhere | started_own | archived
+
+test "a request that has ended can't be accepted from a screen that's behind" {
+  play(() => {
+    (wren, ann, kim) = (new_team("Wren"), joined("ann"), keeper())
+    ann.send(Server.membership.ask(wren.id))
+    match each(Ending.all) {
+      :withdrawn => ann.send(Server.membership.withdraw(wren.id))
+      :turned_down => wren.student.send(Server.membership.turn_down(wren.id, id_of(ann)))
+      :asked_elsewhere => ann.send(Server.membership.ask(new_team("Otter").id))
+      :started_own => { _ = ann.send(Server.teams.start(Profile { name: "Jay" })) }
+      :archived => {
+        kim.send(Server.teams.set_archived(wren.id, true))
+        expect ann.send(Server.membership.ask(wren.id)) fails e and e.kind is :invalid
+        kim.send(Server.teams.set_archived(wren.id, false))
+      }
+    }
+
+    expect wren.student.send(Server.membership.applicants(wren.id)).is_empty()
+    expect wren.student.send(Server.membership.let_in(wren.id, id_of(ann))) fails e
+      and e.message == "That request has already been answered or withdrawn."
+  })
+}
+
+test "someone who is in a team can't ask to join another" {
+  play(() => {
+    (wren, otter) = (new_team("Wren"), new_team("Otter"))
+    expect otter.student.send(Server.membership.ask(wren.id)) fails e and e.kind is :invalid
+  })
+}
+
+test "when two teammates remove each other at once, one of them is left" {
+  play(() => {
+    simulate(only: [], () => {
+      wren = new_team("Wren")
+      pair = [new_teammate(wren, "ann"), copy wren.student]
+      ids = pair.map(id_of)
+      _ = tasks.map_index(
+        2,
+        i => pair[i].post_call(Server.membership.remove_teammate(wren.id, ids[1 - i])),
+      )
+      expect pair[0].send(Server.teams.get(wren.id)).roster.members.size == 1
+    })
+  })
+}
+
+test "nobody closes a team by leaving it when they thought that someone else was still in it" {
+  play(() => {
+    wren = new_team("Wren")
+    ann = new_teammate(wren, "ann")
+    seen = ann.send(Server.teams.get(wren.id)).roster
+    leave_team(wren.student, wren.id)
+    expect ann.send(Server.teams.leave(Seen.of(seen))) fails e and e.code == "changed_elsewhere"
+    expect not ann.send(Server.teams.get(wren.id)).roster.is_archived
+  })
+}
