@@ -31,6 +31,26 @@
 .icon-buttons { display: flex; flex: none; color: var(--muted-foreground) }
 .card > .add-entry { margin-top: auto; align-self: start }
 
+.sticky { position: sticky; top: 5rem }
+.notes { white-space: pre-line; overflow-wrap: anywhere }
+.outside { display: inline-flex; align-items: center; gap: 0.125rem; align-self: start }
+.prompt { padding: 0.875rem 1.25rem; border-radius: var(--radius); background: var(--tint) }
+.prompt > p { flex: 1 1 16rem }
+
+/* Abilities' names under a label. */
+.chips h3 { margin-bottom: 0.375rem; font-size: 0.8125rem; font-weight: 500; color: var(--muted-foreground) }
+.chips ul { display: flex; flex-wrap: wrap; gap: 0.375rem; margin: 0; padding: 0; list-style: none }
+.chips .badge { font-size: 0.875rem; white-space: normal }
+
+/* Abilities to tick. */
+.checklist { display: block }
+.checklist > legend { float: left; width: 100%; margin-bottom: 0.25rem; font-size: 1.125rem; font-weight: 600 }
+.checklist > p { clear: both; margin-bottom: 0.75rem }
+.check-row { display: flex; flex-wrap: wrap; align-items: center; gap: 0.25rem 1rem; padding: 0.625rem 0; border-top: 1px solid var(--border) }
+.check-row > label:first-child { flex: 1 1 14rem; gap: 0.75rem; font-weight: 500 }
+.check-row small { display: block; font-weight: 400; color: var(--muted-foreground) }
+.spare-toggle { margin-inline-start: auto; font-size: 0.875rem; color: var(--muted-foreground) }
+
 .form-card { max-width: 32rem }
 
 /* Signing in */

@@ -4,7 +4,7 @@ import calls
 import server/backend { User }
 import server/private_rows { Private }
 import ./roles { Role }
-import ./state { JoinRequest, State, Team }
+import ./state { Component, JoinRequest, State, Team }
 
 pub fn is_keeper(user: User) -> Bool { user.role >= Role.keeper.rank() }
 pub fn is_admin(user: User) -> Bool { user.role >= Role.admin.rank() }
@@ -38,6 +38,16 @@ pub fn own_team(db: State, user: User, team_id: Str) -> Team {
 
 pub fn may_act_for(db: State, user: User, team_id: Str) -> Bool {
   is_member(db, user, team_id) and db.is_active(team_id)
+}
+
+pub fn component(db: State, id: Str) -> Component {
+  db.components.get(id) else fail calls.not_found("That component has been removed.")
+}
+
+pub fn own_component(db: State, user: User, id: Str) -> Component {
+  found = component(db, id)
+  _ = own_team(db, user, found.team_id)
+  found
 }
 
 // Returns none unless the request is to the user's own team.

@@ -1,11 +1,13 @@
 import server/access_test { Customer }
-import server/scenarios { anonymous }
+import server/scenarios { TestClient, anonymous }
 import server/two_worlds
 import ./account { joined, signed_in }
 import ./main { play }
 import ./people { invited }
-import ./teams { new_team }
-import ./membership
+import ./teams { new_team, TestTeam }
+import ./catalog { entry_named }
+import ./state { Name, Profile, Wording }
+import ./membership { id_of, new_teammate }
 
 // This fails if a user can see or change what's another's, or use what's only for staff. It finds
 // each export by itself, so keep it when you replace the example. If the app is meant to share
@@ -15,7 +17,8 @@ test "each route keeps users apart" with scenarios {
   access_test.run(play, set_up_users, [
     :shared("/_calls/account/join"),
     :shared("/_calls/reset/*"),
-    :shared("/_calls/catalog/list"),
+    :shared("/_calls/catalog/list /_calls/catalog/checklist"),
+    :shared("/_calls/components/get"),
     :shared("/_calls/teams/list /_calls/teams/get"),
     :shared_input("/_calls/membership/ask /_calls/membership/applicants", "team_id"),
   ])
@@ -62,15 +65,31 @@ fn set_up_users(name: Str) -> Customer {
   expect signed_out.post("/_calls/sign_out", "").status() == 204
   ((clerk, _), (leaver, leaver_id)) =
     (invited("clerk-{name}", :keeper), invited("left-{name}", :keeper))
+  set_up_team(name, user, admin)
   Customer {
     people: [user],
     staff: [copy admin, copy clerk],  // They may see every user's data.
     staff_only: [
       "/_calls/people/*",
       "/_calls/teams/set_archived",
-      "/_calls/catalog/* except /_calls/catalog/list",
+      "/_calls/catalog/* except /_calls/catalog/list /_calls/catalog/checklist",
     ],
     refused: [(signed_out, "/_calls/account/me"), (clerk, only_for_admins)],
     leavers: [(leaver, admin.new_call(Server.people.set_disabled(leaver_id, true)))],
   }
+}
+
+// Gives the user a team, and sends an example of each call that needs several ids to agree.
+fn set_up_team(name: Str, user: TestClient, admin: TestClient) {
+  team_name = Name.of("Team {name}") else panic("that's short enough")
+  team = TestTeam { id: user.send(Server.teams.start(Profile { name: team_name })), student: user }
+  (mate, applicant) = (new_teammate(team, "mate-{name}"), joined("new-{name}"))
+  user.send(Server.membership.remove_teammate(team.id, id_of(mate)))
+  mate.send(Server.membership.ask(team.id))
+  user.send(Server.membership.turn_down(team.id, id_of(mate)))
+  applicant.send(Server.membership.ask(team.id))
+  _ = team.build(team_name, ["Date ranges"])
+  admin.send(Server.catalog.add(:one_kind(entry_named(user, "Slider").id), Wording {
+    name: team_name,
+  }))
 }

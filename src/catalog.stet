@@ -21,6 +21,13 @@ export query list(_user: User, db: State) -> Catalog {
   }
 }
 
+pub data KindSummary { key id: Text, name: Text, description: Text, sketch: Sketch }
+pub data Checklist { kind: KindSummary, abilities: List<Entry> }
+
+export query checklist(_user: User, db: State, kind_id: Text) -> Checklist {
+  Checklist { kind: summary(db, kind_id), abilities: abilities_for(db, kind_id) }
+}
+
 export mutation add(_: Staff, edit db: State, edit tx: Tx, place: Place, wording: Wording) {
   add_entry(edit db, tx.new_id(), place, wording)
 }
@@ -39,9 +46,14 @@ export mutation remove(_: Staff, edit db: State, seen: Seen<Entry>) {
   id = seen.value.id
   (_, wording) = find(db, id)
   seen.check_unchanged(Entry { id, wording })
-  for own in abilities_where(db, ability => ability.kind_id == id) { db.abilities.remove(own.id) }
-  db.abilities.remove(id)
-  db.kinds.remove(id)
+  for entry in [copy seen.value] + abilities_where(db, ability => ability.kind_id == id) {
+    if db.is_in_use(entry.id) {
+      fail calls.invalid("“{entry.wording.name}” is in use, so it has to stay on the list.")
+    }
+
+    db.kinds.remove(entry.id)
+    db.abilities.remove(entry.id)
+  }
 }
 
 pub fn add_entry(edit db: State, id: Str, place: Place, typed: Wording) {
@@ -56,6 +68,28 @@ pub fn add_entry(edit db: State, id: Str, place: Place, typed: Wording) {
 
 pub fn kind(db: State, id: Str) -> Kind {
   db.kinds.get(id) else fail calls.not_found("That kind of component isn't on the common list.")
+}
+
+pub fn summary(db: State, id: Str) -> KindSummary {
+  Kind { wording, sketch } = kind(db, id)
+  KindSummary { id, name: wording.name, description: wording.description, sketch }
+}
+
+// Returns each ticked id once, in the list's order.
+pub fn checked_ticks(db: State, kind_id: Str, ticked: [Text]) -> List<Text> {
+  listed = abilities_for(db, kind_id).map(ability => ability.id)
+  if ticked.is_empty() {
+    fail calls.invalid("Tick at least one ability.", field: "abilities")
+  }
+
+  if not ticked.all(id => listed.has(id)) {
+    fail calls.invalid(
+      "One of those abilities isn't on the list. Untick it, and try again.",
+      field: "abilities",
+    )
+  }
+
+  listed.filter(id => ticked.has(id))
 }
 
 // The abilities that can be ticked for a kind, with its own first.

@@ -17,6 +17,10 @@ pub fn entry_named(client: TestClient, name: Str) -> Entry {
   copy (entries.first_where(it => it.wording.name == name) else panic("it isn't on the list"))
 }
 
+pub fn ids_of(client: TestClient, names: [Str]) -> List<Text> {
+  names.map(name => entry_named(client, name).id)
+}
+
 fn named(name: Name) -> Wording { Wording { name } }
 
 test "a new server has a common list, which a restart doesn't add again" with test_tabs {

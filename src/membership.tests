@@ -11,7 +11,7 @@ import ./teams { leave_team, new_team, TestTeam }
 
 with scenarios
 
-fn id_of(student: TestClient) -> Text { student.send(Server.account.me()).id }
+pub fn id_of(student: TestClient) -> Text { student.send(Server.account.me()).id }
 
 pub fn new_teammate(team: TestTeam, name: Str) -> TestClient {
   student = joined(name)

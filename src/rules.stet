@@ -17,6 +17,7 @@ pub State is saved_state.Stored {
       teams: _,
       memberships: _,
       requests,
+      components,
     } = after
 
     is_keeper = tx.role >= Role.keeper.rank()
@@ -48,6 +49,21 @@ pub State is saved_state.Stored {
 
     kept_requests = tx.keeps_rule("nobody asks to join in someone else's name", only_own_request)
     proved require kept_requests
+
+    only_own_components = components.all_changes(before.components, (_, old_row, new_row) => {
+      acts_for(before, tx.user_id, old_row?.team_id)
+        and acts_for(before, tx.user_id, new_row?.team_id)
+    })
+
+    kept_needs =
+      tx.keeps_rule("only a team can change its components and its needs", only_own_components)
+    proved require kept_needs
+
+    kept_entries = tx.keeps_rule(
+      "nothing that's in use leaves the common list",
+      keeps_used_entries(before, after),
+    )
+    proved require kept_entries
   }
 
   // These are also tested on all the rows when a new release starts.
@@ -65,6 +81,23 @@ fn leaves_list_alone(before: State, after: State) -> Bool {
   if after.has_starter_list != before.has_starter_list { return after.has_starter_list }
   after.kinds.all_changes(before.kinds, (_, _, _) => false)
     and after.abilities.all_changes(before.abilities, (_, _, _) => false)
+}
+
+fn keeps_used_entries(before: State, after: State) -> Bool {
+  after.kinds.all_changes(
+    before.kinds,
+    (id, _, kind) => kind is not none or not before.is_in_use(id),
+  )
+    and after.abilities.all_changes(
+      before.abilities,
+      (id, _, ability) => ability is not none or not before.is_in_use(id),
+    )
+}
+
+// `team_id` is none for a row that isn't there yet, or isn't any longer.
+fn acts_for(db: State, user_id: Str, team_id: Text?) -> Bool {
+  id = team_id else return true
+  db.memberships.get(user_id) == id and db.is_active(id)
 }
 
 fn teams_change_by_right(before: State, after: State, user_id: Str, is_keeper: Bool) -> Bool {

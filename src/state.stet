@@ -6,6 +6,7 @@ import server/members
 import server/private_rows { Private }
 import server/saved_state
 import server/store
+import ../share/links
 import ./roles { Role }
 
 // A form shows the message that follows each `where`.
@@ -17,6 +18,12 @@ pub type Name = Text
     "Enter a name of up to 60 characters."
 
 pub type Summary = Text where it.char_count() <= 200, "Keep this to 200 characters."
+
+pub type Notes = Text where it.char_count() <= 2_000, "Keep this to 2,000 characters."
+
+pub type Link = Text
+  where it.size <= 2_000 and links.is_web_address(it),
+    "Enter a whole web address, beginning with https://."
 
 pub fn trimmed_name(name: Name) -> Name {
   Name.of(unicode.trim(name)) else panic("trimming a name leaves a name")
@@ -68,6 +75,35 @@ pub RequestIndexes is store.Indexes<Text, Private<JoinRequest>> {
   fn add_keys(edit self, _user_id: Text, request: Private<JoinRequest>) { @team.add(request.owner) }
 }
 
+// ## Components
+
+// `abilities` has the ids of all that it can do. Its team needs those, apart from the ones that are
+// also in `spare`.
+pub data Details {
+  name: Name,
+  notes: Notes = "",
+  link: Link? = none,
+  abilities: List<Text>,
+  spare: List<Text> = [],
+}
+
+pub data Component {
+  team_id: Text,
+  kind_id: Text,
+  details: Details,
+  editor_id: Text,
+  edited_at: Moment,
+}
+
+pub data ComponentIndexes { kind: store.Index<Text>, team: store.Index<Text> }
+
+pub ComponentIndexes is store.Indexes<Text, Component> {
+  fn add_keys(edit self, _id: Text, component: Component) {
+    @kind.add(component.kind_id)
+    @team.add(component.team_id)
+  }
+}
+
 // ## The tables
 
 pub type State {
@@ -83,6 +119,7 @@ pub type State {
   // By the user id of whoever is asking.
   pub requests: store.Table<Text, Private<JoinRequest>, store.InMemory, RequestIndexes> =
     store.Table(),
+  pub components: store.Table<Text, Component, store.InMemory, ComponentIndexes> = store.Table(),
 }
 
 pub State is store.Tables
@@ -93,6 +130,11 @@ pub fn State.asked_team_id(self, user_id: Str) -> Text? { @requests.get(user_id)
 
 pub fn State.member_count(self, team_id: Str) -> Int {
   @memberships.count_by(it => it.team, team_id)
+}
+
+// Whether anything refers to this kind or ability.
+pub fn State.is_in_use(self, entry_id: Str) -> Bool {
+  @components.all().values().any(it => it.kind_id == entry_id or it.details.abilities.has(entry_id))
 }
 
 pub const database = saved_state.Database<State>.new()

@@ -16,7 +16,13 @@ fn sample_state() -> State {
   }
 
   sample.requests.insert("di", request_to("wren"))
+  sample.components.insert("trip", picker_by("wren"))
   sample
+}
+
+fn picker_by(team_id: Str) -> Component {
+  details = Details { name: "Picker", abilities: ["ranges"] }
+  Component { team_id, kind_id: "picker", details, editor_id: "", edited_at: Moment.epoch() }
 }
 
 fn request_to(team_id: Str) -> Private<JoinRequest> { Private(team_id, JoinRequest { email: "" }) }
@@ -78,4 +84,20 @@ test "a team that everyone has left is archived" {
     db.memberships.remove("bo")
     set_archived(edit db, "otter", true)
   })
+}
+
+test "only a team can change its components and its needs" {
+  expect is_allowed("amy", db => db.components.remove("trip"))
+  expect is_allowed("bo", db => db.components.put("new", picker_by("otter")))
+  expect not is_allowed("cy", db => db.components.put("new", picker_by("moth")))
+  expect not is_allowed("ann", db => db.components.put("trip", picker_by("otter")))
+  outsider = each("bo", "di", "", keeper)
+  expect not is_allowed(outsider, db => db.components.remove("trip"))
+  expect not is_allowed(outsider, db => db.components.put("new", picker_by("wren")))
+  expect not is_allowed(outsider, db => db.components.put("trip", picker_by("otter")))
+}
+
+test "nothing that's in use leaves the common list" {
+  expect not is_allowed(keeper, db => db.kinds.remove("picker"))
+  expect not is_allowed(keeper, db => db.abilities.remove("ranges"))
 }

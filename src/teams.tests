@@ -3,9 +3,10 @@ import tasks
 import test_tabs { css }
 import server/scenarios { TestClient }
 import ./account { joined }
-import ./catalog { keeper }
+import ./catalog { entry_named, ids_of, keeper }
+import ./components
 import ./main { play }
-import ./state { Name }
+import ./state { Details, Name }
 
 with scenarios
 
@@ -15,6 +16,19 @@ pub data TestTeam { id: Text, student: TestClient }
 pub fn new_team(name: Name) -> TestTeam {
   student = joined(name.lower_ascii())
   TestTeam { id: student.send(Server.teams.start(Profile { name })), student }
+}
+
+// Registers a component that has all the abilities in `needs` and `spare`, and returns its id.
+pub fn TestTeam.build(
+  self,
+  name: Name,
+  needs: [Str],
+  spare: [Str] = [],
+  kind: Str = "Date picker",
+) -> Text {
+  spare_ids = ids_of(@student, spare)
+  details = Details { name, abilities: ids_of(@student, needs) + spare_ids, spare: spare_ids }
+  @student.send(Server.components.register(@id, entry_named(@student, kind).id, details))
 }
 
 pub fn leave_team(student: TestClient, id: Str) {

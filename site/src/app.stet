@@ -5,6 +5,8 @@ import site
 import ./layout { Layout }
 import ./account_screen
 import ./catalog_screen
+import ./component_form
+import ./component_screen
 import ./people_screen
 import ./reset_screens
 import ./sign_in { SignInForm }

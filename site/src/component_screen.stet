@@ -1,0 +1,62 @@
+// One component, and what it can do.
+import calls
+import icons { Icon }
+import router
+import widgets/dialog
+import widgets/relative_time { RelativeTime }
+import ../../src/components { ComponentPage }
+import ./layout { Shell }
+import ./parts { Chips, KindHeading, OutsideLink }
+
+view ComponentScreen(id: Text) at "/components/{id}" in Shell {
+  live page = await Server.components.get(id)
+  live details = @page.component.details
+  live built = @page.abilities.filter(it => @details.abilities.has(it.id))
+  live needed = @built.filter(it => not @details.spare.has(it.id))
+  live spare = @built.filter(it => @details.spare.has(it.id))
+
+  <title>{@details.name}</title>
+  <KindHeading
+    kind={@page.kind}
+    title={@details.name}
+    subtitle="{@page.kind.name} by {@page.team_name}"
+  >
+    if @page.may_change {
+      <RemoveButton page={@page}/>
+      <a class="button" href="/components/{id}/edit"><Icon name={icons.pencil}/>"Edit"</a>
+    }
+  </KindHeading>
+  <div class="with-aside">
+    <div class="card stack">
+      <h2>"What it can do"</h2>
+      <Chips label="Needed" names={@needed.map(it => it.wording.name)} tone="primary"/>
+      <Chips label="Can do without" names={@spare.map(it => it.wording.name)}/>
+    </div>
+    <aside class="stack">
+      if not @details.notes.is_blank() { <p class="notes">{@details.notes}</p> }
+      <OutsideLink address={@details.link} label="Open the demo"/>
+      <p class="muted">
+        "Built by " <a href="/teams/{@page.team_id}">{@page.team_name}</a>
+        ". Last changed by {@page.editor} " <RelativeTime at={@page.edited_at} is_past={true}/> "."
+      </p>
+    </aside>
+  </div>
+}
+
+view RemoveButton(page: ComponentPage) {
+  live decision = calls.deciding_on(page.component)
+
+  <button
+    class="ghost"
+    on.click={
+      question = "Remove {page.component.details.name} from the register?"
+      detail = "What it needs will stop counting. Keep it here even after you switch, so that later versions cover you too."
+      if await dialog.confirm(question, detail, accept: "Remove it", is_destructive: true) {
+        await Server.components.remove(@decision.seen)
+        router.push("/teams/{page.team_id}")
+      }
+    }
+  >
+    <Icon name={icons.trash}/>"Remove"
+  </button>
+}

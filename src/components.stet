@@ -1,0 +1,92 @@
+// The components that teams have built. Everyone reads them, and each team changes its own.
+import calls { Edit, Seen }
+import server/backend { Tx, User }
+import ./access
+import ./account
+import ./catalog
+import ./catalog { Entry, KindSummary }
+import ./state { Component, Details, State }
+
+// A component as someone saw it when they chose to remove it.
+pub data Registered { key id: Text, details: Details }
+
+pub data ComponentPage {
+  component: Registered,
+  kind: KindSummary,
+  abilities: List<Entry>,  // All that can be ticked for its kind.
+  team_id: Text,
+  team_name: Text,
+  editor: Text,
+  edited_at: Moment,
+  may_change: Bool,
+}
+
+export query get(user: User, db: State, id: Text) -> ComponentPage {
+  saved = access.component(db, id)
+  ComponentPage {
+    component: Registered { id, details: saved.details },
+    kind: catalog.summary(db, saved.kind_id),
+    abilities: catalog.abilities_for(db, saved.kind_id),
+    team_id: saved.team_id,
+    team_name: access.team(db, saved.team_id).profile.name,
+    editor: account.name_of(db, saved.editor_id),
+    edited_at: saved.edited_at,
+    may_change: access.may_act_for(db, user, saved.team_id),
+  }
+}
+
+export mutation register(
+  user: User,
+  edit db: State,
+  edit tx: Tx,
+  team_id: Text,
+  kind_id: Text,
+  details: Details,
+) -> Text {
+  _ = access.own_team(db, user, team_id)
+  _ = catalog.kind(db, kind_id)
+  id = tx.new_id()
+  db.components.insert(id, Component {
+    team_id,
+    kind_id,
+    details: checked(db, kind_id, details),
+    editor_id: user.id,
+    edited_at: tx.now,
+  })
+
+  id
+}
+
+export mutation update(
+  user: User,
+  edit db: State,
+  edit tx: Tx,
+  id: Text,
+  change: Edit<Details>,
+) -> Details {
+  saved = access.own_component(db, user, id)
+  details = checked(db, saved.kind_id, change.over(saved.details))
+  if details != saved.details {
+    db.components.put(id, Component { ..saved, details, editor_id: user.id, edited_at: tx.now })
+  }
+
+  details
+}
+
+export mutation remove(user: User, edit db: State, seen: Seen<Registered>) {
+  id = seen.value.id
+  saved = access.own_component(db, user, id)
+  seen.check_unchanged(Registered { id, details: saved.details })
+  db.components.remove(id)
+}
+
+// The form keeps the mark on an ability that has been unticked since, so that's dropped here.
+fn checked(db: State, kind_id: Str, typed: Details) -> Details {
+  abilities = catalog.checked_ticks(db, kind_id, typed.abilities)
+  Details {
+    ..typed,
+    name: state.trimmed_name(typed.name),
+    abilities,
+    spare: abilities.filter(id => typed.spare.has(id)),
+  }
+}

@@ -1,0 +1,136 @@
+import calls { Edit, Seen }
+import test_tabs { css }
+import server/scenarios { TestClient, becomes_true }
+import ./account { joined }
+import ./catalog { entry_named, ids_of, keeper }
+import ./main { play }
+import ./membership { new_teammate }
+import ./teams
+import ./teams { new_team }
+
+with scenarios
+
+fn saved(client: TestClient, id: Str) -> Registered {
+  client.send(Server.components.get(id)).component
+}
+
+fn chips(label: Str) -> Text { css(".chips[aria-label='{label}'] li") }
+
+test "a team registers a component, edits it and removes it" with test_tabs {
+  play(() => {
+    wren = new_team("Wren")
+    tab = wren.student.open_tab("/register")
+    tab.click("Date picker")
+    tab.type("Name", "Trip dates")
+    tab.click("Register")
+    expect tab.is_visible("Tick at least one ability.") and not tab.is_visible("Sorting")
+    for name in ["Dark mode", "Date ranges", "Time of day", "Can do without Dark mode"] {
+      tab.click(name)
+    }
+
+    tab.type("Link to a demo (optional)", "javascript:alert(1)")
+    tab.click("Register")
+    expect tab.is_visible("Enter a whole web address, beginning with https://.")
+    tab.type("Link to a demo (optional)", "https://example.com/trip")
+    tab.click("Register")
+    expect tab.texts(chips("Needed")) == ["Date ranges", "Time of day"]
+    expect tab.texts(chips("Can do without")) == ["Dark mode"]
+    expect tab.attribute("Open the demo", "href") == "https://example.com/trip"
+
+    tab.click("Edit")
+    tab.click("Dark mode")
+    tab.click("Can do without Time of day")
+    tab.click("Save")
+    expect tab.texts(chips("Needed")) == ["Date ranges"]
+    expect tab.texts(chips("Can do without")) == ["Time of day"]
+
+    address = tab.address()
+    tab.click("Remove")
+    tab.click("Remove it")
+    expect tab.address() == "/teams/{wren.id}"
+    tab.visit(address)
+    expect tab.is_visible("That component has been removed.")
+  })
+}
+
+test "nobody outside a team can touch its components, not even a keeper or a past member"
+    with test_tabs {
+  play(() => {
+    wren = new_team("Wren")
+    (id, leaver) = (wren.build("Trip dates", ["Date ranges"]), new_teammate(wren, "ann"))
+    seen = saved(leaver, id)
+    teams.leave_team(leaver, wren.id)
+    kind_id = entry_named(leaver, "Date picker").id
+    for outsider in [leaver, keeper(), new_team("Otter").student] {
+      change = Edit.of(seen.details, Details { ..seen.details, spare: seen.details.abilities })
+      expect outsider.send(Server.components.update(id, change)) fails e and e.kind is :forbidden
+      expect outsider.send(Server.components.remove(Seen.of(seen))) fails e and e.kind is :forbidden
+      expect outsider.send(Server.components.register(wren.id, kind_id, seen.details)) fails e
+        and e.kind is :forbidden
+      expect not outsider.open_tab("/components/{id}").is_visible("Edit")
+    }
+  })
+}
+
+test "only abilities that are listed for its kind can be ticked, and each is saved once" {
+  play(() => {
+    wren = new_team("Wren")
+    expect wren.build("Odd", ["Date ranges", "Sorting"]) fails e and e.kind is :invalid
+    id = wren.build("Twice", ["Dark mode", "Date ranges", "Dark mode"])
+    expect saved(wren.student, id).details.abilities
+      == ids_of(wren.student, ["Date ranges", "Dark mode"])
+  })
+}
+
+test "a teammate's edit isn't overwritten or removed from a screen that's behind" {
+  play(() => {
+    wren = new_team("Wren")
+    (id, ann) = (wren.build("Trip dates", ["Date ranges"]), new_teammate(wren, "ann"))
+    seen = saved(ann, id)
+    more = Details { ..seen.details, abilities: ids_of(ann, ["Date ranges", "Dark mode"]) }
+    _ = wren.student.send(Server.components.update(id, Edit.of(seen.details, more)))
+    renaming =
+      Server.components.update(id, Edit.of(seen.details, Details { ..seen.details, name: "Trips" }))
+    expect ann.send(renaming) fails e and e.code == "changed_elsewhere"
+    expect ann.send(Server.components.remove(Seen.of(seen))) fails e
+      and e.code == "changed_elsewhere"
+    expect saved(ann, id).details == more
+  })
+}
+
+test "a keeper can't take away a kind or an ability that a component uses" {
+  play(() => {
+    (kim, _) =
+      (keeper(), new_team("Wren").build("Trip dates", ["Date ranges"], spare: ["Dark mode"]))
+    for name in ["Date picker", "Date ranges", "Dark mode"] {
+      expect kim.send(Server.catalog.remove(Seen.of(entry_named(kim, name)))) fails e
+        and e.message == "“{name}” is in use, so it has to stay on the list."
+    }
+  })
+}
+
+test "a form isn't stuck when an ability that it has ticked is taken off the list" with test_tabs {
+  play(() => {
+    (kim, tab) = (keeper(), new_team("Wren").student.open_tab("/register"))
+    tab.click("Slider")
+    tab.type("Name", "Volume")
+    tab.click("Steps")
+    tab.click("Two thumbs")
+    kim.send(Server.catalog.remove(Seen.of(entry_named(kim, "Steps"))))
+    expect becomes_true(15s, () => not tab.is_visible("Steps"))
+    tab.click("Register")
+    expect tab.has_text(css("form"), "Untick it, and try again.")
+    tab.click("An ability that's no longer on the list")
+    tab.click("Register")
+    expect tab.texts(chips("Needed")) == ["Two thumbs"]
+  })
+}
+
+test "someone with no team is sent to find one" with test_tabs {
+  play(() => {
+    tab = joined("ann").open_tab("/register")
+    tab.click("Slider")
+    tab.click("Find your team")
+    expect tab.address() == "/teams"
+  })
+}
