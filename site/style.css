@@ -51,6 +51,26 @@
 .check-row small { display: block; font-weight: 400; color: var(--muted-foreground) }
 .spare-toggle { margin-inline-start: auto; font-size: 0.875rem; color: var(--muted-foreground) }
 
+/* The table of who needs what. */
+.needs tr:has(.suggested) { --row-background: var(--tint) }
+.needs .suggested { font-weight: 600 }
+.needs :is(th, td):nth-child(2) { text-align: start }
+.needs :is(th, td):nth-child(n + 3) { position: relative; text-align: center }
+.mark { display: inline-block; flex: none; width: 0.875rem; height: 0.875rem; border-radius: 50%; vertical-align: middle; print-color-adjust: exact }
+.mark.needed { background: var(--foreground) }
+.mark.spare { border: 2px solid var(--muted-foreground) }
+.mark.absent { width: 0.25rem; height: 0.25rem; background: var(--border) }
+tr:has(.suggested) .mark.needed { background: var(--primary-text) }
+.legend { display: flex; flex-wrap: wrap; gap: 0.25rem 1.5rem; font-size: 0.8125rem; color: var(--muted-foreground) }
+.legend > span { display: inline-flex; align-items: center; gap: 0.375rem }
+.legend-swatch { width: 1.25rem; height: 0.875rem; border: 1px solid var(--primary-text); border-radius: 3px; background: var(--tint) }
+
+.tally { display: inline-flex; align-items: center; gap: 0.5rem; white-space: nowrap; font-size: 0.875rem; color: var(--muted-foreground) }
+.tally.full { color: var(--primary-text); font-weight: 600 }
+.pips { display: inline-flex; gap: 2px }
+.pips > i { width: 0.875rem; height: 0.375rem; border-radius: 2px; background: var(--border) }
+.pips > .on { background: currentColor }
+
 .form-card { max-width: 32rem }
 
 /* Signing in */

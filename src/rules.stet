@@ -59,11 +59,7 @@ pub State is saved_state.Stored {
       tx.keeps_rule("only a team can change its components and its needs", only_own_components)
     proved require kept_needs
 
-    kept_entries = tx.keeps_rule(
-      "nothing that's in use leaves the common list",
-      keeps_used_entries(before, after),
-    )
-    proved require kept_entries
+    tx.guard_rule("nothing that's in use leaves the common list", keeps_used_entries(before, after))
   }
 
   // These are also tested on all the rows when a new release starts.
@@ -86,11 +82,11 @@ fn leaves_list_alone(before: State, after: State) -> Bool {
 fn keeps_used_entries(before: State, after: State) -> Bool {
   after.kinds.all_changes(
     before.kinds,
-    (id, _, kind) => kind is not none or not before.is_in_use(id),
+    (id, _, kind) => kind is not none or not after.is_in_use(id),
   )
     and after.abilities.all_changes(
       before.abilities,
-      (id, _, ability) => ability is not none or not before.is_in_use(id),
+      (id, _, ability) => ability is not none or not after.is_in_use(id),
     )
 }
 

@@ -7,6 +7,7 @@ import server/private_rows { Private }
 import server/saved_state
 import server/store
 import ../share/links
+import ../share/needs { Build }
 import ./roles { Role }
 
 // A form shows the message that follows each `where`.
@@ -95,6 +96,14 @@ pub data Component {
   edited_at: Moment,
 }
 
+pub fn Component.build(self) -> Build {
+  claim result.team_id == @team_id
+    and result.abilities == @details.abilities
+    and result.spare == @details.spare
+
+  Build { team_id: @team_id, abilities: @details.abilities, spare: @details.spare }
+}
+
 pub data ComponentIndexes { kind: store.Index<Text>, team: store.Index<Text> }
 
 pub ComponentIndexes is store.Indexes<Text, Component> {
@@ -130,6 +139,22 @@ pub fn State.asked_team_id(self, user_id: Str) -> Text? { @requests.get(user_id)
 
 pub fn State.member_count(self, team_id: Str) -> Int {
   @memberships.count_by(it => it.team, team_id)
+}
+
+// The components that count for a kind, which are those of the teams that aren't archived.
+pub fn State.builds(self, kind_id: Str) -> List<Build> {
+  claim every id, saved in @components.contents() {
+    if saved.kind_id == kind_id and @is_active(saved.team_id) { result.has(saved.build()) }
+  }
+
+  claim every build in result {
+    @is_active(build.team_id) and any id, saved in @components.contents() {
+      saved.kind_id == kind_id and saved.build() == build
+    }
+  }
+
+  of_kind = @components.all_with_key(it => it.kind, kind_id).values()
+  of_kind.filter(saved => @is_active(saved.team_id)).map(saved => saved.build())
 }
 
 // Whether anything refers to this kind or ability.

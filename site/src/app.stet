@@ -7,6 +7,7 @@ import ./account_screen
 import ./catalog_screen
 import ./component_form
 import ./component_screen
+import ./kind_screen
 import ./people_screen
 import ./reset_screens
 import ./sign_in { SignInForm }

@@ -1,0 +1,28 @@
+// One kind of component: what the teams need from it, and its shared version.
+import icons { Icon }
+import ../../src/account
+import ../../src/survey
+import ./layout { Shell }
+import ./needs_table { NeedsTable }
+import ./parts { KindHeading }
+
+view KindScreen(id: Text) at "/kinds/{id}" in Shell {
+  live me = await Server.account.me()
+  live found = await Server.survey.get(id)
+  live built = @found.builds.size.with_noun("homemade component", "homemade components")
+
+  <title>{@found.kind.name}</title>
+  <KindHeading
+    kind={@found.kind}
+    title={@found.kind.name}
+    subtitle="{@built} from {@found.teams.size.with_noun("team", "teams")}"
+  >
+    if @me.team?.is_archived == false {
+      <a class="button" href="/register/{id}"><Icon name={icons.plus}/>"Register yours"</a>
+    }
+  </KindHeading>
+  <section>
+    <h2>"Who needs what"</h2>
+    <NeedsTable survey={@found} own_team_id={@me.team?.id}/>
+  </section>
+}

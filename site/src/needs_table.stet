@@ -1,0 +1,74 @@
+// Which team needs which ability, with a column for each team.
+import fields
+import extra/data_table
+import ../../share/needs
+import ../../share/needs { quorum, Use }
+import ../../src/survey { Survey }
+
+data AbilityRow { id: Text, name: Text, team_count: Int, is_suggested: Bool }
+
+AbilityRow is fields.Fields
+
+pub view NeedsTable(survey: Survey, own_team_id: Text?) {
+  live rows = survey.abilities
+    .filter(ability => survey.builds.any(build => build.abilities.has(ability.id)))
+    .map(it => AbilityRow {
+      id: it.id,
+      name: it.name,
+      team_count: it.team_count,
+      is_suggested: it.is_suggested,
+    })
+
+  live teams = survey.teams.sorted_by(team => team.id != own_team_id)
+  live columns = [
+    data_table.column("name", "Ability"),
+    data_table.column("team_count", "Needed by"),
+  ] + @teams.map(team => data_table.column(team.id, team.name, has_data: false))
+  live table = data_table.table(@rows, row => row.id, @columns, is_paged: false)
+
+  <data_table.Table
+    table={@table}
+    label="Who needs what"
+    cards={false}
+    class="needs pin-first"
+    empty="No team has registered one yet."
+  >
+    view cell(row, field) {
+      match field {
+        "name" => {
+          <span class="ability" class.suggested={row.is_suggested}>{row.name}</span>
+        }
+        "team_count" => <Tally count={row.team_count}/>
+        else => <Mark usage={needs.use_by(survey.builds, field, row.id)}/>
+      }
+    }
+  </data_table.Table>
+  if not @rows.is_empty() {
+    <p class="legend">
+      <span><i class="mark needed"></i>"Needs it"</span>
+      <span><i class="mark spare"></i>"Has it, but can do without"</span>
+      <span><i class="legend-swatch"></i>"Suggested, since {quorum} or more teams need it"</span>
+    </p>
+  }
+}
+
+// A bar that fills as teams are added, and is full at the quorum.
+pub view Tally(count: Int) {
+  <span class="tally" class.full={count >= quorum}>
+    <span class="pips" aria-hidden="true">
+      for i in 0..quorum { <i class.on={i < count}></i> }
+    </span>
+    <span>{count.with_noun("team", "teams")}</span>
+  </span>
+}
+
+table describe(usage: Use) -> Str {
+  :needed => "Needed"
+  :spare  => "Spare"
+  :absent => "No"
+}
+
+view Mark(usage: Use) {
+  <i class="mark {usage.name}"></i>
+  <span class="sr-only">{describe(usage)}</span>
+}

@@ -1,0 +1,43 @@
+// Compares what the teams have built of one kind.
+import unicode
+import server/backend { User }
+import ../share/needs
+import ../share/needs { Build }
+import ./access
+import ./catalog
+import ./catalog { KindSummary }
+import ./state { State }
+
+pub data Demand { key id: Text, name: Text, description: Text, team_count: Int, is_suggested: Bool }
+
+pub data TeamName { key id: Text, name: Text }
+
+// Archived teams are left out of all of this.
+pub data Survey {
+  kind: KindSummary,
+  abilities: List<Demand>,  // All that can be ticked, with the most needed first.
+  teams: List<TeamName>,    // Those that have built one.
+  builds: List<Build>,
+}
+
+export query get(_user: User, db: State, kind_id: Text) -> Survey { of_kind(db, kind_id) }
+
+pub fn of_kind(db: State, kind_id: Str) -> Survey {
+  builds = db.builds(kind_id)
+  abilities = catalog.abilities_for(db, kind_id).map(ability => Demand {
+    id: ability.id,
+    name: ability.wording.name,
+    description: ability.wording.description,
+    team_count: needs.teams_needing(builds, ability.id).size,
+    is_suggested: needs.is_suggested(builds, ability.id),
+  })
+
+  team_ids = Set.of(builds.map(build => build.team_id))
+  teams = team_ids.map(id => TeamName { id, name: access.team(db, id).profile.name })
+  Survey {
+    kind: catalog.summary(db, kind_id),
+    abilities: abilities.sorted_by(ability => -ability.team_count),
+    teams: teams.sorted_by(team => unicode.name_key(team.name)),
+    builds,
+  }
+}

@@ -1,0 +1,82 @@
+import test_tabs { BrowserTab, css }
+import server/scenarios { TestClient, becomes_true }
+import ./account { joined }
+import ./catalog { entry_named, keeper }
+import ./main { play }
+import ./teams
+import ./teams { leave_team, new_team, TestTeam }
+
+with scenarios
+
+pub data Studio { kind_id: Text, moth: TestTeam, otter: TestTeam, wren: TestTeam }
+
+// Three teams need date ranges. Three components need a time of day, but two of them are Wren's.
+// Three teams have dark mode, but Moth can do without it, and needs it only in a dialog.
+pub fn studio() -> Studio {
+  (wren, otter, moth) = (new_team("Wren"), new_team("Otter"), new_team("Moth"))
+  _ = wren.build("Trip dates", ["Date ranges", "Time of day"])
+  _ = wren.build("Alarm", ["Time of day", "Dark mode"], spare: ["Date ranges"])
+  _ = otter.build("Booking", ["Date ranges", "Time of day", "Dark mode"])
+  _ = moth.build("Term dates", ["Date ranges"], spare: ["Dark mode", "Typed entry"])
+  _ = moth.build("Lightbox", ["Dark mode"], kind: "Dialog")
+  Studio { kind_id: entry_named(wren.student, "Date picker").id, moth, otter, wren }
+}
+
+pub fn Studio.open(self, client: TestClient) -> BrowserTab { client.open_tab("/kinds/{@kind_id}") }
+
+fn suggested(tab: BrowserTab) -> List<Text> { tab.texts(css(".needs .suggested")) }
+
+test "the table counts each team once, and suggests what three teams need" with test_tabs {
+  play(() => {
+    tab = studio().open(joined("ann"))
+    expect tab.is_visible("4 homemade components from 3 teams")
+    expect tab.texts(css(".needs th")) == ["Ability", "Needed by", "Moth", "Otter", "Wren"]
+    expect tab.texts(css(".needs tbody tr:has(.ability)")) == [
+      "Date ranges 3 teams Needed Needed Needed",
+      "Time of day 2 teams No Needed Needed",
+      "Dark mode 2 teams Spare Needed Needed",
+      "Typed entry 0 teams Spare No No",
+    ]
+    expect tab.count(css(".needs .pips .on")) == 7
+    expect tab.count(css(".needs .mark.needed")) == 7 and tab.count(css(".needs .mark.spare")) == 2
+    expect suggested(tab) == ["Date ranges"]
+  })
+}
+
+test "the suggestion follows a team that's archived, restored or left" with test_tabs {
+  play(() => {
+    (world, kim) = (studio(), keeper())
+    tab = world.open(kim)
+    kim.send(Server.teams.set_archived(world.moth.id, true))
+    expect becomes_true(15s, () => suggested(tab).is_empty())
+    kim.send(Server.teams.set_archived(world.moth.id, false))
+    expect becomes_true(15s, () => suggested(tab) == ["Date ranges"])
+    leave_team(world.otter.student, world.otter.id)
+    expect becomes_true(15s, () => suggested(tab).is_empty())
+  })
+}
+
+test "one student can't be counted three times by starting team after team" {
+  play(() => {
+    ann = joined("ann")
+    names: List<state.Name> = ["Wren", "Otter", "Moth"]
+    for name in names {
+      if ann.send(Server.account.me()).team is some(last) { leave_team(ann, last.id) }
+      team = TestTeam { id: ann.send(Server.teams.start(state.Profile { name })), student: ann }
+      _ = team.build("Trip dates", ["Date ranges"])
+    }
+
+    most_needed = copy ann.send(Server.survey.get(entry_named(ann, "Date picker").id)).abilities[0]
+    expect most_needed.team_count == 1 and not most_needed.is_suggested
+  })
+}
+
+test "a kind that nobody has built says so" with test_tabs {
+  play(() => {
+    ann = joined("ann")
+    tab = ann.open_tab("/kinds/{entry_named(ann, "Slider").id}")
+    expect tab.is_visible("No team has registered one yet.")
+    tab.visit("/kinds/nonsense")
+    expect tab.is_visible("That kind of component isn't on the common list.")
+  })
+}
