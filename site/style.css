@@ -51,6 +51,15 @@
 .check-row small { display: block; font-weight: 400; color: var(--muted-foreground) }
 .spare-toggle { margin-inline-start: auto; font-size: 0.875rem; color: var(--muted-foreground) }
 
+/* The shared version, beside where your team stands. */
+.panels { display: grid; gap: 1.25rem; grid-template-columns: repeat(auto-fit, minmax(min(100%, 22rem), 1fr)) }
+.panels h2 { display: flex; align-items: center; gap: 0.5rem }
+.panels footer { margin-top: auto }
+.badge.dashed { background: none; outline: 1px dashed var(--primary-text); outline-offset: -1px; color: var(--primary-text) }
+.history { margin-inline: 0.375rem 0; padding: 0; list-style: none }
+.history > li { --gap: 0.625rem; position: relative; padding-block: 0 1.5rem; padding-inline-start: 1.5rem; border-inline-start: 2px solid var(--border) }
+.history > li::before { content: ""; position: absolute; inset-inline-start: -7px; top: 0.3rem; width: 12px; height: 12px; border-radius: 50%; background: var(--primary-text) }
+
 /* The table of who needs what. */
 .needs tr:has(.suggested) { --row-background: var(--tint) }
 .needs .suggested { font-weight: 600 }

@@ -6,6 +6,7 @@ import ./main { play }
 import ./people { invited }
 import ./teams { new_team, TestTeam }
 import ./catalog { entry_named }
+import ./versions { publishing }
 import ./state { Name, Profile, Wording }
 import ./membership { id_of, new_teammate }
 
@@ -72,6 +73,7 @@ fn set_up_users(name: Str) -> Customer {
     staff_only: [
       "/_calls/people/*",
       "/_calls/teams/set_archived",
+      "/_calls/versions/*",
       "/_calls/catalog/* except /_calls/catalog/list /_calls/catalog/checklist",
     ],
     refused: [(signed_out, "/_calls/account/me"), (clerk, only_for_admins)],
@@ -88,8 +90,10 @@ fn set_up_team(name: Str, user: TestClient, admin: TestClient) {
   mate.send(Server.membership.ask(team.id))
   user.send(Server.membership.turn_down(team.id, id_of(mate)))
   applicant.send(Server.membership.ask(team.id))
-  _ = team.build(team_name, ["Date ranges"])
-  admin.send(Server.catalog.add(:one_kind(entry_named(user, "Slider").id), Wording {
-    name: team_name,
-  }))
+
+  kind = Name.of("Kind {name}") else panic("that's short enough")
+  admin.send(Server.catalog.add(:kinds, Wording { name: kind }))
+  admin.send(Server.catalog.add(:one_kind(entry_named(user, kind).id), Wording { name: team_name }))
+  _ = team.build(team_name, ["Dark mode"], kind: kind)
+  admin.send(publishing(admin, ["Dark mode"], kind))
 }

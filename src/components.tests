@@ -14,7 +14,7 @@ fn saved(client: TestClient, id: Str) -> Registered {
   client.send(Server.components.get(id)).component
 }
 
-fn chips(label: Str) -> Text { css(".chips[aria-label='{label}'] li") }
+pub fn chips(label: Str) -> Text { css(".chips[aria-label='{label}'] li") }
 
 test "a team registers a component, edits it and removes it" with test_tabs {
   play(() => {

@@ -18,6 +18,7 @@ pub State is saved_state.Stored {
       memberships: _,
       requests,
       components,
+      versions,
     } = after
 
     is_keeper = tx.role >= Role.keeper.rank()
@@ -58,6 +59,17 @@ pub State is saved_state.Stored {
     kept_needs =
       tx.keeps_rule("only a team can change its components and its needs", only_own_components)
     proved require kept_needs
+
+    versions_untouched = versions.all_changes(before.versions, (_, _, _) => false)
+    kept_publishing = tx.keeps_rule("only a keeper publishes", is_keeper or versions_untouched)
+    proved require kept_publishing
+
+    abilities_are_fixed = versions.all_changes(
+      before.versions,
+      (_, was, now) => was is none or was?.abilities == now?.abilities,
+    )
+    kept_versions = tx.keeps_rule("a published version keeps its abilities", abilities_are_fixed)
+    proved require kept_versions
 
     tx.guard_rule("nothing that's in use leaves the common list", keeps_used_entries(before, after))
   }

@@ -113,6 +113,17 @@ pub ComponentIndexes is store.Indexes<Text, Component> {
   }
 }
 
+// ## The shared library
+
+pub data Announcement { notes: Notes = "", link: Link? = none }
+
+pub data Version {
+  abilities: List<Text>,
+  announcement: Announcement,
+  publisher_id: Text,
+  published_at: Moment,
+}
+
 // ## The tables
 
 pub type State {
@@ -129,6 +140,8 @@ pub type State {
   pub requests: store.Table<Text, Private<JoinRequest>, store.InMemory, RequestIndexes> =
     store.Table(),
   pub components: store.Table<Text, Component, store.InMemory, ComponentIndexes> = store.Table(),
+  // By kind and number. Each kind's are numbered from 1.
+  pub versions: store.Table<(Text, Int), Version> = store.Table(),
 }
 
 pub State is store.Tables
@@ -143,12 +156,12 @@ pub fn State.member_count(self, team_id: Str) -> Int {
 
 // The components that count for a kind, which are those of the teams that aren't archived.
 pub fn State.builds(self, kind_id: Str) -> List<Build> {
-  claim every id, saved in @components.contents() {
+  claim every _, saved in @components.contents() {
     if saved.kind_id == kind_id and @is_active(saved.team_id) { result.has(saved.build()) }
   }
 
   claim every build in result {
-    @is_active(build.team_id) and any id, saved in @components.contents() {
+    @is_active(build.team_id) and any _, saved in @components.contents() {
       saved.kind_id == kind_id and saved.build() == build
     }
   }
@@ -157,9 +170,14 @@ pub fn State.builds(self, kind_id: Str) -> List<Build> {
   of_kind.filter(saved => @is_active(saved.team_id)).map(saved => saved.build())
 }
 
+// It's 0 until a version has been published.
+pub fn State.latest_number(self, kind_id: Str) -> Int { @versions.count_under(kind_id) }
+
 // Whether anything refers to this kind or ability.
 pub fn State.is_in_use(self, entry_id: Str) -> Bool {
   @components.all().values().any(it => it.kind_id == entry_id or it.details.abilities.has(entry_id))
+    or @latest_number(entry_id) > 0
+    or @versions.all().values().any(it => it.abilities.has(entry_id))
 }
 
 pub const database = saved_state.Database<State>.new()

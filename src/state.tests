@@ -17,7 +17,17 @@ fn sample_state() -> State {
 
   sample.requests.insert("di", request_to("wren"))
   sample.components.insert("trip", picker_by("wren"))
+  sample.versions.insert(("picker", 1), version_with(["ranges"]))
   sample
+}
+
+fn version_with(abilities: List<Text>) -> Version {
+  Version {
+    abilities,
+    announcement: Announcement {},
+    publisher_id: keeper,
+    published_at: Moment.epoch(),
+  }
 }
 
 fn picker_by(team_id: Str) -> Component {
@@ -100,4 +110,11 @@ test "only a team can change its components and its needs" {
 test "nothing that's in use leaves the common list" {
   expect not is_allowed(keeper, db => db.kinds.remove("picker"))
   expect not is_allowed(keeper, db => db.abilities.remove("ranges"))
+}
+
+test "only a keeper publishes, and a published version keeps its abilities" {
+  expect is_allowed(keeper, db => db.versions.put(("picker", 2), version_with([])))
+  expect not is_allowed("ann", db => db.versions.put(("picker", 2), version_with([])))
+  expect not is_allowed(keeper, db => db.versions.put(("picker", 1), version_with([])))
+  expect not is_allowed(keeper, db => db.versions.remove(("picker", 1)))
 }

@@ -7,6 +7,8 @@ import ./access
 import ./catalog
 import ./catalog { KindSummary }
 import ./state { State }
+import ./versions
+import ./versions { Published }
 
 pub data Demand { key id: Text, name: Text, description: Text, team_count: Int, is_suggested: Bool }
 
@@ -18,6 +20,7 @@ pub data Survey {
   abilities: List<Demand>,  // All that can be ticked, with the most needed first.
   teams: List<TeamName>,    // Those that have built one.
   builds: List<Build>,
+  versions: List<Published>,  // The newest comes first.
 }
 
 export query get(_user: User, db: State, kind_id: Text) -> Survey { of_kind(db, kind_id) }
@@ -39,5 +42,6 @@ pub fn of_kind(db: State, kind_id: Str) -> Survey {
     abilities: abilities.sorted_by(ability => -ability.team_count),
     teams: teams.sorted_by(team => unicode.name_key(team.name)),
     builds,
+    versions: versions.history(db, kind_id),
   }
 }

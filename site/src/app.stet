@@ -9,6 +9,7 @@ import ./component_form
 import ./component_screen
 import ./kind_screen
 import ./people_screen
+import ./publish_screen
 import ./reset_screens
 import ./sign_in { SignInForm }
 import ./team_screen

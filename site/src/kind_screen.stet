@@ -5,6 +5,7 @@ import ../../src/survey
 import ./layout { Shell }
 import ./needs_table { NeedsTable }
 import ./parts { KindHeading }
+import ./version_panel { History, VersionPanel }
 
 view KindScreen(id: Text) at "/kinds/{id}" in Shell {
   live me = await Server.account.me()
@@ -21,8 +22,12 @@ view KindScreen(id: Text) at "/kinds/{id}" in Shell {
       <a class="button" href="/register/{id}"><Icon name={icons.plus}/>"Register yours"</a>
     }
   </KindHeading>
+  <div class="panels"><VersionPanel survey={@found} is_keeper={@me.is_keeper}/></div>
   <section>
     <h2>"Who needs what"</h2>
     <NeedsTable survey={@found} own_team_id={@me.team?.id}/>
   </section>
+  if @found.versions.size > 1 {
+    <section><h2>"History"</h2><History survey={@found} is_keeper={@me.is_keeper}/></section>
+  }
 }

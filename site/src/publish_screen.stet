@@ -1,0 +1,99 @@
+// Where a keeper adjusts the suggestion and publishes it.
+import calls
+import editing { Draft }
+import router
+import widgets/toasts
+import ../../src/account
+import ../../src/survey { Survey }
+import ../../src/versions { Basis, Release }
+import ./layout { Shell }
+import ./needs_table { Tally }
+import ./parts { KindHeading, RemovedTicks }
+import ./surveys { latest_number, published_ids, suggested_ids, unpublished_ids }
+import ./version_panel { AnnouncementFields }
+
+view PublishScreen(id: Text) at "/kinds/{id}/publish" in Shell {
+  live me = await Server.account.me()
+  live found = await Server.survey.get(id)
+
+  <title>"Publish a version"</title>
+  <KindHeading
+    kind={@found.kind}
+    title="Shape version {latest_number(@found) + 1}"
+    subtitle={@found.kind.name}
+  />
+  if @me.is_keeper {
+    <PublishForm survey={@found}/>
+  } else {
+    <p class="alert">"Only the library's keeper can publish a version."</p>
+  }
+}
+
+view PublishForm(survey: Survey) {
+  live kind_id = survey.kind.id
+  live latest = latest_number(survey)
+  live decision =
+    calls.deciding_on(Basis { kind_id: @kind_id, latest_number: @latest, builds: survey.builds })
+
+  // Teams may rely on what's already published, so only the keeper takes any of that away.
+  var draft = Draft<Release>.blank().preset((edit new) => {
+    new.abilities.set(published_ids(survey) + unpublished_ids(survey))
+  })
+
+  <form
+    edits={edit @draft}
+    key={@kind_id}
+    on.submit={
+      await Server.versions.publish(@decision.seen, form)
+      toasts.show("It's published. Each team can now see where it stands.", kind: :success)
+      router.push("/kinds/{@kind_id}")
+    }
+  >
+    <div class="with-aside">
+      <AbilityBoxes ticks={edit @draft.abilities} survey={survey}/>
+      <div class="stack">
+        <AnnouncementFields announcement={edit @draft.announcement}/>
+        <div class="row">
+          <button class="primary">"Publish version {@latest + 1}"</button>
+          <button type="button" on.click={router.push("/kinds/{@kind_id}")}>"Cancel"</button>
+        </div>
+        <small class="muted">"A version's abilities can't be changed once it's published."</small>
+      </div>
+    </div>
+  </form>
+}
+
+view AbilityBoxes(edit ticks: Draft<List<Text>>, survey: Survey) {
+  live suggested = suggested_ids(survey)
+
+  <fieldset name="abilities" class="card checklist">
+    <legend>"What goes in?"</legend>
+    <p class="muted">
+      "Add or leave out whatever you judge best. "
+      if not @suggested.is_empty() {
+        <button type="button" class="link" on.click={@ticks.set(@suggested)}>
+          "Tick just the suggestion"
+        </button>
+      }
+    </p>
+    for ability in survey.abilities {
+      <div class="check-row">
+        <label>
+          <input
+            type="checkbox"
+            aria-label={ability.name}
+            value={ability.id}
+            checked={edit @ticks}
+          />
+          <span>{ability.name} <small>{ability.description}</small></span>
+        </label>
+        if published_ids(survey).has(ability.id) {
+          <span class="badge">"In version {latest_number(survey)}"</span>
+        }
+        if ability.is_suggested { <span class="badge primary">"Suggested"</span> }
+        <Tally count={ability.team_count}/>
+      </div>
+    }
+    <RemovedTicks ticks={edit @ticks} listed={survey.abilities.map(it => it.id)}/>
+  </fieldset>
+}

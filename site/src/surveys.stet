@@ -1,0 +1,24 @@
+// What the screens read off a Survey.
+import ../../src/survey { Survey }
+
+// The names of these abilities, with the most needed first.
+pub fn names_of(survey: Survey, ids: [Text]) -> List<Text> {
+  survey.abilities.filter(ability => ids.has(ability.id)).map(ability => ability.name)
+}
+
+pub fn suggested_ids(survey: Survey) -> List<Text> {
+  survey.abilities.filter(ability => ability.is_suggested).map(ability => ability.id)
+}
+
+pub fn published_ids(survey: Survey) -> List<Text> { survey.versions.first()?.abilities else [] }
+
+pub fn latest_number(survey: Survey) -> Int { survey.versions.first()?.number else 0 }
+
+// The abilities that are suggested, and aren't in the latest version.
+pub fn unpublished_ids(survey: Survey) -> List<Text> {
+  without(suggested_ids(survey), published_ids(survey))
+}
+
+pub fn without(ids: [Text], left_out: [Text]) -> List<Text> {
+  ids.filter(id => not left_out.has(id))
+}

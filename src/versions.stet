@@ -1,0 +1,74 @@
+// The shared versions, which a keeper publishes.
+import calls { Edit, Seen }
+import server/backend { Staff, Tx }
+import ../share/needs { Build }
+import ./account
+import ./catalog
+import ./state { Announcement, State, Version }
+
+pub data Published {
+  key number: Int,
+  abilities: List<Text>,
+  announcement: Announcement,
+  publisher: Text,
+  published_at: Moment,
+}
+
+// What a keeper had in front of them when they chose to publish.
+pub data Basis { kind_id: Text, latest_number: Int, builds: List<Build> }
+
+pub data Release { abilities: List<Text>, announcement: Announcement }
+
+export mutation publish(
+  keeper: Staff,
+  edit db: State,
+  edit tx: Tx,
+  seen: Seen<Basis>,
+  release: Release,
+) {
+  kind_id = seen.value.kind_id
+  _ = catalog.kind(db, kind_id)
+  latest_number = db.latest_number(kind_id)
+  seen.check_unchanged(
+    Basis { kind_id, latest_number, builds: db.builds(kind_id) },
+    message: "A team's needs or the latest version have changed. Look again, and then publish.",
+  )
+
+  abilities = catalog.checked_ticks(db, kind_id, release.abilities)
+  if db.versions.get((kind_id, latest_number))?.abilities == abilities {
+    fail calls.invalid(
+      "Version {latest_number} already has exactly these abilities.",
+      field: "abilities",
+    )
+  }
+
+  db.versions.insert((kind_id, latest_number + 1), Version {
+    abilities,
+    announcement: release.announcement,
+    publisher_id: keeper.id,
+    published_at: tx.now,
+  })
+}
+
+// Only the notes and the link can be corrected. Other abilities take a new version.
+export mutation amend(
+  _: Staff,
+  edit db: State,
+  kind_id: Text,
+  number: Int,
+  change: Edit<Announcement>,
+) -> Announcement {
+  saved = db.versions.get((kind_id, number)) else fail calls.not_found("There's no such version.")
+  announcement = change.over(saved.announcement)
+  db.versions.put((kind_id, number), Version { ..saved, announcement })
+  announcement
+}
+
+// The newest comes first.
+pub fn history(db: State, kind_id: Str) -> List<Published> {
+  db.versions.all().under(kind_id).reversed().map(row => {
+    Version { abilities, announcement, publisher_id, published_at } = row.value()
+    publisher = account.name_of(db, publisher_id)
+    Published { number: row.key().1, abilities, announcement, publisher, published_at }
+  })
+}

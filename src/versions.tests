@@ -1,0 +1,122 @@
+import calls { Edit, ExportCall, Seen }
+import tasks
+import test_tabs { css }
+import server/scenarios { TestClient, kill, start }
+import ./account { signed_in }
+import ./catalog { entry_named, ids_of, keeper }
+import ./components { chips }
+import ./main { play }
+import ./survey { studio }
+
+with scenarios
+
+// The call that publishes a version, from what the client sees now.
+pub fn publishing(
+  client: TestClient,
+  abilities: [Str],
+  kind: Str = "Date picker",
+) -> ExportCall<()> {
+  seen = client.send(Server.survey.get(entry_named(client, kind).id))
+  basis = Basis { kind_id: seen.kind.id, latest_number: seen.versions.size, builds: seen.builds }
+  Server.versions.publish(Seen.of(basis), Release {
+    abilities: ids_of(client, abilities),
+    announcement: Announcement {},
+  })
+}
+
+pub fn publish_as(kim: TestClient, abilities: [Str]) { kim.send(publishing(kim, abilities)) }
+
+fn date_pickers(client: TestClient) -> List<Published> {
+  client.send(Server.survey.get(entry_named(client, "Date picker").id)).versions
+}
+
+test "a keeper adjusts the suggestion, publishes it, and then publishes another" with test_tabs {
+  play(() => {
+    tab = studio().open(keeper())
+    expect tab.texts(chips("What 3 or more teams need")) == ["Date ranges"]
+    tab.click("Shape version 1")
+    expect tab.is_checked("Date ranges") and tab.count(css("input:checked")) == 1
+    tab.click("Date ranges")
+    tab.click("Publish version 1")
+    expect tab.is_visible("Tick at least one ability.")
+    tab.click("Dark mode")
+    tab.type("Notes for the teams (optional)", "Ranges to folow.")
+    tab.click("Publish version 1")
+    expect tab.texts(chips("What it can do")) == ["Dark mode"]
+    expect tab.texts(chips("Suggested, and not in it")) == ["Date ranges"]
+    tab.click("Edit version 1's notes")
+    tab.type("Notes for the teams (optional)", "Ranges to follow.")
+    tab.click("Save")
+    expect tab.is_visible("Ranges to follow.")
+
+    tab.click("Shape version 2")
+    expect tab.is_checked("Date ranges") and tab.is_checked("Dark mode")
+    tab.click("Tick just the suggestion")
+    tab.click("Publish version 2")
+    expect tab.is_visible("Shared version 2")
+      and tab.texts(chips("What it can do")) == ["Date ranges"]
+    expect tab.texts(chips("Added")) == ["Date ranges", "Dark mode"]
+    expect tab.texts(chips("Dropped")) == ["Dark mode"]
+  })
+}
+
+test "a student can't publish a version, or edit its notes" with test_tabs {
+  play(() => {
+    world = studio()
+    ann = copy world.wren.student
+    expect publish_as(ann, ["Date ranges"]) fails e and e.kind is :forbidden
+    publish_as(keeper(), ["Date ranges"])
+    change = Edit.of(Announcement {}, Announcement { link: "https://example.com" })
+    expect ann.send(Server.versions.amend(world.kind_id, 1, change)) fails e
+      and e.kind is :forbidden
+    tab = world.open(ann)
+    expect not tab.is_visible("Shape version 2") and not tab.is_visible("Edit version 1's notes")
+  })
+}
+
+test "a version has abilities of its own kind, and differs from the last" {
+  play(() => {
+    kim = keeper()
+    expect publish_as(kim, ["Sorting"]) fails e and e.kind is :invalid
+    publish_as(kim, ["Date ranges", "Dark mode"])
+    expect publish_as(kim, ["Dark mode", "Date ranges"]) fails e
+      and e.message == "Version 1 already has exactly these abilities."
+    expect kim.send(
+      Server.catalog.remove(Seen.of(entry_named(kim, each("Dark mode", "Date picker"))))
+    ) fails e and e.message.contains("is in use")
+  })
+}
+
+test "a keeper doesn't publish on needs that have changed since they looked" {
+  play(() => {
+    (world, kim) = (studio(), keeper())
+    stale = publishing(kim, ["Date ranges"])
+    _ = world.moth.build("Timer", ["Time of day"])
+    expect kim.send(stale) fails e and e.code == "changed_elsewhere"
+  })
+}
+
+test "when two keepers publish at once, only one makes version 1" {
+  play(() => {
+    simulate(only: [], () => {
+      keepers = [keeper(), signed_in("admin")]
+      calls = [publishing(keepers[0], ["Date ranges"]), publishing(keepers[1], ["Dark mode"])]
+      replies = tasks.map_index(2, i => keepers[i].post_call(calls[i]))
+      expect replies.count(reply => reply.status() == 200) == 1
+      expect date_pickers(keepers[0]).size == 1
+    })
+  })
+}
+
+test "a version is published once, even if the server crashes or its disk fails" {
+  play(() => {
+    kim = keeper()
+    (same_press, call) =
+      (kim.with_header("idempotency-key", "k1"), publishing(kim, ["Date ranges"]))
+    _ = simulate(() => same_press.post_call(call))
+    same_press.send(call)
+    kill()
+    start([])
+    expect date_pickers(kim).map(version => version.number) == [1]
+  })
+}
