@@ -38,7 +38,7 @@
 .prompt > p { flex: 1 1 16rem }
 
 /* Abilities' names under a label. */
-.chips h3 { margin-bottom: 0.375rem; font-size: 0.8125rem; font-weight: 500; color: var(--muted-foreground) }
+.chips h3, .losses h3 { margin-bottom: 0.375rem; font-size: 0.8125rem; font-weight: 500; color: var(--muted-foreground) }
 .chips ul { display: flex; flex-wrap: wrap; gap: 0.375rem; margin: 0; padding: 0; list-style: none }
 .chips .badge { font-size: 0.875rem; white-space: normal }
 
@@ -59,6 +59,20 @@
 .history { margin-inline: 0.375rem 0; padding: 0; list-style: none }
 .history > li { --gap: 0.625rem; position: relative; padding-block: 0 1.5rem; padding-inline-start: 1.5rem; border-inline-start: 2px solid var(--border) }
 .history > li::before { content: ""; position: absolute; inset-inline-start: -7px; top: 0.3rem; width: 12px; height: 12px; border-radius: 50%; background: var(--primary-text) }
+
+/* Where a team stands. Each verdict has one color, wherever it's shown. */
+.waiting { --tone: var(--muted-foreground) }
+.blocked { --tone: light-dark(#b4470f, #f5a068) }
+.ready { --tone: light-dark(#15753f, #62d391) }
+.switched { --tone: var(--primary-text) }
+.verdict { font-size: 0.875rem; font-weight: 600; white-space: nowrap; color: var(--tone) }
+.verdict::before { content: ""; display: inline-block; width: 0.5rem; height: 0.5rem; margin-inline-end: 0.4rem; border-radius: 50%; background: currentColor; vertical-align: 0.05em }
+.standing { border-top: 3px solid var(--tone) }
+.headline { font-size: 1.0625rem }
+.losses ul, .forecast ul { display: grid; gap: 0.375rem; margin: 0; padding: 0; list-style: none }
+.losses li { display: flex; flex-wrap: wrap; align-items: center; justify-content: space-between; gap: 0.25rem 1rem; padding: 0.375rem 0.75rem; border-radius: var(--radius); background: var(--muted); font-weight: 500 }
+.losses.needed li { background: light-dark(#fdeee3, #3a2418) }
+.forecast ul { max-height: 40vh; overflow: auto }
 
 /* The table of who needs what. */
 .needs tr:has(.suggested) { --row-background: var(--tint) }

@@ -1,11 +1,14 @@
 // What the server saves. rules.stet says how it may change, and access.stet who may do what.
 part rules
+part standing
 
 import unicode
 import server/members
 import server/private_rows { Private }
 import server/saved_state
 import server/store
+import ../share/fit
+import ../share/fit { Fit, Verdict }
 import ../share/links
 import ../share/needs { Build }
 import ./roles { Role }
@@ -153,25 +156,6 @@ pub fn State.asked_team_id(self, user_id: Str) -> Text? { @requests.get(user_id)
 pub fn State.member_count(self, team_id: Str) -> Int {
   @memberships.count_by(it => it.team, team_id)
 }
-
-// The components that count for a kind, which are those of the teams that aren't archived.
-pub fn State.builds(self, kind_id: Str) -> List<Build> {
-  claim every _, saved in @components.contents() {
-    if saved.kind_id == kind_id and @is_active(saved.team_id) { result.has(saved.build()) }
-  }
-
-  claim every build in result {
-    @is_active(build.team_id) and any _, saved in @components.contents() {
-      saved.kind_id == kind_id and saved.build() == build
-    }
-  }
-
-  of_kind = @components.all_with_key(it => it.kind, kind_id).values()
-  of_kind.filter(saved => @is_active(saved.team_id)).map(saved => saved.build())
-}
-
-// It's 0 until a version has been published.
-pub fn State.latest_number(self, kind_id: Str) -> Int { @versions.count_under(kind_id) }
 
 // Whether anything refers to this kind or ability.
 pub fn State.is_in_use(self, entry_id: Str) -> Bool {

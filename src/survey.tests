@@ -2,9 +2,11 @@ import test_tabs { BrowserTab, css }
 import server/scenarios { TestClient, becomes_true }
 import ./account { joined }
 import ./catalog { entry_named, keeper }
+import ./components { chips }
 import ./main { play }
 import ./teams
 import ./teams { leave_team, new_team, TestTeam }
+import ./versions { publish_as }
 
 with scenarios
 
@@ -78,5 +80,62 @@ test "a kind that nobody has built says so" with test_tabs {
     expect tab.is_visible("No team has registered one yet.")
     tab.visit("/kinds/nonsense")
     expect tab.is_visible("That kind of component isn't on the common list.")
+  })
+}
+
+// ## Where each team stands
+
+pub fn needed_losses(tab: BrowserTab) -> List<Text> { tab.texts(css(".losses.needed li span")) }
+
+pub fn spare_losses(tab: BrowserTab) -> List<Text> {
+  tab.texts(css(".losses:not(.needed) li span"))
+}
+
+pub fn own_verdict(tab: BrowserTab) -> Text { tab.texts(css(".standing .verdict")).join("") }
+
+test "each team sees whether it can switch, and exactly what it would lose" with test_tabs {
+  play(() => {
+    world = studio()
+    publish_as(keeper(), ["Date ranges", "Dark mode", "Keyboard control"])
+
+    wren = world.open(world.wren.student)
+    expect own_verdict(wren) == "Missing needs"
+      and wren.is_visible("Version 1 lacks 1 ability that you need.")
+    expect needed_losses(wren) == ["Time of day"] and spare_losses(wren).is_empty()
+    expect wren.texts(chips("You keep")) == ["Date ranges", "Dark mode"]
+    expect wren.texts(chips("You gain")) == ["Keyboard control"]
+
+    moth = world.open(world.moth.student)
+    expect own_verdict(moth) == "Ready to switch" and not moth.is_visible("You lose nothing.")
+    expect needed_losses(moth).is_empty() and spare_losses(moth) == ["Typed entry"]
+    expect moth.texts(css(".standings tbody tr:has(a)")) == [
+      "Moth Term dates Ready to switch Nothing Typed entry",
+      "Otter Booking Missing needs Time of day Nothing",
+      "Wren Trip dates, Alarm Missing needs Time of day Nothing",
+    ]
+  })
+}
+
+test "nobody is ready before a version is published, but they can see how the suggestion fits"
+    with test_tabs {
+  play(() => {
+    world = studio()
+    moth = world.open(world.moth.student)
+    expect own_verdict(moth) == "No version yet"
+    expect needed_losses(moth).is_empty() and spare_losses(moth) == ["Dark mode", "Typed entry"]
+    expect needed_losses(world.open(world.wren.student)) == ["Time of day", "Dark mode"]
+  })
+}
+
+test "a keeper sees who could switch as they tick" with test_tabs {
+  play(() => {
+    tab = studio().open(keeper())
+    tab.click("Shape version 1")
+    expect tab.is_visible("1 of 3 teams could switch")
+    tab.click("Time of day")
+    expect tab.texts(css(".forecast li"))
+      == ["Moth is covered", "Otter needs Dark mode", "Wren needs Dark mode"]
+    tab.click("Dark mode")
+    expect tab.is_visible("3 of 3 teams could switch")
   })
 }

@@ -5,6 +5,8 @@ import ../../src/survey
 import ./layout { Shell }
 import ./needs_table { NeedsTable }
 import ./parts { KindHeading }
+import ./standing_panel { StandingPanel }
+import ./standings_table { StandingsTable }
 import ./version_panel { History, VersionPanel }
 
 view KindScreen(id: Text) at "/kinds/{id}" in Shell {
@@ -22,11 +24,22 @@ view KindScreen(id: Text) at "/kinds/{id}" in Shell {
       <a class="button" href="/register/{id}"><Icon name={icons.plus}/>"Register yours"</a>
     }
   </KindHeading>
-  <div class="panels"><VersionPanel survey={@found} is_keeper={@me.is_keeper}/></div>
+  <div class="panels">
+    <VersionPanel survey={@found} is_keeper={@me.is_keeper}/>
+    if @found.teams.first_where(team => team.id == @me.team?.id) is some(team) {
+      <StandingPanel survey={@found} team={team}/>
+    }
+  </div>
   <section>
     <h2>"Who needs what"</h2>
     <NeedsTable survey={@found} own_team_id={@me.team?.id}/>
   </section>
+  if not @found.teams.is_empty() {
+    <section>
+      <h2>if @found.versions.is_empty() { "Who has built one" } else { "Who can switch" }</h2>
+      <StandingsTable survey={@found}/>
+    </section>
+  }
   if @found.versions.size > 1 {
     <section><h2>"History"</h2><History survey={@found} is_keeper={@me.is_keeper}/></section>
   }

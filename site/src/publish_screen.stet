@@ -3,13 +3,14 @@ import calls
 import editing { Draft }
 import router
 import widgets/toasts
+import ../../share/fit
 import ../../src/account
 import ../../src/survey { Survey }
 import ../../src/versions { Basis, Release }
 import ./layout { Shell }
 import ./needs_table { Tally }
 import ./parts { KindHeading, RemovedTicks }
-import ./surveys { latest_number, published_ids, suggested_ids, unpublished_ids }
+import ./surveys { latest_number, names_of, published_ids, suggested_ids, unpublished_ids }
 import ./version_panel { AnnouncementFields }
 
 view PublishScreen(id: Text) at "/kinds/{id}/publish" in Shell {
@@ -51,7 +52,8 @@ view PublishForm(survey: Survey) {
   >
     <div class="with-aside">
       <AbilityBoxes ticks={edit @draft.abilities} survey={survey}/>
-      <div class="stack">
+      <div class="stack sticky">
+        <Forecast survey={survey} offered={@draft.abilities.value() else []}/>
         <AnnouncementFields announcement={edit @draft.announcement}/>
         <div class="row">
           <button class="primary">"Publish version {@latest + 1}"</button>
@@ -96,4 +98,25 @@ view AbilityBoxes(edit ticks: Draft<List<Text>>, survey: Survey) {
     }
     <RemovedTicks ticks={edit @ticks} listed={survey.abilities.map(it => it.id)}/>
   </fieldset>
+}
+
+// What the ticks so far would mean for each team.
+view Forecast(survey: Survey, offered: List<Text>) {
+  live outcomes = survey.teams.map(team => (copy team, fit.compare(survey.builds, team.id, offered).missing))
+  live ready_count = @outcomes.count(((_, missing)) => missing.is_empty())
+
+  <div class="card stack forecast">
+    <h2 role="status">"{@ready_count} of {survey.teams.size.with_noun("team", "teams")} could switch"</h2>
+    <ul>
+      for outcome in @outcomes key outcome.0.id {
+        (team, missing) = outcome
+        <li>
+          <span class="verdict" class.ready={missing.is_empty()} class.blocked={not missing.is_empty()}>{team.name}</span>
+          <small class="muted">
+            if missing.is_empty() { " is covered" } else { " needs {names_of(survey, missing).join(", ")}" }
+          </small>
+        </li>
+      }
+    </ul>
+  </div>
 }

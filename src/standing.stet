@@ -1,0 +1,59 @@
+// Where a team stands with a kind's shared version, worked out from the saved rows. It isn't saved
+// itself, so it can't fall behind a change of needs or a new version.
+part of state
+
+pub data Standing { verdict: Verdict, fit: Fit }
+
+pub fn State.standing(self, team_id: Str, kind_id: Str) -> Standing {
+  // A team is shown as ready or as switched exactly when nothing that it needs is missing.
+  claim (result.verdict is :ready | :switched)
+    == (@versions.row((kind_id, @latest_number(kind_id))) is some(latest) and @covers(latest, team_id, kind_id))
+
+  latest = @versions.get((kind_id, @latest_number(kind_id)))
+  compared = fit.compare(@builds_by(team_id, kind_id), team_id, latest?.abilities else [])
+  Standing {
+    verdict: fit.verdict(is_published: latest is not none, is_covered: compared.missing.is_empty(), uses_latest: false),
+    fit: compared,
+  }
+}
+
+// This reads the saved components themselves, and shares nothing with the code that it judges.
+spec fn State.covers(self, version: Version, team_id: Str, kind_id: Str) -> Bool {
+  every _, saved in @components.contents() {
+    if saved.team_id == team_id and saved.kind_id == kind_id {
+      every id in saved.details.abilities { saved.details.spare.has(id) or version.abilities.has(id) }
+    }
+  }
+}
+
+pub fn State.builds_by(self, team_id: Str, kind_id: Str) -> List<Build> {
+  claim every _, saved in @components.contents() {
+    if saved.team_id == team_id and saved.kind_id == kind_id { result.has(saved.build()) }
+  }
+
+  claim every build in result {
+    any _, saved in @components.contents() { saved.kind_id == kind_id and saved.build() == build }
+  }
+
+  of_team = @components.all_with_key(it => it.team, team_id).values()
+  of_team.filter(saved => saved.kind_id == kind_id).map(saved => saved.build())
+}
+
+// The components that count for a kind, which are those of the teams that aren't archived.
+pub fn State.builds(self, kind_id: Str) -> List<Build> {
+  claim every _, saved in @components.contents() {
+    if saved.kind_id == kind_id and @is_active(saved.team_id) { result.has(saved.build()) }
+  }
+
+  claim every build in result {
+    @is_active(build.team_id) and any _, saved in @components.contents() {
+      saved.kind_id == kind_id and saved.build() == build
+    }
+  }
+
+  of_kind = @components.all_with_key(it => it.kind, kind_id).values()
+  of_kind.filter(saved => @is_active(saved.team_id)).map(saved => saved.build())
+}
+
+// It's 0 until a version has been published.
+pub fn State.latest_number(self, kind_id: Str) -> Int { @versions.count_under(kind_id) }
