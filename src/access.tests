@@ -6,6 +6,7 @@ import ./main { play }
 import ./people { invited }
 import ./teams { new_team, TestTeam }
 import ./catalog { entry_named }
+import ./switching { declaring }
 import ./versions { publishing }
 import ./state { Name, Profile, Wording }
 import ./membership { id_of, new_teammate }
@@ -96,4 +97,8 @@ fn set_up_team(name: Str, user: TestClient, admin: TestClient) {
   admin.send(Server.catalog.add(:one_kind(entry_named(user, kind).id), Wording { name: team_name }))
   _ = team.build(team_name, ["Dark mode"], kind: kind)
   admin.send(publishing(admin, ["Dark mode"], kind))
+  kind_id = entry_named(user, kind).id
+  user.send(Server.switching.set_need(team.id, kind_id, entry_named(user, "Dark mode").id, true))
+  user.send(declaring(team, kind))
+  user.send(Server.switching.take_back(team.id, kind_id, 1))
 }

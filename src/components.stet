@@ -73,11 +73,15 @@ export mutation update(
   details
 }
 
+// A team that has no components of a kind has nothing to have switched from.
 export mutation remove(user: User, edit db: State, seen: Seen<Registered>) {
   id = seen.value.id
   saved = access.own_component(db, user, id)
   seen.check_unchanged(Registered { id, details: saved.details })
   db.components.remove(id)
+  if db.builds_by(saved.team_id, saved.kind_id).is_empty() {
+    db.switches.remove((saved.kind_id, saved.team_id))
+  }
 }
 
 // The form keeps the mark on an ability that has been unticked since, so that's dropped here.

@@ -10,6 +10,7 @@ import ./people
 import ./reset
 import ./state { database }
 import ./survey
+import ./switching
 import ./teams
 import ./versions
 
@@ -29,6 +30,7 @@ pub fn add(edit router: backend.Router) {
   people.add_routes(edit router)
   reset.add_routes(edit router)
   survey.add_routes(edit router)
+  switching.add_routes(edit router)
   teams.add_routes(edit router)
   versions.add_routes(edit router)
   backend.add_sign_out(edit router, database)

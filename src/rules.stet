@@ -19,6 +19,7 @@ pub State is saved_state.Stored {
       requests,
       components,
       versions,
+      switches,
     } = after
 
     is_keeper = tx.role >= Role.keeper.rank()
@@ -71,6 +72,15 @@ pub State is saved_state.Stored {
     kept_versions = tx.keeps_rule("a published version keeps its abilities", abilities_are_fixed)
     proved require kept_versions
 
+    only_own_switches =
+      switches.all_changes(before.switches, (key, _, _) => acts_for(before, tx.user_id, key.1))
+    kept_switches = tx.keeps_rule("only a team can declare that it has switched", only_own_switches)
+    proved require kept_switches
+
+    kept_ready =
+      tx.keeps_rule("a team switches only when it's ready", switches_when_ready(before, after))
+    proved require kept_ready
+
     tx.guard_rule("nothing that's in use leaves the common list", keeps_used_entries(before, after))
   }
 
@@ -100,6 +110,14 @@ fn keeps_used_entries(before: State, after: State) -> Bool {
       before.abilities,
       (id, _, ability) => ability is not none or not after.is_in_use(id),
     )
+}
+
+fn switches_when_ready(before: State, after: State) -> Bool {
+  after.switches.all_changes(before.switches, (key, _, switch) => {
+    (kind_id, team_id) = key
+    number = switch?.number else return true
+    number == before.latest_number(kind_id) and before.standing(team_id, kind_id).verdict is :ready
+  })
 }
 
 // `team_id` is none for a row that isn't there yet, or isn't any longer.

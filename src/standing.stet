@@ -2,18 +2,37 @@
 // itself, so it can't fall behind a change of needs or a new version.
 part of state
 
-pub data Standing { verdict: Verdict, fit: Fit }
+// `switch` may be to an earlier version than the one that `verdict` and `fit` are about.
+pub data Standing { verdict: Verdict, fit: Fit, switch: Declaration? }
+
+pub data Declaration { number: Int, declarer: Text, declared_at: Moment }
 
 pub fn State.standing(self, team_id: Str, kind_id: Str) -> Standing {
   // A team is shown as ready or as switched exactly when nothing that it needs is missing.
   claim (result.verdict is :ready | :switched)
-    == (@versions.row((kind_id, @latest_number(kind_id))) is some(latest) and @covers(latest, team_id, kind_id))
+    == (@versions.row((kind_id, @latest_number(kind_id))) is some(latest)
+      and @covers(latest, team_id, kind_id))
 
-  latest = @versions.get((kind_id, @latest_number(kind_id)))
+  // It's shown as switched only on its own word.
+  claim if result.verdict is :switched {
+    @switches.row((kind_id, team_id))?.number == @latest_number(kind_id)
+  }
+
+  number = @latest_number(kind_id)
+  (latest, switch) = (@versions.get((kind_id, number)), @switches.get((kind_id, team_id)))
   compared = fit.compare(@builds_by(team_id, kind_id), team_id, latest?.abilities else [])
   Standing {
-    verdict: fit.verdict(is_published: latest is not none, is_covered: compared.missing.is_empty(), uses_latest: false),
+    verdict: fit.verdict(
+      is_published: latest is not none,
+      is_covered: compared.missing.is_empty(),
+      uses_latest: switch?.number == number,
+    ),
     fit: compared,
+    switch: switch.map(it => Declaration {
+      number: it.number,
+      declarer: @names.get(it.declarer_id) else "",
+      declared_at: it.declared_at,
+    }),
   }
 }
 
@@ -21,7 +40,9 @@ pub fn State.standing(self, team_id: Str, kind_id: Str) -> Standing {
 spec fn State.covers(self, version: Version, team_id: Str, kind_id: Str) -> Bool {
   every _, saved in @components.contents() {
     if saved.team_id == team_id and saved.kind_id == kind_id {
-      every id in saved.details.abilities { saved.details.spare.has(id) or version.abilities.has(id) }
+      every id in saved.details.abilities {
+        saved.details.spare.has(id) or version.abilities.has(id)
+      }
     }
   }
 }

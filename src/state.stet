@@ -127,6 +127,9 @@ pub data Version {
   published_at: Moment,
 }
 
+// A team's word that it uses this version in place of its own components.
+pub data Switch { number: Int, declarer_id: Text, declared_at: Moment }
+
 // ## The tables
 
 pub type State {
@@ -145,6 +148,8 @@ pub type State {
   pub components: store.Table<Text, Component, store.InMemory, ComponentIndexes> = store.Table(),
   // By kind and number. Each kind's are numbered from 1.
   pub versions: store.Table<(Text, Int), Version> = store.Table(),
+  // By kind and team.
+  pub switches: store.Table<(Text, Text), Switch> = store.Table(),
 }
 
 pub State is store.Tables

@@ -18,6 +18,12 @@ fn sample_state() -> State {
   sample.requests.insert("di", request_to("wren"))
   sample.components.insert("trip", picker_by("wren"))
   sample.versions.insert(("picker", 1), version_with(["ranges"]))
+  sample.switches.insert(("picker", "moth"), switch_to(1))
+
+  // Version 1 covers Wren, but not Otter.
+  var alarm = picker_by("otter")
+  alarm.details.abilities.push("time")
+  sample.components.insert("alarm", alarm)
   sample
 }
 
@@ -117,4 +123,16 @@ test "only a keeper publishes, and a published version keeps its abilities" {
   expect not is_allowed("ann", db => db.versions.put(("picker", 2), version_with([])))
   expect not is_allowed(keeper, db => db.versions.put(("picker", 1), version_with([])))
   expect not is_allowed(keeper, db => db.versions.remove(("picker", 1)))
+}
+
+fn switch_to(number: Int) -> Switch {
+  Switch { number, declarer_id: "", declared_at: Moment.epoch() }
+}
+
+test "only a team can declare that it has switched, and only when it's ready" {
+  expect is_allowed("ann", db => db.switches.put(("picker", "wren"), switch_to(1)))
+  expect not is_allowed(each("bo", keeper), db => db.switches.put(("picker", "wren"), switch_to(1)))
+  expect not is_allowed(each("ann", keeper), db => db.switches.remove(("picker", "moth")))
+  expect not is_allowed("ann", db => db.switches.put(("picker", "wren"), switch_to(each(0, 2))))
+  expect not is_allowed("bo", db => db.switches.put(("picker", "otter"), switch_to(1)))
 }

@@ -109,9 +109,9 @@ test "each team sees whether it can switch, and exactly what it would lose" with
     expect own_verdict(moth) == "Ready to switch" and not moth.is_visible("You lose nothing.")
     expect needed_losses(moth).is_empty() and spare_losses(moth) == ["Typed entry"]
     expect moth.texts(css(".standings tbody tr:has(a)")) == [
-      "Moth Term dates Ready to switch Nothing Typed entry",
-      "Otter Booking Missing needs Time of day Nothing",
-      "Wren Trip dates, Alarm Missing needs Time of day Nothing",
+      "Moth Term dates Its own Ready to switch Nothing Typed entry",
+      "Otter Booking Its own Missing needs Time of day Nothing",
+      "Wren Trip dates, Alarm Its own Missing needs Time of day Nothing",
     ]
   })
 }

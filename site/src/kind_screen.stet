@@ -36,7 +36,9 @@ view KindScreen(id: Text) at "/kinds/{id}" in Shell {
   </section>
   if not @found.teams.is_empty() {
     <section>
-      <h2>if @found.versions.is_empty() { "Who has built one" } else { "Who can switch" }</h2>
+      <h2>
+        if @found.versions.is_empty() { "Who has built one" } else { "Who can switch" }
+      </h2>
       <StandingsTable survey={@found}/>
     </section>
   }

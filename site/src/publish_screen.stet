@@ -102,18 +102,31 @@ view AbilityBoxes(edit ticks: Draft<List<Text>>, survey: Survey) {
 
 // What the ticks so far would mean for each team.
 view Forecast(survey: Survey, offered: List<Text>) {
-  live outcomes = survey.teams.map(team => (copy team, fit.compare(survey.builds, team.id, offered).missing))
+  live outcomes =
+    survey.teams.map(team => (copy team, fit.compare(survey.builds, team.id, offered).missing))
   live ready_count = @outcomes.count(((_, missing)) => missing.is_empty())
 
   <div class="card stack forecast">
-    <h2 role="status">"{@ready_count} of {survey.teams.size.with_noun("team", "teams")} could switch"</h2>
+    <h2 role="status">
+      "{@ready_count} of {survey.teams.size.with_noun("team", "teams")} could switch"
+    </h2>
     <ul>
       for outcome in @outcomes key outcome.0.id {
         (team, missing) = outcome
         <li>
-          <span class="verdict" class.ready={missing.is_empty()} class.blocked={not missing.is_empty()}>{team.name}</span>
+          <span
+            class="verdict"
+            class.ready={missing.is_empty()}
+            class.blocked={not missing.is_empty()}
+          >
+            {team.name}
+          </span>
           <small class="muted">
-            if missing.is_empty() { " is covered" } else { " needs {names_of(survey, missing).join(", ")}" }
+            if missing.is_empty() {
+              " is covered"
+            } else {
+              " needs {names_of(survey, missing).join(", ")}"
+            }
           </small>
         </li>
       }

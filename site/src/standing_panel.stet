@@ -1,7 +1,11 @@
 // Tells a team whether it can switch, and exactly what it would lose.
+import calls
+import widgets/dialog
+import widgets/relative_time { RelativeTime }
 import ../../share/fit
 import ../../share/fit { Fit }
 import ../../src/survey { Survey, SurveyedTeam }
+import ../../src/switching { Offer }
 import ./parts { Chips }
 import ./surveys { latest_number, names_of, suggested_ids }
 import ./verdicts { VerdictBadge }
@@ -12,10 +16,13 @@ pub view StandingPanel(survey: Survey, team: SurveyedTeam) {
   live suggested = suggested_ids(survey)
 
   <article class="card stack standing {@verdict.name}">
-    <header class="row"><h2>"Your team"</h2> <span class="end"><VerdictBadge verdict={@verdict}/></span></header>
+    <header class="row">
+      <h2>"Your team"</h2> <span class="end"><VerdictBadge verdict={@verdict}/></span>
+    </header>
     <p class="headline">
       match @verdict {
-        :waiting if @suggested.is_empty() => "Your needs are counted. There's nothing to switch to yet."
+        :waiting
+          if @suggested.is_empty() => "Your needs are counted. There's nothing to switch to yet."
         :waiting => "Nothing is published yet. This is how the suggestion would suit you."
         :blocked => "Version {@number} lacks {team.standing.fit.missing.size.with_noun("ability", "abilities")} that you need."
         :ready => "Version {@number} has everything that you need."
@@ -23,30 +30,90 @@ pub view StandingPanel(survey: Survey, team: SurveyedTeam) {
       }
     </p>
     if @verdict is not :waiting {
-      <Comparison survey={survey} compared={team.standing.fit}/>
+      <Comparison survey={survey} team_id={team.id} compared={team.standing.fit}/>
     } else if not @suggested.is_empty() {
-      <Comparison survey={survey} compared={fit.compare(survey.builds, team.id, @suggested)}/>
+      <Comparison
+        survey={survey}
+        team_id={team.id}
+        compared={fit.compare(survey.builds, team.id, @suggested)}
+      />
     }
+    <SwitchControls kind_id={survey.kind.id} number={@number} team={team}/>
   </article>
 }
 
-view Comparison(survey: Survey, compared: Fit) {
-  <Losses survey={survey} ids={compared.missing} is_needed={true}/>
-  <Losses survey={survey} ids={compared.given_up} is_needed={false}/>
-  if compared.missing.is_empty() and compared.given_up.is_empty() { <p class="muted">"You lose nothing."</p> }
+view Comparison(survey: Survey, team_id: Text, compared: Fit) {
+  <Losses survey={survey} team_id={team_id} ids={compared.missing} is_needed={true}/>
+  <Losses survey={survey} team_id={team_id} ids={compared.given_up} is_needed={false}/>
+  if compared.missing.is_empty() and compared.given_up.is_empty() {
+    <p class="muted">"You lose nothing."</p>
+  }
   <Chips label="You keep" names={names_of(survey, compared.kept)}/>
   <Chips label="You gain" names={names_of(survey, compared.gained)} tone="success"/>
 }
 
-view Losses(survey: Survey, ids: List<Text>, is_needed: Bool) {
+view Losses(survey: Survey, team_id: Text, ids: List<Text>, is_needed: Bool) {
   if not ids.is_empty() {
     <div class="losses" class.needed={is_needed}>
-      <h3>if is_needed { "You'd lose, and need" } else { "You'd lose, but can do without" }</h3>
+      <h3>
+        if is_needed { "You'd lose, and need" } else { "You'd lose, but can do without" }
+      </h3>
       <ul>
         for ability in survey.abilities if ids.has(ability.id) {
-          <li><span>{ability.name}</span></li>
+          <li>
+            <span>{ability.name}</span>
+            <button
+              class="small"
+              aria-label={
+                if is_needed {
+                  "We can do without {ability.name}"
+                } else {
+                  "We need {ability.name}"
+                }
+              }
+              on.click={
+                await Server.switching.set_need(team_id, survey.kind.id, ability.id, not is_needed)
+              }
+            >
+              if is_needed { "We can do without" } else { "We need it" }
+            </button>
+          </li>
         }
       </ul>
     </div>
   }
+}
+
+view SwitchControls(kind_id: Text, number: Int, team: SurveyedTeam) {
+  live decision = calls.deciding_on(Offer {
+    team_id: team.id,
+    kind_id,
+    number,
+    given_up: team.standing.fit.given_up,
+  })
+
+  <footer class="stack">
+    if team.standing.verdict is :ready {
+      <button class="primary" on.click={await Server.switching.declare(@decision.seen)}>
+        "We've switched to version {number}"
+      </button>
+    }
+    if team.standing.switch is some(switch) {
+      <small class="muted">
+        "{switch.declarer} declared the switch to version {switch.number} "
+        <RelativeTime at={switch.declared_at} is_past={true}/>
+        ". "
+        <button
+          class="link"
+          on.click={
+            if await dialog.confirm("Stop using version {switch.number}?", accept: "Go back") {
+              await Server.switching.take_back(team.id, kind_id, switch.number)
+            }
+          }
+        >
+          "Go back to our own"
+        </button>
+      </small>
+    }
+  </footer>
 }

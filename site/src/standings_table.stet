@@ -1,12 +1,20 @@
 // Where every team stands with a kind's latest version.
-import extra/data_table
 import fields
+import extra/data_table
 import ../../share/fit { Verdict }
 import ../../src/survey { Named, Survey }
 import ./surveys { names_of }
 import ./verdicts { VerdictBadge }
 
-data TeamRow { id: Text, name: Text, verdict: Verdict, missing: List<Text>, given_up: List<Text>, components: List<Named> }
+data TeamRow {
+  id: Text,
+  name: Text,
+  in_use: Text,
+  verdict: Verdict,
+  missing: List<Text>,
+  given_up: List<Text>,
+  components: List<Named>,
+}
 
 TeamRow is fields.Fields
 
@@ -14,21 +22,33 @@ pub view StandingsTable(survey: Survey) {
   live rows = survey.teams.map(team => TeamRow {
     id: team.id,
     name: team.name,
+    in_use: if team.standing.switch is some(switch) {
+      "Version {switch.number}"
+    } else {
+      "Its own"
+    },
     verdict: team.standing.verdict,
     missing: names_of(survey, team.standing.fit.missing),
     given_up: names_of(survey, team.standing.fit.given_up),
     components: team.components,
   })
+
   live about_teams = [
     data_table.column("name", "Team"),
     data_table.column("built", "Has built", cell_class: "wrap", has_data: false),
   ]
   live about_version = [
+    data_table.column("in_use", "Uses"),
     data_table.column("verdict", "Standing"),
     data_table.column("needed", "Needs, and would lose", cell_class: "wrap", has_data: false),
     data_table.column("spare", "Would give up", cell_class: "wrap", has_data: false),
   ]
-  live columns = if survey.versions.is_empty() { @about_teams.list() } else { @about_teams.list() + @about_version.list() }
+  live columns = if survey.versions.is_empty() {
+    @about_teams.list()
+  } else {
+    @about_teams.list() + @about_version.list()
+  }
+
   live table = data_table.table(@rows, row => row.id, @columns, is_paged: false)
 
   <data_table.Table table={@table} label="Teams" class="standings">
@@ -43,6 +63,7 @@ pub view StandingsTable(survey: Survey) {
             }
           </span>
         }
+        "in_use" => "{row.in_use}"
         "verdict" => <VerdictBadge verdict={row.verdict}/>
         "needed" => <Names names={row.missing}/>
         else => <Names names={row.given_up}/>

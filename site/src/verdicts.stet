@@ -8,4 +8,6 @@ pub table label(verdict: Verdict) -> Str {
   :switched => "Switched"
 }
 
-pub view VerdictBadge(verdict: Verdict) { <span class="verdict {verdict.name}">{label(verdict)}</span> }
+pub view VerdictBadge(verdict: Verdict) {
+  <span class="verdict {verdict.name}">{label(verdict)}</span>
+}

@@ -1,0 +1,186 @@
+import calls { ExportCall, Seen }
+import tasks
+import test_tabs { css }
+import server/scenarios { TestClient, becomes_true, kill, start, wait }
+import ./account { signed_in }
+import ./catalog { entry_named, keeper }
+import ./components
+import ./main { play }
+import ./state { Standing }
+import ./survey { needed_losses, own_verdict, spare_losses, studio, Studio }
+import ./teams { new_team, TestTeam }
+import ./versions { publish_as, publishing }
+
+with scenarios
+
+fn standing_of(team: TestTeam, kind: Str = "Date picker") -> Standing {
+  teams = team.student.send(Server.survey.get(entry_named(team.student, kind).id)).teams
+  copy (teams.first_where(it => it.id == team.id) else panic("it has built none")).standing
+}
+
+// The call that declares a switch, from what the team sees now.
+pub fn declaring(team: TestTeam, kind: Str = "Date picker") -> ExportCall<()> {
+  kind_id = entry_named(team.student, kind).id
+  number = team.student.send(Server.survey.get(kind_id)).versions.size
+  given_up = standing_of(team, kind).fit.given_up
+  Server.switching.declare(Seen.of(Offer { team_id: team.id, kind_id, number, given_up }))
+}
+
+fn setting_need(world: Studio, team: TestTeam, ability: Str, is_needed: Bool) -> ExportCall<()> {
+  Server.switching.set_need(
+    team.id,
+    world.kind_id,
+    entry_named(team.student, ability).id,
+    is_needed,
+  )
+}
+
+test "a team does without what's missing, switches, and goes back" with test_tabs {
+  play(() => {
+    world = studio()
+    publish_as(keeper(), ["Date ranges", "Dark mode"])
+    tab = world.open(world.wren.student)
+    expect not tab.is_visible("We've switched to version 1")
+
+    // Both of Wren's date pickers need it.
+    tab.click("We can do without Time of day")
+    expect own_verdict(tab) == "Ready to switch" and spare_losses(tab) == ["Time of day"]
+    tab.click("We've switched to version 1")
+    expect own_verdict(tab) == "Switched"
+      and tab.has_text(css(".standing"), "wren declared the switch to version 1")
+    expect tab.texts(css(".standings tbody tr:has(a)"))[2]
+      == "Wren Trip dates, Alarm Version 1 Switched Nothing Time of day"
+
+    tab.click("We need Time of day")
+    expect own_verdict(tab) == "Missing needs" and needed_losses(tab) == ["Time of day"]
+    tab.click("Go back to our own")
+    tab.click("Go back")
+    expect standing_of(world.wren).switch is none
+  })
+}
+
+test "doing without an ability in one kind leaves the team's other kinds alone" {
+  play(() => {
+    world = studio()
+    world.moth.student.send(setting_need(world, world.moth, "Dark mode", false))
+    expect standing_of(world.moth, "Dialog").fit.missing.size == 1
+    expect world.moth.student.send(setting_need(world, world.moth, "Time of day", true)) fails e
+      and e.kind is :invalid
+  })
+}
+
+test "a team can't switch to nothing, from nothing, or while a need is missing" {
+  play(() => {
+    world = studio()
+    expect world.wren.student.send(declaring(world.wren)) fails e
+      and e.message.contains("no shared version")
+    publish_as(keeper(), ["Date ranges"])
+    expect world.wren.student.send(declaring(world.wren)) fails e
+      and e.message == "Version 1 is missing something that your team needs."
+
+    jay = new_team("Jay")
+    offer = Offer { team_id: jay.id, kind_id: world.kind_id, number: 1, given_up: [] }
+    expect jay.student.send(Server.switching.declare(Seen.of(offer))) fails e
+      and e.message.contains("no component")
+  })
+}
+
+test "only the team itself changes its needs, declares a switch or takes one back" {
+  play(() => {
+    (world, kim) = (studio(), keeper())
+    publish_as(kim, ["Date ranges"])
+    calls = [
+      declaring(world.moth),
+      setting_need(world, world.moth, "Dark mode", true),
+      Server.switching.take_back(world.moth.id, world.kind_id, 1),
+    ]
+
+    for outsider in [copy kim, signed_in("admin"), copy world.wren.student] {
+      for call in calls { expect outsider.send(call) fails e and e.kind is :forbidden }
+    }
+
+    kim.send(Server.teams.set_archived(world.moth.id, true))
+    for call in calls {
+      expect world.moth.student.send(call) fails e and e.message.contains("archived")
+    }
+  })
+}
+
+test "a team doesn't agree to a version or a loss that it hasn't seen" {
+  play(() => {
+    (world, kim) = (studio(), keeper())
+    publish_as(kim, ["Date ranges"])
+    stale = declaring(world.moth)
+    if each(true, false) {
+      publish_as(kim, ["Date ranges", "Keyboard control"])
+    } else {
+      _ = world.moth.build("Timer", [], spare: ["Time of day"])
+    }
+
+    expect world.moth.student.send(stale) fails e and e.code == "changed_elsewhere"
+  })
+}
+
+test "a new version doesn't move a team, and shows what an update would cost" with test_tabs {
+  play(() => {
+    (world, kim) = (studio(), keeper())
+    publish_as(kim, ["Date ranges"])
+    world.moth.student.send(declaring(world.moth))
+    tab = world.open(world.moth.student)
+    publish_as(kim, ["Dark mode"])
+    expect becomes_true(15s, () => own_verdict(tab) == "Missing needs")
+    expect needed_losses(tab) == ["Date ranges"] and standing_of(world.moth).switch?.number == 1
+
+    publish_as(kim, ["Date ranges", "Dark mode"])
+    expect becomes_true(15s, () => own_verdict(tab) == "Ready to switch")
+    tab.click("We've switched to version 3")
+    expect world.moth.student.send(
+      Server.switching.take_back(world.moth.id, world.kind_id, 1)
+    ) fails e and e.message == "Your team has since moved to version 3."
+  })
+}
+
+test "a switch that races a new version is never recorded against the one that lacks a need" {
+  play(() => {
+    simulate(only: [], () => {
+      (world, kim) = (studio(), keeper())
+      publish_as(kim, ["Date ranges"])
+      racers = [
+        (copy world.moth.student, declaring(world.moth)),
+        (copy kim, publishing(kim, ["Dark mode"])),
+      ]
+      replies = tasks.map_index(2, i => racers[i].0.post_call(racers[i].1))
+      standing = standing_of(world.moth)
+      expect standing.verdict is :blocked
+      expect standing.switch?.number == if replies[0].status() == 200 { some(1) } else { none }
+    })
+  })
+}
+
+test "a switch lasts through a lost reply and a restart, and goes with the last component"
+    with test_tabs {
+  play(() => {
+    world = studio()
+    publish_as(keeper(), ["Date ranges"])
+    tab = world.open(world.moth.student)
+    tab.set_network(:lost_reply(1))
+    tab.click("We've switched to version 1")
+    wait(45s)
+    expect own_verdict(tab) == "Switched"
+    tab.close()
+    kill()
+    start([])
+
+    ann = copy world.moth.student
+    _ = world.moth.build("Timer", ["Date ranges"])
+    for component in ann.send(Server.survey.get(world.kind_id)).teams[0].components {
+      expect standing_of(world.moth).verdict is :switched
+      ann.send(
+        Server.components.remove(Seen.of(ann.send(Server.components.get(component.id)).component))
+      )
+    }
+
+    _ = world.moth.build("Term dates", ["Date ranges"])
+    expect standing_of(world.moth).verdict is :ready
+  })
+}
