@@ -17,7 +17,7 @@
 .linked :is(h2, h3) a { color: inherit; text-decoration: none }
 .linked :is(h2, h3) a::after { content: ""; position: absolute; inset: 0 }
 .linked > footer { margin-top: auto }
-.linked button { position: relative }
+.linked button, .linked p a { position: relative }
 
 .with-aside { display: grid; gap: 2rem; align-items: start; grid-template-columns: minmax(0, 1fr) }
 @media (min-width: 60rem) { .with-aside { grid-template-columns: minmax(0, 1fr) 21rem } }
@@ -73,6 +73,16 @@
 .losses li { display: flex; flex-wrap: wrap; align-items: center; justify-content: space-between; gap: 0.25rem 1rem; padding: 0.375rem 0.75rem; border-radius: var(--radius); background: var(--muted); font-weight: 500 }
 .losses.needed li { background: light-dark(#fdeee3, #3a2418) }
 .forecast ul { max-height: 40vh; overflow: auto }
+
+.holding { flex-wrap: wrap }
+.holding > hgroup { flex-basis: 10rem }
+.outcome { max-width: 16rem; margin-inline-start: auto; font-size: 0.875rem; text-align: end }
+
+/* A kind's card on the first screen. */
+.kind-card > footer { padding-top: 0.75rem; border-top: 1px solid var(--border) }
+.version-tag { align-self: start; padding: 0.125rem 0.5rem; border-radius: 0.25rem; background: var(--foreground); color: var(--background); font: 600 0.8125rem/1.5 ui-monospace, monospace }
+.progress > div { display: flex; gap: 3px; margin-bottom: 0.375rem }
+.progress i { flex: 1; height: 0.5rem; border-radius: 2px; background: var(--tone) }
 
 /* The table of who needs what. */
 .needs tr:has(.suggested) { --row-background: var(--tint) }

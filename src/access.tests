@@ -20,7 +20,7 @@ test "each route keeps users apart" with scenarios {
     :shared("/_calls/account/join"),
     :shared("/_calls/reset/*"),
     :shared("/_calls/catalog/list /_calls/catalog/checklist"),
-    :shared("/_calls/components/get /_calls/survey/get"),
+    :shared("/_calls/components/get /_calls/components/list /_calls/survey/get /_calls/overview/*"),
     :shared("/_calls/teams/list /_calls/teams/get"),
     :shared_input("/_calls/membership/ask /_calls/membership/applicants", "team_id"),
   ])

@@ -75,6 +75,10 @@ pub fn summary(db: State, id: Str) -> KindSummary {
   KindSummary { id, name: wording.name, description: wording.description, sketch }
 }
 
+pub fn names_of(db: State, ability_ids: [Text]) -> List<Text> {
+  db.abilities.get_all(ability_ids).map(((_, ability)) => ability.wording.name)
+}
+
 // Returns each ticked id once, in the list's order.
 pub fn checked_ticks(db: State, kind_id: Str, ticked: [Text]) -> List<Text> {
   listed = abilities_for(db, kind_id).map(ability => ability.id)

@@ -21,6 +21,35 @@ pub data ComponentPage {
   may_change: Bool,
 }
 
+pub data ListedComponent {
+  id: Text,
+  name: Text,
+  kind: Text,
+  team: Text,
+  abilities: List<Text>,
+  edited_at: Moment,
+}
+
+// An archived team's components are only listed on its own screen.
+export query list(_user: User, db: State) -> List<ListedComponent> {
+  var listed = List<ListedComponent>()
+  for row in db.components.all() {
+    saved = row.value()
+    team = access.team(db, saved.team_id)
+    if team.is_archived { continue }
+    listed.push(ListedComponent {
+      id: row.key(),
+      name: saved.details.name,
+      kind: catalog.kind(db, saved.kind_id).wording.name,
+      team: team.profile.name,
+      abilities: catalog.names_of(db, saved.details.abilities),
+      edited_at: saved.edited_at,
+    })
+  }
+
+  listed
+}
+
 export query get(user: User, db: State, id: Text) -> ComponentPage {
   saved = access.component(db, id)
   ComponentPage {

@@ -6,6 +6,7 @@ import ./account_mail
 import ./catalog
 import ./components
 import ./membership
+import ./overview
 import ./people
 import ./reset
 import ./state { database }
@@ -27,6 +28,7 @@ pub fn add(edit router: backend.Router) {
   catalog.add_routes(edit router)
   components.add_routes(edit router)
   membership.add_routes(edit router)
+  overview.add_routes(edit router)
   people.add_routes(edit router)
   reset.add_routes(edit router)
   survey.add_routes(edit router)

@@ -47,7 +47,7 @@ pub fn of_kind(db: State, kind_id: Str) -> Survey {
   }
 }
 
-fn surveyed_team(db: State, id: Str, kind_id: Str) -> SurveyedTeam {
+pub fn surveyed_team(db: State, id: Str, kind_id: Str) -> SurveyedTeam {
   var components = List<Named>()
   for row in db.components.all_with_key(it => it.team, id) {
     saved = row.value()

@@ -7,6 +7,8 @@ import ./account_screen
 import ./catalog_screen
 import ./component_form
 import ./component_screen
+import ./components_screen
+import ./home_screen
 import ./kind_screen
 import ./people_screen
 import ./publish_screen

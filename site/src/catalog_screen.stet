@@ -90,5 +90,3 @@ view EntryButtons(entry: Entry) {
     <RewordDialog entry={entry} on.close={@is_editing = false}/>
   }
 }
-
-view Home() at "/" in Shell { <h1>"Ready for the shared library"</h1> }

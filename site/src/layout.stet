@@ -55,6 +55,12 @@ view Navigation(me: Me) {
   live is_own_team = @section == "teams" and @path.size > 1 and @path[1] == me.team?.id
 
   <nav>
+    <a href="/" aria-current={if @section is "" | "kinds" { "page" }}>
+      <Icon name={icons.library}/>"Library"
+    </a>
+    <a href="/components" aria-current={if @section is "components" | "register" { "page" }}>
+      <Icon name={icons.blocks}/>"Components"
+    </a>
     if me.team is some(team) {
       <a href="/teams/{team.id}" aria-current={if @is_own_team { "page" }}>
         <Icon name={icons.flag}/>"My team"

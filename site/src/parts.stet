@@ -3,6 +3,7 @@ import editing { Draft }
 import icons { Icon }
 import ../../src/account { Me }
 import ../../src/catalog { KindSummary }
+import ../../src/survey { Named }
 import ./sketches { KindSketch }
 
 // `children` are the screen's buttons.
@@ -40,6 +41,15 @@ pub view RemovedTicks(edit ticks: Draft<List<Text>>, listed: List<Text>) {
       "An ability that's no longer on the list"
     </label>
   }
+}
+
+pub view ComponentLinks(components: List<Named>) {
+  <span>
+    for i, component in components {
+      if i > 0 { ", " }
+      <a href="/components/{component.id}">{component.name}</a>
+    }
+  </span>
 }
 
 pub view OutsideLink(address: Text?, label: Str) {

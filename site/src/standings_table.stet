@@ -3,6 +3,7 @@ import fields
 import extra/data_table
 import ../../share/fit { Verdict }
 import ../../src/survey { Named, Survey }
+import ./parts { ComponentLinks }
 import ./surveys { names_of }
 import ./verdicts { VerdictBadge }
 
@@ -55,14 +56,7 @@ pub view StandingsTable(survey: Survey) {
     view cell(row, field) {
       match field {
         "name" => <a href="/teams/{row.id}">{row.name}</a>
-        "built" => {
-          <span>
-            for i, component in row.components {
-              if i > 0 { ", " }
-              <a href="/components/{component.id}">{component.name}</a>
-            }
-          </span>
-        }
+        "built" => <ComponentLinks components={row.components}/>
         "in_use" => "{row.in_use}"
         "verdict" => <VerdictBadge verdict={row.verdict}/>
         "needed" => <Names names={row.missing}/>

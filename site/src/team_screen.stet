@@ -3,15 +3,20 @@ import icons { Icon }
 import widgets/dialog
 import ../../src/account
 import ../../src/membership
+import ../../src/overview { Holding }
 import ../../src/teams { ListedTeam }
 import ./layout { Shell }
+import ./parts { ComponentLinks }
+import ./sketches { KindSketch }
 import ./team_forms { ProfileDialog }
 import ./team_members { Members }
+import ./verdicts { VerdictBadge }
 
 view TeamScreen(id: Text) at "/teams/{id}" in Shell {
   live me = await Server.account.me()
   live team = await Server.teams.get(id)
   live applicants = await Server.membership.applicants(id)
+  live holdings = await Server.overview.of_team(id)
   var is_editing = false
 
   <title>{@team.profile.name}</title>
@@ -22,6 +27,7 @@ view TeamScreen(id: Text) at "/teams/{id}" in Shell {
       <button class="ghost" on.click={@is_editing = true}>
         <Icon name={icons.pencil}/>"Edit details"
       </button>
+      <a class="button primary" href="/register"><Icon name={icons.plus}/>"Register a component"</a>
     }
   </header>
   if @is_editing {
@@ -31,9 +37,28 @@ view TeamScreen(id: Text) at "/teams/{id}" in Shell {
     <p class="alert warning">"This team is archived, so its needs aren't counted."</p>
   }
   <div class="with-aside">
-    <div class="stack"></div>
+    <div class="stack">
+      if @holdings.is_empty() {
+        <p class="empty">"No components have been registered yet."</p>
+      }
+      for holding in @holdings key holding.kind.id { <HoldingRow holding={holding}/> }
+    </div>
     <Members team={@team} applicants={@applicants} me={@me}/>
   </div>
+}
+
+view HoldingRow(holding: Holding) {
+  <article class="card titled linked holding">
+    <KindSketch sketch={holding.kind.sketch}/>
+    <hgroup>
+      <h2><a href="/kinds/{holding.kind.id}">{holding.kind.name}</a></h2>
+      <p><ComponentLinks components={holding.components}/></p>
+    </hgroup>
+    <div class="outcome">
+      <VerdictBadge verdict={holding.verdict}/>
+      if holding.verdict is :blocked { <p class="muted">{holding.missing.join(", ")}</p> }
+    </div>
+  </article>
 }
 
 view ArchiveButton(team: ListedTeam) {

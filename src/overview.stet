@@ -1,0 +1,70 @@
+// The whole register at a glance, and one team's part of it.
+import server/backend { User }
+import ../share/fit { Verdict }
+import ./access
+import ./catalog
+import ./catalog { KindSummary }
+import ./state { State }
+import ./survey
+import ./survey { Named, Survey }
+
+pub data KindCard {
+  kind: KindSummary,
+  component_count: Int,
+  latest_number: Int,
+  // The names of the abilities that are suggested, and not in the latest version.
+  unpublished: List<Text>,
+  verdicts: List<Verdict>,  // One for each team that has built one.
+  own_verdict: Verdict?,
+}
+
+// Archived teams are left out. `switch_count` includes switches to earlier versions.
+pub data Overview { team_count: Int, switch_count: Int, kinds: List<KindCard> }
+
+export query get(user: User, db: State) -> Overview {
+  surveys = db.kinds.all().keys().map(id => survey.of_kind(db, id))
+  own_team_id = access.own_team_id(db, user)
+  Overview {
+    team_count: db.teams.all().values().count(team => not team.is_archived),
+    switch_count: surveys.sum(found => found.teams.count(team => team.standing.switch is not none)),
+    kinds: surveys.map(found => card(found, own_team_id)).sorted_by(it => -it.verdicts.size),
+  }
+}
+
+fn card(found: Survey, own_team_id: Text?) -> KindCard {
+  published = found.versions.first()?.abilities else []
+  KindCard {
+    kind: found.kind,
+    component_count: found.builds.size,
+    latest_number: found.versions.first()?.number else 0,
+    unpublished: found.abilities
+      .filter(it => it.is_suggested and not published.has(it.id))
+      .map(it => it.name),
+    verdicts: found.teams.map(team => team.standing.verdict),
+    own_verdict: found.teams.first_where(team => team.id == own_team_id)?.standing.verdict,
+  }
+}
+
+// What a team has built of one kind. `missing` has abilities' names.
+pub data Holding {
+  kind: KindSummary,
+  components: List<Named>,
+  verdict: Verdict,
+  missing: List<Text>,
+}
+
+export query of_team(_user: User, db: State, team_id: Text) -> List<Holding> {
+  var holdings = List<Holding>()
+  for kind_id in db.kinds.all().keys() {
+    team = survey.surveyed_team(db, team_id, kind_id)
+    if team.components.is_empty() { continue }
+    holdings.push(Holding {
+      kind: catalog.summary(db, kind_id),
+      components: team.components,
+      verdict: team.standing.verdict,
+      missing: catalog.names_of(db, team.standing.fit.missing),
+    })
+  }
+
+  holdings
+}
