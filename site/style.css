@@ -8,6 +8,13 @@
   --tint: color-mix(in oklab, var(--primary-text) 9%, var(--card));
 }
 
+/* The look spaces an article as prose, and these are laid out by their gaps. */
+.stack > *, .titled > * { margin-block: 0 }
+.stats { margin-bottom: 1.5rem }
+.full-width { max-width: none }
+.badge.primary { background: var(--tint) }
+.badge.count { padding-inline: 0.4rem; border-radius: 1rem; background: var(--primary-text); color: var(--background) }
+
 /* Cards side by side, as many as fit. */
 .tiles { display: grid; gap: 1.25rem; grid-template-columns: repeat(auto-fill, minmax(min(100%, 20rem), 1fr)) }
 
@@ -16,18 +23,22 @@
 .linked:hover { border-color: var(--primary-text) }
 .linked :is(h2, h3) a { color: inherit; text-decoration: none }
 .linked :is(h2, h3) a::after { content: ""; position: absolute; inset: 0 }
-.linked > footer { margin-top: auto }
+.linked > footer { justify-content: start; margin-top: auto }
 .linked button, .linked p a { position: relative }
 
 .with-aside { display: grid; gap: 2rem; align-items: start; grid-template-columns: minmax(0, 1fr) }
 @media (min-width: 60rem) { .with-aside { grid-template-columns: minmax(0, 1fr) 21rem } }
 
 .request { --gap: 0.5rem; padding: 0.75rem; border-radius: var(--radius); background: var(--tint); overflow-wrap: anywhere }
+.members > li { align-items: center; gap: 0.5rem }
+.members > li > * { align-self: center }
 .faces { display: flex; gap: 0.125rem }
 
 /* A drawing, a heading, and perhaps some buttons. */
 .titled { display: flex; align-items: center; gap: 1rem }
-.titled > hgroup { flex: 1; min-width: 0 }
+.titled > hgroup { flex: 1; min-width: 0; overflow-wrap: anywhere }
+main > .titled { flex-wrap: wrap }
+main > .titled > hgroup { flex-basis: 14rem }
 .icon-buttons { display: flex; flex: none; color: var(--muted-foreground) }
 .card > .add-entry { margin-top: auto; align-self: start }
 
@@ -35,6 +46,7 @@
 .notes { white-space: pre-line; overflow-wrap: anywhere }
 .outside { display: inline-flex; align-items: center; gap: 0.125rem; align-self: start }
 .prompt { padding: 0.875rem 1.25rem; border-radius: var(--radius); background: var(--tint) }
+.prompt > .button { background: var(--card) }
 .prompt > p { flex: 1 1 16rem }
 
 /* Abilities' names under a label. */
@@ -54,9 +66,10 @@
 /* The shared version, beside where your team stands. */
 .panels { display: grid; gap: 1.25rem; grid-template-columns: repeat(auto-fit, minmax(min(100%, 22rem), 1fr)) }
 .panels h2 { display: flex; align-items: center; gap: 0.5rem }
-.panels footer { margin-top: auto }
+.panels footer { --gap: 0.5rem; margin-top: auto }
+.panels footer:empty { display: none }
 .badge.dashed { background: none; outline: 1px dashed var(--primary-text); outline-offset: -1px; color: var(--primary-text) }
-.history { margin-inline: 0.375rem 0; padding: 0; list-style: none }
+.history { margin: 1rem 0.375rem 0; padding: 0; list-style: none }
 .history > li { --gap: 0.625rem; position: relative; padding-block: 0 1.5rem; padding-inline-start: 1.5rem; border-inline-start: 2px solid var(--border) }
 .history > li::before { content: ""; position: absolute; inset-inline-start: -7px; top: 0.3rem; width: 12px; height: 12px; border-radius: 50%; background: var(--primary-text) }
 
@@ -71,6 +84,7 @@
 .headline { font-size: 1.0625rem }
 .losses ul, .forecast ul { display: grid; gap: 0.375rem; margin: 0; padding: 0; list-style: none }
 .losses li { display: flex; flex-wrap: wrap; align-items: center; justify-content: space-between; gap: 0.25rem 1rem; padding: 0.375rem 0.75rem; border-radius: var(--radius); background: var(--muted); font-weight: 500 }
+.losses button { background: var(--card); box-shadow: 0 0 0 1px var(--border) }
 .losses.needed li { background: light-dark(#fdeee3, #3a2418) }
 .forecast ul { max-height: 40vh; overflow: auto }
 
@@ -81,24 +95,27 @@
 /* A kind's card on the first screen. */
 .kind-card > footer { padding-top: 0.75rem; border-top: 1px solid var(--border) }
 .version-tag { align-self: start; padding: 0.125rem 0.5rem; border-radius: 0.25rem; background: var(--foreground); color: var(--background); font: 600 0.8125rem/1.5 ui-monospace, monospace }
+.version-tag.quiet { margin-inline-start: 0.25rem; padding: 0 0.3rem; border: 1px solid var(--border); background: var(--card); color: var(--muted-foreground); font-size: 0.75rem }
+.contenders { display: grid; gap: 0.375rem; padding: 0; list-style: none }
+.contenders > li { display: flex; justify-content: space-between; gap: 1rem }
 .progress > div { display: flex; gap: 3px; margin-bottom: 0.375rem }
 .progress i { flex: 1; height: 0.5rem; border-radius: 2px; background: var(--tone) }
 
 /* The table of who needs what. */
 .needs tr:has(.suggested) { --row-background: var(--tint) }
 .needs .suggested { font-weight: 600 }
-.needs :is(th, td):nth-child(2) { text-align: start }
+.needs :is(th, td):nth-child(2) { width: 1%; text-align: end }
 .needs :is(th, td):nth-child(n + 3) { position: relative; text-align: center }
 .mark { display: inline-block; flex: none; width: 0.875rem; height: 0.875rem; border-radius: 50%; vertical-align: middle; print-color-adjust: exact }
 .mark.needed { background: var(--foreground) }
 .mark.spare { border: 2px solid var(--muted-foreground) }
 .mark.absent { width: 0.25rem; height: 0.25rem; background: var(--border) }
 tr:has(.suggested) .mark.needed { background: var(--primary-text) }
-.legend { display: flex; flex-wrap: wrap; gap: 0.25rem 1.5rem; font-size: 0.8125rem; color: var(--muted-foreground) }
+.legend { display: flex; max-width: none; flex-wrap: wrap; gap: 0.25rem 1.5rem; font-size: 0.8125rem; color: var(--muted-foreground) }
 .legend > span { display: inline-flex; align-items: center; gap: 0.375rem }
 .legend-swatch { width: 1.25rem; height: 0.875rem; border: 1px solid var(--primary-text); border-radius: 3px; background: var(--tint) }
 
-.tally { display: inline-flex; align-items: center; gap: 0.5rem; white-space: nowrap; font-size: 0.875rem; color: var(--muted-foreground) }
+.tally { display: inline-flex; min-width: 7rem; align-items: center; gap: 0.5rem; white-space: nowrap; font-size: 0.875rem; color: var(--muted-foreground) }
 .tally.full { color: var(--primary-text); font-weight: 600 }
 .pips { display: inline-flex; gap: 2px }
 .pips > i { width: 0.875rem; height: 0.375rem; border-radius: 2px; background: var(--border) }

@@ -6,7 +6,7 @@ import ./catalog
 import ./catalog { KindSummary }
 import ./state { State }
 import ./survey
-import ./survey { Named, Survey }
+import ./survey { Demand, Named, Survey }
 
 pub data KindCard {
   kind: KindSummary,
@@ -14,7 +14,8 @@ pub data KindCard {
   latest_number: Int,
   // The names of the abilities that are suggested, and not in the latest version.
   unpublished: List<Text>,
-  verdicts: List<Verdict>,  // One for each team that has built one.
+  verdicts: List<Verdict>,    // One for each team that has built one.
+  most_needed: List<Demand>,  // Up to three.
   own_verdict: Verdict?,
 }
 
@@ -41,6 +42,7 @@ fn card(found: Survey, own_team_id: Text?) -> KindCard {
       .filter(it => it.is_suggested and not published.has(it.id))
       .map(it => it.name),
     verdicts: found.teams.map(team => team.standing.verdict),
+    most_needed: found.abilities.first_items(3).filter(it => it.team_count > 0),
     own_verdict: found.teams.first_where(team => team.id == own_team_id)?.standing.verdict,
   }
 }

@@ -30,7 +30,7 @@ test "the first screen follows a kind from its suggestion to its switches" with 
     expect figures(tab) == ["4", "6", "0", "0"]
     expect tab.texts(css(".kind-card"))[..2] == [
       "Date picker 5 built by 4 teams Suggested for version 1 Date ranges Your team No version yet",
-      "Dialog 1 built by 1 team No ability is needed by 3 teams yet.",
+      "Dialog 1 built by 1 team Dark mode 1 team",
     ]
 
     publish_as(kim, ["Date ranges"])

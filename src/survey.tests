@@ -108,6 +108,9 @@ test "each team sees whether it can switch, and exactly what it would lose" with
     moth = world.open(world.moth.student)
     expect own_verdict(moth) == "Ready to switch" and not moth.is_visible("You lose nothing.")
     expect needed_losses(moth).is_empty() and spare_losses(moth) == ["Typed entry"]
+    expect moth.texts(css(".needs tr:has(.version-tag) .ability")) == ["Date ranges", "Dark mode"]
+    expect wren.texts(css(".needs th"))[2..] == ["Wren (you)", "Moth", "Otter"]
+    expect wren.texts(css(".needs tbody tr"))[1] == "Time of day 2 teams Needed No Needed"
     expect moth.texts(css(".standings tbody tr:has(a)")) == [
       "Moth Term dates Its own Ready to switch Nothing Typed entry",
       "Otter Booking Its own Missing needs Time of day Nothing",

@@ -14,7 +14,9 @@ view ChooseKind() at "/register" in Shell {
   live common = await Server.catalog.list()
 
   <title>"Register a component"</title>
-  <hgroup><h1>"What have you built?"</h1><p>"Choose the closest kind."</p></hgroup>
+  <header>
+    <hgroup><h1>"What have you built?"</h1><p>"Choose the closest kind."</p></hgroup>
+  </header>
   <div class="tiles">
     for kind in @common.kinds key kind.entry.id {
       <article class="card linked titled">
@@ -45,6 +47,7 @@ view RegisterForm(team_id: Text, kind: KindSummary, abilities: List<Entry>) {
   var draft = Draft<Details>.blank()
 
   <form
+    class="full-width"
     edits={edit @draft}
     key={kind.id}
     on.submit={
@@ -80,6 +83,7 @@ view EditForm(id: Text, saved: Details, abilities: List<Entry>) {
   var draft = Draft.of(saved)
 
   <form
+    class="full-width"
     edits={edit @draft}
     key={id}
     on.submit={

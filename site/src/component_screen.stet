@@ -31,6 +31,9 @@ view ComponentScreen(id: Text) at "/components/{id}" in Shell {
       <h2>"What it can do"</h2>
       <Chips label="Needed" names={@needed.map(it => it.wording.name)} tone="primary"/>
       <Chips label="Can do without" names={@spare.map(it => it.wording.name)}/>
+      <a class="button" href="/kinds/{@page.kind.id}">
+        "Compare with other teams" <Icon name={icons.arrow_right}/>
+      </a>
     </div>
     <aside class="stack">
       if not @details.notes.is_blank() { <p class="notes">{@details.notes}</p> }

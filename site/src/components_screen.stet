@@ -30,10 +30,12 @@ view ComponentsScreen() at "/components" in Shell {
   live table = data_table.table(@rows, row => row.id, @columns, default_sort: "name")
 
   <title>"Components"</title>
-  <hgroup>
-    <h1>"Homemade components"</h1>
-    <p>"Search by ability to see who has already built what you're about to."</p>
-  </hgroup>
+  <header>
+    <hgroup>
+      <h1>"Homemade components"</h1>
+      <p>"Search by ability to see who has already built what you're about to."</p>
+    </hgroup>
+  </header>
   <DataTable table={@table} label="Components" empty="No components have been registered yet.">
     view cell(row, field) {
       match field {

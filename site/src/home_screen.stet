@@ -5,6 +5,7 @@ import ../../share/needs { quorum }
 import ../../src/account
 import ../../src/overview { KindCard }
 import ./layout { Shell }
+import ./needs_table { Tally }
 import ./parts { Chips, TeamPrompt }
 import ./sketches { KindSketch }
 import ./verdicts { VerdictBadge }
@@ -60,8 +61,14 @@ view Card(card: KindCard) {
     </header>
     if @is_published {
       <Progress verdicts={card.verdicts}/>
+    } else if card.component_count == 0 {
+      <p class="muted">{card.kind.description}</p>
     } else if card.unpublished.is_empty() {
-      <p class="muted">"No ability is needed by {quorum} teams yet."</p>
+      <ul class="contenders" aria-label="Most needed so far">
+        for ability in card.most_needed {
+          <li>"{ability.name} " <Tally count={ability.team_count}/></li>
+        }
+      </ul>
     }
     <Chips
       label="Suggested for version {card.latest_number + 1}"

@@ -65,7 +65,7 @@ view Navigation(me: Me) {
       <a href="/teams/{team.id}" aria-current={if @is_own_team { "page" }}>
         <Icon name={icons.flag}/>"My team"
         if team.applicant_count > 0 {
-          <span class="badge primary" title="Waiting to join">{team.applicant_count}</span>
+          <span class="badge count" title="Waiting to join">{team.applicant_count}</span>
         }
       </a>
     }

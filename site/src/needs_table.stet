@@ -4,6 +4,7 @@ import extra/data_table
 import ../../share/needs
 import ../../share/needs { quorum, Use }
 import ../../src/survey { Survey }
+import ./surveys { latest_number, published_ids }
 
 data AbilityRow { id: Text, name: Text, team_count: Int, is_suggested: Bool }
 
@@ -23,8 +24,16 @@ pub view NeedsTable(survey: Survey, own_team_id: Text?) {
   live columns = [
     data_table.column("name", "Ability"),
     data_table.column("team_count", "Needed by"),
-  ] + @teams.map(team => data_table.column(team.id, team.name, has_data: false))
-  live table = data_table.table(@rows, row => row.id, @columns, is_paged: false)
+  ]
+    + @teams.map(
+      team => data_table.column(
+        team.id,
+        if team.id == own_team_id { "{team.name} (you)" } else { team.name },
+        has_data: false,
+      )
+    )
+  var query = data_table.Query { page_size: 100 }
+  live table = data_table.table(@rows, row => row.id, @columns, @query, on.query: @query = value)
 
   <data_table.Table
     table={@table}
@@ -37,17 +46,29 @@ pub view NeedsTable(survey: Survey, own_team_id: Text?) {
       match field {
         "name" => {
           <span class="ability" class.suggested={row.is_suggested}>{row.name}</span>
+          if published_ids(survey).has(row.id) {
+            " "
+            <span class="version-tag quiet" title="In the latest version">
+              "v{latest_number(survey)}"
+            </span>
+          }
         }
         "team_count" => <Tally count={row.team_count}/>
         else => <Mark usage={needs.use_by(survey.builds, field, row.id)}/>
       }
     }
   </data_table.Table>
+  if @table.page_count > 1 { <data_table.Footer table={@table}/> }
   if not @rows.is_empty() {
     <p class="legend">
       <span><i class="mark needed"></i>"Needs it"</span>
       <span><i class="mark spare"></i>"Has it, but can do without"</span>
       <span><i class="legend-swatch"></i>"Suggested, since {quorum} or more teams need it"</span>
+      if latest_number(survey) > 0 {
+        <span>
+          <span class="version-tag quiet">"v{latest_number(survey)}"</span>"In the latest version"
+        </span>
+      }
     </p>
   }
 }

@@ -42,6 +42,7 @@ view PublishForm(survey: Survey) {
   })
 
   <form
+    class="full-width"
     edits={edit @draft}
     key={@kind_id}
     on.submit={

@@ -50,7 +50,8 @@ pub view StandingsTable(survey: Survey) {
     @about_teams.list() + @about_version.list()
   }
 
-  live table = data_table.table(@rows, row => row.id, @columns, is_paged: false)
+  var query = data_table.Query { page_size: 100 }
+  live table = data_table.table(@rows, row => row.id, @columns, @query, on.query: @query = value)
 
   <data_table.Table table={@table} label="Teams" class="standings">
     view cell(row, field) {
@@ -64,6 +65,7 @@ pub view StandingsTable(survey: Survey) {
       }
     }
   </data_table.Table>
+  if @table.page_count > 1 { <data_table.Footer table={@table}/> }
 }
 
 view Names(names: List<Text>) {
