@@ -4,7 +4,7 @@ import calls
 import server/backend { User }
 import server/private_rows { Private }
 import ./roles { Role }
-import ./state { Component, JoinRequest, State, Team }
+import ./state { Component, JoinRequest, Proposal, State, Team }
 
 pub fn is_keeper(user: User) -> Bool { user.role >= Role.keeper.rank() }
 pub fn is_admin(user: User) -> Bool { user.role >= Role.admin.rank() }
@@ -55,4 +55,16 @@ pub fn join_request(db: State, user: User, stored: Private<JoinRequest>) -> Join
   claim (result is not none) == (db.memberships.row(user.id) == stored.owner)
 
   stored.read(private_rows.read_as(try own_team_id(db, user)))
+}
+
+pub fn is_author(user: User, proposal: Proposal) -> Bool { proposal.author_id == user.id }
+
+// Everyone sees what's waiting, so that it isn't proposed twice.
+pub fn may_see_proposal(user: User, proposal: Proposal) -> Bool {
+  proposal.refusal is none or is_author(user, proposal)
+}
+
+pub fn own_proposal(db: State, user: User, id: Str) -> Proposal {
+  if db.proposals.get(id) is some(proposal) and is_author(user, proposal) { return proposal }
+  fail calls.not_found("That proposal isn't yours, or has already been accepted.")
 }

@@ -6,6 +6,7 @@ import ./main { play }
 import ./people { invited }
 import ./teams { new_team, TestTeam }
 import ./catalog { entry_named }
+import ./proposals { proposed }
 import ./switching { declaring }
 import ./versions { publishing }
 import ./state { Name, Profile, Wording }
@@ -19,9 +20,12 @@ test "each route keeps users apart" with scenarios {
   access_test.run(play, set_up_users, [
     :shared("/_calls/account/join"),
     :shared("/_calls/reset/*"),
-    :shared("/_calls/catalog/list /_calls/catalog/checklist"),
+    :shared("/_calls/catalog/list /_calls/catalog/checklist /_calls/proposals/list"),
     :shared("/_calls/components/get /_calls/components/list /_calls/survey/get /_calls/overview/*"),
     :shared("/_calls/teams/list /_calls/teams/get"),
+    // Anyone may propose anything for any kind, since the list is common to all.
+    :shared_input("/_calls/proposals/propose", "one_kind"),
+    :shared_input("/_calls/proposals/propose", "name"),
     :shared_input("/_calls/membership/ask /_calls/membership/applicants", "team_id"),
   ])
 }
@@ -54,6 +58,20 @@ test "only the team that was asked can tell who wants to join it" with scenarios
   })
 }
 
+test "no other student can tell why a proposal was declined" with scenarios {
+  set_time_limit(5m)
+  two_worlds.run(play, worlds => {
+    (admin, ann) = (signed_in("admin"), joined("ann"))
+    id = proposed(ann, "Tabs")
+    _ = worlds.secretly_either(
+      owner: ann,
+      outsiders: [joined("bo")],
+      () => admin.post_call(Server.proposals.decline(id, "Too vague.")),
+      () => admin.post_call(Server.proposals.decline(id, "Too small.")),
+    )
+  })
+}
+
 // List what a lower role may use after `except`, so that a route that's added later is refused too.
 const only_for_admins = """
   /_calls/people/* except /_calls/people/list /_calls/people/invite /_calls/people/withdraw
@@ -75,6 +93,7 @@ fn set_up_users(name: Str) -> Customer {
       "/_calls/people/*",
       "/_calls/teams/set_archived",
       "/_calls/versions/*",
+      "/_calls/proposals/accept /_calls/proposals/decline",
       "/_calls/catalog/* except /_calls/catalog/list /_calls/catalog/checklist",
     ],
     refused: [(signed_out, "/_calls/account/me"), (clerk, only_for_admins)],
@@ -98,6 +117,7 @@ fn set_up_team(name: Str, user: TestClient, admin: TestClient) {
   _ = team.build(team_name, ["Dark mode"], kind: kind)
   admin.send(publishing(admin, ["Dark mode"], kind))
   kind_id = entry_named(user, kind).id
+  user.send(Server.proposals.propose(:one_kind(kind_id), Wording { name: kind }))
   user.send(Server.switching.set_need(team.id, kind_id, entry_named(user, "Dark mode").id, true))
   user.send(declaring(team, kind))
   user.send(Server.switching.take_back(team.id, kind_id, 1))

@@ -18,6 +18,7 @@ pub data Me {
   is_admin: Bool,
   team: OwnTeam?,
   asked_team_id: Text?,
+  proposals_to_answer: Int,
 }
 
 pub data OwnTeam { id: Text, name: Text, is_archived: Bool, applicant_count: Int }
@@ -38,6 +39,7 @@ export query me(user: User, db: State) -> Me {
       }
     }),
     asked_team_id: db.asked_team_id(user.id),
+    proposals_to_answer: if access.is_keeper(user) { db.open_proposals().size } else { 0 },
   }
 }
 

@@ -42,7 +42,7 @@ test "a new server has a common list, which a restart doesn't add again" with te
 test "a keeper adds a kind and an ability, rewords it and removes it" with test_tabs {
   play(() => {
     tab = keeper().open_tab("/abilities")
-    tab.click("Add a kind for the list")
+    tab.click("Add a kind")
     tab.type("Name", "Carousel")
     tab.click("Add")
     tab.click("Add an ability for Carousel")

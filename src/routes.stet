@@ -8,6 +8,7 @@ import ./components
 import ./membership
 import ./overview
 import ./people
+import ./proposals
 import ./reset
 import ./state { database }
 import ./survey
@@ -30,6 +31,7 @@ pub fn add(edit router: backend.Router) {
   membership.add_routes(edit router)
   overview.add_routes(edit router)
   people.add_routes(edit router)
+  proposals.add_routes(edit router)
   reset.add_routes(edit router)
   survey.add_routes(edit router)
   switching.add_routes(edit router)

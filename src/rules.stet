@@ -13,6 +13,7 @@ pub State is saved_state.Stored {
       names,
       kinds: _,
       abilities: _,
+      proposals,
       has_starter_list: _,
       teams: _,
       memberships: _,
@@ -32,6 +33,14 @@ pub State is saved_state.Stored {
       is_keeper or leaves_list_alone(before, after),
     )
     proved require kept_list
+
+    only_own_proposals = proposals.all_old_rows(
+      before.proposals,
+      it => is_keeper or it.author_id == tx.user_id,
+    ) and proposals.all_new_values(before.proposals, it => it.author_id, id => id == tx.user_id)
+    kept_proposals =
+      tx.keeps_rule("a proposal is its author's, until a keeper answers it", only_own_proposals)
+    proved require kept_proposals
 
     kept_teams = tx.keeps_rule(
       "only a team describes itself, and only a keeper restores one",

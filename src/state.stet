@@ -49,6 +49,9 @@ pub data Ability { wording: Wording, kind_id: Text? }
 // Where a new entry goes: among the kinds, or among the abilities of every kind or of one.
 pub type Place = kinds | every_kind | one_kind(Text)
 
+// `refusal` is the keeper's reason, once they've declined it.
+pub data Proposal { author_id: Text, place: Place, wording: Wording, refusal: Summary? = none }
+
 // ## Teams
 
 pub data Profile { name: Name, project: Summary = "" }
@@ -137,6 +140,7 @@ pub type State {
   pub names: store.Table<Text, UserName> = store.Table(),
   pub kinds: store.Table<Text, Kind> = store.Table(),
   pub abilities: store.Table<Text, Ability> = store.Table(),
+  pub proposals: store.Table<Text, Proposal> = store.Table(),
   // Whether the first start has filled in the common list.
   pub has_starter_list: Bool = false,
   pub teams: store.Table<Text, Team, store.InMemory, TeamIndexes> = store.Table(),
@@ -160,6 +164,10 @@ pub fn State.asked_team_id(self, user_id: Str) -> Text? { @requests.get(user_id)
 
 pub fn State.member_count(self, team_id: Str) -> Int {
   @memberships.count_by(it => it.team, team_id)
+}
+
+pub fn State.open_proposals(self) -> List<Proposal> {
+  @proposals.all().values().filter(it => it.refusal is none)
 }
 
 // Whether anything refers to this kind or ability.

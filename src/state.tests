@@ -19,6 +19,7 @@ fn sample_state() -> State {
   sample.components.insert("trip", picker_by("wren"))
   sample.versions.insert(("picker", 1), version_with(["ranges"]))
   sample.switches.insert(("picker", "moth"), switch_to(1))
+  sample.proposals.insert("tabs", proposal_by("ann"))
 
   // Version 1 covers Wren, but not Otter.
   var alarm = picker_by("otter")
@@ -135,4 +136,14 @@ test "only a team can declare that it has switched, and only when it's ready" {
   expect not is_allowed(each("ann", keeper), db => db.switches.remove(("picker", "moth")))
   expect not is_allowed("ann", db => db.switches.put(("picker", "wren"), switch_to(each(0, 2))))
   expect not is_allowed("bo", db => db.switches.put(("picker", "otter"), switch_to(1)))
+}
+
+fn proposal_by(author_id: Str) -> Proposal {
+  Proposal { author_id, place: :kinds, wording: Wording { name: "Tabs" } }
+}
+
+test "a proposal is its author's, until a keeper answers it" {
+  expect is_allowed(each("ann", keeper), db => db.proposals.remove("tabs"))
+  expect not is_allowed("bo", db => db.proposals.remove("tabs"))
+  expect not is_allowed(each("bo", keeper), db => db.proposals.put("new", proposal_by("ann")))
 }

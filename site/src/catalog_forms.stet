@@ -2,26 +2,28 @@
 import editing { Draft }
 import icons { Icon }
 import widgets/dialog
+import widgets/toasts
 import ../../src/catalog { Entry }
+import ../../src/proposals
 import ../../src/state { Place, Wording }
 import ./layout { Field }
 
-pub view AddButton(place: Place, subject: Str, is_keeper: Bool) {
-  live noun = if place is :kinds { "a kind" } else { "an ability" }
-  live title = "Add {@noun} for {subject}"
+// A keeper adds to the list, and anyone else proposes.
+pub view AddButton(place: Place, subject: Str = "", is_keeper: Bool) {
+  live verb = if is_keeper { "Add" } else { "Propose" }
+  live label = if place is :kinds { "{@verb} a kind" } else { "{@verb} an ability" }
+  live title = if place is :kinds { @label } else { "{@label} for {subject}" }
   var is_open = false
 
-  if is_keeper {
-    <button class="add-entry" aria-label={@title} on.click={@is_open = true}>
-      <Icon name={icons.plus}/>"Add {@noun}"
-    </button>
-  }
+  <button class="add-entry" aria-label={@title} on.click={@is_open = true}>
+    <Icon name={icons.plus}/>{@label}
+  </button>
   if @is_open {
-    <AddDialog place={place} title={@title} on.close={@is_open = false}/>
+    <AddDialog place={place} title={@title} is_keeper={is_keeper} on.close={@is_open = false}/>
   }
 }
 
-view AddDialog(place: Place, title: Str, on.close) {
+view AddDialog(place: Place, title: Str, is_keeper: Bool, on.close) {
   var draft = Draft<Wording>.blank()
 
   <dialog.Dialog aria-label={title} on.close={on.close()}>
@@ -29,14 +31,22 @@ view AddDialog(place: Place, title: Str, on.close) {
       edits={edit @draft}
       key={title}
       on.submit={
-        await Server.catalog.add(place, form)
+        if is_keeper {
+          await Server.catalog.add(place, form)
+        } else {
+          await Server.proposals.propose(place, form)
+          toasts.show("It's with the keeper. You can follow it under Abilities.", kind: :success)
+        }
+
         await on.close()
       }
     >
       <h2>{title}</h2>
       <WordingFields wording={edit @draft}/>
       <footer>
-        <button class="primary">"Add"</button>
+        <button class="primary">
+          if is_keeper { "Add" } else { "Propose" }
+        </button>
         <button type="button" on.click={on.close()}>"Cancel"</button>
       </footer>
     </form>

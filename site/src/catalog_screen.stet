@@ -4,14 +4,17 @@ import icons { Icon }
 import widgets/dialog
 import ../../src/account
 import ../../src/catalog { Entry }
+import ../../src/proposals
 import ../../src/state { Place, Sketch }
 import ./catalog_forms { AddButton, RewordDialog }
 import ./layout { Shell }
+import ./proposal_list { ProposalList }
 import ./sketches { KindSketch }
 
 view CatalogScreen() at "/abilities" in Shell {
   live me = await Server.account.me()
   live common = await Server.catalog.list()
+  live proposed = await Server.proposals.list()
 
   <title>"The common list"</title>
   <header>
@@ -19,8 +22,9 @@ view CatalogScreen() at "/abilities" in Shell {
       <h1>"The common list"</h1>
       <p>"Every team describes its components in these words, so that they can be compared."</p>
     </hgroup>
-    <AddButton place={:kinds} subject="the list" is_keeper={@me.is_keeper}/>
+    <AddButton place={:kinds} is_keeper={@me.is_keeper}/>
   </header>
+  <ProposalList proposals={@proposed} is_keeper={@me.is_keeper}/>
   <div class="tiles">
     <article class="card stack">
       <header class="titled">

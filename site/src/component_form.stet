@@ -5,17 +5,20 @@ import widgets/toasts
 import ../../src/account
 import ../../src/catalog { Entry, KindSummary }
 import ../../src/components
-import ../../src/state { Details }
+import ../../src/state { Details, Place }
+import ./catalog_forms { AddButton }
 import ./layout { Field, Shell }
 import ./parts { KindHeading, RemovedTicks, TeamPrompt }
 import ./sketches { KindSketch }
 
 view ChooseKind() at "/register" in Shell {
+  live me = await Server.account.me()
   live common = await Server.catalog.list()
 
   <title>"Register a component"</title>
   <header>
     <hgroup><h1>"What have you built?"</h1><p>"Choose the closest kind."</p></hgroup>
+    <AddButton place={:kinds} is_keeper={@me.is_keeper}/>
   </header>
   <div class="tiles">
     for kind in @common.kinds key kind.entry.id {
@@ -35,7 +38,9 @@ view Register(kind_id: Text) at "/register/{kind_id}" in Shell {
   live list = await Server.catalog.checklist(kind_id)
 
   <title>"Register a component"</title>
-  <KindHeading kind={@list.kind} title="Register a component" subtitle={@list.kind.name}/>
+  <KindHeading kind={@list.kind} title="Register a component" subtitle={@list.kind.name}>
+    <AddButton place={Place.one_kind(kind_id)} subject={@list.kind.name} is_keeper={@me.is_keeper}/>
+  </KindHeading>
   if @me.team is some(team) and not team.is_archived {
     <RegisterForm team_id={team.id} kind={@list.kind} abilities={@list.abilities}/>
   } else {

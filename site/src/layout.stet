@@ -74,6 +74,9 @@ view Navigation(me: Me) {
     </a>
     <a href="/abilities" aria-current={if @section == "abilities" { "page" }}>
       <Icon name={icons.list_checks}/>"Abilities"
+      if me.proposals_to_answer > 0 {
+        <span class="badge count" title="Proposals to answer">{me.proposals_to_answer}</span>
+      }
     </a>
   </nav>
 }

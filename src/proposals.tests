@@ -1,0 +1,86 @@
+import calls { Seen }
+import test_tabs { css }
+import server/scenarios { TestClient, becomes_true }
+import ./account { joined }
+import ./catalog { entry_named, keeper }
+import ./main { play }
+import ./state { Name }
+import ./teams { new_team }
+
+with scenarios
+
+// Returns the proposal's id.
+pub fn proposed(student: TestClient, name: Name, place: Place = :kinds) -> Text {
+  student.send(Server.proposals.propose(place, Wording { name }))
+  copy (student.send(Server.proposals.list()).last() else panic("it has just been added")).id
+}
+
+test "a student proposes an ability while registering, and ticks it once it's accepted"
+    with test_tabs {
+  play(() => {
+    tab = new_team("Wren").student.open_tab("/register")
+    tab.click("Slider")
+    tab.type("Name", "Volume")
+    tab.click("Steps")
+    tab.click("Propose an ability for Slider")
+    tab.type(css("dialog input[autofocus]"), "Haptics")
+    tab.click("Propose")
+
+    office = keeper().open_tab("/abilities")
+    expect office.texts(css("nav .badge")) == ["1"]
+    expect office.texts(css(".proposals li div")) == ["Haptics Slider · from wren"]
+    office.click("Accept Haptics")
+    expect office.count(css(".proposals, nav .badge")) == 0
+
+    expect becomes_true(15s, () => tab.is_enabled("Haptics"))
+    tab.click("Haptics")
+    tab.click("Register")
+    expect tab.texts(css(".chips li")) == ["Steps", "Haptics"]
+  })
+}
+
+test "only its author reads why a proposal was declined" with test_tabs {
+  play(() => {
+    (ann, bo, kim) = (joined("ann"), joined("bo"), keeper())
+    id = proposed(ann, "Calendar")
+    expect bo.send(Server.proposals.list()).size == 1
+    office = kim.open_tab("/abilities")
+    office.click("Decline Calendar")
+    office.type("Tell ann why", "Use Date picker.")
+    office.click("Decline")
+    expect bo.send(Server.proposals.list()).is_empty() and office.count(css("nav .badge")) == 0
+    expect kim.send(Server.proposals.accept(id)) fails e
+      and e.message.contains("already been answered")
+
+    tab = ann.open_tab("/abilities")
+    expect tab.is_visible("A keeper declined this. Use Date picker.")
+    tab.click("Dismiss Calendar")
+    expect not tab.is_visible("Proposed")
+  })
+}
+
+test "a student can't answer a proposal, or withdraw someone else's" {
+  play(() => {
+    (ann, bo) = (joined("ann"), joined("bo"))
+    id = proposed(ann, "Tabs")
+    expect ann.send(Server.proposals.accept(id)) fails e and e.kind is :forbidden
+    expect bo.send(Server.proposals.decline(id, "No.")) fails e and e.kind is :forbidden
+    expect bo.send(Server.proposals.withdraw(id)) fails e and e.kind is :not_found
+  })
+}
+
+test "a proposal can't put a name on the list twice, or an ability under a kind that has gone" {
+  play(() => {
+    (ann, kim) = (joined("ann"), keeper())
+    slider = entry_named(ann, "Slider")
+    (tabs, haptics) = (proposed(ann, "Tabs"), proposed(ann, "Haptics", :one_kind(slider.id)))
+    expect proposed(ann, each("tabs", "slider")) fails e and e.kind is :invalid
+
+    kim.send(Server.catalog.add(:kinds, Wording { name: "Tabs" }))
+    expect kim.send(Server.proposals.accept(tabs)) fails e
+      and e.message == "“Tabs” is already on the list."
+    kim.send(Server.catalog.remove(Seen.of(slider)))
+    expect kim.send(Server.proposals.accept(haptics)) fails e and e.kind is :not_found
+    kim.send(Server.proposals.decline(haptics, ""))
+  })
+}
