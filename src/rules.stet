@@ -139,7 +139,7 @@ fn teams_change_by_right(before: State, after: State, user_id: Str, is_keeper: B
   after.teams.all_changes(before.teams, (id, old_team, new_team) => {
     was = old_team else return after.memberships.get(user_id) == id
     is_member = before.memberships.get(user_id) == id
-    now = new_team else return false
+    now = new_team else return is_member and not before.has_components(id)
     (now.profile == was.profile or is_member)
       and (now.is_archived == was.is_archived or is_keeper or (is_member and now.is_archived))
   })

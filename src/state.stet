@@ -63,7 +63,8 @@ pub data TeamIndexes { name: store.Index<Text> }
 
 pub TeamIndexes is store.Indexes<Text, Team> {
   fn add_keys(edit self, _id: Text, team: Team) {
-    @name.add_unique(unicode.name_key(team.profile.name))
+    // A later class may use an archived team's name.
+    if not team.is_archived { @name.add_unique(unicode.name_key(team.profile.name)) }
   }
 }
 
@@ -164,6 +165,10 @@ pub fn State.asked_team_id(self, user_id: Str) -> Text? { @requests.get(user_id)
 
 pub fn State.member_count(self, team_id: Str) -> Int {
   @memberships.count_by(it => it.team, team_id)
+}
+
+pub fn State.has_components(self, team_id: Str) -> Bool {
+  @components.count_by(it => it.team, team_id) > 0
 }
 
 pub fn State.open_proposals(self) -> List<Proposal> {

@@ -76,7 +76,7 @@ test "only a team describes itself, and only a keeper restores one" {
   expect is_allowed("ann", db => db.teams.put("wren", team_named("Jay")))
   expect not is_allowed(each("bo", keeper), db => db.teams.put("wren", team_named("Jay")))
   expect not is_allowed("bo", db => set_archived(edit db, "wren", true))
-  expect not is_allowed("bo", db => db.teams.remove("wren"))
+  expect not is_allowed(each("bo", "ann"), db => db.teams.remove("wren"))
   expect is_allowed(keeper, db => set_archived(edit db, "moth", false))
   expect not is_allowed("cy", db => set_archived(edit db, "moth", false))
 }

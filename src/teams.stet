@@ -38,14 +38,16 @@ export mutation describe(user: User, edit db: State, id: Text, change: Edit<Prof
   profile
 }
 
-// The last one out archives the team. Otherwise one person could start team after team, and be
-// counted for each.
+// The last one out closes the team. Otherwise one person could start team after team, and be
+// counted for each. One that has no components was probably a mistake, so it isn't kept.
 export mutation leave(user: User, edit db: State, seen: Seen<Roster>) {
   id = seen.value.id
   if not access.is_member(db, user, id) { fail calls.forbidden("You aren't in that team.") }
   seen.check_unchanged(roster(db, id))
   db.memberships.remove(user.id)
-  if db.member_count(id) == 0 { archive(edit db, id) }
+  if db.member_count(id) > 0 { return }
+  archive(edit db, id)
+  if not db.has_components(id) { db.teams.remove(id) }
 }
 
 export mutation set_archived(_: Staff, edit db: State, id: Text, is_archived: Bool) {
@@ -53,6 +55,10 @@ export mutation set_archived(_: Staff, edit db: State, id: Text, is_archived: Bo
   if is_archived { return archive(edit db, id) }
   if db.member_count(id) == 0 {
     fail calls.invalid("Everyone has left this team, so it can't be restored.")
+  }
+
+  if is_taken(db, id, team.profile.name) {
+    fail calls.invalid("Another team now has this name. It has to choose a new one first.")
   }
 
   db.teams.put(id, Team { ..team, is_archived: false })
@@ -86,10 +92,14 @@ fn roster(db: State, id: Str) -> Roster {
 }
 
 fn checked(db: State, id: Str, typed: Profile) -> Profile {
-  if db.teams.find(it => it.name, unicode.name_key(typed.name)) is some((holder, _))
-      and holder != id {
+  if is_taken(db, id, typed.name) {
     fail calls.invalid("Another team has that name.", field: "name")
   }
 
   Profile { ..typed, name: state.trimmed_name(typed.name) }
+}
+
+fn is_taken(db: State, own_id: Str, name: Str) -> Bool {
+  db.teams.find(it => it.name, unicode.name_key(name)) is some((holder_id, _))
+    and holder_id != own_id
 }

@@ -7,6 +7,7 @@ import ./catalog { entry_named, ids_of, keeper }
 import ./components
 import ./main { play }
 import ./state { Details, Name }
+import ./membership
 
 with scenarios
 
@@ -101,6 +102,7 @@ test "a keeper archives a team and restores it, and a student can do neither" wi
 test "the last one to leave a team is warned, and closes it for good" with test_tabs {
   play(() => {
     wren = new_team("Wren")
+    _ = wren.build("Trip dates", ["Date ranges"])
     tab = wren.student.open_tab("/teams/{wren.id}")
     tab.click("Leave team")
     expect tab.has_text(css("dialog"), "You're its last member")
@@ -108,5 +110,28 @@ test "the last one to leave a team is warned, and closes it for good" with test_
     expect tab.is_visible("Start a team") and tab.is_visible("Archived")
     expect keeper().send(Server.teams.set_archived(wren.id, false)) fails e
       and e.message == "Everyone has left this team, so it can't be restored."
+  })
+}
+
+test "a team that was started by mistake leaves nothing behind" with test_tabs {
+  play(() => {
+    (wren, ann) = (new_team("Wren"), joined("ann"))
+    ann.send(Server.membership.ask(wren.id))
+    tab = wren.student.open_tab("/teams/{wren.id}")
+    tab.click("Leave team")
+    tab.click("Leave")
+    expect tab.is_visible("No teams yet. Yours could be the first.")
+      and not tab.is_visible("Archived")
+    expect ann.send(Server.account.me()).asked_team_id is none
+  })
+}
+
+test "an archived team's name is free, and it isn't restored while another has that" {
+  play(() => {
+    (wren, kim) = (new_team("Wren"), keeper())
+    kim.send(Server.teams.set_archived(wren.id, true))
+    _ = joined("ann").send(Server.teams.start(Profile { name: "wren" }))
+    expect kim.send(Server.teams.set_archived(wren.id, false)) fails e
+      and e.message.contains("now has this name")
   })
 }
