@@ -60,6 +60,7 @@ main > .titled > hgroup { flex-basis: 14rem }
 .checklist > p { clear: both; margin-bottom: 0.75rem }
 .check-row { display: flex; flex-wrap: wrap; align-items: center; gap: 0.25rem 1rem; padding: 0.625rem 0; border-top: 1px solid var(--border) }
 .check-row > label:first-child { flex: 1 1 14rem; gap: 0.75rem; font-weight: 500 }
+.check-row > :not(label, span) { flex-basis: 100% }
 .check-row small { display: block; font-weight: 400; color: var(--muted-foreground) }
 .spare-toggle { margin-inline-start: auto; font-size: 0.875rem; color: var(--muted-foreground) }
 

@@ -98,6 +98,25 @@ test "a teammate's edit isn't overwritten or removed from a screen that's behind
   })
 }
 
+test "two teammates who change the ticks at once are shown each other's, and asked" with test_tabs {
+  play(() => {
+    wren = new_team("Wren")
+    id = wren.build("Trip dates", ["Date ranges"])
+    first = wren.student.open_tab("/components/{id}/edit")
+    second = new_teammate(wren, "ann").open_tab("/components/{id}/edit")
+    second.click("Time of day")
+    first.click("Dark mode")
+    first.click("Save")
+    expect becomes_true(15s, () => second.texts(chips("Needed")) == ["Date ranges", "Dark mode"])
+    second.click("Save")
+    second.click("Keep mine")
+    second.click("Dark mode")
+    second.click("Save")
+    expect second.address() == "/components/{id}"
+    expect second.texts(chips("Needed")) == ["Date ranges", "Time of day", "Dark mode"]
+  })
+}
+
 test "a keeper can't take away a kind or an ability that a component uses" {
   play(() => {
     (kim, _) =

@@ -7,6 +7,7 @@ import ../../src/catalog { Entry, KindSummary }
 import ../../src/components
 import ../../src/state { Details, Place }
 import ./catalog_forms { AddButton }
+import ./component_screen { Ticks }
 import ./layout { Field, Shell }
 import ./parts { KindHeading, RemovedTicks, TeamPrompt }
 import ./sketches { KindSketch }
@@ -86,7 +87,15 @@ view EditComponent(id: Text) at "/components/{id}/edit" in Shell {
 
 view EditForm(id: Text, saved: Details, abilities: List<Entry>) {
   var draft = Draft.of(saved)
+  var first_seen = (copy saved.abilities, copy saved.spare)
 
+  // If both have changed the ticks, the form asks whose to keep, but doesn't show what theirs are.
+  if @first_seen != (saved.abilities, saved.spare) {
+    <aside class="prompt stack" role="status">
+      <strong>"These ticks were saved while you were editing."</strong>
+      <Ticks details={saved} abilities={abilities}/>
+    </aside>
+  }
   <form
     class="full-width"
     edits={edit @draft}

@@ -4,16 +4,15 @@ import icons { Icon }
 import router
 import widgets/dialog
 import widgets/relative_time { RelativeTime }
+import ../../src/catalog { Entry }
 import ../../src/components { ComponentPage }
+import ../../src/state { Details }
 import ./layout { Shell }
 import ./parts { Chips, KindHeading, OutsideLink }
 
 view ComponentScreen(id: Text) at "/components/{id}" in Shell {
   live page = await Server.components.get(id)
   live details = @page.component.details
-  live built = @page.abilities.filter(it => @details.abilities.has(it.id))
-  live needed = @built.filter(it => not @details.spare.has(it.id))
-  live spare = @built.filter(it => @details.spare.has(it.id))
 
   <title>{@details.name}</title>
   <KindHeading
@@ -29,8 +28,7 @@ view ComponentScreen(id: Text) at "/components/{id}" in Shell {
   <div class="with-aside">
     <div class="card stack">
       <h2>"What it can do"</h2>
-      <Chips label="Needed" names={@needed.map(it => it.wording.name)} tone="primary"/>
-      <Chips label="Can do without" names={@spare.map(it => it.wording.name)}/>
+      <Ticks details={@details} abilities={@page.abilities}/>
       <a class="button" href="/kinds/{@page.kind.id}">
         "Compare with other teams" <Icon name={icons.arrow_right}/>
       </a>
@@ -44,6 +42,15 @@ view ComponentScreen(id: Text) at "/components/{id}" in Shell {
       </p>
     </aside>
   </div>
+}
+
+pub view Ticks(details: Details, abilities: List<Entry>) {
+  live built = abilities.filter(it => details.abilities.has(it.id))
+  live needed = @built.filter(it => not details.spare.has(it.id))
+  live spare = @built.filter(it => details.spare.has(it.id))
+
+  <Chips label="Needed" names={@needed.map(it => it.wording.name)} tone="primary"/>
+  <Chips label="Can do without" names={@spare.map(it => it.wording.name)}/>
 }
 
 view RemoveButton(page: ComponentPage) {
