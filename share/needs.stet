@@ -79,14 +79,6 @@ pub proof fn two_teams_are_never_enough(builds: [Build], ability: Str, one: Text
   claim not is_suggested(builds, ability)
 }
 
-pub fn suggestion(builds: [Build], listed: [Text]) -> List<Text> {
-  claim every ability: Text {
-    result.has(ability) == (listed.has(ability) and three_teams_need(builds, ability))
-  }
-
-  listed.filter(ability => is_suggested(builds, ability))
-}
-
 pub type Use = absent | spare | needed
 
 // An ability is needed if any of the team's components needs it, even if another could do without.

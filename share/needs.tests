@@ -2,10 +2,10 @@ fn needing(team_id: Str) -> Build { Build { team_id, abilities: ["ranges"] } }
 fn sparing(team_id: Str) -> Build { Build { ..needing(team_id), spare: ["ranges"] } }
 
 test "it takes three different teams, in any order" {
-  expect suggestion([], ["ranges"]).is_empty()
+  expect not is_suggested([], "ranges")
   expect not is_suggested(["wren", "otter", "wren", "wren"].map(needing), "ranges")
-  expect suggestion(["wren", "otter", "wren", "moth"].map(needing), ["time", "ranges"])
-    == ["ranges"]
+  three = ["wren", "otter", "wren", "moth"].map(needing)
+  expect is_suggested(three, "ranges") and not is_suggested(three, "time")
 }
 
 test "a team that can do without an ability isn't counted, unless another of its components needs it" {

@@ -17,8 +17,8 @@ pub fn team(db: State, id: Str) -> Team {
   db.teams.get(id) else fail calls.not_found("There's no such team.")
 }
 
-// Returns the team if the user may act for it. Being a keeper or an admin makes no difference.
-pub fn own_team(db: State, user: User, team_id: Str) -> Team {
+// Refuses unless the user may act for the team. Being a keeper or an admin makes no difference.
+pub fn own_team(db: State, user: User, team_id: Str) -> ignorable Team {
   claim succeeds
     == (db.memberships.row(user.id) == team_id
       and db.teams.row(team_id) is some(saved)
@@ -46,7 +46,7 @@ pub fn component(db: State, id: Str) -> Component {
 
 pub fn own_component(db: State, user: User, id: Str) -> Component {
   found = component(db, id)
-  _ = own_team(db, user, found.team_id)
+  own_team(db, user, found.team_id)
   found
 }
 

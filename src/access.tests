@@ -117,7 +117,10 @@ fn set_up_team(name: Str, user: TestClient, admin: TestClient) {
   _ = team.build(team_name, ["Dark mode"], kind: kind)
   admin.send(publishing(admin, ["Dark mode"], kind))
   kind_id = entry_named(user, kind).id
-  user.send(Server.proposals.propose(:one_kind(kind_id), Wording { name: kind }))
+  user.send(Server.proposals.withdraw(proposed(user, kind, :one_kind(kind_id))))
+  admin.send(Server.proposals.accept(proposed(user, kind, :one_kind(kind_id))))
+  admin.send(Server.proposals.decline(proposed(user, team_name), "Not a kind."))
+  _ = proposed(user, team_name)
   user.send(Server.switching.set_need(team.id, kind_id, entry_named(user, "Dark mode").id, true))
   user.send(declaring(team, kind))
   user.send(Server.switching.take_back(team.id, kind_id, 1))

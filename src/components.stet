@@ -72,7 +72,7 @@ export mutation register(
   kind_id: Text,
   details: Details,
 ) -> Text {
-  _ = access.own_team(db, user, team_id)
+  access.own_team(db, user, team_id)
   _ = catalog.kind(db, kind_id)
   id = tx.new_id()
   db.components.insert(id, Component {

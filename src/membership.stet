@@ -42,7 +42,7 @@ export mutation turn_down(user: User, edit db: State, team_id: Text, person_id: 
 }
 
 export mutation remove_teammate(user: User, edit db: State, team_id: Text, person_id: Text) {
-  _ = access.own_team(db, user, team_id)
+  access.own_team(db, user, team_id)
   if person_id == user.id {
     fail calls.invalid("To take yourself out, choose “Leave team”.")
   }
@@ -52,7 +52,7 @@ export mutation remove_teammate(user: User, edit db: State, team_id: Text, perso
 }
 
 fn close_request(edit db: State, user: User, team_id: Str, person_id: Str) {
-  _ = access.own_team(db, user, team_id)
+  access.own_team(db, user, team_id)
   if db.asked_team_id(person_id) != team_id or db.memberships.has(person_id) {
     fail calls.not_found("That request has already been answered or withdrawn.")
   }

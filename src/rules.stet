@@ -8,24 +8,10 @@ pub State is saved_state.Stored {
   staff_role = Role.keeper.rank()  // The lowest rank for an export that takes `Staff`.
 
   fn rules(before: State, after: State, edit tx: saved_state.Tx) {
-    // A new table won't compile until it's listed here.
-    State {
-      names,
-      kinds: _,
-      abilities: _,
-      proposals,
-      has_starter_list: _,
-      teams: _,
-      memberships: _,
-      requests,
-      components,
-      versions,
-      switches,
-    } = after
-
+    user_id = tx.user_id
     is_keeper = tx.role >= Role.keeper.rank()
 
-    only_own_name = names.all_changes(before.names, (id, _, _) => id == tx.user_id)
+    only_own_name = after.names.all_changes(before.names, (id, _, _) => id == user_id)
     tx.guard_rule("only a keeper can set someone else's name", only_own_name or is_keeper)
 
     kept_list = tx.keeps_rule(
@@ -34,63 +20,49 @@ pub State is saved_state.Stored {
     )
     proved require kept_list
 
-    only_own_proposals = proposals.all_old_rows(
-      before.proposals,
-      it => is_keeper or it.author_id == tx.user_id,
-    ) and proposals.all_new_values(before.proposals, it => it.author_id, id => id == tx.user_id)
-    kept_proposals =
-      tx.keeps_rule("a proposal is its author's, until a keeper answers it", only_own_proposals)
+    kept_proposals = tx.keeps_rule(
+      "a proposal is its author's, until a keeper answers it",
+      proposals_change_by_right(before, after, user_id, is_keeper),
+    )
     proved require kept_proposals
 
     kept_teams = tx.keeps_rule(
       "only a team describes itself, and only a keeper restores one",
-      teams_change_by_right(before, after, tx.user_id, is_keeper),
+      teams_change_by_right(before, after, user_id, is_keeper),
     )
     proved require kept_teams
 
-    kept_members = tx.keeps_rule(
-      "a team decides who is in it",
-      members_change_by_right(before, after, tx.user_id),
-    )
+    kept_members =
+      tx.keeps_rule("a team decides who is in it", members_change_by_right(before, after, user_id))
     proved require kept_members
 
-    only_own_request = requests.all_changes(before.requests, (id, _, request) => {
-      request is none or id == tx.user_id
-    })
-
-    kept_requests = tx.keeps_rule("nobody asks to join in someone else's name", only_own_request)
+    kept_requests = tx.keeps_rule(
+      "nobody asks to join in someone else's name",
+      requests_are_own(before, after, user_id),
+    )
     proved require kept_requests
 
-    only_own_components = components.all_changes(before.components, (_, old_row, new_row) => {
-      acts_for(before, tx.user_id, old_row?.team_id)
-        and acts_for(before, tx.user_id, new_row?.team_id)
-    })
-
-    kept_needs =
-      tx.keeps_rule("only a team can change its components and its needs", only_own_components)
+    kept_needs = tx.keeps_rule(
+      "only a team can change its components and its needs",
+      components_are_own(before, after, user_id),
+    )
     proved require kept_needs
 
-    versions_untouched = versions.all_changes(before.versions, (_, _, _) => false)
-    kept_publishing = tx.keeps_rule("only a keeper publishes", is_keeper or versions_untouched)
-    proved require kept_publishing
-
-    abilities_are_fixed = versions.all_changes(
-      before.versions,
-      (_, was, now) => was is none or was?.abilities == now?.abilities,
+    kept_versions = tx.keeps_rule(
+      "only a keeper publishes, and a published version keeps its abilities",
+      versions_change_by_right(before, after, is_keeper),
     )
-    kept_versions = tx.keeps_rule("a published version keeps its abilities", abilities_are_fixed)
     proved require kept_versions
 
-    only_own_switches =
-      switches.all_changes(before.switches, (key, _, _) => acts_for(before, tx.user_id, key.1))
-    kept_switches = tx.keeps_rule("only a team can declare that it has switched", only_own_switches)
+    kept_switches = tx.keeps_rule(
+      "only a team can declare that it has switched",
+      switches_are_own(before, after, user_id),
+    )
     proved require kept_switches
 
     kept_ready =
       tx.keeps_rule("a team switches only when it's ready", switches_when_ready(before, after))
     proved require kept_ready
-
-    tx.guard_rule("nothing that's in use leaves the common list", keeps_used_entries(before, after))
   }
 
   // These are also tested on all the rows when a new release starts.
@@ -100,8 +72,16 @@ pub State is saved_state.Stored {
       active_teams_have_members(before, after),
     )
     proved require kept_staffed
+
+    checks.guard_rule("whatever is ticked is on the common list", ticks_are_listed(before, after))
+    checks.guard_rule(
+      "nothing that's in use leaves the common list",
+      keeps_used_entries(before, after),
+    )
   }
 }
+
+// ## The common list
 
 // The first start fills in the list, before there's a keeper.
 fn leaves_list_alone(before: State, after: State) -> Bool {
@@ -109,6 +89,22 @@ fn leaves_list_alone(before: State, after: State) -> Bool {
   after.kinds.all_changes(before.kinds, (_, _, _) => false)
     and after.abilities.all_changes(before.abilities, (_, _, _) => false)
 }
+
+fn proposals_change_by_right(before: State, after: State, user_id: Str, is_keeper: Bool) -> Bool {
+  after.proposals.all_old_rows(before.proposals, it => is_keeper or it.author_id == user_id)
+    and after.proposals.all_new_values(before.proposals, it => it.author_id, id => id == user_id)
+}
+
+// A screen can't name an ability that isn't listed, so a team wouldn't be told of losing it.
+fn ticks_are_listed(before: State, after: State) -> Bool {
+  after.components.all_new_values(
+    before.components,
+    it => it.details.abilities,
+    ids => after.lists(ids),
+  ) and after.versions.all_new_values(before.versions, it => it.abilities, ids => after.lists(ids))
+}
+
+fn State.lists(self, ability_ids: [Text]) -> Bool { ability_ids.all(id => @abilities.has(id)) }
 
 fn keeps_used_entries(before: State, after: State) -> Bool {
   after.kinds.all_changes(
@@ -121,19 +117,7 @@ fn keeps_used_entries(before: State, after: State) -> Bool {
     )
 }
 
-fn switches_when_ready(before: State, after: State) -> Bool {
-  after.switches.all_changes(before.switches, (key, _, switch) => {
-    (kind_id, team_id) = key
-    number = switch?.number else return true
-    number == before.latest_number(kind_id) and before.standing(team_id, kind_id).verdict is :ready
-  })
-}
-
-// `team_id` is none for a row that isn't there yet, or isn't any longer.
-fn acts_for(db: State, user_id: Str, team_id: Text?) -> Bool {
-  id = team_id else return true
-  db.memberships.get(user_id) == id and db.is_active(id)
-}
+// ## Teams
 
 fn teams_change_by_right(before: State, after: State, user_id: Str, is_keeper: Bool) -> Bool {
   after.teams.all_changes(before.teams, (id, old_team, new_team) => {
@@ -155,6 +139,10 @@ fn members_change_by_right(before: State, after: State, user_id: Str) -> Bool {
   })
 }
 
+fn requests_are_own(before: State, after: State, user_id: Str) -> Bool {
+  after.requests.all_changes(before.requests, (id, _, request) => request is none or id == user_id)
+}
+
 // This could be broken by starting or restoring a team, or by taking someone out of one.
 fn active_teams_have_members(before: State, after: State) -> Bool {
   after.teams.all_changes(before.teams, (id, _, _) => {
@@ -163,4 +151,39 @@ fn active_teams_have_members(before: State, after: State) -> Bool {
     and after.memberships.all_old_rows(before.memberships, id => {
       not after.is_active(id) or after.member_count(id) > 0
     })
+}
+
+// ## Needs, versions and switches
+
+// `team_id` is none for a row that isn't there yet, or isn't any longer.
+fn acts_for(db: State, user_id: Str, team_id: Text?) -> Bool {
+  id = team_id else return true
+  db.memberships.get(user_id) == id and db.is_active(id)
+}
+
+fn components_are_own(before: State, after: State, user_id: Str) -> Bool {
+  after.components.all_changes(before.components, (_, was, now) => {
+    acts_for(before, user_id, was?.team_id) and acts_for(before, user_id, now?.team_id)
+  })
+}
+
+// A new version takes the next number, so the count of a kind's versions is its latest number.
+fn versions_change_by_right(before: State, after: State, is_keeper: Bool) -> Bool {
+  after.versions.all_changes(before.versions, (key, old_version, new_version) => {
+    (kind_id, number) = key
+    was = old_version else return is_keeper and number == before.latest_number(kind_id) + 1
+    is_keeper and new_version?.abilities == was.abilities
+  })
+}
+
+fn switches_are_own(before: State, after: State, user_id: Str) -> Bool {
+  after.switches.all_changes(before.switches, (key, _, _) => acts_for(before, user_id, key.1))
+}
+
+fn switches_when_ready(before: State, after: State) -> Bool {
+  after.switches.all_changes(before.switches, (key, _, switch) => {
+    (kind_id, team_id) = key
+    number = switch?.number else return true
+    number == before.latest_number(kind_id) and before.standing(team_id, kind_id).verdict is :ready
+  })
 }

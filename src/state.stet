@@ -136,6 +136,7 @@ pub data Switch { number: Int, declarer_id: Text, declared_at: Moment }
 
 // ## The tables
 
+// A new table needs a rule in rules.stet.
 pub type State {
   // By user id. Show these to others, and not email addresses.
   pub names: store.Table<Text, UserName> = store.Table(),
@@ -159,7 +160,12 @@ pub type State {
 
 pub State is store.Tables
 
-pub fn State.is_active(self, team_id: Str) -> Bool { @teams.get(team_id)?.is_archived == false }
+pub fn State.is_active(self, team_id: Str) -> Bool {
+  // The rules and the code both call this, so only this claim would notice a mistake in it.
+  claim result == (@teams.row(team_id) is some(team) and not team.is_archived)
+
+  @teams.get(team_id)?.is_archived == false
+}
 
 pub fn State.asked_team_id(self, user_id: Str) -> Text? { @requests.get(user_id)?.owner }
 

@@ -123,6 +123,7 @@ test "only a keeper publishes, and a published version keeps its abilities" {
   expect is_allowed(keeper, db => db.versions.put(("picker", 2), version_with([])))
   expect not is_allowed("ann", db => db.versions.put(("picker", 2), version_with([])))
   expect not is_allowed(keeper, db => db.versions.put(("picker", 1), version_with([])))
+  expect not is_allowed(keeper, db => db.versions.put(("picker", 3), version_with([])))
   expect not is_allowed(keeper, db => db.versions.remove(("picker", 1)))
 }
 
@@ -146,4 +147,11 @@ test "a proposal is its author's, until a keeper answers it" {
   expect is_allowed(each("ann", keeper), db => db.proposals.remove("tabs"))
   expect not is_allowed("bo", db => db.proposals.remove("tabs"))
   expect not is_allowed(each("bo", keeper), db => db.proposals.put("new", proposal_by("ann")))
+}
+
+test "whatever is ticked is on the common list" {
+  var odd = picker_by("wren")
+  odd.details.abilities.push("unlisted")
+  expect not is_allowed("ann", db => db.components.put("new", odd))
+  expect not is_allowed(keeper, db => db.versions.put(("picker", 2), version_with(["unlisted"])))
 }

@@ -4,6 +4,9 @@ import ./account { joined }
 import ./catalog { entry_named, keeper }
 import ./components { chips }
 import ./main { play }
+import ./state {
+  Ability, Announcement, Component, Details, Kind, Name, Profile, Team, Version, Wording,
+}
 import ./teams
 import ./teams { leave_team, new_team, TestTeam }
 import ./versions { publish_as }
@@ -61,10 +64,10 @@ test "the suggestion follows a team that's archived, restored or left" with test
 test "one student can't be counted three times by starting team after team" {
   play(() => {
     ann = joined("ann")
-    names: List<state.Name> = ["Wren", "Otter", "Moth"]
+    names: List<Name> = ["Wren", "Otter", "Moth"]
     for name in names {
       if ann.send(Server.account.me()).team is some(last) { leave_team(ann, last.id) }
-      team = TestTeam { id: ann.send(Server.teams.start(state.Profile { name })), student: ann }
+      team = TestTeam { id: ann.send(Server.teams.start(Profile { name })), student: ann }
       _ = team.build("Trip dates", ["Date ranges"])
     }
 
@@ -141,4 +144,83 @@ test "a keeper sees who could switch as they tick" with test_tabs {
     tab.click("Dark mode")
     expect tab.is_visible("3 of 3 teams could switch")
   })
+}
+
+// ## Against a plain model
+
+type SampleTeam = wren | otter | moth | jay | archived
+type SampleKind = picker | slider
+
+// How it uses each of two abilities.
+data Sample { team: SampleTeam, kind: SampleKind, ranges: needs.Use, dark: needs.Use }
+
+fn Sample.use_of(self, ability: Str) -> needs.Use {
+  if ability == "ranges" { @ranges } else { @dark }
+}
+
+const sample_abilities: List<Text> = ["ranges", "dark"]
+
+// The picker's latest version has ranges alone, and an earlier one had dark mode.
+fn register_with(samples: [Sample]) -> State {
+  var db = State {}
+  wording = Wording { name: "Sample" }
+  for kind in SampleKind.all { db.kinds.insert(kind.name, Kind { wording }) }
+  for id in sample_abilities { db.abilities.insert(id, Ability { wording, kind_id: none }) }
+  for team in SampleTeam.all {
+    profile = Profile { name: Name.of(team.name) else never }
+    db.teams.insert(team.name, Team { profile, is_archived: team is :archived })
+  }
+
+  for i, id in ["dark", "ranges"] {
+    version = Version {
+      abilities: [id],
+      announcement: Announcement {},
+      publisher_id: "",
+      published_at: Moment.epoch(),
+    }
+
+    db.versions.insert(("picker", i + 1), version)
+  }
+
+  for i, sample in samples {
+    details = Details {
+      name: "Sample",
+      abilities: sample_abilities.filter(id => sample.use_of(id) is not :absent),
+      spare: sample_abilities.filter(id => sample.use_of(id) is :spare),
+    }
+
+    db.components.insert("{i}", Component {
+      team_id: sample.team.name,
+      kind_id: sample.kind.name,
+      details,
+      editor_id: "",
+      edited_at: Moment.epoch(),
+    })
+  }
+
+  db
+}
+
+test "a survey of any register agrees with counting by hand" (samples: List<Sample>) {
+  found = of_kind(register_with(samples), "picker")
+  counted = samples.filter(it => it.kind is :picker and it.team is not :archived)
+
+  for ability in found.abilities {
+    count = SampleTeam.all.count(
+      team => counted.any(it => it.team == team and it.use_of(ability.id) is :needed)
+    )
+    expect ability.team_count == count and ability.is_suggested == (count >= 3)
+  }
+
+  expect found.teams.size == SampleTeam.all.count(team => counted.any(it => it.team == team))
+  for team in found.teams {
+    own = counted.filter(it => it.team.name == team.id)
+    (needs_dark, has_dark) =
+      (own.any(it => it.dark is :needed), own.any(it => it.dark is not :absent))
+    expect team.components.size == own.size
+    expect (team.standing.verdict is :ready) == not needs_dark
+    expect team.standing.fit.missing.join(" ") == if needs_dark { "dark" } else { "" }
+    expect team.standing.fit.given_up.join(" ")
+      == if has_dark and not needs_dark { "dark" } else { "" }
+  }
 }

@@ -9,7 +9,7 @@ pub data Offer { team_id: Text, kind_id: Text, number: Int, given_up: List<Text>
 
 export mutation declare(user: User, edit db: State, edit tx: Tx, seen: Seen<Offer>) {
   Offer { team_id, kind_id, .. } = seen.value
-  _ = access.own_team(db, user, team_id)
+  access.own_team(db, user, team_id)
   if db.builds_by(team_id, kind_id).is_empty() {
     fail calls.invalid("Your team has no component of this kind to switch from.")
   }
@@ -34,7 +34,7 @@ export mutation declare(user: User, edit db: State, edit tx: Tx, seen: Seen<Offe
 // `number` is the version that the team is going back from, so that a late press can't undo a
 // teammate's switch to a newer one.
 export mutation take_back(user: User, edit db: State, team_id: Text, kind_id: Text, number: Int) {
-  _ = access.own_team(db, user, team_id)
+  access.own_team(db, user, team_id)
   saved = db.switches.get((kind_id, team_id)) else return
   if saved.number != number {
     fail calls.invalid("Your team has since moved to version {saved.number}.")
@@ -53,7 +53,7 @@ export mutation set_need(
   ability_id: Text,
   is_needed: Bool,
 ) {
-  _ = access.own_team(db, user, team_id)
+  access.own_team(db, user, team_id)
   if not db.builds_by(team_id, kind_id).any(build => build.abilities.has(ability_id)) {
     fail calls.invalid("None of your team's components has that ability any longer.")
   }
