@@ -109,7 +109,7 @@ test "each team sees whether it can switch, and exactly what it would lose" with
     expect wren.texts(chips("You gain")) == ["Keyboard control"]
 
     moth = world.open(world.moth.student)
-    expect own_verdict(moth) == "Ready to switch" and not moth.is_visible("You lose nothing.")
+    expect own_verdict(moth) == "Ready to switch" and not moth.is_visible("You'd lose nothing.")
     expect needed_losses(moth).is_empty() and spare_losses(moth) == ["Typed entry"]
     expect moth.texts(css(".needs tr:has(.version-tag) .ability")) == ["Date ranges", "Dark mode"]
     expect wren.texts(css(".needs th"))[2..] == ["Wren (you)", "Moth", "Otter"]

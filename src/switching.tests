@@ -51,6 +51,7 @@ test "a team does without what's missing, switches, and goes back" with test_tab
     expect tab.texts(css(".standings tbody tr:has(a)"))[2]
       == "Wren Trip dates, Alarm Version 1 Switched Nothing Time of day"
 
+    expect tab.is_visible("You've lost, but can do without")
     tab.click("We need Time of day")
     expect own_verdict(tab) == "Missing needs" and needed_losses(tab) == ["Time of day"]
     tab.click("Go back to our own")
@@ -129,6 +130,7 @@ test "a new version doesn't move a team, and shows what an update would cost" wi
     tab = world.open(world.moth.student)
     publish_as(kim, ["Dark mode"])
     expect becomes_true(15s, () => own_verdict(tab) == "Missing needs")
+    expect tab.is_visible("You'd lose, and need")
     expect needed_losses(tab) == ["Date ranges"] and standing_of(world.moth).switch?.number == 1
 
     publish_as(kim, ["Date ranges", "Dark mode"])

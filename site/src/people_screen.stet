@@ -1,4 +1,5 @@
 // The keepers' list of accounts. For anyone else the query is refused, and they get the error page.
+import avatar { Avatar }
 import ../../src/account
 import ../../src/people { Person }
 import ../../src/roles { Role }
@@ -9,29 +10,39 @@ view PeopleScreen() at "/people" in Shell {
   live me = await Server.account.me()
 
   <title>"People"</title>
-  <h1>"People"</h1>
-  <ul class="list">
-    for person in @everyone { <PersonRow person={person} is_admin={@me.is_admin}/> }
-  </ul>
-  <h2>"Invite someone"</h2>
+  <header>
+    <hgroup>
+      <h1>"People"</h1><p>"Keepers look after the common list, and publish shared versions."</p>
+    </hgroup>
+  </header>
+  <div class="with-aside">
+    <ul class="list members">
+      for person in @everyone { <PersonRow person={person} is_admin={@me.is_admin}/> }
+    </ul>
+    <InviteForm is_admin={@me.is_admin}/>
+  </div>
+}
+
+view InviteForm(is_admin: Bool) {
   <form
-    class="card form-card"
+    class="card"
     on.submit={
       await Server.people.invite(form)
       form.reset()
     }
   >
+    <h2>"Invite someone"</h2>
     <Field label="Their name" name="name" required autocomplete="off"/>
     <Field label="Their email" name="email" type="email" required autocomplete="off"/>
     <label>
       "Their role"
       <select name="role">
-        for role in Role.all.filter(it => @me.is_admin or it is :student) key role {
+        for role in Role.all.filter(it => is_admin or it is :student) key role {
           <option value={role}>{role.name}</option>
         }
       </select>
     </label>
-    if @me.is_admin {
+    if is_admin {
       <p class="muted">"An admin can demote or disable any other admin, including you."</p>
     }
     <button class="primary">"Invite"</button>
@@ -40,10 +51,11 @@ view PeopleScreen() at "/people" in Shell {
 
 view PersonRow(person: Person, is_admin: Bool) {
   <li tabindex="-1">
+    <Avatar name={person.name}/>
     <div>
-      "{person.name} ({person.email})"
+      {person.name}
       <small>
-        {person.role.name}
+        "{person.email} · {person.role.name}"
         if person.is_invited { ", invited" }
       </small>
     </div>

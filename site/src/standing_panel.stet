@@ -30,11 +30,11 @@ pub view StandingPanel(survey: Survey, team: SurveyedTeam) {
       }
     </p>
     if @verdict is not :waiting {
-      <Comparison survey={survey} team_id={team.id} compared={team.standing.fit}/>
+      <Comparison survey={survey} team={team} compared={team.standing.fit}/>
     } else if not @suggested.is_empty() {
       <Comparison
         survey={survey}
-        team_id={team.id}
+        team={team}
         compared={fit.compare(survey.builds, team.id, @suggested)}
       />
     }
@@ -42,46 +42,52 @@ pub view StandingPanel(survey: Survey, team: SurveyedTeam) {
   </article>
 }
 
-view Comparison(survey: Survey, team_id: Text, compared: Fit) {
-  <Losses survey={survey} team_id={team_id} ids={compared.missing} is_needed={true}/>
-  <Losses survey={survey} team_id={team_id} ids={compared.given_up} is_needed={false}/>
+view Comparison(survey: Survey, team: SurveyedTeam, compared: Fit) {
+  live lose = if team.standing.switch?.number == latest_number(survey) {
+    "You've lost"
+  } else {
+    "You'd lose"
+  }
+
+  if not compared.missing.is_empty() {
+    <div class="losses needed">
+      <h3>"{@lose}, and need"</h3>
+      <Losses survey={survey} team_id={team.id} ids={compared.missing} is_needed={true}/>
+    </div>
+  }
+  if not compared.given_up.is_empty() {
+    <div class="losses">
+      <h3>"{@lose}, but can do without"</h3>
+      <Losses survey={survey} team_id={team.id} ids={compared.given_up} is_needed={false}/>
+    </div>
+  }
   if compared.missing.is_empty() and compared.given_up.is_empty() {
-    <p class="muted">"You lose nothing."</p>
+    <p class="muted">"{@lose} nothing."</p>
   }
   <Chips label="You keep" names={names_of(survey, compared.kept)}/>
   <Chips label="You gain" names={names_of(survey, compared.gained)} tone="success"/>
 }
 
+// Each has a button with which the team changes its mind.
 view Losses(survey: Survey, team_id: Text, ids: List<Text>, is_needed: Bool) {
-  if not ids.is_empty() {
-    <div class="losses" class.needed={is_needed}>
-      <h3>
-        if is_needed { "You'd lose, and need" } else { "You'd lose, but can do without" }
-      </h3>
-      <ul>
-        for ability in survey.abilities if ids.has(ability.id) {
-          <li>
-            <span>{ability.name}</span>
-            <button
-              class="small"
-              aria-label={
-                if is_needed {
-                  "We can do without {ability.name}"
-                } else {
-                  "We need {ability.name}"
-                }
-              }
-              on.click={
-                await Server.switching.set_need(team_id, survey.kind.id, ability.id, not is_needed)
-              }
-            >
-              if is_needed { "We can do without" } else { "We need it" }
-            </button>
-          </li>
-        }
-      </ul>
-    </div>
-  }
+  live choice = if is_needed { "We can do without" } else { "We need" }
+
+  <ul>
+    for ability in survey.abilities if ids.has(ability.id) {
+      <li>
+        <span>{ability.name}</span>
+        <button
+          class="small"
+          aria-label="{@choice} {ability.name}"
+          on.click={
+            await Server.switching.set_need(team_id, survey.kind.id, ability.id, not is_needed)
+          }
+        >
+          "{@choice} it"
+        </button>
+      </li>
+    }
+  </ul>
 }
 
 view SwitchControls(kind_id: Text, number: Int, team: SurveyedTeam) {
