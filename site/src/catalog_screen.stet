@@ -71,12 +71,18 @@ view EntryButtons(entry: Entry) {
   var is_editing = false
 
   <span class="icon-buttons">
-    <button class="ghost icon small" aria-label="Reword {@name}" on.click={@is_editing = true}>
+    <button
+      class="ghost icon small"
+      aria-label="Reword {@name}"
+      data-tip="Reword"
+      on.click={@is_editing = true}
+    >
       <Icon name={icons.pencil}/>
     </button>
     <button
       class="ghost icon small"
       aria-label="Remove {@name}"
+      data-tip="Remove"
       on.click={
         if await dialog.confirm(
           "Take “{@name}” off the list?",

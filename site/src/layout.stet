@@ -5,6 +5,7 @@ import router
 import widgets/dialog
 import widgets/menus
 import widgets/toasts
+import widgets/tooltips
 import ../../src/account { Me }
 import ./sign_in { SignInAgain }
 
@@ -17,6 +18,7 @@ pub view Layout(children: view()) {
   <div class.signed-out={Server.session_ended}>children()</div>
   <dialog.ConfirmDialog/>
   <toasts.ToastList/>
+  <tooltips.Tooltips/>
 
   // The last title wins, and the screen's may be private.
   if Server.session_ended { <title>"Sign in again"</title> }
@@ -65,7 +67,7 @@ view Navigation(me: Me) {
       <a href="/teams/{team.id}" aria-current={if @is_own_team { "page" }}>
         <Icon name={icons.flag}/>"My team"
         if team.applicant_count > 0 {
-          <span class="badge count" title="Waiting to join">{team.applicant_count}</span>
+          <span class="badge count" data-tip="Waiting to join">{team.applicant_count}</span>
         }
       </a>
     }
@@ -75,7 +77,7 @@ view Navigation(me: Me) {
     <a href="/abilities" aria-current={if @section == "abilities" { "page" }}>
       <Icon name={icons.list_checks}/>"Abilities"
       if me.proposals_to_answer > 0 {
-        <span class="badge count" title="Proposals to answer">{me.proposals_to_answer}</span>
+        <span class="badge count" data-tip="Proposals to answer">{me.proposals_to_answer}</span>
       }
     </a>
   </nav>

@@ -48,7 +48,7 @@ pub view NeedsTable(survey: Survey, own_team_id: Text?) {
           <span class="ability" class.suggested={row.is_suggested}>{row.name}</span>
           if published_ids(survey).has(row.id) {
             " "
-            <span class="version-tag quiet" title="In the latest version">
+            <span class="version-tag quiet" data-tip="In the latest version">
               "v{latest_number(survey)}"
             </span>
           }

@@ -76,6 +76,7 @@ view RemoveButton(team_id: Text, member: Member) {
   <button
     class="ghost icon small"
     aria-label="Remove {member.name}"
+    data-tip="Take out of the team"
     on.click={
       if await dialog.confirm(
         "Take {member.name} out of the team?",
