@@ -44,6 +44,12 @@ test "a team registers a component, edits it and removes it" with test_tabs {
     expect tab.texts(chips("Needed")) == ["Date ranges"]
     expect tab.texts(chips("Can do without")) == ["Time of day"]
 
+    // An ability that's ticked again starts out as a need.
+    tab.click("Edit")
+    tab.click("Dark mode")
+    expect not tab.is_checked("Can do without Dark mode")
+    tab.click("Cancel")
+
     address = tab.address()
     tab.click("Remove")
     tab.click("Remove it")

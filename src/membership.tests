@@ -28,9 +28,11 @@ test "a student asks to join, is let in, and is later removed" with test_tabs {
     outside.click("Ask to join")
     expect outside.is_visible("You've asked to join")
     expect becomes_true(15s, () => inside.is_visible("ann@example.com"))
+    expect inside.texts(css("nav .badge")) == ["1"]
     inside.click("Let ann in")
     expect inside.texts(css(".members li div")) == ["ann", "wren"]
     expect becomes_true(15s, () => outside.is_visible("My team"))
+    expect outside.is_visible("2 members")
 
     inside.click("Remove ann")
     inside.click("Remove")

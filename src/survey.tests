@@ -139,6 +139,7 @@ test "a keeper sees who could switch as they tick" with test_tabs {
     tab.click("Shape version 1")
     expect tab.is_visible("1 of 3 teams could switch")
     tab.click("Time of day")
+    expect tab.is_visible("1 of 3 teams could switch")
     expect tab.texts(css(".forecast li"))
       == ["Moth is covered", "Otter needs Dark mode", "Wren needs Dark mode"]
     tab.click("Dark mode")

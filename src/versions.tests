@@ -57,6 +57,9 @@ test "a keeper adjusts the suggestion, publishes it, and then publishes another"
       and tab.texts(chips("What it can do")) == ["Date ranges"]
     expect tab.texts(chips("Added")) == ["Date ranges", "Dark mode"]
     expect tab.texts(chips("Dropped")) == ["Dark mode"]
+    expect tab.count(chips("Suggested, and not in it")) == 0
+    tab.click("Library")
+    expect tab.is_visible("v2") and tab.count(chips("Suggested for version 3")) == 0
   })
 }
 
