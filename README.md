@@ -29,7 +29,7 @@ Proved of the functions that work out the answers (share/needs.stet, share/fit.s
 
 Checked on every change, and not proved: whatever is ticked is on the common list, and stays there while it's in use.
 
-Only tested: that the queries pass those functions the right team, kind and version, all that the screens show, that a change which is allowed gets saved as it was asked for, and that nobody else is sent an email address or the reason that a proposal was declined. The tests also cover screens that are out of date, people acting at once, lost replies, crashes and direct calls by strangers. The proofs take Stet's store on trust.
+Only tested: finding which version is the latest, that the queries give those functions the right arguments and pass their answers on, all that the screens show, that a change which is allowed gets saved as it was asked for, and that nobody else is sent an email address or the reason that a proposal was declined. The tests also cover screens that are out of date, people acting at once, lost replies, crashes and direct calls by strangers. The proofs take Stet's store on trust.
 
 ## Where things are
 - src/ is the server. Start at state.stet for the data, rules.stet for how it may change, and access.stet for who may do what.
