@@ -167,7 +167,7 @@ fn components_are_own(before: State, after: State, user_id: Str) -> Bool {
   })
 }
 
-// A new version takes the next number, so the count of a kind's versions is its latest number.
+// A new version takes the next number, so the one with the highest is the last that was published.
 fn versions_change_by_right(before: State, after: State, is_keeper: Bool) -> Bool {
   after.versions.all_changes(before.versions, (key, old_version, new_version) => {
     (kind_id, number) = key

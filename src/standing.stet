@@ -77,4 +77,16 @@ pub fn State.builds(self, kind_id: Str) -> List<Build> {
 }
 
 // It's 0 until a version has been published.
-pub fn State.latest_number(self, kind_id: Str) -> Int { @versions.count_under(kind_id) }
+pub fn State.latest_number(self, kind_id: Str) -> Int {
+  // The rules and the code both call this, so only these claims would notice a mistake in it.
+  claim every number: Int {
+    if @versions.row((kind_id, number)) is not none { number <= result }
+  }
+
+  claim @versions.row((kind_id, result)) is not none
+    or (result == 0 and every number: Int { @versions.row((kind_id, number)) is none })
+
+  newest = @versions.all().under(kind_id).reversed().limit(1).keys()
+  (_, number) = newest.first() else return 0
+  number
+}

@@ -155,3 +155,13 @@ test "whatever is ticked is on the common list" {
   expect not is_allowed("ann", db => db.components.put("new", odd))
   expect not is_allowed(keeper, db => db.versions.put(("picker", 2), version_with(["unlisted"])))
 }
+
+test "a kind's latest version is its own with the highest number" {
+  var db = State {}
+  for number in 1..=12 {
+    db.versions.insert(("picker", number), version_with(["ranges"]))
+  }
+
+  db.versions.insert(("pick", 1), version_with(["ranges"]))
+  expect ["pic", "pick", "picker", "pickers"].map(id => db.latest_number(id)) == [0, 1, 12, 0]
+}
