@@ -35,8 +35,12 @@ pub fn compare(builds: [Build], team_id: Str, offered: [Text]) -> Fit {
     }
   }
 
+  // A screen says how many are missing.
+  claim result.missing.all_distinct(id => id)
+
   built = built_by(builds, team_id)
   lost = built.filter(id => not offered.has(id))
+  prove lost.all_distinct(id => id)
   Fit {
     kept: built.filter(id => offered.has(id)),
     missing: lost.filter(id => needs.use_by(builds, team_id, id) is :needed),
@@ -48,6 +52,7 @@ pub fn compare(builds: [Build], team_id: Str, offered: [Text]) -> Fit {
 // Each ability comes once, however many of the team's components have it.
 fn built_by(builds: [Build], team_id: Str) -> List<Text> {
   claim every id: Text { result.has(id) == is_built(builds, team_id, id) }
+  claim result.all_distinct(id => id)
 
   Set.of(builds.filter(build => build.team_id == team_id).flat_map(build => build.abilities)).keys()
 }

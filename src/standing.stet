@@ -8,15 +8,9 @@ pub data Standing { verdict: Verdict, fit: Fit, switch: Declaration? }
 pub data Declaration { number: Int, declarer: Text, declared_at: Moment }
 
 pub fn State.standing(self, team_id: Str, kind_id: Str) -> Standing {
-  // A team is shown as ready or as switched exactly when nothing that it needs is missing.
-  claim (result.verdict is :ready | :switched)
-    == (@versions.row((kind_id, @latest_number(kind_id))) is some(latest)
-      and @covers(latest, team_id, kind_id))
-
-  // It's shown as switched only on its own word.
-  claim if result.verdict is :switched {
-    @switches.row((kind_id, team_id))?.number == @latest_number(kind_id)
-  }
+  claim @is_true_verdict(result.verdict, team_id, kind_id)
+  claim @is_true_fit(result.fit, team_id, kind_id)
+  claim result.switch?.number == @switches.row((kind_id, team_id))?.number
 
   number = @latest_number(kind_id)
   (latest, switch) = (@versions.get((kind_id, number)), @switches.get((kind_id, team_id)))
@@ -33,17 +27,6 @@ pub fn State.standing(self, team_id: Str, kind_id: Str) -> Standing {
       declarer: @names.get(it.declarer_id) else "",
       declared_at: it.declared_at,
     }),
-  }
-}
-
-// This reads the saved components themselves, and shares nothing with the code that it judges.
-spec fn State.covers(self, version: Version, team_id: Str, kind_id: Str) -> Bool {
-  every _, saved in @components.contents() {
-    if saved.team_id == team_id and saved.kind_id == kind_id {
-      every id in saved.details.abilities {
-        saved.details.spare.has(id) or version.abilities.has(id)
-      }
-    }
   }
 }
 

@@ -1,4 +1,5 @@
 // What the server saves. rules.stet says how it may change, and access.stet who may do what.
+part meaning
 part rules
 part standing
 

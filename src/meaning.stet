@@ -1,0 +1,63 @@
+// What the brief's words mean, in terms of the saved rows. Claims are written with these, and
+// nothing here runs. They share only `latest_number` with the code that they judge, and that has
+// claims of its own.
+part of state
+
+pub spec fn State.has_built(self, team_id: Str, kind_id: Str, ability_id: Str) -> Bool {
+  any _, saved in @components.contents() {
+    saved.team_id == team_id
+      and saved.kind_id == kind_id
+      and saved.details.abilities.has(ability_id)
+  }
+}
+
+pub spec fn State.has_need(self, team_id: Str, kind_id: Str, ability_id: Str) -> Bool {
+  any _, saved in @components.contents() {
+    saved.team_id == team_id
+      and saved.kind_id == kind_id
+      and saved.details.abilities.has(ability_id)
+      and not saved.details.spare.has(ability_id)
+  }
+}
+
+spec fn State.latest_has(self, kind_id: Str, ability_id: Str) -> Bool {
+  @versions.row((kind_id, @latest_number(kind_id))) is some(latest)
+    and latest.abilities.has(ability_id)
+}
+
+// Whether nothing that the team needs is missing from the version.
+spec fn State.covers(self, version: Version, team_id: Str, kind_id: Str) -> Bool {
+  every _, saved in @components.contents() {
+    if saved.team_id == team_id and saved.kind_id == kind_id {
+      every id in saved.details.abilities {
+        saved.details.spare.has(id) or version.abilities.has(id)
+      }
+    }
+  }
+}
+
+// A team is ready or has switched exactly when nothing that it needs is missing, and it has
+// switched only on its own word.
+pub spec fn State.is_true_verdict(self, verdict: Verdict, team_id: Str, kind_id: Str) -> Bool {
+  number = @latest_number(kind_id)
+  latest = @versions.row((kind_id, number)) else return verdict is :waiting
+  if not @covers(latest, team_id, kind_id) { return verdict is :blocked }
+  if @switches.row((kind_id, team_id))?.number == number {
+    verdict is :switched
+  } else {
+    verdict is :ready
+  }
+}
+
+// It has exactly what the team would lose, keep and gain by switching to the latest version.
+pub spec fn State.is_true_fit(self, told: Fit, team_id: Str, kind_id: Str) -> Bool {
+  told.missing.all_distinct(id => id) and every id: Text {
+    is_built = @has_built(team_id, kind_id, id)
+    is_needed = @has_need(team_id, kind_id, id)
+    is_offered = @latest_has(kind_id, id)
+    told.missing.has(id) == (is_needed and not is_offered)
+      and told.given_up.has(id) == (is_built and not is_needed and not is_offered)
+      and told.kept.has(id) == (is_built and is_offered)
+      and told.gained.has(id) == (not is_built and is_offered)
+  }
+}
