@@ -98,6 +98,16 @@ pub fn checked_ticks(db: State, kind_id: Str, ticked: [Text]) -> List<Text> {
 
 // The abilities that can be ticked for a kind, with its own first.
 pub fn abilities_for(db: State, kind_id: Str) -> List<Entry> {
+  claim every entry in result {
+    db.is_listed_for(kind_id, entry.id) and db.abilities.row(entry.id)?.wording == entry.wording
+  }
+
+  claim every id: Text {
+    if db.is_listed_for(kind_id, id) {
+      any entry in result { entry.id == id }
+    }
+  }
+
   abilities_where(db, ability => ability.kind_id == kind_id)
     + abilities_where(db, ability => ability.kind_id is none)
 }
@@ -122,8 +132,26 @@ pub fn check_name_is_free(db: State, place: Place, name: Str, except_id: Str = "
 }
 
 fn abilities_where(db: State, is_wanted: fn(Ability) -> Bool) -> List<Entry> {
+  claim every entry in result {
+    db.abilities.row(entry.id) is some(ability)
+      and is_wanted(ability)
+      and ability.wording == entry.wording
+  }
+
+  claim every id, ability in db.abilities.contents() {
+    if is_wanted(ability) {
+      any entry in result { entry.id == id }
+    }
+  }
+
   var found = List<Entry>()
   for row in db.abilities.all() {
+    invariant every id, saved in db.abilities.contents() {
+      if is_wanted(saved) {
+        _rest.rows_left().has(id) or any entry in found { entry.id == id }
+      }
+    }
+
     ability = row.value()
     if is_wanted(ability) {
       found.push(Entry { id: row.key(), wording: ability.wording })

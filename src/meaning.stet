@@ -1,7 +1,16 @@
 // What the brief's words mean, in terms of the saved rows. Claims are written with these, and
-// nothing here runs. They share only `latest_number` with the code that they judge, and that has
-// claims of its own.
+// nothing here runs. They share nothing with the code that they judge.
 part of state
+
+// Whether the common list has the ability, for this kind or for every kind.
+pub spec fn State.is_listed_for(self, kind_id: Str, ability_id: Str) -> Bool {
+  @abilities.row(ability_id) is some(ability)
+    and (ability.kind_id is none or ability.kind_id == kind_id)
+}
+
+pub spec fn State.has_one(self, team_id: Str, kind_id: Str) -> Bool {
+  any _, saved in @components.contents() { saved.team_id == team_id and saved.kind_id == kind_id }
+}
 
 pub spec fn State.has_built(self, team_id: Str, kind_id: Str, ability_id: Str) -> Bool {
   any _, saved in @components.contents() {
@@ -20,8 +29,28 @@ pub spec fn State.has_need(self, team_id: Str, kind_id: Str, ability_id: Str) ->
   }
 }
 
+// Whether the team counts toward the ability.
+pub spec fn State.counts(self, team_id: Str, kind_id: Str, ability_id: Str) -> Bool {
+  @teams.row(team_id)?.is_archived == false and @has_need(team_id, kind_id, ability_id)
+}
+
+// The number of the kind's latest version, or 0 if it has none.
+pub spec fn State.highest_number(self, kind_id: Str) -> Int {
+  opaque
+
+  claim every number: Int {
+    if @versions.row((kind_id, number)) is not none { number <= result }
+  }
+
+  claim @versions.row((kind_id, result)) is not none
+    or (result == 0 and every number: Int { @versions.row((kind_id, number)) is none })
+
+  own = @versions.entries().filter(((key, _)) => key.0 == kind_id)
+  if own.size == 0 { 0 } else { own[own.size - 1].0.1 }
+}
+
 spec fn State.latest_has(self, kind_id: Str, ability_id: Str) -> Bool {
-  @versions.row((kind_id, @latest_number(kind_id))) is some(latest)
+  @versions.row((kind_id, @highest_number(kind_id))) is some(latest)
     and latest.abilities.has(ability_id)
 }
 
@@ -39,7 +68,7 @@ spec fn State.covers(self, version: Version, team_id: Str, kind_id: Str) -> Bool
 // A team is ready or has switched exactly when nothing that it needs is missing, and it has
 // switched only on its own word.
 pub spec fn State.is_true_verdict(self, verdict: Verdict, team_id: Str, kind_id: Str) -> Bool {
-  number = @latest_number(kind_id)
+  number = @highest_number(kind_id)
   latest = @versions.row((kind_id, number)) else return verdict is :waiting
   if not @covers(latest, team_id, kind_id) { return verdict is :blocked }
   if @switches.row((kind_id, team_id))?.number == number {

@@ -15,6 +15,10 @@ pub fn State.standing(self, team_id: Str, kind_id: Str) -> Standing {
   number = @latest_number(kind_id)
   (latest, switch) = (@versions.get((kind_id, number)), @switches.get((kind_id, team_id)))
   compared = fit.compare(@builds_by(team_id, kind_id), team_id, latest?.abilities else [])
+  prove if compared.missing.first() is some(id) and latest is some(version) {
+    @has_need(team_id, kind_id, id) and not version.abilities.has(id)
+  }
+
   Standing {
     verdict: fit.verdict(
       is_published: latest is not none,
@@ -61,13 +65,8 @@ pub fn State.builds(self, kind_id: Str) -> List<Build> {
 
 // It's 0 until a version has been published.
 pub fn State.latest_number(self, kind_id: Str) -> Int {
-  // The rules and the code both call this, so only these claims would notice a mistake in it.
-  claim every number: Int {
-    if @versions.row((kind_id, number)) is not none { number <= result }
-  }
-
-  claim @versions.row((kind_id, result)) is not none
-    or (result == 0 and every number: Int { @versions.row((kind_id, number)) is none })
+  // The rules and the code both call this, so only this claim would notice a mistake in it.
+  claim result == @highest_number(kind_id)
 
   newest = @versions.all().under(kind_id).reversed().limit(1).keys()
   (_, number) = newest.first() else return 0

@@ -24,9 +24,15 @@ pub data Survey {
   versions: List<Published>,  // The newest comes first.
 }
 
-export query get(_user: User, db: State, kind_id: Text) -> Survey { of_kind(db, kind_id) }
+export query get(_user: User, db: State, kind_id: Text) -> Survey {
+  claim if succeeds { is_true_survey(db, result, kind_id) }
+
+  of_kind(db, kind_id)
+}
 
 pub fn of_kind(db: State, kind_id: Str) -> Survey {
+  claim if succeeds { is_true_survey(db, result, kind_id) }
+
   builds = db.builds(kind_id)
   abilities = catalog.abilities_for(db, kind_id).map(ability => Demand {
     id: ability.id,
@@ -36,8 +42,24 @@ pub fn of_kind(db: State, kind_id: Str) -> Survey {
     is_suggested: needs.is_suggested(builds, ability.id),
   })
 
-  team_ids = Set.of(builds.map(build => build.team_id))
+  team_ids = Set.of(builds.map(build => build.team_id)).keys()
+  prove every id: Text {
+    team_ids.has(id) == (db.is_active(id) and db.has_one(id, kind_id))
+  }
+
   teams = team_ids.map(id => surveyed_team(db, id, kind_id))
+  prove every i in 0..teams.size {
+    teams[i].id == team_ids[i] and is_true_standing(db, teams[i], kind_id)
+  }
+
+  prove every team in teams {
+    team_ids.has(team.id) and is_true_standing(db, team, kind_id)
+  }
+
+  prove every id in team_ids {
+    any team in teams { team.id == id }
+  }
+
   Survey {
     kind: catalog.summary(db, kind_id),
     abilities: abilities.sorted_by(ability => -ability.team_count),
@@ -48,6 +70,8 @@ pub fn of_kind(db: State, kind_id: Str) -> Survey {
 }
 
 pub fn surveyed_team(db: State, id: Str, kind_id: Str) -> SurveyedTeam {
+  claim if succeeds { result.id == id and is_true_standing(db, result, kind_id) }
+
   var components = List<Named>()
   for row in db.components.all_with_key(it => it.team, id) {
     saved = row.value()
@@ -62,4 +86,53 @@ pub fn surveyed_team(db: State, id: Str, kind_id: Str) -> SurveyedTeam {
     components,
     standing: db.standing(id, kind_id),
   }
+}
+
+// ## What a survey has to say
+
+pub spec fn is_true_survey(db: State, survey: Survey, kind_id: Str) -> Bool {
+  survey.kind.id == kind_id
+    and has_true_demands(db, survey, kind_id)
+    and has_true_standings(db, survey, kind_id)
+    and survey.builds == db.builds(kind_id)
+    and versions.begins_with_latest(db, survey.versions, kind_id)
+}
+
+// It has each ability that can be ticked for the kind, and no other.
+spec fn has_true_demands(db: State, survey: Survey, kind_id: Str) -> Bool {
+  (every demand in survey.abilities { is_true_demand(db, demand, kind_id) }) and every id: Text {
+    if db.is_listed_for(kind_id, id) {
+      any demand in survey.abilities { demand.id == id }
+    }
+  }
+}
+
+// The count is the size of the set of teams that need it. The 3 is the brief's, and not `quorum`.
+spec fn is_true_demand(db: State, demand: Demand, kind_id: Str) -> Bool {
+  db.is_listed_for(kind_id, demand.id)
+    and db.abilities.row(demand.id)?.wording.name == demand.name
+    and demand.is_suggested == (demand.team_count >= 3)
+    and any teams: Set<Text> {
+      teams.size == demand.team_count
+        and every id: Text { teams.has(id) == db.counts(id, kind_id, demand.id) }
+    }
+}
+
+// It has each active team that has built one, and no other.
+spec fn has_true_standings(db: State, survey: Survey, kind_id: Str) -> Bool {
+  (every team in survey.teams {
+    db.is_active(team.id) and db.has_one(team.id, kind_id) and is_true_standing(db, team, kind_id)
+  })
+    and every id: Text {
+      if db.is_active(id) and db.has_one(id, kind_id) {
+        any team in survey.teams { team.id == id }
+      }
+    }
+}
+
+spec fn is_true_standing(db: State, team: SurveyedTeam, kind_id: Str) -> Bool {
+  opaque
+  db.is_true_verdict(team.standing.verdict, team.id, kind_id)
+    and db.is_true_fit(team.standing.fit, team.id, kind_id)
+    and team.standing.switch?.number == db.switches.row((kind_id, team.id))?.number
 }

@@ -66,9 +66,28 @@ export mutation amend(
 
 // The newest comes first.
 pub fn history(db: State, kind_id: Str) -> List<Published> {
-  db.versions.all().under(kind_id).reversed().map(row => {
-    Version { abilities, announcement, publisher_id, published_at } = row.value()
+  claim begins_with_latest(db, result, kind_id)
+
+  rows = db.versions.all().under(kind_id).reversed().to_list()
+  prove every (key, _) in rows {
+    key.0 == kind_id and db.versions.row((kind_id, key.1)) is not none
+  }
+
+  prove every (key, _) in rows { key.1 <= rows[0].0.1 }
+  prove if db.versions.row((kind_id, db.highest_number(kind_id))) is not none {
+    any (key, _) in rows { key.1 == db.highest_number(kind_id) }
+  }
+
+  rows.map(((key, version)) => {
+    Version { abilities, announcement, publisher_id, published_at } = version
     publisher = account.name_of(db, publisher_id)
-    Published { number: row.key().1, abilities, announcement, publisher, published_at }
+    Published { number: key.1, abilities, announcement, publisher, published_at }
   })
+}
+
+// The screens take the first of a kind's versions for its latest.
+pub spec fn begins_with_latest(db: State, listed: [Published], kind_id: Str) -> Bool {
+  number = db.highest_number(kind_id)
+  (listed.first()?.number else 0) == number
+    and listed.first()?.abilities == db.versions.row((kind_id, number))?.abilities
 }
