@@ -76,6 +76,10 @@ pub fn summary(db: State, id: Str) -> KindSummary {
 }
 
 pub fn names_of(db: State, ability_ids: [Text]) -> List<Text> {
+  claim every name: Text {
+    result.has(name) == any id in ability_ids { db.abilities.row(id)?.wording.name == name }
+  }
+
   db.abilities.get_all(ability_ids).map(((_, ability)) => ability.wording.name)
 }
 

@@ -49,7 +49,7 @@ pub spec fn State.highest_number(self, kind_id: Str) -> Int {
   if own.size == 0 { 0 } else { own[own.size - 1].0.1 }
 }
 
-spec fn State.latest_has(self, kind_id: Str, ability_id: Str) -> Bool {
+pub spec fn State.latest_has(self, kind_id: Str, ability_id: Str) -> Bool {
   @versions.row((kind_id, @highest_number(kind_id))) is some(latest)
     and latest.abilities.has(ability_id)
 }

@@ -23,12 +23,25 @@ pub data KindCard {
 pub data Overview { team_count: Int, switch_count: Int, kinds: List<KindCard> }
 
 export query get(user: User, db: State) -> Overview {
+  claim if succeeds {
+    every sent in result.kinds { has_true_verdict(db, sent, db.memberships.row(user.id)) }
+  }
+
   surveys = db.kinds.all().keys().map(id => survey.of_kind(db, id))
   own_team_id = access.own_team_id(db, user)
   Overview {
     team_count: db.teams.all().values().count(team => not team.is_archived),
     switch_count: surveys.sum(found => found.teams.count(team => team.standing.switch is not none)),
     kinds: surveys.map(found => card(found, own_team_id)).sorted_by(it => -it.verdicts.size),
+  }
+}
+
+// A card has the verdict of the reader's own team, if that's active and has built one.
+spec fn has_true_verdict(db: State, sent: KindCard, own_team_id: Text?) -> Bool {
+  if own_team_id is some(id) and db.is_active(id) and db.has_one(id, sent.kind.id) {
+    sent.own_verdict is some(verdict) and db.is_true_verdict(verdict, id, sent.kind.id)
+  } else {
+    sent.own_verdict is none
   }
 }
 
@@ -56,6 +69,10 @@ pub data Holding {
 }
 
 export query of_team(_user: User, db: State, team_id: Text) -> List<Holding> {
+  claim if succeeds {
+    every holding in result { is_true_holding(db, holding, team_id) }
+  }
+
   var holdings = List<Holding>()
   for kind_id in db.kinds.all().keys() {
     team = survey.surveyed_team(db, team_id, kind_id)
@@ -69,4 +86,17 @@ export query of_team(_user: User, db: State, team_id: Text) -> List<Holding> {
   }
 
   holdings
+}
+
+// It has the team's verdict, and names exactly the abilities that the team needs and would lose.
+spec fn is_true_holding(db: State, holding: Holding, team_id: Str) -> Bool {
+  opaque
+  kind_id = holding.kind.id
+  db.is_true_verdict(holding.verdict, team_id, kind_id) and every name: Text {
+    holding.missing.has(name) == any id, ability in db.abilities.contents() {
+      ability.wording.name == name
+        and db.has_need(team_id, kind_id, id)
+        and not db.latest_has(kind_id, id)
+    }
+  }
 }
