@@ -51,52 +51,63 @@ fn set_archived(edit db: State, id: Str, is_archived: Bool) {
 }
 
 fn is_allowed(user_id: Str, make_edit: fn(edit State)) -> Bool {
+  broken_by(user_id, make_edit) is none
+}
+
+// Tests name the rule that has to refuse a change, or another rule could hide its being weakened.
+fn broken_by(user_id: Str, make_edit: fn(edit State)) -> Text? {
   before = sample_state()
   role = if user_id == keeper { Role.keeper } else { Role.student }
   var after = copy before, tx = saved_state.fake_tx(user_id, Moment.epoch(), role.rank())
   make_edit(edit after)
   saved_state.run_rules(before, after, edit tx)
-  tx.broken_rule is none
+  Text((try tx.broken_rule).text())
 }
 
 test "only a keeper can set someone else's name" {
+  rule = "only a keeper can set someone else's name"
   expect is_allowed(each("ann", keeper), db => db.names.put("ann", "Ann"))
-  expect not is_allowed("bo", db => db.names.put("ann", "Ann"))
+  expect broken_by("bo", db => db.names.put("ann", "Ann")) == rule
 }
 
 test "only a keeper changes the common list" {
+  rule = "only a keeper changes the common list"
   tabs = Kind { wording: Wording { name: "Tabs" } }
   expect is_allowed(keeper, db => db.kinds.put("tabs", tabs))
-  expect not is_allowed(each("ann", ""), db => db.kinds.put(each("tabs", "picker"), tabs))
-  expect not is_allowed("ann", db => db.abilities.remove("ranges"))
-  expect not is_allowed("ann", db => { db.has_starter_list = false })
+  expect broken_by(each("ann", ""), db => db.kinds.put(each("tabs", "picker"), tabs)) == rule
+  expect broken_by("ann", db => db.abilities.remove("ranges")) == rule
+  expect broken_by("ann", db => { db.has_starter_list = false }) == rule
 }
 
 test "only a team describes itself, and only a keeper restores one" {
+  rule = "only a team describes itself, and only a keeper restores one"
   expect is_allowed("ann", db => db.teams.put("wren", team_named("Jay")))
-  expect not is_allowed(each("bo", keeper), db => db.teams.put("wren", team_named("Jay")))
-  expect not is_allowed("bo", db => set_archived(edit db, "wren", true))
-  expect not is_allowed(each("bo", "ann"), db => db.teams.remove("wren"))
+  expect broken_by(each("bo", keeper), db => db.teams.put("wren", team_named("Jay"))) == rule
+  expect broken_by("bo", db => set_archived(edit db, "wren", true)) == rule
+  expect broken_by(each("bo", "ann"), db => db.teams.remove("wren")) == rule
   expect is_allowed(keeper, db => set_archived(edit db, "moth", false))
-  expect not is_allowed("cy", db => set_archived(edit db, "moth", false))
+  expect broken_by("cy", db => set_archived(edit db, "moth", false)) == rule
 }
 
 test "a team decides who is in it" {
+  rule = "a team decides who is in it"
   expect is_allowed(each("amy", "ann"), db => db.memberships.remove("amy"))
-  expect not is_allowed(each("bo", keeper), db => db.memberships.remove("amy"))
+  expect broken_by(each("bo", keeper), db => db.memberships.remove("amy")) == rule
   expect is_allowed("ann", db => db.memberships.put("di", "wren"))
-  expect not is_allowed(each("di", "bo", keeper), db => db.memberships.put("di", "wren"))
-  expect not is_allowed("ann", db => db.memberships.put(each("ed", "cy"), "wren"))
-  expect not is_allowed("bo", db => db.memberships.put("di", "otter"))
+  expect broken_by(each("di", "bo", keeper), db => db.memberships.put("di", "wren")) == rule
+  expect broken_by("ann", db => db.memberships.put(each("ed", "cy"), "wren")) == rule
+  expect broken_by("bo", db => db.memberships.put("di", "otter")) == rule
 }
 
 test "nobody asks to join in someone else's name" {
+  rule = "nobody asks to join in someone else's name"
   expect is_allowed("ed", db => db.requests.put("ed", request_to("wren")))
-  expect not is_allowed("ann", db => db.requests.put("ed", request_to("wren")))
+  expect broken_by("ann", db => db.requests.put("ed", request_to("wren"))) == rule
 }
 
 test "a team that everyone has left is archived" {
-  expect not is_allowed("bo", db => db.memberships.remove("bo"))
+  rule = "a team that everyone has left is archived"
+  expect broken_by("bo", db => db.memberships.remove("bo")) == rule
   expect is_allowed("bo", db => {
     db.memberships.remove("bo")
     set_archived(edit db, "otter", true)
@@ -104,39 +115,48 @@ test "a team that everyone has left is archived" {
 }
 
 test "only a team can change its components and its needs" {
+  rule = "only a team can change its components and its needs"
   expect is_allowed("amy", db => db.components.remove("trip"))
   expect is_allowed("bo", db => db.components.put("new", picker_by("otter")))
-  expect not is_allowed("cy", db => db.components.put("new", picker_by("moth")))
-  expect not is_allowed("ann", db => db.components.put("trip", picker_by("otter")))
+  expect broken_by("cy", db => db.components.put("new", picker_by("moth"))) == rule
+  expect broken_by("ann", db => db.components.put("trip", picker_by("otter"))) == rule
   outsider = each("bo", "di", "", keeper)
-  expect not is_allowed(outsider, db => db.components.remove("trip"))
-  expect not is_allowed(outsider, db => db.components.put("new", picker_by("wren")))
-  expect not is_allowed(outsider, db => db.components.put("trip", picker_by("otter")))
+  expect broken_by(outsider, db => db.components.remove("trip")) == rule
+  expect broken_by(outsider, db => db.components.put("new", picker_by("wren"))) == rule
+  expect broken_by(outsider, db => db.components.put("trip", picker_by("otter"))) == rule
 }
 
 test "nothing that's in use leaves the common list" {
-  expect not is_allowed(keeper, db => db.kinds.remove("picker"))
-  expect not is_allowed(keeper, db => db.abilities.remove("ranges"))
+  rule = "nothing that's in use leaves the common list"
+  expect broken_by(keeper, db => db.kinds.remove("picker")) == rule
+  expect broken_by(keeper, db => db.abilities.remove("ranges")) == rule
 }
 
 test "only a keeper publishes, and a published version keeps its abilities" {
+  rule = "only a keeper publishes, and a published version keeps its abilities"
   expect is_allowed(keeper, db => db.versions.put(("picker", 2), version_with([])))
-  expect not is_allowed("ann", db => db.versions.put(("picker", 2), version_with([])))
-  expect not is_allowed(keeper, db => db.versions.put(("picker", 1), version_with([])))
-  expect not is_allowed(keeper, db => db.versions.put(("picker", 3), version_with([])))
-  expect not is_allowed(keeper, db => db.versions.remove(("picker", 1)))
+  expect broken_by("ann", db => db.versions.put(("picker", 2), version_with([]))) == rule
+  expect broken_by(keeper, db => db.versions.put(("picker", 1), version_with([]))) == rule
+  expect broken_by(keeper, db => db.versions.put(("picker", 3), version_with([]))) == rule
+  expect broken_by(keeper, db => db.versions.remove(("picker", 1))) == rule
 }
 
 fn switch_to(number: Int) -> Switch {
   Switch { number, declarer_id: "", declared_at: Moment.epoch() }
 }
 
-test "only a team can declare that it has switched, and only when it's ready" {
+test "only a team can declare that it has switched" {
+  rule = "only a team can declare that it has switched"
   expect is_allowed("ann", db => db.switches.put(("picker", "wren"), switch_to(1)))
-  expect not is_allowed(each("bo", keeper), db => db.switches.put(("picker", "wren"), switch_to(1)))
-  expect not is_allowed(each("ann", keeper), db => db.switches.remove(("picker", "moth")))
-  expect not is_allowed("ann", db => db.switches.put(("picker", "wren"), switch_to(each(0, 2))))
-  expect not is_allowed("bo", db => db.switches.put(("picker", "otter"), switch_to(1)))
+  expect broken_by(each("bo", keeper), db => db.switches.put(("picker", "wren"), switch_to(1)))
+    == rule
+  expect broken_by(each("ann", keeper), db => db.switches.remove(("picker", "moth"))) == rule
+}
+
+test "a team switches only when it's ready" {
+  rule = "a team switches only when it's ready"
+  expect broken_by("ann", db => db.switches.put(("picker", "wren"), switch_to(each(0, 2)))) == rule
+  expect broken_by("bo", db => db.switches.put(("picker", "otter"), switch_to(1))) == rule
 }
 
 fn proposal_by(author_id: Str) -> Proposal {
@@ -144,16 +164,18 @@ fn proposal_by(author_id: Str) -> Proposal {
 }
 
 test "a proposal is its author's, until a keeper answers it" {
+  rule = "a proposal is its author's, until a keeper answers it"
   expect is_allowed(each("ann", keeper), db => db.proposals.remove("tabs"))
-  expect not is_allowed("bo", db => db.proposals.remove("tabs"))
-  expect not is_allowed(each("bo", keeper), db => db.proposals.put("new", proposal_by("ann")))
+  expect broken_by("bo", db => db.proposals.remove("tabs")) == rule
+  expect broken_by(each("bo", keeper), db => db.proposals.put("new", proposal_by("ann"))) == rule
 }
 
 test "whatever is ticked is on the common list" {
+  rule = "whatever is ticked is on the common list"
   var odd = picker_by("wren")
   odd.details.abilities.push("unlisted")
-  expect not is_allowed("ann", db => db.components.put("new", odd))
-  expect not is_allowed(keeper, db => db.versions.put(("picker", 2), version_with(["unlisted"])))
+  expect broken_by("ann", db => db.components.put("new", odd)) == rule
+  expect broken_by(keeper, db => db.versions.put(("picker", 2), version_with(["unlisted"]))) == rule
 }
 
 test "a kind's latest version is its own with the highest number" {
