@@ -47,6 +47,13 @@ export mutation remove(_: Staff, edit db: State, seen: Seen<Entry>) {
   (_, wording) = find(db, id)
   seen.check_unchanged(Entry { id, wording })
   for entry in [copy seen.value] + abilities_where(db, ability => ability.kind_id == id) {
+    invariant every used_id: Text {
+      if db.refers_to(used_id) {
+        db.kinds.row(used_id) == (old db).kinds.row(used_id)
+          and db.abilities.row(used_id) == (old db).abilities.row(used_id)
+      }
+    }
+
     if db.is_in_use(entry.id) {
       fail calls.invalid("“{entry.wording.name}” is in use, so it has to stay on the list.")
     }
@@ -85,6 +92,11 @@ pub fn names_of(db: State, ability_ids: [Text]) -> List<Text> {
 
 // Returns each ticked id once, in the list's order.
 pub fn checked_ticks(db: State, kind_id: Str, ticked: [Text]) -> List<Text> {
+  claim succeeds == (ticked.size > 0 and every id in ticked { db.is_listed_for(kind_id, id) })
+  claim if succeeds {
+    result.size > 0 and every id: Text { result.has(id) == ticked.has(id) }
+  }
+
   listed = abilities_for(db, kind_id).map(ability => ability.id)
   if ticked.is_empty() {
     fail calls.invalid("Tick at least one ability.", field: "abilities")

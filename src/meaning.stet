@@ -8,6 +8,17 @@ pub spec fn State.is_listed_for(self, kind_id: Str, ability_id: Str) -> Bool {
     and (ability.kind_id is none or ability.kind_id == kind_id)
 }
 
+// Whether a component or a version is of this kind, or has this ability.
+pub spec fn State.refers_to(self, entry_id: Str) -> Bool {
+  (any _, saved in @components.contents() {
+    saved.kind_id == entry_id or saved.details.abilities.has(entry_id)
+  })
+    or any key, version in @versions.contents() {
+      key.0 == entry_id or version.abilities.has(entry_id)
+    }
+}
+
+// Whether the team has a component of this kind.
 pub spec fn State.has_one(self, team_id: Str, kind_id: Str) -> Bool {
   any _, saved in @components.contents() { saved.team_id == team_id and saved.kind_id == kind_id }
 }

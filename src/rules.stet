@@ -48,6 +48,10 @@ pub State is saved_state.Stored {
     )
     proved require kept_needs
 
+    kept_kinds =
+      tx.keeps_rule("a component or an ability keeps its kind", kinds_are_fixed(before, after))
+    proved require kept_kinds
+
     kept_versions = tx.keeps_rule(
       "only a keeper publishes, and a published version keeps its abilities",
       versions_change_by_right(before, after, is_keeper),
@@ -73,11 +77,23 @@ pub State is saved_state.Stored {
     )
     proved require kept_staffed
 
-    checks.guard_rule("whatever is ticked is on the common list", ticks_are_listed(before, after))
-    checks.guard_rule(
+    kept_listed = checks.keeps_rule(
+      "whatever is ticked is on the common list for its kind",
+      ticks_are_listed(before, after),
+    )
+    proved require kept_listed
+
+    kept_ticked = checks.keeps_rule(
+      "a component or a version has at least one ability",
+      something_is_ticked(before, after),
+    )
+    proved require kept_ticked
+
+    kept_used = checks.keeps_rule(
       "nothing that's in use leaves the common list",
       keeps_used_entries(before, after),
     )
+    proved require kept_used
   }
 }
 
@@ -95,16 +111,44 @@ fn proposals_change_by_right(before: State, after: State, user_id: Str, is_keepe
     and after.proposals.all_new_values(before.proposals, it => it.author_id, id => id == user_id)
 }
 
-// A screen can't name an ability that isn't listed, so a team wouldn't be told of losing it.
-fn ticks_are_listed(before: State, after: State) -> Bool {
-  after.components.all_new_values(
-    before.components,
-    it => it.details.abilities,
-    ids => after.lists(ids),
-  ) and after.versions.all_new_values(before.versions, it => it.abilities, ids => after.lists(ids))
+fn kinds_are_fixed(before: State, after: State) -> Bool {
+  after.components.all_changes(before.components, (_, was, now) => {
+    was is none or now is none or now?.kind_id == was?.kind_id
+  })
+    and after.abilities.all_changes(before.abilities, (_, was, now) => {
+      was is none or now is none or now?.kind_id == was?.kind_id
+    })
 }
 
-fn State.lists(self, ability_ids: [Text]) -> Bool { ability_ids.all(id => @abilities.has(id)) }
+// A kind's screen names only what's listed for it, so a team wouldn't be told of any other loss.
+fn ticks_are_listed(before: State, after: State) -> Bool {
+  after.components.all_new_values(before.components, it => it.kind_id, id => after.kinds.has(id))
+    and after.components.all_new_values(
+      before.components,
+      it => (it.kind_id, it.details.abilities),
+      ((kind_id, ids)) => after.lists(kind_id, ids),
+    )
+    and after.versions.all_changes(before.versions, (key, was, now) => {
+      ids = now?.abilities else return true
+      was?.abilities == ids or (after.kinds.has(key.0) and after.lists(key.0, ids))
+    })
+}
+
+fn State.lists(self, kind_id: Str, ability_ids: [Text]) -> Bool {
+  claim result == every id in ability_ids { @is_listed_for(kind_id, id) }
+
+  ability_ids.all(id => {
+    @abilities.get(id) is some(ability) and (ability.kind_id is none or ability.kind_id == kind_id)
+  })
+}
+
+fn something_is_ticked(before: State, after: State) -> Bool {
+  after.components.all_new_values(
+    before.components,
+    it => it.details.abilities.size,
+    size => size > 0,
+  ) and after.versions.all_new_values(before.versions, it => it.abilities.size, size => size > 0)
+}
 
 fn keeps_used_entries(before: State, after: State) -> Bool {
   after.kinds.all_changes(

@@ -1,6 +1,6 @@
 // The common list that a new server starts with, so that teams can register components at once.
 import server/rules
-import ./state { Ability, database, Kind, Name, Sketch, Summary, Wording }
+import ./state { Ability, database, Kind, Name, Sketch, State, Summary, Wording }
 
 data StarterKind { wording: Wording, sketch: Sketch, abilities: List<Wording> }
 
@@ -80,16 +80,30 @@ pub fn add_once() {
   database.change(rules.no_caller(), (db, tx) => {
     if db.has_starter_list { return }
     db.has_starter_list = true
+    spec start = db
     for kind in kinds {
+      invariant only_adds(start, db)
+
       kind_id = tx.new_id()
       db.kinds.insert(kind_id, Kind { wording: kind.wording, sketch: kind.sketch })
       for wording in kind.abilities {
+        invariant only_adds(start, db)
+
         db.abilities.insert(tx.new_id(), Ability { wording, kind_id })
       }
     }
 
     for wording in for_every_kind {
+      invariant only_adds(start, db)
+
       db.abilities.insert(tx.new_id(), Ability { wording, kind_id: none })
     }
   })
+}
+
+spec fn only_adds(start: State, db: State) -> Bool {
+  every id: Text {
+    (start.kinds.row(id) is none or db.kinds.row(id) == start.kinds.row(id))
+      and (start.abilities.row(id) is none or db.abilities.row(id) == start.abilities.row(id))
+  }
 }

@@ -184,9 +184,11 @@ pub fn State.open_proposals(self) -> List<Proposal> {
 
 // Whether anything refers to this kind or ability.
 pub fn State.is_in_use(self, entry_id: Str) -> Bool {
+  // The rules and the code both call this, so only this claim would notice a mistake in it.
+  claim result == @refers_to(entry_id)
+
   @components.all().values().any(it => it.kind_id == entry_id or it.details.abilities.has(entry_id))
-    or @latest_number(entry_id) > 0
-    or @versions.all().values().any(it => it.abilities.has(entry_id))
+    or @versions.all().to_list().any(((key, it)) => key.0 == entry_id or it.abilities.has(entry_id))
 }
 
 pub const database = saved_state.Database<State>.new()

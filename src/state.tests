@@ -4,11 +4,16 @@
 const keeper = "kim"
 
 // Ann and Amy are in Wren, Bo is in Otter, and Cy is in Moth, which is archived. Di has asked to
-// join Wren.
+// join Wren. Sliders have a version but no components, and nothing uses dialogs or dark mode.
 fn sample_state() -> State {
   var sample = State { has_starter_list: true }
   sample.kinds.insert("picker", Kind { wording: Wording { name: "Date picker" } })
-  sample.abilities.insert("ranges", Ability { wording: Wording { name: "Ranges" }, kind_id: none })
+  sample.kinds.insert("slider", Kind { wording: Wording { name: "Slider" } })
+  sample.kinds.insert("dialog", Kind { wording: Wording { name: "Dialog" } })
+  sample.abilities.insert("ranges", ability_of(none))
+  sample.abilities.insert("dark", ability_of(none))
+  sample.abilities.insert("time", ability_of("picker"))
+  sample.abilities.insert("steps", ability_of("slider"))
   for id in ["wren", "otter"] { sample.teams.insert(id, team_named(id)) }
   sample.teams.insert("moth", Team { ..team_named("moth"), is_archived: true })
   for (person, team_id) in [("ann", "wren"), ("amy", "wren"), ("bo", "otter"), ("cy", "moth")] {
@@ -18,6 +23,7 @@ fn sample_state() -> State {
   sample.requests.insert("di", request_to("wren"))
   sample.components.insert("trip", picker_by("wren"))
   sample.versions.insert(("picker", 1), version_with(["ranges"]))
+  sample.versions.insert(("slider", 1), version_with(["steps"]))
   sample.switches.insert(("picker", "moth"), switch_to(1))
   sample.proposals.insert("tabs", proposal_by("ann"))
 
@@ -26,6 +32,10 @@ fn sample_state() -> State {
   alarm.details.abilities.push("time")
   sample.components.insert("alarm", alarm)
   sample
+}
+
+fn ability_of(kind_id: Text?) -> Ability {
+  Ability { wording: Wording { name: "Sample" }, kind_id }
 }
 
 fn version_with(abilities: List<Text>) -> Version {
@@ -128,16 +138,18 @@ test "only a team can change its components and its needs" {
 
 test "nothing that's in use leaves the common list" {
   rule = "nothing that's in use leaves the common list"
-  expect broken_by(keeper, db => db.kinds.remove("picker")) == rule
-  expect broken_by(keeper, db => db.abilities.remove("ranges")) == rule
+  expect broken_by(keeper, db => db.kinds.remove(each("picker", "slider"))) == rule
+  expect broken_by(keeper, db => db.abilities.remove(each("ranges", "time", "steps"))) == rule
+  expect is_allowed(keeper, db => db.kinds.remove("dialog"))
+  expect is_allowed(keeper, db => db.abilities.remove("dark"))
 }
 
 test "only a keeper publishes, and a published version keeps its abilities" {
   rule = "only a keeper publishes, and a published version keeps its abilities"
-  expect is_allowed(keeper, db => db.versions.put(("picker", 2), version_with([])))
-  expect broken_by("ann", db => db.versions.put(("picker", 2), version_with([]))) == rule
-  expect broken_by(keeper, db => db.versions.put(("picker", 1), version_with([]))) == rule
-  expect broken_by(keeper, db => db.versions.put(("picker", 3), version_with([]))) == rule
+  expect is_allowed(keeper, db => db.versions.put(("picker", 2), version_with(["time"])))
+  expect broken_by("ann", db => db.versions.put(("picker", 2), version_with(["time"]))) == rule
+  expect broken_by(keeper, db => db.versions.put(("picker", 1), version_with(["time"]))) == rule
+  expect broken_by(keeper, db => db.versions.put(("picker", 3), version_with(["time"]))) == rule
   expect broken_by(keeper, db => db.versions.remove(("picker", 1))) == rule
 }
 
@@ -170,12 +182,34 @@ test "a proposal is its author's, until a keeper answers it" {
   expect broken_by(each("bo", keeper), db => db.proposals.put("new", proposal_by("ann"))) == rule
 }
 
-test "whatever is ticked is on the common list" {
-  rule = "whatever is ticked is on the common list"
-  var odd = picker_by("wren")
-  odd.details.abilities.push("unlisted")
-  expect broken_by("ann", db => db.components.put("new", odd)) == rule
-  expect broken_by(keeper, db => db.versions.put(("picker", 2), version_with(["unlisted"]))) == rule
+fn wrens(kind_id: Str, abilities: List<Text>) -> Component {
+  Component { ..picker_by("wren"), kind_id, details: Details { name: "Sample", abilities } }
+}
+
+test "whatever is ticked is on the common list for its kind" {
+  rule = "whatever is ticked is on the common list for its kind"
+  expect is_allowed("ann", db => db.components.put("new", wrens("slider", ["ranges", "steps"])))
+  odd: List<Text> = ["ranges", each("unlisted", "steps")]
+  expect broken_by("ann", db => db.components.put(each("new", "trip"), wrens("picker", odd)))
+    == rule
+  expect broken_by(keeper, db => db.versions.put(("picker", 2), version_with(odd))) == rule
+  expect broken_by("ann", db => db.components.put("new", wrens("unlisted", ["ranges"]))) == rule
+  expect broken_by(keeper, db => db.versions.put(("unlisted", 1), version_with(["ranges"]))) == rule
+}
+
+test "a component or a version has at least one ability" {
+  rule = "a component or a version has at least one ability"
+  expect broken_by("ann", db => db.components.put(each("new", "trip"), wrens("picker", []))) == rule
+  expect broken_by(keeper, db => db.versions.put(("picker", 2), version_with([]))) == rule
+}
+
+test "a component or an ability keeps its kind" {
+  rule = "a component or an ability keeps its kind"
+  expect is_allowed("ann", db => db.components.put("trip", wrens("picker", ["time"])))
+  expect broken_by("ann", db => db.components.put("trip", wrens("slider", ["ranges"]))) == rule
+  expect broken_by(keeper, db => db.abilities.put(each("ranges", "time"), ability_of("slider")))
+    == rule
+  expect broken_by(keeper, db => db.abilities.put("time", ability_of(none))) == rule
 }
 
 test "a kind's latest version is its own with the highest number" {
