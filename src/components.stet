@@ -108,7 +108,7 @@ export mutation remove(user: User, edit db: State, seen: Seen<Registered>) {
   saved = access.own_component(db, user, id)
   seen.check_unchanged(Registered { id, details: saved.details })
   db.components.remove(id)
-  if db.builds_by(saved.team_id, saved.kind_id).is_empty() {
+  if not db.has_component_of(saved.team_id, saved.kind_id) {
     db.switches.remove((saved.kind_id, saved.team_id))
   }
 }

@@ -94,6 +94,12 @@ pub State is saved_state.Stored {
       keeps_used_entries(before, after),
     )
     proved require kept_used
+
+    kept_grounded = checks.keeps_rule(
+      "a switch is from a team's component to a published version",
+      switches_have_both_ends(before, after),
+    )
+    proved require kept_grounded
   }
 }
 
@@ -224,10 +230,30 @@ fn switches_are_own(before: State, after: State, user_id: Str) -> Bool {
   after.switches.all_changes(before.switches, (key, _, _) => acts_for(before, user_id, key.1))
 }
 
+// A team with no component needs nothing, but has nothing to switch from. The last test stops one
+// change from both switching and adding a need.
 fn switches_when_ready(before: State, after: State) -> Bool {
   after.switches.all_changes(before.switches, (key, _, switch) => {
     (kind_id, team_id) = key
     number = switch?.number else return true
-    number == before.latest_number(kind_id) and before.standing(team_id, kind_id).verdict is :ready
+    number == before.latest_number(kind_id)
+      and before.has_component_of(team_id, kind_id)
+      and before.standing(team_id, kind_id).verdict is :ready
+      and after.standing(team_id, kind_id).verdict is :switched
   })
+}
+
+// This could be broken by declaring a switch, or by removing a component.
+fn switches_have_both_ends(before: State, after: State) -> Bool {
+  after.switches.all_changes(before.switches, (key, _, switch) => {
+    (kind_id, team_id) = key
+    number = switch?.number else return true
+    after.has_component_of(team_id, kind_id) and after.versions.has((kind_id, number))
+  })
+    and after.components.all_changes(before.components, (_, was, now) => {
+      Component { team_id, kind_id, .. } = was else return true
+      (now?.team_id == team_id and now?.kind_id == kind_id)
+        or not after.switches.has((kind_id, team_id))
+        or after.has_component_of(team_id, kind_id)
+    })
 }

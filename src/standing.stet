@@ -34,6 +34,12 @@ pub fn State.standing(self, team_id: Str, kind_id: Str) -> Standing {
   }
 }
 
+pub fn State.has_component_of(self, team_id: Str, kind_id: Str) -> Bool {
+  claim result == @has_one(team_id, kind_id)
+
+  @components.all_with_key(it => it.team, team_id).values().any(saved => saved.kind_id == kind_id)
+}
+
 pub fn State.builds_by(self, team_id: Str, kind_id: Str) -> List<Build> {
   claim every _, saved in @components.contents() {
     if saved.team_id == team_id and saved.kind_id == kind_id { result.has(saved.build()) }

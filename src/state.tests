@@ -24,6 +24,7 @@ fn sample_state() -> State {
   sample.components.insert("trip", picker_by("wren"))
   sample.versions.insert(("picker", 1), version_with(["ranges"]))
   sample.versions.insert(("slider", 1), version_with(["steps"]))
+  sample.components.insert("term", picker_by("moth"))
   sample.switches.insert(("picker", "moth"), switch_to(1))
   sample.proposals.insert("tabs", proposal_by("ann"))
 
@@ -31,6 +32,12 @@ fn sample_state() -> State {
   var alarm = picker_by("otter")
   alarm.details.abilities.push("time")
   sample.components.insert("alarm", alarm)
+
+  // Otter has switched from its only table.
+  sample.kinds.insert("table", Kind { wording: Wording { name: "Table" } })
+  sample.components.insert("ledger", Component { ..picker_by("otter"), kind_id: "table" })
+  sample.versions.insert(("table", 1), version_with(["ranges"]))
+  sample.switches.insert(("table", "otter"), switch_to(1))
   sample
 }
 
@@ -169,6 +176,25 @@ test "a team switches only when it's ready" {
   rule = "a team switches only when it's ready"
   expect broken_by("ann", db => db.switches.put(("picker", "wren"), switch_to(each(0, 2)))) == rule
   expect broken_by("bo", db => db.switches.put(("picker", "otter"), switch_to(1))) == rule
+  expect broken_by("ann", db => db.switches.put(("slider", "wren"), switch_to(1))) == rule
+  expect broken_by("ann", db => {
+    db.switches.put(("picker", "wren"), switch_to(1))
+    db.components.put("new", wrens("picker", ["time"]))
+  }) == rule
+}
+
+test "a switch is from a team's component to a published version" {
+  rule = "a switch is from a team's component to a published version"
+  expect broken_by("bo", db => db.components.remove("ledger")) == rule
+  expect is_allowed("bo", db => {
+    db.components.remove("ledger")
+    db.switches.remove(("table", "otter"))
+  })
+
+  expect is_allowed("bo", db => {
+    db.components.remove("ledger")
+    db.components.put("new", Component { ..picker_by("otter"), kind_id: "table" })
+  })
 }
 
 fn proposal_by(author_id: Str) -> Proposal {

@@ -10,7 +10,7 @@ pub data Offer { team_id: Text, kind_id: Text, number: Int, given_up: List<Text>
 export mutation declare(user: User, edit db: State, edit tx: Tx, seen: Seen<Offer>) {
   Offer { team_id, kind_id, .. } = seen.value
   access.own_team(db, user, team_id)
-  if db.builds_by(team_id, kind_id).is_empty() {
+  if not db.has_component_of(team_id, kind_id) {
     fail calls.invalid("Your team has no component of this kind to switch from.")
   }
 
@@ -59,6 +59,11 @@ export mutation set_need(
   }
 
   for id in db.components.all_with_key(it => it.team, team_id).keys() {
+    invariant every other_id: Text {
+      (start, now) = ((old db).components.row(other_id), db.components.row(other_id))
+      now?.team_id == start?.team_id and now?.kind_id == start?.kind_id
+    }
+
     var saved = access.own_component(db, user, id)
     was = copy saved.details.spare
     spare = saved.details.abilities.filter(it => if it == ability_id {
