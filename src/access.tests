@@ -1,16 +1,19 @@
+import calls { Edit }
 import server/access_test { Customer }
-import server/scenarios { TestClient, anonymous }
+import server/scenarios { Reply, TestClient, anonymous, checkpoint }
 import server/two_worlds
-import ./account { joined, signed_in }
+import ./account { joined, mailed_code, signed_in }
 import ./main { play }
 import ./people { invited }
 import ./teams { new_team, TestTeam }
-import ./catalog { entry_named }
+import ./catalog { entry_named, keeper }
 import ./proposals { proposed }
 import ./switching { declaring }
-import ./versions { publishing }
-import ./state { Name, Profile, Wording }
+import ./versions { publish_as, publishing }
+import ./state { Announcement, Name, Profile, Wording }
 import ./membership { id_of, new_teammate }
+import ./reset
+import ./components
 
 // This fails if a user can see or change what's another's, or use what's only for staff. It finds
 // each export by itself, so keep it when you replace the example. If the app is meant to share
@@ -36,40 +39,106 @@ test "each route keeps users apart" with scenarios {
 test "only keepers can tell what a student's email address is" with scenarios {
   set_time_limit(5m)
   two_worlds.run(play, worlds => {
-    (admin, (bo, _)) = (signed_in("admin"), invited("bo"))
+    (admin, (bo, _), wren) = (signed_in("admin"), invited("bo"), ready_team())
+    outsiders = [bo, anonymous()]
     _ = worlds.secretly_either(
       owner: admin,
-      outsiders: [bo, anonymous()],
+      outsiders: outsiders,
       () => admin.post_call(Server.people.invite("Ann", "ann@example.com", :student)),
       () => admin.post_call(Server.people.invite("Ann", "amy@example.com", :student)),
     )
+
+    try_other_writes(outsiders, admin, wren, id_of(wren.student))
   })
+}
+
+// Outsiders are given every word in the scene, and so could sign in with her password. The test
+// above covers signing in without it.
+test "taking part doesn't give a student's email address away" with scenarios {
+  set_time_limit(5m)
+  two_worlds.run(play, except: ["POST /_calls/account/sign_in"], worlds => {
+    (admin, bo, wren) = (signed_in("admin"), joined("bo"), ready_team())
+    _ = worlds.secretly_either(
+      owner: admin,
+      outsiders: [bo],
+      () => ann_takes_part(admin, wren, mailbox: "ann"),
+      () => ann_takes_part(admin, wren, mailbox: "amy"),
+    )
+
+    try_other_writes([bo], admin, wren, bo.send(Server.teams.get(wren.id)).roster.members[0].id)
+  })
+}
+
+// She's invited, and then does everything that puts a person's name on other people's screens.
+fn ann_takes_part(admin: TestClient, team: TestTeam, mailbox: Str) -> Reply {
+  since = checkpoint()
+  admin.send(Server.people.invite("Ann", "{mailbox}@example.com", :student))
+  anonymous().send(Server.reset.set_password(mailed_code(mailbox, since), "a-password"))
+  ann = signed_in(mailbox)
+  ann.send(Server.membership.ask(team.id))
+  team.student.send(Server.membership.let_in(team.id, id_of(ann)))
+  _ = proposed(ann, "Tabs")
+  hers = TestTeam { id: team.id, student: ann }
+  _ = hers.build("Alarm", ["Dark mode"])
+  ann.post_call(declaring(hers))
 }
 
 test "only the team that was asked can tell who wants to join it" with scenarios {
   set_time_limit(5m)
   two_worlds.run(play, worlds => {
-    (wren, otter, ann) = (new_team("Wren"), new_team("Otter"), joined("ann"))
+    (admin, wren, ann) = (signed_in("admin"), ready_team(), joined("ann"))
+    outsiders = [new_team("Otter").student, joined("bo"), anonymous()]
     _ = worlds.secretly(
       owner: ann,
-      outsiders: [otter.student, anonymous()],
+      outsiders: outsiders,
       () => ann.post_call(Server.membership.ask(wren.id)),
     )
+
+    try_other_writes(outsiders, admin, wren, id_of(ann))
   })
 }
 
-test "no other student can tell why a proposal was declined" with scenarios {
+test "no other student or keeper can tell why a proposal was declined" with scenarios {
   set_time_limit(5m)
   two_worlds.run(play, worlds => {
-    (admin, ann) = (signed_in("admin"), joined("ann"))
-    id = proposed(ann, "Tabs")
+    (admin, wren) = (signed_in("admin"), ready_team())
+    id = proposed(wren.student, "Tabs")
+    outsiders = [joined("bo"), keeper()]
     _ = worlds.secretly_either(
-      owner: ann,
-      outsiders: [joined("bo")],
+      owner: wren.student,
+      outsiders: outsiders,
       () => admin.post_call(Server.proposals.decline(id, "Too vague.")),
       () => admin.post_call(Server.proposals.decline(id, "Too small.")),
     )
+
+    try_other_writes(outsiders, admin, wren, id_of(wren.student))
   })
+}
+
+fn ready_team() -> TestTeam {
+  wren = new_team("Wren")
+  _ = wren.build("Trip dates", ["Dark mode"])
+  publish_as(signed_in("admin"), ["Dark mode"])
+  wren
+}
+
+// These are the writes for which two_worlds can't make up arguments. It compares their replies.
+fn try_other_writes(outsiders: [TestClient], admin: TestClient, team: TestTeam, person_id: Str) {
+  amendment = Edit.of(Announcement {}, Announcement { notes: "Mended." })
+  built = admin.send(Server.components.get(admin.send(Server.components.list())[0].id))
+  details = built.component.details
+  for i, outsider in outsiders {
+    since = checkpoint()
+    admin.send(Server.people.invite("Guest", "guest{i}@example.com", :student))
+    outsider.send(Server.reset.set_password(mailed_code("guest{i}", since), "a-password"))
+    _ = outsider.post_call(Server.components.register(team.id, built.kind.id, details))
+    _ = outsider.post_call(Server.components.update(built.component.id, Edit.of(details, details)))
+    _ = outsider.post_call(declaring(team))
+    _ = outsider.post_call(publishing(admin, ["Date ranges"]))
+    _ = outsider.post_call(Server.versions.amend(built.kind.id, 1, amendment))
+    _ = outsider.post_call(Server.membership.remove_teammate(team.id, person_id))
+    _ = outsider.post_call(Server.membership.ask(team.id))
+  }
 }
 
 // List what a lower role may use after `except`, so that a route that's added later is refused too.
