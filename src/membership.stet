@@ -11,6 +11,8 @@ pub data Applicant { key id: Text, name: Text, email: Text }
 
 // It's empty for everyone outside the team.
 export query applicants(user: User, db: State, team_id: Text) -> List<Applicant> {
+  claim if succeeds { result.is_empty() or db.memberships.row(user.id) == team_id }
+
   db.requests.all_with_key(it => it.team, team_id).keys().filter_map(id => {
     request = try access.join_request(db, user, try db.requests.get(id))
     Applicant { id, name: account.name_of(db, id), email: request.email }

@@ -17,17 +17,39 @@ pub data ListedProposal {
 }
 
 export query list(user: User, db: State) -> List<ListedProposal> {
-  db.proposals.all()
-    .to_list()
-    .filter(((_, it)) => access.may_see_proposal(user, it))
-    .map(((id, it)) => ListedProposal {
-      id,
-      wording: it.wording,
-      place: describe(db, it.place),
-      author: account.name_of(db, it.author_id),
-      refusal: it.refusal,
-      is_mine: access.is_author(user, it),
-    })
+  // A declined proposal is sent only to its author, and its reason goes with no other.
+  claim if succeeds {
+    every sent in result {
+      db.proposals.row(sent.id) is some(saved)
+        and sent.wording == saved.wording
+        and sent.refusal == saved.refusal
+        and (saved.refusal is none or saved.author_id == user.id)
+    }
+  }
+
+  claim if succeeds {
+    every id, saved in db.proposals.contents() {
+      if saved.refusal is none or saved.author_id == user.id {
+        any sent in result { sent.id == id }
+      }
+    }
+  }
+
+  visible = db.proposals.all().to_list().filter(((_, it)) => access.may_see_proposal(user, it))
+  prove every id, saved in db.proposals.contents() {
+    if access.may_see_proposal(user, saved) {
+      any (key, _) in visible { key == id }
+    }
+  }
+
+  visible.map(((id, it)) => ListedProposal {
+    id,
+    wording: it.wording,
+    place: describe(db, it.place),
+    author: account.name_of(db, it.author_id),
+    refusal: it.refusal,
+    is_mine: access.is_author(user, it),
+  })
 }
 
 export mutation propose(user: User, edit db: State, edit tx: Tx, place: Place, wording: Wording) {
