@@ -112,9 +112,15 @@ fn leaves_list_alone(before: State, after: State) -> Bool {
     and after.abilities.all_changes(before.abilities, (_, _, _) => false)
 }
 
+// A keeper accepts a proposal by its id alone, so it mustn't change once they've read it.
 fn proposals_change_by_right(before: State, after: State, user_id: Str, is_keeper: Bool) -> Bool {
   after.proposals.all_old_rows(before.proposals, it => is_keeper or it.author_id == user_id)
     and after.proposals.all_new_values(before.proposals, it => it.author_id, id => id == user_id)
+    and after.proposals.all_changes(before.proposals, (_, was, now) => {
+      Proposal { place, wording, refusal, .. } = now else return true
+      (was is none or (was?.place == place and was?.wording == wording))
+        and (is_keeper or was?.refusal == refusal)
+    })
 }
 
 fn kinds_are_fixed(before: State, after: State) -> Bool {
@@ -173,18 +179,19 @@ fn teams_change_by_right(before: State, after: State, user_id: Str, is_keeper: B
   after.teams.all_changes(before.teams, (id, old_team, new_team) => {
     was = old_team else return after.memberships.get(user_id) == id
     is_member = before.memberships.get(user_id) == id
-    now = new_team else return is_member and not before.has_components(id)
-    (now.profile == was.profile or is_member)
-      and (now.is_archived == was.is_archived or is_keeper or (is_member and now.is_archived))
+    is_last_out = is_member and after.member_count(id) == 0
+    now = new_team
+      else return is_last_out and not after.has_components(id) and not before.has_components(id)
+    (now.profile == was.profile or (is_member and not was.is_archived))
+      and (now.is_archived == was.is_archived or is_keeper or (is_last_out and now.is_archived))
   })
 }
 
 fn members_change_by_right(before: State, after: State, user_id: Str) -> Bool {
-  own_team_id = before.memberships.get(user_id)
   after.memberships.all_changes(before.memberships, (person_id, old_team_id, new_team_id) => {
-    team_id = new_team_id else return old_team_id == own_team_id
-    is_founder = person_id == user_id and not before.teams.has(team_id)
-    is_let_in = own_team_id == team_id and before.asked_team_id(person_id) == team_id
+    team_id = new_team_id else return person_id == user_id or acts_for(before, user_id, old_team_id)
+    is_founder = person_id == user_id and not before.teams.has(team_id) and after.teams.has(team_id)
+    is_let_in = acts_for(before, user_id, team_id) and before.asked_team_id(person_id) == team_id
     old_team_id is none and (is_founder or is_let_in)
   })
 }

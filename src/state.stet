@@ -161,30 +161,38 @@ pub type State {
 
 pub State is store.Tables
 
+pub fn State.open_proposals(self) -> List<Proposal> {
+  @proposals.all().values().filter(it => it.refusal is none)
+}
+
+// The rules and the code share these, so only their claims would notice a mistake in them.
+
 pub fn State.is_active(self, team_id: Str) -> Bool {
-  // The rules and the code both call this, so only this claim would notice a mistake in it.
   claim result == (@teams.row(team_id) is some(team) and not team.is_archived)
 
   @teams.get(team_id)?.is_archived == false
 }
 
-pub fn State.asked_team_id(self, user_id: Str) -> Text? { @requests.get(user_id)?.owner }
+pub fn State.asked_team_id(self, user_id: Str) -> Text? {
+  claim result == @requests.row(user_id)?.owner
+
+  @requests.get(user_id)?.owner
+}
 
 pub fn State.member_count(self, team_id: Str) -> Int {
+  claim result >= 0 and (result > 0) == any _, id in @memberships.contents() { id == team_id }
+
   @memberships.count_by(it => it.team, team_id)
 }
 
 pub fn State.has_components(self, team_id: Str) -> Bool {
-  @components.count_by(it => it.team, team_id) > 0
-}
+  claim result == any _, saved in @components.contents() { saved.team_id == team_id }
 
-pub fn State.open_proposals(self) -> List<Proposal> {
-  @proposals.all().values().filter(it => it.refusal is none)
+  @components.count_by(it => it.team, team_id) > 0
 }
 
 // Whether anything refers to this kind or ability.
 pub fn State.is_in_use(self, entry_id: Str) -> Bool {
-  // The rules and the code both call this, so only this claim would notice a mistake in it.
   claim result == @refers_to(entry_id)
 
   @components.all().values().any(it => it.kind_id == entry_id or it.details.abilities.has(entry_id))

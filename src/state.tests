@@ -3,8 +3,9 @@
 
 const keeper = "kim"
 
-// Ann and Amy are in Wren, Bo is in Otter, and Cy is in Moth, which is archived. Di has asked to
-// join Wren. Sliders have a version but no components, and nothing uses dialogs or dark mode.
+// Ann and Amy are in Wren, Bo is in Otter, and Cy and Cal are in Moth, which is archived. Di has
+// asked to join Wren, and Fay Moth. Sliders have a version but no components, and nothing uses
+// dialogs or dark mode.
 fn sample_state() -> State {
   var sample = State { has_starter_list: true }
   sample.kinds.insert("picker", Kind { wording: Wording { name: "Date picker" } })
@@ -20,7 +21,9 @@ fn sample_state() -> State {
     sample.memberships.insert(person, team_id)
   }
 
+  sample.memberships.insert("cal", "moth")
   sample.requests.insert("di", request_to("wren"))
+  sample.requests.insert("fay", request_to("moth"))
   sample.components.insert("trip", picker_by("wren"))
   sample.versions.insert(("picker", 1), version_with(["ranges"]))
   sample.versions.insert(("slider", 1), version_with(["steps"]))
@@ -104,6 +107,13 @@ test "only a team describes itself, and only a keeper restores one" {
   expect broken_by(each("bo", "ann"), db => db.teams.remove("wren")) == rule
   expect is_allowed(keeper, db => set_archived(edit db, "moth", false))
   expect broken_by("cy", db => set_archived(edit db, "moth", false)) == rule
+  expect broken_by("ann", db => set_archived(edit db, "wren", true)) == rule
+  renamed = Team { ..team_named("Jay"), is_archived: true }
+  expect broken_by("cy", db => db.teams.put("moth", renamed)) == rule
+  expect broken_by("bo", db => {
+    db.memberships.remove("bo")
+    db.teams.remove("otter")
+  }) == rule
 }
 
 test "a team decides who is in it" {
@@ -114,6 +124,12 @@ test "a team decides who is in it" {
   expect broken_by(each("di", "bo", keeper), db => db.memberships.put("di", "wren")) == rule
   expect broken_by("ann", db => db.memberships.put(each("ed", "cy"), "wren")) == rule
   expect broken_by("bo", db => db.memberships.put("di", "otter")) == rule
+  expect broken_by("ed", db => db.memberships.put("ed", "no such team")) == rule
+
+  // An archived team's members can leave it, and nothing more.
+  expect is_allowed("cal", db => db.memberships.remove("cal"))
+  expect broken_by("cy", db => db.memberships.remove("cal")) == rule
+  expect broken_by("cy", db => db.memberships.put("fay", "moth")) == rule
 }
 
 test "nobody asks to join in someone else's name" {
@@ -206,6 +222,16 @@ test "a proposal is its author's, until a keeper answers it" {
   expect is_allowed(each("ann", keeper), db => db.proposals.remove("tabs"))
   expect broken_by("bo", db => db.proposals.remove("tabs")) == rule
   expect broken_by(each("bo", keeper), db => db.proposals.put("new", proposal_by("ann"))) == rule
+
+  tabs = proposal_by("ann")
+  declined = Proposal { ..tabs, refusal: "No." }
+  expect is_allowed(keeper, db => db.proposals.put("tabs", declined))
+  expect broken_by("ann", db => db.proposals.put(each("tabs", "new"), declined)) == rule
+  edited = each(
+    Proposal { ..tabs, place: :every_kind },
+    Proposal { ..tabs, wording: Wording { name: "Rude" } },
+  )
+  expect broken_by(each("ann", keeper), db => db.proposals.put("tabs", edited)) == rule
 }
 
 fn wrens(kind_id: Str, abilities: List<Text>) -> Component {
