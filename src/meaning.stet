@@ -8,6 +8,18 @@ pub spec fn State.is_listed_for(self, kind_id: Str, ability_id: Str) -> Bool {
     and (ability.kind_id is none or ability.kind_id == kind_id)
 }
 
+// Every saved tick is on the common list for its kind. rules.stet proves that it stays so.
+pub spec fn State.is_valid(self) -> Bool {
+  (every _, saved in @components.contents() {
+    every id in saved.details.abilities { @is_listed_for(saved.kind_id, id) }
+  })
+    and every key, version in @versions.contents() {
+      every id in version.abilities { @is_listed_for(key.0, id) }
+    }
+}
+
+pub proof fn new_state_is_valid() { claim State {}.is_valid() }
+
 // Whether a component or a version is of this kind, or has this ability.
 pub spec fn State.refers_to(self, entry_id: Str) -> Bool {
   (any _, saved in @components.contents() {

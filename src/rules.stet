@@ -67,6 +67,11 @@ pub State is saved_state.Stored {
     kept_ready =
       tx.keeps_rule("a team switches only when it's ready", switches_when_ready(before, after))
     proved require kept_ready
+
+    // Each rule looks only at the rows that changed, and this is about all of them.
+    if not tx.skips_proof {
+      proved require if before.is_valid() { after.is_valid() }
+    }
   }
 
   // These are also tested on all the rows when a new release starts.

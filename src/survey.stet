@@ -136,3 +136,15 @@ spec fn is_true_standing(db: State, team: SurveyedTeam, kind_id: Str) -> Bool {
     and db.is_true_fit(team.standing.fit, team.id, kind_id)
     and team.standing.switch?.number == db.switches.row((kind_id, team.id))?.number
 }
+
+// The screen looks up each loss among the survey's abilities, and would skip one that wasn't there.
+pub proof fn no_loss_goes_unnamed(db: State, survey: Survey, team: SurveyedTeam, ability_id: Text) {
+  require db.is_valid()
+  require has_true_demands(db, survey, survey.kind.id)
+  require has_true_standings(db, survey, survey.kind.id) and survey.teams.has(team)
+  require db.has_built(team.id, survey.kind.id, ability_id)
+  require not db.latest_has(survey.kind.id, ability_id)
+
+  claim team.standing.fit.missing.has(ability_id) or team.standing.fit.given_up.has(ability_id)
+  claim any demand in survey.abilities { demand.id == ability_id }
+}

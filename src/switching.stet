@@ -61,7 +61,9 @@ export mutation set_need(
   for id in db.components.all_with_key(it => it.team, team_id).keys() {
     invariant every other_id: Text {
       (start, now) = ((old db).components.row(other_id), db.components.row(other_id))
-      now?.team_id == start?.team_id and now?.kind_id == start?.kind_id
+      now?.team_id == start?.team_id
+        and now?.kind_id == start?.kind_id
+        and now?.details.abilities == start?.details.abilities
     }
 
     var saved = access.own_component(db, user, id)
