@@ -159,6 +159,23 @@ test "a switch that races a new version is never recorded against the one that l
   })
 }
 
+test "a switch that races the removal of the last component isn't left behind" {
+  play(() => {
+    wren = new_team("Wren")
+    seen = wren.student.send(Server.components.get(wren.build("Alarm", ["Date ranges"]))).component
+    publish_as(keeper(), ["Date ranges"])
+    racers = [declaring(wren), Server.components.remove(Seen.of(seen))]
+    simulate(only: [], () => {
+      replies = tasks.map_index(2, i => wren.student.post_call(racers[i]))
+      expect replies[0].status() == 200 or replies[0].contains("no component of this kind")
+      expect replies[1].status() == 200
+    })
+
+    _ = wren.build("Timer", ["Date ranges"])
+    expect standing_of(wren).switch is none
+  })
+}
+
 test "a switch lasts through a lost reply and a restart, and goes with the last component"
     with test_tabs {
   play(() => {

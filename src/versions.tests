@@ -111,6 +111,20 @@ test "when two keepers publish at once, only one makes version 1" {
   })
 }
 
+test "when an ability is published and removed at once, exactly one of those happens" {
+  play(() => {
+    keepers = [keeper(), signed_in("admin")]
+    removing = Server.catalog.remove(Seen.of(entry_named(keepers[1], "Dark mode")))
+    calls = [publishing(keepers[0], ["Dark mode"]), removing]
+    replies = simulate(only: [], () => tasks.map_index(2, i => keepers[i].post_call(calls[i])))
+    if date_pickers(keepers[0]).is_empty() {
+      expect replies[0].contains("isn't on the list") and replies[1].status() == 200
+    } else {
+      expect replies[0].status() == 200 and replies[1].contains("is in use")
+    }
+  })
+}
+
 test "a version is published once, even if the server crashes or its disk fails" {
   play(() => {
     kim = keeper()
