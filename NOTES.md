@@ -24,20 +24,21 @@ Counting and switching:
 - A team is shown as ready to switch only if nothing that it needs is missing from the latest version, and it can't declare a switch otherwise.
 - A team is shown every ability that it has built and the version lacks, and no others.
 - A published version is never removed, and its abilities never change.
+- A team's switch is to a published version, and from at least one component of that kind that it still has.
+- A component or a version has at least one ability, and only those that are listed for its kind or for every kind. A component or an ability never changes its kind.
 - Nothing is taken off the common list while a component or a version uses it.
 - A person is in one team at a time, and a team that everyone has left stops counting. So one account can't be counted as three teams.
 
 ## Other rules that people will notice
 - A team's needs for a kind are those of all its components of that kind together. If one needs an ability and another can do without it, the team needs it.
 - "We can do without it" and "We need it", on a kind's screen, mark every component of that kind that the team has with that ability.
-- A component has at least one ability, and its kind can't be changed.
 - A team that has switched still counts toward suggestions, for as long as its components are registered. Removing its last one of a kind removes its switch too.
 - A switch is to one version. When a newer one is published, the team stays where it is, and is told whether it's ready for the new one.
 - A team that has switched is shown as missing needs again if it comes to need something that the latest version lacks.
 - A keeper may publish any abilities, whether or not they're suggested, but at least one, and not the same set as the latest version's. The form starts from that version and the suggestion together.
 - Publishing is stopped once if the teams' components or the latest version have changed since the keeper looked.
 - A version's notes and link can be corrected after it's published.
-- Anyone may propose a kind or an ability. It can't be ticked until a keeper accepts it.
+- Anyone may propose a kind or an ability. A proposal can't be edited, and can't be ticked until a keeper accepts it.
 - Names are compared without regard to case. No two kinds or active teams share one, and nor do two abilities that one component could have.
 - Any member can let someone into their team, or take a teammate out. A person asks one team at a time.
 - An archived team can be read, but isn't counted and can't change anything. Its members can leave. A keeper can restore it while it has a member and its name is free.

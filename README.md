@@ -15,21 +15,36 @@ Open http://127.0.0.1:8081. Students create their own accounts, with a code that
 
 ## What's proved, and what's only tested
 Proved for every change that the server can make (src/rules.stet), and checked again as each is saved:
-- Only a team's own members change its components and its needs, or declare or take back its switch.
-- A team switches only to the latest version, and only when it's ready.
-- Nobody gets into a team unless they started it, or asked and were let in by a member. A team that everyone has left isn't left active.
-- After the first start, only a keeper changes the common list. Only a keeper publishes, and a published version keeps its abilities.
+- Only a team's own members change its components and its needs, or declare or take back its switch. An archived team can do none of that, and can't describe itself, let anyone in or take a teammate out.
+- A team switches only to the latest version, and only when it has a component of that kind and is ready. The switch goes when its last such component does.
+- Nobody gets into a team unless they started it, or asked and were let in by a member. A team that everyone has left isn't left active. Only a keeper archives a team that still has members, or restores one.
+- After the first start, only a keeper changes the common list. Only a keeper publishes. A version takes the next number, keeps its abilities and is never removed.
+- A component or a version has at least one ability, and each is on the common list for its kind. A component or an ability keeps its kind, and nothing that's in use leaves the list.
+- A proposal's words never change, and only a keeper declines one.
 
-Proved of the functions that work out the answers (share/needs.stet, share/fit.stet and src/standing.stet):
-- A team counts once toward an ability, and an ability is suggested exactly when three different teams need it. Two teams are never enough, whatever they register.
-- The components that are counted are exactly the saved ones of that kind whose team isn't archived.
-- A team is ready or has switched exactly when the latest version has all that its saved components of that kind need.
-- What a team would lose is exactly what it has built and the version lacks, split into what it needs and what it can do without.
-- Only the team that was asked can look inside a request to join, which has an email address.
+Those say what can't be saved, so a server that refused everything would keep them too. They cover this release's changes. Rows that another release saved are only checked, as this one starts, against `State.invariants`.
 
-Checked on every change, and not proved: whatever is ticked is on the common list, and stays there while it's in use.
+Proved from the saved rows to a query's reply, whenever it gives one (src/meaning.stet defines the words):
+- The latest version is the kind's own with the highest number, and a kind's screen is sent that one first.
+- That screen is sent exactly the abilities that can be ticked for the kind. Each has the number of different active teams that need it, and is suggested exactly when that's three or more.
+- It's sent exactly the active teams that have built one. Each is ready or has switched exactly when the latest version has all that it needs, and has switched only if it said so of that version.
+- What a team would lose is exactly what it has built and the version lacks, split into what it needs and what it can do without. The reply has a name for each loss. What the team would keep and gain is exact too.
+- Each card on the first screen has the same verdict for the reader's team. Each kind on a team's screen has it too, with the names of exactly the needs that are missing. That those two lists leave out no kind is only tested, as are the cards' counts and suggestions.
 
-Only tested: finding which version is the latest, that the queries give those functions the right arguments and pass their answers on, all that the screens show, that a change which is allowed gets saved as it was asked for, and that nobody else is sent an email address or the reason that a proposal was declined. The tests also cover screens that are out of date, people acting at once, lost replies, crashes and direct calls by strangers. The proofs take Stet's store on trust.
+Proved of what's private:
+- The list of proposals has a declined one only for its author. Its reason makes no difference to anyone else's list or `account.me`, which are the two queries that read proposals (src/privacy.stet).
+- Only the team that was asked can look inside a request to join, which has an email address. Anyone else gets an empty list of applicants.
+
+Checked on every change, and not proved: only a keeper sets someone else's name.
+
+Only tested:
+- That a valid call is accepted, and saves what was asked for.
+- All that the screens make of a reply. The keeper's forecast uses the proved `fit.compare`, but what the page passes to it is only tested.
+- That no other reply or refusal gives away an email address, a request to join or why a proposal was declined. Outsiders try every query and mutation (src/access.tests), but timing and mail aren't compared.
+- Signing in, roles, that names don't clash, and the rest of NOTES.md.
+- Screens that are out of date, lost replies, crashes, and people acting at once, in about ten orders for each race.
+
+The proofs take Stet's store and its sign-in on trust, and say nothing of a call that panics.
 
 ## Where things are
 - src/ is the server. Start at state.stet for the data, rules.stet for how it may change, and access.stet for who may do what.
