@@ -5,6 +5,7 @@ import server/scenarios { TestClient, becomes_true, kill, start, wait }
 import ./account { signed_in }
 import ./catalog { entry_named, keeper }
 import ./components
+import ./components { chips }
 import ./main { play }
 import ./state { Standing }
 import ./survey { needed_losses, own_verdict, spare_losses, studio, Studio }
@@ -139,6 +140,25 @@ test "a new version doesn't move a team, and shows what an update would cost" wi
     expect world.moth.student.send(
       Server.switching.take_back(world.moth.id, world.kind_id, 1)
     ) fails e and e.message == "Your team has since moved to version 3."
+  })
+}
+
+test "a team is told what a newer version takes from the one that it uses" with test_tabs {
+  play(() => {
+    (jay, kim) = (new_team("Jay"), keeper())
+    _ = jay.build("Birthday", ["Date ranges"])
+    publish_as(kim, ["Date ranges", "Keyboard control"])
+    jay.student.send(declaring(jay))
+    publish_as(kim, ["Date ranges", "Dark mode"])
+
+    tab = jay.student.open_tab("/kinds/{entry_named(kim, "Date picker").id}")
+    expect own_verdict(tab) == "Ready to switch" and not tab.is_visible("You'd lose nothing.")
+    expect tab.texts(chips("You'd lose, from version 1")) == ["Keyboard control"]
+    expect tab.texts(css(".standings tbody tr:has(a)"))
+      == ["Jay Birthday Version 1 Ready to switch Nothing Keyboard control"]
+
+    tab.click("We've switched to version 2")
+    expect tab.is_visible("You've lost nothing.")
   })
 }
 
