@@ -113,3 +113,22 @@ pub spec fn State.is_true_fit(self, told: Fit, team_id: Str, kind_id: Str) -> Bo
       and told.gained.has(id) == (not is_built and is_offered)
   }
 }
+
+// Whether the team has the ability today, in a component of its own or in the version that it uses.
+pub spec fn State.has_today(self, team_id: Str, kind_id: Str, ability_id: Str) -> Bool {
+  @has_built(team_id, kind_id, ability_id)
+    or (@switches.row((kind_id, team_id)) is some(switch)
+      and @versions.row((kind_id, switch.number)) is some(used)
+      and used.abilities.has(ability_id))
+}
+
+// A team is told of all that it has today and the latest version lacks, and of no other loss.
+pub spec fn State.tells_every_loss(self, told: Standing, team_id: Str, kind_id: Str) -> Bool {
+  every id: Text {
+    is_told_lost(told, id) == (@has_today(team_id, kind_id, id) and not @latest_has(kind_id, id))
+  }
+}
+
+pub spec fn is_told_lost(told: Standing, ability_id: Str) -> Bool {
+  told.fit.missing.has(ability_id) or told.fit.given_up.has(ability_id)
+}
