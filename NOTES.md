@@ -4,6 +4,7 @@
 The brief is silent on these. Each says what the app does today.
 
 - **Is everything that a team has built also something that it needs?** A ticked ability is needed until the team marks it "can do without". Only needs count toward a suggestion or stand in the way of a switch, but both are listed among what the team would lose.
+- **Does a team need what it gets only from the shared version that it uses?** No. If a newer version drops such an ability, the team is shown the loss, but is still ready. To count it as a need, the team ticks it on one of its components.
 - **May a team switch while something that it needs is missing?** No. It first has to say that it can do without that.
 - **Who may join?** Anyone who confirms an email address, and they can then start a team. The keeper can archive a team that doesn't belong. To admit people by invitation only, see share/joining.stet.
 - **May the keeper reword an ability that teams have ticked?** Yes, so that a typo can be fixed. Nothing stops a rewording from changing its meaning.
@@ -22,7 +23,7 @@ Counting and switching:
 - A team counts once toward an ability, however many similar components it has built.
 - An ability is suggested exactly when at least three teams need it in that kind of component.
 - A team is shown as ready to switch only if nothing that it needs is missing from the latest version, and it can't declare a switch otherwise.
-- A team is shown every ability that it has built and the version lacks, and no others.
+- A team is shown as a loss every ability that the latest version lacks and that it has today, in a component of its own or in the version that it uses, and no others.
 - A published version is never removed, and its abilities never change.
 - A team's switch is to a published version, and from at least one component of that kind that it still has.
 - A component or a version has at least one ability, and only those that are listed for its kind or for every kind. A component or an ability never changes its kind.
@@ -33,7 +34,7 @@ Counting and switching:
 - A team's needs for a kind are those of all its components of that kind together. If one needs an ability and another can do without it, the team needs it.
 - "We can do without it" and "We need it", on a kind's screen, mark every component of that kind that the team has with that ability.
 - A team that has switched still counts toward suggestions, for as long as its components are registered. Removing its last one of a kind removes its switch too.
-- A switch is to one version. When a newer one is published, the team stays where it is, and is told whether it's ready for the new one.
+- A switch is to one version. When a newer one is published, the team stays where it is, and is told whether it's ready for the new one. What it would keep and gain is still measured against its own components.
 - A team that has switched is shown as missing needs again if it comes to need something that the latest version lacks.
 - A keeper may publish any abilities, whether or not they're suggested, but at least one, and not the same set as the latest version's. The form starts from that version and the suggestion together.
 - Publishing is stopped once if the teams' components or the latest version have changed since the keeper looked.

@@ -28,7 +28,7 @@ Proved from the saved rows to a query's reply, whenever it gives one (src/meanin
 - The latest version is the kind's own with the highest number, and a kind's screen is sent that one first.
 - That screen is sent exactly the abilities that can be ticked for the kind. Each has the number of different active teams that need it, and is suggested exactly when that's three or more.
 - It's sent exactly the active teams that have built one. Each is ready or has switched exactly when the latest version has all that it needs, and has switched only if it said so of that version.
-- What a team would lose is exactly what it has built and the version lacks, split into what it needs and what it can do without. The reply has a name for each loss. What the team would keep and gain is exact too.
+- What a team would lose is exactly what it has built and the version lacks, split into what it needs and what it can do without, and anything else that the version it uses has and the latest lacks. The reply has a name for each loss. What it would keep and gain, against its own components, is exact too.
 - Each card on the first screen has the same verdict for the reader's team. Each kind on a team's screen has it too, with the names of exactly the needs that are missing. That those two lists leave out no kind is only tested, as are the cards' counts and suggestions.
 
 Proved of what's private:

@@ -130,5 +130,7 @@ pub spec fn State.tells_every_loss(self, told: Standing, team_id: Str, kind_id: 
 }
 
 pub spec fn is_told_lost(told: Standing, ability_id: Str) -> Bool {
-  told.fit.missing.has(ability_id) or told.fit.given_up.has(ability_id)
+  told.fit.missing.has(ability_id)
+    or told.fit.given_up.has(ability_id)
+    or told.dropped.has(ability_id)
 }

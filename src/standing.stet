@@ -2,8 +2,9 @@
 // itself, so it can't fall behind a change of needs or a new version.
 part of state
 
-// `switch` may be to an earlier version than the one that `verdict` and `fit` are about.
-pub data Standing { verdict: Verdict, fit: Fit, switch: Declaration? }
+// `switch` may be to an earlier version than the one that `verdict` and `fit` are about. `dropped` has
+// what the team gets only from that version, and would lose by moving to the latest.
+pub data Standing { verdict: Verdict, fit: Fit, switch: Declaration?, dropped: List<Text> }
 
 pub data Declaration { number: Int, declarer: Text, declared_at: Moment }
 
@@ -15,11 +16,13 @@ pub fn State.standing(self, team_id: Str, kind_id: Str) -> Standing {
 
   number = @latest_number(kind_id)
   (latest, switch) = (@versions.get((kind_id, number)), @switches.get((kind_id, team_id)))
-  compared = fit.compare(@builds_by(team_id, kind_id), team_id, latest?.abilities else [])
+  offered = latest?.abilities else []
+  compared = fit.compare(@builds_by(team_id, kind_id), team_id, offered)
   prove if compared.missing.first() is some(id) and latest is some(version) {
     @has_need(team_id, kind_id, id) and not version.abilities.has(id)
   }
 
+  in_use = if switch is some(it) { @versions.get((kind_id, it.number)) } else { none }
   Standing {
     verdict: fit.verdict(
       is_published: latest is not none,
@@ -31,6 +34,9 @@ pub fn State.standing(self, team_id: Str, kind_id: Str) -> Standing {
       number: it.number,
       declarer: @names.get(it.declarer_id) else "",
       declared_at: it.declared_at,
+    }),
+    dropped: (in_use?.abilities else []).filter(id => {
+      not offered.has(id) and not compared.missing.has(id) and not compared.given_up.has(id)
     }),
   }
 }

@@ -5,7 +5,6 @@ import server/scenarios { TestClient, becomes_true, kill, start, wait }
 import ./account { signed_in }
 import ./catalog { entry_named, keeper }
 import ./components
-import ./components { chips }
 import ./main { play }
 import ./state { Standing }
 import ./survey { needed_losses, own_verdict, spare_losses, studio, Studio }
@@ -153,7 +152,8 @@ test "a team is told what a newer version takes from the one that it uses" with 
 
     tab = jay.student.open_tab("/kinds/{entry_named(kim, "Date picker").id}")
     expect own_verdict(tab) == "Ready to switch" and not tab.is_visible("You'd lose nothing.")
-    expect tab.texts(chips("You'd lose, from version 1")) == ["Keyboard control"]
+    expect tab.is_visible("You'd lose, from version 1")
+    expect tab.texts(css(".standing .badge.danger")) == ["Keyboard control"]
     expect tab.texts(css(".standings tbody tr:has(a)"))
       == ["Jay Birthday Version 1 Ready to switch Nothing Keyboard control"]
 

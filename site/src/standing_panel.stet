@@ -61,7 +61,14 @@ view Comparison(survey: Survey, team: SurveyedTeam, compared: Fit) {
       <Losses survey={survey} team_id={team.id} ids={compared.given_up} is_needed={false}/>
     </div>
   }
-  if compared.missing.is_empty() and compared.given_up.is_empty() {
+  if team.standing.switch is some(switch) {
+    <Chips
+      label="You'd lose, from version {switch.number}"
+      names={names_of(survey, team.standing.dropped)}
+      tone="danger"
+    />
+  }
+  if (compared.missing + compared.given_up + team.standing.dropped).is_empty() {
     <p class="muted">"{@lose} nothing."</p>
   }
   <Chips label="You keep" names={names_of(survey, compared.kept)}/>

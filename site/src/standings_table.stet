@@ -30,7 +30,7 @@ pub view StandingsTable(survey: Survey) {
     },
     verdict: team.standing.verdict,
     missing: names_of(survey, team.standing.fit.missing),
-    given_up: names_of(survey, team.standing.fit.given_up),
+    given_up: names_of(survey, team.standing.fit.given_up + team.standing.dropped),
     components: team.components,
   })
 
