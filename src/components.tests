@@ -159,3 +159,21 @@ test "someone with no team is sent to find one" with test_tabs {
     expect tab.address() == "/teams"
   })
 }
+
+test "a team registers up to 100 components, and then has to remove one first" {
+  play(() => {
+    (wren, otter) = (new_team("Wren"), new_team("Otter"))
+    ann = new_teammate(wren, "ann")
+    first = saved(ann, wren.build("Trip dates", ["Dark mode"]))
+    registering = Server.components.register(wren.id, entry_named(ann, "Slider").id, first.details)
+    for _ in 1..100 { _ = wren.student.send(registering) }
+    expect ann.send(registering) fails e
+      and e.message == "A team can register up to 100 components. Remove one first."
+
+    _ = otter.build("Booking", ["Dark mode"])
+    renamed = Details { ..first.details, name: "Trips" }
+    _ = ann.send(Server.components.update(first.id, Edit.of(first.details, renamed)))
+    ann.send(Server.components.remove(Seen.of(saved(ann, first.id))))
+    _ = ann.send(registering)
+  })
+}

@@ -84,3 +84,21 @@ test "a proposal can't put a name on the list twice, or an ability under a kind 
     kim.send(Server.proposals.decline(haptics, ""))
   })
 }
+
+test "one person has up to 50 proposals, counting those that were declined and not dismissed" {
+  play(() => {
+    ann = joined("ann")
+    first = proposed(ann, "Tabs")
+    keeper().send(Server.proposals.decline(first, "No."))
+    for i in 1..50 {
+      name = Name.of("Idea {i}") else panic("that's short enough")
+      ann.send(Server.proposals.propose(:kinds, Wording { name }))
+    }
+
+    expect proposed(ann, "Cards") fails e
+      and e.message == "You can have up to 50 proposals. Withdraw or dismiss one first."
+    _ = proposed(joined("bo"), "Maps")
+    ann.send(Server.proposals.withdraw(first))
+    _ = proposed(ann, "Cards")
+  })
+}

@@ -2,8 +2,8 @@
 // itself, so it can't fall behind a change of needs or a new version.
 part of state
 
-// `switch` may be to an earlier version than the one that `verdict` and `fit` are about. `dropped` has
-// what the team gets only from that version, and would lose by moving to the latest.
+// `switch` may be to an earlier version than the one that `verdict` and `fit` are about. `dropped`
+// has what the team gets only from that version, and would lose by moving to the latest.
 pub data Standing { verdict: Verdict, fit: Fit, switch: Declaration?, dropped: List<Text> }
 
 pub data Declaration { number: Int, declarer: Text, declared_at: Moment }

@@ -1,3 +1,4 @@
+import tasks
 import test_tabs { BrowserTab, css }
 import server/scenarios { TestClient, becomes_true }
 import ./account { joined }
@@ -5,7 +6,7 @@ import ./catalog { entry_named, keeper }
 import ./components { chips }
 import ./main { play }
 import ./state {
-  Ability, Announcement, Component, Details, Kind, Name, Profile, Team, Version, Wording,
+  Ability, Announcement, Component, Details, Kind, Name, Notes, Profile, Team, Version, Wording,
 }
 import ./teams
 import ./teams { leave_team, new_team, TestTeam }
@@ -224,4 +225,19 @@ test "a survey of any register agrees with counting by hand" (samples: List<Samp
     expect team.standing.fit.given_up.join(" ")
       == if has_dark and not needs_dark { "dark" } else { "" }
   }
+}
+
+// Archiving is all that a keeper can do about a team that floods the register, so it has to help.
+test "what an archived team has saved takes none of the memory that a request may use" {
+  var db =
+    register_with([Sample { team: :archived, kind: :picker, ranges: :needed, dark: :absent }])
+  var large = db.components.get("0") else panic("it has just been added")
+  large.details.notes = Notes.of("x".repeat(2_000)) else panic("that's short enough")
+  for i in 1..2_000 { db.components.insert("{i}", large) }
+
+  found = tasks.isolated(limits: tasks.Limits { memory: 1 << 20 }, () => {
+    (of_kind(db, "picker").builds.size, db.is_in_use("dark"), db.is_in_use("slider"))
+  })
+
+  expect found == (0, true, false)
 }

@@ -135,3 +135,21 @@ test "an archived team's name is free, and it isn't restored while another has t
       and e.message.contains("now has this name")
   })
 }
+
+test "one person starts up to 20 teams that stay on the register, and can still join another" {
+  play(() => {
+    (ann, wren) = (joined("ann"), new_team("Wren"))
+    starting = Server.teams.start(Profile { name: "Jay" })
+    leave_team(ann, ann.send(starting))  // It has no components, so it isn't kept.
+    for _ in 0..20 {
+      team = TestTeam { id: ann.send(starting), student: ann }
+      _ = team.build("Trip dates", ["Date ranges"])
+      leave_team(ann, team.id)
+    }
+
+    expect ann.send(starting) fails e
+      and e.message == "You've started 20 teams. Ask a teammate to start this one."
+    ann.send(Server.membership.ask(wren.id))
+    _ = joined("bo").send(starting)
+  })
+}
