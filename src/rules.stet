@@ -68,6 +68,10 @@ pub State is saved_state.Stored {
       tx.keeps_rule("a team switches only when it's ready", switches_when_ready(before, after))
     proved require kept_ready
 
+    kept_bounds =
+      tx.keeps_rule("one account can't fill the register", stays_in_bounds(before, after, user_id))
+    proved require kept_bounds
+
     // Each rule looks only at the rows that changed, and this is about all of them.
     if not tx.skips_proof {
       proved require if before.is_valid() { after.is_valid() }
@@ -268,4 +272,27 @@ fn switches_have_both_ends(before: State, after: State) -> Bool {
         or not after.switches.has((kind_id, team_id))
         or after.has_component_of(team_id, kind_id)
     })
+}
+
+// ## Size
+
+// These are the tables to which a student can add more than a row for each account, or for each
+// team and kind. Only new rows are tested, so a team that's over its limit can still edit and
+// remove.
+fn stays_in_bounds(before: State, after: State, user_id: Str) -> Bool {
+  after.components.all_new_values(
+    before.components,
+    it => it.team_id,
+    id => after.components.count_by(it => it.team, id) <= max_components_per_team,
+  )
+    and after.teams.all_new_values(
+      before.teams,
+      it => it.founder_id,
+      id => id == user_id and after.teams.count_by(it => it.founder, id) <= max_teams_per_founder,
+    )
+    and after.proposals.all_new_values(
+      before.proposals,
+      it => it.author_id,
+      id => after.proposals.count_by(it => it.author, id) <= max_proposals_per_author,
+    )
 }

@@ -34,6 +34,12 @@ pub fn trimmed_name(name: Name) -> Name {
   Name.of(unicode.trim(name)) else panic("trimming a name leaves a name")
 }
 
+// Anyone may join, and nobody can remove what another team has saved. So these bound what one
+// account can add, at far more than a student would.
+pub const max_components_per_team = 100
+pub const max_teams_per_founder = 20
+pub const max_proposals_per_author = 50
+
 // ## The common list
 
 // What an entry on the common list is called, and what that means.
@@ -53,19 +59,27 @@ pub type Place = kinds | every_kind | one_kind(Text)
 // `refusal` is the keeper's reason, once they've declined it.
 pub data Proposal { author_id: Text, place: Place, wording: Wording, refusal: Summary? = none }
 
+pub data ProposalIndexes { author: store.Index<Text> }
+
+pub ProposalIndexes is store.Indexes<Text, Proposal> {
+  fn add_keys(edit self, _id: Text, proposal: Proposal) { @author.add(proposal.author_id) }
+}
+
 // ## Teams
 
 pub data Profile { name: Name, project: Summary = "" }
 
-// An archived team can be read, but it isn't counted and can't change anything.
-pub data Team { profile: Profile, is_archived: Bool = false }
+// An archived team can be read, but it isn't counted and can't change anything. `founder_id` is ""
+// for a team that was started before that was saved.
+pub data Team { profile: Profile, is_archived: Bool = false, founder_id: Text = "" }
 
-pub data TeamIndexes { name: store.Index<Text> }
+pub data TeamIndexes { name: store.Index<Text>, founder: store.Index<Text> }
 
 pub TeamIndexes is store.Indexes<Text, Team> {
   fn add_keys(edit self, _id: Text, team: Team) {
     // A later class may use an archived team's name.
     if not team.is_archived { @name.add_unique(unicode.name_key(team.profile.name)) }
+    @founder.add(team.founder_id)
   }
 }
 
@@ -143,7 +157,7 @@ pub type State {
   pub names: store.Table<Text, UserName> = store.Table(),
   pub kinds: store.Table<Text, Kind> = store.Table(),
   pub abilities: store.Table<Text, Ability> = store.Table(),
-  pub proposals: store.Table<Text, Proposal> = store.Table(),
+  pub proposals: store.Table<Text, Proposal, store.InMemory, ProposalIndexes> = store.Table(),
   // Whether the first start has filled in the common list.
   pub has_starter_list: Bool = false,
   pub teams: store.Table<Text, Team, store.InMemory, TeamIndexes> = store.Table(),

@@ -76,7 +76,10 @@ fn is_allowed(user_id: Str, make_edit: fn(edit State)) -> Bool {
 
 // Tests name the rule that has to refuse a change, or another rule could hide its being weakened.
 fn broken_by(user_id: Str, make_edit: fn(edit State)) -> Text? {
-  before = sample_state()
+  broken_from(sample_state(), user_id, make_edit)
+}
+
+fn broken_from(before: State, user_id: Str, make_edit: fn(edit State)) -> Text? {
   role = if user_id == keeper { Role.keeper } else { Role.student }
   var after = copy before, tx = saved_state.fake_tx(user_id, Moment.epoch(), role.rank())
   make_edit(edit after)
@@ -262,6 +265,37 @@ test "a component or an ability keeps its kind" {
   expect broken_by(keeper, db => db.abilities.put(each("ranges", "time"), ability_of("slider")))
     == rule
   expect broken_by(keeper, db => db.abilities.put("time", ability_of(none))) == rule
+}
+
+test "one account can't fill the register" {
+  rule = "one account can't fill the register"
+  is_over = each(false, true)
+  (extra, expected) = if is_over { (1, some(Text(rule))) } else { (0, none) }
+
+  // Wren has a component already, and Ann a proposal.
+  expect broken_by("ann", db => {
+    for i in 0..99 + extra { db.components.put("{i}", picker_by("wren")) }
+  }) == expected
+
+  expect broken_by("ann", db => {
+    for i in 0..49 + extra { db.proposals.put("{i}", proposal_by("ann")) }
+  }) == expected
+
+  var before = sample_state()
+  closed = Team { ..team_named("Jay"), is_archived: true, founder_id: "ed" }
+  for i in 0..19 + extra { before.teams.put("{i}", closed) }
+  expect broken_from(before, "ed", db => start_jay(edit db, founder_id: "ed")) == expected
+
+  // Nobody gets round that by naming another founder.
+  expect broken_by("ed", db => start_jay(edit db, founder_id: each("", "bo"))) == rule
+  expect broken_by("ann", db => {
+    _ = db.teams.update("wren", team => { team.founder_id = "bo" })
+  }) == rule
+}
+
+fn start_jay(edit db: State, founder_id: Str) {
+  db.teams.put("jay", Team { ..team_named("Jay"), founder_id })
+  db.memberships.put("ed", "jay")
 }
 
 test "a kind's latest version is its own with the highest number" {

@@ -25,7 +25,7 @@ export mutation start(user: User, edit db: State, edit tx: Tx, profile: Profile)
   }
 
   id = tx.new_id()
-  db.teams.insert(id, Team { profile: checked(db, id, profile) })
+  db.teams.insert(id, Team { profile: checked(db, id, profile), founder_id: user.id })
   db.memberships.insert(user.id, id)
   db.requests.remove(user.id)
   id
