@@ -7,6 +7,7 @@ The brief is silent on these. Each says what the app does today.
 - **Does a team need what it gets only from the shared version that it uses?** No. If a newer version drops such an ability, the team is shown the loss, but is still ready. To count it as a need, the team ticks it on one of its components.
 - **May a team switch while something that it needs is missing?** No. It first has to say that it can do without that.
 - **Who may join?** Anyone who confirms an email address, and they can then start a team. The keeper can archive a team that doesn't belong. To admit people by invitation only, see share/joining.stet.
+- **Are the limits on one account high enough?** A team has up to 100 components, and a person up to 50 proposals and 20 teams that they started. They're in src/state.stet.
 - **May the keeper reword an ability that teams have ticked?** Yes, so that a typo can be fixed. Nothing stops a rewording from changing its meaning.
 
 ## Rules that always hold
@@ -30,6 +31,9 @@ Counting and switching:
 - Nothing is taken off the common list while a component or a version uses it.
 - A person is in one team at a time, and a team that everyone has left stops counting. So one account can't be counted as three teams.
 
+Size:
+- One account can add only so much, and an archived team's components cost the first screen and a kind's screen nothing.
+
 ## Other rules that people will notice
 - A team's needs for a kind are those of all its components of that kind together. If one needs an ability and another can do without it, the team needs it.
 - "We can do without it" and "We need it", on a kind's screen, mark every component of that kind that the team has with that ability.
@@ -44,4 +48,5 @@ Counting and switching:
 - Any member can let someone into their team, or take a teammate out. A person asks one team at a time.
 - An archived team can be read, but isn't counted and can't change anything. Its members can leave. A keeper can restore it while it has a member and its name is free.
 - When the last member leaves, a team is archived for good, or deleted if it has no components.
+- A declined proposal counts toward its author's 50 until it's dismissed. An archived team counts toward its founder's 20, and a deleted one doesn't. Whoever is over a limit keeps what they have, and can't add more.
 - Disabling an account doesn't take it out of its team, or stop that team from counting.

@@ -21,6 +21,7 @@ Proved for every change that the server can make (src/rules.stet), and checked a
 - After the first start, only a keeper changes the common list. Only a keeper publishes. A version takes the next number, keeps its abilities and is never removed.
 - A component or a version has at least one ability, and each is on the common list for its kind. A component or an ability keeps its kind, and nothing that's in use leaves the list.
 - A proposal's words never change, and only a keeper declines one.
+- No component is added to a team that has 100, no team by someone who has started 20 that are still on the register, and no proposal by someone who has 50.
 
 Those say what can't be saved, so a server that refused everything would keep them too. They cover this release's changes. Rows that another release saved are only checked, as this one starts, against `State.invariants`.
 
@@ -41,6 +42,7 @@ Only tested:
 - That a valid call is accepted, and saves what was asked for.
 - All that the screens make of a reply. The keeper's forecast uses the proved `fit.compare`, but what the page passes to it is only tested.
 - That no other reply or refusal gives away an email address, a request to join or why a proposal was declined. Outsiders try every query and mutation (src/access.tests), but timing and mail aren't compared.
+- That the screens' queries and publishing still work after one account has saved all that it may (test/full_account.py, which needs Python 3.9), and that archiving a team relieves them of its components.
 - Signing in, roles, that names don't clash, and the rest of NOTES.md.
 - Screens that are out of date, lost replies, crashes, and people acting at once, in about ten orders for each race.
 

@@ -5,7 +5,7 @@ import ./access
 import ./account
 import ./catalog
 import ./catalog { Entry, KindSummary }
-import ./state { Component, Details, State }
+import ./state { Component, Details, max_components_per_team, State }
 
 // A component as someone saw it when they chose to remove it.
 pub data Registered { key id: Text, details: Details }
@@ -74,6 +74,12 @@ export mutation register(
 ) -> Text {
   access.own_team(db, user, team_id)
   _ = catalog.kind(db, kind_id)
+  if db.components.count_by(it => it.team, team_id) >= max_components_per_team {
+    fail calls.invalid(
+      "A team can register up to {max_components_per_team} components. Remove one first."
+    )
+  }
+
   id = tx.new_id()
   db.components.insert(id, Component {
     team_id,

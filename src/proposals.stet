@@ -5,7 +5,7 @@ import server/backend { Staff, Tx, User }
 import ./access
 import ./account
 import ./catalog
-import ./state { Place, Proposal, State, Summary, Wording }
+import ./state { max_proposals_per_author, Place, Proposal, State, Summary, Wording }
 
 pub data ListedProposal {
   key id: Text,
@@ -53,6 +53,12 @@ export query list(user: User, db: State) -> List<ListedProposal> {
 }
 
 export mutation propose(user: User, edit db: State, edit tx: Tx, place: Place, wording: Wording) {
+  if db.proposals.count_by(it => it.author, user.id) >= max_proposals_per_author {
+    fail calls.invalid(
+      "You can have up to {max_proposals_per_author} proposals. Withdraw or dismiss one first."
+    )
+  }
+
   catalog.check_name_is_free(db, place, wording.name)
   key = unicode.name_key(wording.name)
   if db.open_proposals().any(it => it.place == place and unicode.name_key(it.wording.name) == key) {

@@ -53,10 +53,13 @@ pub fn State.builds_by(self, team_id: Str, kind_id: Str) -> List<Build> {
   }
 
   claim every build in result {
-    any _, saved in @components.contents() { saved.kind_id == kind_id and saved.build() == build }
+    any _, saved in @components.contents() {
+      saved.team_id == team_id and saved.kind_id == kind_id and saved.build() == build
+    }
   }
 
   of_team = @components.all_with_key(it => it.team, team_id).values()
+  prove every saved in of_team { saved.team_id == team_id }
   of_team.filter(saved => saved.kind_id == kind_id).map(saved => saved.build())
 }
 
@@ -72,8 +75,10 @@ pub fn State.builds(self, kind_id: Str) -> List<Build> {
     }
   }
 
-  of_kind = @components.all_with_key(it => it.kind, kind_id).values()
-  of_kind.filter(saved => @is_active(saved.team_id)).map(saved => saved.build())
+  // Going team by team means that an archived team's components are never read.
+  active_ids = @teams.all().keys().filter(id => @is_active(id))
+  prove every id: Text { active_ids.has(id) == @is_active(id) }
+  active_ids.flat_map(id => @builds_by(id, kind_id))
 }
 
 // It's 0 until a version has been published.

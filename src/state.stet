@@ -126,13 +126,10 @@ pub fn Component.build(self) -> Build {
   Build { team_id: @team_id, abilities: @details.abilities, spare: @details.spare }
 }
 
-pub data ComponentIndexes { kind: store.Index<Text>, team: store.Index<Text> }
+pub data ComponentIndexes { team: store.Index<Text> }
 
 pub ComponentIndexes is store.Indexes<Text, Component> {
-  fn add_keys(edit self, _id: Text, component: Component) {
-    @kind.add(component.kind_id)
-    @team.add(component.team_id)
-  }
+  fn add_keys(edit self, _id: Text, component: Component) { @team.add(component.team_id) }
 }
 
 // ## The shared library
@@ -209,8 +206,13 @@ pub fn State.has_components(self, team_id: Str) -> Bool {
 pub fn State.is_in_use(self, entry_id: Str) -> Bool {
   claim result == @refers_to(entry_id)
 
-  @components.all().values().any(it => it.kind_id == entry_id or it.details.abilities.has(entry_id))
-    or @versions.all().to_list().any(((key, it)) => key.0 == entry_id or it.abilities.has(entry_id))
+  // This reads one component at a time, since archived teams may have left any number.
+  for row in @components.all() {
+    saved = row.value()
+    if saved.kind_id == entry_id or saved.details.abilities.has(entry_id) { return true }
+  }
+
+  @versions.all().to_list().any(((key, it)) => key.0 == entry_id or it.abilities.has(entry_id))
 }
 
 pub const database = saved_state.Database<State>.new()

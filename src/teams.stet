@@ -4,7 +4,7 @@ import unicode
 import server/backend { Staff, Tx, User }
 import ./access
 import ./account
-import ./state { Profile, State, Team }
+import ./state { max_teams_per_founder, Profile, State, Team }
 
 pub data Member { key id: Text, name: Text }
 
@@ -22,6 +22,12 @@ export query get(user: User, db: State, id: Text) -> ListedTeam { listed(db, use
 export mutation start(user: User, edit db: State, edit tx: Tx, profile: Profile) -> Text {
   if access.own_team_id(db, user) is not none {
     fail calls.invalid("You're already in a team. Leave it before you start another.")
+  }
+
+  if db.teams.count_by(it => it.founder, user.id) >= max_teams_per_founder {
+    fail calls.invalid(
+      "You've started {max_teams_per_founder} teams. Ask a teammate to start this one."
+    )
   }
 
   id = tx.new_id()

@@ -1,0 +1,69 @@
+#!/usr/bin/env python3
+# Has one account save all that it may, at the largest sizes, on the built server. Every screen's
+# queries then have to work, and a keeper has to be able to publish.
+import http.client, json, os, subprocess, tempfile, time, uuid
+
+EMAIL, PASSWORD = "admin@example.com", "a-long-password"
+connection = http.client.HTTPConnection("127.0.0.1", int(os.environ["PORT"]), timeout=60)
+headers = {"content-type": "application/json", "origin": os.environ["URL"]}
+
+
+def call(name, status=200, **arguments):
+    once = {"idempotency-key": uuid.uuid4().hex}
+    connection.request("POST", "/_calls/" + name, json.dumps(arguments), headers | once)
+    reply = connection.getresponse()
+    body = reply.read()
+    assert reply.status == status, (name, reply.status, body[:200])
+    if cookie := reply.getheader("set-cookie"):
+        headers["cookie"] = cookie.split(";")[0]
+    return json.loads(body)
+
+
+def wait_until_listening():
+    for _ in range(300):
+        try:
+            return connection.connect()
+        except ConnectionRefusedError:
+            time.sleep(0.1)
+
+
+def fill_and_read():
+    call("account/sign_in", email=EMAIL, password=PASSWORD)
+    common = call("catalog/list")
+    kind_id = common["kinds"][0]["entry"]["id"]
+    ticks = [it["id"] for it in common["kinds"][0]["abilities"] + common["for_every_kind"]]
+    profile = {"name": "🐦" * 60, "project": "🐦" * 200}
+    link = "https://example.com/".ljust(2000, "x")
+    details = {"name": "🐦" * 60, "notes": "🐦" * 2000, "link": link, "abilities": ticks, "spare": ticks}
+
+    for number in range(1, 21):
+        team_id = call("teams/start", profile=profile)
+        for status in [200] * 100 + [400]:
+            call("components/register", status, team_id=team_id, kind_id=kind_id, details=details)
+        if number < 20:
+            call("teams/leave", seen=call("teams/get", id=team_id)["roster"])
+
+    for i, status in enumerate([200] * 50 + [400]):
+        wording = {"name": str(i).ljust(60, "🐦"), "description": "🐦" * 200}
+        call("proposals/propose", status, place="kinds", wording=wording)
+
+    assert call("overview/get")["kinds"][0]["component_count"] == 100
+    assert len(call("overview/of_team", team_id=team_id)[0]["components"]) == 100
+    assert [len(call(it + "/list")) for it in ["components", "teams", "proposals"]] == [100, 20, 50]
+    builds = call("survey/get", kind_id=kind_id)["builds"]
+    call(
+        "versions/publish",
+        seen={"kind_id": kind_id, "latest_number": 0, "builds": builds},
+        release={"abilities": ticks, "announcement": {"notes": "", "link": None}},
+    )
+
+
+with tempfile.TemporaryDirectory() as folder:
+    settings = {"DATA": folder + "/data", "ADMIN_EMAIL": EMAIL, "ADMIN_PASSWORD": PASSWORD}
+    server = subprocess.Popen([os.environ["PROGRAM"]], env=os.environ | settings)
+    try:
+        wait_until_listening()
+        fill_and_read()
+    finally:
+        server.terminate()
+        server.wait()
