@@ -1,7 +1,7 @@
 import calls { Edit, ExportCall, Seen }
 import tasks
 import test_tabs { css }
-import server/scenarios { TestClient, kill, start }
+import server/scenarios { TestClient, becomes_true, kill, start }
 import ./account { signed_in }
 import ./catalog { entry_named, ids_of, keeper }
 import ./components { chips }
@@ -60,6 +60,20 @@ test "a keeper adjusts the suggestion, publishes it, and then publishes another"
     expect tab.count(chips("Suggested, and not in it")) == 0
     tab.click("Library")
     expect tab.is_visible("v2") and tab.count(chips("Suggested for version 3")) == 0
+  })
+}
+
+test "a keeper goes on correcting a version's notes when another is published" with test_tabs {
+  play(() => {
+    kim = keeper()
+    publish_as(kim, ["Date ranges"])
+    tab = kim.open_tab("/kinds/{entry_named(kim, "Date picker").id}")
+    tab.click("Edit version 1's notes")
+    tab.type("Notes for the teams (optional)", "Ranges only.")
+    publish_as(signed_in("admin"), ["Date ranges", "Dark mode"])
+    expect becomes_true(15s, () => tab.screen().contains("Shared version 2"))
+    tab.click("Save")
+    expect date_pickers(kim).map(it => it.announcement.notes) == ["", "Ranges only."]
   })
 }
 
