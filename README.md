@@ -44,6 +44,7 @@ Only tested:
 - That no other reply or refusal gives away an email address, a request to join or why a proposal was declined. Outsiders try every query and mutation (src/access.tests), but timing and mail aren't compared.
 - That the screens' queries and publishing still work after one account has saved all that it may (test/full_account.py, which needs Python 3.9), and that archiving a team relieves them of its components.
 - Signing in, roles, that names don't clash, and the rest of NOTES.md.
+- That a form keeps what's typed in it while others work.
 - Screens that are out of date, lost replies, crashes, and people acting at once, in about ten orders for each race.
 
 The proofs take Stet's store and its sign-in on trust, and say nothing of a call that panics.

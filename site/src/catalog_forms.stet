@@ -29,7 +29,7 @@ view AddDialog(place: Place, title: Str, is_keeper: Bool, on.close) {
   <dialog.Dialog aria-label={title} on.close={on.close()}>
     <form
       edits={edit @draft}
-      key={title}
+      key={place}
       on.submit={
         if is_keeper {
           await Server.catalog.add(place, form)

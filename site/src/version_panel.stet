@@ -18,7 +18,7 @@ pub view VersionPanel(survey: Survey, is_keeper: Bool) {
     if survey.versions.first() is some(latest) {
       <h2><Icon name={icons.package}/>"Shared version {latest.number}"</h2>
       <Chips label="What it can do" names={names_of(survey, latest.abilities)} tone="primary"/>
-      <Announced kind_id={survey.kind.id} version={latest} is_keeper={is_keeper}/>
+      <Announced survey={survey} version={latest} is_keeper={is_keeper}/>
       <Chips label="Suggested, and not in it" names={@next} tone="dashed"/>
     } else if @next.is_empty() {
       <h2><Icon name={icons.package_open}/>"No shared version yet"</h2>
@@ -59,15 +59,16 @@ pub view History(survey: Survey, is_keeper: Bool) {
           tone="danger"
         />
         if i > 0 {
-          <Announced kind_id={survey.kind.id} version={version} is_keeper={is_keeper}/>
+          <Announced survey={survey} version={version} is_keeper={is_keeper}/>
         }
       </li>
     }
   </ol>
 }
 
-view Announced(kind_id: Text, version: Published, is_keeper: Bool) {
-  var is_editing = false
+view Announced(survey: Survey, version: Published, is_keeper: Bool) {
+  // The dialog stays with its own version, even if a newer one takes the place of `version`.
+  var edited_number: Int? = none
 
   if not version.announcement.notes.is_blank() { <p class="notes">{version.announcement.notes}</p> }
   <OutsideLink address={version.announcement.link} label="Get version {version.number}"/>
@@ -78,14 +79,14 @@ view Announced(kind_id: Text, version: Published, is_keeper: Bool) {
       <button
         class="link"
         aria-label="Edit version {version.number}'s notes"
-        on.click={@is_editing = true}
+        on.click={@edited_number = version.number}
       >
         "Edit notes"
       </button>
     }
   </small>
-  if @is_editing {
-    <AmendDialog kind_id={kind_id} version={version} on.close={@is_editing = false}/>
+  if survey.versions.first_where(it => it.number == @edited_number) is some(edited) {
+    <AmendDialog kind_id={survey.kind.id} version={edited} on.close={@edited_number = none}/>
   }
 }
 
