@@ -37,7 +37,7 @@ pub State is saved_state.Stored {
     proved require kept_members
 
     kept_requests = tx.keeps_rule(
-      "nobody asks to join in someone else's name",
+      "a request to join is its asker's, until the team answers it",
       requests_are_own(before, after, user_id),
     )
     proved require kept_requests
@@ -121,13 +121,15 @@ fn leaves_list_alone(before: State, after: State) -> Bool {
     and after.abilities.all_changes(before.abilities, (_, _, _) => false)
 }
 
-// A keeper accepts a proposal by its id alone, so it mustn't change once they've read it.
+// A keeper accepts a proposal by its id alone, so it mustn't change once they've read it. Nor
+// may its author, who is sent the reason if it's declined.
 fn proposals_change_by_right(before: State, after: State, user_id: Str, is_keeper: Bool) -> Bool {
   after.proposals.all_old_rows(before.proposals, it => is_keeper or it.author_id == user_id)
     and after.proposals.all_new_values(before.proposals, it => it.author_id, id => id == user_id)
     and after.proposals.all_changes(before.proposals, (_, was, now) => {
-      Proposal { place, wording, refusal, .. } = now else return true
-      (was is none or (was?.place == place and was?.wording == wording))
+      Proposal { author_id, place, wording, refusal } = now else return true
+      (was is none
+          or (was?.author_id == author_id and was?.place == place and was?.wording == wording))
         and (is_keeper or was?.refusal == refusal)
     })
 }
@@ -205,8 +207,13 @@ fn members_change_by_right(before: State, after: State, user_id: Str) -> Bool {
   })
 }
 
+// A team's requests also end when it's archived or deleted.
 fn requests_are_own(before: State, after: State, user_id: Str) -> Bool {
-  after.requests.all_changes(before.requests, (id, _, request) => request is none or id == user_id)
+  after.requests.all_changes(before.requests, (id, was, now) => {
+    if id == user_id { return true }
+    team_id = was?.owner else return false
+    now is none and (acts_for(before, user_id, team_id) or not after.is_active(team_id))
+  })
 }
 
 // This could be broken by starting or restoring a team, or by taking someone out of one.
@@ -243,7 +250,9 @@ fn versions_change_by_right(before: State, after: State, is_keeper: Bool) -> Boo
 }
 
 fn switches_are_own(before: State, after: State, user_id: Str) -> Bool {
-  after.switches.all_changes(before.switches, (key, _, _) => acts_for(before, user_id, key.1))
+  after.switches.all_changes(before.switches, (key, _, switch) => {
+    acts_for(before, user_id, key.1) and (switch is none or switch?.declarer_id == user_id)
+  })
 }
 
 // A team with no component needs nothing, but has nothing to switch from. The last test stops one

@@ -135,10 +135,13 @@ test "a team decides who is in it" {
   expect broken_by("cy", db => db.memberships.put("fay", "moth")) == rule
 }
 
-test "nobody asks to join in someone else's name" {
-  rule = "nobody asks to join in someone else's name"
+test "a request to join is its asker's, until the team answers it" {
+  rule = "a request to join is its asker's, until the team answers it"
   expect is_allowed("ed", db => db.requests.put("ed", request_to("wren")))
   expect broken_by("ann", db => db.requests.put("ed", request_to("wren"))) == rule
+  expect broken_by("ann", db => db.requests.put("di", request_to("otter"))) == rule
+  expect is_allowed(each("di", "ann"), db => db.requests.remove("di"))
+  expect broken_by(each("bo", "fay", keeper), db => db.requests.remove("di")) == rule
 }
 
 test "a team that everyone has left is archived" {
@@ -179,22 +182,25 @@ test "only a keeper publishes, and a published version keeps its abilities" {
   expect broken_by(keeper, db => db.versions.remove(("picker", 1))) == rule
 }
 
-fn switch_to(number: Int) -> Switch {
-  Switch { number, declarer_id: "", declared_at: Moment.epoch() }
+fn switch_to(number: Int, declarer_id: Str = "ann") -> Switch {
+  Switch { number, declarer_id, declared_at: Moment.epoch() }
 }
 
 test "only a team can declare that it has switched" {
   rule = "only a team can declare that it has switched"
   expect is_allowed("ann", db => db.switches.put(("picker", "wren"), switch_to(1)))
-  expect broken_by(each("bo", keeper), db => db.switches.put(("picker", "wren"), switch_to(1)))
-    == rule
+  user_id = each("bo", keeper)
+  own_word = switch_to(1, declarer_id: user_id)
+  expect broken_by(user_id, db => db.switches.put(("picker", "wren"), own_word)) == rule
+  expect broken_by("amy", db => db.switches.put(("picker", "wren"), switch_to(1))) == rule
   expect broken_by(each("ann", keeper), db => db.switches.remove(("picker", "moth"))) == rule
 }
 
 test "a team switches only when it's ready" {
   rule = "a team switches only when it's ready"
   expect broken_by("ann", db => db.switches.put(("picker", "wren"), switch_to(each(0, 2)))) == rule
-  expect broken_by("bo", db => db.switches.put(("picker", "otter"), switch_to(1))) == rule
+  bos_word = switch_to(1, declarer_id: "bo")
+  expect broken_by("bo", db => db.switches.put(("picker", "otter"), bos_word)) == rule
   expect broken_by("ann", db => db.switches.put(("slider", "wren"), switch_to(1))) == rule
   expect broken_by("ann", db => {
     db.switches.put(("picker", "wren"), switch_to(1))
@@ -231,6 +237,7 @@ test "a proposal is its author's, until a keeper answers it" {
   expect is_allowed(keeper, db => db.proposals.put("tabs", declined))
   expect broken_by("ann", db => db.proposals.put(each("tabs", "new"), declined)) == rule
   edited = each(
+    Proposal { ..tabs, author_id: keeper },
     Proposal { ..tabs, place: :every_kind },
     Proposal { ..tabs, wording: Wording { name: "Rude" } },
   )
