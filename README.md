@@ -28,9 +28,11 @@ Those say what can't be saved, so a server that refused everything would keep th
 Proved from the saved rows to a query's reply, whenever it gives one (src/meaning.stet defines the words):
 - The latest version is the kind's own with the highest number, and a kind's screen is sent that one first.
 - That screen is sent exactly the abilities that can be ticked for the kind. Each has the number of different active teams that need it, and is suggested exactly when that's three or more.
-- It's sent exactly the active teams that have built one. Each is ready or has switched exactly when the latest version has all that it needs, and has switched only if it said so of that version.
+- It's sent exactly the active teams that have built one, once each. Each is ready or has switched exactly when the latest version has all that it needs, and has switched only if it said so of that version.
 - What a team would lose is exactly what it has built and the version lacks, split into what it needs and what it can do without, and anything else that the version it uses has and the latest lacks. The reply has a name for each loss. What it would keep and gain, against its own components, is exact too.
 - Each card on the first screen has the same verdict for the reader's team. Each kind on a team's screen has it too, with the names of exactly the needs that are missing. That those two lists leave out no kind is only tested, as are the cards' counts and suggestions.
+
+Proved of "We need it" and "We can do without it": they set that one mark, on each of the team's components of that kind that has the ability, and change no other tick or mark.
 
 Proved of what's private:
 - The list of proposals has a declined one only for its author. Its reason makes no difference to anyone else's list or `account.me`, which are the two queries that read proposals (src/privacy.stet).
@@ -39,7 +41,7 @@ Proved of what's private:
 Checked on every change, and not proved: only a keeper sets someone else's name.
 
 Only tested:
-- That a valid call is accepted, and saves what was asked for.
+- That a valid call is accepted, and, apart from those two buttons, that it saves what was asked for.
 - All that the screens make of a reply. The keeper's forecast uses the proved `fit.compare`, but what the page passes to it is only tested.
 - That no other reply or refusal gives away an email address, a request to join or why a proposal was declined. Outsiders try every query and mutation (src/access.tests), but timing and mail aren't compared.
 - That the screens' queries and publishing still work after one account has saved all that it may (test/full_account.py, which needs Python 3.9), and that archiving a team relieves them of its components.

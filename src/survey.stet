@@ -118,11 +118,12 @@ spec fn is_true_demand(db: State, demand: Demand, kind_id: Str) -> Bool {
     }
 }
 
-// It has each active team that has built one, and no other.
+// It has each active team that has built one, once, and no other.
 spec fn has_true_standings(db: State, survey: Survey, kind_id: Str) -> Bool {
-  (every team in survey.teams {
-    db.is_active(team.id) and db.has_one(team.id, kind_id) and is_true_standing(db, team, kind_id)
-  })
+  survey.teams.all_distinct(team => team.id)
+    and (every team in survey.teams {
+      db.is_active(team.id) and db.has_one(team.id, kind_id) and is_true_standing(db, team, kind_id)
+    })
     and every id: Text {
       if db.is_active(id) and db.has_one(id, kind_id) {
         any team in survey.teams { team.id == id }

@@ -2,7 +2,7 @@
 import calls { Seen }
 import server/backend { Tx, User }
 import ./access
-import ./state { State, Switch }
+import ./state { Component, State, Switch }
 
 // What a student had in front of them when they declared the switch.
 pub data Offer { team_id: Text, kind_id: Text, number: Int, given_up: List<Text> }
@@ -53,17 +53,27 @@ export mutation set_need(
   ability_id: Text,
   is_needed: Bool,
 ) {
+  // Dropping any other need could show the team as ready when it isn't.
+  claim if succeeds {
+    every id: Text {
+      was = (old db).components.row(id)
+      is_chosen = was?.team_id == team_id and was?.kind_id == kind_id
+      marks_only(was, db.components.row(id), is_chosen, ability_id, is_needed)
+    }
+  }
+
   access.own_team(db, user, team_id)
   if not db.builds_by(team_id, kind_id).any(build => build.abilities.has(ability_id)) {
     fail calls.invalid("None of your team's components has that ability any longer.")
   }
 
-  for id in db.components.all_with_key(it => it.team, team_id).keys() {
+  ids = db.components.all_with_key(it => it.team, team_id).keys()
+  prove every id: Text { ids.has(id) == (db.components.row(id)?.team_id == team_id) }
+  for done, id in ids {
     invariant every other_id: Text {
-      (start, now) = ((old db).components.row(other_id), db.components.row(other_id))
-      now?.team_id == start?.team_id
-        and now?.kind_id == start?.kind_id
-        and now?.details.abilities == start?.details.abilities
+      start = (old db).components.row(other_id)
+      is_done = ids[..done].has(other_id) and start?.kind_id == kind_id
+      marks_only(start, db.components.row(other_id), is_done, ability_id, is_needed)
     }
 
     var saved = access.own_component(db, user, id)
@@ -76,6 +86,25 @@ export mutation set_need(
 
     if saved.kind_id != kind_id or spare == was { continue }
     saved.details.spare = spare
-    db.components.put(id, state.Component { ..saved, editor_id: user.id, edited_at: tx.now })
+    db.components.put(id, Component { ..saved, editor_id: user.id, edited_at: tx.now })
   }
+}
+
+// The component keeps its abilities and their marks, apart from one mark if it's chosen.
+spec fn marks_only(
+  before: Component?,
+  after: Component?,
+  is_chosen: Bool,
+  ability_id: Str,
+  is_needed: Bool,
+) -> Bool {
+  was = before else return after is none
+  now = after else return false
+  now.team_id == was.team_id
+    and now.kind_id == was.kind_id
+    and now.details.abilities == was.details.abilities
+    and every id in was.details.abilities {
+      now.details.spare.has(id)
+        == if is_chosen and id == ability_id { not is_needed } else { was.details.spare.has(id) }
+    }
 }
