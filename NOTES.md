@@ -1,14 +1,16 @@
 # Notes
 
 ## Open questions
-The brief is silent on these. Each says what the app does today.
+The brief is silent on these. Each says what the app does today. The first three permit a harm, so settle them before a release.
 
+- **May the keeper reword an ability that's in use?** Yes, so that a typo can be fixed. But nothing stops a rewording from changing its meaning, and so what a team is shown to need and what a published version promises. Nobody is told. The alternative is to fix a name once it's in use, typos and all.
+- **Who may join?** Anyone who confirms an email address, and they can then read the register and start a team. So one person with ann+1@, ann+2@ and ann+3@ counts as three teams and gets an ability suggested. With a few dozen full teams they can stop a kind from being published. The keeper's remedy is to archive each team. The alternative is invitation only, in share/joining.stet.
+- **May one member undo a whole team?** Yes. Someone who has just been let in can take everyone else out, remove the components and leave, and a keeper can bring none of it back. The alternative is to give each team a lead, or to keep what's removed.
 - **Is everything that a team has built also something that it needs?** A ticked ability is needed until the team marks it "can do without". Only needs count toward a suggestion or stand in the way of a switch, but both are listed among what the team would lose.
 - **Does a team need what it gets only from the shared version that it uses?** No. If a newer version drops such an ability, the team is shown the loss, but is still ready. To count it as a need, the team ticks it on one of its components.
 - **May a team switch while something that it needs is missing?** No. It first has to say that it can do without that.
-- **Who may join?** Anyone who confirms an email address, and they can then start a team. The keeper can archive a team that doesn't belong. To admit people by invitation only, see share/joining.stet.
 - **Are the limits on one account high enough?** A team has up to 100 components, and a person up to 50 proposals and 20 teams that they started. They're in src/state.stet.
-- **May the keeper reword an ability that teams have ticked?** Yes, so that a typo can be fixed. Nothing stops a rewording from changing its meaning.
+- **Do names that only look alike clash?** No. A doubled space or an invisible character makes a different name, so a second "Team Wren" could be sent requests, with their email addresses, that were meant for the first. The alternative is to have a keeper approve each team.
 
 ## Rules that always hold
 Who may see and do what:
@@ -44,6 +46,7 @@ Size:
 - Publishing is stopped once if the teams' components or the latest version have changed since the keeper looked.
 - A version's notes and link can be corrected after it's published.
 - Anyone may propose a kind or an ability. A proposal can't be edited, and can't be ticked until a keeper accepts it.
+- Removing a kind removes its own abilities too.
 - Names are compared without regard to case. No two kinds or active teams share one, and nor do two abilities that one component could have.
 - Any member can let someone into their team, or take a teammate out. A person asks one team at a time.
 - An archived team can be read, but isn't counted and can't change anything. Its members can leave. A keeper can restore it while it has a member and its name is free.

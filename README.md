@@ -17,13 +17,13 @@ Open http://127.0.0.1:8081. Students create their own accounts, with a code that
 Proved for every change that the server can make (src/rules.stet), and checked again as each is saved:
 - Only a team's own members change its components and its needs, or declare or take back its switch, which is saved in the name of whoever declared it. An archived team can do none of that, and can't describe itself, let anyone in or take a teammate out.
 - A team switches only to the latest version, and only when it has a component of that kind and is ready. The switch goes when its last such component does.
-- Nobody gets into a team unless they started it, or asked and were let in by a member. A request to an active team is ended only by its asker or by that team. A team that everyone has left isn't left active. Only a keeper archives a team that still has members, or restores one.
+- Nobody gets into a team unless they started it, or asked and were let in by a member. Unless a team is archived, a request to it is ended only by its asker or by that team. A team that everyone has left isn't left active. Only a keeper archives a team that still has members, or restores one.
 - After the first start, only a keeper changes the common list. Only a keeper publishes. A version takes the next number, keeps its abilities and is never removed.
 - A component or a version has at least one ability, and each is on the common list for its kind. A component or an ability keeps its kind, and nothing that's in use leaves the list.
 - A proposal's words and its author never change, and only a keeper declines one.
-- No component is added to a team that has 100, no team by someone who has started 20 that are still on the register, and no proposal by someone who has 50.
+- No addition takes a team past 100 components, or a person past 50 proposals or past 20 teams that they started. Teams that were saved without a founder count for nobody.
 
-Those say what can't be saved, so a server that refused everything would keep them too. They cover this release's changes. Rows that another release saved are only checked, as this one starts, against `State.invariants`.
+Those say what can't be saved, so a server that refused everything would keep them too. They're about which abilities are ticked, and not their wording, which a keeper can change under a team or a version. They cover this release's changes. Rows that another release saved are only checked, as this one starts, against `State.invariants`.
 
 Proved from the saved rows to a query's reply, whenever it gives one (src/meaning.stet defines the words):
 - The latest version is the kind's own with the highest number, and a kind's screen is sent that one first.
