@@ -72,6 +72,14 @@ pub State is saved_state.Stored {
       tx.keeps_rule("one account can't fill the register", stays_in_bounds(before, after, user_id))
     proved require kept_bounds
 
+    kept_names = tx.keeps_rule(
+      "a team takes no name that looks like another's",
+      team_names_differ(before, after),
+    )
+    proved require kept_names
+
+    tx.guard_rule("a new name has something visible in it", new_names_are_visible(before, after))
+
     // Each rule looks only at the rows that changed, and this is about all of them.
     if not tx.skips_proof {
       proved require if before.is_valid() { after.is_valid() }
@@ -281,6 +289,28 @@ fn switches_have_both_ends(before: State, after: State) -> Bool {
         or not after.switches.has((kind_id, team_id))
         or after.has_component_of(team_id, kind_id)
     })
+}
+
+// ## Names
+
+// Saved names may clash or be blank, so these two rules test a name only as it's taken.
+
+fn team_names_differ(before: State, after: State) -> Bool {
+  after.teams.all_changes(before.teams, (id, was, new_team) => {
+    now = new_team else return true
+    now.is_archived
+      or (was?.is_archived == false and was?.profile.name == now.profile.name)
+      or not after.has_namesake(id, now.profile.name)
+  })
+}
+
+fn new_names_are_visible(before: State, after: State) -> Bool {
+  after.names.all_new_values(before.names, name => name, naming.is_visible)
+    and after.kinds.all_new_values(before.kinds, it => it.wording.name, naming.is_visible)
+    and after.abilities.all_new_values(before.abilities, it => it.wording.name, naming.is_visible)
+    and after.proposals.all_new_values(before.proposals, it => it.wording.name, naming.is_visible)
+    and after.teams.all_new_values(before.teams, it => it.profile.name, naming.is_visible)
+    and after.components.all_new_values(before.components, it => it.details.name, naming.is_visible)
 }
 
 // ## Size

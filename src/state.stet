@@ -11,6 +11,7 @@ import server/store
 import ../share/fit
 import ../share/fit { Fit, Verdict }
 import ../share/links
+import ../share/naming
 import ../share/needs { Build }
 import ./roles { Role }
 
@@ -182,6 +183,16 @@ pub fn State.is_active(self, team_id: Str) -> Bool {
   claim result == (@teams.row(team_id) is some(team) and not team.is_archived)
 
   @teams.get(team_id)?.is_archived == false
+}
+
+// Whether an active team other than this one has a name that looks like `name`.
+pub fn State.has_namesake(self, team_id: Str, name: Str) -> Bool {
+  claim result == any id, team in @teams.contents() {
+    id != team_id and not team.is_archived and naming.key(team.profile.name) == naming.key(name)
+  }
+
+  @teams.find(it => it.name, unicode.name_key(name)) is some((holder_id, _))
+    and holder_id != team_id
 }
 
 pub fn State.asked_team_id(self, user_id: Str) -> Text? {

@@ -305,6 +305,41 @@ fn start_jay(edit db: State, founder_id: Str) {
   db.memberships.put("ed", "jay")
 }
 
+test "a team takes no name that looks like another's" {
+  rule = "a team takes no name that looks like another's"
+  expect broken_by("ann", db => db.teams.put("wren", team_named("Ot\u{200b}ter"))) == rule
+  expect is_allowed("ann", db => db.teams.put("wren", team_named(each("WREN", "Moth", "Ot ter"))))
+
+  // Two teams that already look alike can go on working, but a third can't be restored beside them.
+  var before = sample_state()
+  before.teams.put("otter", team_named("wren\u{200b}"))
+  before.teams.put("moth", Team { ..team_named("\u{200b}wren"), is_archived: true })
+  expect broken_from(before, "ann", db => {
+    _ = db.teams.update("wren", team => { team.profile.project = "Birds" })
+  }) is none
+
+  expect broken_from(before, keeper, db => set_archived(edit db, "moth", false)) == rule
+}
+
+test "a new name has something visible in it" {
+  rule = "a new name has something visible in it"
+  blank: Name = "\u{ad}"
+  wording = Wording { name: blank }
+  expect broken_by("ann", db => db.names.put("ann", "\u{ad}")) == rule
+  expect broken_by(keeper, db => db.kinds.put(each("new", "dialog"), Kind { wording })) == rule
+  expect broken_by(keeper, db => db.abilities.put(each("new", "dark"), Ability {
+    wording,
+    kind_id: none,
+  })) == rule
+
+  expect broken_by("ann", db => db.proposals.put("new", Proposal { ..proposal_by("ann"), wording }))
+    == rule
+  expect broken_by("ann", db => db.teams.put("wren", team_named(blank))) == rule
+  expect broken_by("ann", db => {
+    _ = db.components.update("trip", it => { it.details.name = blank })
+  }) == rule
+}
+
 test "a kind's latest version is its own with the highest number" {
   var db = State {}
   for number in 1..=12 {

@@ -63,7 +63,7 @@ export mutation set_archived(_: Staff, edit db: State, id: Text, is_archived: Bo
     fail calls.invalid("Everyone has left this team, so it can't be restored.")
   }
 
-  if is_taken(db, id, team.profile.name) {
+  if db.has_namesake(id, team.profile.name) {
     fail calls.invalid("Another team now has this name. It has to choose a new one first.")
   }
 
@@ -98,14 +98,9 @@ fn roster(db: State, id: Str) -> Roster {
 }
 
 fn checked(db: State, id: Str, typed: Profile) -> Profile {
-  if is_taken(db, id, typed.name) {
+  if db.has_namesake(id, typed.name) {
     fail calls.invalid("Another team has that name.", field: "name")
   }
 
   Profile { ..typed, name: state.trimmed_name(typed.name) }
-}
-
-fn is_taken(db: State, own_id: Str, name: Str) -> Bool {
-  db.teams.find(it => it.name, unicode.name_key(name)) is some((holder_id, _))
-    and holder_id != own_id
 }
