@@ -10,7 +10,6 @@ The brief is silent on these. Each says what the app does today. The first three
 - **Does a team need what it gets only from the shared version that it uses?** No. If a newer version drops such an ability, the team is shown the loss, but is still ready. To count it as a need, the team ticks it on one of its components.
 - **May a team switch while something that it needs is missing?** No. It first has to say that it can do without that.
 - **Are the limits on one account high enough?** A team has up to 100 components, and a person up to 50 proposals and 20 teams that they started. They're in src/state.stet.
-- **Do names that only look alike clash?** No. A doubled space or an invisible character makes a different name, so a second "Team Wren" could be sent requests, with their email addresses, that were meant for the first. The alternative is to have a keeper approve each team.
 
 ## Rules that always hold
 Who may see and do what:
@@ -47,7 +46,9 @@ Size:
 - A version's notes and link can be corrected after it's published.
 - Anyone may propose a kind or an ability. A proposal can't be edited, and can't be ticked until a keeper accepts it.
 - Removing a kind removes its own abilities too.
-- Names are compared without regard to case. No two kinds or active teams share one, and nor do two abilities that one component could have.
+- Names are compared without regard to case or to invisible characters, and any run of spaces of any sort counts as one. A character that's drawn as a gap, such as an empty braille cell, is a space. No kind or active team may take another's name, and nor may an ability that one component could have beside the other.
+- A new name has to have something visible in it, for a team, kind, ability, proposal, component or person.
+- A saved name that clashes or is blank may be kept while the rest is edited, but can't be taken again once it's given up.
 - Any member can let someone into their team, or take a teammate out. A person asks one team at a time.
 - An archived team can be read, but isn't counted and can't change anything. Its members can leave. A keeper can restore it while it has a member and its name is free.
 - When the last member leaves, a team is archived for good, or deleted if it has no components.

@@ -1,4 +1,5 @@
 // How a name looks to whoever reads it.
+import calls
 import unicode
 
 // Two names have the same key if they differ only in case, in invisible characters, or in the
@@ -18,6 +19,10 @@ pub fn is_visible(name: Str) -> Bool {
   }
 
   false
+}
+
+pub fn check_visible(name: Str) {
+  if not is_visible(name) { fail calls.invalid("Enter a name that can be seen.", field: "name") }
 }
 
 // Unicode doesn't call the Hangul fillers, the empty braille cell or the null notehead spaces, but

@@ -1,7 +1,7 @@
 // The common list: the kinds of component, and the abilities that teams can tick for each.
 import calls { Edit, Seen }
-import unicode
 import server/backend { Staff, Tx, User }
+import ../share/naming
 import ./state { Ability, Kind, Place, Sketch, State, Wording }
 
 // A kind or an ability.
@@ -35,7 +35,7 @@ export mutation add(_: Staff, edit db: State, edit tx: Tx, place: Place, wording
 export mutation reword(_: Staff, edit db: State, id: Text, change: Edit<Wording>) -> Wording {
   (place, saved) = find(db, id)
   wording = tidied(change.over(saved))
-  check_name_is_free(db, place, wording.name, except_id: id)
+  if wording.name != saved.name { check_new_name(db, place, wording.name, except_id: id) }
   _ = db.kinds.update(id, kind => { kind.wording = wording })
   _ = db.abilities.update(id, ability => { ability.wording = wording })
   wording
@@ -65,7 +65,7 @@ export mutation remove(_: Staff, edit db: State, seen: Seen<Entry>) {
 
 pub fn add_entry(edit db: State, id: Str, place: Place, typed: Wording) {
   wording = tidied(typed)
-  check_name_is_free(db, place, wording.name)
+  check_new_name(db, place, wording.name)
   match place {
     :kinds => db.kinds.insert(id, Kind { wording })
     :every_kind => db.abilities.insert(id, Ability { wording, kind_id: none })
@@ -129,7 +129,8 @@ pub fn abilities_for(db: State, kind_id: Str) -> List<Entry> {
 }
 
 // Two abilities may share a name only if no component could be offered both.
-pub fn check_name_is_free(db: State, place: Place, name: Str, except_id: Str = "") {
+pub fn check_new_name(db: State, place: Place, name: Str, except_id: Str = "") {
+  naming.check_visible(name)
   neighbors = match place {
     :kinds => db.kinds.all().map(row => Entry { id: row.key(), wording: row.value().wording })
     :every_kind => abilities_where(db, _ => true)
@@ -139,9 +140,9 @@ pub fn check_name_is_free(db: State, place: Place, name: Str, except_id: Str = "
     }
   }
 
-  key = unicode.name_key(name)
+  key = naming.key(name)
   for other in neighbors {
-    if other.id != except_id and unicode.name_key(other.wording.name) == key {
+    if other.id != except_id and naming.key(other.wording.name) == key {
       fail calls.invalid("“{other.wording.name}” is already on the list.", field: "name")
     }
   }

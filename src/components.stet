@@ -1,6 +1,7 @@
 // The components that teams have built. Everyone reads them, and each team changes its own.
 import calls { Edit, Seen }
 import server/backend { Tx, User }
+import ../share/naming
 import ./access
 import ./account
 import ./catalog
@@ -84,7 +85,7 @@ export mutation register(
   db.components.insert(id, Component {
     team_id,
     kind_id,
-    details: checked(db, kind_id, details),
+    details: checked(db, kind_id, details, saved_name: none),
     editor_id: user.id,
     edited_at: tx.now,
   })
@@ -100,7 +101,7 @@ export mutation update(
   change: Edit<Details>,
 ) -> Details {
   saved = access.own_component(db, user, id)
-  details = checked(db, saved.kind_id, change.over(saved.details))
+  details = checked(db, saved.kind_id, change.over(saved.details), saved_name: saved.details.name)
   if details != saved.details {
     db.components.put(id, Component { ..saved, details, editor_id: user.id, edited_at: tx.now })
   }
@@ -120,12 +121,9 @@ export mutation remove(user: User, edit db: State, seen: Seen<Registered>) {
 }
 
 // The form keeps the mark on an ability that has been unticked since, so that's dropped here.
-fn checked(db: State, kind_id: Str, typed: Details) -> Details {
+fn checked(db: State, kind_id: Str, typed: Details, saved_name: Str?) -> Details {
+  name = state.trimmed_name(typed.name)
+  if name != saved_name { naming.check_visible(name) }
   abilities = catalog.checked_ticks(db, kind_id, typed.abilities)
-  Details {
-    ..typed,
-    name: state.trimmed_name(typed.name),
-    abilities,
-    spare: abilities.filter(id => typed.spare.has(id)),
-  }
+  Details { ..typed, name, abilities, spare: abilities.filter(id => typed.spare.has(id)) }
 }

@@ -1,7 +1,7 @@
 // Students ask for what the common list lacks, and a keeper adds it or says why not.
 import calls
-import unicode
 import server/backend { Staff, Tx, User }
+import ../share/naming
 import ./access
 import ./account
 import ./catalog
@@ -59,9 +59,9 @@ export mutation propose(user: User, edit db: State, edit tx: Tx, place: Place, w
     )
   }
 
-  catalog.check_name_is_free(db, place, wording.name)
-  key = unicode.name_key(wording.name)
-  if db.open_proposals().any(it => it.place == place and unicode.name_key(it.wording.name) == key) {
+  catalog.check_new_name(db, place, wording.name)
+  key = naming.key(wording.name)
+  if db.open_proposals().any(it => it.place == place and naming.key(it.wording.name) == key) {
     fail calls.invalid(
       "That has already been proposed, and is waiting for a keeper.",
       field: "name",

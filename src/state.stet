@@ -15,7 +15,8 @@ import ../share/naming
 import ../share/needs { Build }
 import ./roles { Role }
 
-// A form shows the message that follows each `where`.
+// A form shows the message that follows each `where`. Saved names have to fit these types, and some
+// can't be seen, so a new name also goes through `naming.check_visible`.
 pub type UserName = Text
   where not it.is_blank() and it.char_count() <= 100, "Enter a name of up to 100 characters."
 
@@ -78,8 +79,9 @@ pub data TeamIndexes { name: store.Index<Text>, founder: store.Index<Text> }
 
 pub TeamIndexes is store.Indexes<Text, Team> {
   fn add_keys(edit self, _id: Text, team: Team) {
-    // A later class may use an archived team's name.
-    if not team.is_archived { @name.add_unique(unicode.name_key(team.profile.name)) }
+    // A later class may use an archived team's name. The keys aren't unique, since teams that an
+    // earlier release saved may look alike.
+    if not team.is_archived { @name.add(naming.key(team.profile.name)) }
     @founder.add(team.founder_id)
   }
 }
@@ -191,8 +193,7 @@ pub fn State.has_namesake(self, team_id: Str, name: Str) -> Bool {
     id != team_id and not team.is_archived and naming.key(team.profile.name) == naming.key(name)
   }
 
-  @teams.find(it => it.name, unicode.name_key(name)) is some((holder_id, _))
-    and holder_id != team_id
+  @teams.all_with_key(it => it.name, naming.key(name)).keys().any(id => id != team_id)
 }
 
 pub fn State.asked_team_id(self, user_id: Str) -> Text? {

@@ -2,6 +2,7 @@
 import calls { Edit, Seen }
 import unicode
 import server/backend { Staff, Tx, User }
+import ../share/naming
 import ./access
 import ./account
 import ./state { max_teams_per_founder, Profile, State, Team }
@@ -31,7 +32,11 @@ export mutation start(user: User, edit db: State, edit tx: Tx, profile: Profile)
   }
 
   id = tx.new_id()
-  db.teams.insert(id, Team { profile: checked(db, id, profile), founder_id: user.id })
+  db.teams.insert(id, Team {
+    profile: checked(db, id, profile, saved_name: none),
+    founder_id: user.id,
+  })
+
   db.memberships.insert(user.id, id)
   db.requests.remove(user.id)
   id
@@ -39,7 +44,7 @@ export mutation start(user: User, edit db: State, edit tx: Tx, profile: Profile)
 
 export mutation describe(user: User, edit db: State, id: Text, change: Edit<Profile>) -> Profile {
   team = access.own_team(db, user, id)
-  profile = checked(db, id, change.over(team.profile))
+  profile = checked(db, id, change.over(team.profile), saved_name: team.profile.name)
   db.teams.put(id, Team { ..team, profile })
   profile
 }
@@ -63,7 +68,7 @@ export mutation set_archived(_: Staff, edit db: State, id: Text, is_archived: Bo
     fail calls.invalid("Everyone has left this team, so it can't be restored.")
   }
 
-  if db.has_namesake(id, team.profile.name) {
+  if team.is_archived and db.has_namesake(id, team.profile.name) {
     fail calls.invalid("Another team now has this name. It has to choose a new one first.")
   }
 
@@ -97,10 +102,15 @@ fn roster(db: State, id: Str) -> Roster {
   }
 }
 
-fn checked(db: State, id: Str, typed: Profile) -> Profile {
-  if db.has_namesake(id, typed.name) {
-    fail calls.invalid("Another team has that name.", field: "name")
+// A team may keep the name that it has, even if that's blank or looks like another's.
+fn checked(db: State, id: Str, typed: Profile, saved_name: Str?) -> Profile {
+  name = state.trimmed_name(typed.name)
+  if name != saved_name {
+    naming.check_visible(name)
+    if db.has_namesake(id, name) {
+      fail calls.invalid("Another team has that name.", field: "name")
+    }
   }
 
-  Profile { ..typed, name: state.trimmed_name(typed.name) }
+  Profile { ..typed, name }
 }
