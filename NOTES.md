@@ -48,7 +48,7 @@ Size:
 - Removing a kind removes its own abilities too.
 - Names are compared without regard to case or to invisible characters, and any run of spaces of any sort counts as one. A character that's drawn as a gap, such as an empty braille cell, is a space. No kind or active team may take another's name, and nor may an ability that one component could have beside the other.
 - A new name has to have something visible in it, for a team, kind, ability, proposal, component or person.
-- A saved name that clashes or is blank may be kept while the rest is edited, but can't be taken again once it's given up.
+- A saved name that clashes or is blank may be kept while the rest is edited, but can't be taken again once it's given up. A link to a blank team or component says "(no name)". A person whose name is blank can choose one, under Your account, and nobody else can rename themselves. A blank proposal can't be accepted, so its author withdraws it and proposes again.
 - Any member can let someone into their team, or take a teammate out. A person asks one team at a time.
 - An archived team can be read, but isn't counted and can't change anything. Its members can leave. A keeper can restore it while it has a member and its name is free.
 - When the last member leaves, a team is archived for good, or deleted if it has no components.

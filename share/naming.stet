@@ -21,6 +21,9 @@ pub fn is_visible(name: Str) -> Bool {
   false
 }
 
+// An earlier release saved blank names, which would leave a link with nothing to press.
+pub fn shown(name: Str) -> Text { if is_visible(name) { name } else { "(no name)" } }
+
 pub fn check_visible(name: Str) {
   if not is_visible(name) { fail calls.invalid("Enter a name that can be seen.", field: "name") }
 }

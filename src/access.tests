@@ -30,6 +30,8 @@ test "each route keeps users apart" with scenarios {
     :shared_input("/_calls/proposals/propose", "one_kind"),
     :shared_input("/_calls/proposals/propose", "name"),
     :shared_input("/_calls/membership/ask /_calls/membership/applicants", "team_id"),
+    // It takes no id, and works only on an earlier release's data, as in upgrade.tests.
+    :untested("/_calls/account/choose_name"),
   ])
 }
 

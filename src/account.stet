@@ -65,6 +65,14 @@ export mutation join(
   })
 }
 
+// This is for someone whom an earlier release let in with a blank name. Any other name stays, since
+// it's on what its owner has declared or published.
+export mutation choose_name(user: User, edit db: State, name: UserName) {
+  if naming.is_visible(name_of(db, user.id)) { fail calls.invalid("You already have a name.") }
+  naming.check_visible(name)
+  db.names.put(user.id, name)
+}
+
 export mutation sign_in(edit session: Session, email: Text, password: Password) by anyone {
   safe to repeat
 

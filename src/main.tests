@@ -10,7 +10,10 @@ import ./teams { new_team, TestTeam }
 import ./versions { publish_as }
 
 // Starts the server and runs a scene. Put any settings that the server needs here, as in "LIMIT=5".
-pub fn play(scene: fn()) {
+pub fn play(scene: fn()) { play_on([], scene) }
+
+// `files` are on the disk before the server starts.
+pub fn play_on(files: [(Str, [u8])], scene: fn()) {
   settings: [Str] = [
     "ADMIN_EMAIL=admin@example.com",
     "ADMIN_PASSWORD=a-password",
@@ -19,7 +22,7 @@ pub fn play(scene: fn()) {
     "SITE_URL=https://app.example",
   ]
 
-  scenarios.run(main, settings: settings, scene)
+  scenarios.run(main, settings: settings, files: files, scene)
 }
 
 // A keeper reaches each form from the first screen by pressing `steps`, and then types in `field`.

@@ -4,6 +4,7 @@ import icons { Icon }
 import router
 import widgets/dialog
 import widgets/relative_time { RelativeTime }
+import ../../share/naming
 import ../../src/catalog { Entry }
 import ../../src/components { ComponentPage }
 import ../../src/state { Details }
@@ -17,8 +18,8 @@ view ComponentScreen(id: Text) at "/components/{id}" in Shell {
   <title>{@details.name}</title>
   <KindHeading
     kind={@page.kind}
-    title={@details.name}
-    subtitle="{@page.kind.name} by {@page.team_name}"
+    title={naming.shown(@details.name)}
+    subtitle="{@page.kind.name} by {naming.shown(@page.team_name)}"
   >
     if @page.may_change {
       <RemoveButton page={@page}/>
@@ -37,7 +38,7 @@ view ComponentScreen(id: Text) at "/components/{id}" in Shell {
       if not @details.notes.is_blank() { <p class="notes">{@details.notes}</p> }
       <OutsideLink address={@details.link} label="Open the demo"/>
       <p class="muted">
-        "Built by " <a href="/teams/{@page.team_id}">{@page.team_name}</a>
+        "Built by " <a href="/teams/{@page.team_id}">{naming.shown(@page.team_name)}</a>
         ". Last changed by {@page.editor} " <RelativeTime at={@page.edited_at} is_past={true}/> "."
       </p>
     </aside>

@@ -2,6 +2,7 @@
 import fields
 import extra/data_table { DataTable }
 import widgets/relative_time { RelativeTime }
+import ../../share/naming
 import ../../src/components
 import ./layout { Shell }
 
@@ -13,9 +14,9 @@ view ComponentsScreen() at "/components" in Shell {
   live listed = await Server.components.list()
   live rows = @listed.map(it => Row {
     id: it.id,
-    name: it.name,
+    name: naming.shown(it.name),
     kind: it.kind,
-    team: it.team,
+    team: naming.shown(it.team),
     abilities: it.abilities.join(", "),
     edited_at: it.edited_at,
   })

@@ -1,6 +1,7 @@
 // Small views that several screens draw.
 import editing { Draft }
 import icons { Icon }
+import ../../share/naming
 import ../../src/account { Me }
 import ../../src/catalog { KindSummary }
 import ../../src/survey { Named }
@@ -47,7 +48,7 @@ pub view ComponentLinks(components: List<Named>) {
   <span>
     for i, component in components {
       if i > 0 { ", " }
-      <a href="/components/{component.id}">{component.name}</a>
+      <a href="/components/{component.id}">{naming.shown(component.name)}</a>
     }
   </span>
 }

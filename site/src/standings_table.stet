@@ -2,6 +2,7 @@
 import fields
 import extra/data_table
 import ../../share/fit { Verdict }
+import ../../share/naming
 import ../../src/survey { Named, Survey }
 import ./parts { ComponentLinks }
 import ./surveys { names_of }
@@ -22,7 +23,7 @@ TeamRow is fields.Fields
 pub view StandingsTable(survey: Survey) {
   live rows = survey.teams.map(team => TeamRow {
     id: team.id,
-    name: team.name,
+    name: naming.shown(team.name),
     in_use: if team.standing.switch is some(switch) {
       "Version {switch.number}"
     } else {

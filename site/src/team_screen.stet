@@ -1,6 +1,7 @@
 // One team: who is in it, and what it has built.
 import icons { Icon }
 import widgets/dialog
+import ../../share/naming
 import ../../src/account
 import ../../src/membership
 import ../../src/overview { Holding }
@@ -21,7 +22,7 @@ view TeamScreen(id: Text) at "/teams/{id}" in Shell {
 
   <title>{@team.profile.name}</title>
   <header>
-    <hgroup><h1>{@team.profile.name}</h1><p>{@team.profile.project}</p></hgroup>
+    <hgroup><h1>{naming.shown(@team.profile.name)}</h1><p>{@team.profile.project}</p></hgroup>
     if @me.is_keeper { <ArchiveButton team={@team}/> }
     if @team.may_act {
       <button class="ghost" on.click={@is_editing = true}>

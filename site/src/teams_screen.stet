@@ -1,6 +1,7 @@
 // The studio's teams, where a newcomer finds theirs or starts one.
 import avatar { Avatar }
 import icons { Icon }
+import ../../share/naming
 import ../../src/account { Me }
 import ../../src/teams { ListedTeam }
 import ./layout { Shell }
@@ -48,7 +49,7 @@ view TeamCard(team: ListedTeam, me: Me) {
   <article class="card stack linked">
     <header class="titled">
       <hgroup>
-        <h3><a href="/teams/{team.roster.id}">{team.profile.name}</a></h3>
+        <h3><a href="/teams/{team.roster.id}">{naming.shown(team.profile.name)}</a></h3>
         <p>{team.profile.project}</p>
       </hgroup>
       if team.is_mine { <span class="badge primary">"Your team"</span> }
