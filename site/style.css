@@ -65,6 +65,7 @@
 main > .titled { flex-wrap: wrap }
 main > .titled > hgroup { flex-basis: 14rem }
 .icon-buttons { display: flex; flex: none; color: var(--muted-foreground) }
+.list small.fixed { display: flex; align-items: center; gap: 0.25rem; color: var(--primary-text) }
 .card > .add-entry { margin-top: auto; align-self: start }
 
 .notes { white-space: pre-line; overflow-wrap: anywhere }

@@ -24,6 +24,7 @@ test "each route keeps users apart" with scenarios {
     :shared("/_calls/account/join"),
     :shared("/_calls/reset/*"),
     :shared("/_calls/catalog/list /_calls/catalog/checklist /_calls/proposals/list"),
+    :shared_reply("/_calls/catalog/fixed_abilities"),
     :shared("/_calls/components/get /_calls/components/list /_calls/survey/get /_calls/overview/*"),
     :shared("/_calls/teams/list /_calls/teams/get"),
     // Anyone may propose anything for any kind, since the list is common to all.
@@ -140,6 +141,7 @@ fn try_other_writes(outsiders: [TestClient], admin: TestClient, team: TestTeam, 
     _ = outsider.post_call(Server.versions.amend(built.kind.id, 1, amendment))
     _ = outsider.post_call(Server.membership.remove_teammate(team.id, person_id))
     _ = outsider.post_call(Server.membership.ask(team.id))
+    _ = outsider.post_call(Server.account.choose_name("Ann"))
   }
 }
 
@@ -165,7 +167,7 @@ fn set_up_users(name: Str) -> Customer {
       "/_calls/teams/set_archived",
       "/_calls/versions/*",
       "/_calls/proposals/accept /_calls/proposals/decline",
-      "/_calls/catalog/* except /_calls/catalog/list /_calls/catalog/checklist",
+      "/_calls/catalog/* except /_calls/catalog/list /_calls/catalog/checklist /_calls/catalog/fixed_abilities",
     ],
     refused: [(signed_out, "/_calls/account/me"), (clerk, only_for_admins)],
     leavers: [(leaver, admin.new_call(Server.people.set_disabled(leaver_id, true)))],

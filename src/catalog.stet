@@ -2,6 +2,7 @@
 import calls { Edit, Seen }
 import server/backend { Staff, Tx, User }
 import ../share/naming
+import ./access
 import ./state { Ability, Kind, Place, Sketch, State, Wording }
 
 // A kind or an ability.
@@ -28,6 +29,26 @@ export query checklist(_user: User, db: State, kind_id: Text) -> Checklist {
   Checklist { kind: summary(db, kind_id), abilities: abilities_for(db, kind_id) }
 }
 
+// What keeps an ability from being reworded. A version does so for good.
+pub type Holder = component | version
+
+pub data FixedAbility { key id: Text, holder: Holder }
+
+// This reads every component, so it's empty for anyone who couldn't reword an ability anyway.
+export query fixed_abilities(user: User, db: State) -> List<FixedAbility> {
+  if not access.is_keeper(user) { return [] }
+  var holders = Map<Text, Holder>()
+  for row in db.components.all() {
+    for id in row.value().details.abilities { holders[id] = :component }
+  }
+
+  for row in db.versions.all() {
+    for id in row.value().abilities { holders[id] = :version }
+  }
+
+  holders.map((id, holder) => FixedAbility { id, holder })
+}
+
 export mutation add(_: Staff, edit db: State, edit tx: Tx, place: Place, wording: Wording) {
   add_entry(edit db, tx.new_id(), place, wording)
 }
@@ -35,6 +56,12 @@ export mutation add(_: Staff, edit db: State, edit tx: Tx, place: Place, wording
 export mutation reword(_: Staff, edit db: State, id: Text, change: Edit<Wording>) -> Wording {
   (place, saved) = find(db, id)
   wording = tidied(change.over(saved))
+  if wording != saved and db.abilities.has(id) and db.is_in_use(id) {
+    fail calls.invalid(
+      "A component or a published version has “{saved.name}”, so its wording is fixed."
+    )
+  }
+
   if wording.name != saved.name { check_new_name(db, place, wording.name, except_id: id) }
   _ = db.kinds.update(id, kind => { kind.wording = wording })
   _ = db.abilities.update(id, ability => { ability.wording = wording })

@@ -1,10 +1,15 @@
 import calls { Edit, Seen }
 import test_tabs { css }
-import server/scenarios { TestClient, anonymous, kill, start }
+import server/scenarios { TestClient, anonymous, becomes_true, kill, start }
 import ./account { joined }
 import ./main { play }
 import ./people { invited }
-import ./state { Name }
+import ./components
+import ./components { chips }
+import ./state { Details, Name }
+import ./teams
+import ./teams { new_team }
+import ./versions { publish_as, publishing }
 
 with scenarios
 
@@ -97,5 +102,84 @@ test "a student can't change the common list" {
     expect ann.send(Server.catalog.remove(Seen.of(steps))) fails e and e.kind is :forbidden
     expect ann.send(Server.catalog.reword(steps.id, Edit.of(steps.wording, named("Hops")))) fails e
       and e.kind is :forbidden
+  })
+}
+
+// ## Wording that's fixed
+
+fn reword_as(kim: TestClient, name: Str, wording: Wording) {
+  entry = entry_named(kim, name)
+  _ = kim.send(Server.catalog.reword(entry.id, Edit.of(entry.wording, wording)))
+}
+
+fn expect_fixed(kim: TestClient, name: Name) {
+  saved = entry_named(kim, name).wording
+  for wording in [
+    Wording { ..saved, name: "Confetti" },
+    Wording { name, description: "Confetti." },
+  ] {
+    expect reword_as(kim, name, wording) fails e
+      and e.message == "A component or a published version has “{name}”, so its wording is fixed."
+  }
+}
+
+test "an ability's wording is fixed while a component has it, and for good once a version does" {
+  play(() => {
+    (kim, wren) = (keeper(), new_team("Wren"))
+    id = wren.build("Trip dates", ["Date ranges", "Time of day"])
+    expect_fixed(kim, "Time of day")
+    kim.send(Server.teams.set_archived(wren.id, true))
+    expect_fixed(kim, "Time of day")
+    reword_as(kim, "Date picker", named("Calendar"))
+
+    kim.send(Server.teams.set_archived(wren.id, false))
+    saved = kim.send(Server.components.get(id)).component.details
+    unticked = Details { ..saved, abilities: ids_of(kim, ["Date ranges"]) }
+    _ = wren.student.send(Server.components.update(id, Edit.of(saved, unticked)))
+    reword_as(kim, "Time of day", named("Hours"))
+
+    for ability in ["Hours", "Date ranges"] {
+      kim.send(publishing(kim, [ability], "Calendar"))
+      expect_fixed(kim, "Hours")
+    }
+  })
+}
+
+test "the common list shows a keeper which abilities are fixed, and why" with test_tabs {
+  play(() => {
+    (kim, wren, moth) = (keeper(), new_team("Wren"), new_team("Moth"))
+    _ = wren.build("Trip dates", ["Date ranges"], spare: ["Dark mode"])
+    _ = moth.build("Volume", ["Steps"], kind: "Slider")
+    kim.send(Server.teams.set_archived(moth.id, true))
+    publish_as(kim, ["Date ranges", "Typed entry"])
+
+    tab = kim.open_tab("/abilities")
+    names = tab.texts(css("li div:has(.fixed) > span"))
+    expect names == ["Dark mode", "Date ranges", "Typed entry", "Steps"]
+    expect tab.texts(css(".fixed")) == [
+      "Fixed while a component has it",
+      "Fixed for good: a version has it",
+      "Fixed for good: a version has it",
+      "Fixed while a component has it",
+    ]
+    expect not names.any(name => tab.is_visible("Reword {name}"))
+    expect tab.is_visible("Reword Time of day") and tab.is_visible("Reword Date picker")
+    expect wren.student.open_tab("/abilities").count(css(".fixed")) == 0
+  })
+}
+
+test "a rewording is refused if a team has ticked the ability since the form was opened"
+    with test_tabs {
+  play(() => {
+    (wren, tab) = (new_team("Wren"), keeper().open_tab("/abilities"))
+    tab.click("Reword Quick presets")
+    tab.type("Name", "Confetti")
+    id = wren.build("Trip dates", ["Quick presets"])
+    expect becomes_true(15s, () => tab.count(css(".fixed")) == 1)
+    tab.click("Save")
+    expect tab.is_visible(
+      "A component or a published version has “Quick presets”, so its wording is fixed."
+    )
+    expect wren.student.open_tab("/components/{id}").texts(chips("Needed")) == ["Quick presets"]
   })
 }

@@ -56,7 +56,7 @@ test "every form keeps what's typed in it while the rest of the studio works"
     _ = new_team("Otter").build("Booking", ["Time of day"])
     admin.send(Server.proposals.accept(proposed(ann, "Cards")))
     publish_as(admin, ["Time of day"])
-    for name in ["Date picker", "Date ranges"] {
+    for name in ["Date picker", "Typed entry"] {
       entry = entry_named(admin, name)
       reworded = Wording { name: Name.of("New {name}") else panic("that's short enough") }
       _ = admin.send(Server.catalog.reword(entry.id, Edit.of(entry.wording, reworded)))

@@ -52,6 +52,12 @@ pub State is saved_state.Stored {
       tx.keeps_rule("a component or an ability keeps its kind", kinds_are_fixed(before, after))
     proved require kept_kinds
 
+    kept_wording = tx.keeps_rule(
+      "an ability that's in use keeps its wording",
+      used_wording_is_fixed(before, after),
+    )
+    proved require kept_wording
+
     kept_versions = tx.keeps_rule(
       "only a keeper publishes, and a published version keeps its abilities",
       versions_change_by_right(before, after, is_keeper),
@@ -149,6 +155,16 @@ fn kinds_are_fixed(before: State, after: State) -> Bool {
     and after.abilities.all_changes(before.abilities, (_, was, now) => {
       was is none or now is none or now?.kind_id == was?.kind_id
     })
+}
+
+// Rewording one would change what teams need, and what a published version promises.
+fn used_wording_is_fixed(before: State, after: State) -> Bool {
+  after.abilities.all_changes(before.abilities, (id, was, now) => {
+    was is none
+      or now is none
+      or now?.wording == was?.wording
+      or not (before.is_in_use(id) or after.is_in_use(id))
+  })
 }
 
 // A kind's screen names only what's listed for it, so a team wouldn't be told of any other loss.

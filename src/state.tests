@@ -173,6 +173,22 @@ test "nothing that's in use leaves the common list" {
   expect is_allowed(keeper, db => db.abilities.remove("dark"))
 }
 
+test "an ability that's in use keeps its wording" {
+  rule = "an ability that's in use keeps its wording"
+  wording = each(Wording { name: "Confetti" }, Wording { name: "Sample", description: "Confetti." })
+  expect broken_by(keeper, db => reword(edit db, each("ranges", "time", "steps"), wording)) == rule
+  expect is_allowed(keeper, db => reword(edit db, "dark", wording))
+  expect is_allowed(keeper, db => db.kinds.put("picker", Kind { wording }))
+  expect broken_by(keeper, db => {
+    reword(edit db, "dark", wording)
+    db.versions.put(("picker", 2), version_with(["dark"]))
+  }) == rule
+}
+
+fn reword(edit db: State, id: Str, wording: Wording) {
+  _ = db.abilities.update(id, ability => { ability.wording = wording })
+}
+
 test "only a keeper publishes, and a published version keeps its abilities" {
   rule = "only a keeper publishes, and a published version keeps its abilities"
   expect is_allowed(keeper, db => db.versions.put(("picker", 2), version_with(["time"])))

@@ -5,7 +5,6 @@ import test_tabs { css }
 import server/scenarios { TestClient, anonymous, checkpoint }
 import ./account { mailed_code, signed_in }
 import ./catalog { entry_named }
-import ./components
 import ./main { play_on }
 import ./proposals
 import ./reset
