@@ -1,5 +1,6 @@
 // Joining, signing in, and a user's own account.
 import calls
+import settings { Given }
 import server/backend { Password, Session, User }
 import ../share/joining { anyone_may_join }
 import ../share/naming
@@ -58,11 +59,44 @@ export mutation join(
   safe to repeat
 
   if not anyone_may_join { fail calls.forbidden("You need an invitation to join.") }
+  check_may_join(email, Given<JoinDomains>.get().listed)
   naming.check_visible(name)
   account_mail.check_can_send()
   backend.sign_up_with_code(edit session, email, password, code, database, (draft, user) => {
     draft.state.names.insert(user.id, name)
   })
+}
+
+// The setting JOIN_DOMAINS, which main reads.
+pub data JoinDomains { listed: List<Text> }
+
+// A "+" would give one mailbox any number of accounts, each of which could count as a team.
+fn check_may_join(email: Str, domains: [Text]) {
+  claim succeeds == is_welcome(email, domains)
+
+  (mailbox, after_at) = email.cut('@')
+  if mailbox.has('+') {
+    fail calls.invalid(
+      "Use an address with no “+” in it, or ask a keeper to invite you.",
+      field: "email",
+    )
+  }
+
+  if domains.is_empty() { return }
+  if after_at is some(domain) and domains.any(it => it.equals_no_case_ascii(domain)) { return }
+  fail calls.invalid(
+    "Use your address at {domains.join(" or ")}, or ask a keeper to invite you.",
+    field: "email",
+  )
+}
+
+// There's no "+" before the first "@", and if any domains are listed, all that follows it is one.
+spec fn is_welcome(email: [u8], domains: [Text]) -> Bool {
+  at = email.find('@') else email.size
+  (every i in 0..at { email[i] != '+' })
+    and (domains.is_empty()
+      or (at < email.size
+        and any domain in domains { domain.equals_no_case_ascii(email[at + 1..]) }))
 }
 
 // This is for someone whom an earlier release let in with a blank name. Any other name stays, since

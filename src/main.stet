@@ -1,8 +1,9 @@
 // Starts the server, which embeds the built page. Its settings are HOST, PORT, HOSTS, DATA,
-// STET_BEHIND_PROXY, ADMIN_EMAIL, ADMIN_PASSWORD and those in mail_settings.stet.
+// STET_BEHIND_PROXY, ADMIN_EMAIL, ADMIN_PASSWORD, JOIN_DOMAINS and those in mail_settings.stet.
 
 import cores
 import settings
+import settings { Given }
 import system
 import server/backend
 import server/built_page
@@ -10,9 +11,12 @@ import server/compression
 import server/config
 import server/earlier_pages
 import server/http
+import server/members
+import server/password_reset
 import server/private_rows
 import server/saved_state
 import ./access
+import ./account
 import ./people
 import ./privacy
 import ./routes
@@ -22,13 +26,22 @@ import ./state { database }
 // Only access.join_request can look inside a request to join, which has an email address.
 claim never uses private_rows.read_as except [access.join_request]
 
+// A code to join is mailed, and an account is created with one, only for an address that the joining
+// rules accept. The only other ways to get an account are an invitation and ADMIN_EMAIL.
+claim before backend.sign_up_with_code(email: address) inside account.join {
+  account.check_may_join(email: address) returned _
+}
+
+claim never uses members.add_account except [backend.sign_up_with_code, password_reset.invite, people.add_first_admin]
+
 fn main() {
   system.private_file_modes()  // so that this machine's other users can't read what it saves
   host = settings.host("HOST") else "127.0.0.1"
   port = settings.port("PORT") else 8080
   routes.config().validate(host)  // so that a bad setting stops it before it upgrades the data
+  join_domains = account.JoinDomains { listed: settings.list("JOIN_DOMAINS") else [] }
   var page = built_page.load()
-  with saved_state.Store = database.open(state.store_options) {
+  with saved_state.Store = database.open(state.store_options), Given = settings.give(join_domains) {
     // After a deploy, a returning visitor then downloads only what has changed in the scripts.
     earlier_pages.remember(edit page, database.upload_folder().path)
     people.add_first_admin()

@@ -2,7 +2,7 @@
 // it.
 import calls { Edit }
 import test_tabs { css }
-import server/scenarios { TestClient, anonymous, checkpoint }
+import server/scenarios { TestClient, anonymous, checkpoint, start }
 import ./account { mailed_code, signed_in }
 import ./catalog { entry_named }
 import ./main { play_on }
@@ -120,5 +120,16 @@ test "someone whose saved name is blank can choose one, and nobody else can" wit
     expect nameless.send(Server.account.me()).name == "Gus" and not tab.is_visible("Save name")
     expect nameless.send(Server.account.choose_name("ann")) fails e
       and e.message == "You already have a name."
+  })
+}
+
+test "a saved account that couldn't join today resets its password and signs in" {
+  play_on_old_data(() => {
+    if each(false, true) { start(["JOIN_DOMAINS=school.example, alumni.example"]) }
+    since = checkpoint()
+    anonymous().send(Server.reset.send_link("ann+2@other.example"))
+    code = mailed_code("ann+2", since, domain: "other.example")
+    anonymous().send(Server.reset.set_password(code, "another-password"))
+    anonymous().send(Server.account.sign_in("ann+2@other.example", "another-password"))
   })
 }
