@@ -56,15 +56,19 @@ export mutation add(_: Staff, edit db: State, edit tx: Tx, place: Place, wording
 export mutation reword(_: Staff, edit db: State, id: Text, change: Edit<Wording>) -> Wording {
   (place, saved) = find(db, id)
   wording = tidied(change.over(saved))
-  if wording != saved and db.abilities.has(id) and db.is_in_use(id) {
+  if wording != saved and place is not :kinds and db.is_in_use(id) {
     fail calls.invalid(
       "A component or a published version has “{saved.name}”, so its wording is fixed."
     )
   }
 
   if wording.name != saved.name { check_new_name(db, place, wording.name, except_id: id) }
-  _ = db.kinds.update(id, kind => { kind.wording = wording })
-  _ = db.abilities.update(id, ability => { ability.wording = wording })
+  if place is :kinds {
+    _ = db.kinds.update(id, kind => { kind.wording = wording })
+  } else {
+    _ = db.abilities.update(id, ability => { ability.wording = wording })
+  }
+
   wording
 }
 
