@@ -9,6 +9,11 @@ limits src/main.stet
   may edit ($DATA or data) including $MORE_DATA
   // A change that called this would be left out of the rules' proofs.
   nobody may use saved_state.Tx.skip_proof
+  // An account comes from account.join, which tests its address, or from people.stet's invitations.
+  nobody may use backend.sign_up, members.sign_up, members.sign_up_and_log_in, members.sign_up_by_name
+  nobody may use members.sign_up_with_identity, members.sign_up_as_guest, members.add_account
+  only src/people may use password_reset.invite, password_reset.invite_by_hand
+  only src/people may use members.add_admin_from_env, members.add_admin_from_env_with
 
 // The sites that the page may load from or send to. It checks each address against this as it runs (stet doc NEEDS, Pages).
 limits site

@@ -22,10 +22,14 @@ pub fn is_visible(name: Str) -> Bool {
 }
 
 // An earlier release saved blank names, which would leave a link with nothing to press.
-pub fn shown(name: Str) -> Text { if is_visible(name) { name } else { "(no name)" } }
+pub fn shown(name: Str) -> Text {
+  if is_visible(name) { name } else { "(no name)" }
+}
 
 pub fn check_visible(name: Str) {
-  if not is_visible(name) { fail calls.invalid("Enter a name that can be seen.", field: "name") }
+  if not is_visible(name) {
+    fail calls.invalid("Enter a name that can be seen.", field: "name")
+  }
 }
 
 // Unicode doesn't call the Hangul fillers, the empty braille cell or the null notehead spaces, but

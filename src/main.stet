@@ -11,8 +11,6 @@ import server/compression
 import server/config
 import server/earlier_pages
 import server/http
-import server/members
-import server/password_reset
 import server/private_rows
 import server/saved_state
 import ./access
@@ -26,13 +24,11 @@ import ./state { database }
 // Only access.join_request can look inside a request to join, which has an email address.
 claim never uses private_rows.read_as except [access.join_request]
 
-// A code to join is mailed, and an account is created with one, only for an address that the joining
-// rules accept. The only other ways to get an account are an invitation and ADMIN_EMAIL.
+// A code to join is mailed, and an account is created with one, only for an address that the
+// joining rules accept. package.stet rules out the other ways to sign up.
 claim before backend.sign_up_with_code(email: address) inside account.join {
   account.check_may_join(email: address) returned _
 }
-
-claim never uses members.add_account except [backend.sign_up_with_code, password_reset.invite, people.add_first_admin]
 
 fn main() {
   system.private_file_modes()  // so that this machine's other users can't read what it saves

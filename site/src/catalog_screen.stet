@@ -23,7 +23,9 @@ view CatalogScreen() at "/abilities" in Shell {
       <h1>"The common list"</h1>
       <p>"Every team describes its components in these words, so that they can be compared."</p>
       if not @fixed.is_empty() {
-        <p>"An ability's wording is fixed while it's in use, even by an archived team, since new words could change what a team needs."</p>
+        <p>
+          "An ability's wording is fixed while it's in use, even by an archived team, since new words could change what a team needs."
+        </p>
       }
     </hgroup>
     <AddButton place={:kinds} is_keeper={@me.is_keeper}/>
@@ -66,9 +68,13 @@ view Abilities(abilities: List<Entry>, fixed: List<FixedAbility>, is_keeper: Boo
         <div>
           <span>{ability.wording.name}</span>
           <small>{ability.wording.description}</small>
-          if holder is some(it) { <small class="fixed"><Icon name={icons.lock}/>{why_fixed(it)}</small> }
+          if holder is some(it) {
+            <small class="fixed"><Icon name={icons.lock}/>{why_fixed(it)}</small>
+          }
         </div>
-        if is_keeper { <EntryButtons entry={ability} is_fixed={holder is not none}/> }
+        if is_keeper {
+          <EntryButtons entry={ability} is_fixed={holder is not none}/>
+        }
       </li>
     }
   </ul>
