@@ -9,7 +9,7 @@ import ./state { Component, JoinRequest, Proposal, State, Team }
 pub fn is_keeper(user: User) -> Bool { user.role >= Role.keeper.rank() }
 pub fn is_admin(user: User) -> Bool { user.role >= Role.admin.rank() }
 
-pub fn own_team_id(db: State, user: User) -> Text? { db.memberships.get(user.id) }
+pub fn own_team_id(db: State, user: User) -> Text? { db.memberships.get(user.id)?.team_id }
 
 pub fn is_member(db: State, user: User, team_id: Str) -> Bool { own_team_id(db, user) == team_id }
 
@@ -20,7 +20,7 @@ pub fn team(db: State, id: Str) -> Team {
 // Refuses unless the user may act for the team. Being a keeper or an admin makes no difference.
 pub fn own_team(db: State, user: User, team_id: Str) -> ignorable Team {
   claim succeeds
-    == (db.memberships.row(user.id) == team_id
+    == (db.memberships.row(user.id)?.team_id == team_id
       and db.teams.row(team_id) is some(saved)
       and not saved.is_archived)
 
@@ -52,7 +52,7 @@ pub fn own_component(db: State, user: User, id: Str) -> Component {
 
 // Returns none unless the request is to the user's own team.
 pub fn join_request(db: State, user: User, stored: Private<JoinRequest>) -> JoinRequest? {
-  claim (result is not none) == (db.memberships.row(user.id) == stored.owner)
+  claim (result is not none) == (db.memberships.row(user.id)?.team_id == stored.owner)
 
   stored.read(private_rows.read_as(try own_team_id(db, user)))
 }

@@ -26,7 +26,7 @@ test "each route keeps users apart" with scenarios {
     :shared("/_calls/catalog/list /_calls/catalog/checklist /_calls/proposals/list"),
     :shared_reply("/_calls/catalog/fixed_abilities"),
     :shared("/_calls/components/get /_calls/components/list /_calls/survey/get /_calls/overview/*"),
-    :shared("/_calls/teams/list /_calls/teams/get"),
+    :shared("/_calls/teams/list /_calls/teams/get /_calls/membership/lead"),
     // Anyone may propose anything for any kind, since the list is common to all.
     :shared_input("/_calls/proposals/propose", "one_kind"),
     :shared_input("/_calls/proposals/propose", "name"),

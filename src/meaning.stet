@@ -134,3 +134,16 @@ pub spec fn is_told_lost(told: Standing, ability_id: Str) -> Bool {
     or told.fit.given_up.has(ability_id)
     or told.dropped.has(ability_id)
 }
+
+// Whether the person is in the team, and their account isn't disabled.
+pub spec fn State.may_lead(self, accounts: members.Members, team_id: Str, person_id: Str) -> Bool {
+  @memberships.row(person_id)?.team_id == team_id and accounts.get(person_id)?.disabled != true
+}
+
+// Whether the first has been in their team longer than the second, as far as is known.
+pub spec fn State.is_senior(self, first_id: Str, second_id: Str) -> Bool {
+  first = @memberships.row(first_id) else return false
+  second = @memberships.row(second_id) else return false
+  is_founder = @teams.row(first.team_id)?.founder_id == first_id and first_id != second_id
+  first.arrival < second.arrival or (first.arrival == second.arrival and is_founder)
+}

@@ -1,22 +1,33 @@
-// Asking to join a team, and the team's answer.
+// Asking to join a team, the team's answer, and who leads it.
 import calls
-import server/backend { Tx, User }
+import server/backend { Request, Tx, User }
 import server/private_rows { Private }
 import ./access
 import ./account
-import ./state { JoinRequest, State }
+import ./state { database, JoinRequest, State }
 
 // Anyone can pick any name, so the team also sees the address that the person has confirmed.
 pub data Applicant { key id: Text, name: Text, email: Text }
 
 // It's empty for everyone outside the team.
 export query applicants(user: User, db: State, team_id: Text) -> List<Applicant> {
-  claim if succeeds { result.is_empty() or db.memberships.row(user.id) == team_id }
+  claim if succeeds {
+    result.is_empty() or db.memberships.row(user.id)?.team_id == team_id
+  }
 
   db.requests.all_with_key(it => it.team, team_id).keys().filter_map(id => {
     request = try access.join_request(db, user, try db.requests.get(id))
     Applicant { id, name: account.name_of(db, id), email: request.email }
   })
+}
+
+pub data Lead { id: Text, name: Text }
+
+// A query that took `db` couldn't see which accounts are disabled.
+export query lead(_user: User, request: Request, team_id: Text) -> Lead? {
+  accounts = database.members()
+  database.read(request, db => db.lead_id(accounts, team_id)
+    .map(id => Lead { id, name: account.name_of(db, id) }))
 }
 
 // This takes the place of any request to another team.
@@ -36,7 +47,7 @@ export mutation withdraw(user: User, edit db: State, team_id: Text) {
 
 export mutation let_in(user: User, edit db: State, team_id: Text, person_id: Text) {
   close_request(edit db, user, team_id, person_id)
-  db.memberships.put(person_id, team_id)
+  db.add_member(team_id, person_id)
 }
 
 export mutation turn_down(user: User, edit db: State, team_id: Text, person_id: Text) {
@@ -49,7 +60,10 @@ export mutation remove_teammate(user: User, edit db: State, team_id: Text, perso
     fail calls.invalid("To take yourself out, choose “Leave team”.")
   }
 
-  if db.memberships.get(person_id) != team_id { fail calls.not_found("They've already left.") }
+  if db.memberships.get(person_id)?.team_id != team_id {
+    fail calls.not_found("They've already left.")
+  }
+
   db.memberships.remove(person_id)
 }
 

@@ -1,10 +1,11 @@
 import calls { Seen }
 import tasks
-import test_tabs { css }
+import test_tabs { BrowserTab, css }
 import server/scenarios { TestClient, becomes_true }
-import ./account { joined }
+import ./account { joined, signed_in }
 import ./catalog { keeper }
 import ./main { play }
+import ./people
 import ./state { Profile }
 import ./teams
 import ./teams { leave_team, new_team, TestTeam }
@@ -15,10 +16,16 @@ pub fn id_of(student: TestClient) -> Text { student.send(Server.account.me()).id
 
 pub fn new_teammate(team: TestTeam, name: Str) -> TestClient {
   student = joined(name)
-  student.send(Server.membership.ask(team.id))
-  team.student.send(Server.membership.let_in(team.id, id_of(student)))
+  bring_in(team, student)
   student
 }
+
+pub fn bring_in(team: TestTeam, student: TestClient) {
+  student.send(Server.membership.ask(team.id))
+  team.student.send(Server.membership.let_in(team.id, id_of(student)))
+}
+
+pub fn lead_of(team: TestTeam) -> Text? { team.student.send(Server.membership.lead(team.id))?.name }
 
 test "a student asks to join, is let in, and is later removed" with test_tabs {
   play(() => {
@@ -112,4 +119,36 @@ test "nobody closes a team by leaving it when they thought that someone else was
     expect ann.send(Server.teams.leave(Seen.of(seen))) fails e and e.code == "changed_elsewhere"
     expect not ann.send(Server.teams.get(wren.id)).roster.is_archived
   })
+}
+
+// ## The lead
+
+test "whoever has been in a team longest leads it, unless they're disabled" with test_tabs {
+  play(() => {
+    // Their accounts are created in the opposite order to their joining.
+    (kim, cy, bo, ann) = (keeper(), joined("cy"), joined("bo"), joined("ann"))
+    (id, ann_id) = (ann.send(Server.teams.start(Profile { name: "Wren" })), id_of(ann))
+    for student in [copy bo, copy cy] { bring_in(TestTeam { id, student: ann }, student) }
+    tab = kim.open_tab("/teams/{id}")
+    expect_lead(tab, "ann")
+
+    kim.send(Server.people.set_disabled(ann_id, true))
+    expect_lead(tab, "bo")
+    kim.send(Server.people.set_disabled(ann_id, false))
+    expect_lead(tab, "ann")
+
+    returning = signed_in("ann")
+    leave_team(returning, id)
+    bring_in(TestTeam { id, student: cy }, returning)
+    expect_lead(tab, "bo")
+    leave_team(bo, id)
+    expect_lead(tab, "cy")
+
+    for person_id in [id_of(cy), ann_id] { kim.send(Server.people.set_disabled(person_id, true)) }
+    expect becomes_true(15s, () => tab.count(css(".members .lead")) == 0)
+  })
+}
+
+fn expect_lead(tab: BrowserTab, name: Str) {
+  expect becomes_true(15s, () => tab.texts(css(".members li:has(.lead) div")) == [name])
 }

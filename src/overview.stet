@@ -24,7 +24,9 @@ pub data Overview { team_count: Int, switch_count: Int, kinds: List<KindCard> }
 
 export query get(user: User, db: State) -> Overview {
   claim if succeeds {
-    every sent in result.kinds { has_true_verdict(db, sent, db.memberships.row(user.id)) }
+    every sent in result.kinds {
+      has_true_verdict(db, sent, db.memberships.row(user.id)?.team_id)
+    }
   }
 
   surveys = db.kinds.all().keys().map(id => survey.of_kind(db, id))

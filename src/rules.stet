@@ -78,6 +78,9 @@ pub State is saved_state.Stored {
       tx.keeps_rule("one account can't fill the register", stays_in_bounds(before, after, user_id))
     proved require kept_bounds
 
+    kept_order = tx.keeps_rule("nobody gets ahead of a teammate", seniority_is_kept(before, after))
+    proved require kept_order
+
     kept_names = tx.keeps_rule(
       "a team takes no name that looks like another's",
       team_names_differ(before, after),
@@ -212,8 +215,8 @@ fn keeps_used_entries(before: State, after: State) -> Bool {
 
 fn teams_change_by_right(before: State, after: State, user_id: Str, is_keeper: Bool) -> Bool {
   after.teams.all_changes(before.teams, (id, old_team, new_team) => {
-    was = old_team else return after.memberships.get(user_id) == id
-    is_member = before.memberships.get(user_id) == id
+    was = old_team else return after.memberships.get(user_id)?.team_id == id
+    is_member = before.memberships.get(user_id)?.team_id == id
     is_last_out = is_member and after.member_count(id) == 0
     now = new_team
       else return is_last_out and not after.has_components(id) and not before.has_components(id)
@@ -223,12 +226,25 @@ fn teams_change_by_right(before: State, after: State, user_id: Str, is_keeper: B
 }
 
 fn members_change_by_right(before: State, after: State, user_id: Str) -> Bool {
-  after.memberships.all_changes(before.memberships, (person_id, old_team_id, new_team_id) => {
-    team_id = new_team_id else return person_id == user_id or acts_for(before, user_id, old_team_id)
+  after.memberships.all_changes(before.memberships, (person_id, was, now) => {
+    team_id =
+      now?.team_id else return person_id == user_id or acts_for(before, user_id, was?.team_id)
     is_founder = person_id == user_id and not before.teams.has(team_id) and after.teams.has(team_id)
     is_let_in = acts_for(before, user_id, team_id) and before.asked_team_id(person_id) == team_id
-    old_team_id is none and (is_founder or is_let_in)
+    was is none and (is_founder or is_let_in)
   })
+}
+
+// Whoever joins comes after all who were there. The founder is what settles a tie.
+fn seniority_is_kept(before: State, after: State) -> Bool {
+  after.memberships.all_changes(before.memberships, (_, was, now) => {
+    Membership { team_id, arrival } = now else return true
+    teammates = before.memberships.all_with_key(it => it.team, team_id).values()
+    was is none and teammates.all(it => it.arrival < arrival)
+  })
+    and after.teams.all_changes(before.teams, (_, was, now) => {
+      was is none or now is none or now?.founder_id == was?.founder_id
+    })
 }
 
 // A team's requests also end when it's archived or deleted.
@@ -245,8 +261,8 @@ fn active_teams_have_members(before: State, after: State) -> Bool {
   after.teams.all_changes(before.teams, (id, _, _) => {
     before.is_active(id) or not after.is_active(id) or after.member_count(id) > 0
   })
-    and after.memberships.all_old_rows(before.memberships, id => {
-      not after.is_active(id) or after.member_count(id) > 0
+    and after.memberships.all_old_rows(before.memberships, it => {
+      not after.is_active(it.team_id) or after.member_count(it.team_id) > 0
     })
 }
 
@@ -255,7 +271,7 @@ fn active_teams_have_members(before: State, after: State) -> Bool {
 // `team_id` is none for a row that isn't there yet, or isn't any longer.
 fn acts_for(db: State, user_id: Str, team_id: Text?) -> Bool {
   id = team_id else return true
-  db.memberships.get(user_id) == id and db.is_active(id)
+  db.memberships.get(user_id)?.team_id == id and db.is_active(id)
 }
 
 fn components_are_own(before: State, after: State, user_id: Str) -> Bool {

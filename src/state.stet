@@ -1,4 +1,5 @@
 // What the server saves. rules.stet says how it may change, and access.stet who may do what.
+part lead
 part meaning
 part rules
 part standing
@@ -86,10 +87,19 @@ pub TeamIndexes is store.Indexes<Text, Team> {
   }
 }
 
+// `arrival` is higher than that of anyone who was in the team already. It's 0 for those who joined
+// before that was saved, when a membership was just the team's id.
+pub data Membership { team_id: Text, arrival: Int }
+
+pub Membership is store.Row {
+  version = 2
+  fn upgrade(take team_id: Text) -> Membership { Membership { team_id, arrival: 0 } }
+}
+
 pub data MembershipIndexes { team: store.Index<Text> }
 
-pub MembershipIndexes is store.Indexes<Text, Text> {
-  fn add_keys(edit self, _user_id: Text, team_id: Text) { @team.add(team_id) }
+pub MembershipIndexes is store.Indexes<Text, Membership> {
+  fn add_keys(edit self, _user_id: Text, membership: Membership) { @team.add(membership.team_id) }
 }
 
 // It's private to the team that was asked.
@@ -162,7 +172,7 @@ pub type State {
   pub has_starter_list: Bool = false,
   pub teams: store.Table<Text, Team, store.InMemory, TeamIndexes> = store.Table(),
   // Each person's team, by user id, so nobody can be in two.
-  pub memberships: store.Table<Text, Text, store.InMemory, MembershipIndexes> = store.Table(),
+  pub memberships: store.Table<Text, Membership, store.InMemory, MembershipIndexes> = store.Table(),
   // By the user id of whoever is asking.
   pub requests: store.Table<Text, Private<JoinRequest>, store.InMemory, RequestIndexes> =
     store.Table(),
@@ -203,7 +213,8 @@ pub fn State.asked_team_id(self, user_id: Str) -> Text? {
 }
 
 pub fn State.member_count(self, team_id: Str) -> Int {
-  claim result >= 0 and (result > 0) == any _, id in @memberships.contents() { id == team_id }
+  claim result >= 0
+    and (result > 0) == any _, it in @memberships.contents() { it.team_id == team_id }
 
   @memberships.count_by(it => it.team, team_id)
 }

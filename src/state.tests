@@ -18,10 +18,10 @@ fn sample_state() -> State {
   for id in ["wren", "otter"] { sample.teams.insert(id, team_named(id)) }
   sample.teams.insert("moth", Team { ..team_named("moth"), is_archived: true })
   for (person, team_id) in [("ann", "wren"), ("amy", "wren"), ("bo", "otter"), ("cy", "moth")] {
-    sample.memberships.insert(person, team_id)
+    sample.add_member(team_id, person)
   }
 
-  sample.memberships.insert("cal", "moth")
+  sample.add_member("moth", "cal")
   sample.requests.insert("di", request_to("wren"))
   sample.requests.insert("fay", request_to("moth"))
   sample.components.insert("trip", picker_by("wren"))
@@ -63,6 +63,8 @@ fn picker_by(team_id: Str) -> Component {
 }
 
 fn request_to(team_id: Str) -> Private<JoinRequest> { Private(team_id, JoinRequest { email: "" }) }
+
+fn newest_in(team_id: Str) -> Membership { Membership { team_id, arrival: 3 } }
 
 fn team_named(name: Name) -> Team { Team { profile: Profile { name } } }
 
@@ -123,16 +125,45 @@ test "a team decides who is in it" {
   rule = "a team decides who is in it"
   expect is_allowed(each("amy", "ann"), db => db.memberships.remove("amy"))
   expect broken_by(each("bo", keeper), db => db.memberships.remove("amy")) == rule
-  expect is_allowed("ann", db => db.memberships.put("di", "wren"))
-  expect broken_by(each("di", "bo", keeper), db => db.memberships.put("di", "wren")) == rule
-  expect broken_by("ann", db => db.memberships.put(each("ed", "cy"), "wren")) == rule
-  expect broken_by("bo", db => db.memberships.put("di", "otter")) == rule
-  expect broken_by("ed", db => db.memberships.put("ed", "no such team")) == rule
+  expect is_allowed("ann", db => db.memberships.put("di", newest_in("wren")))
+  expect broken_by(each("di", "bo", keeper), db => db.memberships.put("di", newest_in("wren")))
+    == rule
+  expect broken_by("ann", db => db.memberships.put(each("ed", "cy"), newest_in("wren"))) == rule
+  expect broken_by("bo", db => db.memberships.put("di", newest_in("otter"))) == rule
+  expect broken_by("ed", db => db.memberships.put("ed", newest_in("no such team"))) == rule
 
   // An archived team's members can leave it, and nothing more.
   expect is_allowed("cal", db => db.memberships.remove("cal"))
   expect broken_by("cy", db => db.memberships.remove("cal")) == rule
-  expect broken_by("cy", db => db.memberships.put("fay", "moth")) == rule
+  expect broken_by("cy", db => db.memberships.put("fay", newest_in("moth"))) == rule
+}
+
+test "nobody gets ahead of a teammate" {
+  rule = "nobody gets ahead of a teammate"
+  early = Membership { team_id: "wren", arrival: each(0, 1, 2) }
+  expect broken_by("ann", db => db.memberships.put("di", early)) == rule
+  expect broken_by("amy", db => {
+    _ = db.teams.update("wren", team => { team.founder_id = "amy" })
+  }) == rule
+}
+
+test "a saved team is led by its founder if that's known, and then in the order of ids" {
+  (founder_id, expected) = each(("cy", "cy bo di al"), ("", "bo cy di al"), ("al", "bo cy di al"))
+  var db = State {}, leads = List<Text>()
+  db.teams.insert("wren", Team { ..team_named("Wren"), founder_id })
+  for id in ["di", "cy", "bo"] {
+    db.memberships.insert(id, Membership { team_id: "wren", arrival: 0 })
+  }
+
+  db.add_member("wren", "al")
+
+  accounts = copy saved_state.fake_tx("", Moment.epoch()).members
+  while db.lead_id(accounts, "wren") is some(id) {
+    db.memberships.remove(id)
+    leads.push(id)
+  }
+
+  expect leads.join(" ") == expected
 }
 
 test "a request to join is its asker's, until the team answers it" {
@@ -318,7 +349,7 @@ test "one account can't fill the register" {
 
 fn start_jay(edit db: State, founder_id: Str) {
   db.teams.put("jay", Team { ..team_named("Jay"), founder_id })
-  db.memberships.put("ed", "jay")
+  db.memberships.put("ed", newest_in("jay"))
 }
 
 test "a team takes no name that looks like another's" {

@@ -37,7 +37,7 @@ export mutation start(user: User, edit db: State, edit tx: Tx, profile: Profile)
     founder_id: user.id,
   })
 
-  db.memberships.insert(user.id, id)
+  db.add_member(id, user.id)
   db.requests.remove(user.id)
   id
 }

@@ -6,11 +6,12 @@ import server/scenarios { TestClient, anonymous, checkpoint, start }
 import ./account { mailed_code, signed_in }
 import ./catalog { entry_named }
 import ./main { play_on }
+import ./membership { bring_in, lead_of }
 import ./proposals
 import ./reset
 import ./state { Details, Profile, Wording }
 import ./teams
-import ./teams { TestTeam }
+import ./teams { leave_team, TestTeam }
 
 with scenarios
 
@@ -131,5 +132,21 @@ test "a saved account that couldn't join today resets its password and signs in"
     code = mailed_code("ann+2", since, domain: "other.example")
     anonymous().send(Server.reset.set_password(code, "another-password"))
     anonymous().send(Server.account.sign_in("ann+2@other.example", "another-password"))
+  })
+}
+
+// The accounts were created from Ann to Fay. Cy started the first team and let in Bo and Ann. Di
+// started the second, let in Fay and Ed, and left.
+test "a saved team's founder leads it, and then its other members, ahead of any who join later" {
+  play_on_old_data(() => {
+    (first, second) = (old_team("ann"), old_team("fay"))
+    expect lead_of(first) == "cy" and lead_of(second) == "ed"
+    bring_in(second, returning("di"))
+    leave_team(returning("ed"), second.id)
+    cy = returning("cy")
+    leave_team(cy, first.id)
+    bring_in(first, cy)
+    start([])
+    expect lead_of(first) == "ann" and lead_of(second) == "fay"
   })
 }

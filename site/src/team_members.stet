@@ -4,11 +4,12 @@ import calls
 import icons { Icon }
 import router
 import widgets/dialog
+import ../../share/naming
 import ../../src/account { Me }
-import ../../src/membership { Applicant }
+import ../../src/membership { Applicant, Lead }
 import ../../src/teams { ListedTeam, Member, Roster }
 
-pub view Members(team: ListedTeam, applicants: List<Applicant>, me: Me) {
+pub view Members(team: ListedTeam, lead: Lead?, applicants: List<Applicant>, me: Me) {
   live roster = team.roster
 
   <aside class="card stack" aria-label="Members">
@@ -18,7 +19,8 @@ pub view Members(team: ListedTeam, applicants: List<Applicant>, me: Me) {
       for member in @roster.members {
         <li>
           <Avatar name={member.name}/>
-          <div>{member.name}</div>
+          <div>{naming.shown(member.name)}</div>
+          if member.id == lead?.id { <span class="badge primary lead">"Lead"</span> }
           if team.may_act and member.id != me.id {
             <RemoveButton team_id={@roster.id} member={member}/>
           }

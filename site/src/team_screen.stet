@@ -17,6 +17,7 @@ view TeamScreen(id: Text) at "/teams/{id}" in Shell {
   live me = await Server.account.me()
   live team = await Server.teams.get(id)
   live applicants = await Server.membership.applicants(id)
+  live lead = await Server.membership.lead(id)
   live holdings = await Server.overview.of_team(id)
   var is_editing = false
 
@@ -44,7 +45,7 @@ view TeamScreen(id: Text) at "/teams/{id}" in Shell {
       }
       for holding in @holdings key holding.kind.id { <HoldingRow holding={holding}/> }
     </div>
-    <Members team={@team} applicants={@applicants} me={@me}/>
+    <Members team={@team} lead={@lead} applicants={@applicants} me={@me}/>
   </div>
 }
 
