@@ -2,7 +2,10 @@
 // Everyone who is signed in may read the register, and a keeper's exports take `Staff`.
 import calls
 import server/backend { User }
+import server/members
 import server/private_rows { Private }
+import ../share/naming
+import ./account
 import ./roles { Role }
 import ./state { Component, JoinRequest, Proposal, State, Team }
 
@@ -38,6 +41,14 @@ pub fn own_team(db: State, user: User, team_id: Str) -> ignorable Team {
 
 pub fn may_act_for(db: State, user: User, team_id: Str) -> Bool {
   is_member(db, user, team_id) and db.is_active(team_id)
+}
+
+// Call `own_team` first, which gives an outsider their own answer.
+pub fn check_leads(db: State, accounts: members.Members, user: User, team_id: Str) {
+  lead_id = db.lead_id(accounts, team_id)
+  if lead_id == user.id { return }
+  lead = naming.shown(account.name_of(db, lead_id else ""))
+  fail calls.forbidden("Only your team's lead can do that. Ask {lead}.")
 }
 
 pub fn component(db: State, id: Str) -> Component {

@@ -110,9 +110,10 @@ export mutation update(
 }
 
 // A team that has no components of a kind has nothing to have switched from.
-export mutation remove(user: User, edit db: State, seen: Seen<Registered>) {
+export mutation remove(user: User, edit db: State, edit tx: Tx, seen: Seen<Registered>) {
   id = seen.value.id
   saved = access.own_component(db, user, id)
+  access.check_leads(db, tx.members, user, saved.team_id)
   seen.check_unchanged(Registered { id, details: saved.details })
   db.components.remove(id)
   if not db.has_component_of(saved.team_id, saved.kind_id) {

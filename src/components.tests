@@ -98,7 +98,7 @@ test "a teammate's edit isn't overwritten or removed from a screen that's behind
     renaming =
       Server.components.update(id, Edit.of(seen.details, Details { ..seen.details, name: "Trips" }))
     expect ann.send(renaming) fails e and e.code == "changed_elsewhere"
-    expect ann.send(Server.components.remove(Seen.of(seen))) fails e
+    expect wren.student.send(Server.components.remove(Seen.of(seen))) fails e
       and e.code == "changed_elsewhere"
     expect saved(ann, id).details == more
   })
@@ -173,7 +173,7 @@ test "a team registers up to 100 components, and then has to remove one first" {
     _ = otter.build("Booking", ["Dark mode"])
     renamed = Details { ..first.details, name: "Trips" }
     _ = ann.send(Server.components.update(first.id, Edit.of(first.details, renamed)))
-    ann.send(Server.components.remove(Seen.of(saved(ann, first.id))))
+    wren.student.send(Server.components.remove(Seen.of(saved(ann, first.id))))
     _ = ann.send(registering)
   })
 }

@@ -54,12 +54,19 @@ export mutation turn_down(user: User, edit db: State, team_id: Text, person_id: 
   close_request(edit db, user, team_id, person_id)
 }
 
-export mutation remove_teammate(user: User, edit db: State, team_id: Text, person_id: Text) {
+export mutation remove_teammate(
+  user: User,
+  edit db: State,
+  edit tx: Tx,
+  team_id: Text,
+  person_id: Text,
+) {
   access.own_team(db, user, team_id)
   if person_id == user.id {
     fail calls.invalid("To take yourself out, choose “Leave team”.")
   }
 
+  access.check_leads(db, tx.members, user, team_id)
   if db.memberships.get(person_id)?.team_id != team_id {
     fail calls.not_found("They've already left.")
   }

@@ -1,14 +1,18 @@
-import calls { Seen }
+import calls { Edit, Seen }
 import tasks
 import test_tabs { BrowserTab, css }
-import server/scenarios { TestClient, becomes_true }
+import server/scenarios { Reply, TestClient, becomes_true }
 import ./account { joined, signed_in }
-import ./catalog { keeper }
+import ./catalog { entry_named, keeper }
+import ./components
 import ./main { play }
 import ./people
-import ./state { Profile }
+import ./state { Details, Profile }
+import ./switching
+import ./switching { declaring }
 import ./teams
 import ./teams { leave_team, new_team, TestTeam }
+import ./versions { publish_as }
 
 with scenarios
 
@@ -95,7 +99,7 @@ test "someone who is in a team can't ask to join another" {
   })
 }
 
-test "when two teammates remove each other at once, one of them is left" {
+test "when two teammates remove each other at once, the lead is left" {
   play(() => {
     simulate(only: [], () => {
       wren = new_team("Wren")
@@ -105,7 +109,7 @@ test "when two teammates remove each other at once, one of them is left" {
         2,
         i => pair[i].post_call(Server.membership.remove_teammate(wren.id, ids[1 - i])),
       )
-      expect pair[0].send(Server.teams.get(wren.id)).roster.members.size == 1
+      expect pair[0].send(Server.teams.get(wren.id)).roster.members.map(it => it.name) == ["wren"]
     })
   })
 }
@@ -151,4 +155,91 @@ test "whoever has been in a team longest leads it, unless they're disabled" with
 
 fn expect_lead(tab: BrowserTab, name: Str) {
   expect becomes_true(15s, () => tab.texts(css(".members li:has(.lead) div")) == [name])
+}
+
+fn removing(client: TestClient, component_id: Str) -> Reply {
+  seen = client.send(Server.components.get(component_id)).component
+  client.post_call(Server.components.remove(Seen.of(seen)))
+}
+
+test "only the lead takes a teammate out or removes a component, and any member does the rest" {
+  play(() => {
+    (wren, kim) = (new_team("Wren"), keeper())
+    (ann, bo, cy) = (copy wren.student, new_teammate(wren, "bo"), new_teammate(wren, "cy"))
+    as_bo = TestTeam { id: wren.id, student: bo }
+    ids = [wren.build("Trip dates", ["Date ranges"]), as_bo.build("Alarm", ["Time of day"])]
+    for (client, why) in [
+      (copy bo, "Only your team's lead can do that. Ask wren."),
+      (copy kim, "Only a member of that team can do that."),
+    ] {
+      for person_id in [id_of(ann), id_of(cy)] {
+        expect client.send(Server.membership.remove_teammate(wren.id, person_id)) fails e
+          and e.message == why
+      }
+
+      for id in ids { expect removing(client, id).text_at("message") == why }
+    }
+
+    saved = bo.send(Server.components.get(ids[0])).component.details
+    _ = bo.send(Server.components.update(ids[0], Edit.of(saved, Details {
+      ..saved,
+      name: "Trips",
+    })))
+
+    (picker, time) = (entry_named(bo, "Date picker"), entry_named(bo, "Time of day"))
+    bo.send(Server.switching.set_need(wren.id, picker.id, time.id, false))
+    publish_as(kim, ["Date ranges"])
+    bo.send(declaring(as_bo))
+    _ = new_teammate(as_bo, "di")
+    leave_team(bo, wren.id)
+
+    ann.send(Server.membership.remove_teammate(wren.id, id_of(cy)))
+    expect removing(ann, ids[1]).status() == 200
+    expect ann.send(Server.teams.get(wren.id)).roster.members.map(it => it.name) == ["di", "wren"]
+  })
+}
+
+test "other members are told whom to ask, and are offered the same once they lead" with test_tabs {
+  play(() => {
+    (wren, kim) = (new_team("Wren"), keeper())
+    (id, bo, _) = (
+      wren.build("Trip dates", ["Date ranges"]),
+      new_teammate(wren, "bo"),
+      new_teammate(wren, "cy"),
+    )
+    (team, component) = (bo.open_tab("/teams/{wren.id}"), bo.open_tab("/components/{id}"))
+    expect team.is_visible("To take someone out or remove a component, ask wren.")
+    expect team.count(css(".members button")) == 0
+    expect component.is_visible("To remove it, ask wren, who leads your team.")
+    expect component.is_visible("Edit") and not component.is_visible("Remove")
+
+    kim.send(Server.people.set_disabled(id_of(wren.student), true))
+    expect becomes_true(15s, () => team.is_visible("Remove cy") and component.is_visible("Remove"))
+    expect not team.screen().contains(", ask ") and not component.screen().contains(", ask ")
+    team.click("Remove cy")
+    team.click("Remove")
+    component.click("Remove")
+    component.click("Remove it")
+    expect component.texts(css(".members li div")) == ["bo", "wren"]
+    expect component.is_visible("No components have been registered yet.")
+  })
+}
+
+test "a stand-in's removal that races the lead's being enabled is saved whole or refused" {
+  play(() => {
+    (wren, kim) = (new_team("Wren"), keeper())
+    (lead_id, bo) = (id_of(wren.student), new_teammate(wren, "bo"))
+    kim.send(Server.people.set_disabled(lead_id, true))
+    simulate(only: [], () => {
+      replies = tasks.map_index(2, i => if i == 0 {
+        bo.post_call(Server.membership.remove_teammate(wren.id, lead_id))
+      } else {
+        kim.post_call(Server.people.set_disabled(lead_id, false))
+      })
+
+      expect replies[0].status() == 200 or replies[0].contains("Ask wren.")
+      expect lead_of(TestTeam { id: wren.id, student: bo })
+        == if replies[0].status() == 200 { "bo" } else { "wren" }
+    })
+  })
 }

@@ -78,6 +78,12 @@ pub State is saved_state.Stored {
       tx.keeps_rule("one account can't fill the register", stays_in_bounds(before, after, user_id))
     proved require kept_bounds
 
+    kept_lead = tx.keeps_rule(
+      "only a team's lead takes someone else out, or removes a component",
+      only_lead_removes(before, after, tx.members, user_id),
+    )
+    proved require kept_lead
+
     kept_order = tx.keeps_rule("nobody gets ahead of a teammate", seniority_is_kept(before, after))
     proved require kept_order
 
@@ -233,6 +239,17 @@ fn members_change_by_right(before: State, after: State, user_id: Str) -> Bool {
     is_let_in = acts_for(before, user_id, team_id) and before.asked_team_id(person_id) == team_id
     was is none and (is_founder or is_let_in)
   })
+}
+
+fn only_lead_removes(before: State, after: State, accounts: members.Members, user_id: Str) -> Bool {
+  after.memberships.all_changes(before.memberships, (person_id, was, now) => {
+    team_id = was?.team_id else return true
+    now?.team_id == team_id or person_id == user_id or before.lead_id(accounts, team_id) == user_id
+  })
+    and after.components.all_changes(before.components, (_, was, now) => {
+      team_id = was?.team_id else return true
+      now?.team_id == team_id or before.lead_id(accounts, team_id) == user_id
+    })
 }
 
 // Whoever joins comes after all who were there. The founder is what settles a tie.

@@ -138,6 +138,14 @@ test "a team decides who is in it" {
   expect broken_by("cy", db => db.memberships.put("fay", newest_in("moth"))) == rule
 }
 
+test "only a team's lead takes someone else out, or removes a component" {
+  rule = "only a team's lead takes someone else out, or removes a component"
+  expect is_allowed("ann", db => db.memberships.remove(each("ann", "amy")))
+  expect is_allowed("amy", db => db.memberships.remove("amy"))
+  expect broken_by("amy", db => db.memberships.remove("ann")) == rule
+  expect broken_by("amy", db => db.components.remove("trip")) == rule
+}
+
 test "nobody gets ahead of a teammate" {
   rule = "nobody gets ahead of a teammate"
   early = Membership { team_id: "wren", arrival: each(0, 1, 2) }
@@ -186,7 +194,8 @@ test "a team that everyone has left is archived" {
 
 test "only a team can change its components and its needs" {
   rule = "only a team can change its components and its needs"
-  expect is_allowed("amy", db => db.components.remove("trip"))
+  expect is_allowed("ann", db => db.components.remove("trip"))
+  expect is_allowed("amy", db => db.components.put("trip", wrens("picker", ["time"])))
   expect is_allowed("bo", db => db.components.put("new", picker_by("otter")))
   expect broken_by("cy", db => db.components.put("new", picker_by("moth"))) == rule
   expect broken_by("ann", db => db.components.put("trip", picker_by("otter"))) == rule

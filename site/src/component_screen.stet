@@ -5,14 +5,19 @@ import router
 import widgets/dialog
 import widgets/relative_time { RelativeTime }
 import ../../share/naming
+import ../../src/account
 import ../../src/catalog { Entry }
 import ../../src/components { ComponentPage }
+import ../../src/membership
 import ../../src/state { Details }
 import ./layout { Shell }
 import ./parts { Chips, KindHeading, OutsideLink }
 
 view ComponentScreen(id: Text) at "/components/{id}" in Shell {
   live page = await Server.components.get(id)
+  live me = await Server.account.me()
+  live lead_reply = Server.membership.lead(@page.team_id)
+  live lead = @lead_reply else none
   live details = @page.component.details
 
   <title>{@details.name}</title>
@@ -22,7 +27,7 @@ view ComponentScreen(id: Text) at "/components/{id}" in Shell {
     subtitle="{@page.kind.name} by {naming.shown(@page.team_name)}"
   >
     if @page.may_change {
-      <RemoveButton page={@page}/>
+      if @lead?.id == @me.id { <RemoveButton page={@page}/> }
       <a class="button" href="/components/{id}/edit"><Icon name={icons.pencil}/>"Edit"</a>
     }
   </KindHeading>
@@ -41,6 +46,9 @@ view ComponentScreen(id: Text) at "/components/{id}" in Shell {
         "Built by " <a href="/teams/{@page.team_id}">{naming.shown(@page.team_name)}</a>
         ". Last changed by {@page.editor} " <RelativeTime at={@page.edited_at} is_past={true}/> "."
       </p>
+      if @page.may_change and @lead is some(lead) and lead.id != @me.id {
+        <p class="muted">"To remove it, ask {naming.shown(lead.name)}, who leads your team."</p>
+      }
     </aside>
   </div>
 }

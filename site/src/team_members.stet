@@ -21,12 +21,15 @@ pub view Members(team: ListedTeam, lead: Lead?, applicants: List<Applicant>, me:
           <Avatar name={member.name}/>
           <div>{naming.shown(member.name)}</div>
           if member.id == lead?.id { <span class="badge primary lead">"Lead"</span> }
-          if team.may_act and member.id != me.id {
+          if team.may_act and lead?.id == me.id and member.id != me.id {
             <RemoveButton team_id={@roster.id} member={member}/>
           }
         </li>
       }
     </ul>
+    if team.may_act and lead is some(it) and it.id != me.id {
+      <p class="muted">"To take someone out or remove a component, ask {naming.shown(it.name)}."</p>
+    }
     for applicant in applicants { <Request team_id={@roster.id} applicant={applicant}/> }
     if team.is_mine {
       <LeaveButton roster={@roster}/>
