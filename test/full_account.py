@@ -50,6 +50,8 @@ def fill_and_read():
     assert call("overview/get")["kinds"][0]["component_count"] == 100
     assert len(call("overview/of_team", team_id=team_id)[0]["components"]) == 100
     assert [len(call(it + "/list")) for it in ["components", "teams", "proposals"]] == [100, 20, 50]
+    assert len(call("catalog/fixed_abilities")) == len(ticks)
+    assert call("membership/lead", team_id=team_id)["name"] == "Admin"
     builds = call("survey/get", kind_id=kind_id)["builds"]
     call(
         "versions/publish",
@@ -60,6 +62,7 @@ def fill_and_read():
 
 with tempfile.TemporaryDirectory() as folder:
     settings = {"DATA": folder + "/data", "ADMIN_EMAIL": EMAIL, "ADMIN_PASSWORD": PASSWORD}
+    settings["JOIN_DOMAINS"] = "school.example"  # The admin is added whatever this says.
     server = subprocess.Popen([os.environ["PROGRAM"]], env=os.environ | settings)
     try:
         wait_until_listening()
