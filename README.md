@@ -13,17 +13,24 @@ Open http://127.0.0.1:8081. Students create their own accounts, with a code that
     stet test --thorough --scripts
     stet accept    # after a change to the saved types
 
+## Limits to know about
+- An ability's name and description are fixed while any component has it, even an archived team's, and for good once a version has it. That goes for a typo too, since the app can't tell one from a new meaning. A kind can always be reworded.
+- Names are compared without regard to case, invisible characters or how their words are spaced. Similar letters from different alphabets, such as a Latin and a Cyrillic "a", stay different. So does a name that's typed backward and turned round by a direction mark.
+- An address with a "+" can't create its own account, and JOIN_DOMAINS can keep joining to the school's domains. Someone with several real addresses can still be counted several times, until a keeper archives those teams.
+
 ## What's proved, and what's only tested
 Proved for every change that the server can make (src/rules.stet), and checked again as each is saved:
 - Only a team's own members change its components and its needs, or declare or take back its switch, which is saved in the name of whoever declared it. An archived team can do none of that, and can't describe itself, let anyone in or take a teammate out.
+- Nobody but a team's lead takes someone else out of it, or removes one of its components. The lead is a member whose account isn't disabled, and no such member has been in the team longer. Whoever joins comes after all who were there, and nobody's place changes.
+- No team is started, renamed or restored under a name that compares the same as another active team's. How names are compared is only tested.
 - A team switches only to the latest version, and only when it has a component of that kind and is ready. The switch goes when its last such component does.
 - Nobody gets into a team unless they started it, or asked and were let in by a member. Unless a team is archived, a request to it is ended only by its asker or by that team. A team that everyone has left isn't left active. Only a keeper archives a team that still has members, or restores one.
 - After the first start, only a keeper changes the common list. Only a keeper publishes. A version takes the next number, keeps its abilities and is never removed.
-- A component or a version has at least one ability, and each is on the common list for its kind. A component or an ability keeps its kind, and nothing that's in use leaves the list.
+- A component or a version has at least one ability, and each is on the common list for its kind. A component or an ability keeps its kind, and nothing that's in use leaves the list. While a component or a version has an ability, its name and description don't change.
 - A proposal's words and its author never change, and only a keeper declines one.
 - No addition takes a team past 100 components, or a person past 50 proposals or past 20 teams that they started. Teams that were saved without a founder count for nobody.
 
-Those say what can't be saved, so a server that refused everything would keep them too. They're about which abilities are ticked, and not their wording, which a keeper can change under a team or a version. They cover this release's changes. Rows that another release saved are only checked, as this one starts, against `State.invariants`.
+Those say what can't be saved, so a server that refused everything would keep them too. They cover this release's changes. Rows that another release saved are only checked, as this one starts, against `State.invariants`.
 
 Proved from the saved rows to a query's reply, whenever it gives one (src/meaning.stet defines the words):
 - The latest version is the kind's own with the highest number, and a kind's screen is sent that one first.
@@ -34,18 +41,22 @@ Proved from the saved rows to a query's reply, whenever it gives one (src/meanin
 
 Proved of "We need it" and "We can do without it": they set that one mark, on each of the team's components of that kind that has the ability, and change no other tick or mark.
 
+Proved of joining: a code is asked for or used only once its address has passed the joining rules. Those pass exactly the addresses with no "+" before the "@" that are at one of the given domains, if there are any. That the domains are JOIN_DOMAINS's is only tested. package.stet forbids the library's other ways to sign up, apart from invitations and ADMIN_EMAIL.
+
 Proved of what's private:
 - The list of proposals has a declined one only for its author. Its reason makes no difference to anyone else's list or `account.me`, which are the two queries that read proposals (src/privacy.stet).
 - Only the team that was asked can look inside a request to join, which has an email address. Anyone else gets an empty list of applicants.
 
-Checked on every change, and not proved: only a keeper sets someone else's name.
+Checked on every change, and not proved: only a keeper sets someone else's name, and a new name has something visible in it.
 
 Only tested:
 - That a valid call is accepted, and, apart from those two buttons, that it saves what was asked for.
 - All that the screens make of a reply. The keeper's forecast uses the proved `fit.compare`, but what the page passes to it is only tested.
-- That no other reply or refusal gives away an email address, a request to join or why a proposal was declined. Outsiders try every query and mutation (src/access.tests), but timing and mail aren't compared.
+- That no other reply or refusal gives away an email address, a request to join or why a proposal was declined. Outsiders try every query and mutation (src/access.tests), but timing and mail aren't compared, and `account.choose_name` is only ever refused there.
 - That the screens' queries and publishing still work after one account has saved all that it may (test/full_account.py, which needs Python 3.9), and that archiving a team relieves them of its components.
-- Signing in, roles, that names don't clash, and the rest of NOTES.md.
+- That the last release's data opens, with its look-alike and blank names, its accounts and the order of its teams' members (src/upgrade.tests).
+- Which abilities the common list shows as fixed, and whom a screen shows as lead.
+- Signing in, roles, that names on the common list don't clash, and the rest of NOTES.md.
 - That a form keeps what's typed in it while others work.
 - Screens that are out of date, lost replies, crashes, and people acting at once, in about ten orders for each race.
 
@@ -66,4 +77,5 @@ For a hosting service, run `stet release --verify --target x86_64-linux-gnu` and
 - STET_BEHIND_PROXY=https says that a proxy in front of it handles TLS. With no proxy, as on a local network, set it to `none`. Passwords and cookies then travel unencrypted.
 - DATA is the folder that it saves in, which has to be on a disk that lasts. After the first start, set DATA_THERE=1, so that it won't start empty if that disk is missing. Back it up with `out/backup --from FOLDER --to NEW_FOLDER`, and never with cp.
 - ADMIN_EMAIL and ADMIN_PASSWORD add an admin. Use an address that's yours, since its mail can reset the password. If no admin can sign in, a new address adds another.
+- JOIN_DOMAINS lists the school's mail domains, separated by commas, such as school.example,alumni.example. Only an address at exactly one of them can then create its own account, so list each subdomain too. If it's unset or empty, any domain can. A keeper can invite any address, and ADMIN_EMAIL may be any.
 - Nobody can join until mail is set up. SMTP is the mail relay's HOST:PORT, or `log` to print each mail, and SMTP_LOGIN is user:password@HOST if it needs a login. MAIL_FROM is the sender's address, and SITE_URL is where a mail's links lead.
