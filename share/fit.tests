@@ -1,12 +1,26 @@
-test "a team's components are taken together, and another team's are left out" {
-  builds = [
-    Build { team_id: "wren", abilities: ["ranges", "time", "dark"], spare: ["time", "dark"] },
-    Build { team_id: "otter", abilities: ["typed", "touch"] },
-    Build { team_id: "wren", abilities: ["time", "dark", "ranges"], spare: ["dark"] },
-  ]
+import ./needs { Build, Shared }
 
-  expect compare(builds, "wren", ["ranges", "touch"])
+const wren = Stake {
+  team_id: "wren",
+  builds: [
+    Build { abilities: ["ranges", "time", "dark"], spare: ["time", "dark"] },
+    Build { abilities: ["time", "dark", "ranges"], spare: ["dark"] },
+  ],
+}
+
+test "a team's components are taken together" {
+  expect compare(wren, ["ranges", "touch"])
     == Fit { kept: ["ranges"], missing: ["time"], given_up: ["dark"], gained: ["touch"] }
-  expect compare(builds, "wren", [])
+  expect compare(wren, [])
     == Fit { kept: [], missing: ["ranges", "time"], given_up: ["dark"], gained: [] }
+}
+
+test "what a team has from the version that it uses is kept or lost, and never gained" {
+  switched = Stake { ..wren, used: Shared { number: 1, abilities: ["ranges", "touch", "typed"] } }
+  expect compare(switched, ["ranges", "touch", "keys"]) == Fit {
+    kept: ["ranges", "touch"],
+    missing: ["time"],
+    given_up: ["dark", "typed"],
+    gained: ["keys"],
+  }
 }

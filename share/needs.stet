@@ -4,7 +4,13 @@
 pub const quorum = 3
 
 // One component. Its team needs each of its `abilities`, apart from those in `spare`.
-pub data Build { team_id: Text, abilities: List<Text>, spare: List<Text> = [] }
+pub data Build { abilities: List<Text>, spare: List<Text> = [] }
+
+// A version in the shared library.
+pub data Shared { number: Int, abilities: List<Text> }
+
+// All that one team has in one kind: its components, and the version that it uses.
+pub data Stake { team_id: Text, builds: List<Build> = [], used: Shared? = none }
 
 pub fn Build.needs(self, ability: Str) -> Bool {
   // The claims below rest on this function, so only this one would notice a mistake in it.
@@ -14,26 +20,35 @@ pub fn Build.needs(self, ability: Str) -> Bool {
   @abilities.has(ability) and not @spare.has(ability)
 }
 
-// It's a set, so a team is in it once, however many of its components need the ability.
-pub fn teams_needing(builds: [Build], ability: Str) -> Set<Text> {
+// An ability is needed if any of the team's components needs it, even if another could do without.
+pub fn Stake.needs(self, ability: Str) -> Bool { @builds.any(build => build.needs(ability)) }
+
+pub fn Stake.has_built(self, ability: Str) -> Bool {
+  @builds.any(build => build.abilities.has(ability))
+}
+
+pub fn Stake.takes_part(self) -> Bool { not @builds.is_empty() }
+
+// It's a set, so a team is in it once, however it needs the ability.
+pub fn teams_needing(stakes: [Stake], ability: Str) -> Set<Text> {
   claim every team_id: Text {
-    result.has(team_id) == any build in builds { build.team_id == team_id and build.needs(ability) }
+    result.has(team_id) == any stake in stakes { stake.team_id == team_id and stake.needs(ability) }
   }
 
   var teams = Set<Text>()
-  for build in builds {
-    if build.needs(ability) { teams.add(build.team_id) }
+  for stake in stakes {
+    if stake.needs(ability) { teams.add(stake.team_id) }
   }
 
   teams
 }
 
-pub fn is_suggested(builds: [Build], ability: Str) -> Bool {
-  claim result == three_teams_need(builds, ability)
+pub fn is_suggested(stakes: [Stake], ability: Str) -> Bool {
+  claim result == three_teams_need(stakes, ability)
 
-  teams = teams_needing(builds, ability)
-  prove every build in builds {
-    if build.needs(ability) { teams.has(build.team_id) }
+  teams = teams_needing(stakes, ability)
+  prove every stake in stakes {
+    if stake.needs(ability) { teams.has(stake.team_id) }
   }
 
   proof count_reaches_three(teams)
@@ -55,10 +70,10 @@ proof fn count_reaches_three(teams: Set<Text>) {
 }
 
 // The brief's rule, with no counting in it.
-spec fn three_teams_need(builds: [Build], ability: Str) -> Bool {
-  any a in builds {
-    any b in builds {
-      any c in builds {
+spec fn three_teams_need(stakes: [Stake], ability: Str) -> Bool {
+  any a in stakes {
+    any b in stakes {
+      any c in stakes {
         a.needs(ability)
           and b.needs(ability)
           and c.needs(ability)
@@ -71,27 +86,20 @@ spec fn three_teams_need(builds: [Build], ability: Str) -> Bool {
 }
 
 // No two teams can get their way by registering more components.
-pub proof fn two_teams_are_never_enough(builds: [Build], ability: Str, one: Text, other: Text) {
-  require every build in builds {
-    if build.needs(ability) { build.team_id == one or build.team_id == other }
+pub proof fn two_teams_are_never_enough(stakes: [Stake], ability: Str, one: Text, other: Text) {
+  require every stake in stakes {
+    if stake.needs(ability) { stake.team_id == one or stake.team_id == other }
   }
 
-  claim not is_suggested(builds, ability)
+  claim not is_suggested(stakes, ability)
 }
 
 pub type Use = absent | spare | needed
 
-// An ability is needed if any of the team's components needs it, even if another could do without.
-pub fn use_by(builds: [Build], team_id: Str, ability: Str) -> Use {
-  claim (result is :needed)
-    == any build in builds { build.team_id == team_id and build.needs(ability) }
-  claim (result is not :absent)
-    == any build in builds { build.team_id == team_id and build.abilities.has(ability) }
+pub fn Stake.use_of(self, ability: Str) -> Use {
+  claim (result is :needed) == any build in @builds { build.needs(ability) }
+  claim (result is not :absent) == any build in @builds { build.abilities.has(ability) }
 
-  if builds.any(build => build.team_id == team_id and build.needs(ability)) { return :needed }
-  if builds.any(build => build.team_id == team_id and build.abilities.has(ability)) {
-    :spare
-  } else {
-    :absent
-  }
+  if @needs(ability) { return :needed }
+  if @has_built(ability) { :spare } else { :absent }
 }

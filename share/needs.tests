@@ -1,18 +1,23 @@
-fn needing(team_id: Str) -> Build { Build { team_id, abilities: ["ranges"] } }
-fn sparing(team_id: Str) -> Build { Build { ..needing(team_id), spare: ["ranges"] } }
+const needing = Build { abilities: ["ranges"] }
+const sparing = Build { abilities: ["ranges"], spare: ["ranges"] }
+
+fn builder(team_id: Str) -> Stake { Stake { team_id, builds: [needing] } }
 
 test "it takes three different teams, in any order" {
   expect not is_suggested([], "ranges")
-  expect not is_suggested(["wren", "otter", "wren", "wren"].map(needing), "ranges")
-  three = ["wren", "otter", "wren", "moth"].map(needing)
+  expect not is_suggested(["wren", "otter", "wren", "wren"].map(builder), "ranges")
+  busy = Stake { team_id: "wren", builds: [needing, needing, needing] }
+  expect not is_suggested([busy, builder("otter")], "ranges")
+  three = ["wren", "otter", "wren", "moth"].map(builder)
   expect is_suggested(three, "ranges") and not is_suggested(three, "time")
 }
 
 test "a team that can do without an ability isn't counted, unless another of its components needs it" {
-  builds = [needing("wren"), needing("otter"), sparing("moth")].list()
-  expect not is_suggested(builds, "ranges") and use_by(builds, "moth", "ranges") is :spare
+  others = ["wren", "otter"].map(builder)
+  var moth = Stake { team_id: "moth", builds: [sparing] }
+  expect not is_suggested(others + [copy moth], "ranges") and moth.use_of("ranges") is :spare
 
-  more = builds + [needing("moth")]
-  expect is_suggested(more, "ranges") and use_by(more, "moth", "ranges") is :needed
-  expect use_by(more, "moth", "time") is :absent and use_by(more, "jay", "ranges") is :absent
+  moth.builds.push(needing)
+  expect is_suggested(others + [copy moth], "ranges") and moth.use_of("ranges") is :needed
+  expect moth.use_of("time") is :absent and Stake { team_id: "jay" }.use_of("ranges") is :absent
 }

@@ -77,6 +77,32 @@ pub spec fn State.latest_has(self, kind_id: Str, ability_id: Str) -> Bool {
     and latest.abilities.has(ability_id)
 }
 
+// Whether the team uses a version that has the ability.
+pub spec fn State.used_has(self, team_id: Str, kind_id: Str, ability_id: Str) -> Bool {
+  @switches.row((kind_id, team_id)) is some(switch)
+    and @versions.row((kind_id, switch.number)) is some(used)
+    and used.abilities.has(ability_id)
+}
+
+// It says just what its team needs, has built and uses.
+pub spec fn State.is_true_stake(self, stake: Stake, kind_id: Str) -> Bool {
+  team_id = stake.team_id
+  stake.takes_part() == @has_one(team_id, kind_id)
+    and stake.used?.number == @switches.row((kind_id, team_id))?.number
+    and every id: Text {
+      stake.needs(id) == @has_need(team_id, kind_id, id)
+        and stake.has_built(id) == @has_built(team_id, kind_id, id)
+        and (stake.used is some(used) and used.abilities.has(id)) == @used_has(team_id, kind_id, id)
+    }
+}
+
+// There's a true stake for each active team that takes part in the kind, and for no other.
+pub spec fn State.are_true_stakes(self, stakes: [Stake], kind_id: Str) -> Bool {
+  (every stake in stakes { @is_true_stake(stake, kind_id) }) and every id: Text {
+    (any stake in stakes { stake.team_id == id }) == (@is_active(id) and @has_one(id, kind_id))
+  }
+}
+
 // Whether nothing that the team needs is missing from the version.
 spec fn State.covers(self, version: Version, team_id: Str, kind_id: Str) -> Bool {
   every _, saved in @components.contents() {
@@ -104,22 +130,19 @@ pub spec fn State.is_true_verdict(self, verdict: Verdict, team_id: Str, kind_id:
 // It has exactly what the team would lose, keep and gain by switching to the latest version.
 pub spec fn State.is_true_fit(self, told: Fit, team_id: Str, kind_id: Str) -> Bool {
   told.missing.all_distinct(id => id) and every id: Text {
-    is_built = @has_built(team_id, kind_id, id)
+    is_had = @has_today(team_id, kind_id, id)
     is_needed = @has_need(team_id, kind_id, id)
     is_offered = @latest_has(kind_id, id)
     told.missing.has(id) == (is_needed and not is_offered)
-      and told.given_up.has(id) == (is_built and not is_needed and not is_offered)
-      and told.kept.has(id) == (is_built and is_offered)
-      and told.gained.has(id) == (not is_built and is_offered)
+      and told.given_up.has(id) == (is_had and not is_needed and not is_offered)
+      and told.kept.has(id) == (is_had and is_offered)
+      and told.gained.has(id) == (not is_had and is_offered)
   }
 }
 
 // Whether the team has the ability today, in a component of its own or in the version that it uses.
 pub spec fn State.has_today(self, team_id: Str, kind_id: Str, ability_id: Str) -> Bool {
-  @has_built(team_id, kind_id, ability_id)
-    or (@switches.row((kind_id, team_id)) is some(switch)
-      and @versions.row((kind_id, switch.number)) is some(used)
-      and used.abilities.has(ability_id))
+  @has_built(team_id, kind_id, ability_id) or @used_has(team_id, kind_id, ability_id)
 }
 
 // A team is told of all that it has today and the latest version lacks, and of no other loss.
@@ -130,9 +153,7 @@ pub spec fn State.tells_every_loss(self, told: Standing, team_id: Str, kind_id: 
 }
 
 pub spec fn is_told_lost(told: Standing, ability_id: Str) -> Bool {
-  told.fit.missing.has(ability_id)
-    or told.fit.given_up.has(ability_id)
-    or told.dropped.has(ability_id)
+  told.fit.missing.has(ability_id) or told.fit.given_up.has(ability_id)
 }
 
 // Whether the person is in the team, and their account isn't disabled.

@@ -51,7 +51,7 @@ fn card(found: Survey, own_team_id: Text?) -> KindCard {
   published = found.versions.first()?.abilities else []
   KindCard {
     kind: found.kind,
-    component_count: found.builds.size,
+    component_count: found.stakes.sum(stake => stake.builds.size),
     latest_number: found.versions.first()?.number else 0,
     unpublished: found.abilities
       .filter(it => it.is_suggested and not published.has(it.id))

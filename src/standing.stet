@@ -2,9 +2,8 @@
 // itself, so it can't fall behind a change of needs or a new version.
 part of state
 
-// `switch` may be to an earlier version than the one that `verdict` and `fit` are about. `dropped`
-// has what the team gets only from that version, and would lose by moving to the latest.
-pub data Standing { verdict: Verdict, fit: Fit, switch: Declaration?, dropped: List<Text> }
+// `switch` may be to an earlier version than the one that `verdict` and `fit` are about.
+pub data Standing { verdict: Verdict, fit: Fit, switch: Declaration? }
 
 pub data Declaration { number: Int, declarer: Text, declared_at: Moment }
 
@@ -17,12 +16,11 @@ pub fn State.standing(self, team_id: Str, kind_id: Str) -> Standing {
   number = @latest_number(kind_id)
   (latest, switch) = (@versions.get((kind_id, number)), @switches.get((kind_id, team_id)))
   offered = latest?.abilities else []
-  compared = fit.compare(@builds_by(team_id, kind_id), team_id, offered)
+  compared = fit.compare(@stake(team_id, kind_id), offered)
   prove if compared.missing.first() is some(id) and latest is some(version) {
     @has_need(team_id, kind_id, id) and not version.abilities.has(id)
   }
 
-  in_use = if switch is some(it) { @versions.get((kind_id, it.number)) } else { none }
   Standing {
     verdict: fit.verdict(
       is_published: latest is not none,
@@ -35,9 +33,6 @@ pub fn State.standing(self, team_id: Str, kind_id: Str) -> Standing {
       declarer: @names.get(it.declarer_id) else "",
       declared_at: it.declared_at,
     }),
-    dropped: (in_use?.abilities else []).filter(id => {
-      not offered.has(id) and not compared.missing.has(id) and not compared.given_up.has(id)
-    }),
   }
 }
 
@@ -47,7 +42,18 @@ pub fn State.has_component_of(self, team_id: Str, kind_id: Str) -> Bool {
   @components.all_with_key(it => it.team, team_id).values().any(saved => saved.kind_id == kind_id)
 }
 
-pub fn State.builds_by(self, team_id: Str, kind_id: Str) -> List<Build> {
+pub fn State.stake(self, team_id: Str, kind_id: Str) -> Stake {
+  claim result.team_id == team_id and @is_true_stake(result, kind_id)
+
+  used = @switches.get((kind_id, team_id)).map(switch => Shared {
+    number: switch.number,
+    abilities: @versions.get((kind_id, switch.number))?.abilities else [],
+  })
+
+  Stake { team_id, builds: @builds_by(team_id, kind_id), used }
+}
+
+fn State.builds_by(self, team_id: Str, kind_id: Str) -> List<Build> {
   claim every _, saved in @components.contents() {
     if saved.team_id == team_id and saved.kind_id == kind_id { result.has(saved.build()) }
   }
@@ -63,22 +69,14 @@ pub fn State.builds_by(self, team_id: Str, kind_id: Str) -> List<Build> {
   of_team.filter(saved => saved.kind_id == kind_id).map(saved => saved.build())
 }
 
-// The components that count for a kind, which are those of the teams that aren't archived.
-pub fn State.builds(self, kind_id: Str) -> List<Build> {
-  claim every _, saved in @components.contents() {
-    if saved.kind_id == kind_id and @is_active(saved.team_id) { result.has(saved.build()) }
-  }
+// The stakes that count for a kind, which are those of the active teams that take part in it.
+pub fn State.stakes(self, kind_id: Str) -> List<Stake> {
+  claim @are_true_stakes(result, kind_id)
 
-  claim every build in result {
-    @is_active(build.team_id) and any _, saved in @components.contents() {
-      saved.kind_id == kind_id and saved.build() == build
-    }
-  }
-
-  // Going team by team means that an archived team's components are never read.
+  // Going team by team means that an archived team's rows are never read.
   active_ids = @teams.all().keys().filter(id => @is_active(id))
   prove every id: Text { active_ids.has(id) == @is_active(id) }
-  active_ids.flat_map(id => @builds_by(id, kind_id))
+  active_ids.map(id => @stake(id, kind_id)).filter(stake => stake.takes_part())
 }
 
 // It's 0 until a version has been published.

@@ -13,7 +13,7 @@ import ../share/fit
 import ../share/fit { Fit, Verdict }
 import ../share/links
 import ../share/naming
-import ../share/needs { Build }
+import ../share/needs { Build, Shared, Stake }
 import ./roles { Role }
 
 // A form shows the message that follows each `where`. Saved names have to fit these types, and some
@@ -132,11 +132,9 @@ pub data Component {
 }
 
 pub fn Component.build(self) -> Build {
-  claim result.team_id == @team_id
-    and result.abilities == @details.abilities
-    and result.spare == @details.spare
+  claim result.abilities == @details.abilities and result.spare == @details.spare
 
-  Build { team_id: @team_id, abilities: @details.abilities, spare: @details.spare }
+  Build { abilities: @details.abilities, spare: @details.spare }
 }
 
 pub data ComponentIndexes { team: store.Index<Text> }

@@ -2,7 +2,7 @@
 import unicode
 import server/backend { User }
 import ../share/needs
-import ../share/needs { Build }
+import ../share/needs { Stake }
 import ./access
 import ./catalog
 import ./catalog { KindSummary }
@@ -20,7 +20,7 @@ pub data Survey {
   kind: KindSummary,
   abilities: List<Demand>,    // All that can be ticked, with the most needed first.
   teams: List<SurveyedTeam>,  // Those that have built one.
-  builds: List<Build>,
+  stakes: List<Stake>,        // One for each of those teams.
   versions: List<Published>,  // The newest comes first.
 }
 
@@ -33,16 +33,16 @@ export query get(_user: User, db: State, kind_id: Text) -> Survey {
 pub fn of_kind(db: State, kind_id: Str) -> Survey {
   claim if succeeds { is_true_survey(db, result, kind_id) }
 
-  builds = db.builds(kind_id)
+  stakes = db.stakes(kind_id)
   abilities = catalog.abilities_for(db, kind_id).map(ability => Demand {
     id: ability.id,
     name: ability.wording.name,
     description: ability.wording.description,
-    team_count: needs.teams_needing(builds, ability.id).size,
-    is_suggested: needs.is_suggested(builds, ability.id),
+    team_count: needs.teams_needing(stakes, ability.id).size,
+    is_suggested: needs.is_suggested(stakes, ability.id),
   })
 
-  team_ids = Set.of(builds.map(build => build.team_id)).keys()
+  team_ids = Set.of(stakes.map(stake => stake.team_id)).keys()
   prove every id: Text {
     team_ids.has(id) == (db.is_active(id) and db.has_one(id, kind_id))
   }
@@ -64,7 +64,7 @@ pub fn of_kind(db: State, kind_id: Str) -> Survey {
     kind: catalog.summary(db, kind_id),
     abilities: abilities.sorted_by(ability => -ability.team_count),
     teams: teams.sorted_by(team => unicode.name_key(team.name)),
-    builds,
+    stakes,
     versions: versions.history(db, kind_id),
   }
 }
@@ -94,7 +94,7 @@ pub spec fn is_true_survey(db: State, survey: Survey, kind_id: Str) -> Bool {
   survey.kind.id == kind_id
     and has_true_demands(db, survey, kind_id)
     and has_true_standings(db, survey, kind_id)
-    and survey.builds == db.builds(kind_id)
+    and db.are_true_stakes(survey.stakes, kind_id)
     and versions.begins_with_latest(db, survey.versions, kind_id)
 }
 

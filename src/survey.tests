@@ -236,7 +236,7 @@ test "what an archived team has saved takes none of the memory that a request ma
   for i in 1..2_000 { db.components.insert("{i}", large) }
 
   found = tasks.isolated(limits: tasks.Limits { memory: 1 << 20 }, () => {
-    (of_kind(db, "picker").builds.size, db.is_in_use("dark"), db.is_in_use("slider"))
+    (of_kind(db, "picker").stakes.size, db.is_in_use("dark"), db.is_in_use("slider"))
   })
 
   expect found == (0, true, false)

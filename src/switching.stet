@@ -63,7 +63,7 @@ export mutation set_need(
   }
 
   access.own_team(db, user, team_id)
-  if not db.builds_by(team_id, kind_id).any(build => build.abilities.has(ability_id)) {
+  if not db.stake(team_id, kind_id).has_built(ability_id) {
     fail calls.invalid("None of your team's components has that ability any longer.")
   }
 

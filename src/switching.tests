@@ -5,6 +5,7 @@ import server/scenarios { TestClient, becomes_true, kill, start, wait }
 import ./account { signed_in }
 import ./catalog { entry_named, keeper }
 import ./components
+import ./components { chips }
 import ./main { play }
 import ./state { Standing }
 import ./survey { needed_losses, own_verdict, spare_losses, studio, Studio }
@@ -152,13 +153,15 @@ test "a team is told what a newer version takes from the one that it uses" with 
 
     tab = jay.student.open_tab("/kinds/{entry_named(kim, "Date picker").id}")
     expect own_verdict(tab) == "Ready to switch" and not tab.is_visible("You'd lose nothing.")
-    expect tab.is_visible("You'd lose, from version 1")
-    expect tab.texts(css(".standing .badge.danger")) == ["Keyboard control"]
+    expect spare_losses(tab) == ["Keyboard control"] and needed_losses(tab).is_empty()
+    expect tab.texts(chips("You keep")) == ["Date ranges"]
+    expect tab.texts(chips("You gain")) == ["Dark mode"]
     expect tab.texts(css(".standings tbody tr:has(a)"))
       == ["Jay Birthday Version 1 Ready to switch Nothing Keyboard control"]
 
     tab.click("We've switched to version 2")
-    expect tab.is_visible("You've lost nothing.")
+    expect tab.is_visible("You've lost nothing.") and tab.count(chips("You gain")) == 0
+    expect tab.texts(chips("You keep")) == ["Date ranges", "Dark mode"]
   })
 }
 
@@ -172,9 +175,15 @@ test "a switch that races a new version is never recorded against the one that l
         (copy kim, publishing(kim, ["Dark mode"])),
       ]
       replies = tasks.map_index(2, i => racers[i].0.post_call(racers[i].1))
+      has_switched = replies[0].status() == 200
+      if has_switched {
+        expect replies[1].text_at("code") == "changed_elsewhere"
+        publish_as(kim, ["Dark mode"])
+      }
+
       standing = standing_of(world.moth)
       expect standing.verdict is :blocked
-      expect standing.switch?.number == if replies[0].status() == 200 { some(1) } else { none }
+      expect standing.switch?.number == if has_switched { some(1) } else { none }
     })
   })
 }

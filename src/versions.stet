@@ -1,7 +1,7 @@
 // The shared versions, which a keeper publishes.
 import calls { Edit, Seen }
 import server/backend { Staff, Tx }
-import ../share/needs { Build }
+import ../share/needs { Stake }
 import ./account
 import ./catalog
 import ./state { Announcement, State, Version }
@@ -15,7 +15,7 @@ pub data Published {
 }
 
 // What a keeper had in front of them when they chose to publish.
-pub data Basis { kind_id: Text, latest_number: Int, builds: List<Build> }
+pub data Basis { kind_id: Text, latest_number: Int, stakes: List<Stake> }
 
 pub data Release { abilities: List<Text>, announcement: Announcement }
 
@@ -30,8 +30,8 @@ export mutation publish(
   _ = catalog.kind(db, kind_id)
   latest_number = db.latest_number(kind_id)
   seen.check_unchanged(
-    Basis { kind_id, latest_number, builds: db.builds(kind_id) },
-    message: "A team's needs or the latest version have changed. Look again, and then publish.",
+    Basis { kind_id, latest_number, stakes: db.stakes(kind_id) },
+    message: "A team's needs, its switch or the latest version have changed. Look again, and then publish.",
   )
 
   abilities = catalog.checked_ticks(db, kind_id, release.abilities)

@@ -7,6 +7,7 @@ import ./catalog { entry_named, ids_of, keeper }
 import ./components { chips }
 import ./main { play }
 import ./survey { studio }
+import ./switching { declaring }
 
 with scenarios
 
@@ -17,7 +18,7 @@ pub fn publishing(
   kind: Str = "Date picker",
 ) -> ExportCall<()> {
   seen = client.send(Server.survey.get(entry_named(client, kind).id))
-  basis = Basis { kind_id: seen.kind.id, latest_number: seen.versions.size, builds: seen.builds }
+  basis = Basis { kind_id: seen.kind.id, latest_number: seen.versions.size, stakes: seen.stakes }
   Server.versions.publish(Seen.of(basis), Release {
     abilities: ids_of(client, abilities),
     announcement: Announcement {},
@@ -109,6 +110,16 @@ test "a keeper doesn't publish on needs that have changed since they looked" {
     (world, kim) = (studio(), keeper())
     stale = publishing(kim, ["Date ranges"])
     _ = world.moth.build("Timer", ["Time of day"])
+    expect kim.send(stale) fails e and e.code == "changed_elsewhere"
+  })
+}
+
+test "a keeper doesn't publish on switches that have changed since they looked" {
+  play(() => {
+    (world, kim) = (studio(), keeper())
+    publish_as(kim, ["Date ranges"])
+    stale = publishing(kim, ["Dark mode"])
+    world.moth.student.send(declaring(world.moth))
     expect kim.send(stale) fails e and e.code == "changed_elsewhere"
   })
 }

@@ -52,10 +52,10 @@ def fill_and_read():
     assert [len(call(it + "/list")) for it in ["components", "teams", "proposals"]] == [100, 20, 50]
     assert len(call("catalog/fixed_abilities")) == len(ticks)
     assert call("membership/lead", team_id=team_id)["name"] == "Admin"
-    builds = call("survey/get", kind_id=kind_id)["builds"]
+    stakes = call("survey/get", kind_id=kind_id)["stakes"]
     call(
         "versions/publish",
-        seen={"kind_id": kind_id, "latest_number": 0, "builds": builds},
+        seen={"kind_id": kind_id, "latest_number": 0, "stakes": stakes},
         release={"abilities": ticks, "announcement": {"notes": "", "link": None}},
     )
 

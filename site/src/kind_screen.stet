@@ -12,7 +12,8 @@ import ./version_panel { History, VersionPanel }
 view KindScreen(id: Text) at "/kinds/{id}" in Shell {
   live me = await Server.account.me()
   live found = await Server.survey.get(id)
-  live built = @found.builds.size.with_noun("homemade component", "homemade components")
+  live built =
+    @found.stakes.sum(it => it.builds.size).with_noun("homemade component", "homemade components")
 
   <title>{@found.kind.name}</title>
   <KindHeading

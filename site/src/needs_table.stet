@@ -1,10 +1,9 @@
 // Which team needs which ability, with a column for each team.
 import fields
 import extra/data_table
-import ../../share/needs
 import ../../share/needs { quorum, Use }
 import ../../src/survey { Survey }
-import ./surveys { latest_number, published_ids }
+import ./surveys { latest_number, published_ids, stake_of }
 
 data AbilityRow { id: Text, name: Text, team_count: Int, is_suggested: Bool }
 
@@ -12,7 +11,7 @@ AbilityRow is fields.Fields
 
 pub view NeedsTable(survey: Survey, own_team_id: Text?) {
   live rows = survey.abilities
-    .filter(ability => survey.builds.any(build => build.abilities.has(ability.id)))
+    .filter(ability => survey.stakes.any(stake => stake.use_of(ability.id) is not :absent))
     .map(it => AbilityRow {
       id: it.id,
       name: it.name,
@@ -54,7 +53,7 @@ pub view NeedsTable(survey: Survey, own_team_id: Text?) {
           }
         }
         "team_count" => <Tally count={row.team_count}/>
-        else => <Mark usage={needs.use_by(survey.builds, field, row.id)}/>
+        else => <Mark usage={stake_of(survey, field).use_of(row.id)}/>
       }
     }
   </data_table.Table>

@@ -10,7 +10,9 @@ import ../../src/versions { Basis, Release }
 import ./layout { Shell }
 import ./needs_table { Tally }
 import ./parts { KindHeading, RemovedTicks }
-import ./surveys { latest_number, names_of, published_ids, suggested_ids, unpublished_ids }
+import ./surveys {
+  latest_number, names_of, published_ids, stake_of, suggested_ids, unpublished_ids,
+}
 import ./version_panel { AnnouncementFields }
 
 view PublishScreen(id: Text) at "/kinds/{id}/publish" in Shell {
@@ -34,7 +36,7 @@ view PublishForm(survey: Survey) {
   live kind_id = survey.kind.id
   live latest = latest_number(survey)
   live decision =
-    calls.deciding_on(Basis { kind_id: @kind_id, latest_number: @latest, builds: survey.builds })
+    calls.deciding_on(Basis { kind_id: @kind_id, latest_number: @latest, stakes: survey.stakes })
 
   // Teams may rely on what's already published, so only the keeper takes any of that away.
   var draft = Draft<Release>.blank().preset((edit new) => {
@@ -104,7 +106,7 @@ view AbilityBoxes(edit ticks: Draft<List<Text>>, survey: Survey) {
 // What the ticks so far would mean for each team.
 view Forecast(survey: Survey, offered: List<Text>) {
   live outcomes =
-    survey.teams.map(team => (copy team, fit.compare(survey.builds, team.id, offered).missing))
+    survey.teams.map(team => (copy team, fit.compare(stake_of(survey, team.id), offered).missing))
   live ready_count = @outcomes.count(((_, missing)) => missing.is_empty())
 
   <div class="card stack forecast">

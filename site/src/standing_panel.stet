@@ -7,7 +7,7 @@ import ../../share/fit { Fit }
 import ../../src/survey { Survey, SurveyedTeam }
 import ../../src/switching { Offer }
 import ./parts { Chips }
-import ./surveys { latest_number, names_of, suggested_ids }
+import ./surveys { latest_number, names_of, stake_of, suggested_ids }
 import ./verdicts { VerdictBadge }
 
 pub view StandingPanel(survey: Survey, team: SurveyedTeam) {
@@ -35,7 +35,7 @@ pub view StandingPanel(survey: Survey, team: SurveyedTeam) {
       <Comparison
         survey={survey}
         team={team}
-        compared={fit.compare(survey.builds, team.id, @suggested)}
+        compared={fit.compare(stake_of(survey, team.id), @suggested)}
       />
     }
     <SwitchControls kind_id={survey.kind.id} number={@number} team={team}/>
@@ -61,14 +61,7 @@ view Comparison(survey: Survey, team: SurveyedTeam, compared: Fit) {
       <Losses survey={survey} team_id={team.id} ids={compared.given_up} is_needed={false}/>
     </div>
   }
-  if team.standing.switch is some(switch) {
-    <Chips
-      label="You'd lose, from version {switch.number}"
-      names={names_of(survey, team.standing.dropped)}
-      tone="danger"
-    />
-  }
-  if (compared.missing + compared.given_up + team.standing.dropped).is_empty() {
+  if (compared.missing + compared.given_up).is_empty() {
     <p class="muted">"{@lose} nothing."</p>
   }
   <Chips label="You keep" names={names_of(survey, compared.kept)}/>

@@ -31,7 +31,7 @@ pub view StandingsTable(survey: Survey) {
     },
     verdict: team.standing.verdict,
     missing: names_of(survey, team.standing.fit.missing),
-    given_up: names_of(survey, team.standing.fit.given_up + team.standing.dropped),
+    given_up: names_of(survey, team.standing.fit.given_up),
     components: team.components,
   })
 

@@ -1,5 +1,11 @@
 // What the screens read off a Survey.
+import ../../share/needs { Stake }
 import ../../src/survey { Survey }
+
+// It's empty for a team that doesn't take part.
+pub fn stake_of(survey: Survey, team_id: Str) -> Stake {
+  survey.stakes.first_where(stake => stake.team_id == team_id) else Stake { team_id }
+}
 
 // The names of these abilities, with the most needed first.
 pub fn names_of(survey: Survey, ids: [Text]) -> List<Text> {
