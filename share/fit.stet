@@ -1,5 +1,5 @@
 // How well a shared version suits a team.
-import ./needs { Stake }
+import ./needs { Shared, Stake }
 
 // What the team would lose is `missing`, which it needs, and `given_up`, which it can do without.
 pub data Fit { kept: List<Text>, missing: List<Text>, given_up: List<Text>, gained: List<Text> }
@@ -57,13 +57,17 @@ spec fn has_today(stake: Stake, id: Str) -> Bool {
     or (stake.used is some(version) and version.abilities.has(id))
 }
 
-// Where a team stands with the latest version. It's `waiting` until there is one.
-pub type Verdict = waiting | blocked | ready | switched
+// Where a team stands with the latest version. It's `waiting` until there is one, and `staying` has
+// the number of the older version that the team uses.
+pub type Verdict = waiting | blocked | staying(Int) | ready | switched
 
 // A team that has switched is blocked again if it comes to need something that's missing.
-pub table verdict(is_published: Bool, is_covered: Bool, uses_latest: Bool) -> Verdict {
-  false | _     | _     => :waiting
-  true  | false | _     => :blocked
-  true  | true  | false => :ready
-  true  | true  | true  => :switched
+pub fn verdict(stake: Stake, latest_version: Shared?) -> Verdict {
+  latest = latest_version else return :waiting
+  if stake.is_covered_by(latest) {
+    return if stake.used?.number == latest.number { :switched } else { :ready }
+  }
+
+  used = stake.used else return :blocked
+  if stake.is_covered_by(used) { :staying(used.number) } else { :blocked }
 }

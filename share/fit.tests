@@ -1,4 +1,4 @@
-import ./needs { Build, Shared }
+import ./needs { Build }
 
 const wren = Stake {
   team_id: "wren",
@@ -23,4 +23,17 @@ test "what a team has from the version that it uses is kept or lost, and never g
     given_up: ["dark", "typed"],
     gained: ["keys"],
   }
+}
+
+test "a team stays on an older version only while that alone has all that it needs" {
+  (enough, too_little): (List<Text>, List<Text>) = (["time", "ranges"], ["ranges", "dark"])
+  (used, latest, expected) = each(
+    (enough, too_little, Verdict.staying(1)),
+    (too_little, too_little, Verdict.blocked),
+    (too_little, enough, Verdict.ready),
+    (enough, enough, Verdict.ready),
+  )
+
+  stake = Stake { ..wren, used: Shared { number: 1, abilities: used } }
+  expect verdict(stake, Shared { number: 2, abilities: latest }) == expected
 }

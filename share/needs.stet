@@ -27,6 +27,14 @@ pub fn Stake.has_built(self, ability: Str) -> Bool {
   @builds.any(build => build.abilities.has(ability))
 }
 
+pub fn Stake.is_covered_by(self, version: Shared) -> Bool {
+  claim result == every id: Text {
+    if @needs(id) { version.abilities.has(id) }
+  }
+
+  @builds.all(build => build.abilities.all(id => build.spare.has(id) or version.abilities.has(id)))
+}
+
 pub fn Stake.takes_part(self) -> Bool { not @builds.is_empty() }
 
 // It's a set, so a team is in it once, however it needs the ability.

@@ -76,7 +76,7 @@ main > .titled > hgroup { flex-basis: 14rem }
 .prompt > p { flex: 1 1 16rem }
 
 /* Abilities' names under a label. */
-.chips h3, .losses h3 {
+.chips h3, .losses h3, .forecast h3 {
   margin-bottom: 0.375rem;
   font-size: 0.8125rem;
   font-weight: 500;
@@ -155,6 +155,7 @@ main > .titled > hgroup { flex-basis: 14rem }
 /* Where a team stands. Each verdict has one color, wherever it's shown. */
 .waiting { --tone: var(--muted-foreground) }
 .blocked { --tone: light-dark(#b4470f, #f5a068) }
+.staying { --tone: light-dark(#0b6e80, #6cc8d9) }
 .ready { --tone: light-dark(#15753f, #62d391) }
 .switched { --tone: var(--primary-text) }
 .verdict { font-size: 0.875rem; font-weight: 600; white-space: nowrap; color: var(--tone) }
@@ -219,6 +220,7 @@ main > .titled > hgroup { flex-basis: 14rem }
 .contenders { display: grid; gap: 0.375rem; padding: 0; list-style: none }
 .contenders > li { display: flex; justify-content: space-between; gap: 1rem }
 .progress > div { display: flex; gap: 3px; margin-bottom: 0.375rem }
+.progress > small { display: block }
 .progress i { flex: 1; height: 0.5rem; border-radius: 2px; background: var(--tone) }
 
 /* The table of who needs what. */

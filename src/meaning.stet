@@ -105,25 +105,28 @@ pub spec fn State.are_true_stakes(self, stakes: [Stake], kind_id: Str) -> Bool {
 
 // Whether nothing that the team needs is missing from the version.
 spec fn State.covers(self, version: Version, team_id: Str, kind_id: Str) -> Bool {
-  every _, saved in @components.contents() {
-    if saved.team_id == team_id and saved.kind_id == kind_id {
-      every id in saved.details.abilities {
-        saved.details.spare.has(id) or version.abilities.has(id)
-      }
-    }
+  every id: Text {
+    if @has_need(team_id, kind_id, id) { version.abilities.has(id) }
   }
 }
 
 // A team is ready or has switched exactly when nothing that it needs is missing, and it has
-// switched only on its own word.
+// switched only on its own word. Otherwise it's staying if an older version that it uses covers it.
 pub spec fn State.is_true_verdict(self, verdict: Verdict, team_id: Str, kind_id: Str) -> Bool {
   number = @highest_number(kind_id)
   latest = @versions.row((kind_id, number)) else return verdict is :waiting
-  if not @covers(latest, team_id, kind_id) { return verdict is :blocked }
-  if @switches.row((kind_id, team_id))?.number == number {
-    verdict is :switched
+  used_number = @switches.row((kind_id, team_id))?.number
+  if @covers(latest, team_id, kind_id) {
+    return if used_number == number { verdict is :switched } else { verdict is :ready }
+  }
+
+  older = used_number else return verdict is :blocked
+  if older < number
+      and @versions.row((kind_id, older)) is some(used)
+      and @covers(used, team_id, kind_id) {
+    verdict == Verdict.staying(older)
   } else {
-    verdict is :ready
+    verdict is :blocked
   }
 }
 

@@ -15,11 +15,12 @@ pub data KindCard {
   // The names of the abilities that are suggested, and not in the latest version.
   unpublished: List<Text>,
   verdicts: List<Verdict>,    // One for each team that has built one.
+  switch_count: Int,          // The teams that use any of its versions.
   most_needed: List<Demand>,  // Up to three.
   own_verdict: Verdict?,
 }
 
-// Archived teams are left out. `switch_count` includes switches to earlier versions.
+// Archived teams are left out. `switch_count` is the sum of the cards'.
 pub data Overview { team_count: Int, switch_count: Int, kinds: List<KindCard> }
 
 export query get(user: User, db: State) -> Overview {
@@ -29,12 +30,12 @@ export query get(user: User, db: State) -> Overview {
     }
   }
 
-  surveys = db.kinds.all().keys().map(id => survey.of_kind(db, id))
   own_team_id = access.own_team_id(db, user)
+  cards = db.kinds.all().keys().map(id => card(survey.of_kind(db, id), own_team_id))
   Overview {
     team_count: db.teams.all().values().count(team => not team.is_archived),
-    switch_count: surveys.sum(found => found.teams.count(team => team.standing.switch is not none)),
-    kinds: surveys.map(found => card(found, own_team_id)).sorted_by(it => -it.verdicts.size),
+    switch_count: cards.sum(it => it.switch_count),
+    kinds: cards.sorted_by(it => -it.verdicts.size),
   }
 }
 
@@ -57,6 +58,7 @@ fn card(found: Survey, own_team_id: Text?) -> KindCard {
       .filter(it => it.is_suggested and not published.has(it.id))
       .map(it => it.name),
     verdicts: found.teams.map(team => team.standing.verdict),
+    switch_count: found.teams.count(team => team.standing.switch is not none),
     most_needed: found.abilities.first_items(3).filter(it => it.team_count > 0),
     own_verdict: found.teams.first_where(team => team.id == own_team_id)?.standing.verdict,
   }

@@ -10,7 +10,7 @@ import ./versions { publish_as }
 
 with scenarios
 
-fn figures(tab: BrowserTab) -> List<Text> { tab.texts(css(".stats dd")) }
+pub fn figures(tab: BrowserTab) -> List<Text> { tab.texts(css(".stats dd")) }
 
 test "an empty studio shows zeros, and tells a newcomer where to begin" with test_tabs {
   play(() => {
@@ -37,11 +37,14 @@ test "the first screen follows a kind from its suggestion to its switches" with 
     jay.student.send(declaring(jay))
     expect becomes_true(15s, () => figures(tab) == ["4", "6", "1", "1"])
     expect tab.texts(css(".kind-card"))[0]
-      == "Date picker 5 built by 4 teams v1 1 switched · 1 ready · 2 missing needs Your team Missing needs"
+      == "Date picker 5 built by 4 teams v1 1 switched · 1 ready · 0 staying · 2 missing needs 1 team uses a version Your team Missing needs"
     expect tab.count(css(".progress .blocked")) == 2 and tab.count(css(".progress i")) == 4
 
     publish_as(kim, ["Date ranges", "Dark mode", "Time of day"])
-    expect becomes_true(15s, () => tab.is_visible("0 switched · 4 ready · 0 missing needs"))
+    expect becomes_true(
+      15s,
+      () => tab.is_visible("0 switched · 4 ready · 0 staying · 0 missing needs"),
+    )
     expect figures(tab) == ["4", "6", "1", "1"]
     kim.send(Server.teams.set_archived(jay.id, true))
     expect becomes_true(15s, () => figures(tab) == ["3", "5", "1", "0"])

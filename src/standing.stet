@@ -13,22 +13,12 @@ pub fn State.standing(self, team_id: Str, kind_id: Str) -> Standing {
   claim @tells_every_loss(result, team_id, kind_id)
   claim result.switch?.number == @switches.row((kind_id, team_id))?.number
 
-  number = @latest_number(kind_id)
-  (latest, switch) = (@versions.get((kind_id, number)), @switches.get((kind_id, team_id)))
-  offered = latest?.abilities else []
-  compared = fit.compare(@stake(team_id, kind_id), offered)
-  prove if compared.missing.first() is some(id) and latest is some(version) {
-    @has_need(team_id, kind_id, id) and not version.abilities.has(id)
-  }
-
+  (stake, number) = (@stake(team_id, kind_id), @latest_number(kind_id))
+  latest = @versions.get((kind_id, number)).map(it => Shared { number, abilities: it.abilities })
   Standing {
-    verdict: fit.verdict(
-      is_published: latest is not none,
-      is_covered: compared.missing.is_empty(),
-      uses_latest: switch?.number == number,
-    ),
-    fit: compared,
-    switch: switch.map(it => Declaration {
+    verdict: fit.verdict(stake, latest),
+    fit: fit.compare(stake, latest?.abilities else []),
+    switch: @switches.get((kind_id, team_id)).map(it => Declaration {
       number: it.number,
       declarer: @names.get(it.declarer_id) else "",
       declared_at: it.declared_at,

@@ -8,6 +8,7 @@ import ./main { play }
 import ./state {
   Ability, Announcement, Component, Details, Kind, Name, Notes, Profile, Team, Version, Wording,
 }
+import ./switching { declaring }
 import ./teams
 import ./teams { leave_team, new_team, TestTeam }
 import ./versions { publish_as }
@@ -145,6 +146,37 @@ test "a keeper sees who could switch as they tick" with test_tabs {
       == ["Moth is covered", "Otter needs Dark mode", "Wren needs Dark mode"]
     tab.click("Dark mode")
     expect tab.is_visible("3 of 3 teams could switch")
+  })
+}
+
+test "the forecast names apart the teams that would be left on a version that covers them"
+    with test_tabs {
+  play(() => {
+    (world, kim) = (studio(), keeper())
+    publish_as(kim, ["Date ranges", "Time of day", "Dark mode"])
+    for team in [copy world.moth, copy world.otter, copy world.wren] {
+      team.student.send(declaring(team))
+    }
+
+    _ = world.wren.build("Birthday", ["Typed entry"])
+
+    tab = world.open(kim)
+    tab.click("Shape version 2")
+    expect not tab.is_visible("Left staying on an older version")
+    tab.click("Dark mode")
+    expect tab.is_visible("1 of 3 teams could switch")
+    expect tab.texts(css(".forecast > ul li"))
+      == ["Moth is covered", "Wren needs Dark mode, Typed entry"]
+    expect tab.texts(css(".left-staying li")) == ["Otter stays on version 1, for Dark mode"]
+
+    tab.click("Publish version 2")
+    expect tab.texts(css(".standings .verdict"))
+      == ["Ready to switch", "Staying on version 1", "Missing needs"]
+    tab.visit("/teams/{world.otter.id}")
+    expect tab.texts(css(".holding")) == ["Date picker Booking Staying on version 1 For Dark mode"]
+    tab.click("Library")
+    expect tab.texts(css(".progress small"))
+      == ["0 switched · 1 ready · 1 staying · 1 missing needs", "3 teams use a version"]
   })
 }
 

@@ -17,7 +17,8 @@ export mutation declare(user: User, edit db: State, edit tx: Tx, seen: Seen<Offe
   (standing, number) = (db.standing(team_id, kind_id), db.latest_number(kind_id))
   match standing.verdict {
     :waiting => fail calls.invalid("There's no shared version to switch to yet.")
-    :blocked => fail calls.invalid("Version {number} is missing something that your team needs.")
+    :blocked | :staying(_) =>
+      fail calls.invalid("Version {number} is missing something that your team needs.")
     :ready | :switched =>
       seen.check_unchanged(Offer { team_id, kind_id, number, given_up: standing.fit.given_up })
   }

@@ -130,8 +130,11 @@ test "a new version doesn't move a team, and shows what an update would cost" wi
     world.moth.student.send(declaring(world.moth))
     tab = world.open(world.moth.student)
     publish_as(kim, ["Dark mode"])
-    expect becomes_true(15s, () => own_verdict(tab) == "Missing needs")
+    expect becomes_true(15s, () => own_verdict(tab) == "Staying on version 1")
     expect tab.is_visible("You'd lose, and need")
+      and not tab.is_visible("We've switched to version 2")
+    expect world.moth.student.send(declaring(world.moth)) fails e
+      and e.message == "Version 2 is missing something that your team needs."
     expect needed_losses(tab) == ["Date ranges"] and standing_of(world.moth).switch?.number == 1
 
     publish_as(kim, ["Date ranges", "Dark mode"])
@@ -182,7 +185,7 @@ test "a switch that races a new version is never recorded against the one that l
       }
 
       standing = standing_of(world.moth)
-      expect standing.verdict is :blocked
+      expect standing.verdict == if has_switched { :staying(1) } else { :blocked }
       expect standing.switch?.number == if has_switched { some(1) } else { none }
     })
   })

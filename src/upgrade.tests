@@ -10,6 +10,7 @@ import ./membership { bring_in, lead_of }
 import ./proposals
 import ./reset
 import ./state { Details, Profile, Wording }
+import ./survey { needed_losses, own_verdict, spare_losses }
 import ./teams
 import ./teams { leave_team, TestTeam }
 
@@ -149,4 +150,27 @@ test "a saved team's founder leads it, and then its other members, ahead of any 
     start([])
     expect lead_of(first) == "ann" and lead_of(second) == "fay"
   })
+}
+
+// Wren's component needs Date ranges. It switched to version 1, which also has Dark mode, and
+// version 2 has only Time of day.
+const switched_first: [u8] = embed "../test/old_data/switched/state.0"
+const switched_second: [u8] = embed "../test/old_data/switched/state.1"
+const switched_end: [u8] = embed "../test/old_data/switched/state.end"
+
+test "a saved team that was shown as missing needs is staying on its version" with test_tabs {
+  play_on(
+    [
+      ("data/state.0", switched_first),
+      ("data/state.1", switched_second),
+      ("data/state.end", switched_end),
+    ],
+    () => {
+      wren = returning("wren")
+      tab = wren.open_tab("/kinds/{entry_named(wren, "Date picker").id}")
+      expect own_verdict(tab) == "Staying on version 1"
+      expect tab.texts(css(".needs tbody tr")) == ["Date ranges 1 team Needed"]
+      expect needed_losses(tab) == ["Date ranges"] and spare_losses(tab) == ["Dark mode"]
+    },
+  )
 }

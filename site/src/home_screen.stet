@@ -1,6 +1,5 @@
 // The first screen has each kind of component, and how far it has come toward a shared version.
 import icons { Icon }
-import ../../share/fit { Verdict }
 import ../../share/needs { quorum }
 import ../../src/account
 import ../../src/overview { KindCard }
@@ -8,7 +7,7 @@ import ./layout { Shell }
 import ./needs_table { Tally }
 import ./parts { Chips, TeamPrompt }
 import ./sketches { KindSketch }
-import ./verdicts { VerdictBadge }
+import ./verdicts { tone, VerdictBadge }
 
 view Home() at "/" in Shell {
   live me = await Server.account.me()
@@ -60,7 +59,7 @@ view Card(card: KindCard) {
       if @is_published { <span class="version-tag">"v{card.latest_number}"</span> }
     </header>
     if @is_published {
-      <Progress verdicts={card.verdicts}/>
+      <Progress card={card}/>
     } else if card.component_count == 0 {
       <p class="muted">{card.kind.description}</p>
     } else if card.unpublished.is_empty() {
@@ -86,15 +85,20 @@ view Card(card: KindCard) {
 }
 
 // A bar with a piece for each team.
-view Progress(verdicts: List<Verdict>) {
-  live switched = verdicts.count(it => it is :switched)
-  live ready = verdicts.count(it => it is :ready)
-  live blocked = verdicts.count(it => it is :blocked)
+view Progress(card: KindCard) {
+  live tones = card.verdicts.map(tone).sorted_by(it => -Int(it))
+  live switched = @tones.count(it => it is :switched)
+  live ready = @tones.count(it => it is :ready)
+  live staying = @tones.count(it => it is :staying)
+  live blocked = @tones.count(it => it is :blocked)
 
   <div class="progress">
     <div aria-hidden="true">
-      for i, verdict in verdicts.sorted_by(it => -Int(it)) key i { <i class={verdict.name}></i> }
+      for i, it in @tones key i { <i class={it.name}></i> }
     </div>
-    <small class="muted">"{@switched} switched · {@ready} ready · {@blocked} missing needs"</small>
+    <small class="muted">
+      "{@switched} switched · {@ready} ready · {@staying} staying · {@blocked} missing needs"
+    </small>
+    <small class="muted">"{card.switch_count.with_noun("team uses", "teams use")} a version"</small>
   </div>
 }

@@ -4,6 +4,8 @@ import editing { Draft }
 import router
 import widgets/toasts
 import ../../share/fit
+import ../../share/fit { Verdict }
+import ../../share/needs { Shared }
 import ../../src/account
 import ../../src/survey { Survey }
 import ../../src/versions { Basis, Release }
@@ -13,6 +15,7 @@ import ./parts { KindHeading, RemovedTicks }
 import ./surveys {
   latest_number, names_of, published_ids, stake_of, suggested_ids, unpublished_ids,
 }
+import ./verdicts { tone }
 import ./version_panel { AnnouncementFields }
 
 view PublishScreen(id: Text) at "/kinds/{id}/publish" in Shell {
@@ -103,36 +106,54 @@ view AbilityBoxes(edit ticks: Draft<List<Text>>, survey: Survey) {
   </fieldset>
 }
 
+// `missing` has abilities' names.
+data Outcome { key team_id: Text, team_name: Text, verdict: Verdict, missing: List<Text> }
+
 // What the ticks so far would mean for each team.
 view Forecast(survey: Survey, offered: List<Text>) {
-  live outcomes =
-    survey.teams.map(team => (copy team, fit.compare(stake_of(survey, team.id), offered).missing))
-  live ready_count = @outcomes.count(((_, missing)) => missing.is_empty())
+  live next = Shared { number: latest_number(survey) + 1, abilities: offered }
+  live outcomes = survey.teams.map(team => {
+    stake = stake_of(survey, team.id)
+    Outcome {
+      team_id: team.id,
+      team_name: team.name,
+      verdict: fit.verdict(stake, @next),
+      missing: names_of(survey, fit.compare(stake, offered).missing),
+    }
+  })
+
+  live ready_count = @outcomes.count(it => it.verdict is :ready)
+  live staying = @outcomes.filter(it => it.verdict is :staying(_))
+  live others = @outcomes.filter(it => it.verdict is not :staying(_))
 
   <div class="card stack forecast">
     <h2 role="status">
       "{@ready_count} of {survey.teams.size.with_noun("team", "teams")} could switch"
     </h2>
-    <ul>
-      for outcome in @outcomes key outcome.0.id {
-        (team, missing) = outcome
-        <li>
-          <span
-            class="verdict"
-            class.ready={missing.is_empty()}
-            class.blocked={not missing.is_empty()}
-          >
-            {team.name}
-          </span>
-          <small class="muted">
-            if missing.is_empty() {
-              " is covered"
-            } else {
-              " needs {names_of(survey, missing).join(", ")}"
-            }
-          </small>
-        </li>
-      }
-    </ul>
+    if not @others.is_empty() { <Outcomes outcomes={@others}/> }
+    if not @staying.is_empty() {
+      <div class="left-staying">
+        <h3>"Left staying on an older version"</h3>
+        <Outcomes outcomes={@staying}/>
+      </div>
+    }
   </div>
+}
+
+view Outcomes(outcomes: List<Outcome>) {
+  <ul>
+    for outcome in outcomes {
+      missing = outcome.missing.join(", ")
+      <li>
+        <span class="verdict {tone(outcome.verdict).name}">{outcome.team_name}</span>
+        <small class="muted">
+          match outcome.verdict {
+            :ready => " is covered"
+            :staying(number) => " stays on version {number}, for {missing}"
+            else => " needs {missing}"
+          }
+        </small>
+      </li>
+    }
+  </ul>
 }

@@ -8,14 +8,14 @@ import ../../src/survey { Survey, SurveyedTeam }
 import ../../src/switching { Offer }
 import ./parts { Chips }
 import ./surveys { latest_number, names_of, stake_of, suggested_ids }
-import ./verdicts { VerdictBadge }
+import ./verdicts { tone, VerdictBadge }
 
 pub view StandingPanel(survey: Survey, team: SurveyedTeam) {
   live verdict = team.standing.verdict
   live number = latest_number(survey)
   live suggested = suggested_ids(survey)
 
-  <article class="card stack standing {@verdict.name}">
+  <article class="card stack standing {tone(@verdict).name}">
     <header class="row">
       <h2>"Your team"</h2> <span class="end"><VerdictBadge verdict={@verdict}/></span>
     </header>
@@ -25,6 +25,9 @@ pub view StandingPanel(survey: Survey, team: SurveyedTeam) {
           if @suggested.is_empty() => "Your needs are counted. There's nothing to switch to yet."
         :waiting => "Nothing is published yet. This is how the suggestion would suit you."
         :blocked => "Version {@number} lacks {team.standing.fit.missing.size.with_noun("ability", "abilities")} that you need."
+        :staying(
+          used
+        ) => "Version {used} has everything that you need, and version {@number} doesn't, so stay where you are."
         :ready => "Version {@number} has everything that you need."
         :switched => "You use version {@number}, which has everything that you need."
       }

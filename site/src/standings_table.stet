@@ -6,13 +6,14 @@ import ../../share/naming
 import ../../src/survey { Named, Survey }
 import ./parts { ComponentLinks }
 import ./surveys { names_of }
-import ./verdicts { VerdictBadge }
+import ./verdicts { tone, Tone, VerdictBadge }
 
 data TeamRow {
   id: Text,
   name: Text,
   in_use: Text,
   verdict: Verdict,
+  tone: Tone,
   missing: List<Text>,
   given_up: List<Text>,
   components: List<Named>,
@@ -30,6 +31,7 @@ pub view StandingsTable(survey: Survey) {
       "Its own"
     },
     verdict: team.standing.verdict,
+    tone: tone(team.standing.verdict),
     missing: names_of(survey, team.standing.fit.missing),
     given_up: names_of(survey, team.standing.fit.given_up),
     components: team.components,
@@ -41,7 +43,7 @@ pub view StandingsTable(survey: Survey) {
   ]
   live about_version = [
     data_table.column("in_use", "Uses"),
-    data_table.column("verdict", "Standing"),
+    data_table.column("tone", "Standing"),
     data_table.column("needed", "Needs, and would lose", cell_class: "wrap", has_data: false),
     data_table.column("spare", "Would give up", cell_class: "wrap", has_data: false),
   ]
@@ -60,7 +62,7 @@ pub view StandingsTable(survey: Survey) {
         "name" => <a href="/teams/{row.id}">{row.name}</a>
         "built" => <ComponentLinks components={row.components}/>
         "in_use" => "{row.in_use}"
-        "verdict" => <VerdictBadge verdict={row.verdict}/>
+        "tone" => <VerdictBadge verdict={row.verdict}/>
         "needed" => <Names names={row.missing}/>
         else => <Names names={row.given_up}/>
       }

@@ -59,6 +59,7 @@ view HoldingRow(holding: Holding) {
     <div class="outcome">
       <VerdictBadge verdict={holding.verdict}/>
       if holding.verdict is :blocked { <p class="muted">{holding.missing.join(", ")}</p> }
+      if holding.verdict is :staying(_) { <p class="muted">"For {holding.missing.join(", ")}"</p> }
     </div>
   </article>
 }

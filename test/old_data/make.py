@@ -1,6 +1,8 @@
-# Wrote the data beside it, on which src/upgrade.tests starts the server. Its one argument is a
+# Wrote the data beside it, on which src/upgrade.tests starts the server. Its first argument is a
 # build of commit 189bfce, which let names look alike or be blank, let any address join, and didn't
 # save the order in which a team's members joined.
+#
+# With a build of 60ae01a, which had no stated needs, and then "switched", it wrote that folder.
 import http.client, json, os, re, shutil, subprocess, sys, tempfile, time, uuid
 
 PORT, PASSWORD, BLANK = 8097, "a-password", "\u200b"
@@ -56,6 +58,27 @@ def fill():
     call(di, "proposals/propose", place="every_kind", wording={"name": BLANK, "description": ""})
 
 
+def fill_switched():
+    wren = join("wren", "wren@example.com")
+    admin = call("", "account/sign_in", email="admin@example.com", password=PASSWORD)
+    team_id, common = start_team("Wren", wren), call(admin, "catalog/list")
+    kind_id = common["kinds"][0]["entry"]["id"]
+    ids = {it["wording"]["name"]: it["id"] for it in common["kinds"][0]["abilities"] + common["for_every_kind"]}
+    details = {"name": "Trip dates", "notes": "", "link": None, "abilities": [ids["Date ranges"]], "spare": []}
+    call(wren, "components/register", team_id=team_id, kind_id=kind_id, details=details)
+
+    def publish(latest_number, *names):
+        builds = call(admin, "survey/get", kind_id=kind_id)["builds"]
+        seen = {"kind_id": kind_id, "latest_number": latest_number, "builds": builds}
+        release = {"abilities": [ids[it] for it in names], "announcement": {"notes": "", "link": None}}
+        call(admin, "versions/publish", seen=seen, release=release)
+
+    publish(0, "Date ranges", "Dark mode")
+    call(wren, "switching/declare", seen={"team_id": team_id, "kind_id": kind_id, "number": 1, "given_up": []})
+    publish(1, "Time of day")
+    assert call(wren, "survey/get", kind_id=kind_id)["teams"][0]["standing"]["verdict"] == "blocked"
+
+
 with tempfile.TemporaryDirectory() as folder:
     settings = {"PORT": str(PORT), "DATA": folder + "/data", "SMTP": "log"}
     settings |= {"ADMIN_EMAIL": "admin@example.com", "ADMIN_PASSWORD": PASSWORD}
@@ -63,9 +86,9 @@ with tempfile.TemporaryDirectory() as folder:
     server = subprocess.Popen([sys.argv[1]], env=settings, **output)
     try:
         time.sleep(2)
-        fill()
+        fill_switched() if sys.argv[2:] == ["switched"] else fill()
     finally:
         server.terminate()
         server.wait()
     for name in ["state.0", "state.1", "state.end"]:
-        shutil.copyfile(f"{folder}/data/{name}", os.path.join(os.path.dirname(__file__), name))
+        shutil.copyfile(f"{folder}/data/{name}", os.path.join(os.path.dirname(__file__), *sys.argv[2:], name))
