@@ -1,46 +1,49 @@
 // How well a shared version suits a team.
 import ./needs { Shared, Stake }
 
-// What the team would lose is `missing`, which it needs, and `given_up`, which it can do without.
-pub data Fit { kept: List<Text>, missing: List<Text>, given_up: List<Text>, gained: List<Text> }
+// What the team would lose is `lost`, which it needs, and `given_up`, which it can do without.
+// `not_had` is what it needs and isn't offered, but can't lose, since it doesn't have that today.
+pub data Fit {
+  kept: List<Text>,
+  gained: List<Text>,
+  lost: List<Text>,
+  given_up: List<Text>,
+  not_had: List<Text>,
+}
 
-// Compares what a team has today with the abilities that are `offered`.
+// All that the team needs and isn't offered.
+pub fn Fit.missing(self) -> List<Text> { @lost + @not_had }
+
+// Compares what a team has and needs today with the abilities that are `offered`.
 pub fn compare(stake: Stake, offered: [Text]) -> Fit {
   claim every id: Text {
-    result.missing.has(id) == (stake.needs(id) and not offered.has(id))
-  }
-
-  claim every id: Text {
-    result.given_up.has(id)
-      == (has_today(stake, id) and not stake.needs(id) and not offered.has(id))
-  }
-
-  claim every id: Text {
-    result.kept.has(id) == (has_today(stake, id) and offered.has(id))
-  }
-
-  claim every id: Text {
-    result.gained.has(id) == (not has_today(stake, id) and offered.has(id))
+    (is_had, is_needed, is_offered) = (has_today(stake, id), stake.needs(id), offered.has(id))
+    result.kept.has(id) == (is_had and is_offered)
+      and result.gained.has(id) == (not is_had and is_offered)
+      and result.lost.has(id) == (is_had and is_needed and not is_offered)
+      and result.given_up.has(id) == (is_had and not is_needed and not is_offered)
+      and result.not_had.has(id) == (not is_had and is_needed and not is_offered)
   }
 
   // Nothing that the team has built disappears without its being told.
   claim every build in stake.builds {
     every id in build.abilities {
-      offered.has(id) or result.missing.has(id) or result.given_up.has(id)
+      offered.has(id) or result.lost.has(id) or result.given_up.has(id)
     }
   }
 
   // A screen says how many are missing.
-  claim result.missing.all_distinct(id => id)
+  claim result.lost.all_distinct(id => id) and result.not_had.all_distinct(id => id)
 
   today = abilities_today(stake)
   lacking = today.filter(id => not offered.has(id))
   prove lacking.all_distinct(id => id)
   Fit {
     kept: today.filter(id => offered.has(id)),
-    missing: lacking.filter(id => stake.needs(id)),
-    given_up: lacking.filter(id => not stake.needs(id)),
     gained: offered.filter(id => not today.has(id)),
+    lost: lacking.filter(id => stake.needs(id)),
+    given_up: lacking.filter(id => not stake.needs(id)),
+    not_had: Set.of(stake.stated).keys().filter(id => not today.has(id) and not offered.has(id)),
   }
 }
 

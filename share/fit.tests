@@ -10,18 +10,35 @@ const wren = Stake {
 
 test "a team's components are taken together" {
   expect compare(wren, ["ranges", "touch"])
-    == Fit { kept: ["ranges"], missing: ["time"], given_up: ["dark"], gained: ["touch"] }
+    == Fit { kept: ["ranges"], gained: ["touch"], lost: ["time"], given_up: ["dark"], not_had: [] }
   expect compare(wren, [])
-    == Fit { kept: [], missing: ["ranges", "time"], given_up: ["dark"], gained: [] }
+    == Fit { kept: [], gained: [], lost: ["ranges", "time"], given_up: ["dark"], not_had: [] }
 }
 
 test "what a team has from the version that it uses is kept or lost, and never gained" {
   switched = Stake { ..wren, used: Shared { number: 1, abilities: ["ranges", "touch", "typed"] } }
   expect compare(switched, ["ranges", "touch", "keys"]) == Fit {
     kept: ["ranges", "touch"],
-    missing: ["time"],
-    given_up: ["dark", "typed"],
     gained: ["keys"],
+    lost: ["time"],
+    given_up: ["dark", "typed"],
+    not_had: [],
+  }
+}
+
+test "a stated need that's missing is a loss only if the team has it today" {
+  stating = Stake {
+    ..wren,
+    stated: ["dark", "touch", "typed", "keys", "time"],
+    used: Shared { number: 1, abilities: ["touch"] },
+  }
+
+  expect compare(stating, ["ranges", "keys"]) == Fit {
+    kept: ["ranges"],
+    gained: ["keys"],
+    lost: ["time", "dark", "touch"],
+    given_up: [],
+    not_had: ["typed"],
   }
 }
 

@@ -9,8 +9,13 @@ pub data Build { abilities: List<Text>, spare: List<Text> = [] }
 // A version in the shared library.
 pub data Shared { number: Int, abilities: List<Text> }
 
-// All that one team has in one kind: its components, and the version that it uses.
-pub data Stake { team_id: Text, builds: List<Build> = [], used: Shared? = none }
+// All that one team has in one kind: its components, its stated needs and the version that it uses.
+pub data Stake {
+  team_id: Text,
+  builds: List<Build> = [],
+  stated: List<Text> = [],
+  used: Shared? = none,
+}
 
 pub fn Build.needs(self, ability: Str) -> Bool {
   // The claims below rest on this function, so only this one would notice a mistake in it.
@@ -20,8 +25,10 @@ pub fn Build.needs(self, ability: Str) -> Bool {
   @abilities.has(ability) and not @spare.has(ability)
 }
 
-// An ability is needed if any of the team's components needs it, even if another could do without.
-pub fn Stake.needs(self, ability: Str) -> Bool { @builds.any(build => build.needs(ability)) }
+// It's needed if the team has said so, or any of its components needs it, even if another doesn't.
+pub fn Stake.needs(self, ability: Str) -> Bool {
+  @stated.has(ability) or @builds.any(build => build.needs(ability))
+}
 
 pub fn Stake.has_built(self, ability: Str) -> Bool {
   @builds.any(build => build.abilities.has(ability))
@@ -32,10 +39,13 @@ pub fn Stake.is_covered_by(self, version: Shared) -> Bool {
     if @needs(id) { version.abilities.has(id) }
   }
 
-  @builds.all(build => build.abilities.all(id => build.spare.has(id) or version.abilities.has(id)))
+  @stated.all(id => version.abilities.has(id))
+    and @builds.all(
+      build => build.abilities.all(id => build.spare.has(id) or version.abilities.has(id))
+    )
 }
 
-pub fn Stake.takes_part(self) -> Bool { not @builds.is_empty() }
+pub fn Stake.takes_part(self) -> Bool { not @builds.is_empty() or not @stated.is_empty() }
 
 // It's a set, so a team is in it once, however it needs the ability.
 pub fn teams_needing(stakes: [Stake], ability: Str) -> Set<Text> {
@@ -102,12 +112,15 @@ pub proof fn two_teams_are_never_enough(stakes: [Stake], ability: Str, one: Text
   claim not is_suggested(stakes, ability)
 }
 
-pub type Use = absent | spare | needed
+// A need is `stated` if none of the team's components needs it.
+pub type Use = absent | spare | stated | needed
 
 pub fn Stake.use_of(self, ability: Str) -> Use {
   claim (result is :needed) == any build in @builds { build.needs(ability) }
-  claim (result is not :absent) == any build in @builds { build.abilities.has(ability) }
+  claim (result is :needed | :stated) == @needs(ability)
+  claim (result is :spare) == (@has_built(ability) and not @needs(ability))
 
-  if @needs(ability) { return :needed }
+  if @builds.any(build => build.needs(ability)) { return :needed }
+  if @stated.has(ability) { return :stated }
   if @has_built(ability) { :spare } else { :absent }
 }

@@ -76,7 +76,7 @@ main > .titled > hgroup { flex-basis: 14rem }
 .prompt > p { flex: 1 1 16rem }
 
 /* Abilities' names under a label. */
-.chips h3, .losses h3, .forecast h3 {
+.chips h3, .losses h3, .not-had h3, .forecast h3 {
   margin-bottom: 0.375rem;
   font-size: 0.8125rem;
   font-weight: 500;
@@ -173,9 +173,9 @@ main > .titled > hgroup { flex-basis: 14rem }
 
 .standing { border-top: 3px solid var(--tone) }
 .headline { font-size: 1.0625rem }
-.losses ul, .forecast ul { display: grid; gap: 0.375rem; margin: 0; padding: 0; list-style: none }
+.choices, .forecast ul { display: grid; gap: 0.375rem; margin: 0; padding: 0; list-style: none }
 
-.losses li {
+.choices li {
   display: flex;
   flex-wrap: wrap;
   align-items: center;
@@ -187,8 +187,9 @@ main > .titled > hgroup { flex-basis: 14rem }
   font-weight: 500;
 }
 
-.losses button { background: var(--card); box-shadow: 0 0 0 1px var(--border) }
+.choices button { background: var(--card); box-shadow: 0 0 0 1px var(--border) }
 .losses.needed li { background: light-dark(#fdeee3, #3a2418) }
+.not-had .choices li { background: none; outline: 1px dashed var(--muted-foreground); outline-offset: -1px }
 .forecast ul { max-height: 40vh; overflow: auto }
 
 /* What a team has built of one kind. */
@@ -240,9 +241,10 @@ main > .titled > hgroup { flex-basis: 14rem }
 }
 
 .mark.needed { background: var(--foreground) }
+.mark.stated { border-radius: 1px; background: var(--foreground); rotate: 45deg; scale: 0.85 }
 .mark.spare { border: 2px solid var(--muted-foreground) }
 .mark.absent { width: 0.25rem; height: 0.25rem; background: var(--border) }
-tr:has(.suggested) .mark.needed { background: var(--primary-text) }
+tr:has(.suggested) .mark:is(.needed, .stated) { background: var(--primary-text) }
 
 .legend {
   display: flex;

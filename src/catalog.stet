@@ -58,7 +58,7 @@ export mutation reword(_: Staff, edit db: State, id: Text, change: Edit<Wording>
   wording = tidied(change.over(saved))
   if wording != saved and place is not :kinds and db.is_in_use(id) {
     fail calls.invalid(
-      "A component or a published version has “{saved.name}”, so its wording is fixed."
+      "A component, a stated need or a published version has “{saved.name}”, so its wording is fixed."
     )
   }
 

@@ -119,7 +119,8 @@ fn expect_fixed(kim: TestClient, name: Name) {
     Wording { name, description: "Confetti." },
   ] {
     expect reword_as(kim, name, wording) fails e
-      and e.message == "A component or a published version has “{name}”, so its wording is fixed."
+      and e.message
+        == "A component, a stated need or a published version has “{name}”, so its wording is fixed."
   }
 }
 
@@ -178,7 +179,7 @@ test "a rewording is refused if a team has ticked the ability since the form was
     expect becomes_true(15s, () => tab.count(css(".fixed")) == 1)
     tab.click("Save")
     expect tab.is_visible(
-      "A component or a published version has “Quick presets”, so its wording is fixed."
+      "A component, a stated need or a published version has “Quick presets”, so its wording is fixed."
     )
     expect wren.student.open_tab("/components/{id}").texts(chips("Needed")) == ["Quick presets"]
   })

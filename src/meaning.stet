@@ -8,11 +8,15 @@ pub spec fn State.is_listed_for(self, kind_id: Str, ability_id: Str) -> Bool {
     and (ability.kind_id is none or ability.kind_id == kind_id)
 }
 
-// Every saved tick is on the common list for its kind. rules.stet proves that it stays so.
+// Every saved tick and stated need is on the common list for its kind. rules.stet proves that it
+// stays so.
 pub spec fn State.is_valid(self) -> Bool {
   (every _, saved in @components.contents() {
     every id in saved.details.abilities { @is_listed_for(saved.kind_id, id) }
   })
+    and (every key, ids in @stated_needs.contents() {
+      every id in ids { @is_listed_for(key.0, id) }
+    })
     and every key, version in @versions.contents() {
       every id in version.abilities { @is_listed_for(key.0, id) }
     }
@@ -20,11 +24,12 @@ pub spec fn State.is_valid(self) -> Bool {
 
 pub proof fn new_state_is_valid() { claim State {}.is_valid() }
 
-// Whether a component or a version is of this kind, or has this ability.
+// Whether a component, a stated need or a version is of this kind, or has this ability.
 pub spec fn State.refers_to(self, entry_id: Str) -> Bool {
   (any _, saved in @components.contents() {
     saved.kind_id == entry_id or saved.details.abilities.has(entry_id)
   })
+    or (any key, ids in @stated_needs.contents() { key.0 == entry_id or ids.has(entry_id) })
     or any key, version in @versions.contents() {
       key.0 == entry_id or version.abilities.has(entry_id)
     }
@@ -33,6 +38,14 @@ pub spec fn State.refers_to(self, entry_id: Str) -> Bool {
 // Whether the team has a component of this kind.
 pub spec fn State.has_one(self, team_id: Str, kind_id: Str) -> Bool {
   any _, saved in @components.contents() { saved.team_id == team_id and saved.kind_id == kind_id }
+}
+
+pub spec fn State.takes_part(self, team_id: Str, kind_id: Str) -> Bool {
+  @has_one(team_id, kind_id) or @stated_needs.row((kind_id, team_id)) is not none
+}
+
+pub spec fn State.has_stated(self, team_id: Str, kind_id: Str, ability_id: Str) -> Bool {
+  @stated_needs.row((kind_id, team_id)) is some(ids) and ids.has(ability_id)
 }
 
 pub spec fn State.has_built(self, team_id: Str, kind_id: Str, ability_id: Str) -> Bool {
@@ -44,7 +57,7 @@ pub spec fn State.has_built(self, team_id: Str, kind_id: Str, ability_id: Str) -
 }
 
 pub spec fn State.has_need(self, team_id: Str, kind_id: Str, ability_id: Str) -> Bool {
-  any _, saved in @components.contents() {
+  @has_stated(team_id, kind_id, ability_id) or any _, saved in @components.contents() {
     saved.team_id == team_id
       and saved.kind_id == kind_id
       and saved.details.abilities.has(ability_id)
@@ -87,7 +100,7 @@ pub spec fn State.used_has(self, team_id: Str, kind_id: Str, ability_id: Str) ->
 // It says just what its team needs, has built and uses.
 pub spec fn State.is_true_stake(self, stake: Stake, kind_id: Str) -> Bool {
   team_id = stake.team_id
-  stake.takes_part() == @has_one(team_id, kind_id)
+  stake.takes_part() == @takes_part(team_id, kind_id)
     and stake.used?.number == @switches.row((kind_id, team_id))?.number
     and every id: Text {
       stake.needs(id) == @has_need(team_id, kind_id, id)
@@ -99,7 +112,7 @@ pub spec fn State.is_true_stake(self, stake: Stake, kind_id: Str) -> Bool {
 // There's a true stake for each active team that takes part in the kind, and for no other.
 pub spec fn State.are_true_stakes(self, stakes: [Stake], kind_id: Str) -> Bool {
   (every stake in stakes { @is_true_stake(stake, kind_id) }) and every id: Text {
-    (any stake in stakes { stake.team_id == id }) == (@is_active(id) and @has_one(id, kind_id))
+    (any stake in stakes { stake.team_id == id }) == (@is_active(id) and @takes_part(id, kind_id))
   }
 }
 
@@ -130,13 +143,14 @@ pub spec fn State.is_true_verdict(self, verdict: Verdict, team_id: Str, kind_id:
   }
 }
 
-// It has exactly what the team would lose, keep and gain by switching to the latest version.
+// It has exactly what the team would lose, keep, gain and still lack with the latest version.
 pub spec fn State.is_true_fit(self, told: Fit, team_id: Str, kind_id: Str) -> Bool {
-  told.missing.all_distinct(id => id) and every id: Text {
+  told.lost.all_distinct(id => id) and told.not_had.all_distinct(id => id) and every id: Text {
     is_had = @has_today(team_id, kind_id, id)
     is_needed = @has_need(team_id, kind_id, id)
     is_offered = @latest_has(kind_id, id)
-    told.missing.has(id) == (is_needed and not is_offered)
+    told.lost.has(id) == (is_had and is_needed and not is_offered)
+      and told.not_had.has(id) == (not is_had and is_needed and not is_offered)
       and told.given_up.has(id) == (is_had and not is_needed and not is_offered)
       and told.kept.has(id) == (is_had and is_offered)
       and told.gained.has(id) == (not is_had and is_offered)
@@ -156,7 +170,7 @@ pub spec fn State.tells_every_loss(self, told: Standing, team_id: Str, kind_id: 
 }
 
 pub spec fn is_told_lost(told: Standing, ability_id: Str) -> Bool {
-  told.fit.missing.has(ability_id) or told.fit.given_up.has(ability_id)
+  told.fit.lost.has(ability_id) or told.fit.given_up.has(ability_id)
 }
 
 // Whether the person is in the team, and their account isn't disabled.

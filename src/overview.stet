@@ -11,10 +11,11 @@ import ./survey { Demand, Named, Survey }
 pub data KindCard {
   kind: KindSummary,
   component_count: Int,
+  builder_count: Int,
   latest_number: Int,
   // The names of the abilities that are suggested, and not in the latest version.
   unpublished: List<Text>,
-  verdicts: List<Verdict>,    // One for each team that has built one.
+  verdicts: List<Verdict>,    // One for each team that takes part.
   switch_count: Int,          // The teams that use any of its versions.
   most_needed: List<Demand>,  // Up to three.
   own_verdict: Verdict?,
@@ -39,9 +40,9 @@ export query get(user: User, db: State) -> Overview {
   }
 }
 
-// A card has the verdict of the reader's own team, if that's active and has built one.
+// A card has the verdict of the reader's own team, if that's active and takes part.
 spec fn has_true_verdict(db: State, sent: KindCard, own_team_id: Text?) -> Bool {
-  if own_team_id is some(id) and db.is_active(id) and db.has_one(id, sent.kind.id) {
+  if own_team_id is some(id) and db.is_active(id) and db.takes_part(id, sent.kind.id) {
     sent.own_verdict is some(verdict) and db.is_true_verdict(verdict, id, sent.kind.id)
   } else {
     sent.own_verdict is none
@@ -53,6 +54,7 @@ fn card(found: Survey, own_team_id: Text?) -> KindCard {
   KindCard {
     kind: found.kind,
     component_count: found.stakes.sum(stake => stake.builds.size),
+    builder_count: found.stakes.count(stake => not stake.builds.is_empty()),
     latest_number: found.versions.first()?.number else 0,
     unpublished: found.abilities
       .filter(it => it.is_suggested and not published.has(it.id))
@@ -64,7 +66,7 @@ fn card(found: Survey, own_team_id: Text?) -> KindCard {
   }
 }
 
-// What a team has built of one kind. `missing` has abilities' names.
+// A kind that a team takes part in. `missing` has abilities' names.
 pub data Holding {
   kind: KindSummary,
   components: List<Named>,
@@ -79,20 +81,21 @@ export query of_team(_user: User, db: State, team_id: Text) -> List<Holding> {
 
   var holdings = List<Holding>()
   for kind_id in db.kinds.all().keys() {
+    if not db.stake(team_id, kind_id).takes_part() { continue }
     team = survey.surveyed_team(db, team_id, kind_id)
-    if team.components.is_empty() { continue }
     holdings.push(Holding {
       kind: catalog.summary(db, kind_id),
       components: team.components,
       verdict: team.standing.verdict,
-      missing: catalog.names_of(db, team.standing.fit.missing),
+      missing: catalog.names_of(db, team.standing.fit.missing()),
     })
   }
 
   holdings
 }
 
-// It has the team's verdict, and names exactly the abilities that the team needs and would lose.
+// It has the team's verdict, and names exactly the abilities that it needs and the latest version
+// lacks.
 spec fn is_true_holding(db: State, holding: Holding, team_id: Str) -> Bool {
   opaque
   kind_id = holding.kind.id

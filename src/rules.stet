@@ -48,6 +48,12 @@ pub State is saved_state.Stored {
     )
     proved require kept_needs
 
+    kept_stated = tx.keeps_rule(
+      "only a team can change its stated needs",
+      stated_needs_are_own(before, after, user_id),
+    )
+    proved require kept_stated
+
     kept_kinds =
       tx.keeps_rule("a component or an ability keeps its kind", kinds_are_fixed(before, after))
     proved require kept_kinds
@@ -184,13 +190,18 @@ fn ticks_are_listed(before: State, after: State) -> Bool {
       it => (it.kind_id, it.details.abilities),
       ((kind_id, ids)) => after.lists(kind_id, ids),
     )
+    and after.stated_needs.all_changes(before.stated_needs, (key, was, now) => {
+      ids = now else return true
+      added = ids.filter(id => not (was is some(earlier) and earlier.has(id)))
+      added.is_empty() or (after.kinds.has(key.0) and after.lists(key.0, added))
+    })
     and after.versions.all_changes(before.versions, (key, was, now) => {
       ids = now?.abilities else return true
       was?.abilities == ids or (after.kinds.has(key.0) and after.lists(key.0, ids))
     })
 }
 
-fn State.lists(self, kind_id: Str, ability_ids: [Text]) -> Bool {
+pub fn State.lists(self, kind_id: Str, ability_ids: [Text]) -> Bool {
   claim result == every id in ability_ids { @is_listed_for(kind_id, id) }
 
   ability_ids.all(id => {
@@ -225,7 +236,7 @@ fn teams_change_by_right(before: State, after: State, user_id: Str, is_keeper: B
     is_member = before.memberships.get(user_id)?.team_id == id
     is_last_out = is_member and after.member_count(id) == 0
     now = new_team
-      else return is_last_out and not after.has_components(id) and not before.has_components(id)
+      else return is_last_out and not after.has_stakes(id) and not before.has_stakes(id)
     (now.profile == was.profile or (is_member and not was.is_archived))
       and (now.is_archived == was.is_archived or is_keeper or (is_last_out and now.is_archived))
   })
@@ -295,6 +306,13 @@ fn components_are_own(before: State, after: State, user_id: Str) -> Bool {
   after.components.all_changes(before.components, (_, was, now) => {
     acts_for(before, user_id, was?.team_id) and acts_for(before, user_id, now?.team_id)
   })
+}
+
+fn stated_needs_are_own(before: State, after: State, user_id: Str) -> Bool {
+  after.stated_needs.all_changes(
+    before.stated_needs,
+    (key, _, _) => acts_for(before, user_id, key.1),
+  )
 }
 
 // A new version takes the next number, so the one with the highest is the last that was published.

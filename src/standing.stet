@@ -40,7 +40,24 @@ pub fn State.stake(self, team_id: Str, kind_id: Str) -> Stake {
     abilities: @versions.get((kind_id, switch.number))?.abilities else [],
   })
 
-  Stake { team_id, builds: @builds_by(team_id, kind_id), used }
+  Stake {
+    team_id,
+    builds: @builds_by(team_id, kind_id),
+    stated: @stated_by(team_id, kind_id),
+    used,
+  }
+}
+
+pub fn State.stated_by(self, team_id: Str, kind_id: Str) -> List<Text> {
+  if @stated_needs.get((kind_id, team_id)) is some(ids) { ids } else { [] }
+}
+
+pub fn State.set_stated(edit self, team_id: Str, kind_id: Str, ability_ids: List<Text>) {
+  if StatedNeeds.of(ability_ids) is some(ids) {
+    @stated_needs.put((kind_id, team_id), ids)
+  } else {
+    @stated_needs.remove((kind_id, team_id))
+  }
 }
 
 fn State.builds_by(self, team_id: Str, kind_id: Str) -> List<Build> {

@@ -143,6 +143,10 @@ pub ComponentIndexes is store.Indexes<Text, Component> {
   fn add_keys(edit self, _id: Text, component: Component) { @team.add(component.team_id) }
 }
 
+// What a team has said that it needs from a kind, whatever its components need. These are
+// abilities' ids.
+pub type StatedNeeds = List<Text> where it.size > 0
+
 // ## The shared library
 
 pub data Announcement { notes: Notes = "", link: Link? = none }
@@ -175,6 +179,8 @@ pub type State {
   pub requests: store.Table<Text, Private<JoinRequest>, store.InMemory, RequestIndexes> =
     store.Table(),
   pub components: store.Table<Text, Component, store.InMemory, ComponentIndexes> = store.Table(),
+  // By kind and team.
+  pub stated_needs: store.Table<(Text, Text), StatedNeeds> = store.Table(),
   // By kind and number. Each kind's are numbered from 1.
   pub versions: store.Table<(Text, Int), Version> = store.Table(),
   // By kind and team.
@@ -217,20 +223,26 @@ pub fn State.member_count(self, team_id: Str) -> Int {
   @memberships.count_by(it => it.team, team_id)
 }
 
-pub fn State.has_components(self, team_id: Str) -> Bool {
-  claim result == any _, saved in @components.contents() { saved.team_id == team_id }
+// Whether the team takes part in any kind.
+pub fn State.has_stakes(self, team_id: Str) -> Bool {
+  claim result == any kind_id: Text { @takes_part(team_id, kind_id) }
 
   @components.count_by(it => it.team, team_id) > 0
+    or @stated_needs.all().keys().any(key => key.1 == team_id)
 }
 
 // Whether anything refers to this kind or ability.
 pub fn State.is_in_use(self, entry_id: Str) -> Bool {
   claim result == @refers_to(entry_id)
 
-  // This reads one component at a time, since archived teams may have left any number.
+  // This reads one row at a time, since archived teams may have left any number.
   for row in @components.all() {
     saved = row.value()
     if saved.kind_id == entry_id or saved.details.abilities.has(entry_id) { return true }
+  }
+
+  for row in @stated_needs.all() {
+    if row.key().0 == entry_id or row.value().has(entry_id) { return true }
   }
 
   @versions.all().to_list().any(((key, it)) => key.0 == entry_id or it.abilities.has(entry_id))

@@ -205,6 +205,40 @@ test "only a team can change its components and its needs" {
   expect broken_by(outsider, db => db.components.put("trip", picker_by("otter"))) == rule
 }
 
+test "only a team can change its stated needs" {
+  rule = "only a team can change its stated needs"
+  before = stating_state()
+  ids: List<Text> = each([], ["ranges"], ["dark", "ranges"])
+  expect broken_from(before, "amy", db => db.set_stated("wren", "dialog", ids)) is none
+  outsider = each("bo", "di", "", keeper)
+  expect broken_from(before, outsider, db => db.set_stated("wren", "dialog", ids)) == rule
+  expect broken_by(outsider, db => db.set_stated("wren", "dialog", ["dark"])) == rule
+  expect broken_by("cy", db => db.set_stated("moth", "dialog", ["dark"])) == rule
+}
+
+// Wren's stated need is the only use of dialogs and of dark mode.
+fn stating_state() -> State {
+  var sample = sample_state()
+  sample.set_stated("wren", "dialog", ["dark"])
+  sample
+}
+
+test "a stated need holds its kind and its ability on the list, and its team in the register" {
+  var before = stating_state()
+  in_use = "nothing that's in use leaves the common list"
+  expect broken_from(before, keeper, db => db.kinds.remove("dialog")) == in_use
+  expect broken_from(before, keeper, db => db.abilities.remove("dark")) == in_use
+  expect broken_from(before, keeper, db => reword(edit db, "dark", Wording { name: "Confetti" }))
+    == "an ability that's in use keeps its wording"
+
+  before.components.remove("trip")
+  before.memberships.remove("amy")
+  expect broken_from(before, "ann", db => {
+    db.memberships.remove("ann")
+    db.teams.remove("wren")
+  }) == "only a team describes itself, and only a keeper restores one"
+}
+
 test "nothing that's in use leaves the common list" {
   rule = "nothing that's in use leaves the common list"
   expect broken_by(keeper, db => db.kinds.remove(each("picker", "slider"))) == rule
@@ -312,6 +346,8 @@ test "whatever is ticked is on the common list for its kind" {
     == rule
   expect broken_by(keeper, db => db.versions.put(("picker", 2), version_with(odd))) == rule
   expect broken_by("ann", db => db.components.put("new", wrens("unlisted", ["ranges"]))) == rule
+  expect broken_by("ann", db => db.set_stated("wren", "picker", odd)) == rule
+  expect broken_by("ann", db => db.set_stated("wren", "unlisted", ["ranges"])) == rule
   expect broken_by(keeper, db => db.versions.put(("unlisted", 1), version_with(["ranges"]))) == rule
 }
 

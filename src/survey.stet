@@ -1,4 +1,4 @@
-// Compares what the teams have built of one kind.
+// Compares what the teams have built of one kind, and need from it.
 import unicode
 import server/backend { User }
 import ../share/needs
@@ -19,7 +19,7 @@ pub data SurveyedTeam { key id: Text, name: Text, components: List<Named>, stand
 pub data Survey {
   kind: KindSummary,
   abilities: List<Demand>,    // All that can be ticked, with the most needed first.
-  teams: List<SurveyedTeam>,  // Those that have built one.
+  teams: List<SurveyedTeam>,  // Those that take part.
   stakes: List<Stake>,        // One for each of those teams.
   versions: List<Published>,  // The newest comes first.
 }
@@ -44,7 +44,7 @@ pub fn of_kind(db: State, kind_id: Str) -> Survey {
 
   team_ids = Set.of(stakes.map(stake => stake.team_id)).keys()
   prove every id: Text {
-    team_ids.has(id) == (db.is_active(id) and db.has_one(id, kind_id))
+    team_ids.has(id) == (db.is_active(id) and db.takes_part(id, kind_id))
   }
 
   teams = team_ids.map(id => surveyed_team(db, id, kind_id))
@@ -118,14 +118,16 @@ spec fn is_true_demand(db: State, demand: Demand, kind_id: Str) -> Bool {
     }
 }
 
-// It has each active team that has built one, once, and no other.
+// It has each active team that takes part, once, and no other.
 spec fn has_true_standings(db: State, survey: Survey, kind_id: Str) -> Bool {
   survey.teams.all_distinct(team => team.id)
     and (every team in survey.teams {
-      db.is_active(team.id) and db.has_one(team.id, kind_id) and is_true_standing(db, team, kind_id)
+      db.is_active(team.id)
+        and db.takes_part(team.id, kind_id)
+        and is_true_standing(db, team, kind_id)
     })
     and every id: Text {
-      if db.is_active(id) and db.has_one(id, kind_id) {
+      if db.is_active(id) and db.takes_part(id, kind_id) {
         any team in survey.teams { team.id == id }
       }
     }

@@ -117,9 +117,9 @@ test "each team sees whether it can switch, and exactly what it would lose" with
     expect wren.texts(css(".needs th"))[2..] == ["Wren (you)", "Moth", "Otter"]
     expect wren.texts(css(".needs tbody tr"))[1] == "Time of day 2 teams Needed No Needed"
     expect moth.texts(css(".standings tbody tr:has(a)")) == [
-      "Moth Term dates Its own Ready to switch Nothing Typed entry",
-      "Otter Booking Its own Missing needs Time of day Nothing",
-      "Wren Trip dates, Alarm Its own Missing needs Time of day Nothing",
+      "Moth Term dates Its own Ready to switch Nothing Nothing Typed entry",
+      "Otter Booking Its own Missing needs Time of day Nothing Nothing",
+      "Wren Trip dates, Alarm Its own Missing needs Time of day Nothing Nothing",
     ]
   })
 }
@@ -185,8 +185,11 @@ test "the forecast names apart the teams that would be left on a version that co
 type SampleTeam = wren | otter | moth | jay | archived
 type SampleKind = picker | slider
 
-// How it uses each of two abilities.
+// How a team uses each of two abilities. It's a component if it has either, and what's `stated`
+// isn't part of that.
 data Sample { team: SampleTeam, kind: SampleKind, ranges: needs.Use, dark: needs.Use }
+
+fn Sample.is_component(self) -> Bool { @ranges is :spare | :needed or @dark is :spare | :needed }
 
 fn Sample.use_of(self, ability: Str) -> needs.Use {
   if ability == "ranges" { @ranges } else { @dark }
@@ -217,15 +220,19 @@ fn register_with(samples: [Sample]) -> State {
   }
 
   for i, sample in samples {
+    (team_id, kind_id) = (sample.team.name, sample.kind.name)
+    stated = sample_abilities.filter(id => sample.use_of(id) is :stated)
+    db.set_stated(team_id, kind_id, Set.of(db.stated_by(team_id, kind_id) + stated).keys())
+    if not sample.is_component() { continue }
     details = Details {
       name: "Sample",
-      abilities: sample_abilities.filter(id => sample.use_of(id) is not :absent),
+      abilities: sample_abilities.filter(id => sample.use_of(id) is :spare | :needed),
       spare: sample_abilities.filter(id => sample.use_of(id) is :spare),
     }
 
     db.components.insert("{i}", Component {
-      team_id: sample.team.name,
-      kind_id: sample.kind.name,
+      team_id,
+      kind_id,
       details,
       editor_id: "",
       edited_at: Moment.epoch(),
@@ -237,11 +244,15 @@ fn register_with(samples: [Sample]) -> State {
 
 test "a survey of any register agrees with counting by hand" (samples: List<Sample>) {
   found = of_kind(register_with(samples), "picker")
-  counted = samples.filter(it => it.kind is :picker and it.team is not :archived)
+  counted = samples.filter(it => {
+    it.kind is :picker
+      and it.team is not :archived
+      and (it.ranges is not :absent or it.dark is not :absent)
+  })
 
   for ability in found.abilities {
     count = SampleTeam.all.count(
-      team => counted.any(it => it.team == team and it.use_of(ability.id) is :needed)
+      team => counted.any(it => it.team == team and it.use_of(ability.id) is :needed | :stated)
     )
     expect ability.team_count == count and ability.is_suggested == (count >= 3)
   }
@@ -249,14 +260,18 @@ test "a survey of any register agrees with counting by hand" (samples: List<Samp
   expect found.teams.size == SampleTeam.all.count(team => counted.any(it => it.team == team))
   for team in found.teams {
     own = counted.filter(it => it.team.name == team.id)
-    (needs_dark, has_dark) =
-      (own.any(it => it.dark is :needed), own.any(it => it.dark is not :absent))
-    expect team.components.size == own.size
+    needs_dark = own.any(it => it.dark is :needed | :stated)
+    has_dark = own.any(it => it.dark is :needed | :spare)
+    expect team.components.size == own.count(it => it.is_component())
     expect (team.standing.verdict is :ready) == not needs_dark
-    expect team.standing.fit.missing.join(" ") == if needs_dark { "dark" } else { "" }
-    expect team.standing.fit.given_up.join(" ")
-      == if has_dark and not needs_dark { "dark" } else { "" }
+    expect team.standing.fit.lost == dark_if(has_dark and needs_dark)
+    expect team.standing.fit.given_up == dark_if(has_dark and not needs_dark)
+    expect team.standing.fit.not_had == dark_if(needs_dark and not has_dark)
   }
+}
+
+fn dark_if(is_so: Bool) -> List<Text> {
+  if is_so { ["dark"] } else { [] }
 }
 
 // Archiving is all that a keeper can do about a team that floods the register, so it has to help.

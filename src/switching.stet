@@ -1,7 +1,8 @@
-// A team's own decisions about a shared version: what it can do without, and whether it switches.
+// A team's own decisions about a shared version: what it needs, and whether it switches.
 import calls { Seen }
 import server/backend { Tx, User }
 import ./access
+import ./catalog
 import ./state { Component, State, Switch }
 
 // What a student had in front of them when they declared the switch.
@@ -45,6 +46,7 @@ export mutation take_back(user: User, edit db: State, team_id: Text, kind_id: Te
 }
 
 // Marks an ability as needed or spare, in each of the team's components of this kind that has it.
+// A need that none of them has is stated instead, and doing without it ends that too.
 export mutation set_need(
   user: User,
   edit db: State,
@@ -63,9 +65,36 @@ export mutation set_need(
     }
   }
 
+  claim if succeeds {
+    every any_team: Text {
+      every any_kind: Text {
+        every id: Text {
+          was_stated = (old db).has_stated(any_team, any_kind, id)
+          db.has_stated(any_team, any_kind, id)
+            == if any_team == team_id and any_kind == kind_id and id == ability_id {
+              is_needed and (was_stated or not (old db).has_built(team_id, kind_id, id))
+            } else {
+              was_stated
+            }
+        }
+      }
+    }
+  }
+
+  // However the team came to need it, one press is enough.
+  claim if succeeds { db.has_need(team_id, kind_id, ability_id) == is_needed }
+
   access.own_team(db, user, team_id)
-  if not db.stake(team_id, kind_id).has_built(ability_id) {
-    fail calls.invalid("None of your team's components has that ability any longer.")
+  _ = catalog.kind(db, kind_id)
+  if not db.lists(kind_id, [ability_id]) {
+    fail calls.invalid("That ability isn't on the list for this kind of component.")
+  }
+
+  stake = db.stake(team_id, kind_id)
+  if not is_needed {
+    db.set_stated(team_id, kind_id, stake.stated.filter(id => id != ability_id))
+  } else if not stake.has_built(ability_id) and not stake.stated.has(ability_id) {
+    db.set_stated(team_id, kind_id, stake.stated + [ability_id])
   }
 
   ids = db.components.all_with_key(it => it.team, team_id).keys()

@@ -1,20 +1,21 @@
 import calls { ExportCall, Seen }
 import tasks
-import test_tabs { css }
+import test_tabs { BrowserTab, css }
 import server/scenarios { TestClient, becomes_true, kill, start, wait }
 import ./account { signed_in }
 import ./catalog { entry_named, keeper }
 import ./components
 import ./components { chips }
 import ./main { play }
+import ./membership { new_teammate }
 import ./state { Standing }
-import ./survey { needed_losses, own_verdict, spare_losses, studio, Studio }
-import ./teams { new_team, TestTeam }
+import ./survey { needed_losses, own_verdict, spare_losses, studio }
+import ./teams { leave_team, new_team, TestTeam }
 import ./versions { publish_as, publishing }
 
 with scenarios
 
-fn standing_of(team: TestTeam, kind: Str = "Date picker") -> Standing {
+pub fn standing_of(team: TestTeam, kind: Str = "Date picker") -> Standing {
   teams = team.student.send(Server.survey.get(entry_named(team.student, kind).id)).teams
   copy (teams.first_where(it => it.id == team.id) else panic("it has built none")).standing
 }
@@ -25,15 +26,6 @@ pub fn declaring(team: TestTeam, kind: Str = "Date picker") -> ExportCall<()> {
   number = team.student.send(Server.survey.get(kind_id)).versions.size
   given_up = standing_of(team, kind).fit.given_up
   Server.switching.declare(Seen.of(Offer { team_id: team.id, kind_id, number, given_up }))
-}
-
-fn setting_need(world: Studio, team: TestTeam, ability: Str, is_needed: Bool) -> ExportCall<()> {
-  Server.switching.set_need(
-    team.id,
-    world.kind_id,
-    entry_named(team.student, ability).id,
-    is_needed,
-  )
 }
 
 test "a team does without what's missing, switches, and goes back" with test_tabs {
@@ -50,7 +42,7 @@ test "a team does without what's missing, switches, and goes back" with test_tab
     expect own_verdict(tab) == "Switched"
       and tab.has_text(css(".standing"), "wren declared the switch to version 1")
     expect tab.texts(css(".standings tbody tr:has(a)"))[2]
-      == "Wren Trip dates, Alarm Version 1 Switched Nothing Time of day"
+      == "Wren Trip dates, Alarm Version 1 Switched Nothing Nothing Time of day"
 
     expect tab.is_visible("You've lost, but can do without")
     tab.click("We need Time of day")
@@ -64,10 +56,9 @@ test "a team does without what's missing, switches, and goes back" with test_tab
 test "doing without an ability in one kind leaves the team's other kinds alone" {
   play(() => {
     world = studio()
-    world.moth.student.send(setting_need(world, world.moth, "Dark mode", false))
-    expect standing_of(world.moth, "Dialog").fit.missing.size == 1
-    expect world.moth.student.send(setting_need(world, world.moth, "Time of day", true)) fails e
-      and e.kind is :invalid
+    world.moth.do_without("Dark mode")
+    expect standing_of(world.moth, "Dialog").fit.lost.size == 1
+    expect world.moth.need("Sorting") fails e and e.kind is :invalid
   })
 }
 
@@ -93,7 +84,7 @@ test "only the team itself changes its needs, declares a switch or takes one bac
     publish_as(kim, ["Date ranges"])
     calls = [
       declaring(world.moth),
-      setting_need(world, world.moth, "Dark mode", true),
+      world.moth.setting_need("Dark mode", true),
       Server.switching.take_back(world.moth.id, world.kind_id, 1),
     ]
 
@@ -160,7 +151,7 @@ test "a team is told what a newer version takes from the one that it uses" with 
     expect tab.texts(chips("You keep")) == ["Date ranges"]
     expect tab.texts(chips("You gain")) == ["Dark mode"]
     expect tab.texts(css(".standings tbody tr:has(a)"))
-      == ["Jay Birthday Version 1 Ready to switch Nothing Keyboard control"]
+      == ["Jay Birthday Version 1 Ready to switch Nothing Nothing Keyboard control"]
 
     tab.click("We've switched to version 2")
     expect tab.is_visible("You've lost nothing.") and tab.count(chips("You gain")) == 0
@@ -233,5 +224,94 @@ test "a switch lasts through a lost reply and a restart, and goes with the last 
 
     _ = world.moth.build("Term dates", ["Date ranges"])
     expect standing_of(world.moth).verdict is :ready
+  })
+}
+
+// ## Stated needs
+
+pub fn kind_tab(client: TestClient, kind: Str = "Date picker") -> BrowserTab {
+  client.open_tab("/kinds/{entry_named(client, kind).id}")
+}
+
+// How many teams need the ability in a date picker.
+pub fn needed_by(client: TestClient, ability: Str) -> Int {
+  found = client.send(Server.survey.get(entry_named(client, "Date picker").id))
+  found.abilities.first_where(it => it.name == ability)?.team_count else panic("it isn't listed")
+}
+
+fn teams_taking_part(client: TestClient) -> List<Text> {
+  client.send(Server.survey.get(entry_named(client, "Date picker").id)).teams.map(it => it.name)
+}
+
+test "any member of an active team states a need and ends it, and nobody else does" {
+  play(() => {
+    (elk, kim) = (new_team("Elk"), keeper())
+    ann = new_teammate(elk, "ann")
+    (stating, ending) =
+      (elk.setting_need("Dark mode", true), elk.setting_need("Time of day", false))
+    ann.send(elk.setting_need("Time of day", true))
+    for outsider in [new_team("Wren").student, copy kim] {
+      for call in [copy stating, copy ending] {
+        expect outsider.send(call) fails e and e.kind is :forbidden
+      }
+    }
+
+    kim.send(Server.teams.set_archived(elk.id, true))
+    for member in [copy ann, copy elk.student] {
+      for call in [copy stating, copy ending] {
+        expect member.send(call) fails e and e.message.contains("archived")
+      }
+    }
+
+    kim.send(Server.teams.set_archived(elk.id, false))
+    expect needed_by(kim, "Time of day") == 1 and needed_by(kim, "Dark mode") == 0
+    ann.send(ending)
+    expect teams_taking_part(kim).is_empty()
+  })
+}
+
+test "a need is stated only for a kind and an ability that go together" {
+  play(() => {
+    elk = new_team("Elk")
+    (picker, dark) =
+      (entry_named(elk.student, "Date picker").id, entry_named(elk.student, "Dark mode").id)
+    expect elk.need(each("Sorting", "Slider")) fails e
+      and e.message == "That ability isn't on the list for this kind of component."
+    expect elk.student.send(Server.switching.set_need(elk.id, picker, "nonsense", true)) fails e
+      and e.kind is :invalid
+    expect elk.student.send(Server.switching.set_need(elk.id, "nonsense", dark, true)) fails e
+      and e.kind is :not_found
+  })
+}
+
+test "teammates who state and end needs at once lose none of each other's" {
+  play(() => {
+    elk = new_team("Elk")
+    elk.need("Typed entry")
+    ann = new_teammate(elk, "ann")
+    racers = [
+      (copy elk.student, elk.setting_need("Dark mode", true)),
+      (copy ann, elk.setting_need("Dark mode", true)),
+      (copy ann, elk.setting_need("Typed entry", false)),
+      (copy elk.student, elk.setting_need("Time of day", true)),
+    ]
+    replies = simulate(only: [], () => tasks.map_index(4, i => racers[i].0.post_call(racers[i].1)))
+    expect replies.all(reply => reply.status() == 200)
+    expect ["Dark mode", "Typed entry", "Time of day"].map(it => needed_by(ann, it)) == [1, 0, 1]
+  })
+}
+
+test "a stated need stops a publishing once, and keeps a team that everyone has left" {
+  play(() => {
+    (elk, kim) = (new_team("Elk"), keeper())
+    publish_as(kim, ["Date ranges", "Dark mode"])
+    stale = publishing(kim, ["Date ranges"])
+    elk.need("Time of day")
+    expect kim.send(stale) fails e and e.code == "changed_elsewhere"
+    publish_as(kim, ["Date ranges"])
+
+    leave_team(elk.student, elk.id)
+    expect kim.send(Server.teams.get(elk.id)).roster.is_archived
+    expect needed_by(kim, "Time of day") == 0 and teams_taking_part(kim).is_empty()
   })
 }

@@ -50,7 +50,7 @@ export mutation describe(user: User, edit db: State, id: Text, change: Edit<Prof
 }
 
 // The last one out closes the team. Otherwise one person could start team after team, and be
-// counted for each. One that has no components was probably a mistake, so it isn't kept.
+// counted for each. One that takes part in nothing was probably a mistake, so it isn't kept.
 export mutation leave(user: User, edit db: State, seen: Seen<Roster>) {
   id = seen.value.id
   if not access.is_member(db, user, id) { fail calls.forbidden("You aren't in that team.") }
@@ -58,7 +58,7 @@ export mutation leave(user: User, edit db: State, seen: Seen<Roster>) {
   db.memberships.remove(user.id)
   if db.member_count(id) > 0 { return }
   archive(edit db, id)
-  if not db.has_components(id) { db.teams.remove(id) }
+  if not db.has_stakes(id) { db.teams.remove(id) }
 }
 
 export mutation set_archived(_: Staff, edit db: State, id: Text, is_archived: Bool) {

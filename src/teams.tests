@@ -1,4 +1,4 @@
-import calls { Edit, Seen }
+import calls { Edit, ExportCall, Seen }
 import tasks
 import test_tabs { css }
 import server/scenarios { TestClient }
@@ -8,6 +8,7 @@ import ./components
 import ./main { play }
 import ./state { Details, Name }
 import ./membership
+import ./switching
 
 with scenarios
 
@@ -31,6 +32,23 @@ pub fn TestTeam.build(
   details = Details { name, abilities: ids_of(@student, needs) + spare_ids, spare: spare_ids }
   @student.send(Server.components.register(@id, entry_named(@student, kind).id, details))
 }
+
+// The call behind "We need it" and "We can do without it".
+pub fn TestTeam.setting_need(
+  self,
+  ability: Str,
+  is_needed: Bool,
+  kind: Str = "Date picker",
+) -> ExportCall<()> {
+  (kind_id, ability_id) = (entry_named(@student, kind).id, entry_named(@student, ability).id)
+  Server.switching.set_need(@id, kind_id, ability_id, is_needed)
+}
+
+pub fn TestTeam.need(self, ability: Str, kind: Str = "Date picker") {
+  @student.send(@setting_need(ability, true, kind))
+}
+
+pub fn TestTeam.do_without(self, ability: Str) { @student.send(@setting_need(ability, false)) }
 
 pub fn leave_team(student: TestClient, id: Str) {
   student.send(Server.teams.leave(Seen.of(student.send(Server.teams.get(id)).roster)))

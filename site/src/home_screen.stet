@@ -52,7 +52,7 @@ view Card(card: KindCard) {
           if card.component_count == 0 {
             "None registered yet"
           } else {
-            "{card.component_count} built by {card.verdicts.size.with_noun("team", "teams")}"
+            "{card.component_count} built by {card.builder_count.with_noun("team", "teams")}"
           }
         </p>
       </hgroup>
@@ -60,7 +60,7 @@ view Card(card: KindCard) {
     </header>
     if @is_published {
       <Progress card={card}/>
-    } else if card.component_count == 0 {
+    } else if card.verdicts.is_empty() {
       <p class="muted">{card.kind.description}</p>
     } else if card.unpublished.is_empty() {
       <ul class="contenders" aria-label="Most needed so far">

@@ -15,11 +15,13 @@ view KindScreen(id: Text) at "/kinds/{id}" in Shell {
   live built =
     @found.stakes.sum(it => it.builds.size).with_noun("homemade component", "homemade components")
 
+  live builder_count = @found.stakes.count(it => not it.builds.is_empty())
+
   <title>{@found.kind.name}</title>
   <KindHeading
     kind={@found.kind}
     title={@found.kind.name}
-    subtitle="{@built} from {@found.teams.size.with_noun("team", "teams")}"
+    subtitle="{@built} from {@builder_count.with_noun("team", "teams")}"
   >
     if @me.team?.is_archived == false {
       <a class="button" href="/register/{id}"><Icon name={icons.plus}/>"Register yours"</a>
@@ -38,7 +40,7 @@ view KindScreen(id: Text) at "/kinds/{id}" in Shell {
   if not @found.teams.is_empty() {
     <section>
       <h2>
-        if @found.versions.is_empty() { "Who has built one" } else { "Who can switch" }
+        if @found.versions.is_empty() { "Who takes part" } else { "Who can switch" }
       </h2>
       <StandingsTable survey={@found}/>
     </section>

@@ -61,6 +61,7 @@ pub view NeedsTable(survey: Survey, own_team_id: Text?) {
   if not @rows.is_empty() {
     <p class="legend">
       <span><i class="mark needed"></i>"Needs it"</span>
+      <span><i class="mark stated"></i>"Has only stated that it needs it"</span>
       <span><i class="mark spare"></i>"Has it, but can do without"</span>
       <span><i class="legend-swatch"></i>"Suggested, since {quorum} or more teams need it"</span>
       if latest_number(survey) > 0 {
@@ -84,6 +85,7 @@ pub view Tally(count: Int) {
 
 table describe(usage: Use) -> Str {
   :needed => "Needed"
+  :stated => "Stated"
   :spare  => "Spare"
   :absent => "No"
 }

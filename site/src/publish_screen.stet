@@ -118,7 +118,7 @@ view Forecast(survey: Survey, offered: List<Text>) {
       team_id: team.id,
       team_name: team.name,
       verdict: fit.verdict(stake, @next),
-      missing: names_of(survey, fit.compare(stake, offered).missing),
+      missing: names_of(survey, fit.compare(stake, offered).missing()),
     }
   })
 

@@ -24,7 +24,7 @@ pub view StandingPanel(survey: Survey, team: SurveyedTeam) {
         :waiting
           if @suggested.is_empty() => "Your needs are counted. There's nothing to switch to yet."
         :waiting => "Nothing is published yet. This is how the suggestion would suit you."
-        :blocked => "Version {@number} lacks {team.standing.fit.missing.size.with_noun("ability", "abilities")} that you need."
+        :blocked => "Version {@number} lacks {team.standing.fit.missing().size.with_noun("ability", "abilities")} that you need."
         :staying(
           used
         ) => "Version {used} has everything that you need, and version {@number} doesn't, so stay where you are."
@@ -52,30 +52,36 @@ view Comparison(survey: Survey, team: SurveyedTeam, compared: Fit) {
     "You'd lose"
   }
 
-  if not compared.missing.is_empty() {
+  if not compared.lost.is_empty() {
     <div class="losses needed">
       <h3>"{@lose}, and need"</h3>
-      <Losses survey={survey} team_id={team.id} ids={compared.missing} is_needed={true}/>
+      <Choices survey={survey} team_id={team.id} ids={compared.lost} is_needed={true}/>
     </div>
   }
   if not compared.given_up.is_empty() {
     <div class="losses">
       <h3>"{@lose}, but can do without"</h3>
-      <Losses survey={survey} team_id={team.id} ids={compared.given_up} is_needed={false}/>
+      <Choices survey={survey} team_id={team.id} ids={compared.given_up} is_needed={false}/>
     </div>
   }
-  if (compared.missing + compared.given_up).is_empty() {
+  if (compared.lost + compared.given_up).is_empty() {
     <p class="muted">"{@lose} nothing."</p>
+  }
+  if not compared.not_had.is_empty() {
+    <div class="not-had">
+      <h3>"You need, and haven't had yet"</h3>
+      <Choices survey={survey} team_id={team.id} ids={compared.not_had} is_needed={true}/>
+    </div>
   }
   <Chips label="You keep" names={names_of(survey, compared.kept)}/>
   <Chips label="You gain" names={names_of(survey, compared.gained)} tone="success"/>
 }
 
 // Each has a button with which the team changes its mind.
-view Losses(survey: Survey, team_id: Text, ids: List<Text>, is_needed: Bool) {
+view Choices(survey: Survey, team_id: Text, ids: List<Text>, is_needed: Bool) {
   live choice = if is_needed { "We can do without" } else { "We need" }
 
-  <ul>
+  <ul class="choices">
     for ability in survey.abilities if ids.has(ability.id) {
       <li>
         <span>{ability.name}</span>

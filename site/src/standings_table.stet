@@ -14,7 +14,8 @@ data TeamRow {
   in_use: Text,
   verdict: Verdict,
   tone: Tone,
-  missing: List<Text>,
+  lost: List<Text>,
+  not_had: List<Text>,
   given_up: List<Text>,
   components: List<Named>,
 }
@@ -32,7 +33,8 @@ pub view StandingsTable(survey: Survey) {
     },
     verdict: team.standing.verdict,
     tone: tone(team.standing.verdict),
-    missing: names_of(survey, team.standing.fit.missing),
+    lost: names_of(survey, team.standing.fit.lost),
+    not_had: names_of(survey, team.standing.fit.not_had),
     given_up: names_of(survey, team.standing.fit.given_up),
     components: team.components,
   })
@@ -45,6 +47,7 @@ pub view StandingsTable(survey: Survey) {
     data_table.column("in_use", "Uses"),
     data_table.column("tone", "Standing"),
     data_table.column("needed", "Needs, and would lose", cell_class: "wrap", has_data: false),
+    data_table.column("awaited", "Needs, and hasn't had yet", cell_class: "wrap", has_data: false),
     data_table.column("spare", "Would give up", cell_class: "wrap", has_data: false),
   ]
   live columns = if survey.versions.is_empty() {
@@ -60,10 +63,12 @@ pub view StandingsTable(survey: Survey) {
     view cell(row, field) {
       match field {
         "name" => <a href="/teams/{row.id}">{row.name}</a>
+        "built" if row.components.is_empty() => <span class="muted">"Nothing"</span>
         "built" => <ComponentLinks components={row.components}/>
         "in_use" => "{row.in_use}"
         "tone" => <VerdictBadge verdict={row.verdict}/>
-        "needed" => <Names names={row.missing}/>
+        "needed" => <Names names={row.lost}/>
+        "awaited" => <Names names={row.not_had}/>
         else => <Names names={row.given_up}/>
       }
     }

@@ -1,4 +1,4 @@
-// One team: who is in it, and what it has built.
+// One team: who is in it, and the kinds that it takes part in.
 import icons { Icon }
 import widgets/dialog
 import ../../share/naming
@@ -54,7 +54,13 @@ view HoldingRow(holding: Holding) {
     <KindSketch sketch={holding.kind.sketch}/>
     <hgroup>
       <h2><a href="/kinds/{holding.kind.id}">{holding.kind.name}</a></h2>
-      <p><ComponentLinks components={holding.components}/></p>
+      <p>
+        if holding.components.is_empty() {
+          "No component of its own"
+        } else {
+          <ComponentLinks components={holding.components}/>
+        }
+      </p>
     </hgroup>
     <div class="outcome">
       <VerdictBadge verdict={holding.verdict}/>
