@@ -192,7 +192,14 @@ main > .titled > hgroup { flex-basis: 14rem }
 .not-had .choices li { background: none; outline: 1px dashed var(--muted-foreground); outline-offset: -1px }
 .forecast ul { max-height: 40vh; overflow: auto }
 
-/* What a team has built of one kind. */
+/* Every ability of a kind, and whether your team needs it. */
+.own-needs { grid-template-columns: repeat(auto-fill, minmax(min(100%, 20rem), 1fr)) }
+.own-needs > li { flex-wrap: nowrap; gap: 0.75rem }
+.own-needs > li > div { flex: 1; min-width: 0; overflow-wrap: anywhere }
+.own-needs small { display: block; font-weight: 400 }
+.own-needs .mark.absent { margin-inline: 0.3125rem }
+
+/* A kind that a team takes part in. */
 .holding { flex-wrap: wrap }
 .holding > hgroup { flex-basis: 10rem }
 .outcome { max-width: 16rem; margin-inline-start: auto; font-size: 0.875rem; text-align: end }

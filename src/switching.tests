@@ -8,6 +8,7 @@ import ./components
 import ./components { chips }
 import ./main { play }
 import ./membership { new_teammate }
+import ./overview { figures }
 import ./state { Standing }
 import ./survey { needed_losses, own_verdict, spare_losses, studio }
 import ./teams { leave_team, new_team, TestTeam }
@@ -241,6 +242,118 @@ pub fn needed_by(client: TestClient, ability: Str) -> Int {
 
 fn teams_taking_part(client: TestClient) -> List<Text> {
   client.send(Server.survey.get(entry_named(client, "Date picker").id)).teams.map(it => it.name)
+}
+
+fn needs_rows(tab: BrowserTab) -> List<Text> { tab.texts(css(".needs tbody tr:has(.ability)")) }
+
+fn not_had(tab: BrowserTab) -> List<Text> { tab.texts(css(".not-had li span")) }
+
+test "a stated need counts once, and lasts until the team does without it on the kind's screen"
+    with test_tabs {
+  play(() => {
+    for team in [new_team("Wren"), new_team("Otter")] {
+      _ = team.build("Trip dates", ["Date ranges"])
+    }
+
+    moth = new_team("Moth")
+    tab = kind_tab(moth.student)
+    address = tab.address()
+    expect tab.count(css(".own-needs li")) == 10 and not tab.is_visible("Sorting: We need it")
+    tab.click("Date ranges: We need it")
+    expect tab.texts(css(".needs th"))[2..] == ["Moth (you)", "Otter", "Wren"]
+    expect needs_rows(tab) == ["Date ranges 3 teams Stated Needed Needed"]
+    expect tab.texts(css(".needs .suggested")) == ["Date ranges"]
+    expect tab.is_visible("2 homemade components from 2 teams")
+    expect tab.texts(css(".standings tbody tr"))[0] == "Moth Nothing"
+    tab.click("Library")
+    expect tab.texts(css(".kind-card"))[0]
+      == "Date picker 2 built by 2 teams Suggested for version 1 Date ranges Your team No version yet"
+
+    id = moth.build("Term dates", ["Date ranges"])
+    tab.visit(address)
+    expect needs_rows(tab) == ["Date ranges 3 teams Needed Needed Needed"]
+    tab.visit("/components/{id}/edit")
+    tab.click("Can do without Date ranges")
+    tab.click("Save")
+    tab.visit(address)
+    expect needs_rows(tab) == ["Date ranges 3 teams Stated Needed Needed"]
+
+    tab.click("Date ranges: We can do without it")
+    expect needs_rows(tab) == ["Date ranges 2 teams Spare Needed Needed"]
+    expect tab.count(css(".needs .suggested")) == 0
+
+    // Now that a component has it, the button marks that and states nothing.
+    tab.click("Date ranges: We need it")
+    expect needs_rows(tab) == ["Date ranges 3 teams Needed Needed Needed"]
+    expect moth.student.send(Server.survey.get(entry_named(moth.student, "Date picker").id)).stakes
+      .all(it => it.stated.is_empty())
+  })
+}
+
+test "a team that relies on what it gained stays on its version, until it can do without that"
+    with test_tabs {
+  play(() => {
+    (wren, kim) = (new_team("Wren"), keeper())
+    _ = wren.build("Trip dates", ["Date ranges"])
+    publish_as(kim, ["Date ranges", "Dark mode"])
+    tab = kind_tab(wren.student)
+    tab.click("We've switched to version 1")
+    tab.click("Dark mode: We need it")
+
+    desk = kind_tab(kim)
+    desk.click("Shape version 2")
+    desk.click("Dark mode")
+    desk.click("Time of day")
+    expect desk.texts(css(".left-staying li")) == ["Wren stays on version 1, for Dark mode"]
+    desk.click("Publish version 2")
+    expect becomes_true(15s, () => own_verdict(tab) == "Staying on version 1")
+    expect not tab.is_visible("We've switched to version 2")
+    expect wren.student.send(declaring(wren)) fails e and e.kind is :invalid
+    expect needed_losses(tab) == ["Dark mode"] and spare_losses(tab).is_empty()
+    expect tab.texts(chips("You keep")) == ["Date ranges"]
+      and tab.texts(chips("You gain")) == ["Time of day"]
+    desk.click("Library")
+    expect desk.texts(css(".progress small"))
+      == ["0 switched · 0 ready · 1 staying · 0 missing needs", "1 team uses a version"]
+    expect figures(desk)[3] == "1"
+
+    tab.click("Typed entry: We need it")
+    expect own_verdict(tab) == "Missing needs"
+      and tab.is_visible("Version 2 lacks 2 abilities that you need.")
+    expect not_had(tab) == ["Typed entry"]
+    expect needed_losses(tab) == ["Dark mode"] and spare_losses(tab).is_empty()
+    expect tab.texts(css(".standings tbody tr"))
+      == ["Wren Trip dates Version 1 Missing needs Dark mode Typed entry Nothing"]
+    expect becomes_true(
+      15s,
+      () => desk.is_visible("0 switched · 0 ready · 0 staying · 1 missing needs"),
+    )
+    expect figures(desk)[3] == "1"
+
+    tab.click("We can do without Typed entry")
+    tab.click("We can do without Dark mode")
+    expect own_verdict(tab) == "Ready to switch" and spare_losses(tab) == ["Dark mode"]
+    tab.click("We need Dark mode")
+    expect own_verdict(tab) == "Staying on version 1"
+    tab.click("We can do without Dark mode")
+    tab.click("We've switched to version 2")
+    expect own_verdict(tab) == "Switched" and tab.is_visible("You've lost nothing.")
+    expect tab.count(chips("You gain")) == 0
+  })
+}
+
+test "only an active team's members are offered its needs to change" with test_tabs {
+  play(() => {
+    (elk, kim) = (new_team("Elk"), keeper())
+    elk.need("Dark mode")
+    expect kind_tab(kim).count(css(".own-needs")) == 0
+    expect kim.open_tab("/").texts(css(".kind-card"))[0]
+      == "Date picker None registered yet Dark mode 1 team"
+    kim.send(Server.teams.set_archived(elk.id, true))
+    expect kind_tab(elk.student).count(css(".own-needs, .standing")) == 0
+    expect kim.open_tab("/teams/{elk.id}").texts(css(".holding"))
+      == ["Date picker No component of its own No version yet"]
+  })
 }
 
 test "any member of an active team states a need and ends it, and nobody else does" {

@@ -167,9 +167,11 @@ test "a saved team that was shown as missing needs is staying on its version" wi
     ],
     () => {
       wren = returning("wren")
-      tab = wren.open_tab("/kinds/{entry_named(wren, "Date picker").id}")
+      kind_id = entry_named(wren, "Date picker").id
+      tab = wren.open_tab("/kinds/{kind_id}")
       expect own_verdict(tab) == "Staying on version 1"
       expect tab.texts(css(".needs tbody tr")) == ["Date ranges 1 team Needed"]
+      expect wren.send(Server.survey.get(kind_id)).stakes.all(it => it.stated.is_empty())
       expect needed_losses(tab) == ["Date ranges"] and spare_losses(tab) == ["Dark mode"]
     },
   )

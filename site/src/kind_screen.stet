@@ -4,6 +4,7 @@ import ../../src/account
 import ../../src/survey
 import ./layout { Shell }
 import ./needs_table { NeedsTable }
+import ./own_needs { OwnNeeds }
 import ./parts { KindHeading }
 import ./standing_panel { StandingPanel }
 import ./standings_table { StandingsTable }
@@ -33,6 +34,15 @@ view KindScreen(id: Text) at "/kinds/{id}" in Shell {
       <StandingPanel survey={@found} team={team}/>
     }
   </div>
+  if @me.team is some(team) and not team.is_archived and not @found.abilities.is_empty() {
+    <section>
+      <hgroup>
+        <h2>"What your team needs"</h2>
+        <p>"You needn't have built it. A need that you state lasts until you end it here."</p>
+      </hgroup>
+      <OwnNeeds survey={@found} team_id={team.id}/>
+    </section>
+  }
   <section>
     <h2>"Who needs what"</h2>
     <NeedsTable survey={@found} own_team_id={@me.team?.id}/>
