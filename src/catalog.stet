@@ -29,8 +29,8 @@ export query checklist(_user: User, db: State, kind_id: Text) -> Checklist {
   Checklist { kind: summary(db, kind_id), abilities: abilities_for(db, kind_id) }
 }
 
-// What keeps an ability from being reworded. A version does so for good.
-pub type Holder = component | version
+// What keeps an ability from being reworded or removed. A version does so for good.
+pub type Holder = stated_need | component | version
 
 pub data FixedAbility { key id: Text, holder: Holder }
 
@@ -38,6 +38,10 @@ pub data FixedAbility { key id: Text, holder: Holder }
 export query fixed_abilities(user: User, db: State) -> List<FixedAbility> {
   if not access.is_keeper(user) { return [] }
   var holders = Map<Text, Holder>()
+  for row in db.stated_needs.all() {
+    for id in row.value() { holders[id] = :stated_need }
+  }
+
   for row in db.components.all() {
     for id in row.value().details.abilities { holders[id] = :component }
   }

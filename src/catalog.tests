@@ -1,4 +1,5 @@
 import calls { Edit, Seen }
+import tasks
 import test_tabs { css }
 import server/scenarios { TestClient, anonymous, becomes_true, kill, start }
 import ./account { joined }
@@ -7,6 +8,7 @@ import ./people { invited }
 import ./components
 import ./components { chips }
 import ./state { Details, Name }
+import ./switching { needed_by }
 import ./teams
 import ./teams { new_team }
 import ./versions { publish_as, publishing }
@@ -163,7 +165,8 @@ test "the common list shows a keeper which abilities are fixed, and why" with te
       "Fixed for good: a version has it",
       "Fixed while a component has it",
     ]
-    expect not names.any(name => tab.is_visible("Reword {name}"))
+    expect not names.any(name => tab.is_visible("Reword {name}") or tab.is_visible("Remove {name}"))
+    expect tab.is_visible("Remove Time of day")
     expect tab.is_visible("Reword Time of day") and tab.is_visible("Reword Date picker")
     expect wren.student.open_tab("/abilities").count(css(".fixed")) == 0
   })
@@ -182,5 +185,51 @@ test "a rewording is refused if a team has ticked the ability since the form was
       "A component, a stated need or a published version has “Quick presets”, so its wording is fixed."
     )
     expect wren.student.open_tab("/components/{id}").texts(chips("Needed")) == ["Quick presets"]
+  })
+}
+
+fn expect_in_use(kim: TestClient, name: Str) {
+  expect kim.send(Server.catalog.remove(Seen.of(entry_named(kim, name)))) fails e
+    and e.message == "“{name}” is in use, so it has to stay on the list."
+}
+
+test "a stated need holds its ability and its kind, even while its team is archived"
+    with test_tabs {
+  play(() => {
+    (kim, elk) = (keeper(), new_team("Elk"))
+    elk.need("Quick presets")
+    for (is_archived, count) in [(true, 0), (false, 1)] {
+      kim.send(Server.teams.set_archived(elk.id, is_archived))
+      expect needed_by(kim, "Quick presets") == count
+      expect_fixed(kim, "Quick presets")
+      expect_in_use(kim, "Quick presets")
+      tab = kim.open_tab("/abilities")
+      expect tab.texts(css(".fixed")) == ["Fixed while a team has stated that it needs it"]
+      expect not tab.is_visible("Reword Quick presets")
+        and not tab.is_visible("Remove Quick presets")
+    }
+
+    elk.do_without("Quick presets")
+    reword_as(kim, "Quick presets", named("Shortcuts"))
+    kim.send(Server.catalog.remove(Seen.of(entry_named(kim, "Shortcuts"))))
+
+    elk.need("Dark mode", kind: "Slider")
+    expect_in_use(kim, "Slider")
+    expect needed_by(kim, "Dark mode") == 0
+    kim.send(Server.catalog.remove(Seen.of(entry_named(kim, "Date picker"))))
+  })
+}
+
+test "when a need is stated and its ability or kind removed at once, exactly one of those happens" {
+  play(() => {
+    (kim, elk) = (keeper(), new_team("Elk"))
+    removing = Server.catalog.remove(Seen.of(entry_named(kim, each("Dark mode", "Date picker"))))
+    racers = [(copy elk.student, elk.setting_need("Dark mode", true)), (kim, removing)]
+    replies = simulate(only: [], () => tasks.map_index(2, i => racers[i].0.post_call(racers[i].1)))
+    if replies[0].status() == 200 {
+      expect replies[1].contains("is in use")
+    } else {
+      expect replies[0].contains("isn't on the") and replies[1].status() == 200
+    }
   })
 }

@@ -24,7 +24,7 @@ view CatalogScreen() at "/abilities" in Shell {
       <p>"Every team describes its components in these words, so that they can be compared."</p>
       if not @fixed.is_empty() {
         <p>
-          "An ability's wording is fixed while it's in use, even by an archived team, since new words could change what a team needs."
+          "An ability is fixed while it's in use, even by an archived team, since new words could change what a team needs. It stays on the list, and so does a kind that's in use."
         </p>
       }
     </hgroup>
@@ -81,8 +81,9 @@ view Abilities(abilities: List<Entry>, fixed: List<FixedAbility>, is_keeper: Boo
 }
 
 table why_fixed(holder: Holder) -> Str {
-  :component => "Fixed while a component has it"
-  :version   => "Fixed for good: a version has it"
+  :stated_need => "Fixed while a team has stated that it needs it"
+  :component   => "Fixed while a component has it"
+  :version     => "Fixed for good: a version has it"
 }
 
 // If an ability becomes fixed while its dialog is open, that stays, and Save gives the reason.
@@ -101,23 +102,23 @@ view EntryButtons(entry: Entry, is_fixed: Bool = false) {
       >
         <Icon name={icons.pencil}/>
       </button>
-    }
-    <button
-      class="ghost icon small"
-      aria-label="Remove {@name}"
-      data-tip="Remove"
-      on.click={
-        if await dialog.confirm(
-          "Take “{@name}” off the list?",
-          accept: "Remove",
-          is_destructive: true,
-        ) {
-          await Server.catalog.remove(@decision.seen)
+      <button
+        class="ghost icon small"
+        aria-label="Remove {@name}"
+        data-tip="Remove"
+        on.click={
+          if await dialog.confirm(
+            "Take “{@name}” off the list?",
+            accept: "Remove",
+            is_destructive: true,
+          ) {
+            await Server.catalog.remove(@decision.seen)
+          }
         }
-      }
-    >
-      <Icon name={icons.trash}/>
-    </button>
+      >
+        <Icon name={icons.trash}/>
+      </button>
+    }
   </span>
   if @is_editing {
     <RewordDialog entry={entry} on.close={@is_editing = false}/>
