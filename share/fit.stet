@@ -67,10 +67,10 @@ pub type Verdict = waiting | blocked | staying(Int) | ready | switched
 // A team that has switched is blocked again if it comes to need something that's missing.
 pub fn verdict(stake: Stake, latest_version: Shared?) -> Verdict {
   latest = latest_version else return :waiting
-  if stake.is_covered_by(latest) {
+  if stake.is_covered_by(latest.abilities) {
     return if stake.used?.number == latest.number { :switched } else { :ready }
   }
 
   used = stake.used else return :blocked
-  if stake.is_covered_by(used) { :staying(used.number) } else { :blocked }
+  if stake.is_covered_by(used.abilities) { :staying(used.number) } else { :blocked }
 }

@@ -34,18 +34,25 @@ pub fn Stake.has_built(self, ability: Str) -> Bool {
   @builds.any(build => build.abilities.has(ability))
 }
 
-pub fn Stake.is_covered_by(self, version: Shared) -> Bool {
-  claim result == every id: Text {
-    if @needs(id) { version.abilities.has(id) }
-  }
+// Each comes once.
+pub fn Stake.all_needs(self) -> List<Text> {
+  claim every id: Text { result.has(id) == @needs(id) }
 
-  @stated.all(id => version.abilities.has(id))
-    and @builds.all(
-      build => build.abilities.all(id => build.spare.has(id) or version.abilities.has(id))
-    )
+  Set.of(@stated + @builds.flat_map(build => build.abilities.filter(id => build.needs(id)))).keys()
 }
 
-pub fn Stake.takes_part(self) -> Bool { not @builds.is_empty() or not @stated.is_empty() }
+pub fn Stake.is_covered_by(self, offered: [Text]) -> Bool {
+  claim result == every id: Text {
+    if @needs(id) { offered.has(id) }
+  }
+
+  @stated.all(id => offered.has(id))
+    and @builds.all(build => build.abilities.all(id => offered.has(id) or build.spare.has(id)))
+}
+
+pub fn Stake.takes_part(self) -> Bool {
+  not @builds.is_empty() or not @stated.is_empty() or @used is not none
+}
 
 // It's a set, so a team is in it once, however it needs the ability.
 pub fn teams_needing(stakes: [Stake], ability: Str) -> Set<Text> {

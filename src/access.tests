@@ -196,5 +196,5 @@ fn set_up_team(name: Str, user: TestClient, admin: TestClient) {
   _ = proposed(user, team_name)
   user.send(Server.switching.set_need(team.id, kind_id, entry_named(user, "Dark mode").id, true))
   user.send(declaring(team, kind))
-  user.send(Server.switching.take_back(team.id, kind_id, 1))
+  user.send(Server.switching.take_back(team.id, kind_id, 1, false))
 }

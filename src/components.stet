@@ -2,14 +2,16 @@
 import calls { Edit, Seen }
 import server/backend { Tx, User }
 import ../share/naming
+import ../share/needs { Stake }
 import ./access
 import ./account
 import ./catalog
 import ./catalog { Entry, KindSummary }
 import ./state { Component, Details, max_components_per_team, State }
 
-// A component as someone saw it when they chose to remove it.
-pub data Registered { key id: Text, details: Details }
+// A component as someone saw it when they chose to remove it. `keeps_needs` is whether its team
+// uses a shared version of its kind, so that its needs would become stated needs.
+pub data Registered { key id: Text, details: Details, keeps_needs: Bool }
 
 pub data ComponentPage {
   component: Registered,
@@ -54,7 +56,7 @@ export query list(_user: User, db: State) -> List<ListedComponent> {
 export query get(user: User, db: State, id: Text) -> ComponentPage {
   saved = access.component(db, id)
   ComponentPage {
-    component: Registered { id, details: saved.details },
+    component: registered(db, id, saved),
     kind: catalog.summary(db, saved.kind_id),
     abilities: catalog.abilities_for(db, saved.kind_id),
     team_id: saved.team_id,
@@ -109,15 +111,26 @@ export mutation update(
   details
 }
 
-// A team that has no components of a kind has nothing to have switched from.
+// A team that uses a shared version goes on needing from that what it needed from the component.
 export mutation remove(user: User, edit db: State, edit tx: Tx, seen: Seen<Registered>) {
   id = seen.value.id
   saved = access.own_component(db, user, id)
   access.check_leads(db, tx.members, user, saved.team_id)
-  seen.check_unchanged(Registered { id, details: saved.details })
+  current = registered(db, id, saved)
+  seen.check_unchanged(current)
   db.components.remove(id)
-  if not db.has_component_of(saved.team_id, saved.kind_id) {
-    db.switches.remove((saved.kind_id, saved.team_id))
+  if current.keeps_needs {
+    (team_id, kind_id) = (saved.team_id, saved.kind_id)
+    carried = Stake { team_id, builds: [saved.build()], stated: db.stated_by(team_id, kind_id) }
+    db.set_stated(team_id, kind_id, carried.all_needs())
+  }
+}
+
+fn registered(db: State, id: Str, saved: Component) -> Registered {
+  Registered {
+    id,
+    details: saved.details,
+    keeps_needs: db.switches.has((saved.kind_id, saved.team_id)),
   }
 }
 

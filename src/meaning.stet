@@ -35,13 +35,11 @@ pub spec fn State.refers_to(self, entry_id: Str) -> Bool {
     }
 }
 
-// Whether the team has a component of this kind.
-pub spec fn State.has_one(self, team_id: Str, kind_id: Str) -> Bool {
-  any _, saved in @components.contents() { saved.team_id == team_id and saved.kind_id == kind_id }
-}
-
+// Whether the team has a component, a stated need or a switch in this kind.
 pub spec fn State.takes_part(self, team_id: Str, kind_id: Str) -> Bool {
-  @has_one(team_id, kind_id) or @stated_needs.row((kind_id, team_id)) is not none
+  (any _, saved in @components.contents() { saved.team_id == team_id and saved.kind_id == kind_id })
+    or @stated_needs.row((kind_id, team_id)) is not none
+    or @switches.row((kind_id, team_id)) is not none
 }
 
 pub spec fn State.has_stated(self, team_id: Str, kind_id: Str, ability_id: Str) -> Bool {

@@ -80,6 +80,12 @@ pub State is saved_state.Stored {
       tx.keeps_rule("a team switches only when it's ready", switches_when_ready(before, after))
     proved require kept_ready
 
+    kept_served = tx.keeps_rule(
+      "removing a component changes neither the version that a team uses nor, then, its needs",
+      removal_keeps_switch_and_needs(before, after),
+    )
+    proved require kept_served
+
     kept_bounds =
       tx.keeps_rule("one account can't fill the register", stays_in_bounds(before, after, user_id))
     proved require kept_bounds
@@ -134,8 +140,8 @@ pub State is saved_state.Stored {
     proved require kept_used
 
     kept_grounded = checks.keeps_rule(
-      "a switch is from a team's component to a published version",
-      switches_have_both_ends(before, after),
+      "a switch is to a published version",
+      switches_are_to_versions(before, after),
     )
     proved require kept_grounded
   }
@@ -330,32 +336,34 @@ fn switches_are_own(before: State, after: State, user_id: Str) -> Bool {
   })
 }
 
-// A team with no component needs nothing, but has nothing to switch from. The last test stops one
-// change from both switching and adding a need.
+// The last test stops one change from both switching and adding a need.
 fn switches_when_ready(before: State, after: State) -> Bool {
   after.switches.all_changes(before.switches, (key, _, switch) => {
     (kind_id, team_id) = key
     number = switch?.number else return true
     number == before.latest_number(kind_id)
-      and before.has_component_of(team_id, kind_id)
       and before.standing(team_id, kind_id).verdict is :ready
       and after.standing(team_id, kind_id).verdict is :switched
   })
 }
 
-// This could be broken by declaring a switch, or by removing a component.
-fn switches_have_both_ends(before: State, after: State) -> Bool {
+fn switches_are_to_versions(before: State, after: State) -> Bool {
   after.switches.all_changes(before.switches, (key, _, switch) => {
-    (kind_id, team_id) = key
     number = switch?.number else return true
-    after.has_component_of(team_id, kind_id) and after.versions.has((kind_id, number))
+    after.versions.has((key.0, number))
   })
-    and after.components.all_changes(before.components, (_, was, now) => {
-      Component { team_id, kind_id, .. } = was else return true
-      (now?.team_id == team_id and now?.kind_id == kind_id)
-        or not after.switches.has((kind_id, team_id))
-        or after.has_component_of(team_id, kind_id)
-    })
+}
+
+fn removal_keeps_switch_and_needs(before: State, after: State) -> Bool {
+  after.components.all_changes(before.components, (_, was, now) => {
+    Component { team_id, kind_id, .. } = was else return true
+    if now is not none { return true }
+    switch = before.switches.get((kind_id, team_id))
+    if after.switches.get((kind_id, team_id)) != switch { return false }
+    if switch is none { return true }
+    (earlier, later) = (before.stake(team_id, kind_id), after.stake(team_id, kind_id))
+    earlier.is_covered_by(later.all_needs()) and later.is_covered_by(earlier.all_needs())
+  })
 }
 
 // ## Names

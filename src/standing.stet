@@ -26,12 +26,6 @@ pub fn State.standing(self, team_id: Str, kind_id: Str) -> Standing {
   }
 }
 
-pub fn State.has_component_of(self, team_id: Str, kind_id: Str) -> Bool {
-  claim result == @has_one(team_id, kind_id)
-
-  @components.all_with_key(it => it.team, team_id).values().any(saved => saved.kind_id == kind_id)
-}
-
 pub fn State.stake(self, team_id: Str, kind_id: Str) -> Stake {
   claim result.team_id == team_id and @is_true_stake(result, kind_id)
 

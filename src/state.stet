@@ -158,7 +158,7 @@ pub data Version {
   published_at: Moment,
 }
 
-// A team's word that it uses this version in place of its own components.
+// A team's word that it uses this version, in place of any components of its own.
 pub data Switch { number: Int, declarer_id: Text, declared_at: Moment }
 
 // ## The tables
@@ -229,6 +229,7 @@ pub fn State.has_stakes(self, team_id: Str) -> Bool {
 
   @components.count_by(it => it.team, team_id) > 0
     or @stated_needs.all().keys().any(key => key.1 == team_id)
+    or @switches.all().keys().any(key => key.1 == team_id)
 }
 
 // Whether anything refers to this kind or ability.

@@ -291,25 +291,44 @@ test "a team switches only when it's ready" {
   expect broken_by("ann", db => db.switches.put(("picker", "wren"), switch_to(each(0, 2)))) == rule
   bos_word = switch_to(1, declarer_id: "bo")
   expect broken_by("bo", db => db.switches.put(("picker", "otter"), bos_word)) == rule
-  expect broken_by("ann", db => db.switches.put(("slider", "wren"), switch_to(1))) == rule
+  expect is_allowed("ann", db => db.switches.put(("slider", "wren"), switch_to(1)))
+  expect broken_by("ann", db => {
+    db.switches.put(("slider", "wren"), switch_to(1))
+    db.set_stated("wren", "slider", ["dark"])
+  }) == rule
+
   expect broken_by("ann", db => {
     db.switches.put(("picker", "wren"), switch_to(1))
     db.components.put("new", wrens("picker", ["time"]))
   }) == rule
 }
 
-test "a switch is from a team's component to a published version" {
-  rule = "a switch is from a team's component to a published version"
-  expect broken_by("bo", db => db.components.remove("ledger")) == rule
-  expect is_allowed("bo", db => {
-    db.components.remove("ledger")
-    db.switches.remove(("table", "otter"))
-  })
+test "a switch is to a published version" {
+  var db = sample_state()
+  expect switches_are_to_versions(State {}, db)
+  db.switches.put(("dialog", "wren"), switch_to(1))
+  expect not switches_are_to_versions(State {}, db)
+}
 
-  expect is_allowed("bo", db => {
-    db.components.remove("ledger")
-    db.components.put("new", Component { ..picker_by("otter"), kind_id: "table" })
-  })
+test "removing a component changes neither the version that a team uses nor, then, its needs" {
+  rule = "removing a component changes neither the version that a team uses nor, then, its needs"
+  expect is_allowed("bo", db => remove_ledger(edit db, stated: ["ranges"]))
+  other_needs: List<Text> = each([], ["dark"], ["ranges", "dark"])
+  expect broken_by("bo", db => remove_ledger(edit db, stated: other_needs)) == rule
+  expect broken_by("bo", db => {
+    remove_ledger(edit db, stated: ["ranges"])
+    db.switches.remove(("table", "otter"))
+  }) == rule
+
+  expect broken_by("ann", db => {
+    db.components.remove("trip")
+    db.switches.put(("picker", "wren"), switch_to(1))
+  }) == rule
+}
+
+fn remove_ledger(edit db: State, stated: List<Text>) {
+  db.components.remove("ledger")
+  db.set_stated("otter", "table", stated)
 }
 
 fn proposal_by(author_id: Str) -> Proposal {

@@ -11,10 +11,6 @@ pub data Offer { team_id: Text, kind_id: Text, number: Int, given_up: List<Text>
 export mutation declare(user: User, edit db: State, edit tx: Tx, seen: Seen<Offer>) {
   Offer { team_id, kind_id, .. } = seen.value
   access.own_team(db, user, team_id)
-  if not db.has_component_of(team_id, kind_id) {
-    fail calls.invalid("Your team has no component of this kind to switch from.")
-  }
-
   (standing, number) = (db.standing(team_id, kind_id), db.latest_number(kind_id))
   match standing.verdict {
     :waiting => fail calls.invalid("There's no shared version to switch to yet.")
@@ -33,13 +29,26 @@ export mutation declare(user: User, edit db: State, edit tx: Tx, seen: Seen<Offe
   }
 }
 
-// `number` is the version that the team is going back from, so that a late press can't undo a
-// teammate's switch to a newer one.
-export mutation take_back(user: User, edit db: State, team_id: Text, kind_id: Text, number: Int) {
+// `number` is the version that the team is giving up, so that a late press can't undo a teammate's
+// switch to a newer one. `is_warned` says that they were told that there's no way back to it.
+export mutation take_back(
+  user: User,
+  edit db: State,
+  team_id: Text,
+  kind_id: Text,
+  number: Int,
+  is_warned: Bool,
+) {
   access.own_team(db, user, team_id)
   saved = db.switches.get((kind_id, team_id)) else return
   if saved.number != number {
     fail calls.invalid("Your team has since moved to version {saved.number}.")
+  }
+
+  if number < db.latest_number(kind_id) and not is_warned {
+    fail calls.invalid(
+      "A newer version has been published, so there's now no way back to version {number}. Look again."
+    )
   }
 
   db.switches.remove((kind_id, team_id))

@@ -18,14 +18,15 @@ with scenarios
 
 pub fn standing_of(team: TestTeam, kind: Str = "Date picker") -> Standing {
   teams = team.student.send(Server.survey.get(entry_named(team.student, kind).id)).teams
-  copy (teams.first_where(it => it.id == team.id) else panic("it has built none")).standing
+  copy (teams.first_where(it => it.id == team.id) else panic("it doesn't take part")).standing
 }
 
 // The call that declares a switch, from what the team sees now.
 pub fn declaring(team: TestTeam, kind: Str = "Date picker") -> ExportCall<()> {
   kind_id = entry_named(team.student, kind).id
-  number = team.student.send(Server.survey.get(kind_id)).versions.size
-  given_up = standing_of(team, kind).fit.given_up
+  found = team.student.send(Server.survey.get(kind_id))
+  number = found.versions.size
+  given_up = found.teams.first_where(it => it.id == team.id)?.standing.fit.given_up else []
   Server.switching.declare(Seen.of(Offer { team_id: team.id, kind_id, number, given_up }))
 }
 
@@ -63,7 +64,7 @@ test "doing without an ability in one kind leaves the team's other kinds alone" 
   })
 }
 
-test "a team can't switch to nothing, from nothing, or while a need is missing" {
+test "a team can't switch to nothing, or while a need is missing" {
   play(() => {
     world = studio()
     expect world.wren.student.send(declaring(world.wren)) fails e
@@ -71,11 +72,6 @@ test "a team can't switch to nothing, from nothing, or while a need is missing" 
     publish_as(keeper(), ["Date ranges"])
     expect world.wren.student.send(declaring(world.wren)) fails e
       and e.message == "Version 1 is missing something that your team needs."
-
-    jay = new_team("Jay")
-    offer = Offer { team_id: jay.id, kind_id: world.kind_id, number: 1, given_up: [] }
-    expect jay.student.send(Server.switching.declare(Seen.of(offer))) fails e
-      and e.message.contains("no component")
   })
 }
 
@@ -86,7 +82,7 @@ test "only the team itself changes its needs, declares a switch or takes one bac
     calls = [
       declaring(world.moth),
       world.moth.setting_need("Dark mode", true),
-      Server.switching.take_back(world.moth.id, world.kind_id, 1),
+      Server.switching.take_back(world.moth.id, world.kind_id, 1, true),
     ]
 
     for outsider in [copy kim, signed_in("admin"), copy world.wren.student] {
@@ -133,7 +129,7 @@ test "a new version doesn't move a team, and shows what an update would cost" wi
     expect becomes_true(15s, () => own_verdict(tab) == "Ready to switch")
     tab.click("We've switched to version 3")
     expect world.moth.student.send(
-      Server.switching.take_back(world.moth.id, world.kind_id, 1)
+      Server.switching.take_back(world.moth.id, world.kind_id, 1, true)
     ) fails e and e.message == "Your team has since moved to version 3."
   })
 }
@@ -183,24 +179,21 @@ test "a switch that races a new version is never recorded against the one that l
   })
 }
 
-test "a switch that races the removal of the last component isn't left behind" {
+test "a removal that races a switch does only what its confirmation said" {
   play(() => {
     wren = new_team("Wren")
     seen = wren.student.send(Server.components.get(wren.build("Alarm", ["Date ranges"]))).component
     publish_as(keeper(), ["Date ranges"])
     racers = [declaring(wren), Server.components.remove(Seen.of(seen))]
-    simulate(only: [], () => {
-      replies = tasks.map_index(2, i => wren.student.post_call(racers[i]))
-      expect replies[0].status() == 200 or replies[0].contains("no component of this kind")
-      expect replies[1].status() == 200
-    })
-
-    _ = wren.build("Timer", ["Date ranges"])
-    expect standing_of(wren).switch is none
+    replies = simulate(only: [], () => tasks.map_index(2, i => wren.student.post_call(racers[i])))
+    is_removed = replies[1].status() == 200
+    expect is_removed or replies[1].text_at("code") == "changed_elsewhere"
+    expect replies[0].status() == 200 and standing_of(wren).verdict is :switched
+    expect needed_by(wren.student, "Date ranges") == if is_removed { 0 } else { 1 }
   })
 }
 
-test "a switch lasts through a lost reply and a restart, and goes with the last component"
+test "a switch lasts through a lost reply and a restart, and outlasts the last component"
     with test_tabs {
   play(() => {
     world = studio()
@@ -223,8 +216,7 @@ test "a switch lasts through a lost reply and a restart, and goes with the last 
       )
     }
 
-    _ = world.moth.build("Term dates", ["Date ranges"])
-    expect standing_of(world.moth).verdict is :ready
+    expect standing_of(world.moth).verdict is :switched and needed_by(ann, "Date ranges") == 3
   })
 }
 
@@ -426,5 +418,130 @@ test "a stated need stops a publishing once, and keeps a team that everyone has 
     leave_team(elk.student, elk.id)
     expect kim.send(Server.teams.get(elk.id)).roster.is_archived
     expect needed_by(kim, "Time of day") == 0 and teams_taking_part(kim).is_empty()
+  })
+}
+
+// ## A switch with no component
+
+test "a team that has built nothing starts using a version, and stops" with test_tabs {
+  play(() => {
+    (elk, kim) = (new_team("Elk"), keeper())
+    publish_as(kim, ["Date ranges", "Dark mode"])
+    (tab, desk) = (kind_tab(elk.student), kim.open_tab("/"))
+    expect teams_taking_part(kim).is_empty() and own_verdict(tab) == ""
+    expect desk.is_visible("0 switched · 0 ready · 0 staying · 0 missing needs")
+
+    tab.click("Start using version 1")
+    expect own_verdict(tab) == "Switched" and needs_rows(tab).is_empty()
+    expect tab.texts(css(".needs th")) == ["Ability", "Needed by", "Elk (you)"]
+    expect tab.texts(css(".standings tbody tr"))
+      == ["Elk Nothing Version 1 Switched Nothing Nothing Nothing"]
+    expect tab.is_visible("0 homemade components from 0 teams")
+    expect becomes_true(15s, () => figures(desk) == ["1", "0", "1", "1"])
+    desk.visit("/teams/{elk.id}")
+    expect desk.texts(css(".holding")) == ["Date picker No component of its own Switched"]
+
+    tab.click("Stop using version 1")
+    expect not tab.has_text(css("dialog"), "no way back")
+    tab.click("Stop using it")
+    expect teams_taking_part(kim).is_empty() and tab.is_visible("Start using version 1")
+    expect kim.send(Server.overview.of_team(elk.id)).is_empty()
+
+    tab.click("Time of day: We need it")
+    expect own_verdict(tab) == "Missing needs" and not_had(tab) == ["Time of day"]
+    expect tab.is_visible("You'd lose nothing.") and not tab.is_visible("Start using version 1")
+    expect elk.student.send(declaring(elk)) fails e
+      and e.message == "Version 1 is missing something that your team needs."
+    expect elk.student.send(declaring(elk, "Slider")) fails e
+      and e.message == "There's no shared version to switch to yet."
+    expect kind_tab(elk.student, "Slider").count(css(".standing")) == 0
+  })
+}
+
+test "a team stops using an older version only once it has been warned" with test_tabs {
+  play(() => {
+    (elk, kim) = (new_team("Elk"), keeper())
+    publish_as(kim, ["Date ranges", "Dark mode"])
+    elk.need("Dark mode")
+    tab = kind_tab(elk.student)
+    tab.click("Start using version 1")
+
+    // The version becomes an older one while the question is open.
+    tab.click("Stop using version 1")
+    publish_as(kim, ["Date ranges"])
+    expect becomes_true(15s, () => own_verdict(tab) == "Staying on version 1")
+    tab.click("Stop using it")
+    expect tab.screen().contains("there's now no way back to version 1")
+    expect standing_of(elk).switch?.number == 1
+
+    tab.click("Stop using version 1")
+    expect tab.has_text(css("dialog"), "There's no way back to it")
+    tab.click("Stop using it")
+    expect own_verdict(tab) == "Missing needs" and not_had(tab) == ["Dark mode"]
+  })
+}
+
+test "a switch alone stops a publishing once, and keeps a team that everyone has left" {
+  play(() => {
+    (elk, kim) = (new_team("Elk"), keeper())
+    publish_as(kim, ["Date ranges", "Dark mode"])
+    stale = publishing(kim, ["Date ranges"])
+    elk.student.send(declaring(elk))
+    expect kim.send(stale) fails e and e.code == "changed_elsewhere"
+    publish_as(kim, ["Date ranges"])
+
+    leave_team(elk.student, elk.id)
+    expect kim.send(Server.teams.get(elk.id)).roster.is_archived
+    expect kim.send(Server.overview.get()).switch_count == 0 and teams_taking_part(kim).is_empty()
+  })
+}
+
+test "a removed component's needs are kept only by a team that uses a version" with test_tabs {
+  play(() => {
+    (wren, otter) = (new_team("Wren"), new_team("Otter"))
+    wrens = wren.build("Trip dates", ["Date ranges"], spare: ["Typed entry"])
+    otters = otter.build("Booking", ["Date ranges"])
+    publish_as(keeper(), ["Date ranges", "Dark mode"])
+    wren.student.send(declaring(wren))
+
+    tab = wren.student.open_tab("/components/{wrens}")
+    tab.click("Remove")
+    expect tab.has_text(css("dialog"), "will become your stated needs")
+    tab.click("Remove it")
+    tab.click("Date picker")
+    expect own_verdict(tab) == "Switched" and tab.is_visible("You've lost nothing.")
+    expect needs_rows(tab) == ["Date ranges v1 2 teams Stated Needed"]
+    tab.click("Stop using version 1")
+    tab.click("Stop using it")
+    expect own_verdict(tab) == "Ready to switch" and needed_by(wren.student, "Date ranges") == 2
+
+    other = otter.student.open_tab("/components/{otters}")
+    other.click("Remove")
+    expect other.has_text(css("dialog"), "What it needs will stop counting")
+    other.click("Remove it")
+    expect needed_by(wren.student, "Date ranges") == 1
+      and teams_taking_part(wren.student) == ["Wren"]
+  })
+}
+
+test "a removal is stopped once if the team has stopped using its version since it was asked"
+    with test_tabs {
+  play(() => {
+    wren = new_team("Wren")
+    id = wren.build("Trip dates", ["Date ranges"])
+    publish_as(keeper(), ["Date ranges"])
+    wren.student.send(declaring(wren))
+    tab = wren.student.open_tab("/components/{id}")
+    tab.click("Remove")
+    wren.student.send(
+      Server.switching.take_back(wren.id, entry_named(wren.student, "Date picker").id, 1, false)
+    )
+    wait(each(0s, 15s))
+    tab.click("Remove it")
+    expect needed_by(wren.student, "Date ranges") == 1
+    tab.click("Remove")
+    expect tab.has_text(css("dialog"), "What it needs will stop counting")
+    tab.click("Remove it")
+    expect needed_by(wren.student, "Date ranges") == 0
   })
 }

@@ -69,7 +69,12 @@ view RemoveButton(page: ComponentPage) {
     class="ghost"
     on.click={
       question = "Remove {page.component.details.name} from the register?"
-      detail = "What it needs will stop counting. Keep it here even after you switch, so that later versions cover you too."
+      detail = if page.component.keeps_needs {
+        "Your team will go on using the shared version, and what this component needs will become your stated needs."
+      } else {
+        "What it needs will stop counting, since your team uses no shared version of this kind. Your stated needs will stay."
+      }
+
       if await dialog.confirm(question, detail, accept: "Remove it", is_destructive: true) {
         await Server.components.remove(@decision.seen)
         router.push("/teams/{page.team_id}")

@@ -6,7 +6,7 @@ import ./layout { Shell }
 import ./needs_table { NeedsTable }
 import ./own_needs { OwnNeeds }
 import ./parts { KindHeading }
-import ./standing_panel { StandingPanel }
+import ./standing_panel { NewcomerPanel, StandingPanel }
 import ./standings_table { StandingsTable }
 import ./version_panel { History, VersionPanel }
 
@@ -32,6 +32,8 @@ view KindScreen(id: Text) at "/kinds/{id}" in Shell {
     <VersionPanel survey={@found} is_keeper={@me.is_keeper}/>
     if @found.teams.first_where(team => team.id == @me.team?.id) is some(team) {
       <StandingPanel survey={@found} team={team}/>
+    } else if @me.team is some(team) and not team.is_archived and not @found.versions.is_empty() {
+      <NewcomerPanel survey={@found} team_id={team.id}/>
     }
   </div>
   if @me.team is some(team) and not team.is_archived and not @found.abilities.is_empty() {

@@ -7,7 +7,7 @@ import ../../share/fit { Fit }
 import ../../src/survey { Survey, SurveyedTeam }
 import ../../src/switching { Offer }
 import ./parts { Chips }
-import ./surveys { latest_number, names_of, stake_of, suggested_ids }
+import ./surveys { latest_number, names_of, published_ids, stake_of, suggested_ids }
 import ./verdicts { tone, VerdictBadge }
 
 pub view StandingPanel(survey: Survey, team: SurveyedTeam) {
@@ -107,10 +107,16 @@ view SwitchControls(kind_id: Text, number: Int, team: SurveyedTeam) {
     given_up: team.standing.fit.given_up,
   })
 
+  live has_built = not team.components.is_empty()
+
   <footer class="stack">
     if team.standing.verdict is :ready {
       <button class="primary" on.click={await Server.switching.declare(@decision.seen)}>
-        "We've switched to version {number}"
+        if @has_built or team.standing.switch is not none {
+          "We've switched to version {number}"
+        } else {
+          "Start using version {number}"
+        }
       </button>
     }
     if team.standing.switch is some(switch) {
@@ -121,14 +127,47 @@ view SwitchControls(kind_id: Text, number: Int, team: SurveyedTeam) {
         <button
           class="link"
           on.click={
-            if await dialog.confirm("Stop using version {switch.number}?", accept: "Go back") {
-              await Server.switching.take_back(team.id, kind_id, switch.number)
+            (used, is_older) = (switch.number, switch.number < number)
+            detail = if is_older {
+              "There's no way back to it, since a team can only start using the latest version. Your needs will stay."
+            } else {
+              "Your needs will stay."
+            }
+
+            accept = if @has_built { "Go back" } else { "Stop using it" }
+            if await dialog.confirm(
+              "Stop using version {used}?",
+              detail,
+              accept: accept,
+              is_destructive: is_older,
+            ) {
+              await Server.switching.take_back(team.id, kind_id, used, is_older)
             }
           }
         >
-          "Go back to our own"
+          if @has_built { "Go back to our own" } else { "Stop using version {switch.number}" }
         </button>
       </small>
     }
   </footer>
+}
+
+// A team that doesn't take part has no standing, but needs nothing, so it can start on the latest.
+pub view NewcomerPanel(survey: Survey, team_id: Text) {
+  live number = latest_number(survey)
+  live decision =
+    calls.deciding_on(Offer { team_id, kind_id: survey.kind.id, number: @number, given_up: [] })
+
+  <article class="card stack standing waiting">
+    <h2>"Your team"</h2>
+    <p class="headline">
+      "You don't have to build your own. Use version {@number}, or say below what you need."
+    </p>
+    <Chips label="You gain" names={names_of(survey, published_ids(survey))} tone="success"/>
+    <footer class="stack">
+      <button class="primary" on.click={await Server.switching.declare(@decision.seen)}>
+        "Start using version {@number}"
+      </button>
+    </footer>
+  </article>
 }
