@@ -188,7 +188,7 @@ main > .titled > hgroup { flex-basis: 14rem }
 }
 
 .choices button { background: var(--card); box-shadow: 0 0 0 1px var(--border) }
-.losses.needed li { background: light-dark(#fdeee3, #3a2418) }
+.standing:not(.staying) .losses.needed li { background: light-dark(#fdeee3, #3a2418) }
 .not-had .choices li { background: none; outline: 1px dashed var(--muted-foreground); outline-offset: -1px }
 .forecast ul { max-height: 40vh; overflow: auto }
 

@@ -450,6 +450,8 @@ test "a team that has built nothing starts using a version, and stops" with test
     tab.click("Time of day: We need it")
     expect own_verdict(tab) == "Missing needs" and not_had(tab) == ["Time of day"]
     expect tab.is_visible("You'd lose nothing.") and not tab.is_visible("Start using version 1")
+    expect tab.texts(css(".standings tbody tr"))
+      == ["Elk Nothing Nothing Missing needs Nothing Time of day Nothing"]
     expect elk.student.send(declaring(elk)) fails e
       and e.message == "Version 1 is missing something that your team needs."
     expect elk.student.send(declaring(elk, "Slider")) fails e

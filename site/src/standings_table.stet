@@ -28,6 +28,8 @@ pub view StandingsTable(survey: Survey) {
     name: naming.shown(team.name),
     in_use: if team.standing.switch is some(switch) {
       "Version {switch.number}"
+    } else if team.components.is_empty() {
+      "Nothing"
     } else {
       "Its own"
     },
