@@ -113,6 +113,10 @@ export mutation update(
 
 // A team that uses a shared version goes on needing from that what it needed from the component.
 export mutation remove(user: User, edit db: State, edit tx: Tx, seen: Seen<Registered>) {
+  claim if succeeds {
+    (old db).components.row(seen.value.id) is some(was) and leaves_only_its_needs(old db, db, was)
+  }
+
   id = seen.value.id
   saved = access.own_component(db, user, id)
   access.check_leads(db, tx.members, user, saved.team_id)
@@ -122,7 +126,28 @@ export mutation remove(user: User, edit db: State, edit tx: Tx, seen: Seen<Regis
   if current.keeps_needs {
     (team_id, kind_id) = (saved.team_id, saved.kind_id)
     carried = Stake { team_id, builds: [saved.build()], stated: db.stated_by(team_id, kind_id) }
+    prove if (old db).is_valid() {
+      db.is_valid() and every need: Text {
+        if carried.needs(need) { db.is_listed_for(kind_id, need) }
+      }
+    }
+
     db.set_stated(team_id, kind_id, carried.all_needs())
+    prove if (old db).is_valid() { db.is_valid() }
+    prove every ability_id: Text {
+      db.has_need(team_id, kind_id, ability_id) == (old db).has_need(team_id, kind_id, ability_id)
+    }
+  }
+}
+
+// Its needs become stated needs if its team uses a version, and nothing else is stated or ended.
+spec fn leaves_only_its_needs(before: State, after: State, removed: Component) -> Bool {
+  Component { team_id, kind_id, details, .. } = removed
+  is_kept = before.switches.row((kind_id, team_id)) is not none
+  every id: Text {
+    after.has_stated(team_id, kind_id, id)
+      == (before.has_stated(team_id, kind_id, id)
+        or (is_kept and details.abilities.has(id) and not details.spare.has(id)))
   }
 }
 

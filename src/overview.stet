@@ -79,19 +79,34 @@ export query of_team(_user: User, db: State, team_id: Text) -> List<Holding> {
     every holding in result { is_true_holding(db, holding, team_id) }
   }
 
-  var holdings = List<Holding>()
-  for kind_id in db.kinds.all().keys() {
-    if not db.stake(team_id, kind_id).takes_part() { continue }
-    team = survey.surveyed_team(db, team_id, kind_id)
-    holdings.push(Holding {
-      kind: catalog.summary(db, kind_id),
-      components: team.components,
-      verdict: team.standing.verdict,
-      missing: catalog.names_of(db, team.standing.fit.missing()),
-    })
+  claim if succeeds {
+    every id: Text {
+      (any holding in result { holding.kind.id == id })
+        == (db.kinds.row(id) is not none and db.takes_part(team_id, id))
+    }
   }
 
-  holdings
+  kind_ids = db.kinds.all().keys().filter(id => db.stake(team_id, id).takes_part())
+  kind_ids.map(id => holding_in(db, team_id, id))
+}
+
+fn holding_in(db: State, team_id: Str, kind_id: Str) -> Holding {
+  claim if succeeds {
+    result.kind.id == kind_id and is_true_holding(db, result, team_id)
+  }
+
+  team = survey.surveyed_team(db, team_id, kind_id)
+  missing = team.standing.fit.missing()
+  prove every id: Text {
+    missing.has(id) == (db.has_need(team_id, kind_id, id) and not db.latest_has(kind_id, id))
+  }
+
+  Holding {
+    kind: catalog.summary(db, kind_id),
+    components: team.components,
+    verdict: team.standing.verdict,
+    missing: catalog.names_of(db, missing),
+  }
 }
 
 // It has the team's verdict, and names exactly the abilities that it needs and the latest version

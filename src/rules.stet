@@ -127,6 +127,12 @@ pub State is saved_state.Stored {
     )
     proved require kept_listed
 
+    // A removed component's needs are listed only because it was, so the proof is `is_valid`'s.
+    checks.guard_rule(
+      "a stated need is on the common list for its kind",
+      stated_needs_are_listed(before, after),
+    )
+
     kept_ticked = checks.keeps_rule(
       "a component or a version has at least one ability",
       something_is_ticked(before, after),
@@ -196,15 +202,17 @@ fn ticks_are_listed(before: State, after: State) -> Bool {
       it => (it.kind_id, it.details.abilities),
       ((kind_id, ids)) => after.lists(kind_id, ids),
     )
-    and after.stated_needs.all_changes(before.stated_needs, (key, was, now) => {
-      ids = now else return true
-      added = ids.filter(id => not (was is some(earlier) and earlier.has(id)))
-      added.is_empty() or (after.kinds.has(key.0) and after.lists(key.0, added))
-    })
     and after.versions.all_changes(before.versions, (key, was, now) => {
       ids = now?.abilities else return true
       was?.abilities == ids or (after.kinds.has(key.0) and after.lists(key.0, ids))
     })
+}
+
+fn stated_needs_are_listed(before: State, after: State) -> Bool {
+  after.stated_needs.all_changes(before.stated_needs, (key, _, now) => {
+    ids = now else return true
+    after.kinds.has(key.0) and after.lists(key.0, ids)
+  })
 }
 
 pub fn State.lists(self, kind_id: Str, ability_ids: [Text]) -> Bool {
@@ -360,10 +368,17 @@ fn removal_keeps_switch_and_needs(before: State, after: State) -> Bool {
     if now is not none { return true }
     switch = before.switches.get((kind_id, team_id))
     if after.switches.get((kind_id, team_id)) != switch { return false }
-    if switch is none { return true }
-    (earlier, later) = (before.stake(team_id, kind_id), after.stake(team_id, kind_id))
-    earlier.is_covered_by(later.all_needs()) and later.is_covered_by(earlier.all_needs())
+    switch is none or has_same_needs(before, after, team_id, kind_id)
   })
+}
+
+fn has_same_needs(before: State, after: State, team_id: Str, kind_id: Str) -> Bool {
+  claim result == every id: Text {
+    after.has_need(team_id, kind_id, id) == before.has_need(team_id, kind_id, id)
+  }
+
+  (earlier, later) = (before.stake(team_id, kind_id), after.stake(team_id, kind_id))
+  earlier.is_covered_by(later.all_needs()) and later.is_covered_by(earlier.all_needs())
 }
 
 // ## Names

@@ -43,10 +43,17 @@ pub fn State.stake(self, team_id: Str, kind_id: Str) -> Stake {
 }
 
 pub fn State.stated_by(self, team_id: Str, kind_id: Str) -> List<Text> {
+  claim every id: Text { result.has(id) == @has_stated(team_id, kind_id, id) }
+
   if @stated_needs.get((kind_id, team_id)) is some(ids) { ids } else { [] }
 }
 
 pub fn State.set_stated(edit self, team_id: Str, kind_id: Str, ability_ids: List<Text>) {
+  claim every id: Text { @has_stated(team_id, kind_id, id) == ability_ids.has(id) }
+  claim if (old self).is_valid() and every id in ability_ids { @is_listed_for(kind_id, id) } {
+    @is_valid()
+  }
+
   if StatedNeeds.of(ability_ids) is some(ids) {
     @stated_needs.put((kind_id, team_id), ids)
   } else {

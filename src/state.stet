@@ -227,6 +227,9 @@ pub fn State.member_count(self, team_id: Str) -> Int {
 pub fn State.has_stakes(self, team_id: Str) -> Bool {
   claim result == any kind_id: Text { @takes_part(team_id, kind_id) }
 
+  prove every _, saved in @components.contents() { @takes_part(saved.team_id, saved.kind_id) }
+  prove every key, _ in @stated_needs.contents() { @takes_part(key.1, key.0) }
+  prove every key, _ in @switches.contents() { @takes_part(key.1, key.0) }
   @components.count_by(it => it.team, team_id) > 0
     or @stated_needs.all().keys().any(key => key.1 == team_id)
     or @switches.all().keys().any(key => key.1 == team_id)

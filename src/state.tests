@@ -365,9 +365,15 @@ test "whatever is ticked is on the common list for its kind" {
     == rule
   expect broken_by(keeper, db => db.versions.put(("picker", 2), version_with(odd))) == rule
   expect broken_by("ann", db => db.components.put("new", wrens("unlisted", ["ranges"]))) == rule
+  expect broken_by(keeper, db => db.versions.put(("unlisted", 1), version_with(["ranges"]))) == rule
+}
+
+test "a stated need is on the common list for its kind" {
+  rule = "a stated need is on the common list for its kind"
+  expect is_allowed("ann", db => db.set_stated("wren", "slider", ["ranges", "steps"]))
+  odd: List<Text> = ["ranges", each("unlisted", "steps")]
   expect broken_by("ann", db => db.set_stated("wren", "picker", odd)) == rule
   expect broken_by("ann", db => db.set_stated("wren", "unlisted", ["ranges"])) == rule
-  expect broken_by(keeper, db => db.versions.put(("unlisted", 1), version_with(["ranges"]))) == rule
 }
 
 test "a component or a version has at least one ability" {

@@ -99,16 +99,22 @@ export mutation set_need(
     fail calls.invalid("That ability isn't on the list for this kind of component.")
   }
 
-  stake = db.stake(team_id, kind_id)
+  stated = db.stated_by(team_id, kind_id)
+  prove if db.is_valid() {
+    every id in stated { db.is_listed_for(kind_id, id) }
+  }
+
   if not is_needed {
-    db.set_stated(team_id, kind_id, stake.stated.filter(id => id != ability_id))
-  } else if not stake.has_built(ability_id) and not stake.stated.has(ability_id) {
-    db.set_stated(team_id, kind_id, stake.stated + [ability_id])
+    db.set_stated(team_id, kind_id, stated.filter(id => id != ability_id))
+  } else if not stated.has(ability_id) and not db.stake(team_id, kind_id).has_built(ability_id) {
+    db.set_stated(team_id, kind_id, stated + [ability_id])
   }
 
   ids = db.components.all_with_key(it => it.team, team_id).keys()
   prove every id: Text { ids.has(id) == (db.components.row(id)?.team_id == team_id) }
+  prove if (old db).is_valid() { db.is_valid() }
   for done, id in ids {
+    invariant if (old db).is_valid() { db.is_valid() }
     invariant every other_id: Text {
       start = (old db).components.row(other_id)
       is_done = ids[..done].has(other_id) and start?.kind_id == kind_id
@@ -126,6 +132,19 @@ export mutation set_need(
     if saved.kind_id != kind_id or spare == was { continue }
     saved.details.spare = spare
     db.components.put(id, Component { ..saved, editor_id: user.id, edited_at: tx.now })
+  }
+
+  prove every id, was in (old db).components.contents() {
+    if is_needed
+        and was.team_id == team_id
+        and was.kind_id == kind_id
+        and was.details.abilities.has(ability_id) {
+      db.components.row(id) is some(now)
+        and now.team_id == team_id
+        and now.kind_id == kind_id
+        and now.details.abilities.has(ability_id)
+        and not now.details.spare.has(ability_id)
+    }
   }
 }
 
