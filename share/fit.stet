@@ -35,15 +35,15 @@ pub fn compare(stake: Stake, offered: [Text]) -> Fit {
   // A screen says how many are missing.
   claim result.lost.all_distinct(id => id) and result.not_had.all_distinct(id => id)
 
-  today = abilities_today(stake)
+  (today, needed) = (abilities_today(stake), stake.all_needs())
   lacking = today.filter(id => not offered.has(id))
   prove lacking.all_distinct(id => id)
   Fit {
     kept: today.filter(id => offered.has(id)),
     gained: offered.filter(id => not today.has(id)),
-    lost: lacking.filter(id => stake.needs(id)),
-    given_up: lacking.filter(id => not stake.needs(id)),
-    not_had: Set.of(stake.stated).keys().filter(id => not today.has(id) and not offered.has(id)),
+    lost: lacking.filter(id => needed.has(id)),
+    given_up: lacking.filter(id => not needed.has(id)),
+    not_had: needed.filter(id => not today.has(id) and not offered.has(id)),
   }
 }
 

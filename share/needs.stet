@@ -37,8 +37,10 @@ pub fn Stake.has_built(self, ability: Str) -> Bool {
 // Each comes once.
 pub fn Stake.all_needs(self) -> List<Text> {
   claim every id: Text { result.has(id) == @needs(id) }
+  claim result.all_distinct(id => id)
 
-  Set.of(@stated + @builds.flat_map(build => build.abilities.filter(id => build.needs(id)))).keys()
+  Set.of(@stated + @builds.flat_map(build => build.abilities.filter(id => not build.spare.has(id))))
+    .keys()
 }
 
 pub fn Stake.is_covered_by(self, offered: [Text]) -> Bool {

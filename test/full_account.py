@@ -40,6 +40,10 @@ def fill_and_read():
         team_id = call("teams/start", profile=profile)
         for status in [200] * 100 + [400]:
             call("components/register", status, team_id=team_id, kind_id=kind_id, details=details)
+        for kind in common["kinds"][1:]:
+            for it in kind["abilities"] + common["for_every_kind"]:
+                need = {"kind_id": kind["entry"]["id"], "ability_id": it["id"], "is_needed": True}
+                call("switching/set_need", team_id=team_id, **need)
         if number < 20:
             call("teams/leave", seen=call("teams/get", id=team_id)["roster"])
 
@@ -48,9 +52,11 @@ def fill_and_read():
         call("proposals/propose", status, place="kinds", wording=wording)
 
     assert call("overview/get")["kinds"][0]["component_count"] == 100
-    assert len(call("overview/of_team", team_id=team_id)[0]["components"]) == 100
+    holdings = call("overview/of_team", team_id=team_id)
+    assert [len(it["components"]) for it in holdings] == [100, 0, 0, 0, 0, 0]
     assert [len(call(it + "/list")) for it in ["components", "teams", "proposals"]] == [100, 20, 50]
-    assert len(call("catalog/fixed_abilities")) == len(ticks)
+    listed = common["for_every_kind"] + [it for kind in common["kinds"] for it in kind["abilities"]]
+    assert len(call("catalog/fixed_abilities")) == len(listed)
     assert call("membership/lead", team_id=team_id)["name"] == "Admin"
     stakes = call("survey/get", kind_id=kind_id)["stakes"]
     call(
@@ -58,6 +64,16 @@ def fill_and_read():
         seen={"kind_id": kind_id, "latest_number": 0, "stakes": stakes},
         release={"abilities": ticks, "announcement": {"notes": "", "link": None}},
     )
+
+    # The team needs every ability, switches, and removes all its components.
+    for ability_id in ticks:
+        call("switching/set_need", team_id=team_id, kind_id=kind_id, ability_id=ability_id, is_needed=True)
+    call("switching/declare", seen={"team_id": team_id, "kind_id": kind_id, "number": 1, "given_up": []})
+    for it in holdings[0]["components"]:
+        call("components/remove", seen=call("components/get", id=it["id"])["component"])
+    found = call("survey/get", kind_id=kind_id)
+    assert [it["team_count"] for it in found["abilities"]] == [1] * len(ticks)
+    assert [it["standing"]["verdict"] for it in found["teams"]] == ["switched"]
 
 
 with tempfile.TemporaryDirectory() as folder:
