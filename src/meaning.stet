@@ -72,6 +72,7 @@ pub spec fn State.counts(self, team_id: Str, kind_id: Str, ability_id: Str) -> B
 pub spec fn State.highest_number(self, kind_id: Str) -> Int {
   opaque
 
+  claim Int.min_value() <= result <= Int.max_value()
   claim every number: Int {
     if @versions.row((kind_id, number)) is not none { number <= result }
   }
@@ -93,25 +94,6 @@ pub spec fn State.used_has(self, team_id: Str, kind_id: Str, ability_id: Str) ->
   @switches.row((kind_id, team_id)) is some(switch)
     and @versions.row((kind_id, switch.number)) is some(used)
     and used.abilities.has(ability_id)
-}
-
-// It says just what its team needs, has built and uses.
-pub spec fn State.is_true_stake(self, stake: Stake, kind_id: Str) -> Bool {
-  team_id = stake.team_id
-  stake.takes_part() == @takes_part(team_id, kind_id)
-    and stake.used?.number == @switches.row((kind_id, team_id))?.number
-    and every id: Text {
-      stake.needs(id) == @has_need(team_id, kind_id, id)
-        and stake.has_built(id) == @has_built(team_id, kind_id, id)
-        and (stake.used is some(used) and used.abilities.has(id)) == @used_has(team_id, kind_id, id)
-    }
-}
-
-// There's a true stake for each active team that takes part in the kind, and for no other.
-pub spec fn State.are_true_stakes(self, stakes: [Stake], kind_id: Str) -> Bool {
-  (every stake in stakes { @is_true_stake(stake, kind_id) }) and every id: Text {
-    (any stake in stakes { stake.team_id == id }) == (@is_active(id) and @takes_part(id, kind_id))
-  }
 }
 
 // Whether nothing that the team needs is missing from the version.

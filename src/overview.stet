@@ -87,6 +87,10 @@ export query of_team(_user: User, db: State, team_id: Text) -> List<Holding> {
   }
 
   kind_ids = db.kinds.all().keys().filter(id => db.stake(team_id, id).takes_part())
+  prove every id: Text {
+    kind_ids.has(id) == (db.kinds.row(id) is not none and db.takes_part(team_id, id))
+  }
+
   kind_ids.map(id => holding_in(db, team_id, id))
 }
 

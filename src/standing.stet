@@ -96,3 +96,35 @@ pub fn State.latest_number(self, kind_id: Str) -> Int {
   (_, number) = newest.first() else return 0
   number
 }
+
+// ## What a stake has to say
+
+// It has just its team's components and stated needs, and its methods agree with meaning.stet.
+pub spec fn State.is_true_stake(self, stake: Stake, kind_id: Str) -> Bool {
+  team_id = stake.team_id
+  stake.takes_part() == @takes_part(team_id, kind_id)
+    and @are_its_builds(stake.builds, team_id, kind_id)
+    and stake.used?.number == @switches.row((kind_id, team_id))?.number
+    and every id: Text {
+      stake.needs(id) == @has_need(team_id, kind_id, id)
+        and stake.stated.has(id) == @has_stated(team_id, kind_id, id)
+        and stake.has_built(id) == @has_built(team_id, kind_id, id)
+        and (stake.used is some(used) and used.abilities.has(id)) == @used_has(team_id, kind_id, id)
+    }
+}
+
+spec fn State.are_its_builds(self, builds: [Build], team_id: Str, kind_id: Str) -> Bool {
+  opaque
+  every build: Build {
+    builds.has(build) == any _, saved in @components.contents() {
+      saved.team_id == team_id and saved.kind_id == kind_id and saved.build() == build
+    }
+  }
+}
+
+// There's a true stake for each active team that takes part in the kind, and for no other.
+pub spec fn State.are_true_stakes(self, stakes: [Stake], kind_id: Str) -> Bool {
+  (every stake in stakes { @is_true_stake(stake, kind_id) }) and every id: Text {
+    (any stake in stakes { stake.team_id == id }) == (@is_active(id) and @takes_part(id, kind_id))
+  }
+}
