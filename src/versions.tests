@@ -1,13 +1,14 @@
 import calls { Edit, ExportCall, Seen }
 import tasks
 import test_tabs { css }
-import server/scenarios { TestClient, becomes_true, kill, start }
+import server/scenarios { TestClient, becomes_true, kill, start, wait }
 import ./account { signed_in }
 import ./catalog { entry_named, ids_of, keeper }
 import ./components { chips }
 import ./main { play }
 import ./survey { studio }
 import ./switching { declaring }
+import ./teams { new_team }
 
 with scenarios
 
@@ -121,6 +122,21 @@ test "a keeper doesn't publish on switches that have changed since they looked" 
     stale = publishing(kim, ["Dark mode"])
     world.moth.student.send(declaring(world.moth))
     expect kim.send(stale) fails e and e.code == "changed_elsewhere"
+  })
+}
+
+test "an open form is stopped once by a stated need or a new switch" with test_tabs {
+  play(() => {
+    (elk, kim) = (new_team("Elk"), keeper())
+    publish_as(kim, ["Date ranges", "Dark mode"])
+    tab = kim.open_tab("/kinds/{entry_named(kim, "Date picker").id}/publish")
+    tab.click("Time of day")
+    if each(true, false) { elk.need("Typed entry") } else { elk.student.send(declaring(elk)) }
+    wait(each(0s, 15s))
+    tab.click("Publish version 2")
+    expect date_pickers(kim).size == 1 and tab.count(css(".forecast li")) == 1
+    tab.click("Publish version 2")
+    expect date_pickers(kim).size == 2
   })
 }
 
