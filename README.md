@@ -1,6 +1,6 @@
 # Ready for the Shared Library
 
-A register of the interface components that a studio's student teams have built. Teams tick each component's abilities from a common list, and the app suggests a shared version with the abilities that three or more teams need. The library's keeper adjusts and publishes it. Each team then sees whether it can switch, and exactly what it would lose. NOTES.md has the rules.
+A register of the interface components that a studio's student teams have built. Teams tick each component's abilities from a common list, and the app suggests a shared version with the abilities that three or more teams need. The library's keeper adjusts and publishes it. Each team then sees whether it can switch, and exactly what it would lose. A team can also state a need for something that it hasn't built, and use a version with no component of its own. NOTES.md has the rules.
 
 ## Starting it
 It needs Node 22.15 or later.
@@ -14,19 +14,20 @@ Open http://127.0.0.1:8081. Students create their own accounts, with a code that
     stet accept    # after a change to the saved types
 
 ## Limits to know about
-- An ability's name and description are fixed while any component has it, even an archived team's, and for good once a version has it. That goes for a typo too, since the app can't tell one from a new meaning. A kind can always be reworded.
+- An ability's name and description are fixed while any component or stated need has it, even an archived team's, and for good once a version has it. That goes for a typo too, since the app can't tell one from a new meaning. A kind can always be reworded. A team that everyone has left can't be restored, so what it built or stated stays fixed for good.
 - Names are compared without regard to case, invisible characters or how their words are spaced. Similar letters from different alphabets, such as a Latin and a Cyrillic "a", stay different. So does a name that's typed backward and turned round by a direction mark.
 - An address with a "+" can't create its own account, and JOIN_DOMAINS can keep joining to the school's domains. Someone with several real addresses can still be counted several times, until a keeper archives those teams.
 
 ## What's proved, and what's only tested
 Proved for every change that the server can make (src/rules.stet), and checked again as each is saved:
-- Only a team's own members change its components and its needs, or declare or take back its switch, which is saved in the name of whoever declared it. An archived team can do none of that, and can't describe itself, let anyone in or take a teammate out.
+- Only a team's own members change its components and its needs, built or stated, or declare or take back its switch, which is saved in the name of whoever declared it. An archived team can do none of that, and can't describe itself, let anyone in or take a teammate out.
 - Nobody but a team's lead takes someone else out of it, or removes one of its components. The lead is a member whose account isn't disabled, and no such member has been in the team longer. Whoever joins comes after all who were there, and nobody's place changes.
 - No team is started, renamed or restored under a name that compares the same as another active team's. How names are compared is only tested.
-- A team switches only to the latest version, and only when it has a component of that kind and is ready. The switch goes when its last such component does.
-- Nobody gets into a team unless they started it, or asked and were let in by a member. Unless a team is archived, a request to it is ended only by its asker or by that team. A team that everyone has left isn't left active. Only a keeper archives a team that still has members, or restores one.
+- A team switches only to the latest version, and only when that has all it needs, built or stated.
+- Removing a component never changes which version its team uses, nor, while it uses one, what it needs.
+- Nobody gets into a team unless they started it, or asked and were let in by a member. Unless a team is archived, a request to it is ended only by its asker or by that team. A team that everyone has left isn't left active, and isn't deleted if it has a component, a stated need or a switch. Only a keeper archives a team that still has members, or restores one.
 - After the first start, only a keeper changes the common list. Only a keeper publishes. A version takes the next number, keeps its abilities and is never removed.
-- A component or a version has at least one ability, and each is on the common list for its kind. A component or an ability keeps its kind, and nothing that's in use leaves the list. While a component or a version has an ability, its name and description don't change.
+- A component or a version has at least one ability, and each is on the common list for its kind, as is every stated need. A component or an ability keeps its kind, and nothing that's in use leaves the list. While a component, a stated need or a version has an ability, its name and description don't change.
 - A proposal's words and its author never change, and only a keeper declines one.
 - No addition takes a team past 100 components, or a person past 50 proposals or past 20 teams that they started. Teams that were saved without a founder count for nobody.
 
@@ -34,12 +35,14 @@ Those say what can't be saved, so a server that refused everything would keep th
 
 Proved from the saved rows to a query's reply, whenever it gives one (src/meaning.stet defines the words):
 - The latest version is the kind's own with the highest number, and a kind's screen is sent that one first.
-- That screen is sent exactly the abilities that can be ticked for the kind. Each has the number of different active teams that need it, and is suggested exactly when that's three or more.
-- It's sent exactly the active teams that have built one, once each. Each is ready or has switched exactly when the latest version has all that it needs, and has switched only if it said so of that version.
-- What a team would lose is exactly what it has built and the version lacks, split into what it needs and what it can do without, and anything else that the version it uses has and the latest lacks. The reply has a name for each loss. What it would keep and gain, against its own components, is exact too.
-- Each card on the first screen has the same verdict for the reader's team. Each kind on a team's screen has it too, with the names of exactly the needs that are missing. That those two lists leave out no kind is only tested, as are the cards' counts and suggestions.
+- That screen is sent exactly the abilities that can be ticked for the kind. Each has the number of different active teams that need it, in a component or by stating it, and is suggested exactly when that's three or more.
+- It's sent exactly the active teams that take part, once each. Each is ready or has switched exactly when the latest version has all that it needs, and has switched only if it said so of that version. Otherwise it's staying on version N exactly when it uses that older version, and that has all it needs.
+- What a team would lose is exactly what it has today, in its components or the version it uses, and the latest lacks, split into what it needs and what it can do without. The reply has a name for each loss. What it would keep and gain is exact too, and so are the missing needs that it hasn't had yet, which are never among the losses.
+- Each card on the first screen has the same verdict for the reader's team. A team's screen is sent exactly the kinds that it takes part in, each with that verdict and the names of exactly the needs that are missing. That the first screen leaves out no kind is only tested, as are the cards' counts and suggestions.
 
-Proved of "We need it" and "We can do without it": they set that one mark, on each of the team's components of that kind that has the ability, and change no other tick or mark.
+Proved of "We need it" and "We can do without it": they set that one mark, on each of the team's components of that kind that has the ability, and change no other tick or mark. The first states the need if no such component has it, the second ends that stated need, and no other is touched. After either, the team needs the ability exactly if it said that it does.
+
+Proved of removing a component: its team's stated needs for that kind gain just what it needed if the team uses a version, and otherwise stay as they are.
 
 Proved of joining: a code is asked for or used only once its address has passed the joining rules. Those pass exactly the addresses with no "+" before the "@" that are at one of the given domains, if there are any. That the domains are JOIN_DOMAINS's is only tested. package.stet forbids the library's other ways to sign up, apart from invitations and ADMIN_EMAIL.
 
@@ -47,14 +50,15 @@ Proved of what's private:
 - The list of proposals has a declined one only for its author. Its reason makes no difference to anyone else's list or `account.me`, which are the two queries that read proposals (src/privacy.stet).
 - Only the team that was asked can look inside a request to join, which has an email address. Anyone else gets an empty list of applicants.
 
-Checked on every change, and not proved: only a keeper sets someone else's name, and a new name has something visible in it.
+Checked on every change, and not proved: only a keeper sets someone else's name, a new name has something visible in it, and a stated need's kind is on the list when it's stated.
 
 Only tested:
-- That a valid call is accepted, and, apart from those two buttons, that it saves what was asked for.
-- All that the screens make of a reply. The keeper's forecast uses the proved `fit.compare`, but what the page passes to it is only tested.
+- That a valid call is accepted, and, apart from those two buttons and a removal, that it saves what was asked for.
+- All that the screens make of a reply. The keeper's forecast uses the same `fit.verdict` and `fit.compare` as those replies, but what the page passes to them is only tested.
+- That registering or editing a component, or stopping a version, ends no stated need. That an older version isn't stopped without the warning, and that publishing and removal are stopped once when what they rest on has changed.
 - That no other reply or refusal gives away an email address, a request to join or why a proposal was declined. Outsiders try every query and mutation (src/access.tests), but timing and mail aren't compared, and `account.choose_name` is only ever refused there.
 - That the screens' queries and publishing still work after one account has saved all that it may (test/full_account.py, which needs Python 3.9), and that archiving a team relieves them of its components.
-- That the last release's data opens, with its look-alike and blank names, its accounts and the order of its teams' members (src/upgrade.tests).
+- That earlier releases' data opens, with its look-alike and blank names, its accounts, the order of its teams' members, and their needs and switches (src/upgrade.tests).
 - Which abilities the common list shows as fixed, and whom a screen shows as lead.
 - Signing in, roles, that names on the common list don't clash, and the rest of NOTES.md.
 - That a form keeps what's typed in it while others work.
