@@ -71,27 +71,32 @@ export mutation set_need(
       was = (old db).components.row(id)
       is_chosen = was?.team_id == team_id and was?.kind_id == kind_id
       marks_only(was, db.components.row(id), is_chosen, ability_id, is_needed)
+        and (is_chosen or db.components.row(id) == was)
     }
   }
 
+  // The need is stated if no component has it, and no other is stated or ended.
   claim if succeeds {
-    every any_team: Text {
-      every any_kind: Text {
-        every id: Text {
-          was_stated = (old db).has_stated(any_team, any_kind, id)
-          db.has_stated(any_team, any_kind, id)
-            == if any_team == team_id and any_kind == kind_id and id == ability_id {
-              is_needed and (was_stated or not (old db).has_built(team_id, kind_id, id))
-            } else {
-              was_stated
-            }
+    db.stated_needs.differs_only_at((old db).stated_needs, (kind_id, team_id)) and every id: Text {
+      was_stated = (old db).has_stated(team_id, kind_id, id)
+      db.has_stated(team_id, kind_id, id)
+        == if id == ability_id {
+          is_needed and (was_stated or not (old db).has_built(team_id, kind_id, id))
+        } else {
+          was_stated
         }
-      }
     }
   }
 
   // However the team came to need it, one press is enough.
   claim if succeeds { db.has_need(team_id, kind_id, ability_id) == is_needed }
+
+  // The proofs of the rules rest on these.
+  claim if succeeds {
+    db.memberships.row(user.id)?.team_id == team_id and db.is_active(team_id)
+  }
+
+  claim if succeeds and (old db).is_valid() { db.is_valid() }
 
   access.own_team(db, user, team_id)
   _ = catalog.kind(db, kind_id)
@@ -119,6 +124,7 @@ export mutation set_need(
       start = (old db).components.row(other_id)
       is_done = ids[..done].has(other_id) and start?.kind_id == kind_id
       marks_only(start, db.components.row(other_id), is_done, ability_id, is_needed)
+        and (is_done or db.components.row(other_id) == start)
     }
 
     var saved = access.own_component(db, user, id)

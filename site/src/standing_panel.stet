@@ -25,9 +25,7 @@ pub view StandingPanel(survey: Survey, team: SurveyedTeam) {
           if @suggested.is_empty() => "Your needs are counted. There's nothing to switch to yet."
         :waiting => "Nothing is published yet. This is how the suggestion would suit you."
         :blocked => "Version {@number} lacks {team.standing.fit.missing().size.with_noun("ability", "abilities")} that you need."
-        :staying(
-          used
-        ) => "Version {used} has everything that you need, and version {@number} doesn't, so stay where you are."
+        :staying(used) => "Version {used} has all that you need, and version {@number} doesn't."
         :ready => "Version {@number} has everything that you need."
         :switched => "You use version {@number}, which has everything that you need."
       }
