@@ -1,13 +1,14 @@
 # Notes
 
 ## Open questions
-None.
+- Should a removed component keep its abilities and its kind fixed on the common list? The ticket doesn't say. Today it doesn't, since that would tell keepers something of what a team has removed, and could hold up a change for years with nobody to ask. So if a keeper rewords or removes one of its abilities, or removes its kind, it can't be brought back: it would no longer be the component that was removed.
 
 ## Rules that always hold
 Who may see and do what:
 - A visitor sees only the sign-in screens.
 - Everyone who is signed in sees the whole register: the common list, the teams, their components and needs, the suggestions and the published versions.
 - A declined proposal, and the reason for it, are seen only by its author.
+- Only a team's own members see what it has removed, and only they can bring it back, while the team is active.
 - An email address is seen only by keepers, and by a team that its owner has asked to join.
 - Only an active team's own members can register, edit or remove its components, change its needs, built or stated, or declare that it has switched. A keeper or an admin can't do it for them.
 - Nobody but a team's lead takes someone else out of it, or removes one of its components.
@@ -23,6 +24,7 @@ Counting and switching:
 - A published version is never removed, and its abilities never change.
 - A team's switch is to a published version. It needs no component.
 - Removing a component never changes which version a team uses, nor, while it uses one, what it needs.
+- A component that comes back is the one that was removed, and comes back once, however many people press.
 - A component or a version has at least one ability, and only those that are listed for its kind or for every kind. A stated need is listed for its kind in the same way. A component or an ability never changes its kind.
 - Nothing is taken off the common list while a component, a stated need or a version uses it.
 - While a component, a stated need or a version has an ability, nobody can change that ability's name or description. An archived team's components and stated needs count too.
@@ -41,6 +43,12 @@ Size:
 - A team takes part in a kind while it has a component, a stated need or a switch there. A kind's tables, card and forecast have exactly the active teams that take part, and a team's screen has every kind that it takes part in. "Built by" and "components from" count only builders.
 - A team that doesn't take part has no standing, but can start using the latest version. A team can stop using its version, and keeps its stated needs. Stopping an older version is refused until it has been warned that there's no way back.
 - A team that has switched still counts toward what it needs. If a component is removed while its team uses any version of that kind, all that the component needed becomes stated needs, and otherwise its needs go. The confirmation says which, and the removal is stopped once if that has changed since.
+- A team's screen shows its members "Recently removed", unless that's empty: the last ten components that it removed, newest first, each with its name, its kind, and who removed it and when. An eleventh removal pushes the oldest off for good. A removal's confirmation says that it can be brought back from there.
+- A removed component is in no count, table, forecast or standing, and its address finds nothing. It doesn't make its team take part, doesn't count toward the team's 100, and holds nothing on the common list.
+- Any member of an active team can press "Bring it back". The component returns at its old address with its name, notes, link, abilities and marks, as last changed by that member, and leaves the list. The team's stated needs and its version stay as they are.
+- Bringing one back is refused, with the reason, while the team has 100 components, while one of its abilities is worded differently than when it was removed, and once one of those or its kind has left the common list. It stays on the list meanwhile. Rewording its kind doesn't matter.
+- A press is for one removal. If the component has since come back, it's refused, even if that has been removed again.
+- An archived team's members still see its list, with no buttons. The list is dropped when the last member leaves.
 - A switch is to one version. When a newer one is published, the team stays where it is, and is told whether it's ready for the new one.
 - A team is "Staying on version N" if it uses an older version that has all it needs, and the latest doesn't. It isn't ready and can't switch. If neither has all it needs, it's missing needs.
 - A team that uses the latest version is shown as missing needs again if it comes to need something that's not in it.
@@ -54,7 +62,7 @@ Size:
 - Removing a kind removes its own abilities too.
 - Names are compared without regard to case or to invisible characters, and any run of spaces of any sort counts as one. A character that's drawn as a gap, such as an empty braille cell, is a space. No kind or active team may take another's name, and nor may an ability that one component could have beside the other.
 - A new name has to have something visible in it, for a team, kind, ability, proposal, component or person.
-- A saved name that clashes or is blank may be kept while the rest is edited, but can't be taken again once it's given up. A link to a blank team or component says "(no name)". A person whose name is blank can choose one, under Your account, and nobody else can rename themselves. A blank proposal can't be accepted, so its author withdraws it and proposes again.
+- A saved name that clashes or is blank may be kept while the rest is edited, but can't be taken again once it's given up. A component that's brought back keeps its blank name. A link to a blank team or component says "(no name)". A person whose name is blank can choose one, under Your account, and nobody else can rename themselves. A blank proposal can't be accepted, so its author withdraws it and proposes again.
 - The joining rules refuse an address with "+" before its "@". If JOIN_DOMAINS lists any domains, they also refuse one that isn't at exactly one of those, in any case. Whoever is refused is told why, and is mailed no code. The rules don't apply to invitations, or to accounts that already exist.
 - Any member can let someone into their team. A person asks one team at a time.
 - A team's lead is whichever member has been in it longest, passing over disabled accounts. Someone who leaves and returns starts afresh. The team's screen shows who leads, and other members are told to ask them to take someone out or remove a component.
