@@ -7,7 +7,7 @@ import server/private_rows { Private }
 import ../share/naming
 import ./account
 import ./roles { Role }
-import ./state { Component, JoinRequest, Proposal, State, Team }
+import ./state { Component, JoinRequest, Proposal, Removal, State, Team }
 
 pub fn is_keeper(user: User) -> Bool { user.role >= Role.keeper.rank() }
 pub fn is_admin(user: User) -> Bool { user.role >= Role.admin.rank() }
@@ -59,6 +59,13 @@ pub fn own_component(db: State, user: User, id: Str) -> Component {
   found = component(db, id)
   own_team(db, user, found.team_id)
   found
+}
+
+// What the team has removed, newest first. It's empty for everyone outside the team.
+pub fn removals(db: State, user: User, team_id: Str) -> List<Removal> {
+  stored = db.removals.get(team_id) else return []
+  own_id = own_team_id(db, user) else return []
+  stored.read(private_rows.read_as(own_id))?.items else []
 }
 
 // Returns none unless the request is to the user's own team.

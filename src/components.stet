@@ -7,6 +7,7 @@ import ./access
 import ./account
 import ./catalog
 import ./catalog { Entry, KindSummary }
+import ./removals
 import ./state { Component, Details, max_components_per_team, State }
 
 // A component as someone saw it when they chose to remove it. `keeps_needs` is whether its team
@@ -122,6 +123,7 @@ export mutation remove(user: User, edit db: State, edit tx: Tx, seen: Seen<Regis
   access.check_leads(db, tx.members, user, saved.team_id)
   current = registered(db, id, saved)
   seen.check_unchanged(current)
+  removals.record(edit db, edit tx, user, id, saved)
   db.components.remove(id)
   if current.keeps_needs {
     (team_id, kind_id) = (saved.team_id, saved.kind_id)

@@ -9,6 +9,7 @@ import ./membership
 import ./overview
 import ./people
 import ./proposals
+import ./removals
 import ./reset
 import ./state { database }
 import ./survey
@@ -32,6 +33,7 @@ pub fn add(edit router: backend.Router) {
   overview.add_routes(edit router)
   people.add_routes(edit router)
   proposals.add_routes(edit router)
+  removals.add_routes(edit router)
   reset.add_routes(edit router)
   survey.add_routes(edit router)
   switching.add_routes(edit router)

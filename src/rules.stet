@@ -54,6 +54,12 @@ pub State is saved_state.Stored {
     )
     proved require kept_stated
 
+    kept_removals = tx.keeps_rule(
+      "only a team can change its list of removed components",
+      removals_are_own(before, after, user_id),
+    )
+    proved require kept_removals
+
     kept_kinds =
       tx.keeps_rule("a component or an ability keeps its kind", kinds_are_fixed(before, after))
     proved require kept_kinds
@@ -327,6 +333,14 @@ fn stated_needs_are_own(before: State, after: State, user_id: Str) -> Bool {
     before.stated_needs,
     (key, _, _) => acts_for(before, user_id, key.1),
   )
+}
+
+// A list also goes when its team's last member does, even if the team was archived.
+fn removals_are_own(before: State, after: State, user_id: Str) -> Bool {
+  after.removals.all_changes(before.removals, (team_id, _, now) => {
+    owner = now?.owner else return after.member_count(team_id) == 0
+    owner == team_id and acts_for(before, user_id, team_id)
+  })
 }
 
 // A new version takes the next number, so the one with the highest is the last that was published.

@@ -143,6 +143,24 @@ pub ComponentIndexes is store.Indexes<Text, Component> {
   fn add_keys(edit self, _id: Text, component: Component) { @team.add(component.team_id) }
 }
 
+// A component as it was when its team removed it. It holds nothing on the common list, so this has
+// what its kind was called and how each of its abilities was worded.
+pub data Removal {
+  id: Text,  // A component gets a new one each time that it's removed.
+  component_id: Text,
+  kind_id: Text,
+  details: Details,
+  kind_name: Text,
+  wordings: List<Wording>,  // In the order of `details.abilities`.
+  remover_id: Text,
+  removed_at: Moment,
+} where wordings.size == details.abilities.size and wordings.size > 0
+
+pub const max_removals_per_team = 10
+
+// The newest comes first. It's private to the team.
+pub data RecentRemovals { items: List<Removal> } where items.size <= max_removals_per_team
+
 // What a team has said that it needs from a kind, whatever its components need. These are
 // abilities' ids.
 pub type StatedNeeds = List<Text> where it.size > 0
@@ -179,6 +197,8 @@ pub type State {
   pub requests: store.Table<Text, Private<JoinRequest>, store.InMemory, RequestIndexes> =
     store.Table(),
   pub components: store.Table<Text, Component, store.InMemory, ComponentIndexes> = store.Table(),
+  // By team.
+  pub removals: store.Table<Text, Private<RecentRemovals>> = store.Table(),
   // By kind and team.
   pub stated_needs: store.Table<(Text, Text), StatedNeeds> = store.Table(),
   // By kind and number. Each kind's are numbered from 1.

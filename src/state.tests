@@ -216,6 +216,28 @@ test "only a team can change its stated needs" {
   expect broken_by("cy", db => db.set_stated("moth", "dialog", ["dark"])) == rule
 }
 
+test "only a team can change its list of removed components" {
+  rule = "only a team can change its list of removed components"
+  expect is_allowed("amy", db => db.removals.put("wren", list_of("wren", [])))
+  expect broken_by("amy", db => db.removals.put("wren", list_of("otter", []))) == rule
+  expect broken_by("cy", db => db.removals.put("moth", list_of("moth", []))) == rule
+  outsider = each("bo", "di", "", keeper)
+  expect broken_by(outsider, db => db.removals.put("wren", list_of("wren", []))) == rule
+
+  var before = sample_state()
+  before.removals.put("moth", list_of("moth", []))
+  before.memberships.remove("cal")
+  expect broken_from(before, outsider, db => db.removals.remove("moth")) == rule
+  expect broken_from(before, "cy", db => {
+    db.memberships.remove("cy")
+    db.removals.remove("moth")
+  }) is none
+}
+
+fn list_of(team_id: Str, items: List<Removal>) -> Private<RecentRemovals> {
+  Private(team_id, RecentRemovals { items })
+}
+
 // Wren's stated need is the only use of dialogs and of dark mode.
 fn stating_state() -> State {
   var sample = sample_state()

@@ -33,6 +33,11 @@ pub fn TestTeam.build(
   @student.send(Server.components.register(@id, entry_named(@student, kind).id, details))
 }
 
+pub fn TestTeam.remove(self, component_id: Str) {
+  seen = @student.send(Server.components.get(component_id)).component
+  @student.send(Server.components.remove(Seen.of(seen)))
+}
+
 // The call behind "We need it" and "We can do without it".
 pub fn TestTeam.setting_need(
   self,

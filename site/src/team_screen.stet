@@ -5,9 +5,11 @@ import ../../share/naming
 import ../../src/account
 import ../../src/membership
 import ../../src/overview { Holding }
+import ../../src/removals
 import ../../src/teams { ListedTeam }
 import ./layout { Shell }
 import ./parts { ComponentLinks }
+import ./removal_list { RemovalList }
 import ./sketches { KindSketch }
 import ./team_forms { ProfileDialog }
 import ./team_members { Members }
@@ -19,6 +21,7 @@ view TeamScreen(id: Text) at "/teams/{id}" in Shell {
   live applicants = await Server.membership.applicants(id)
   live lead = await Server.membership.lead(id)
   live holdings = await Server.overview.of_team(id)
+  live removed = await Server.removals.list(id)
   var is_editing = false
 
   <title>{@team.profile.name}</title>
@@ -44,6 +47,7 @@ view TeamScreen(id: Text) at "/teams/{id}" in Shell {
         <p class="empty">"No components have been registered yet."</p>
       }
       for holding in @holdings key holding.kind.id { <HoldingRow holding={holding}/> }
+      if not @removed.is_empty() { <RemovalList removals={@removed}/> }
     </div>
     <Members team={@team} lead={@lead} applicants={@applicants} me={@me}/>
   </div>

@@ -1,0 +1,44 @@
+// The components that a team has removed lately, which only its own members see.
+import server/backend { Tx, User }
+import server/private_rows { Private }
+import ./access
+import ./account
+import ./catalog
+import ./state { Component, max_removals_per_team, RecentRemovals, Removal, State }
+
+pub data ListedRemoval { key id: Text, name: Text, kind: Text, remover: Text, removed_at: Moment }
+
+// It's empty for everyone outside the team.
+export query list(user: User, db: State, team_id: Text) -> List<ListedRemoval> {
+  access.removals(db, user, team_id).map(removal => ListedRemoval {
+    id: removal.id,
+    name: removal.details.name,
+    kind: if db.kinds.get(removal.kind_id) is some(kind) {
+      kind.wording.name
+    } else {
+      removal.kind_name
+    },
+    remover: account.name_of(db, removal.remover_id),
+    removed_at: removal.removed_at,
+  })
+}
+
+// Puts a component that the user is removing at the top of their team's list.
+pub fn record(edit db: State, edit tx: Tx, user: User, component_id: Str, removed: Component) {
+  Component { team_id, kind_id, details, .. } = removed
+  removal = Removal {
+    id: tx.new_id(),
+    component_id,
+    kind_id,
+    details,
+    kind_name: catalog.kind(db, kind_id).wording.name,
+    wordings: details.abilities.map(
+      id => db.abilities.get(id)?.wording else panic("whatever is ticked is on the list")
+    ),
+    remover_id: user.id,
+    removed_at: tx.now,
+  }
+
+  items = [removal] + access.removals(db, user, team_id).first_items(max_removals_per_team - 1)
+  db.removals.put(team_id, Private(team_id, RecentRemovals { items }))
+}
