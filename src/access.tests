@@ -12,6 +12,7 @@ import ./switching { declaring }
 import ./versions { publish_as, publishing }
 import ./state { Announcement, Name, Profile, Wording }
 import ./membership { id_of, new_teammate }
+import ./removals { bringing_back }
 import ./reset
 import ./components
 
@@ -118,8 +119,30 @@ test "no other student or keeper can tell why a proposal was declined" with scen
   })
 }
 
+test "nobody outside a team can tell what it has removed, not even a keeper" with scenarios {
+  set_time_limit(5m)
+  two_worlds.run(play, worlds => {
+    (admin, wren) = (signed_in("admin"), ready_team())
+    outsiders = [new_team("Otter").student, keeper()]
+    _ = worlds.secretly_either(
+      owner: wren.student,
+      outsiders: outsiders,
+      () => builds_and_removes(wren, "Volume", "Steps", kind: "Slider"),
+      () => builds_and_removes(wren, "Ledger", "Sorting", kind: "Data table"),
+    )
+
+    try_other_writes(outsiders, admin, wren, id_of(wren.student))
+  })
+}
+
+fn builds_and_removes(team: TestTeam, name: Name, ability: Str, kind: Str) -> Reply {
+  team.remove(team.build(name, [ability], kind: kind))
+  team.student.post_call(Server.removals.list(team.id))
+}
+
 fn ready_team() -> TestTeam {
   wren = new_team("Wren")
+  wren.remove(wren.build("Old dates", ["Dark mode"]))
   _ = wren.build("Trip dates", ["Dark mode"])
   publish_as(signed_in("admin"), ["Dark mode"])
   wren
@@ -136,6 +159,7 @@ fn try_other_writes(outsiders: [TestClient], admin: TestClient, team: TestTeam, 
     outsider.send(Server.reset.set_password(mailed_code("guest{i}", since), "a-password"))
     _ = outsider.post_call(Server.components.register(team.id, built.kind.id, details))
     _ = outsider.post_call(Server.components.update(built.component.id, Edit.of(details, details)))
+    _ = outsider.post_call(bringing_back(team, "Old dates"))
     _ = outsider.post_call(declaring(team))
     _ = outsider.post_call(publishing(admin, ["Date ranges"]))
     _ = outsider.post_call(Server.versions.amend(built.kind.id, 1, amendment))
@@ -190,6 +214,10 @@ fn set_up_team(name: Str, user: TestClient, admin: TestClient) {
   _ = team.build(team_name, ["Dark mode"], kind: kind)
   admin.send(publishing(admin, ["Dark mode"], kind))
   kind_id = entry_named(user, kind).id
+  amendment = Edit.of(Announcement {}, Announcement { notes: "Mended." })
+  _ = admin.send(Server.versions.amend(kind_id, 1, amendment))
+  for _ in 0..2 { team.remove(team.build(kind, ["Dark mode"], kind: kind)) }
+  user.send(bringing_back(team, kind))
   user.send(Server.proposals.withdraw(proposed(user, kind, :one_kind(kind_id))))
   admin.send(Server.proposals.accept(proposed(user, kind, :one_kind(kind_id))))
   admin.send(Server.proposals.decline(proposed(user, team_name), "Not a kind."))

@@ -78,12 +78,7 @@ export mutation register(
 ) -> Text {
   access.own_team(db, user, team_id)
   _ = catalog.kind(db, kind_id)
-  if db.components.count_by(it => it.team, team_id) >= max_components_per_team {
-    fail calls.invalid(
-      "A team can register up to {max_components_per_team} components. Remove one first."
-    )
-  }
-
+  check_has_room(db, team_id)
   id = tx.new_id()
   db.components.insert(id, Component {
     team_id,
@@ -150,6 +145,14 @@ spec fn leaves_only_its_needs(before: State, after: State, removed: Component) -
     after.has_stated(team_id, kind_id, id)
       == (before.has_stated(team_id, kind_id, id)
         or (is_kept and details.abilities.has(id) and not details.spare.has(id)))
+  }
+}
+
+pub fn check_has_room(db: State, team_id: Str) {
+  if db.components.count_by(it => it.team, team_id) >= max_components_per_team {
+    fail calls.invalid(
+      "A team can register up to {max_components_per_team} components. Remove one first."
+    )
   }
 }
 

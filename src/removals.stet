@@ -1,9 +1,11 @@
-// The components that a team has removed lately, which only its own members see.
+// The components that a team has removed lately, which only its own members see and bring back.
+import calls
 import server/backend { Tx, User }
 import server/private_rows { Private }
 import ./access
 import ./account
 import ./catalog
+import ./components
 import ./state { Component, max_removals_per_team, RecentRemovals, Removal, State }
 
 pub data ListedRemoval { key id: Text, name: Text, kind: Text, remover: Text, removed_at: Moment }
@@ -21,6 +23,26 @@ export query list(user: User, db: State, team_id: Text) -> List<ListedRemoval> {
     remover: account.name_of(db, removal.remover_id),
     removed_at: removal.removed_at,
   })
+}
+
+// `id` is the removal's and not the component's, so that a late press can't undo a later removal.
+export mutation bring_back(user: User, edit db: State, edit tx: Tx, team_id: Text, id: Text) {
+  access.own_team(db, user, team_id)
+  listed = access.removals(db, user, team_id)
+  Removal { component_id, kind_id, details, .. } = listed.first_where(it => it.id == id)
+    else fail calls.not_found("That has already been brought back, or pushed off the list.")
+
+  components.check_has_room(db, team_id)
+  db.components.insert(component_id, Component {
+    team_id,
+    kind_id,
+    details,
+    editor_id: user.id,
+    edited_at: tx.now,
+  })
+
+  items = listed.filter(it => it.component_id != component_id)
+  db.removals.put(team_id, Private(team_id, RecentRemovals { items }))
 }
 
 // Puts a component that the user is removing at the top of their team's list.

@@ -1,16 +1,38 @@
+import calls { ExportCall }
+import tasks
 import test_tabs { BrowserTab, css }
-import server/scenarios { TestClient, wait }
-import ./catalog { keeper }
+import server/scenarios { TestClient, becomes_true, kill, start, wait }
+import ./catalog { entry_named, ids_of, keeper }
+import ./components
+import ./components { chips }
 import ./main { play }
 import ./membership { new_teammate }
+import ./overview { figures }
+import ./state { Details, Name }
+import ./survey { needed_losses, own_verdict, suggested }
+import ./switching { declaring, kind_tab, needed_by, standing_of, teams_taking_part }
 import ./teams
 import ./teams { leave_team, new_team, TestTeam }
+import ./versions { publish_as }
 
 with scenarios
 
 fn removed_names(team: TestTeam) -> List<Text> {
   team.student.send(Server.removals.list(team.id)).map(it => it.name)
 }
+
+// The call behind a listed component's "Bring it back".
+pub fn bringing_back(team: TestTeam, name: Str) -> ExportCall<()> {
+  listed = team.student.send(Server.removals.list(team.id))
+  id = listed.first_where(it => it.name == name)?.id else panic("it isn't listed")
+  Server.removals.bring_back(team.id, id)
+}
+
+fn component_names(client: TestClient) -> List<Text> {
+  client.send(Server.components.list()).map(it => it.name)
+}
+
+const gone = "That has already been brought back, or pushed off the list."
 
 fn team_tab(client: TestClient, team: TestTeam) -> BrowserTab {
   client.open_tab("/teams/{team.id}")
@@ -51,5 +73,201 @@ test "a team that has only removed components is deleted when its last member le
     kim.send(Server.teams.set_archived(elk.id, each(false, true)))
     leave_team(elk.student, elk.id)
     expect kim.send(Server.teams.list()).is_empty()
+  })
+}
+
+// ## Bringing one back
+
+test "any member brings a component back as it was, and it counts again" with test_tabs {
+  play(() => {
+    wren = new_team("Wren")
+    ann = new_teammate(wren, "ann")
+    _ = new_team("Otter").build("Booking", ["Date ranges"])
+    _ = new_team("Moth").build("Term dates", ["Date ranges"])
+    details = Details {
+      name: "Trip dates",
+      notes: "Made for the ferry planner.",
+      link: "https://example.com/trip",
+      abilities: ids_of(ann, ["Date ranges", "Typed entry"]),
+      spare: ids_of(ann, ["Typed entry"]),
+    }
+
+    kind_id = entry_named(ann, "Date picker").id
+    id = wren.student.send(Server.components.register(wren.id, kind_id, details))
+    leads = wren.student.open_tab("/components/{id}")
+    leads.click("Remove")
+    expect leads.has_text(css("dialog"), "bring it back from “Recently removed”, on your team's")
+    leads.click("Remove it")
+    expect rows(leads) == ["Trip dates Date picker, removed by wren now"]
+    expect needed_by(ann, "Date ranges") == 2 and suggested(kind_tab(ann)).is_empty()
+    expect teams_taking_part(ann) == ["Moth", "Otter"]
+    expect ann.send(Server.components.get(id)) fails e and e.kind is :not_found
+
+    wait(2h)
+    tab = team_tab(ann, wren)
+    tab.click("Bring it back: Trip dates")
+    expect not tab.is_visible("Recently removed")
+    expect needed_by(ann, "Date ranges") == 3 and suggested(kind_tab(ann)) == ["Date ranges"]
+    tab.click("Trip dates")
+    expect tab.address() == "/components/{id}" and tab.is_visible("Made for the ferry planner.")
+    expect tab.attribute("Open the demo", "href") == "https://example.com/trip"
+    expect tab.texts(chips("Needed")) == ["Date ranges"]
+    expect tab.texts(chips("Can do without")) == ["Typed entry"]
+    expect tab.has_text(css("aside"), "Last changed by ann now.")
+  })
+}
+
+fn stated_names(team: TestTeam) -> List<Text> {
+  found = team.student.send(Server.survey.get(entry_named(team.student, "Date picker").id))
+  found.abilities.filter(it => found.stakes[0].stated.has(it.id)).map(it => it.name)
+}
+
+test "the needs that a removal stated stay when the component comes back" {
+  play(() => {
+    wren = new_team("Wren")
+    id = wren.build("Trip dates", ["Date ranges"])
+    publish_as(keeper(), ["Date ranges", "Dark mode"])
+    wren.student.send(declaring(wren))
+    wren.remove(id)
+    expect stated_names(wren) == ["Date ranges"]
+    wren.student.send(bringing_back(wren, "Trip dates"))
+    expect standing_of(wren).verdict is :switched and needed_by(wren.student, "Date ranges") == 1
+
+    kind_id = entry_named(wren.student, "Date picker").id
+    wren.student.send(Server.switching.take_back(wren.id, kind_id, 1, false))
+    wren.remove(id)
+    expect needed_by(wren.student, "Date ranges") == 1 and stated_names(wren) == ["Date ranges"]
+    expect removed_names(wren) == ["Trip dates"]
+  })
+}
+
+test "a team keeps its version when a component comes back that needs more" with test_tabs {
+  play(() => {
+    wren = new_team("Wren")
+    publish_as(keeper(), ["Date ranges", "Dark mode"])
+    wren.remove(wren.build("Alarm", ["Time of day"]))
+    wren.student.send(declaring(wren))
+    expect own_verdict(kind_tab(wren.student)) == "Switched"
+    wren.student.send(bringing_back(wren, "Alarm"))
+    tab = kind_tab(wren.student)
+    expect own_verdict(tab) == "Missing needs" and needed_losses(tab) == ["Time of day"]
+    expect standing_of(wren).switch?.number == 1
+    expect figures(wren.student.open_tab("/"))[3] == "1"
+  })
+}
+
+test "an eleventh removal pushes the oldest off for good" {
+  play(() => {
+    wren = new_team("Wren")
+    ids = List.filled_by(11, i => {
+      wren.build(Name.of("C{i + 1}") else panic("that's short enough"), ["Date ranges"])
+    })
+
+    for id in ids[..10] { wren.remove(id) }
+    oldest = bringing_back(wren, "C1")
+    wren.remove(ids[10])
+    expect removed_names(wren).join(" ") == "C11 C10 C9 C8 C7 C6 C5 C4 C3 C2"
+    expect wren.student.send(oldest) fails e and e.message == gone
+    wren.student.send(bringing_back(wren, "C5"))
+    expect removed_names(wren).join(" ") == "C11 C10 C9 C8 C7 C6 C4 C3 C2"
+    wren.remove(ids[4])
+    listed = wren.student.send(Server.removals.list(wren.id))
+    expect listed.map(it => it.name).join(" ") == "C5 C11 C10 C9 C8 C7 C6 C4 C3 C2"
+    kill()
+    start([])
+    expect wren.student.send(Server.removals.list(wren.id)) == listed
+  })
+}
+
+test "only an active team's own members bring a component back" with test_tabs {
+  play(() => {
+    (wren, otter, kim) = (new_team("Wren"), new_team("Otter"), keeper())
+    leaver = new_teammate(wren, "ann")
+    wren.remove(wren.build("Trip dates", ["Date ranges"]))
+    id = copy leaver.send(Server.removals.list(wren.id))[0].id
+    leave_team(leaver, wren.id)
+    call = Server.removals.bring_back(wren.id, id)
+    for outsider in [leaver, copy otter.student, copy kim] {
+      expect outsider.send(call) fails e and e.message == "Only a member of that team can do that."
+    }
+
+    expect otter.student.send(Server.removals.bring_back(otter.id, id)) fails e
+      and e.message == gone
+
+    kim.send(Server.teams.set_archived(wren.id, true))
+    expect wren.student.send(call) fails e and e.kind is :forbidden
+    tab = team_tab(wren.student, wren)
+    expect rows(tab).size == 1 and tab.count(css(".removed button")) == 0
+    kim.send(Server.teams.set_archived(wren.id, false))
+    wren.student.send(call)
+    expect component_names(kim) == ["Trip dates"]
+  })
+}
+
+test "two members who press get one component, and a keeper's open form is stopped once"
+    with test_tabs {
+  play(() => {
+    (wren, kim) = (new_team("Wren"), keeper())
+    publish_as(kim, ["Date ranges", "Dark mode"])
+    wren.remove(wren.build("Trip dates", ["Date ranges"]))
+    (first, second) = (team_tab(wren.student, wren), team_tab(new_teammate(wren, "ann"), wren))
+    kind_id = entry_named(kim, "Date picker").id
+    form = kim.open_tab("/kinds/{kind_id}/publish")
+    form.click("Time of day")
+
+    second.set_network(:late_request(5s))
+    second.click("Bring it back: Trip dates")
+    first.click("Bring it back: Trip dates")
+    expect becomes_true(15s, () => second.is_visible(gone))
+    wait(10s)
+    expect component_names(kim) == ["Trip dates"]
+    for version_count in [1, 2] {
+      form.click("Publish version 2")
+      expect kim.send(Server.survey.get(kind_id)).versions.size == version_count
+    }
+  })
+}
+
+test "of presses at the same time one works, and a late one doesn't undo a later removal" {
+  play(() => {
+    wren = new_team("Wren")
+    members = [copy wren.student, new_teammate(wren, "ann"), new_teammate(wren, "amy")]
+    id = wren.build("Trip dates", ["Date ranges"])
+    wren.remove(id)
+    call = bringing_back(wren, "Trip dates")
+    replies = simulate(only: [], () => tasks.map_index(3, i => members[i].post_call(call)))
+    expect replies.map(it => it.status()).sorted() == [200, 404, 404]
+    expect component_names(wren.student) == ["Trip dates"] and removed_names(wren).is_empty()
+    wren.remove(id)
+    expect members[1].send(call) fails e and e.message == gone
+  })
+}
+
+test "a component is on the list or in the register, even if the server crashes" {
+  play(() => {
+    wren = new_team("Wren")
+    wren.remove(wren.build("Trip dates", ["Date ranges"]))
+    call = bringing_back(wren, "Trip dates")
+    _ = simulate(() => wren.student.post_call(call))
+    kill()
+    start([])
+    expect component_names(wren.student) + removed_names(wren) == ["Trip dates"]
+  })
+}
+
+test "a team that has 100 components has to remove one before another comes back" {
+  play(() => {
+    wren = new_team("Wren")
+    wren.remove(wren.build("Trip dates", ["Date ranges"]))
+    details = Details { name: "Volume", abilities: ids_of(wren.student, ["Steps"]) }
+    registering =
+      Server.components.register(wren.id, entry_named(wren.student, "Slider").id, details)
+    ids = List.filled_by(100, _ => wren.student.send(registering))
+    call = bringing_back(wren, "Trip dates")
+    expect wren.student.send(call) fails e
+      and e.message == "A team can register up to 100 components. Remove one first."
+    wren.remove(ids[0])
+    wren.student.send(call)
+    expect removed_names(wren) == ["Volume"]
   })
 }

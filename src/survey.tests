@@ -31,7 +31,7 @@ pub fn studio() -> Studio {
 
 pub fn Studio.open(self, client: TestClient) -> BrowserTab { client.open_tab("/kinds/{@kind_id}") }
 
-fn suggested(tab: BrowserTab) -> List<Text> { tab.texts(css(".needs .suggested")) }
+pub fn suggested(tab: BrowserTab) -> List<Text> { tab.texts(css(".needs .suggested")) }
 
 test "the table counts each team once, and suggests what three teams need" with test_tabs {
   play(() => {

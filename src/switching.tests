@@ -232,7 +232,7 @@ pub fn needed_by(client: TestClient, ability: Str) -> Int {
   found.abilities.first_where(it => it.name == ability)?.team_count else panic("it isn't listed")
 }
 
-fn teams_taking_part(client: TestClient) -> List<Text> {
+pub fn teams_taking_part(client: TestClient) -> List<Text> {
   client.send(Server.survey.get(entry_named(client, "Date picker").id)).teams.map(it => it.name)
 }
 

@@ -69,12 +69,13 @@ view RemoveButton(page: ComponentPage) {
     class="ghost"
     on.click={
       question = "Remove {page.component.details.name} from the register?"
-      detail = if page.component.keeps_needs {
+      effect = if page.component.keeps_needs {
         "Your team will go on using the shared version, and what this component needs will become your stated needs."
       } else {
         "What it needs will stop counting, since your team uses no shared version of this kind. Your stated needs will stay."
       }
 
+      detail = "{effect} You can bring it back from “Recently removed”, on your team's screen."
       if await dialog.confirm(question, detail, accept: "Remove it", is_destructive: true) {
         await Server.components.remove(@decision.seen)
         router.push("/teams/{page.team_id}")
