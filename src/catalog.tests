@@ -109,7 +109,7 @@ test "a student can't change the common list" {
 
 // ## Wording that's fixed
 
-fn reword_as(kim: TestClient, name: Str, wording: Wording) {
+pub fn reword_as(kim: TestClient, name: Str, wording: Wording) {
   entry = entry_named(kim, name)
   _ = kim.send(Server.catalog.reword(entry.id, Edit.of(entry.wording, wording)))
 }

@@ -29,10 +29,12 @@ export query list(user: User, db: State, team_id: Text) -> List<ListedRemoval> {
 export mutation bring_back(user: User, edit db: State, edit tx: Tx, team_id: Text, id: Text) {
   access.own_team(db, user, team_id)
   listed = access.removals(db, user, team_id)
-  Removal { component_id, kind_id, details, .. } = listed.first_where(it => it.id == id)
+  removal = listed.first_where(it => it.id == id)
     else fail calls.not_found("That has already been brought back, or pushed off the list.")
 
+  check_means_the_same(db, removal)
   components.check_has_room(db, team_id)
+  Removal { component_id, kind_id, details, .. } = removal
   db.components.insert(component_id, Component {
     team_id,
     kind_id,
@@ -43,6 +45,31 @@ export mutation bring_back(user: User, edit db: State, edit tx: Tx, team_id: Tex
 
   items = listed.filter(it => it.component_id != component_id)
   db.removals.put(team_id, Private(team_id, RecentRemovals { items }))
+}
+
+// A keeper may have changed the common list since. Leaving an ability out, or taking it in its new
+// words, would change what the team needs, and could show it as ready when it isn't.
+fn check_means_the_same(db: State, removal: Removal) {
+  if not db.kinds.has(removal.kind_id) {
+    fail calls.invalid(
+      "Its kind, “{removal.kind_name}”, has been taken off the common list, so it can't come back."
+    )
+  }
+
+  for i, ability_id in removal.details.abilities {
+    wording = removal.wordings[i]
+    if not db.lists(removal.kind_id, [ability_id]) {
+      fail calls.invalid(
+        "“{wording.name}” has been taken off the common list, so this can't come back as it was. Register it again."
+      )
+    }
+
+    if db.abilities.get(ability_id)?.wording != wording {
+      fail calls.invalid(
+        "“{wording.name}” has been reworded, so this can't come back as it was. Register it again, or ask a keeper to put the old words back."
+      )
+    }
+  }
 }
 
 // Puts a component that the user is removing at the top of their team's list.

@@ -1,14 +1,14 @@
-import calls { ExportCall }
+import calls { ExportCall, Seen }
 import tasks
 import test_tabs { BrowserTab, css }
 import server/scenarios { TestClient, becomes_true, kill, start, wait }
-import ./catalog { entry_named, ids_of, keeper }
+import ./catalog { entry_named, ids_of, keeper, reword_as }
 import ./components
 import ./components { chips }
 import ./main { play }
 import ./membership { new_teammate }
 import ./overview { figures }
-import ./state { Details, Name }
+import ./state { Details, Name, Wording }
 import ./survey { needed_losses, own_verdict, suggested }
 import ./switching { declaring, kind_tab, needed_by, standing_of, teams_taking_part }
 import ./teams
@@ -269,5 +269,57 @@ test "a team that has 100 components has to remove one before another comes back
     wren.remove(ids[0])
     wren.student.send(call)
     expect removed_names(wren) == ["Volume"]
+  })
+}
+
+// ## When the common list has changed since
+
+test "a component comes back only while its abilities are worded as they were" with test_tabs {
+  play(() => {
+    (wren, kim) = (new_team("Wren"), keeper())
+    wren.remove(wren.build("Trip dates", ["Date ranges"], spare: ["Dark mode"]))
+    expect kim.send(Server.catalog.fixed_abilities()).is_empty()
+    saved = entry_named(kim, each("Date ranges", "Dark mode")).wording
+    changed = each(Wording { ..saved, name: "Confetti" }, Wording { ..saved, description: "Pops." })
+    reword_as(kim, saved.name, changed)
+    reword_as(kim, "Date picker", Wording { name: "Calendar" })
+
+    tab = team_tab(wren.student, wren)
+    tab.click("Bring it back: Trip dates")
+    expect tab.screen().contains("“{saved.name}” has been reworded, so this can't come back as it")
+    expect rows(tab) == ["Trip dates Calendar, removed by wren now"]
+    expect component_names(kim).is_empty()
+    reword_as(kim, changed.name, saved)
+    tab.click("Bring it back: Trip dates")
+    expect component_names(kim) == ["Trip dates"]
+  })
+}
+
+test "a component doesn't come back without one of its abilities, or without its kind" {
+  play(() => {
+    (wren, kim) = (new_team("Wren"), keeper())
+    wren.remove(wren.build("Trip dates", ["Date ranges"], spare: ["Dark mode"]))
+    name = each("Date ranges", "Dark mode", "Date picker")
+    kim.send(Server.catalog.remove(Seen.of(entry_named(kim, name))))
+    expect wren.student.send(bringing_back(wren, "Trip dates")) fails e
+      and e.message.contains("“{name}”")
+      and e.message.contains("has been taken off the common list")
+    expect component_names(kim).is_empty()
+    expect wren.student.send(Server.removals.list(wren.id)).map(it => it.kind) == ["Date picker"]
+  })
+}
+
+test "when a component comes back and its ability is removed at once, exactly one of those happens" {
+  play(() => {
+    (wren, kim) = (new_team("Wren"), keeper())
+    wren.remove(wren.build("Trip dates", ["Date ranges"]))
+    removing = Server.catalog.remove(Seen.of(entry_named(kim, "Date ranges")))
+    racers = [(copy wren.student, bringing_back(wren, "Trip dates")), (kim, removing)]
+    replies = simulate(only: [], () => tasks.map_index(2, i => racers[i].0.post_call(racers[i].1)))
+    if replies[0].status() == 200 {
+      expect replies[1].contains("is in use")
+    } else {
+      expect replies[0].contains("has been taken off") and replies[1].status() == 200
+    }
   })
 }

@@ -335,6 +335,12 @@ fn stated_needs_are_own(before: State, after: State, user_id: Str) -> Bool {
   )
 }
 
+// main.stet lets only the rules call this, since it reads any team's list.
+fn removed_by(db: State, team_id: Str) -> List<Removal> {
+  stored = db.removals.get(team_id) else return []
+  stored.read(private_rows.read_as(team_id))?.items else []
+}
+
 // A list also goes when its team's last member does, even if the team was archived.
 fn removals_are_own(before: State, after: State, user_id: Str) -> Bool {
   after.removals.all_changes(before.removals, (team_id, _, now) => {
@@ -397,7 +403,8 @@ fn has_same_needs(before: State, after: State, team_id: Str, kind_id: Str) -> Bo
 
 // ## Names
 
-// Saved names may clash or be blank, so these two rules test a name only as it's taken.
+// Saved names may clash or be blank, so these two rules test a name only as it's taken. A component
+// that comes back keeps the one that it had.
 
 fn team_names_differ(before: State, after: State) -> Bool {
   after.teams.all_changes(before.teams, (id, was, new_team) => {
@@ -414,7 +421,13 @@ fn new_names_are_visible(before: State, after: State) -> Bool {
     and after.abilities.all_new_values(before.abilities, it => it.wording.name, naming.is_visible)
     and after.proposals.all_new_values(before.proposals, it => it.wording.name, naming.is_visible)
     and after.teams.all_new_values(before.teams, it => it.profile.name, naming.is_visible)
-    and after.components.all_new_values(before.components, it => it.details.name, naming.is_visible)
+    and after.components.all_changes(before.components, (id, was, now) => {
+      Component { team_id, details, .. } = now else return true
+      was?.details.name == details.name
+        or naming.is_visible(details.name)
+        or removed_by(before, team_id)
+          .any(it => it.component_id == id and it.details.name == details.name)
+    })
 }
 
 // ## Size

@@ -6,6 +6,7 @@ part standing
 
 import unicode
 import server/members
+import server/private_rows
 import server/private_rows { Private }
 import server/saved_state
 import server/store

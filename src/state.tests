@@ -477,6 +477,10 @@ test "a new name has something visible in it" {
   expect broken_by("ann", db => {
     _ = db.components.update("trip", it => { it.details.name = blank })
   }) == rule
+
+  var unnamed = picker_by("wren")
+  unnamed.details.name = blank
+  expect broken_by("ann", db => db.components.put("new", unnamed)) == rule
 }
 
 test "a kind's latest version is its own with the highest number" {

@@ -8,11 +8,13 @@ import ./catalog { entry_named }
 import ./main { play_on }
 import ./membership { bring_in, lead_of }
 import ./proposals
+import ./removals
 import ./reset
 import ./state { Details, Profile, Wording }
 import ./survey { needed_losses, own_verdict, spare_losses }
 import ./teams
 import ./teams { leave_team, TestTeam }
+import ./components
 
 with scenarios
 
@@ -107,6 +109,19 @@ test "a saved component that has no name can be opened, edited and renamed" with
     tab.type("Name", "Trip dates")
     tab.click("Save")
     expect tab.texts(css("h1")) == ["Trip dates"]
+  })
+}
+
+test "a saved team has removed nothing, and its component that has no name can come back"
+    with test_tabs {
+  play_on_old_data(() => {
+    team = old_team("nameless")
+    expect team.student.send(Server.removals.list(team.id)).is_empty()
+    id = copy team.student.send(Server.components.list())[0].id
+    saved = team.student.send(Server.components.get(id)).component
+    team.remove(id)
+    team.student.open_tab("/teams/{team.id}").click("Bring it back: (no name)")
+    expect team.student.send(Server.components.get(id)).component == saved
   })
 }
 
