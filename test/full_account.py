@@ -75,6 +75,15 @@ def fill_and_read():
     assert [it["team_count"] for it in found["abilities"]] == [1] * len(ticks)
     assert [it["standing"]["verdict"] for it in found["teams"]] == ["switched"]
 
+    # The last ten can be brought back.
+    removed = call("removals/list", team_id=team_id)
+    assert len(removed) == 10
+    for it in removed:
+        call("removals/bring_back", team_id=team_id, id=it["id"])
+    assert call("removals/list", team_id=team_id) == []
+    for it in holdings[0]["components"][-10:]:
+        assert call("components/get", id=it["id"])["component"]["details"] == details
+
 
 with tempfile.TemporaryDirectory() as folder:
     settings = {"DATA": folder + "/data", "ADMIN_EMAIL": EMAIL, "ADMIN_PASSWORD": PASSWORD}
