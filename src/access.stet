@@ -61,11 +61,18 @@ pub fn own_component(db: State, user: User, id: Str) -> Component {
   found
 }
 
-// What the team has removed, newest first. It's empty for everyone outside the team.
-pub fn removals(db: State, user: User, team_id: Str) -> List<Removal> {
-  stored = db.removals.get(team_id) else return []
-  own_id = own_team_id(db, user) else return []
-  stored.read(private_rows.read_as(own_id))?.items else []
+// Returns none unless it was the user's own team that removed the component.
+pub fn removal(db: State, user: User, stored: Private<Removal>) -> Removal? {
+  stored.read(private_rows.read_as(try own_team_id(db, user)))
+}
+
+pub fn own_removal(db: State, user: User, team_id: Str, id: Str) -> Removal {
+  own_team(db, user, team_id)
+  if db.removals.get((team_id, id)) is some(stored) and removal(db, user, stored) is some(found) {
+    return found
+  }
+
+  fail calls.not_found("That has already been brought back, or pushed off the list.")
 }
 
 // Returns none unless the request is to the user's own team.

@@ -23,8 +23,8 @@ import ./state
 import ./state { database }
 
 // Only access.join_request can look inside a request to join, which has an email address, and only
-// access.removals and the rules inside a team's list of what it has removed.
-claim never uses private_rows.read_as except [access.join_request, access.removals, state.State.rules]
+// access.removal and the rules inside a removed component.
+claim never uses private_rows.read_as except [access.join_request, access.removal, state.State.rules]
 
 // A code to join is mailed, and an account is created with one, only for an address that the
 // joining rules accept. package.stet rules out the other ways to sign up.

@@ -6,32 +6,31 @@ import ./access
 import ./account
 import ./catalog
 import ./components
-import ./state { Component, max_removals_per_team, RecentRemovals, Removal, State }
+import ./state { Component, max_removals_per_team, Removal, State }
 
 pub data ListedRemoval { key id: Text, name: Text, kind: Text, remover: Text, removed_at: Moment }
 
-// It's empty for everyone outside the team.
+// The newest comes first. It's empty for everyone outside the team.
 export query list(user: User, db: State, team_id: Text) -> List<ListedRemoval> {
-  access.removals(db, user, team_id).map(removal => ListedRemoval {
-    id: removal.id,
-    name: removal.details.name,
-    kind: if db.kinds.get(removal.kind_id) is some(kind) {
-      kind.wording.name
-    } else {
-      removal.kind_name
-    },
-    remover: account.name_of(db, removal.remover_id),
-    removed_at: removal.removed_at,
+  db.removals.all().under(team_id).reversed().to_list().filter_map(((key, stored)) => {
+    removal = try access.removal(db, user, stored)
+    ListedRemoval {
+      id: key.1,
+      name: removal.details.name,
+      kind: if db.kinds.get(removal.kind_id) is some(kind) {
+        kind.wording.name
+      } else {
+        removal.kind_name
+      },
+      remover: account.name_of(db, removal.remover_id),
+      removed_at: removal.removed_at,
+    }
   })
 }
 
 // `id` is the removal's and not the component's, so that a late press can't undo a later removal.
 export mutation bring_back(user: User, edit db: State, edit tx: Tx, team_id: Text, id: Text) {
-  access.own_team(db, user, team_id)
-  listed = access.removals(db, user, team_id)
-  removal = listed.first_where(it => it.id == id)
-    else fail calls.not_found("That has already been brought back, or pushed off the list.")
-
+  removal = access.own_removal(db, user, team_id, id)
   check_means_the_same(db, removal)
   components.check_has_room(db, team_id)
   Removal { component_id, kind_id, details, .. } = removal
@@ -43,8 +42,7 @@ export mutation bring_back(user: User, edit db: State, edit tx: Tx, team_id: Tex
     edited_at: tx.now,
   })
 
-  items = listed.filter(it => it.component_id != component_id)
-  db.removals.put(team_id, Private(team_id, RecentRemovals { items }))
+  db.removals.remove((team_id, id))
 }
 
 // A keeper may have changed the common list since. Leaving an ability out, or taking it in its new
@@ -76,7 +74,6 @@ fn check_means_the_same(db: State, removal: Removal) {
 pub fn record(edit db: State, edit tx: Tx, user: User, component_id: Str, removed: Component) {
   Component { team_id, kind_id, details, .. } = removed
   removal = Removal {
-    id: tx.new_id(),
     component_id,
     kind_id,
     details,
@@ -88,6 +85,10 @@ pub fn record(edit db: State, edit tx: Tx, user: User, component_id: Str, remove
     removed_at: tx.now,
   }
 
-  items = [removal] + access.removals(db, user, team_id).first_items(max_removals_per_team - 1)
-  db.removals.put(team_id, Private(team_id, RecentRemovals { items }))
+  if db.removals.count_under(team_id) >= max_removals_per_team {
+    oldest = db.removals.all().under(team_id).keys()[0]
+    db.removals.remove(oldest)
+  }
+
+  db.removals.insert((team_id, tx.new_id()), Private(team_id, removal))
 }

@@ -335,17 +335,21 @@ fn stated_needs_are_own(before: State, after: State, user_id: Str) -> Bool {
   )
 }
 
-// main.stet lets only the rules call this, since it reads any team's list.
+// main.stet lets only the rules call this, since it opens any team's removal.
+fn opened(stored: Private<Removal>) -> Removal {
+  stored.read(private_rows.read_as(stored.owner)) else panic("its owner can read it")
+}
+
 fn removed_by(db: State, team_id: Str) -> List<Removal> {
-  stored = db.removals.get(team_id) else return []
-  stored.read(private_rows.read_as(team_id))?.items else []
+  db.removals.all().under(team_id).values().map(opened)
 }
 
 // A list also goes when its team's last member does, even if the team was archived.
 fn removals_are_own(before: State, after: State, user_id: Str) -> Bool {
-  after.removals.all_changes(before.removals, (team_id, _, now) => {
-    owner = now?.owner else return after.member_count(team_id) == 0
-    owner == team_id and acts_for(before, user_id, team_id)
+  after.removals.all_changes(before.removals, (key, _, now) => {
+    is_own = acts_for(before, user_id, key.0)
+    owner = now?.owner else return is_own or after.member_count(key.0) == 0
+    is_own and owner == key.0
   })
 }
 
@@ -441,6 +445,10 @@ fn stays_in_bounds(before: State, after: State, user_id: Str) -> Bool {
     it => it.team_id,
     id => after.components.count_by(it => it.team, id) <= max_components_per_team,
   )
+    and after.removals.all_changes(before.removals, (key, _, _) => {
+      after.removals.count_under(key.0)
+        <= max(max_removals_per_team, before.removals.count_under(key.0))
+    })
     and after.teams.all_new_values(
       before.teams,
       it => it.founder_id,

@@ -147,7 +147,6 @@ pub ComponentIndexes is store.Indexes<Text, Component> {
 // A component as it was when its team removed it. It holds nothing on the common list, so this has
 // what its kind was called and how each of its abilities was worded.
 pub data Removal {
-  id: Text,  // A component gets a new one each time that it's removed.
   component_id: Text,
   kind_id: Text,
   details: Details,
@@ -158,9 +157,6 @@ pub data Removal {
 } where wordings.size == details.abilities.size and wordings.size > 0
 
 pub const max_removals_per_team = 10
-
-// The newest comes first. It's private to the team.
-pub data RecentRemovals { items: List<Removal> } where items.size <= max_removals_per_team
 
 // What a team has said that it needs from a kind, whatever its components need. These are
 // abilities' ids.
@@ -198,8 +194,9 @@ pub type State {
   pub requests: store.Table<Text, Private<JoinRequest>, store.InMemory, RequestIndexes> =
     store.Table(),
   pub components: store.Table<Text, Component, store.InMemory, ComponentIndexes> = store.Table(),
-  // By team.
-  pub removals: store.Table<Text, Private<RecentRemovals>> = store.Table(),
+  // By team and an id that's new for each removal, so the oldest is first. Each is private to its
+  // team.
+  pub removals: store.Table<(Text, Text), Private<Removal>> = store.Table(),
   // By kind and team.
   pub stated_needs: store.Table<(Text, Text), StatedNeeds> = store.Table(),
   // By kind and number. Each kind's are numbered from 1.

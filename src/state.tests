@@ -218,24 +218,40 @@ test "only a team can change its stated needs" {
 
 test "only a team can change its list of removed components" {
   rule = "only a team can change its list of removed components"
-  expect is_allowed("amy", db => db.removals.put("wren", list_of("wren", [])))
-  expect broken_by("amy", db => db.removals.put("wren", list_of("otter", []))) == rule
-  expect broken_by("cy", db => db.removals.put("moth", list_of("moth", []))) == rule
+  expect is_allowed("ann", db => put_away(edit db, "trip", owner: "wren"))
+  expect broken_by("ann", db => put_away(edit db, "trip", owner: "otter")) == rule
+  expect broken_by("cy", db => db.removals.put(("moth", "1"), Private("moth", removal_of("old"))))
+    == rule
   outsider = each("bo", "di", "", keeper)
-  expect broken_by(outsider, db => db.removals.put("wren", list_of("wren", []))) == rule
+  wrens_row = Private("wren", removal_of("old"))
+  expect broken_by(outsider, db => db.removals.put(("wren", "1"), wrens_row)) == rule
 
   var before = sample_state()
-  before.removals.put("moth", list_of("moth", []))
+  before.removals.put(("moth", "1"), Private("moth", removal_of("old")))
   before.memberships.remove("cal")
-  expect broken_from(before, outsider, db => db.removals.remove("moth")) == rule
+  expect broken_from(before, each(outsider, "cy"), db => db.removals.remove(("moth", "1"))) == rule
   expect broken_from(before, "cy", db => {
     db.memberships.remove("cy")
-    db.removals.remove("moth")
+    db.removals.remove(("moth", "1"))
   }) is none
 }
 
-fn list_of(team_id: Str, items: List<Removal>) -> Private<RecentRemovals> {
-  Private(team_id, RecentRemovals { items })
+// What Ann's removal of a `picker_by` leaves on the list.
+fn removal_of(component_id: Str) -> Removal {
+  Removal {
+    component_id,
+    kind_id: "picker",
+    details: picker_by("wren").details,
+    kind_name: "Date picker",
+    wordings: [ability_of(none).wording],
+    remover_id: "ann",
+    removed_at: Moment.epoch(),
+  }
+}
+
+fn put_away(edit db: State, component_id: Str, owner: Str = "wren") {
+  db.components.remove(component_id)
+  db.removals.put(("wren", "new"), Private(owner, removal_of(component_id)))
 }
 
 // Wren's stated need is the only use of dialogs and of dark mode.
@@ -428,6 +444,12 @@ test "one account can't fill the register" {
   }) == expected
 
   var before = sample_state()
+  for i in 0..9 + extra {
+    before.removals.put(("wren", "{i}"), Private("wren", removal_of("{i}")))
+  }
+
+  expect broken_from(before, "ann", db => put_away(edit db, "trip")) == expected
+
   closed = Team { ..team_named("Jay"), is_archived: true, founder_id: "ed" }
   for i in 0..19 + extra { before.teams.put("{i}", closed) }
   expect broken_from(before, "ed", db => start_jay(edit db, founder_id: "ed")) == expected

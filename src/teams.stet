@@ -58,7 +58,7 @@ export mutation leave(user: User, edit db: State, seen: Seen<Roster>) {
   db.memberships.remove(user.id)
   if db.member_count(id) > 0 { return }
   archive(edit db, id)
-  db.removals.remove(id)
+  for key in db.removals.all().under(id).keys() { db.removals.remove(key) }
   if not db.has_stakes(id) { db.teams.remove(id) }
 }
 
