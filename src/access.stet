@@ -63,6 +63,8 @@ pub fn own_component(db: State, user: User, id: Str) -> Component {
 
 // Returns none unless it was the user's own team that removed the component.
 pub fn removal(db: State, user: User, stored: Private<Removal>) -> Removal? {
+  claim (result is not none) == (db.memberships.row(user.id)?.team_id == stored.owner)
+
   stored.read(private_rows.read_as(try own_team_id(db, user)))
 }
 

@@ -113,6 +113,13 @@ export mutation remove(user: User, edit db: State, edit tx: Tx, seen: Seen<Regis
     (old db).components.row(seen.value.id) is some(was) and leaves_only_its_needs(old db, db, was)
   }
 
+  // The rules say that it's listed as it was.
+  claim if succeeds {
+    (old db).components.row(seen.value.id) is some(was) and any removal_id: Text {
+      db.listed_removal(was.team_id, removal_id)?.component_id == seen.value.id
+    }
+  }
+
   id = seen.value.id
   saved = access.own_component(db, user, id)
   access.check_leads(db, tx.members, user, saved.team_id)

@@ -153,6 +153,21 @@ pub spec fn is_told_lost(told: Standing, ability_id: Str) -> Bool {
   told.fit.lost.has(ability_id) or told.fit.given_up.has(ability_id)
 }
 
+// The row on the team's list of removed components, which has to be private to that team.
+pub spec fn State.listed_removal(self, team_id: Str, id: Str) -> Removal? {
+  stored = @removals.row((team_id, id)) else return none
+  stored.read(private_rows.read_as(team_id))
+}
+
+// Whether the common list still has its kind, and each of its abilities in the same words.
+pub spec fn State.means_the_same(self, removal: Removal) -> Bool {
+  ids = removal.details.abilities
+  @kinds.row(removal.kind_id) is not none and every i in 0..ids.size {
+    @is_listed_for(removal.kind_id, ids[i])
+      and @abilities.row(ids[i])?.wording == removal.wordings[i]
+  }
+}
+
 // Whether the person is in the team, and their account isn't disabled.
 pub spec fn State.may_lead(self, accounts: members.Members, team_id: Str, person_id: Str) -> Bool {
   @memberships.row(person_id)?.team_id == team_id and accounts.get(person_id)?.disabled != true

@@ -6,12 +6,19 @@ import ./access
 import ./account
 import ./catalog
 import ./components
-import ./state { Component, max_removals_per_team, Removal, State }
+import ./state { Component, max_components_per_team, max_removals_per_team, Removal, State }
 
 pub data ListedRemoval { key id: Text, name: Text, kind: Text, remover: Text, removed_at: Moment }
 
 // The newest comes first. It's empty for everyone outside the team.
 export query list(user: User, db: State, team_id: Text) -> List<ListedRemoval> {
+  claim if succeeds {
+    every sent in result {
+      db.removals.row((team_id, sent.id)) is some(stored)
+        and db.memberships.row(user.id)?.team_id == stored.owner
+    }
+  }
+
   db.removals.all().under(team_id).reversed().to_list().filter_map(((key, stored)) => {
     removal = try access.removal(db, user, stored)
     ListedRemoval {
@@ -30,6 +37,32 @@ export query list(user: User, db: State, team_id: Text) -> List<ListedRemoval> {
 
 // `id` is the removal's and not the component's, so that a late press can't undo a later removal.
 export mutation bring_back(user: User, edit db: State, edit tx: Tx, team_id: Text, id: Text) {
+  // Nothing else stands in a member's way.
+  claim succeeds
+    == ((old db).memberships.row(user.id)?.team_id == team_id
+      and (old db).is_active(team_id)
+      and (old db).listed_removal(team_id, id) is some(was)
+      and (old db).means_the_same(was)
+      and (old db).components.count_by(it => it.team, team_id) < max_components_per_team)
+
+  claim if succeeds {
+    (old db).listed_removal(team_id, id) is some(was)
+      and (old db).components.row(was.component_id) is none
+      and db.components.differs_only_at((old db).components, was.component_id)
+      and db.components.row(was.component_id) is some(back)
+      and (back.team_id == team_id and back.kind_id == was.kind_id and back.details == was.details)
+      and back.editor_id == user.id
+  }
+
+  // So a second press finds nothing.
+  claim if succeeds {
+    db.removals.row((team_id, id)) is none
+      and db.removals.differs_only_at((old db).removals, (team_id, id))
+  }
+
+  claim identical(db.stated_needs, (old db).stated_needs)
+    and identical(db.switches, (old db).switches)
+
   removal = access.own_removal(db, user, team_id, id)
   check_means_the_same(db, removal)
   components.check_has_room(db, team_id)
@@ -48,6 +81,8 @@ export mutation bring_back(user: User, edit db: State, edit tx: Tx, team_id: Tex
 // A keeper may have changed the common list since. Leaving an ability out, or taking it in its new
 // words, would change what the team needs, and could show it as ready when it isn't.
 fn check_means_the_same(db: State, removal: Removal) {
+  claim succeeds == db.means_the_same(removal)
+
   if not db.kinds.has(removal.kind_id) {
     fail calls.invalid(
       "Its kind, “{removal.kind_name}”, has been taken off the common list, so it can't come back."

@@ -60,6 +60,15 @@ pub State is saved_state.Stored {
     )
     proved require kept_removals
 
+    kept_as_it_was = tx.keeps_rule(
+      "a component is listed as it was removed, and comes back as it was listed",
+      removals_are_faithful(before, after, user_id),
+    )
+    proved require kept_as_it_was
+
+    // A proof doesn't know that a newly registered component's id has never been used.
+    tx.guard_rule("a component that comes back leaves the list", comes_back_once(before, after))
+
     kept_kinds =
       tx.keeps_rule("a component or an ability keeps its kind", kinds_are_fixed(before, after))
     proved require kept_kinds
@@ -350,6 +359,42 @@ fn removals_are_own(before: State, after: State, user_id: Str) -> Bool {
     is_own = acts_for(before, user_id, key.0)
     owner = now?.owner else return is_own or after.member_count(key.0) == 0
     is_own and owner == key.0
+  })
+}
+
+fn removals_are_faithful(before: State, after: State, user_id: Str) -> Bool {
+  after.removals.all_changes(before.removals, (key, was, now) => {
+    if now is some(stored) {
+      added = opened(stored)
+      return was is none
+        and added.remover_id == user_id
+        and is_registered_as(before, key.0, added)
+        and not after.components.has(added.component_id)
+    }
+
+    taken_off = opened(was else return true)
+    id = taken_off.component_id
+    is_back = after.components.has(id) and not before.components.has(id)
+    not is_back
+      or (is_registered_as(after, key.0, taken_off)
+        and after.components.get(id)?.editor_id == user_id)
+  })
+}
+
+// Whether the team has just this component in the register, and its abilities are worded the same.
+fn is_registered_as(db: State, team_id: Str, removal: Removal) -> Bool {
+  saved = db.components.get(removal.component_id) else return false
+  ids = removal.details.abilities
+  saved.team_id == team_id
+    and saved.kind_id == removal.kind_id
+    and saved.details == removal.details
+    and ids.map(id => db.abilities.get(id)?.wording) == removal.wordings.map(it => some(copy it))
+}
+
+fn comes_back_once(before: State, after: State) -> Bool {
+  after.components.all_changes(before.components, (id, was, now) => {
+    team_id = now?.team_id else return true
+    was is not none or not removed_by(after, team_id).any(it => it.component_id == id)
   })
 }
 

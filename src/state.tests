@@ -236,6 +236,45 @@ test "only a team can change its list of removed components" {
   }) is none
 }
 
+test "a component is listed as it was removed, and comes back as it was listed" {
+  rule = "a component is listed as it was removed, and comes back as it was listed"
+  trip = removal_of("trip")
+  unlike = each(
+    Removal { ..trip, kind_id: "slider" },
+    Removal { ..trip, details: Details { ..trip.details, notes: "Other notes." } },
+    Removal { ..trip, details: Details { ..trip.details, spare: ["ranges"] } },
+    Removal { ..trip, wordings: [Wording { name: "Confetti" }] },
+  )
+
+  for listed in [copy unlike, removal_of("alarm"), Removal { ..trip, remover_id: "amy" }] {
+    expect broken_by("ann", db => {
+      db.components.remove("trip")
+      db.removals.put(("wren", "new"), Private("wren", listed))
+    }) == rule
+  }
+
+  expect broken_by("ann", db => db.removals.put(("wren", "new"), Private("wren", trip))) == rule
+
+  var before = sample_state()
+  put_away(edit before, "trip")
+  expect broken_from(before, "amy", db => return_trip(edit db, editor_id: "amy")) is none
+  expect broken_from(before, "amy", db => return_trip(edit db, editor_id: "ann")) == rule
+  before.removals.put(("wren", "new"), Private("wren", unlike))
+  expect broken_from(before, "amy", db => return_trip(edit db, editor_id: "amy")) == rule
+}
+
+fn return_trip(edit db: State, editor_id: Str) {
+  db.components.put("trip", Component { ..picker_by("wren"), editor_id })
+  db.removals.remove(("wren", "new"))
+}
+
+test "a component that comes back leaves the list" {
+  var before = sample_state()
+  put_away(edit before, "trip")
+  expect broken_from(before, "amy", db => db.components.put("trip", picker_by("wren")))
+    == "a component that comes back leaves the list"
+}
+
 // What Ann's removal of a `picker_by` leaves on the list.
 fn removal_of(component_id: Str) -> Removal {
   Removal {

@@ -52,6 +52,11 @@ export mutation describe(user: User, edit db: State, id: Text, change: Edit<Prof
 // The last one out closes the team. Otherwise one person could start team after team, and be
 // counted for each. One that takes part in nothing was probably a mistake, so it isn't kept.
 export mutation leave(user: User, edit db: State, seen: Seen<Roster>) {
+  // Nobody could ever see its removed components again, so those aren't kept.
+  claim if succeeds and db.member_count(seen.value.id) == 0 {
+    every removal_id: Text { db.removals.row((seen.value.id, removal_id)) is none }
+  }
+
   id = seen.value.id
   if not access.is_member(db, user, id) { fail calls.forbidden("You aren't in that team.") }
   seen.check_unchanged(roster(db, id))
