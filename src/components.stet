@@ -120,6 +120,17 @@ export mutation remove(user: User, edit db: State, edit tx: Tx, seen: Seen<Regis
     }
   }
 
+  // The proofs of the rules rest on these.
+  claim if succeeds and (old db).is_valid() { db.is_valid() }
+  claim if succeeds {
+    (old db).components.row(seen.value.id) is some(was)
+      and db.components.differs_only_at((old db).components, seen.value.id)
+      and (db.switches.row((was.kind_id, was.team_id)) is none or every need: Text {
+        db.has_need(was.team_id, was.kind_id, need)
+          == (old db).has_need(was.team_id, was.kind_id, need)
+      })
+  }
+
   id = seen.value.id
   saved = access.own_component(db, user, id)
   access.check_leads(db, tx.members, user, saved.team_id)

@@ -24,7 +24,11 @@ import ./state { database }
 
 // Only access.join_request can look inside a request to join, which has an email address, and only
 // access.removal and the rules inside a removed component.
-claim never uses private_rows.read_as except [access.join_request, access.removal, state.State.rules]
+claim never uses private_rows.read_as except [
+  access.join_request,
+  access.removal,
+  state.State.rules,
+]
 
 // A code to join is mailed, and an account is created with one, only for an address that the
 // joining rules accept. package.stet rules out the other ways to sign up.

@@ -19,7 +19,9 @@ export query list(user: User, db: State, team_id: Text) -> List<ListedRemoval> {
     }
   }
 
-  db.removals.all().under(team_id).reversed().to_list().filter_map(((key, stored)) => {
+  rows = db.removals.all().under(team_id).reversed().to_list()
+  prove every (key, stored) in rows { key.0 == team_id and db.removals.row(key) == stored }
+  rows.filter_map(((key, stored)) => {
     removal = try access.removal(db, user, stored)
     ListedRemoval {
       id: key.1,
@@ -107,6 +109,38 @@ fn check_means_the_same(db: State, removal: Removal) {
 
 // Puts a component that the user is removing at the top of their team's list.
 pub fn record(edit db: State, edit tx: Tx, user: User, component_id: Str, removed: Component) {
+  claim if succeeds {
+    any id: Text {
+      db.listed_removal(removed.team_id, id)?.component_id == component_id
+    }
+  }
+
+  claim if succeeds {
+    every key: (Text, Text) {
+      (was, now) = ((old db).removals.row(key), db.removals.row(key))
+      identical(was, now)
+        or (key.0 == removed.team_id
+          and (now is none
+            or (was is none
+              and now?.owner == key.0
+              and db.listed_removal(key.0, key.1) is some(added)
+              and added.component_id == component_id
+              and added.kind_id == removed.kind_id
+              and added.details == removed.details
+              and added.remover_id == user.id
+              and every i in 0..added.wordings.size {
+                db.abilities.row(added.details.abilities[i])?.wording == added.wordings[i]
+              })))
+    }
+  }
+
+  claim if succeeds {
+    db.removals.count_under(removed.team_id)
+      <= max(max_removals_per_team, (old db).removals.count_under(removed.team_id))
+  }
+
+  claim if (old db).is_valid() { db.is_valid() }
+
   Component { team_id, kind_id, details, .. } = removed
   removal = Removal {
     component_id,
@@ -120,10 +154,10 @@ pub fn record(edit db: State, edit tx: Tx, user: User, component_id: Str, remove
     removed_at: tx.now,
   }
 
-  if db.removals.count_under(team_id) >= max_removals_per_team {
-    oldest = db.removals.all().under(team_id).keys()[0]
-    db.removals.remove(oldest)
-  }
-
-  db.removals.insert((team_id, tx.new_id()), Private(team_id, removal))
+  earlier = db.removals.all().under(team_id).keys()
+  id = tx.new_id()
+  spec newest = id
+  db.removals.insert((team_id, id), Private(team_id, removal))
+  if earlier.size >= max_removals_per_team { db.removals.remove(earlier[0]) }
+  prove db.listed_removal(team_id, newest)?.component_id == component_id
 }

@@ -383,6 +383,15 @@ fn removals_are_faithful(before: State, after: State, user_id: Str) -> Bool {
 
 // Whether the team has just this component in the register, and its abilities are worded the same.
 fn is_registered_as(db: State, team_id: Str, removal: Removal) -> Bool {
+  claim result
+    == (db.components.row(removal.component_id) is some(found)
+      and found.team_id == team_id
+      and found.kind_id == removal.kind_id
+      and found.details == removal.details
+      and every i in 0..removal.wordings.size {
+        db.abilities.row(removal.details.abilities[i])?.wording == removal.wordings[i]
+      })
+
   saved = db.components.get(removal.component_id) else return false
   ids = removal.details.abilities
   saved.team_id == team_id
@@ -490,9 +499,10 @@ fn stays_in_bounds(before: State, after: State, user_id: Str) -> Bool {
     it => it.team_id,
     id => after.components.count_by(it => it.team, id) <= max_components_per_team,
   )
-    and after.removals.all_changes(before.removals, (key, _, _) => {
-      after.removals.count_under(key.0)
-        <= max(max_removals_per_team, before.removals.count_under(key.0))
+    and after.removals.all_changes(before.removals, (key, _, now) => {
+      now is none
+        or after.removals.count_under(key.0)
+          <= max(max_removals_per_team, before.removals.count_under(key.0))
     })
     and after.teams.all_new_values(
       before.teams,

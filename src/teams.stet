@@ -63,7 +63,7 @@ export mutation leave(user: User, edit db: State, seen: Seen<Roster>) {
   db.memberships.remove(user.id)
   if db.member_count(id) > 0 { return }
   archive(edit db, id)
-  for key in db.removals.all().under(id).keys() { db.removals.remove(key) }
+  _ = db.removals.remove_range(:under(id))
   if not db.has_stakes(id) { db.teams.remove(id) }
 }
 

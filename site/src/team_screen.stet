@@ -47,7 +47,9 @@ view TeamScreen(id: Text) at "/teams/{id}" in Shell {
         <p class="empty">"No components have been registered yet."</p>
       }
       for holding in @holdings key holding.kind.id { <HoldingRow holding={holding}/> }
-      if not @removed.is_empty() { <RemovalList team_id={id} removals={@removed} may_act={@team.may_act}/> }
+      if not @removed.is_empty() {
+        <RemovalList team_id={id} removals={@removed} may_act={@team.may_act}/>
+      }
     </div>
     <Members team={@team} lead={@lead} applicants={@applicants} me={@me}/>
   </div>
