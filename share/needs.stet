@@ -92,6 +92,8 @@ proof fn count_reaches_three(teams: Set<Text>) {
 
   if teams.size >= 3 {
     (a, b, c) = (teams.key_at(0), teams.key_at(1), teams.key_at(2))
+
+    // Its first three members will do.
     prove teams.has(a) and teams.has(b) and teams.has(c) and a != b and a != c and b != c
   }
 }

@@ -87,6 +87,8 @@ export query of_team(_user: User, db: State, team_id: Text) -> List<Holding> {
   }
 
   kind_ids = db.kinds.all().keys().filter(id => db.stake(team_id, id).takes_part())
+
+  // A stake takes part exactly when its team does.
   prove every id: Text {
     kind_ids.has(id) == (db.kinds.row(id) is not none and db.takes_part(team_id, id))
   }
