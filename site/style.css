@@ -204,6 +204,9 @@ main > .titled > hgroup { flex-basis: 14rem }
 .holding > hgroup { flex-basis: 10rem }
 .outcome { max-width: 16rem; margin-inline-start: auto; font-size: 0.875rem; text-align: end }
 
+/* What a team has removed, which follows its kinds. */
+.stack > .removed { margin-top: 1rem }
+
 /* A kind's card on the first screen. */
 .kind-card > footer { padding-top: 0.75rem; border-top: 1px solid var(--border) }
 
