@@ -1,6 +1,6 @@
 # Ready for the Shared Library
 
-A register of the interface components that a studio's student teams have built. Teams tick each component's abilities from a common list, and the app suggests a shared version with the abilities that three or more teams need. The library's keeper adjusts and publishes it. Each team then sees whether it can switch, and exactly what it would lose. A team can also state a need for something that it hasn't built, and use a version with no component of its own. NOTES.md has the rules.
+A register of the interface components that a studio's student teams have built. Teams tick each component's abilities from a common list, and the app suggests a shared version with the abilities that three or more teams need. The library's keeper adjusts and publishes it. Each team then sees whether it can switch, and exactly what it would lose. A team can also state a need for something that it hasn't built, and use a version with no component of its own. It can bring back any of the last ten components that it removed. NOTES.md has the rules.
 
 ## Starting it
 It needs Node 22.15 or later.
@@ -15,6 +15,7 @@ Open http://127.0.0.1:8081. Students create their own accounts, with a code that
 
 ## Limits to know about
 - An ability's name and description are fixed while any component or stated need has it, even an archived team's, and for good once a version has it. That goes for a typo too, since the app can't tell one from a new meaning. A kind can always be reworded. A team that everyone has left can't be restored, so what it built or stated stays fixed for good.
+- A removed component doesn't keep its abilities fixed, and keepers aren't told of it. It can't be brought back once one of its abilities, or its kind, has been taken off the common list, nor while one of its abilities is reworded, even to mend a typo. The team then has to register it again.
 - Names are compared without regard to case, invisible characters or how their words are spaced. Similar letters from different alphabets, such as a Latin and a Cyrillic "a", stay different. So does a name that's typed backward and turned round by a direction mark.
 - An address with a "+" can't create its own account, and JOIN_DOMAINS can keep joining to the school's domains. Someone with several real addresses can still be counted several times, until a keeper archives those teams.
 
@@ -25,11 +26,12 @@ Proved for every change that the server can make (src/rules.stet), and checked a
 - No team is started, renamed or restored under a name that compares the same as another active team's. How names are compared is only tested.
 - A team switches only to the latest version, and only when that has all it needs, built or stated.
 - Removing a component never changes which version its team uses, nor, while it uses one, what it needs.
+- Only an active team's own members change its list of removed components, except that the list goes with the team's last member. An entry is a component that its team has just removed, with the same kind, name, notes, link, abilities and marks, and it's never edited. A component that comes back off the list has all of those, its old address and its team, and its abilities are worded as they were. It's saved in the name of whoever brought it back.
 - Nobody gets into a team unless they started it, or asked and were let in by a member. Unless a team is archived, a request to it is ended only by its asker or by that team. A team that everyone has left isn't left active, and isn't deleted if it has a component, a stated need or a switch. Only a keeper archives a team that still has members, or restores one.
 - After the first start, only a keeper changes the common list. Only a keeper publishes. A version takes the next number, keeps its abilities and is never removed.
 - A component or a version has at least one ability, and each is on the common list for its kind, as is every stated need. A component or an ability keeps its kind, and nothing that's in use leaves the list. While a component, a stated need or a version has an ability, its name and description don't change.
 - A proposal's words and its author never change, and only a keeper declines one.
-- No addition takes a team past 100 components, or a person past 50 proposals or past 20 teams that they started. Teams that were saved without a founder count for nobody.
+- No addition takes a team past 100 components or ten removed ones, or a person past 50 proposals or past 20 teams that they started. Teams that were saved without a founder count for nobody.
 
 Those say what can't be saved, so a server that refused everything would keep them too. They cover this release's changes. Rows that another release saved are only checked, as this one starts, against `State.invariants`.
 
@@ -42,21 +44,25 @@ Proved from the saved rows to a query's reply, whenever it gives one (src/meanin
 
 Proved of "We need it" and "We can do without it": they set that one mark, on each of the team's components of that kind that has the ability, and change no other tick or mark. The first states the need if no such component has it, the second ends that stated need, and no other is touched. After either, the team needs the ability exactly if it said that it does.
 
-Proved of removing a component: its team's stated needs for that kind gain just what it needed if the team uses a version, and otherwise stay as they are.
+Proved of removing a component: its team's stated needs for that kind gain just what it needed if the team uses a version, and otherwise stay as they are. The component goes on the team's list.
+
+Proved of "Bring it back": it's refused exactly when the caller isn't a member of that team, the team is archived or has 100 components, the entry isn't on its list, or the common list no longer has the kind, or each ability in the same words. Otherwise it adds that one component and takes that one entry off the list, so a second press is refused. It changes no stated need and no switch.
 
 Proved of joining: a code is asked for or used only once its address has passed the joining rules. Those pass exactly the addresses with no "+" before the "@" that are at one of the given domains, if there are any. That the domains are JOIN_DOMAINS's is only tested. package.stet forbids the library's other ways to sign up, apart from invitations and ADMIN_EMAIL.
 
 Proved of what's private:
 - The list of proposals has a declined one only for its author. Its reason makes no difference to anyone else's list or `account.me`, which are the two queries that read proposals (src/privacy.stet).
 - Only the team that was asked can look inside a request to join, which has an email address. Anyone else gets an empty list of applicants.
+- Apart from the rules, only a team's own members can look inside what it has removed, and nobody else is sent an entry of its list.
 
-Checked on every change, and not proved: only a keeper sets someone else's name, a new name has something visible in it, and a stated need's kind is on the list when it's stated.
+Checked on every change, and not proved: only a keeper sets someone else's name, a new name has something visible in it, no component is added while it stays on its team's list of removed ones, and a stated need's kind is on the list when it's stated.
 
 Only tested:
-- That a valid call is accepted, and, apart from those two buttons and a removal, that it saves what was asked for.
+- That a valid call is accepted, and, apart from those three buttons and a removal, that it saves what was asked for.
+- That a member is sent all of "Recently removed", newest first and with the right names and times, and that only an eleventh removal pushes one off, which is the oldest.
 - All that the screens make of a reply. The keeper's forecast uses the same `fit.verdict` and `fit.compare` as those replies, but what the page passes to them is only tested.
 - That registering or editing a component, or stopping a version, ends no stated need. That an older version isn't stopped without the warning, and that publishing and removal are stopped once when what they rest on has changed.
-- That no other reply or refusal gives away an email address, a request to join or why a proposal was declined. Outsiders try every query and mutation (src/access.tests), but timing and mail aren't compared, and `account.choose_name` is only ever refused there.
+- That no other reply or refusal gives away an email address, a request to join, what a team has removed or why a proposal was declined. Outsiders try every query and mutation (src/access.tests), but timing and mail aren't compared, and `account.choose_name` is only ever refused there.
 - That the screens' queries and publishing still work after one account has saved all that it may (test/full_account.py, which needs Python 3.9), and that archiving a team relieves them of its components.
 - That earlier releases' data opens, with its look-alike and blank names, its accounts, the order of its teams' members, and their needs and switches (src/upgrade.tests).
 - Which abilities the common list shows as fixed, and whom a screen shows as lead.
