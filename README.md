@@ -52,7 +52,7 @@ Proved of joining: a code is asked for or used only once its address has passed 
 
 Proved of what's private:
 - The list of proposals has a declined one only for its author. Its reason makes no difference to anyone else's list or `account.me`, which are the two queries that read proposals (src/privacy.stet).
-- Only the team that was asked can look inside a request to join, which has an email address. Anyone else gets an empty list of applicants.
+- Apart from the rules, which send nothing, only the team that was asked can look inside a request to join, which has an email address. Anyone else gets an empty list of applicants.
 - Apart from the rules, only a team's own members can look inside what it has removed, and nobody else is sent an entry of its list.
 
 Checked on every change, and not proved: only a keeper sets someone else's name, a new name has something visible in it, no component is added while it stays on its team's list of removed ones, and a stated need's kind is on the list when it's stated.

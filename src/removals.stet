@@ -115,6 +115,7 @@ pub fn record(edit db: State, edit tx: Tx, user: User, component_id: Str, remove
     }
   }
 
+  // The proofs of the rules rest on these. The one row that's new has the component as it is.
   claim if succeeds {
     every key: (Text, Text) {
       (was, now) = ((old db).removals.row(key), db.removals.row(key))
