@@ -75,14 +75,14 @@ def fill_and_read():
     assert [it["team_count"] for it in found["abilities"]] == [1] * len(ticks)
     assert [it["standing"]["verdict"] for it in found["teams"]] == ["switched"]
 
-    # The last ten can be brought back.
+    # The last ten come back as they were removed, when the team needed all that they had.
     removed = call("removals/list", team_id=team_id)
     assert len(removed) == 10
     for it in removed:
         call("removals/bring_back", team_id=team_id, id=it["id"])
     assert call("removals/list", team_id=team_id) == []
     for it in holdings[0]["components"][-10:]:
-        assert call("components/get", id=it["id"])["component"]["details"] == details
+        assert call("components/get", id=it["id"])["component"]["details"] == details | {"spare": []}
 
 
 with tempfile.TemporaryDirectory() as folder:
