@@ -25,28 +25,32 @@ Proved for every change that the server can make (src/rules.stet), and checked a
 - Nobody but a team's lead takes someone else out of it, or removes one of its components. The lead is a member whose account isn't disabled, and no such member has been in the team longer. Whoever joins comes after all who were there, and nobody's place changes.
 - No team is started, renamed or restored under a name that compares the same as another active team's. How names are compared is only tested.
 - A team switches only to the latest version, and only when that has all it needs, built or stated.
-- Removing a component never changes which version its team uses, nor, while it uses one, what it needs.
-- Only an active team's own members change its list of removed components, except that the list goes with the team's last member. An entry is a component that its team has just removed, with the same kind, name, notes, link, abilities and marks, and it's never edited. A component that comes back off the list has all of those, its old address and its team, and its abilities are worded as they were. It's saved in the name of whoever brought it back.
+- Removing a component never changes which version its team uses. If the team uses one, its needs don't change either.
+- Only an active team's own members change its list of removed components, except that the list is dropped when its last member leaves.
+- A component goes on that list just as it was when removed, and isn't edited there. It comes back at its old address with the same team, kind, name, notes, link, abilities and "can do without" marks, as last changed by whoever brought it back. Its abilities are worded as they were.
 - Nobody gets into a team unless they started it, or asked and were let in by a member. Unless a team is archived, a request to it is ended only by its asker or by that team. A team that everyone has left isn't left active, and isn't deleted if it has a component, a stated need or a switch. Only a keeper archives a team that still has members, or restores one.
 - After the first start, only a keeper changes the common list. Only a keeper publishes. A version takes the next number, keeps its abilities and is never removed.
 - A component or a version has at least one ability, and each is on the common list for its kind, as is every stated need. A component or an ability keeps its kind, and nothing that's in use leaves the list. While a component, a stated need or a version has an ability, its name and description don't change.
 - A proposal's words and its author never change, and only a keeper declines one.
-- No addition takes a team past 100 components or ten removed ones, or a person past 50 proposals or past 20 teams that they started. Teams that were saved without a founder count for nobody.
+- No addition takes a team past 100 components or ten removed ones, or a person past 50 proposals or past 20 teams that they started. That the limits are those numbers is only tested. Teams that were saved without a founder count for nobody.
 
 Those say what can't be saved, so a server that refused everything would keep them too. They cover this release's changes. Rows that another release saved are only checked, as this one starts, against `State.invariants`.
 
-Proved from the saved rows to a query's reply, whenever it gives one (src/meaning.stet defines the words):
+Proved of what the server sends a screen, whenever it answers (src/meaning.stet defines the words):
 - The latest version is the kind's own with the highest number, and a kind's screen is sent that one first.
 - That screen is sent exactly the abilities that can be ticked for the kind. Each has the number of different active teams that need it, in a component or by stating it, and is suggested exactly when that's three or more.
-- It's sent exactly the active teams that take part, once each. Each is ready or has switched exactly when the latest version has all that it needs, and has switched only if it said so of that version. Otherwise it's staying on version N exactly when it uses that older version, and that has all it needs.
-- What a team would lose is exactly what it has today, in its components or the version it uses, and the latest lacks, split into what it needs and what it can do without. The reply has a name for each loss. What it would keep and gain is exact too, and so are the missing needs that it hasn't had yet, which are never among the losses.
-- Each card on the first screen has the same verdict for the reader's team. A team's screen is sent exactly the kinds that it takes part in, each with that verdict and the names of exactly the needs that are missing. That the first screen leaves out no kind is only tested, as are the cards' counts and suggestions.
+- It's sent exactly the active teams that take part, once each. If the latest version has all that a team needs, the team is "Switched" if it uses that version, and otherwise "Ready to switch". If the latest lacks a need, the team is "Staying on version N" if it uses an older version that has all it needs, and otherwise "Missing needs".
+- A team's losses are exactly the abilities that the latest version lacks and that it has today, in its components or the version it uses. Each is named, and marked as needed or not. What it would keep and gain is exact too. So are the missing needs that it hasn't had yet, which are never among the losses.
+- Each card on the first screen has that same standing for the reader's team. A team's screen is sent exactly the kinds that it takes part in, each with its standing and the names of exactly the needs that are missing. That the first screen leaves out no kind is only tested, as are the cards' counts and suggestions.
 
-Proved of "We need it" and "We can do without it": they set that one mark, on each of the team's components of that kind that has the ability, and change no other tick or mark. The first states the need if no such component has it, the second ends that stated need, and no other is touched. After either, the team needs the ability exactly if it said that it does.
+Proved of "We need it" and "We can do without it": afterward, the team needs the ability exactly if it said that it does. Each marks the ability on all the team's components of that kind that have it. If none has it, "We need it" makes it a stated need. "We can do without it" also ends a stated need for it. No other tick, mark or stated need changes.
 
-Proved of removing a component: its team's stated needs for that kind gain just what it needed if the team uses a version, and otherwise stay as they are. The component goes on the team's list.
+Proved of removing a component: it goes on its team's list. If the team uses a version of that kind, just what the component needed is added to its stated needs. Otherwise those stay as they are.
 
-Proved of "Bring it back": it's refused exactly when the caller isn't a member of that team, the team is archived or has 100 components, the entry isn't on its list, or the common list no longer has the kind, or each ability in the same words. Otherwise it adds that one component and takes that one entry off the list, so a second press is refused. It changes no stated need and no switch.
+Proved of "Bring it back": it adds that one component and takes it off the list, so a second press is refused. It changes no stated need and no switch. Apart from the unproved checks further down, it's refused exactly when one of these is true:
+- Whoever pressed isn't in the team, or the team is archived or has 100 components.
+- The component is no longer on the team's list.
+- Its kind or one of its abilities has left the common list, or one of its abilities is now worded differently.
 
 Proved of joining: a code is asked for or used only once its address has passed the joining rules. Those pass exactly the addresses with no "+" before the "@" that are at one of the given domains, if there are any. That the domains are JOIN_DOMAINS's is only tested. package.stet forbids the library's other ways to sign up, apart from invitations and ADMIN_EMAIL.
 
@@ -58,7 +62,9 @@ Proved of what's private:
 Checked on every change, and not proved: only a keeper sets someone else's name, a new name has something visible in it, no component is added while it stays on its team's list of removed ones, and a stated need's kind is on the list when it's stated.
 
 Only tested:
-- That a valid call is accepted, and, apart from those three buttons and a removal, that it saves what was asked for.
+- That a valid call is accepted, and gets past the checks just above.
+- That a form saves what was entered, such as a component's ticks and marks or a version's abilities. The proved counts and standings start from what was saved.
+- The rest of what a screen is sent, such as teams' names, a component's own screen and older versions.
 - That a member is sent all of "Recently removed", newest first and with the right names and times, and that only an eleventh removal pushes one off, which is the oldest.
 - All that the screens make of a reply. The keeper's forecast uses the same `fit.verdict` and `fit.compare` as those replies, but what the page passes to them is only tested.
 - That registering or editing a component, or stopping a version, ends no stated need. That an older version isn't stopped without the warning, and that publishing and removal are stopped once when what they rest on has changed.
