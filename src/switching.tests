@@ -282,6 +282,35 @@ test "a stated need counts once, and lasts until the team does without it on the
   })
 }
 
+test "a need that's pressed for outlasts the component that has the ability, and its mark"
+    with test_tabs {
+  play(() => {
+    wren = new_team("Wren")
+    _ = wren.build("Alarm", ["Date ranges"])
+    id = wren.build("Trip dates", ["Date ranges"], spare: ["Blocked dates"])
+    publish_as(keeper(), ["Date ranges"])
+    tab = kind_tab(wren.student)
+    address = tab.address()
+    tab.click(each("We need Blocked dates", "Blocked dates: We need it"))
+    expect needs_rows(tab)[1] == "Blocked dates 1 team Needed"
+
+    if each(true, false) {
+      wren.remove(id)
+      expect becomes_true(15s, () => not_had(tab) == ["Blocked dates"])
+    } else {
+      tab.visit("/components/{id}/edit")
+      tab.click("Can do without Blocked dates")
+      tab.click("Save")
+    }
+
+    tab.visit(address)
+    expect own_verdict(tab) == "Missing needs"
+    expect needs_rows(tab)[1] == "Blocked dates 1 team Stated"
+    tab.click("We can do without Blocked dates")
+    expect own_verdict(tab) == "Ready to switch" and needed_by(wren.student, "Blocked dates") == 0
+  })
+}
+
 test "a team that relies on what it gained stays on its version, until it can do without that"
     with test_tabs {
   play(() => {
