@@ -113,6 +113,11 @@ export mutation remove(user: User, edit db: State, edit tx: Tx, seen: Seen<Regis
     (old db).components.row(seen.value.id) is some(was) and leaves_only_its_needs(old db, db, was)
   }
 
+  claim if succeeds {
+    (old db).components.row(seen.value.id) is some(was)
+      and db.stated_needs.differs_only_at((old db).stated_needs, (was.kind_id, was.team_id))
+  }
+
   // The rules say that it's listed as it was.
   claim if succeeds {
     (old db).components.row(seen.value.id) is some(was) and any removal_id: Text {
@@ -148,6 +153,7 @@ export mutation remove(user: User, edit db: State, edit tx: Tx, seen: Seen<Regis
     }
 
     db.set_stated(team_id, kind_id, carried.all_needs())
+    prove db.stated_needs.differs_only_at((old db).stated_needs, (kind_id, team_id))
     prove if (old db).is_valid() { db.is_valid() }
     prove every ability_id: Text {
       db.has_need(team_id, kind_id, ability_id) == (old db).has_need(team_id, kind_id, ability_id)

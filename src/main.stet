@@ -15,12 +15,14 @@ import server/private_rows
 import server/saved_state
 import ./access
 import ./account
+import ./components
 import ./people
 import ./privacy
 import ./routes
 import ./starter_list
 import ./state
 import ./state { database }
+import ./switching
 
 // Only access.join_request can look inside a request to join, which has an email address, and only
 // access.removal and the rules inside a removed component.
@@ -29,6 +31,10 @@ claim never uses private_rows.read_as except [
   access.removal,
   state.State.rules,
 ]
+
+// A stated need lasts until its team does without it. set_need claims to end no other, and
+// components.remove claims to end none.
+claim never uses state.State.set_stated except [switching.set_need, components.remove]
 
 // A code to join is mailed, and an account is created with one, only for an address that the
 // joining rules accept. package.stet rules out the other ways to sign up.

@@ -197,8 +197,8 @@ pub type State {
   // By team and an id that's new for each removal, so the oldest is first. Each is private to its
   // team.
   pub removals: store.Table<(Text, Text), Private<Removal>> = store.Table(),
-  // By kind and team.
-  pub stated_needs: store.Table<(Text, Text), StatedNeeds> = store.Table(),
+  // By kind and team. Only `set_stated` writes these, and main.stet says who may call that.
+  pub readonly stated_needs: store.Table<(Text, Text), StatedNeeds> = store.Table(),
   // By kind and number. Each kind's are numbered from 1.
   pub versions: store.Table<(Text, Int), Version> = store.Table(),
   // By kind and team.

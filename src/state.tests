@@ -3,6 +3,9 @@
 
 const keeper = "kim"
 
+// Other modules can't build one.
+pub fn empty_state() -> State { State {} }
+
 // Ann and Amy are in Wren, Bo is in Otter, and Cy and Cal are in Moth, which is archived. Di has
 // asked to join Wren, and Fay Moth. Sliders have a version but no components, and nothing uses
 // dialogs or dark mode.

@@ -199,7 +199,7 @@ const sample_abilities: List<Text> = ["ranges", "dark"]
 
 // The picker's latest version has ranges alone, and an earlier one had dark mode.
 fn register_with(samples: [Sample]) -> State {
-  var db = State {}
+  var db = state.empty_state()
   wording = Wording { name: "Sample" }
   for kind in SampleKind.all { db.kinds.insert(kind.name, Kind { wording }) }
   for id in sample_abilities { db.abilities.insert(id, Ability { wording, kind_id: none }) }

@@ -75,16 +75,11 @@ export mutation set_need(
     }
   }
 
-  // The need is stated if no component has it, and no other is stated or ended.
+  // The need is stated, so it doesn't depend on any component. No other is stated or ended.
   claim if succeeds {
     db.stated_needs.differs_only_at((old db).stated_needs, (kind_id, team_id)) and every id: Text {
-      was_stated = (old db).has_stated(team_id, kind_id, id)
       db.has_stated(team_id, kind_id, id)
-        == if id == ability_id {
-          is_needed and (was_stated or not (old db).has_built(team_id, kind_id, id))
-        } else {
-          was_stated
-        }
+        == if id == ability_id { is_needed } else { (old db).has_stated(team_id, kind_id, id) }
     }
   }
 

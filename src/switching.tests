@@ -1,15 +1,15 @@
-import calls { ExportCall, Seen }
+import calls { Edit, ExportCall, Seen }
 import tasks
 import test_tabs { BrowserTab, css }
 import server/scenarios { TestClient, becomes_true, kill, start, wait }
 import ./account { signed_in }
-import ./catalog { entry_named, keeper }
+import ./catalog { entry_named, ids_of, keeper }
 import ./components
 import ./components { chips }
 import ./main { play }
 import ./membership { new_teammate }
 import ./overview { figures }
-import ./state { Standing }
+import ./state { Details, Standing }
 import ./survey { needed_losses, own_verdict, spare_losses, studio }
 import ./teams { leave_team, new_team, TestTeam }
 import ./versions { publish_as, publishing }
@@ -308,6 +308,52 @@ test "a need that's pressed for outlasts the component that has the ability, and
     expect needs_rows(tab)[1] == "Blocked dates 1 team Stated"
     tab.click("We can do without Blocked dates")
     expect own_verdict(tab) == "Ready to switch" and needed_by(wren.student, "Blocked dates") == 0
+  })
+}
+
+// What a team can do about Dark mode, in its first component or in the kind as a whole.
+type Step = need | do_without | register(is_spare: Bool) | mark | untick | remove | switch | stop
+
+fn take_step(team: TestTeam, step: Step) {
+  client = copy team.student
+  kind_id = entry_named(client, "Date picker").id
+  built = client.send(Server.components.list()).first()?.id
+  match step {
+    :need => team.need("Dark mode")
+    :do_without => team.do_without("Dark mode")
+    :register(true) => _ = team.build("Alarm", ["Date ranges"], spare: ["Dark mode"])
+    :register(false) => _ = team.build("Alarm", ["Date ranges", "Dark mode"])
+    :mark | :untick => {
+      id = built else return
+      saved = client.send(Server.components.get(id)).component.details
+      edited = if step is :mark {
+        Details { ..saved, spare: saved.abilities }
+      } else {
+        Details { ..saved, abilities: ids_of(client, ["Date ranges"]) }
+      }
+
+      _ = client.send(Server.components.update(id, Edit.of(saved, edited)))
+    }
+    :remove => team.remove(built else return)
+    :switch => client.send(declaring(team))
+    :stop => client.send(Server.switching.take_back(team.id, kind_id, 1, false))
+  }
+}
+
+test "whatever a team does next, it needs what it pressed for until it does without that" (
+  before: [Step; 3],
+  after: [Step; 4],
+) {
+  play(() => {
+    wren = new_team("Wren")
+    publish_as(keeper(), ["Date ranges", "Dark mode"])
+    var is_promised = false
+    for step in before.list() + [Step.need] + after.list() {
+      take_step(wren, step)
+      if step is :need | :do_without { is_promised = step is :need }
+      if is_promised { expect needed_by(wren.student, "Dark mode") == 1 }
+      if step is :do_without { expect needed_by(wren.student, "Dark mode") == 0 }
+    }
   })
 }
 
