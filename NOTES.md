@@ -18,6 +18,7 @@ Who may see and do what:
 
 Counting and switching:
 - A team counts once toward an ability, however many similar components it has built, and whether or not it has also stated the need.
+- Once a team has pressed "We need it", it needs that ability until it presses "We can do without it".
 - An ability is suggested exactly when at least three teams need it in that kind of component.
 - A team is shown as ready to switch only if no need of its own, built or stated, is missing from the latest version, and it can't declare a switch otherwise.
 - A team is shown as a loss every ability that the latest version lacks and that it has today, in a component of its own or in the version that it uses, and no others.
@@ -37,7 +38,7 @@ Size:
 - A ticked ability is needed until the team marks it "can do without". Only needs count toward a suggestion or stand in the way of a switch, but both are listed among what the team would lose.
 - What a team would keep, gain and lose is measured against what it has today, in its components and the version that it uses. Each loss says whether it's needed, and one that isn't blocks nothing. A missing need that the team doesn't have today is shown apart, as not had yet.
 - A team's needs for a kind are those of all its components of that kind, and its stated needs, together. If any of them needs an ability, the team needs it, even if a component can do without it.
-- "We need it", on a kind's screen, can be said of any ability that's listed for the kind. It marks every component of that kind that the team has with that ability. If there's none, it makes a stated need.
+- "We need it", on a kind's screen, can be said of any ability that's listed for the kind. It makes a stated need, and marks every component of that kind that the team has with that ability. A component's need is no stated need by itself, even one that an earlier release saved for that press.
 - "We can do without it" marks those components too, and is all that ends a stated need. Saying it of something that the team doesn't need changes nothing.
 - "Who needs what" marks a need as stated only if none of the team's components needs it.
 - A team takes part in a kind while it has a component, a stated need or a switch there. A kind's tables, card and forecast have exactly the active teams that take part, and a team's screen has every kind that it takes part in. "Built by" and "components from" count only builders.

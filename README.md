@@ -43,7 +43,7 @@ Proved of what the server sends a screen, whenever it answers (src/meaning.stet 
 - A team's losses are exactly the abilities that the latest version lacks and that it has today, in its components or the version it uses. Each is named, and marked as needed or not. What it would keep and gain is exact too. So are the missing needs that it hasn't had yet, which are never among the losses.
 - Each card on the first screen has that same standing for the reader's team. A team's screen is sent exactly the kinds that it takes part in, each with its standing and the names of exactly the needs that are missing. That the first screen leaves out no kind is only tested, as are the cards' counts and suggestions.
 
-Proved of "We need it" and "We can do without it": afterward, the team needs the ability exactly if it said that it does. Each marks the ability on all the team's components of that kind that have it. If none has it, "We need it" makes it a stated need. "We can do without it" also ends a stated need for it. No other tick, mark or stated need changes.
+Proved of "We need it" and "We can do without it": afterward, the team needs the ability exactly if it said that it does. Each marks the ability on all the team's components of that kind that have it. "We need it" always makes it a stated need too, and "We can do without it" ends that. No other tick, mark or stated need changes. Nothing else that the server does ends a stated need.
 
 Proved of removing a component: it goes on its team's list. If the team uses a version of that kind, just what the component needed is added to its stated needs. Otherwise those stay as they are.
 
@@ -67,7 +67,7 @@ Only tested:
 - The rest of what a screen is sent, such as teams' names, a component's own screen and older versions.
 - That a member is sent all of "Recently removed", newest first and with the right names and times, and that only an eleventh removal pushes one off, which is the oldest.
 - All that the screens make of a reply. The keeper's forecast uses the same `fit.verdict` and `fit.compare` as those replies, but what the page passes to them is only tested.
-- That registering or editing a component, or stopping a version, ends no stated need. That an older version isn't stopped without the warning, and that publishing and removal are stopped once when what they rest on has changed.
+- That an older version isn't stopped without the warning, and that publishing and removal are stopped once when what they rest on has changed.
 - That no other reply or refusal gives away an email address, a request to join, what a team has removed or why a proposal was declined. Outsiders try every query and mutation (src/access.tests), but timing and mail aren't compared, and `account.choose_name` is only ever refused there.
 - That the screens' queries and publishing still work after one account has saved all that it may (test/full_account.py, which needs Python 3.9), and that archiving a team relieves them of its components.
 - That earlier releases' data opens, with its look-alike and blank names, its accounts, the order of its teams' members, and their needs and switches (src/upgrade.tests).

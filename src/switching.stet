@@ -54,8 +54,8 @@ export mutation take_back(
   db.switches.remove((kind_id, team_id))
 }
 
-// Marks an ability as needed or spare, in each of the team's components of this kind that has it.
-// A need that none of them has is stated instead, and doing without it ends that too.
+// States a need or ends it, and marks the ability to match in each of the team's components of this
+// kind that has it.
 export mutation set_need(
   user: User,
   edit db: State,
@@ -106,7 +106,7 @@ export mutation set_need(
 
   if not is_needed {
     db.set_stated(team_id, kind_id, stated.filter(id => id != ability_id))
-  } else if not stated.has(ability_id) and not db.stake(team_id, kind_id).has_built(ability_id) {
+  } else if not stated.has(ability_id) {
     db.set_stated(team_id, kind_id, stated + [ability_id])
   }
 

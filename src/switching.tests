@@ -274,11 +274,11 @@ test "a stated need counts once, and lasts until the team does without it on the
     expect needs_rows(tab) == ["Date ranges 2 teams Spare Needed Needed"]
     expect tab.count(css(".needs .suggested")) == 0
 
-    // Now that a component has it, the button marks that and states nothing.
+    // Now that a component has it, the button marks that as well.
     tab.click("Date ranges: We need it")
     expect needs_rows(tab) == ["Date ranges 3 teams Needed Needed Needed"]
-    expect moth.student.send(Server.survey.get(entry_named(moth.student, "Date picker").id)).stakes
-      .all(it => it.stated.is_empty())
+    found = moth.student.send(Server.survey.get(entry_named(moth.student, "Date picker").id))
+    expect found.stakes.flat_map(it => it.stated) == ids_of(moth.student, ["Date ranges"])
   })
 }
 
