@@ -22,6 +22,7 @@ Counting and switching:
 - An ability is suggested exactly when at least three teams need it in that kind of component.
 - A team is shown as ready to switch only if no need of its own, built or stated, is missing from the latest version, and it can't declare a switch otherwise.
 - A team is shown as a loss every ability that the latest version lacks and that it has today, in a component of its own or in the version that it uses, and no others.
+- A press that's stopped saves nothing, and pressing again works if it's still allowed and nothing more has changed.
 - A published version is never removed, and its abilities never change.
 - A team's switch is to a published version. It needs no component.
 - Removing a component never changes which version a team uses, nor, while it uses one, what it needs.
@@ -56,6 +57,7 @@ Size:
 - A keeper may publish any abilities, whether or not they're suggested, but at least one, and not the same set as the latest version's. The form starts from that version and the suggestion together.
 - The keeper's forecast names apart the teams that the ticks would leave staying on an older version.
 - Publishing is stopped once if the latest version, or an active team's components, stated needs or switch for that kind, have changed since the keeper looked.
+- Signing in again over a screen keeps what was typed, and any press that would have been stopped once still is. So is a button that appeared while the session had ended. A tab that nobody had touched may reload instead, and then counts as newly opened.
 - Once a kind has a version, its card counts the four standings, and the teams that use any version. Those last numbers add up to "Switches made".
 - A version's notes and link can be corrected after it's published.
 - Anyone may propose a kind or an ability. A proposal can't be edited, and can't be ticked until a keeper accepts it.

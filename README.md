@@ -73,6 +73,7 @@ Only tested:
 - That earlier releases' data opens, with its look-alike and blank names, its accounts, the order of its teams' members, and their needs and switches (src/upgrade.tests).
 - Which abilities the common list shows as fixed, and whom a screen shows as lead.
 - Signing in, roles, that names on the common list don't clash, and the rest of NOTES.md.
+- That a press is still stopped once after signing in again (src/stopping.tests).
 - That a form keeps what's typed in it while others work.
 - Screens that are out of date, lost replies, crashes, and people acting at once, in about ten orders for each race.
 

@@ -1,5 +1,4 @@
 // The common list of kinds and abilities, which everyone reads and keepers edit.
-import calls
 import icons { Icon }
 import widgets/dialog
 import ../../src/account
@@ -7,6 +6,7 @@ import ../../src/catalog { Entry, FixedAbility, Holder }
 import ../../src/proposals
 import ../../src/state { Place, Sketch }
 import ./catalog_forms { AddButton, RewordDialog }
+import ./decisions { deciding_on }
 import ./layout { Shell }
 import ./proposal_list { ProposalList }
 import ./sketches { KindSketch }
@@ -89,7 +89,7 @@ table why_fixed(holder: Holder) -> Str {
 // If an ability becomes fixed while its dialog is open, that stays, and Save gives the reason.
 view EntryButtons(entry: Entry, is_fixed: Bool = false) {
   live name = entry.wording.name
-  live decision = calls.deciding_on(entry)
+  live decision = deciding_on(entry)
   var is_editing = false
 
   <span class="icon-buttons">
@@ -112,7 +112,7 @@ view EntryButtons(entry: Entry, is_fixed: Bool = false) {
             accept: "Remove",
             is_destructive: true,
           ) {
-            await Server.catalog.remove(@decision.seen)
+            await @decision.send(seen => await Server.catalog.remove(seen))
           }
         }
       >

@@ -1,5 +1,4 @@
 // One component, and what it can do.
-import calls
 import icons { Icon }
 import router
 import widgets/dialog
@@ -10,6 +9,7 @@ import ../../src/catalog { Entry }
 import ../../src/components { ComponentPage }
 import ../../src/membership
 import ../../src/state { Details }
+import ./decisions { deciding_on }
 import ./layout { Shell }
 import ./parts { Chips, KindHeading, OutsideLink }
 
@@ -63,7 +63,7 @@ pub view Ticks(details: Details, abilities: List<Entry>) {
 }
 
 view RemoveButton(page: ComponentPage) {
-  live decision = calls.deciding_on(page.component)
+  live decision = deciding_on(page.component)
 
   <button
     class="ghost"
@@ -77,7 +77,7 @@ view RemoveButton(page: ComponentPage) {
 
       detail = "{effect} You can bring it back from “Recently removed”, on your team's screen."
       if await dialog.confirm(question, detail, accept: "Remove it", is_destructive: true) {
-        await Server.components.remove(@decision.seen)
+        await @decision.send(seen => await Server.components.remove(seen))
         router.push("/teams/{page.team_id}")
       }
     }

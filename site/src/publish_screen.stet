@@ -1,5 +1,4 @@
 // Where a keeper adjusts the suggestion and publishes it.
-import calls
 import editing { Draft }
 import router
 import widgets/toasts
@@ -9,6 +8,7 @@ import ../../share/needs { Shared }
 import ../../src/account
 import ../../src/survey { Survey }
 import ../../src/versions { Basis, Release }
+import ./decisions { deciding_on }
 import ./layout { Shell }
 import ./needs_table { Tally }
 import ./parts { KindHeading, RemovedTicks }
@@ -39,23 +39,20 @@ view PublishForm(survey: Survey) {
   live kind_id = survey.kind.id
   live latest = latest_number(survey)
   live decision =
-    calls.deciding_on(Basis { kind_id: @kind_id, latest_number: @latest, stakes: survey.stakes })
+    deciding_on(Basis { kind_id: @kind_id, latest_number: @latest, stakes: survey.stakes })
 
   // Teams may rely on what's already published, so only the keeper takes any of that away.
   var draft = Draft<Release>.blank().preset((edit new) => {
     new.abilities.set(published_ids(survey) + unpublished_ids(survey))
   })
 
-  <form
-    class="full-width"
-    edits={edit @draft}
-    key={@kind_id}
-    on.submit={
-      await Server.versions.publish(@decision.seen, form)
-      toasts.show("It's published. Each team can now see where it stands.", kind: :success)
-      router.push("/kinds/{@kind_id}")
-    }
-  >
+  fn publish(release: Release) {
+    await @decision.send(seen => await Server.versions.publish(seen, release))
+    toasts.show("It's published. Each team can now see where it stands.", kind: :success)
+    router.push("/kinds/{@kind_id}")
+  }
+
+  <form class="full-width" edits={edit @draft} key={@kind_id} on.submit={await publish(form)}>
     <div class="with-aside">
       <AbilityBoxes ticks={edit @draft.abilities} survey={survey}/>
       <div class="stack sticky">

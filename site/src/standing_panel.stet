@@ -1,11 +1,11 @@
 // Tells a team whether it can switch, and exactly what it would lose.
-import calls
 import widgets/dialog
 import widgets/relative_time { RelativeTime }
 import ../../share/fit
 import ../../share/fit { Fit }
 import ../../src/survey { Survey, SurveyedTeam }
 import ../../src/switching { Offer }
+import ./decisions { deciding_on }
 import ./parts { Chips }
 import ./surveys { latest_number, names_of, published_ids, stake_of, suggested_ids }
 import ./verdicts { tone, VerdictBadge }
@@ -98,18 +98,17 @@ view Choices(survey: Survey, team_id: Text, ids: List<Text>, is_needed: Bool) {
 }
 
 view SwitchControls(kind_id: Text, number: Int, team: SurveyedTeam) {
-  live decision = calls.deciding_on(Offer {
-    team_id: team.id,
-    kind_id,
-    number,
-    given_up: team.standing.fit.given_up,
-  })
+  live decision =
+    deciding_on(Offer { team_id: team.id, kind_id, number, given_up: team.standing.fit.given_up })
 
   live has_built = not team.components.is_empty()
 
   <footer class="stack">
     if team.standing.verdict is :ready {
-      <button class="primary" on.click={await Server.switching.declare(@decision.seen)}>
+      <button
+        class="primary"
+        on.click={await @decision.send(seen => await Server.switching.declare(seen))}
+      >
         if @has_built or team.standing.switch is not none {
           "We've switched to version {number}"
         } else {
@@ -154,7 +153,7 @@ view SwitchControls(kind_id: Text, number: Int, team: SurveyedTeam) {
 pub view NewcomerPanel(survey: Survey, team_id: Text) {
   live number = latest_number(survey)
   live decision =
-    calls.deciding_on(Offer { team_id, kind_id: survey.kind.id, number: @number, given_up: [] })
+    deciding_on(Offer { team_id, kind_id: survey.kind.id, number: @number, given_up: [] })
 
   <article class="card stack standing waiting">
     <h2>"Your team"</h2>
@@ -163,7 +162,10 @@ pub view NewcomerPanel(survey: Survey, team_id: Text) {
     </p>
     <Chips label="You gain" names={names_of(survey, published_ids(survey))} tone="success"/>
     <footer class="stack">
-      <button class="primary" on.click={await Server.switching.declare(@decision.seen)}>
+      <button
+        class="primary"
+        on.click={await @decision.send(seen => await Server.switching.declare(seen))}
+      >
         "Start using version {@number}"
       </button>
     </footer>

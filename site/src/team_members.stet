@@ -1,6 +1,5 @@
 // Who is in a team, and the ways in and out of it.
 import avatar { Avatar }
-import calls
 import icons { Icon }
 import router
 import widgets/dialog
@@ -8,6 +7,7 @@ import ../../share/naming
 import ../../src/account { Me }
 import ../../src/membership { Applicant, Lead }
 import ../../src/teams { ListedTeam, Member, Roster }
+import ./decisions { deciding_on }
 
 pub view Members(team: ListedTeam, lead: Lead?, applicants: List<Applicant>, me: Me) {
   live roster = team.roster
@@ -97,7 +97,7 @@ view RemoveButton(team_id: Text, member: Member) {
 }
 
 view LeaveButton(roster: Roster) {
-  live decision = calls.deciding_on(roster)
+  live decision = deciding_on(roster)
   live detail = if roster.members.size == 1 {
     "You're its last member, so it will be closed for good, and its needs will stop counting."
   } else {
@@ -107,7 +107,7 @@ view LeaveButton(roster: Roster) {
   <button
     on.click={
       if await dialog.confirm("Leave this team?", @detail, accept: "Leave", is_destructive: true) {
-        await Server.teams.leave(@decision.seen)
+        await @decision.send(seen => await Server.teams.leave(seen))
         router.push("/teams")
       }
     }
