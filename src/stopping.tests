@@ -4,7 +4,7 @@ import test_tabs { BrowserTab, css }
 import server/scenarios { TestClient, becomes_true, wait }
 import ./account { sign_in_by_form, signed_in }
 import ./catalog { Catalog, entry_named, keeper, reword_as }
-import ./components { ComponentPage }
+import ./components { chips, ComponentPage }
 import ./main { play }
 import ./membership { new_teammate }
 import ./people { invited }
@@ -263,4 +263,27 @@ fn ask(press: Press, tab: BrowserTab) {
 fn finish(press: Press, tab: BrowserTab) {
   labels = tab.texts(css("button")).filter(it => it.starts_with(press.button))
   tab.click(labels.last() else panic("the button is there"))
+}
+
+// ## Rewording
+
+test "a form is stopped once if an ability that it has ticked is reworded" {
+  play(() => {
+    (kim, wren) = (keeper(), new_team("Wren"))
+    tab = wren.student.open_tab("/register")
+    tab.click("Date picker")
+    tab.type("Name", "Trip dates")
+    tab.click("Quick presets")
+    reword_as(kim, "Quick presets", Wording { name: "Confetti" })
+    wait(each(0s, 3s))
+
+    tab.click("Register")
+    expect kim.send(Server.components.list()).is_empty()
+    expect tab.texts(css(".form-error")) == [
+      "Nothing was saved, because an ability has been reworded since you opened this. It now reads “Confetti”. Check it, and try again.",
+    ]
+    expect tab.value("Name") == "Trip dates" and tab.is_checked("Confetti")
+    tab.click("Register")
+    expect tab.texts(chips("Needed")) == ["Confetti"]
+  })
 }
