@@ -1,16 +1,16 @@
 // Presses that are stopped once, because something has changed since the person looked.
 import calls { Edit }
-import test_tabs { BrowserTab, css }
+import test_tabs { BrowserTab, css, open_tab }
 import server/scenarios { TestClient, becomes_true, wait }
 import ./account { sign_in_by_form, signed_in }
-import ./catalog { Catalog, entry_named, keeper, reword_as }
+import ./catalog { Catalog, entry_named, ids_of, keeper, reword_as }
 import ./components { chips, ComponentPage }
 import ./main { play }
 import ./membership { new_teammate }
 import ./people { invited }
-import ./state { Announcement, Details, Link, Name, Profile, Wording }
+import ./state { Announcement, Details, Link, Name, Place, Profile, Wording }
 import ./survey { own_verdict, studio, Survey }
-import ./switching { declaring, kind_tab, standing_of }
+import ./switching { declaring, kind_tab, needed_by, standing_of }
 import ./teams
 import ./teams { ListedTeam, new_team, TestTeam }
 import ./versions { publish_as, publishing }
@@ -19,7 +19,7 @@ with scenarios, test_tabs
 
 const notes = "Notes for the teams (optional)"
 
-// The tab hears of nobody else's changes, but its own calls work.
+// The tab's own calls work, but it only hears of others' changes once a scene has waited.
 fn fall_behind(tab: BrowserTab) {
   tab.set_network(:lost_request(1_000), only: "/_calls/live")
   tab.hide()
@@ -127,6 +127,21 @@ table Press        | steps: Str                                    | field: Str 
   amend            | "Date picker > Edit version 1's notes"        | "Notes for the teams (optional)" | ""              | "Save"
 }
 
+// Bo is a keeper who leads Wren. This returns another keeper, Wren with his teammate, and his tab.
+fn bo_opens(steps: Str, field: Str) -> (TestClient, TestTeam, BrowserTab) {
+  (kim, bo) = (keeper(), invited("bo", :keeper).0)
+  wren = TestTeam { id: bo.send(Server.teams.start(Profile { name: "Wren" })), student: bo }
+  ann = TestTeam { id: wren.id, student: new_teammate(wren, "ann") }
+  _ = wren.build("Trip dates", ["Date ranges"])
+  publish_as(kim, ["Date ranges", "Dark mode"])
+  kim.send(publishing(kim, ["Steps"], "Slider"))
+
+  tab = bo.open_tab("/")
+  for step in steps.split_text(" > ") { tab.click(step) }
+  if field != "" { tab.type(field, "Half a thought") }
+  (kim, ann, tab)
+}
+
 // Someone else changes what the press rests on, in a way that still allows it. `round` is 1 or 2.
 fn change_under(press: Press, ann: TestTeam, kim: TestClient, round: Int) {
   (extra, name) = (["Typed entry", "Right to left"][round - 1], Name.of("Name {round}") else never)
@@ -196,16 +211,7 @@ test "after signing in again, any press is stopped once if its grounds changed, 
   set_time_limit(5m)
   play(() => {
     (press, story) = (each(Press.all), each(Story.all))
-    (kim, bo) = (keeper(), invited("bo", :keeper).0)
-    wren = TestTeam { id: bo.send(Server.teams.start(Profile { name: "Wren" })), student: bo }
-    ann = TestTeam { id: wren.id, student: new_teammate(wren, "ann") }
-    _ = wren.build("Trip dates", ["Date ranges"])
-    publish_as(kim, ["Date ranges", "Dark mode"])
-    kim.send(publishing(kim, ["Steps"], "Slider"))
-
-    tab = bo.open_tab("/")
-    for step in press.steps.split_text(" > ") { tab.click(step) }
-    if press.field != "" { tab.type(press.field, "Half a thought") }
+    (kim, ann, tab) = bo_opens(press.steps, press.field)
     if story is :under_a_confirmation { ask(press, tab) }
     if story is :before_it_ends | :before_and_while_out {
       change_under(press, ann, kim, 1)
@@ -230,7 +236,7 @@ test "after signing in again, any press is stopped once if its grounds changed, 
 
     if story is :wrong_password_first { sign_in_by_form(tab, "bo", "a-wrong-one") }
     if story is :signs_in_another_tab {
-      sign_in_by_form(bo.open_tab("/"), "bo", "a-password")
+      sign_in_by_form(open_tab("/", browser: "bo"), "bo", "a-password")
     } else {
       sign_in_again("bo", tab)
     }
@@ -285,5 +291,134 @@ test "a form is stopped once if an ability that it has ticked is reworded" {
     expect tab.value("Name") == "Trip dates" and tab.is_checked("Confetti")
     tab.click("Register")
     expect tab.texts(chips("Needed")) == ["Confetti"]
+  })
+}
+
+// Every press that ticks, states or publishes an ability, in the columns of `Press`. Each is for
+// Quick presets.
+table Choosing   | steps: Str                                       | field: Str                       | button: Str {
+  register       | "Register a component > Date picker > Quick presets" | "Name"                       | "Register"
+  edit_component | "Components > Trip dates > Edit > Quick presets" | "Notes (optional)"               | "Save"
+  publish        | "Date picker > Shape version 2 > Quick presets"  | "Notes for the teams (optional)" | "Publish version 2"
+  need           | "Date picker"                                    | ""                               | "We need it"
+}
+
+type Rewording = name | description | put_back | another_ability
+
+// How the screen learns of the rewording, and what else has happened by then.
+type Setting = live | behind | signed_out | live_with_other_change | behind_with_other_change
+
+test "nobody ticks, states or publishes an ability in words that have changed since they looked" {
+  set_time_limit(5m)
+  play(() => {
+    (press, rewording, setting) = (each(Choosing.all), each(Rewording.all), each(Setting.all))
+    (kim, ann, tab) = bo_opens(press.steps, press.field)
+    is_behind = setting is :behind | :behind_with_other_change
+    if is_behind { fall_behind(tab) }
+    if setting is :signed_out { _ = end_session("bo", tab) }
+
+    first = entry_named(kim, "Quick presets").wording
+    wording = match rewording {
+      :name => Wording { ..first, name: "Confetti" }
+      :description => Wording { ..first, description: "Throws confetti." }
+      :put_back | :another_ability => copy first
+    }
+
+    reword_as(
+      kim,
+      if rewording is :another_ability { "Typed entry" } else { "Quick presets" },
+      Wording { name: "Streamers" },
+    )
+    if not is_behind { wait(3s) }
+    if rewording is not :another_ability { reword_as(kim, "Streamers", wording) }
+    has_other_change = setting is :live_with_other_change | :behind_with_other_change
+      and press is :edit_component | :publish
+    if has_other_change {
+      change_under(if press is :publish { :publish } else { :edit_component }, ann, kim, 2)
+    }
+
+    if setting is :signed_out { sign_in_again("bo", tab) }
+    if not is_behind { wait(3s) }
+
+    // Words that were put back count only if the screen showed the others.
+    is_reworded = rewording is :name | :description
+      or (rewording is :put_back and setting is :live | :live_with_other_change)
+    before = register(kim)
+    expect tab.is_visible("Confetti") == (rewording is :name and not is_behind)
+    choose(press, tab, if is_behind { first.name } else { wording.name })
+    if is_reworded or has_other_change {
+      expect register(kim) == before
+      expect tab.screen().contains("“{wording.name}” ({wording.description})") == is_reworded
+      if press.field != "" {
+        expect tab.value(press.field) == "Half a thought" and tab.is_checked(wording.name)
+      }
+
+      choose(press, tab, wording.name)
+    }
+
+    id = entry_named(kim, wording.name).id
+    expect kim.send(Server.catalog.fixed_abilities()).any(it => it.id == id)
+  })
+}
+
+fn choose(press: Choosing, tab: BrowserTab, name: Str) {
+  if press is :need { tab.click("{name}: {press.button}") } else { tab.click(press.button) }
+}
+
+test "a stop names each reworded ability that's ticked, and one that's ticked later stops it again" {
+  play(() => {
+    (kim, _, tab) = bo_opens("Register a component > Date picker > Quick presets", "Name")
+    picker = Place.one_kind(entry_named(kim, "Date picker").id)
+    kim.send(Server.catalog.add(picker, Wording { name: "Week numbers" }))
+    expect becomes_true(15s, () => tab.is_visible("Week numbers"))
+    tab.click("Week numbers")
+    reword_as(kim, "Quick presets", Wording { name: "Confetti" })
+    reword_as(kim, "Week numbers", Wording { name: "Bunting" })
+    reword_as(kim, "Typed entry", Wording { name: "Streamers" })
+    wait(3s)
+
+    tab.click("Register")
+    expect tab.has_text(css(".form-error"), "They now read “Confetti” and “Bunting”.")
+    tab.click("Streamers")
+    tab.click("Register")
+    expect tab.has_text(css(".form-error"), "It now reads “Streamers”.")
+    reword_as(kim, "Confetti", Wording { name: "Glitter" })
+    tab.click("Register")
+    expect tab.has_text(css(".form-error"), "It now reads “Glitter”.")
+    tab.click("Register")
+    expect tab.texts(chips("Needed")) == ["Streamers", "Glitter", "Bunting"]
+  })
+}
+
+test "among its losses too, a team is stopped from needing what's reworded, but not from doing without" {
+  play(() => {
+    (kim, ann, tab) = bo_opens("Date picker", "")
+    reword_as(kim, "Quick presets", Wording { name: "Confetti" })
+    reword_as(kim, "Typed entry", Wording { name: "Streamers" })
+    _ = ann.build("Party", ["Streamers"], spare: ["Confetti"])
+    wait(3s)
+    tab.click("We can do without Streamers")
+    expect needed_by(kim, "Streamers") == 0
+    for count in [0, 1] {
+      tab.click("We need Confetti")
+      expect needed_by(kim, "Confetti") == count
+    }
+  })
+}
+
+test "a teammate's tick of a reworded ability doesn't stop someone's note a second time" {
+  play(() => {
+    (kim, ann, tab) = bo_opens("Components > Trip dates > Edit", "Notes (optional)")
+    is_behind = each(false, true)
+    if is_behind { fall_behind(tab) }
+    reword_as(kim, "Quick presets", Wording { name: "Confetti" })
+    id = copy kim.send(Server.components.list())[0].id
+    saved = kim.send(Server.components.get(id)).component.details
+    ticked = Details { ..saved, abilities: ids_of(kim, ["Date ranges", "Confetti"]) }
+    _ = ann.student.send(Server.components.update(id, Edit.of(saved, ticked)))
+    if not is_behind { wait(3s) }
+    for _ in 0..2 { tab.click("Save") }
+    expect tab.is_visible("Half a thought")
+      and tab.texts(chips("Needed")) == ["Date ranges", "Confetti"]
   })
 }
