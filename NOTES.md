@@ -23,6 +23,7 @@ Counting and switching:
 - A team is shown as ready to switch only if no need of its own, built or stated, is missing from the latest version, and it can't declare a switch otherwise.
 - A team is shown as a loss every ability that the latest version lacks and that it has today, in a component of its own or in the version that it uses, and no others.
 - A press that's stopped saves nothing, and pressing again works if it's still allowed and nothing more has changed.
+- Nobody's press ticks, states or publishes an ability in words that they weren't shown.
 - A published version is never removed, and its abilities never change.
 - A team's switch is to a published version. It needs no component.
 - Removing a component never changes which version a team uses, nor, while it uses one, what it needs.
@@ -57,6 +58,8 @@ Size:
 - A keeper may publish any abilities, whether or not they're suggested, but at least one, and not the same set as the latest version's. The form starts from that version and the suggestion together.
 - The keeper's forecast names apart the teams that the ticks would leave staying on an older version.
 - Publishing is stopped once if the latest version, or an active team's components, stated needs or switch for that kind, have changed since the keeper looked.
+- Register, a component's Save, Publish and "We need it" are stopped once if an ability that they would tick or state has had its name or description changed since the form or screen was opened. What was typed stays, and the message gives the new words. Words that were changed and put back count only if the screen showed the others. Other abilities stop nothing, and nor do those that the saved component already has. "We can do without it" isn't stopped.
+- A press that has two reasons to be stopped, such as a rewording and a teammate's edit, is stopped once for both.
 - Signing in again over a screen keeps what was typed, and any press that would have been stopped once still is. So is a button that appeared while the session had ended. A tab that nobody had touched may reload instead, and then counts as newly opened.
 - Once a kind has a version, its card counts the four standings, and the teams that use any version. Those last numbers add up to "Switches made".
 - A version's notes and link can be corrected after it's published.

@@ -31,6 +31,9 @@ test "each route keeps users apart" with scenarios {
     // Anyone may propose anything for any kind, since the list is common to all.
     :shared_input("/_calls/proposals/propose", "one_kind"),
     :shared_input("/_calls/proposals/propose", "name"),
+    // Any team may need anything on it too. It's `team_id` that has to be the user's own.
+    :shared_input("/_calls/switching/set_need", "kind_id"),
+    :shared_input("/_calls/switching/set_need", "ability_id"),
     :shared_input("/_calls/membership/ask /_calls/membership/applicants", "team_id"),
     // It takes no id, and works only on an earlier release's data, as in upgrade.tests.
     :untested("/_calls/account/choose_name"),
@@ -157,8 +160,8 @@ fn try_other_writes(outsiders: [TestClient], admin: TestClient, team: TestTeam, 
     since = checkpoint()
     admin.send(Server.people.invite("Guest", "guest{i}@example.com", :student))
     outsider.send(Server.reset.set_password(mailed_code("guest{i}", since), "a-password"))
-    _ = outsider.post_call(Server.components.register(team.id, built.kind.id, details))
-    _ = outsider.post_call(Server.components.update(built.component.id, Edit.of(details, details)))
+    _ = outsider.post_call(components.registering(admin, team.id, built.kind.id, details))
+    _ = outsider.post_call(components.updating(admin, built.component.id, details, details))
     _ = outsider.post_call(bringing_back(team, "Old dates"))
     _ = outsider.post_call(declaring(team))
     _ = outsider.post_call(publishing(admin, ["Date ranges"]))
@@ -222,7 +225,7 @@ fn set_up_team(name: Str, user: TestClient, admin: TestClient) {
   admin.send(Server.proposals.accept(proposed(user, kind, :one_kind(kind_id))))
   admin.send(Server.proposals.decline(proposed(user, team_name), "Not a kind."))
   _ = proposed(user, team_name)
-  user.send(Server.switching.set_need(team.id, kind_id, entry_named(user, "Dark mode").id, true))
+  team.need("Dark mode", kind)
   user.send(declaring(team, kind))
   user.send(Server.switching.take_back(team.id, kind_id, 1, false))
 }

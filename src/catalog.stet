@@ -1,6 +1,8 @@
 // The common list: the kinds of component, and the abilities that teams can tick for each.
 import calls { Edit, Seen }
 import server/backend { Staff, Tx, User }
+import ../share/labels
+import ../share/labels { Label }
 import ../share/naming
 import ./access
 import ./state { Ability, Kind, Place, Sketch, State, Wording }
@@ -145,6 +147,22 @@ pub fn checked_ticks(db: State, kind_id: Str, ticked: [Text]) -> List<Text> {
   }
 
   listed.filter(id => ticked.has(id))
+}
+
+// Refuses a press that would tick or state these abilities, if any isn't worded as it was `shown`.
+pub fn check_as_shown(db: State, ability_ids: [Text], shown: [Label]) {
+  claim succeeds == every id in ability_ids { db.reads_as_shown(id, shown) }
+
+  current = db.abilities.get_all(ability_ids).map(((ability_id, ability)) => Label {
+    ability_id,
+    name: ability.wording.name,
+    description: ability.wording.description,
+  })
+
+  changed = labels.reworded(current, shown)
+  if not changed.is_empty() {
+    fail calls.invalid("Nothing was saved, because {labels.news(changed)} Check it, and try again.")
+  }
 }
 
 // The abilities that can be ticked for a kind, with its own first.

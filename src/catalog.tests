@@ -28,6 +28,17 @@ pub fn ids_of(client: TestClient, names: [Str]) -> List<Text> {
   names.map(name => entry_named(client, name).id)
 }
 
+// These abilities in the words that they have now, as a screen that's just been opened sends them.
+pub fn as_shown(client: TestClient, ids: [Text]) -> List<Label> {
+  common = client.send(Server.catalog.list())
+  abilities = common.kinds.flat_map(it => it.abilities) + common.for_every_kind
+  abilities.filter(it => ids.has(it.id)).map(it => Label {
+    ability_id: it.id,
+    name: it.wording.name,
+    description: it.wording.description,
+  })
+}
+
 fn named(name: Name) -> Wording { Wording { name } }
 
 test "a new server has a common list, which a restart doesn't add again" with test_tabs {
@@ -138,7 +149,7 @@ test "an ability's wording is fixed while a component has it, and for good once 
     kim.send(Server.teams.set_archived(wren.id, false))
     saved = kim.send(Server.components.get(id)).component.details
     unticked = Details { ..saved, abilities: ids_of(kim, ["Date ranges"]) }
-    _ = wren.student.send(Server.components.update(id, Edit.of(saved, unticked)))
+    _ = wren.student.send(components.updating(kim, id, saved, unticked))
     reword_as(kim, "Time of day", named("Hours"))
 
     for ability in ["Hours", "Date ranges"] {

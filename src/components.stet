@@ -1,6 +1,7 @@
 // The components that teams have built. Everyone reads them, and each team changes its own.
 import calls { Edit, Seen }
 import server/backend { Tx, User }
+import ../share/labels { Label }
 import ../share/naming
 import ../share/needs { Stake }
 import ./access
@@ -75,15 +76,20 @@ export mutation register(
   team_id: Text,
   kind_id: Text,
   details: Details,
+  shown: List<Label>,
 ) -> Text {
+  claim if succeeds { ticks_only_as_shown(old db, db, shown) }
+
   access.own_team(db, user, team_id)
   _ = catalog.kind(db, kind_id)
   check_has_room(db, team_id)
+  tidied = checked(db, kind_id, details, saved_name: none)
+  catalog.check_as_shown(db, tidied.abilities, shown)
   id = tx.new_id()
   db.components.insert(id, Component {
     team_id,
     kind_id,
-    details: checked(db, kind_id, details, saved_name: none),
+    details: tidied,
     editor_id: user.id,
     edited_at: tx.now,
   })
@@ -97,14 +103,29 @@ export mutation update(
   edit tx: Tx,
   id: Text,
   change: Edit<Details>,
+  shown: List<Label>,
 ) -> Details {
+  claim if succeeds { ticks_only_as_shown(old db, db, shown) }
+
   saved = access.own_component(db, user, id)
   details = checked(db, saved.kind_id, change.over(saved.details), saved_name: saved.details.name)
+  newly_ticked = details.abilities.filter(it => not saved.details.abilities.has(it))
+  catalog.check_as_shown(db, newly_ticked, shown)
   if details != saved.details {
     db.components.put(id, Component { ..saved, details, editor_id: user.id, edited_at: tx.now })
   }
 
   details
+}
+
+// No component gains an ability in words other than those that were shown.
+spec fn ticks_only_as_shown(before: State, after: State, shown: [Label]) -> Bool {
+  every id, now in after.components.contents() {
+    every ability_id in now.details.abilities {
+      (before.components.row(id) is some(was) and was.details.abilities.has(ability_id))
+        or after.reads_as_shown(ability_id, shown)
+    }
+  }
 }
 
 // A team that uses a shared version goes on needing from that what it needed from the component.

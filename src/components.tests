@@ -1,8 +1,8 @@
-import calls { Edit, Seen }
+import calls { Edit, ExportCall, Seen }
 import test_tabs { css }
 import server/scenarios { TestClient, becomes_true }
 import ./account { joined }
-import ./catalog { entry_named, ids_of, keeper }
+import ./catalog { as_shown, entry_named, ids_of, keeper }
 import ./main { play }
 import ./membership { new_teammate }
 import ./teams
@@ -12,6 +12,20 @@ with scenarios
 
 fn saved(client: TestClient, id: Str) -> Registered {
   client.send(Server.components.get(id)).component
+}
+
+// The calls behind Register and Save, in the words that `reader` sees now.
+pub fn registering(
+  reader: TestClient,
+  team_id: Text,
+  kind_id: Text,
+  details: Details,
+) -> ExportCall<Text> {
+  Server.components.register(team_id, kind_id, details, as_shown(reader, details.abilities))
+}
+
+pub fn updating(reader: TestClient, id: Text, was: Details, now: Details) -> ExportCall<Details> {
+  Server.components.update(id, Edit.of(was, now), as_shown(reader, now.abilities))
 }
 
 pub fn chips(label: Str) -> Text { css(".chips[aria-label='{label}'] li") }
@@ -68,10 +82,11 @@ test "nobody outside a team can touch its components, not even a keeper or a pas
     teams.leave_team(leaver, wren.id)
     kind_id = entry_named(leaver, "Date picker").id
     for outsider in [leaver, keeper(), new_team("Otter").student] {
-      change = Edit.of(seen.details, Details { ..seen.details, spare: seen.details.abilities })
-      expect outsider.send(Server.components.update(id, change)) fails e and e.kind is :forbidden
+      marked = Details { ..seen.details, spare: seen.details.abilities }
+      expect outsider.send(updating(wren.student, id, seen.details, marked)) fails e
+        and e.kind is :forbidden
       expect outsider.send(Server.components.remove(Seen.of(seen))) fails e and e.kind is :forbidden
-      expect outsider.send(Server.components.register(wren.id, kind_id, seen.details)) fails e
+      expect outsider.send(registering(wren.student, wren.id, kind_id, seen.details)) fails e
         and e.kind is :forbidden
       expect not outsider.open_tab("/components/{id}").is_visible("Edit")
     }
@@ -94,9 +109,8 @@ test "a teammate's edit isn't overwritten or removed from a screen that's behind
     (id, ann) = (wren.build("Trip dates", ["Date ranges"]), new_teammate(wren, "ann"))
     seen = saved(ann, id)
     more = Details { ..seen.details, abilities: ids_of(ann, ["Date ranges", "Dark mode"]) }
-    _ = wren.student.send(Server.components.update(id, Edit.of(seen.details, more)))
-    renaming =
-      Server.components.update(id, Edit.of(seen.details, Details { ..seen.details, name: "Trips" }))
+    _ = wren.student.send(updating(wren.student, id, seen.details, more))
+    renaming = updating(wren.student, id, seen.details, Details { ..seen.details, name: "Trips" })
     expect ann.send(renaming) fails e and e.code == "changed_elsewhere"
     expect wren.student.send(Server.components.remove(Seen.of(seen))) fails e
       and e.code == "changed_elsewhere"
@@ -165,15 +179,15 @@ test "a team registers up to 100 components, and then has to remove one first" {
     (wren, otter) = (new_team("Wren"), new_team("Otter"))
     ann = new_teammate(wren, "ann")
     first = saved(ann, wren.build("Trip dates", ["Dark mode"]))
-    registering = Server.components.register(wren.id, entry_named(ann, "Slider").id, first.details)
-    for _ in 1..100 { _ = wren.student.send(registering) }
-    expect ann.send(registering) fails e
+    another = registering(wren.student, wren.id, entry_named(ann, "Slider").id, first.details)
+    for _ in 1..100 { _ = wren.student.send(another) }
+    expect ann.send(another) fails e
       and e.message == "A team can register up to 100 components. Remove one first."
 
     _ = otter.build("Booking", ["Dark mode"])
     renamed = Details { ..first.details, name: "Trips" }
-    _ = ann.send(Server.components.update(first.id, Edit.of(first.details, renamed)))
+    _ = ann.send(updating(wren.student, first.id, first.details, renamed))
     wren.student.send(Server.components.remove(Seen.of(saved(ann, first.id))))
-    _ = ann.send(registering)
+    _ = ann.send(another)
   })
 }

@@ -168,6 +168,17 @@ pub spec fn State.means_the_same(self, removal: Removal) -> Bool {
   }
 }
 
+// Whether the ability, if it's on the list, was shown in the words that it has now and in no
+// others.
+pub spec fn State.reads_as_shown(self, ability_id: Str, shown: [Label]) -> Bool {
+  wording = @abilities.row(ability_id)?.wording else return true
+  (any label in shown { label.ability_id == ability_id }) and every label in shown {
+    if label.ability_id == ability_id {
+      label.name == wording.name and label.description == wording.description
+    }
+  }
+}
+
 // Whether the person is in the team, and their account isn't disabled.
 pub spec fn State.may_lead(self, accounts: members.Members, team_id: Str, person_id: Str) -> Bool {
   @memberships.row(person_id)?.team_id == team_id and accounts.get(person_id)?.disabled != true

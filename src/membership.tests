@@ -181,13 +181,10 @@ test "only the lead takes a teammate out or removes a component, and any member 
     }
 
     saved = bo.send(Server.components.get(ids[0])).component.details
-    _ = bo.send(Server.components.update(ids[0], Edit.of(saved, Details {
-      ..saved,
-      name: "Trips",
-    })))
+    _ = bo.send(components.updating(bo, ids[0], saved, Details { ..saved, name: "Trips" }))
 
     (picker, time) = (entry_named(bo, "Date picker"), entry_named(bo, "Time of day"))
-    bo.send(Server.switching.set_need(wren.id, picker.id, time.id, false))
+    bo.send(Server.switching.set_need(wren.id, picker.id, time.id, false, []))
     publish_as(kim, ["Date ranges"])
     bo.send(declaring(as_bo))
     _ = new_teammate(as_bo, "di")

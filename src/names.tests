@@ -114,9 +114,9 @@ fn give_name(
     }
     :propose_listed | :propose_again => loner.post_call(Server.proposals.propose(:kinds, wording))
     :register_component =>
-      team.student.post_call(Server.components.register(team.id, built.kind.id, details))
+      team.student.post_call(components.registering(admin, team.id, built.kind.id, details))
     :rename_component =>
-      team.student.post_call(Server.components.update(built.component.id, Edit.of(saved, details)))
+      team.student.post_call(components.updating(admin, built.component.id, saved, details))
     :join => anonymous().post_call(Server.account.join(typed, "cy@example.com", "a-password", none))
     :invite => admin.post_call(Server.people.invite(typed, "cy@example.com", :student))
   }

@@ -93,7 +93,7 @@ test "any member brings a component back as it was, and it counts again" with te
     }
 
     kind_id = entry_named(ann, "Date picker").id
-    id = wren.student.send(Server.components.register(wren.id, kind_id, details))
+    id = wren.student.send(components.registering(wren.student, wren.id, kind_id, details))
     leads = wren.student.open_tab("/components/{id}")
     leads.click("Remove")
     expect leads.has_text(css("dialog"), "bring it back from “Recently removed”, on your team's")
@@ -261,7 +261,7 @@ test "a team that has 100 components has to remove one before another comes back
     wren.remove(wren.build("Trip dates", ["Date ranges"]))
     details = Details { name: "Volume", abilities: ids_of(wren.student, ["Steps"]) }
     registering =
-      Server.components.register(wren.id, entry_named(wren.student, "Slider").id, details)
+      components.registering(wren.student, wren.id, entry_named(wren.student, "Slider").id, details)
     ids = List.filled_by(100, _ => wren.student.send(registering))
     call = bringing_back(wren, "Trip dates")
     expect wren.student.send(call) fails e

@@ -12,6 +12,7 @@ import server/saved_state
 import server/store
 import ../share/fit
 import ../share/fit { Fit, Verdict }
+import ../share/labels { Label }
 import ../share/links
 import ../share/naming
 import ../share/needs { Build, Shared, Stake }

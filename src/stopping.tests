@@ -152,7 +152,7 @@ fn change_under(press: Press, ann: TestTeam, kim: TestClient, round: Int) {
     :remove_component | :edit_component => {
       id = copy kim.send(Server.components.list())[0].id
       saved = kim.send(Server.components.get(id)).component.details
-      _ = ann.student.send(Server.components.update(id, Edit.of(saved, Details { ..saved, name })))
+      _ = ann.student.send(components.updating(kim, id, saved, Details { ..saved, name }))
     }
     :leave => _ = new_teammate(ann, "mate{round}")
     :remove_entry => reword_as(kim, "Dialog", Wording { name: "Dialog", description: extra })
@@ -415,7 +415,7 @@ test "a teammate's tick of a reworded ability doesn't stop someone's note a seco
     id = copy kim.send(Server.components.list())[0].id
     saved = kim.send(Server.components.get(id)).component.details
     ticked = Details { ..saved, abilities: ids_of(kim, ["Date ranges", "Confetti"]) }
-    _ = ann.student.send(Server.components.update(id, Edit.of(saved, ticked)))
+    _ = ann.student.send(components.updating(kim, id, saved, ticked))
     if not is_behind { wait(3s) }
     for _ in 0..2 { tab.click("Save") }
     expect tab.is_visible("Half a thought")

@@ -1,6 +1,7 @@
 // A team's own decisions about a shared version: what it needs, and whether it switches.
 import calls { Seen }
 import server/backend { Tx, User }
+import ../share/labels { Label }
 import ./access
 import ./catalog
 import ./state { Component, State, Switch }
@@ -64,6 +65,7 @@ export mutation set_need(
   kind_id: Text,
   ability_id: Text,
   is_needed: Bool,
+  shown: List<Label>,
 ) {
   // Dropping any other need could show the team as ready when it isn't.
   claim if succeeds {
@@ -86,6 +88,8 @@ export mutation set_need(
   // However the team came to need it, one press is enough.
   claim if succeeds { db.has_need(team_id, kind_id, ability_id) == is_needed }
 
+  claim if succeeds and is_needed { db.reads_as_shown(ability_id, shown) }
+
   // The proofs of the rules rest on these.
   claim if succeeds {
     db.memberships.row(user.id)?.team_id == team_id and db.is_active(team_id)
@@ -99,6 +103,7 @@ export mutation set_need(
     fail calls.invalid("That ability isn't on the list for this kind of component.")
   }
 
+  if is_needed { catalog.check_as_shown(db, [ability_id], shown) }
   stated = db.stated_by(team_id, kind_id)
   prove if db.is_valid() {
     every id in stated { db.is_listed_for(kind_id, id) }

@@ -332,7 +332,7 @@ fn take_step(team: TestTeam, step: Step) {
         Details { ..saved, abilities: ids_of(client, ["Date ranges"]) }
       }
 
-      _ = client.send(Server.components.update(id, Edit.of(saved, edited)))
+      _ = client.send(components.updating(client, id, saved, edited))
     }
     :remove => team.remove(built else return)
     :switch => client.send(declaring(team))
@@ -457,9 +457,9 @@ test "a need is stated only for a kind and an ability that go together" {
       (entry_named(elk.student, "Date picker").id, entry_named(elk.student, "Dark mode").id)
     expect elk.need(each("Sorting", "Slider")) fails e
       and e.message == "That ability isn't on the list for this kind of component."
-    expect elk.student.send(Server.switching.set_need(elk.id, picker, "nonsense", true)) fails e
+    expect elk.student.send(Server.switching.set_need(elk.id, picker, "nonsense", true, [])) fails e
       and e.kind is :invalid
-    expect elk.student.send(Server.switching.set_need(elk.id, "nonsense", dark, true)) fails e
+    expect elk.student.send(Server.switching.set_need(elk.id, "nonsense", dark, true, [])) fails e
       and e.kind is :not_found
   })
 }

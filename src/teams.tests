@@ -3,7 +3,7 @@ import tasks
 import test_tabs { css }
 import server/scenarios { TestClient }
 import ./account { joined }
-import ./catalog { entry_named, ids_of, keeper }
+import ./catalog { as_shown, entry_named, ids_of, keeper }
 import ./components
 import ./main { play }
 import ./state { Details, Name }
@@ -30,7 +30,7 @@ pub fn TestTeam.build(
 ) -> Text {
   spare_ids = ids_of(@student, spare)
   details = Details { name, abilities: ids_of(@student, needs) + spare_ids, spare: spare_ids }
-  @student.send(Server.components.register(@id, entry_named(@student, kind).id, details))
+  @student.send(components.registering(@student, @id, entry_named(@student, kind).id, details))
 }
 
 pub fn TestTeam.remove(self, component_id: Str) {
@@ -46,7 +46,7 @@ pub fn TestTeam.setting_need(
   kind: Str = "Date picker",
 ) -> ExportCall<()> {
   (kind_id, ability_id) = (entry_named(@student, kind).id, entry_named(@student, ability).id)
-  Server.switching.set_need(@id, kind_id, ability_id, is_needed)
+  Server.switching.set_need(@id, kind_id, ability_id, is_needed, as_shown(@student, [ability_id]))
 }
 
 pub fn TestTeam.need(self, ability: Str, kind: Str = "Date picker") {

@@ -1,6 +1,7 @@
 // The shared versions, which a keeper publishes.
 import calls { Edit, Seen }
 import server/backend { Staff, Tx }
+import ../share/labels { Label }
 import ../share/needs { Stake }
 import ./account
 import ./catalog
@@ -25,7 +26,16 @@ export mutation publish(
   edit tx: Tx,
   seen: Seen<Basis>,
   release: Release,
+  shown: List<Label>,
 ) {
+  // No new version has an ability in words other than those that were shown.
+  claim if succeeds {
+    every key, version in db.versions.contents() {
+      (old db).versions.row(key) == version
+        or every id in version.abilities { db.reads_as_shown(id, shown) }
+    }
+  }
+
   kind_id = seen.value.kind_id
   _ = catalog.kind(db, kind_id)
   latest_number = db.latest_number(kind_id)
@@ -35,6 +45,7 @@ export mutation publish(
   )
 
   abilities = catalog.checked_ticks(db, kind_id, release.abilities)
+  catalog.check_as_shown(db, abilities, shown)
   if db.versions.get((kind_id, latest_number))?.abilities == abilities {
     fail calls.invalid(
       "Version {latest_number} already has exactly these abilities.",

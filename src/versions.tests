@@ -3,7 +3,7 @@ import tasks
 import test_tabs { css }
 import server/scenarios { TestClient, becomes_true, kill, start, wait }
 import ./account { signed_in }
-import ./catalog { entry_named, ids_of, keeper }
+import ./catalog { as_shown, entry_named, ids_of, keeper }
 import ./components { chips }
 import ./main { play }
 import ./survey { studio }
@@ -20,10 +20,8 @@ pub fn publishing(
 ) -> ExportCall<()> {
   seen = client.send(Server.survey.get(entry_named(client, kind).id))
   basis = Basis { kind_id: seen.kind.id, latest_number: seen.versions.size, stakes: seen.stakes }
-  Server.versions.publish(Seen.of(basis), Release {
-    abilities: ids_of(client, abilities),
-    announcement: Announcement {},
-  })
+  release = Release { abilities: ids_of(client, abilities), announcement: Announcement {} }
+  Server.versions.publish(Seen.of(basis), release, as_shown(client, release.abilities))
 }
 
 pub fn publish_as(kim: TestClient, abilities: [Str]) { kim.send(publishing(kim, abilities)) }

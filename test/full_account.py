@@ -32,6 +32,8 @@ def fill_and_read():
     common = call("catalog/list")
     kind_id = common["kinds"][0]["entry"]["id"]
     ticks = [it["id"] for it in common["kinds"][0]["abilities"] + common["for_every_kind"]]
+    listed = common["for_every_kind"] + [it for kind in common["kinds"] for it in kind["abilities"]]
+    shown = [{"ability_id": it["id"]} | it["wording"] for it in listed]
     profile = {"name": "🐦" * 60, "project": "🐦" * 200}
     link = "https://example.com/".ljust(2000, "x")
     details = {"name": "🐦" * 60, "notes": "🐦" * 2000, "link": link, "abilities": ticks, "spare": ticks}
@@ -39,11 +41,11 @@ def fill_and_read():
     for number in range(1, 21):
         team_id = call("teams/start", profile=profile)
         for status in [200] * 100 + [400]:
-            call("components/register", status, team_id=team_id, kind_id=kind_id, details=details)
+            call("components/register", status, team_id=team_id, kind_id=kind_id, details=details, shown=shown)
         for kind in common["kinds"][1:]:
             for it in kind["abilities"] + common["for_every_kind"]:
                 need = {"kind_id": kind["entry"]["id"], "ability_id": it["id"], "is_needed": True}
-                call("switching/set_need", team_id=team_id, **need)
+                call("switching/set_need", team_id=team_id, shown=shown, **need)
         if number < 20:
             call("teams/leave", seen=call("teams/get", id=team_id)["roster"])
 
@@ -55,7 +57,6 @@ def fill_and_read():
     holdings = call("overview/of_team", team_id=team_id)
     assert [len(it["components"]) for it in holdings] == [100, 0, 0, 0, 0, 0]
     assert [len(call(it + "/list")) for it in ["components", "teams", "proposals"]] == [100, 20, 50]
-    listed = common["for_every_kind"] + [it for kind in common["kinds"] for it in kind["abilities"]]
     assert len(call("catalog/fixed_abilities")) == len(listed)
     assert call("membership/lead", team_id=team_id)["name"] == "Admin"
     stakes = call("survey/get", kind_id=kind_id)["stakes"]
@@ -63,11 +64,13 @@ def fill_and_read():
         "versions/publish",
         seen={"kind_id": kind_id, "latest_number": 0, "stakes": stakes},
         release={"abilities": ticks, "announcement": {"notes": "", "link": None}},
+        shown=shown,
     )
 
     # The team needs every ability, switches, and removes all its components.
     for ability_id in ticks:
-        call("switching/set_need", team_id=team_id, kind_id=kind_id, ability_id=ability_id, is_needed=True)
+        need = {"kind_id": kind_id, "ability_id": ability_id, "is_needed": True}
+        call("switching/set_need", team_id=team_id, shown=shown, **need)
     call("switching/declare", seen={"team_id": team_id, "kind_id": kind_id, "number": 1, "given_up": []})
     for it in holdings[0]["components"]:
         call("components/remove", seen=call("components/get", id=it["id"])["component"])

@@ -1,4 +1,5 @@
 // Registering a component, and editing one.
+import calls { Edit }
 import editing { Draft }
 import router
 import widgets/toasts
@@ -10,6 +11,7 @@ import ./catalog_forms { AddButton }
 import ./component_screen { Ticks }
 import ./layout { Field, Shell }
 import ./parts { KindHeading, RemovedTicks, TeamPrompt }
+import ./rewordings { label_of, reading }
 import ./sketches { KindSketch }
 
 view ChooseKind() at "/register" in Shell {
@@ -51,17 +53,17 @@ view Register(kind_id: Text) at "/register/{kind_id}" in Shell {
 
 view RegisterForm(team_id: Text, kind: KindSummary, abilities: List<Entry>) {
   var draft = Draft<Details>.blank()
+  live words = reading(abilities.map(label_of))
 
-  <form
-    class="full-width"
-    edits={edit @draft}
-    key={kind.id}
-    on.submit={
-      id = await Server.components.register(team_id, kind.id, form)
+  fn register(details: Details) {
+    await @words.send(details.abilities, shown => {
+      id = await Server.components.register(team_id, kind.id, details, shown)
       toasts.show("Your component is in the register.", kind: :success)
       router.push("/components/{id}")
-    }
-  >
+    })
+  }
+
+  <form class="full-width" edits={edit @draft} key={kind.id} on.submit={await register(form)}>
     <DetailsFields details={edit @draft} abilities={abilities}>
       <button class="primary">"Register"</button>
       <button type="button" on.click={router.return_to("/register")}>"Cancel"</button>
@@ -88,6 +90,13 @@ view EditComponent(id: Text) at "/components/{id}/edit" in Shell {
 view EditForm(id: Text, saved: Details, abilities: List<Entry>) {
   var draft = Draft.of(saved)
   var first_seen = (copy saved.abilities, copy saved.spare)
+  live words = reading(abilities.map(label_of))
+  live ticked = @draft.abilities.value() else []
+
+  fn save(change: Edit<Details>) {
+    await @words.send(@ticked, shown => { await Server.components.update(id, change, shown) })
+    router.push("/components/{id}")
+  }
 
   // If both have changed the ticks, the form asks whose to keep, but doesn't show what theirs are.
   if @first_seen != (saved.abilities, saved.spare) {
@@ -101,8 +110,10 @@ view EditForm(id: Text, saved: Details, abilities: List<Entry>) {
     edits={edit @draft}
     key={id}
     on.submit={
-      await Server.components.update(id, form)
-      router.push("/components/{id}")
+      // A teammate's change stops the press before `save` is called, and one stop has to do for
+      // both.
+      on_exit(() => @words.tell(@ticked))
+      await save(form)
     }
   >
     <DetailsFields details={edit @draft} abilities={abilities}>

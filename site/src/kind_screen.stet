@@ -6,8 +6,10 @@ import ./layout { Shell }
 import ./needs_table { NeedsTable }
 import ./own_needs { OwnNeeds }
 import ./parts { KindHeading }
+import ./rewordings { reading }
 import ./standing_panel { NewcomerPanel, StandingPanel }
 import ./standings_table { StandingsTable }
+import ./surveys { labels_of }
 import ./version_panel { History, VersionPanel }
 
 view KindScreen(id: Text) at "/kinds/{id}" in Shell {
@@ -17,6 +19,7 @@ view KindScreen(id: Text) at "/kinds/{id}" in Shell {
     @found.stakes.sum(it => it.builds.size).with_noun("homemade component", "homemade components")
 
   live builder_count = @found.stakes.count(it => not it.builds.is_empty())
+  live words = reading(labels_of(@found))
 
   <title>{@found.kind.name}</title>
   <KindHeading
@@ -31,7 +34,7 @@ view KindScreen(id: Text) at "/kinds/{id}" in Shell {
   <div class="panels">
     <VersionPanel survey={@found} is_keeper={@me.is_keeper}/>
     if @found.teams.first_where(team => team.id == @me.team?.id) is some(team) {
-      <StandingPanel survey={@found} team={team}/>
+      <StandingPanel survey={@found} team={team} words={@words}/>
     } else if @me.team is some(team) and not team.is_archived and not @found.versions.is_empty() {
       <NewcomerPanel survey={@found} team_id={team.id}/>
     }
@@ -42,7 +45,7 @@ view KindScreen(id: Text) at "/kinds/{id}" in Shell {
         <h2>"What your team needs"</h2>
         <p>"You needn't have built it. A need that you state lasts until you end it here."</p>
       </hgroup>
-      <OwnNeeds survey={@found} team_id={team.id}/>
+      <OwnNeeds survey={@found} team_id={team.id} words={@words}/>
     </section>
   }
   <section>

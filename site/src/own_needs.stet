@@ -1,10 +1,18 @@
 // Where a team says what it needs from a kind, whether or not it has built one.
 import ../../share/needs { Use }
 import ../../src/survey { Survey }
-import ./surveys { stake_of }
 import ../../src/switching
+import ./rewordings { reading }
+import ./surveys { stake_of }
 
-pub view OwnNeeds(survey: Survey, team_id: Text) {
+// What "We need it" and "We can do without it" do, wherever they are on the screen.
+pub fn set_need(words: reading, team_id: Text, kind_id: Text, ability_id: Text, is_needed: Bool) {
+  await words.send(if is_needed { [ability_id] } else { [] }, shown => {
+    await Server.switching.set_need(team_id, kind_id, ability_id, is_needed, shown)
+  })
+}
+
+pub view OwnNeeds(survey: Survey, team_id: Text, words: reading) {
   live stake = stake_of(survey, team_id)
 
   <ul class="choices own-needs">
@@ -24,9 +32,7 @@ pub view OwnNeeds(survey: Survey, team_id: Text) {
         <button
           class="small"
           aria-label="{ability.name}: {choice}"
-          on.click={
-            await Server.switching.set_need(team_id, survey.kind.id, ability.id, not is_needed)
-          }
+          on.click={await set_need(words, team_id, survey.kind.id, ability.id, not is_needed)}
         >
           {choice}
         </button>

@@ -12,8 +12,9 @@ import ./decisions { deciding_on }
 import ./layout { Shell }
 import ./needs_table { Tally }
 import ./parts { KindHeading, RemovedTicks }
+import ./rewordings { reading }
 import ./surveys {
-  latest_number, names_of, published_ids, stake_of, suggested_ids, unpublished_ids,
+  labels_of, latest_number, names_of, published_ids, stake_of, suggested_ids, unpublished_ids,
 }
 import ./verdicts { tone }
 import ./version_panel { AnnouncementFields }
@@ -41,13 +42,18 @@ view PublishForm(survey: Survey) {
   live decision =
     deciding_on(Basis { kind_id: @kind_id, latest_number: @latest, stakes: survey.stakes })
 
+  live words = reading(labels_of(survey))
+
   // Teams may rely on what's already published, so only the keeper takes any of that away.
   var draft = Draft<Release>.blank().preset((edit new) => {
     new.abilities.set(published_ids(survey) + unpublished_ids(survey))
   })
 
   fn publish(release: Release) {
-    await @decision.send(seen => await Server.versions.publish(seen, release))
+    await @words.send(release.abilities, shown => {
+      await @decision.send(seen => await Server.versions.publish(seen, release, shown))
+    })
+
     toasts.show("It's published. Each team can now see where it stands.", kind: :success)
     router.push("/kinds/{@kind_id}")
   }

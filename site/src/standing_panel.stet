@@ -6,11 +6,13 @@ import ../../share/fit { Fit }
 import ../../src/survey { Survey, SurveyedTeam }
 import ../../src/switching { Offer }
 import ./decisions { deciding_on }
+import ./own_needs { set_need }
 import ./parts { Chips }
+import ./rewordings { reading }
 import ./surveys { latest_number, names_of, published_ids, stake_of, suggested_ids }
 import ./verdicts { tone, VerdictBadge }
 
-pub view StandingPanel(survey: Survey, team: SurveyedTeam) {
+pub view StandingPanel(survey: Survey, team: SurveyedTeam, words: reading) {
   live verdict = team.standing.verdict
   live number = latest_number(survey)
   live suggested = suggested_ids(survey)
@@ -31,19 +33,20 @@ pub view StandingPanel(survey: Survey, team: SurveyedTeam) {
       }
     </p>
     if @verdict is not :waiting {
-      <Comparison survey={survey} team={team} compared={team.standing.fit}/>
+      <Comparison survey={survey} team={team} compared={team.standing.fit} words={words}/>
     } else if not @suggested.is_empty() {
       <Comparison
         survey={survey}
         team={team}
         compared={fit.compare(stake_of(survey, team.id), @suggested)}
+        words={words}
       />
     }
     <SwitchControls kind_id={survey.kind.id} number={@number} team={team}/>
   </article>
 }
 
-view Comparison(survey: Survey, team: SurveyedTeam, compared: Fit) {
+view Comparison(survey: Survey, team: SurveyedTeam, compared: Fit, words: reading) {
   live lose = if team.standing.switch?.number == latest_number(survey) {
     "You've lost"
   } else {
@@ -53,13 +56,25 @@ view Comparison(survey: Survey, team: SurveyedTeam, compared: Fit) {
   if not compared.lost.is_empty() {
     <div class="losses needed">
       <h3>"{@lose}, and need"</h3>
-      <Choices survey={survey} team_id={team.id} ids={compared.lost} is_needed={true}/>
+      <Choices
+        survey={survey}
+        team_id={team.id}
+        ids={compared.lost}
+        is_needed={true}
+        words={words}
+      />
     </div>
   }
   if not compared.given_up.is_empty() {
     <div class="losses">
       <h3>"{@lose}, but can do without"</h3>
-      <Choices survey={survey} team_id={team.id} ids={compared.given_up} is_needed={false}/>
+      <Choices
+        survey={survey}
+        team_id={team.id}
+        ids={compared.given_up}
+        is_needed={false}
+        words={words}
+      />
     </div>
   }
   if (compared.lost + compared.given_up).is_empty() {
@@ -68,7 +83,13 @@ view Comparison(survey: Survey, team: SurveyedTeam, compared: Fit) {
   if not compared.not_had.is_empty() {
     <div class="not-had">
       <h3>"You need, and haven't had yet"</h3>
-      <Choices survey={survey} team_id={team.id} ids={compared.not_had} is_needed={true}/>
+      <Choices
+        survey={survey}
+        team_id={team.id}
+        ids={compared.not_had}
+        is_needed={true}
+        words={words}
+      />
     </div>
   }
   <Chips label="You keep" names={names_of(survey, compared.kept)}/>
@@ -76,7 +97,7 @@ view Comparison(survey: Survey, team: SurveyedTeam, compared: Fit) {
 }
 
 // Each has a button with which the team changes its mind.
-view Choices(survey: Survey, team_id: Text, ids: List<Text>, is_needed: Bool) {
+view Choices(survey: Survey, team_id: Text, ids: List<Text>, is_needed: Bool, words: reading) {
   live choice = if is_needed { "We can do without" } else { "We need" }
 
   <ul class="choices">
@@ -86,9 +107,7 @@ view Choices(survey: Survey, team_id: Text, ids: List<Text>, is_needed: Bool) {
         <button
           class="small"
           aria-label="{@choice} {ability.name}"
-          on.click={
-            await Server.switching.set_need(team_id, survey.kind.id, ability.id, not is_needed)
-          }
+          on.click={await set_need(words, team_id, survey.kind.id, ability.id, not is_needed)}
         >
           "{@choice} it"
         </button>

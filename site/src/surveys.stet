@@ -1,4 +1,5 @@
 // What the screens read off a Survey.
+import ../../share/labels { Label }
 import ../../share/needs { Stake }
 import ../../src/survey { Survey }
 
@@ -10,6 +11,14 @@ pub fn stake_of(survey: Survey, team_id: Str) -> Stake {
 // The names of these abilities, with the most needed first.
 pub fn names_of(survey: Survey, ids: [Text]) -> List<Text> {
   survey.abilities.filter(ability => ids.has(ability.id)).map(ability => ability.name)
+}
+
+pub fn labels_of(survey: Survey) -> List<Label> {
+  survey.abilities.map(it => Label {
+    ability_id: it.id,
+    name: it.name,
+    description: it.description,
+  })
 }
 
 pub fn suggested_ids(survey: Survey) -> List<Text> {
