@@ -66,6 +66,17 @@ test "a team's screen lists what it has removed, newest first, for its own membe
   })
 }
 
+test "a team with no components isn't said never to have registered one" with test_tabs {
+  play(() => {
+    (wren, otter) = (new_team("Wren"), new_team("Otter"))
+    wren.remove(wren.build("Trip dates", ["Date ranges"]))
+    (sentence, both) = ("This team has no components.", css(".empty, .removed h2"))
+    expect team_tab(wren.student, wren).texts(both) == [sentence, "Recently removed"]
+    expect team_tab(otter.student, wren).texts(both) == [sentence]
+    expect team_tab(otter.student, otter).texts(both) == [sentence]
+  })
+}
+
 test "a team that has only removed components is deleted when its last member leaves" {
   play(() => {
     (elk, kim) = (new_team("Elk"), keeper())

@@ -535,6 +535,36 @@ test "a team that has built nothing starts using a version, and stops" with test
   })
 }
 
+test "a team is asked before it gives up its version for one that has less" with test_tabs {
+  play(() => {
+    (elk, kim) = (new_team("Elk"), keeper())
+    publish_as(kim, ["Date ranges", "Time of day", "Typed entry"])
+    elk.student.send(declaring(elk))
+    publish_as(kim, ["Dark mode"])
+    tab = kind_tab(elk.student)
+    expect own_verdict(tab) == "Ready to switch"
+    expect tab.texts(css(".losses h3")) == ["You'd lose, and haven't said you need"]
+    expect spare_losses(tab) == ["Date ranges", "Time of day", "Typed entry"]
+
+    tab.click("We've switched to version 2")
+    expect tab.has_text(
+      css("dialog"),
+      "You'd lose “Date ranges”, “Time of day”, “Typed entry”. There's no way back to version 1,",
+    )
+    tab.click("Cancel")
+    expect standing_of(elk).switch?.number == 1
+    tab.click("We've switched to version 2")
+    tab.click("Switch")
+    expect own_verdict(tab) == "Switched" and not tab.screen().contains("nothing.")
+
+    publish_as(kim, ["Dark mode", "Date ranges"])
+    tab.reload()
+    expect tab.is_visible("You'd lose nothing.")
+    tab.click("We've switched to version 3")
+    expect standing_of(elk).switch?.number == 3
+  })
+}
+
 test "a team stops using an older version only once it has been warned" with test_tabs {
   play(() => {
     (elk, kim) = (new_team("Elk"), keeper())
