@@ -95,6 +95,36 @@ test "a team that signs in again isn't moved at once to a version that's newer t
   })
 }
 
+test "a yes to one version's losses doesn't move a team to another, or lose it more" {
+  play(() => {
+    (elk, kim) = (new_team("Elk"), keeper())
+    publish_as(kim, ["Date ranges", "Time of day"])
+    elk.student.send(declaring(elk))
+    publish_as(kim, ["Date ranges"])
+    ann = TestTeam { id: elk.id, student: new_teammate(elk, "ann") }
+    tab = kind_tab(elk.student)
+    tab.click("We've switched to version 2")
+    is_signed_out = each(false, true)
+    if is_signed_out { _ = end_session("elk", tab) }
+    is_newer = each(false, true)
+    if is_newer {
+      publish_as(kim, ["Dark mode"])
+    } else {
+      _ = ann.build("Alarm", [], spare: ["Typed entry"])
+    }
+
+    if is_signed_out { sign_in_again("elk", tab) }
+    wait(each(0s, 3s))
+
+    tab.click("Switch")
+    expect standing_of(ann).switch?.number == 1
+    tab.click(css(".standing .primary"))
+    expect tab.has_text(css("dialog"), if is_newer { "Date ranges" } else { "Typed entry" })
+    tab.click("Switch")
+    expect standing_of(ann).verdict is :switched
+  })
+}
+
 test "a team's own change after signing in again doesn't stop its switch" {
   play(() => {
     wren = new_team("Wren")

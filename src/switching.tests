@@ -565,6 +565,41 @@ test "a team is asked before it gives up its version for one that has less" with
   })
 }
 
+test "a team is asked exactly when it would lose something for good, and isn't told that it didn't"
+    with test_tabs {
+  play(() => {
+    (elk, kim) = (new_team("Elk"), keeper())
+    (uses_first, has_built, keeps_time, keeps_typing) =
+      (each(false, true), each(false, true), each(false, true), each(false, true))
+    if has_built { _ = elk.build("Alarm", [], spare: ["Typed entry"]) }
+    publish_as(kim, ["Date ranges", "Time of day"])
+    if uses_first { elk.student.send(declaring(elk)) }
+    var latest: List<Str> = ["Date ranges", "Dark mode"], losses = List<Text>()
+    if keeps_time { latest.push("Time of day") } else if uses_first { losses.push("Time of day") }
+    if keeps_typing { latest.push("Typed entry") } else if has_built { losses.push("Typed entry") }
+    publish_as(kim, latest)
+
+    tab = kind_tab(elk.student)
+    expect spare_losses(tab) == losses
+    expect tab.is_visible("You'd lose, and haven't said you need") == not losses.is_empty()
+    tab.click(css(".standing .primary"))
+    is_asked = uses_first and not losses.is_empty()
+    expect tab.is_visible(css("dialog")) == is_asked
+    if is_asked {
+      expect standing_of(elk).switch?.number == 1
+      for name in ["Date ranges", "Time of day", "Typed entry", "Dark mode"] {
+        expect tab.has_text(css("dialog"), name) == losses.has(name)
+      }
+
+      tab.click("Switch")
+    }
+
+    expect own_verdict(tab) == "Switched" and not tab.screen().contains("nothing.")
+    expect tab.is_visible("You've lost, and haven't said you need")
+      == (has_built and not keeps_typing)
+  })
+}
+
 test "a team stops using an older version only once it has been warned" with test_tabs {
   play(() => {
     (elk, kim) = (new_team("Elk"), keeper())
