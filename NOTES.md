@@ -38,7 +38,7 @@ Size:
 
 ## Other rules that people will notice
 - A ticked ability is needed until the team marks it "can do without". Only needs count toward a suggestion or stand in the way of a switch, but both are listed among what the team would lose.
-- What a team would keep, gain and lose is measured against what it has today, in its components and the version that it uses. Each loss says whether it's needed, and one that isn't blocks nothing. A missing need that the team doesn't have today is shown apart, as not had yet.
+- What a team would keep, gain and lose is measured against what it has today, in its components and the version that it uses. Each loss says whether it's needed. One that isn't blocks nothing, and is under "and haven't said you need". A team that uses the latest version is never told that it has lost nothing. A missing need that the team doesn't have today is shown apart, as not had yet.
 - A team's needs for a kind are those of all its components of that kind, and its stated needs, together. If any of them needs an ability, the team needs it, even if a component can do without it.
 - "We need it", on a kind's screen, can be said of any ability that's listed for the kind. It makes a stated need, and marks every component of that kind that the team has with that ability. A component's need is no stated need by itself, even one that an earlier release saved for that press.
 - "We can do without it" marks those components too, and is all that ends a stated need. Saying it of something that the team doesn't need changes nothing.
@@ -46,6 +46,7 @@ Size:
 - A team takes part in a kind while it has a component, a stated need or a switch there. A kind's tables, card and forecast have exactly the active teams that take part, and a team's screen has every kind that it takes part in. "Built by" and "components from" count only builders.
 - A team that doesn't take part has no standing, but can start using the latest version. A team can stop using its version, and keeps its stated needs. Stopping an older version is refused until it has been warned that there's no way back.
 - A team that has switched still counts toward what it needs. If a component is removed while its team uses any version of that kind, all that the component needed becomes stated needs, and otherwise its needs go. The confirmation says which, and the removal is stopped once if that has changed since.
+- The screen of a team that takes part in no kind says "This team has no components.", to everyone.
 - A team's screen shows its members "Recently removed", unless that's empty: the last ten components that it removed, newest first, each with its name, its kind, and who removed it and when. An eleventh removal pushes the oldest off for good. A removal's confirmation says that it can be brought back from there.
 - A removed component is in no count, table, forecast or standing, and its address finds nothing. It doesn't make its team take part, doesn't count toward the team's 100, and holds nothing on the common list.
 - Any member of an active team can press "Bring it back". The component returns at its old address with its name, notes, link, abilities and marks, as last changed by that member, and leaves the list. The team's stated needs and its version stay as they are.
@@ -53,6 +54,7 @@ Size:
 - A press is for one removal. If the component has since come back, it's refused, even if that has been removed again.
 - An archived team's members still see its list, with no buttons. The list is dropped when the last member leaves.
 - A switch is to one version. When a newer one is published, the team stays where it is, and is told whether it's ready for the new one.
+- Moving from one version to a newer one asks first if anything would be lost, even an ability that only a component has. It names each loss, and says that there's no way back. Any other switch takes one press.
 - A team is "Staying on version N" if it uses an older version that has all it needs, and the latest doesn't. It isn't ready and can't switch. If neither has all it needs, it's missing needs.
 - A team that uses the latest version is shown as missing needs again if it comes to need something that's not in it.
 - A keeper may publish any abilities, whether or not they're suggested, but at least one, and not the same set as the latest version's. The form starts from that version and the suggestion together.

@@ -1,7 +1,7 @@
 // How well a shared version suits a team.
 import ./needs { Shared, Stake }
 
-// What the team would lose is `lost`, which it needs, and `given_up`, which it can do without.
+// What the team would lose is `lost`, which it needs, and `given_up`, which it doesn't.
 // `not_had` is what it needs and isn't offered, but can't lose, since it doesn't have that today.
 pub data Fit {
   kept: List<Text>,

@@ -218,7 +218,7 @@ test "other members are told whom to ask, and are offered the same once they lea
     component.click("Remove")
     component.click("Remove it")
     expect component.texts(css(".members li div")) == ["bo", "wren"]
-    expect component.is_visible("No components have been registered yet.")
+    expect component.is_visible("This team has no components.")
   })
 }
 

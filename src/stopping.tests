@@ -85,11 +85,13 @@ test "a team that signs in again isn't moved at once to a version that's newer t
     tab.click("Date picker")
     expect tab.is_visible("We've switched to version 2")
     elsewhere = TestTeam { id: elk.id, student: end_session("elk", tab) }
-    publish_as(kim, ["Date ranges", "Time of day"])
+    loses_ranges = each(false, true)
+    publish_as(kim, [if loses_ranges { "Typed entry" } else { "Date ranges" }, "Time of day"])
 
     sign_in_again("elk", tab)
     for number in [1, 3] {
       tab.click("We've switched to version 3")
+      if loses_ranges { tab.click("Switch") }
       expect standing_of(elsewhere).switch?.number == number
     }
   })

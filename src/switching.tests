@@ -46,7 +46,7 @@ test "a team does without what's missing, switches, and goes back" with test_tab
     expect tab.texts(css(".standings tbody tr:has(a)"))[2]
       == "Wren Trip dates, Alarm Version 1 Switched Nothing Nothing Time of day"
 
-    expect tab.is_visible("You've lost, but can do without")
+    expect tab.is_visible("You've lost, and haven't said you need")
     tab.click("We need Time of day")
     expect own_verdict(tab) == "Missing needs" and needed_losses(tab) == ["Time of day"]
     tab.click("Go back to our own")
@@ -128,6 +128,7 @@ test "a new version doesn't move a team, and shows what an update would cost" wi
     publish_as(kim, ["Date ranges", "Dark mode"])
     expect becomes_true(15s, () => own_verdict(tab) == "Ready to switch")
     tab.click("We've switched to version 3")
+    tab.click("Switch")  // Its component has Typed entry, which version 3 lacks.
     expect world.moth.student.send(
       Server.switching.take_back(world.moth.id, world.kind_id, 1, true)
     ) fails e and e.message == "Your team has since moved to version 3."
@@ -151,7 +152,8 @@ test "a team is told what a newer version takes from the one that it uses" with 
       == ["Jay Birthday Version 1 Ready to switch Nothing Nothing Keyboard control"]
 
     tab.click("We've switched to version 2")
-    expect tab.is_visible("You've lost nothing.") and tab.count(chips("You gain")) == 0
+    tab.click("Switch")
+    expect tab.count(css(".losses")) == 0 and tab.count(chips("You gain")) == 0
     expect tab.texts(chips("You keep")) == ["Date ranges", "Dark mode"]
   })
 }
@@ -404,7 +406,8 @@ test "a team that relies on what it gained stays on its version, until it can do
     expect own_verdict(tab) == "Staying on version 1"
     tab.click("We can do without Dark mode")
     tab.click("We've switched to version 2")
-    expect own_verdict(tab) == "Switched" and tab.is_visible("You've lost nothing.")
+    tab.click("Switch")
+    expect own_verdict(tab) == "Switched" and tab.count(css(".losses")) == 0
     expect tab.count(chips("You gain")) == 0
   })
 }
@@ -651,7 +654,7 @@ test "a removed component's needs are kept only by a team that uses a version" w
     expect tab.has_text(css("dialog"), "will become your stated needs")
     tab.click("Remove it")
     tab.click("Date picker")
-    expect own_verdict(tab) == "Switched" and tab.is_visible("You've lost nothing.")
+    expect own_verdict(tab) == "Switched" and tab.count(css(".losses")) == 0
     expect needs_rows(tab) == ["Date ranges v1 2 teams Stated Needed"]
     tab.click("Stop using version 1")
     tab.click("Stop using it")

@@ -42,16 +42,18 @@ pub view StandingPanel(survey: Survey, team: SurveyedTeam, words: reading) {
         words={words}
       />
     }
-    <SwitchControls kind_id={survey.kind.id} number={@number} team={team}/>
+    <SwitchControls
+      kind_id={survey.kind.id}
+      number={@number}
+      team={team}
+      losses={names_of(survey, team.standing.fit.given_up)}
+    />
   </article>
 }
 
 view Comparison(survey: Survey, team: SurveyedTeam, compared: Fit, words: reading) {
-  live lose = if team.standing.switch?.number == latest_number(survey) {
-    "You've lost"
-  } else {
-    "You'd lose"
-  }
+  live uses_latest = team.standing.switch?.number == latest_number(survey)
+  live lose = if @uses_latest { "You've lost" } else { "You'd lose" }
 
   if not compared.lost.is_empty() {
     <div class="losses needed">
@@ -67,7 +69,7 @@ view Comparison(survey: Survey, team: SurveyedTeam, compared: Fit, words: readin
   }
   if not compared.given_up.is_empty() {
     <div class="losses">
-      <h3>"{@lose}, but can do without"</h3>
+      <h3>"{@lose}, and haven't said you need"</h3>
       <Choices
         survey={survey}
         team_id={team.id}
@@ -77,8 +79,9 @@ view Comparison(survey: Survey, team: SurveyedTeam, compared: Fit, words: readin
       />
     </div>
   }
-  if (compared.lost + compared.given_up).is_empty() {
-    <p class="muted">"{@lose} nothing."</p>
+  // What a team gave up with an older version isn't known once it has left that.
+  if (compared.lost + compared.given_up).is_empty() and not @uses_latest {
+    <p class="muted">"You'd lose nothing."</p>
   }
   if not compared.not_had.is_empty() {
     <div class="not-had">
@@ -116,7 +119,8 @@ view Choices(survey: Survey, team_id: Text, ids: List<Text>, is_needed: Bool, wo
   </ul>
 }
 
-view SwitchControls(kind_id: Text, number: Int, team: SurveyedTeam) {
+// `losses` names all that the team would lose, if it's ready.
+view SwitchControls(kind_id: Text, number: Int, team: SurveyedTeam, losses: List<Text>) {
   live decision =
     deciding_on(Offer { team_id: team.id, kind_id, number, given_up: team.standing.fit.given_up })
 
@@ -126,7 +130,19 @@ view SwitchControls(kind_id: Text, number: Int, team: SurveyedTeam) {
     if team.standing.verdict is :ready {
       <button
         class="primary"
-        on.click={await @decision.send(seen => await Server.switching.declare(seen))}
+        on.click={
+          if team.standing.switch is some(switch) and not losses.is_empty() {
+            names = losses.map(name => "“{name}”").join(", ")
+            if not await dialog.confirm(
+              "Switch to version {number}?",
+              "You'd lose {names}. There's no way back to version {switch.number}, since a team can only start using the latest version.",
+              accept: "Switch",
+              is_destructive: true,
+            ) { return }
+          }
+
+          await @decision.send(seen => await Server.switching.declare(seen))
+        }
       >
         if @has_built or team.standing.switch is not none {
           "We've switched to version {number}"

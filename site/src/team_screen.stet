@@ -44,7 +44,7 @@ view TeamScreen(id: Text) at "/teams/{id}" in Shell {
   <div class="with-aside">
     <div class="stack">
       if @holdings.is_empty() {
-        <p class="empty">"No components have been registered yet."</p>
+        <p class="empty">"This team has no components."</p>
       }
       for holding in @holdings key holding.kind.id { <HoldingRow holding={holding}/> }
       if not @removed.is_empty() {
