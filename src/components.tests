@@ -137,6 +137,25 @@ test "two teammates who change the ticks at once are shown each other's, and ask
   })
 }
 
+test "a mark that was left on an unticked ability doesn't end a teammate's need" with test_tabs {
+  play(() => {
+    wren = new_team("Wren")
+    id = wren.build("Trip dates", ["Date ranges"])
+    anns = new_teammate(wren, "ann").open_tab("/components/{id}/edit")
+    for label in ["Typed entry", "Can do without Typed entry", "Typed entry"] { anns.click(label) }
+    anns.type("Notes (optional)", "For the ferry.")
+    other = wren.student.open_tab("/components/{id}/edit")
+    other.click("Typed entry")
+    other.click("Save")
+
+    expect becomes_true(15s, () => anns.is_checked("Typed entry"))
+    expect not anns.is_checked("Can do without Typed entry")
+    for _ in 0..2 { anns.click("Save") }
+    expect anns.is_visible("For the ferry.")
+    expect anns.texts(chips("Needed")) == ["Date ranges", "Typed entry"]
+  })
+}
+
 test "a keeper can't take away a kind or an ability that a component uses" {
   play(() => {
     (kim, _) =
