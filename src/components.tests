@@ -1,12 +1,12 @@
 import calls { Edit, ExportCall, Seen }
 import test_tabs { css }
-import server/scenarios { TestClient, becomes_true }
+import server/scenarios { TestClient, becomes_true, wait }
 import ./account { joined }
 import ./catalog { as_shown, entry_named, ids_of, keeper }
 import ./main { play }
 import ./membership { new_teammate }
 import ./teams
-import ./teams { new_team }
+import ./teams { new_team, TestTeam }
 
 with scenarios
 
@@ -153,6 +153,84 @@ test "a mark that was left on an unticked ability doesn't end a teammate's need"
     for _ in 0..2 { anns.click("Save") }
     expect anns.is_visible("For the ferry.")
     expect anns.texts(chips("Needed")) == ["Date ranges", "Typed entry"]
+  })
+}
+
+// An ability's box and its mark.
+type Control = tick | mark
+
+test "a form saves a mark only if that was made since the ability was last ticked" (
+  clicks: [Control; 5],
+  is_new: Bool,
+  starts_marked: Bool,
+) with test_tabs {
+  play(() => {
+    wren = new_team("Wren")
+    id = wren.build(
+      "Trip dates",
+      ["Date ranges"],
+      spare: if starts_marked { ["Typed entry"] } else { [] },
+    )
+    tab = wren.student.open_tab(
+      if is_new {
+        "/register/{entry_named(wren.student, "Date picker").id}"
+      } else {
+        "/components/{id}/edit"
+      }
+    )
+
+    tab.type("Name", "Alarm")
+    var is_ticked = starts_marked and not is_new, is_marked = starts_marked and not is_new
+    for control in clicks {
+      if control is :mark and is_ticked {
+        tab.click("Can do without Typed entry")
+        is_marked = not is_marked
+      } else {
+        tab.click("Typed entry")
+        (is_ticked, is_marked) = (not is_ticked, false)
+      }
+    }
+
+    if not is_ticked { tab.click("Typed entry") }
+    tab.click(if is_new { "Register" } else { "Save" })
+    expect tab.texts(chips("Needed")).has("Typed entry") == not is_marked
+    expect tab.texts(chips("Can do without")).has("Typed entry") == is_marked
+  })
+}
+
+fn tick_and_save(team: TestTeam, id: Str, labels: [Str]) {
+  tab = team.student.open_tab("/components/{id}/edit")
+  for label in labels { tab.click(label) }
+  tab.click("Save")
+  wait(3s)
+}
+
+test "a mark goes when a teammate unticks its ability, too" with test_tabs {
+  play(() => {
+    wren = new_team("Wren")
+    id = wren.build("Trip dates", ["Date ranges", "Typed entry"])
+    anns = new_teammate(wren, "ann").open_tab("/components/{id}/edit")
+    anns.click("Can do without Typed entry")
+    for is_ticked in [false, true] {
+      tick_and_save(wren, id, ["Typed entry"])
+      expect anns.is_checked("Typed entry") == is_ticked
+    }
+
+    expect not anns.is_checked("Can do without Typed entry")
+  })
+}
+
+test "someone who takes a teammate's ticks in place of their own gets the marks with them"
+    with test_tabs {
+  play(() => {
+    wren = new_team("Wren")
+    id = wren.build("Trip dates", ["Date ranges"])
+    anns = new_teammate(wren, "ann").open_tab("/components/{id}/edit")
+    anns.click("Dark mode")
+    tick_and_save(wren, id, ["Typed entry", "Can do without Typed entry"])
+    for label in ["Save", "Use theirs", "Save"] { anns.click(label) }
+    expect anns.address() == "/components/{id}"
+      and anns.texts(chips("Can do without")) == ["Typed entry"]
   })
 }
 
