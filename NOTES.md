@@ -37,7 +37,7 @@ Size:
 - One account can add only so much, and an archived team's components and stated needs cost the first screen and a kind's screen nothing.
 
 ## Other rules that people will notice
-- A ticked ability is needed until the team marks it "can do without". Only needs count toward a suggestion or stand in the way of a switch, but both are listed among what the team would lose.
+- A ticked ability is needed until the team marks it "can do without". Unticking it clears that mark. Only needs count toward a suggestion or stand in the way of a switch, but both are listed among what the team would lose.
 - What a team would keep, gain and lose is measured against what it has today, in its components and the version that it uses. Each loss says whether it's needed. One that isn't blocks nothing, and is under "and haven't said you need". A team that uses the latest version is never told that it has lost nothing. A missing need that the team doesn't have today is shown apart, as not had yet.
 - A team's needs for a kind are those of all its components of that kind, and its stated needs, together. If any of them needs an ability, the team needs it, even if a component can do without it.
 - "We need it", on a kind's screen, can be said of any ability that's listed for the kind. It makes a stated need, and marks every component of that kind that the team has with that ability. A component's need is no stated need by itself, even one that an earlier release saved for that press.

@@ -209,7 +209,7 @@ fn registered(db: State, id: Str, saved: Component) -> Registered {
   }
 }
 
-// The form keeps the mark on an ability that has been unticked since, so that's dropped here.
+// A mark on an ability that isn't ticked is dropped.
 fn checked(db: State, kind_id: Str, typed: Details, saved_name: Str?) -> Details {
   name = state.trimmed_name(typed.name)
   if name != saved_name { naming.check_visible(name) }

@@ -13,6 +13,7 @@ import ./layout { Field, Shell }
 import ./parts { KindHeading, RemovedTicks, TeamPrompt }
 import ./rewordings { label_of, reading }
 import ./sketches { KindSketch }
+import ./surveys { without }
 
 view ChooseKind() at "/register" in Shell {
   live me = await Server.account.me()
@@ -126,6 +127,18 @@ view EditForm(id: Text, saved: Details, abilities: List<Entry>) {
 // `children` are the form's buttons.
 view DetailsFields(edit details: Draft<Details>, abilities: List<Entry>, children: view()) {
   live ticked = @details.abilities.value() else []
+  var was_ticked = @details.abilities.value() else []
+
+  // A mark goes with its tick, even one that a teammate's save takes away. Any other mark stays,
+  // since it may belong to a teammate's ticks that the form has yet to ask about.
+  task clear_marks {
+    restart on @ticked
+
+    unticked = without(@was_ticked, @ticked)
+    marks = @details.spare.value() else []
+    if marks.any(id => unticked.has(id)) { @details.spare.set(without(marks, unticked)) }
+    @was_ticked = @ticked
+  }
 
   <div class="with-aside">
     <fieldset name="abilities" class="card checklist">
