@@ -1,7 +1,7 @@
 # Notes
 
 ## Open questions
-- Should a removed component keep its abilities and its kind fixed on the common list? The ticket doesn't say. Today it doesn't, since that would tell keepers something of what a team has removed, and could hold up a change for years with nobody to ask. So if a keeper rewords or removes one of its abilities, or removes its kind, it can't be brought back: it would no longer be the component that was removed.
+There are none.
 
 ## Rules that always hold
 Who may see and do what:

@@ -18,6 +18,8 @@ Open http://127.0.0.1:8081. Students create their own accounts, with a code that
 - A removed component doesn't keep its abilities fixed, and keepers aren't told of it. It can't be brought back once one of its abilities, or its kind, has been taken off the common list, nor while one of its abilities is reworded, even to mend a typo. The team then has to register it again.
 - Names are compared without regard to case, invisible characters or how their words are spaced. Similar letters from different alphabets, such as a Latin and a Cyrillic "a", stay different. So does a name that's typed backward and turned round by a direction mark.
 - An address with a "+" can't create its own account, and JOIN_DOMAINS can keep joining to the school's domains. Someone with several real addresses can still be counted several times, until a keeper archives those teams.
+- A keeper who's in a team can come to lead it, by disabling its earlier members.
+- Publishing can be refused as too large once a kind has thousands of components.
 
 ## What's proved, and what's only tested
 Proved for every change that the server can make (src/rules.stet), and checked again as each is saved:
