@@ -45,7 +45,9 @@ Proved of what the server sends a screen, whenever it answers (src/meaning.stet 
 - A team's losses are exactly the abilities that the latest version lacks and that it has today, in its components or the version it uses. Each is named, and marked as needed or not. What it would keep and gain is exact too. So are the missing needs that it hasn't had yet, which are never among the losses.
 - Each card on the first screen has that same standing for the reader's team. A team's screen is sent exactly the kinds that it takes part in, each with its standing and the names of exactly the needs that are missing. That the first screen leaves out no kind is only tested, as are the cards' counts and suggestions.
 
-Proved of "We need it" and "We can do without it": afterward, the team needs the ability exactly if it said that it does. Each marks the ability on all the team's components of that kind that have it. "We need it" always makes it a stated need too, and "We can do without it" ends that. No other tick, mark or stated need changes. Nothing else that the server does ends a stated need.
+Proved of "We need it" and "We can do without it": afterward, the team needs the ability exactly if it said that it does. Each marks the ability on all the team's components of that kind that have it. "We need it" always makes it a stated need too, and "We can do without it" ends that. No other tick, mark or stated need changes. Only those two presses and removing a component may call the one function that writes stated needs, and a removal ends none.
+
+Proved of rewording: Register, Save, Publish and "We need it" give a component, a new version or a stated need no new ability unless the call came with its current name and description, and with no other words for it. That a page sends the words that it showed is only tested.
 
 Proved of removing a component: it goes on its team's list. If the team uses a version of that kind, just what the component needed is added to its stated needs. Otherwise those stay as they are.
 
@@ -75,7 +77,8 @@ Only tested:
 - That earlier releases' data opens, with its look-alike and blank names, its accounts, the order of its teams' members, and their needs and switches (src/upgrade.tests).
 - Which abilities the common list shows as fixed, and whom a screen shows as lead.
 - Signing in, roles, that names on the common list don't clash, and the rest of NOTES.md.
-- That a press is still stopped once after signing in again (src/stopping.tests).
+- That a press is stopped just once for a rewording, and still once after signing in again (src/stopping.tests).
+- That a team is asked before it leaves a version for one that loses it something, and that unticking an ability clears its mark.
 - That a form keeps what's typed in it while others work.
 - Screens that are out of date, lost replies, crashes, and people acting at once, in about ten orders for each race.
 
