@@ -79,6 +79,7 @@ view Comparison(survey: Survey, team: SurveyedTeam, compared: Fit, words: readin
       />
     </div>
   }
+
   // What a team gave up with an older version isn't known once it has left that.
   if (compared.lost + compared.given_up).is_empty() and not @uses_latest {
     <p class="muted">"You'd lose nothing."</p>
@@ -138,7 +139,9 @@ view SwitchControls(kind_id: Text, number: Int, team: SurveyedTeam, losses: List
               "You'd lose {names}. There's no way back to version {switch.number}, since a team can only start using the latest version.",
               accept: "Switch",
               is_destructive: true,
-            ) { return }
+            ) {
+              return
+            }
           }
 
           await @decision.send(seen => await Server.switching.declare(seen))
