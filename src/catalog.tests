@@ -244,3 +244,31 @@ test "when a need is stated and its ability or kind removed at once, exactly one
     }
   })
 }
+
+test "when an ability is reworded as it's ticked, stated or published, exactly one of those happens" {
+  play(() => {
+    (kim, elk) = (keeper(), new_team("Elk"))
+    entry = entry_named(kim, "Quick presets")
+    rewording = Server.catalog.reword(entry.id, Edit.of(entry.wording, named("Confetti")))
+    details = Details { name: "Trip dates", abilities: [entry.id] }
+    (registering, needing, releasing) = (
+      components.registering(kim, elk.id, entry_named(kim, "Date picker").id, details),
+      elk.setting_need("Quick presets", true),
+      publishing(kim, ["Quick presets"]),
+    )
+    way = each(0..3)
+    replies = simulate(only: [], () => tasks.map_index(2, i => match (i, way) {
+      (0, _) => kim.post_call(rewording)
+      (_, 0) => elk.student.post_call(registering)
+      (_, 1) => elk.student.post_call(needing)
+      else => kim.post_call(releasing)
+    }))
+
+    if replies[0].status() == 200 {
+      expect replies[1].contains("It now reads “Confetti”")
+      expect kim.send(Server.catalog.fixed_abilities()).is_empty()
+    } else {
+      expect replies[0].contains("its wording is fixed") and replies[1].status() == 200
+    }
+  })
+}
