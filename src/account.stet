@@ -2,7 +2,6 @@
 import calls
 import settings { Given }
 import server/backend { Password, Session, User }
-import ../share/joining { anyone_may_join }
 import ../share/naming
 import ./access
 import ./account_mail
@@ -58,7 +57,6 @@ export mutation join(
 ) by anyone {
   safe to repeat
 
-  if not anyone_may_join { fail calls.forbidden("You need an invitation to join.") }
   check_may_join(email, Given<JoinDomains>.get().listed)
   naming.check_visible(name)
   account_mail.check_can_send()
