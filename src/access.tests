@@ -2,19 +2,24 @@ import calls { Edit }
 import server/access_test { Customer }
 import server/scenarios { Reply, TestClient, anonymous, checkpoint }
 import server/two_worlds
-import ./account { joined, mailed_code, signed_in }
-import ./main { play }
-import ./people { invited }
-import ./teams { new_team, TestTeam }
-import ./catalog { entry_named, keeper }
-import ./proposals { proposed }
-import ./switching { declaring }
-import ./versions { publish_as, publishing }
-import ./state { Announcement, Name, Profile, Wording }
-import ./membership { id_of, new_teammate }
-import ./removals { bringing_back }
-import ./reset
+import ./catalog
 import ./components
+import ./main { play }
+import ./membership
+import ./people
+import ./proposals
+import ./removals
+import ./reset
+import ./state { Announcement, Name, Profile, Wording }
+import ./switching
+import ./teams
+import ./testing/accounts { id_of, invited, joined, keeper, mailed_code, signed_in }
+import ./testing/common_list { entry_named, proposed }
+import ./testing/library { publish_as, publishing }
+import ./testing/test_teams {
+  bringing_back, declaring, new_team, new_teammate, registering, TestTeam, updating,
+}
+import ./versions
 
 // This fails if a user can see or change what's another's, or use what's only for staff. It finds
 // each export by itself, so keep it when you replace the example. If the app is meant to share
@@ -160,8 +165,8 @@ fn try_other_writes(outsiders: [TestClient], admin: TestClient, team: TestTeam, 
     since = checkpoint()
     admin.send(Server.people.invite("Guest", "guest{i}@example.com", :student))
     outsider.send(Server.reset.set_password(mailed_code("guest{i}", since), "a-password"))
-    _ = outsider.post_call(components.registering(admin, team.id, built.kind.id, details))
-    _ = outsider.post_call(components.updating(admin, built.component.id, details, details))
+    _ = outsider.post_call(registering(admin, team.id, built.kind.id, details))
+    _ = outsider.post_call(updating(admin, built.component.id, details, details))
     _ = outsider.post_call(bringing_back(team, "Old dates"))
     _ = outsider.post_call(declaring(team))
     _ = outsider.post_call(publishing(admin, ["Date ranges"]))

@@ -2,42 +2,17 @@ import calls { Edit, Seen }
 import tasks
 import test_tabs { css }
 import server/scenarios { TestClient, anonymous, becomes_true, kill, start }
-import ./account { joined }
-import ./main { play }
-import ./people { invited }
 import ./components
-import ./components { chips }
+import ./main { play }
 import ./state { Details, Name }
-import ./switching { needed_by }
 import ./teams
-import ./teams { new_team }
-import ./versions { publish_as, publishing }
+import ./testing/accounts { joined, keeper }
+import ./testing/common_list { entry_named, ids_of, reword_as }
+import ./testing/library { needed_by, publish_as, publishing }
+import ./testing/screens { chips }
+import ./testing/test_teams { new_team, registering, updating }
 
 with scenarios
-
-pub fn keeper() -> TestClient { invited("kim", :keeper).0 }
-
-// Finds a kind or an ability by its name.
-pub fn entry_named(client: TestClient, name: Str) -> Entry {
-  common = client.send(Server.catalog.list())
-  entries = common.kinds.flat_map(it => [copy it.entry] + it.abilities) + common.for_every_kind
-  copy (entries.first_where(it => it.wording.name == name) else panic("it isn't on the list"))
-}
-
-pub fn ids_of(client: TestClient, names: [Str]) -> List<Text> {
-  names.map(name => entry_named(client, name).id)
-}
-
-// These abilities in the words that they have now, as a screen that's just been opened sends them.
-pub fn as_shown(client: TestClient, ids: [Text]) -> List<Label> {
-  common = client.send(Server.catalog.list())
-  abilities = common.kinds.flat_map(it => it.abilities) + common.for_every_kind
-  abilities.filter(it => ids.has(it.id)).map(it => Label {
-    ability_id: it.id,
-    name: it.wording.name,
-    description: it.wording.description,
-  })
-}
 
 fn named(name: Name) -> Wording { Wording { name } }
 
@@ -120,11 +95,6 @@ test "a student can't change the common list" {
 
 // ## Wording that's fixed
 
-pub fn reword_as(kim: TestClient, name: Str, wording: Wording) {
-  entry = entry_named(kim, name)
-  _ = kim.send(Server.catalog.reword(entry.id, Edit.of(entry.wording, wording)))
-}
-
 fn expect_fixed(kim: TestClient, name: Name) {
   saved = entry_named(kim, name).wording
   for wording in [
@@ -149,7 +119,7 @@ test "an ability's wording is fixed while a component has it, and for good once 
     kim.send(Server.teams.set_archived(wren.id, false))
     saved = kim.send(Server.components.get(id)).component.details
     unticked = Details { ..saved, abilities: ids_of(kim, ["Date ranges"]) }
-    _ = wren.student.send(components.updating(kim, id, saved, unticked))
+    _ = wren.student.send(updating(kim, id, saved, unticked))
     reword_as(kim, "Time of day", named("Hours"))
 
     for ability in ["Hours", "Date ranges"] {
@@ -252,7 +222,7 @@ test "when an ability is reworded as it's ticked, stated or published, exactly o
     rewording = Server.catalog.reword(entry.id, Edit.of(entry.wording, named("Confetti")))
     details = Details { name: "Trip dates", abilities: [entry.id] }
     (registering, needing, releasing) = (
-      components.registering(kim, elk.id, entry_named(kim, "Date picker").id, details),
+      registering(kim, elk.id, entry_named(kim, "Date picker").id, details),
       elk.setting_need("Quick presets", true),
       publishing(kim, ["Quick presets"]),
     )

@@ -1,34 +1,17 @@
-import calls { Edit, ExportCall, Seen }
+import calls { Edit, Seen }
 import test_tabs { css }
 import server/scenarios { TestClient, becomes_true, wait }
-import ./account { joined }
-import ./catalog { as_shown, entry_named, ids_of, keeper }
 import ./main { play }
-import ./membership { new_teammate }
-import ./teams
-import ./teams { new_team, TestTeam }
+import ./testing/accounts { joined, keeper }
+import ./testing/common_list { entry_named, ids_of }
+import ./testing/screens { chips }
+import ./testing/test_teams { leave_team, new_team, new_teammate, registering, TestTeam, updating }
 
 with scenarios
 
 fn saved(client: TestClient, id: Str) -> Registered {
   client.send(Server.components.get(id)).component
 }
-
-// The calls behind Register and Save, in the words that `reader` sees now.
-pub fn registering(
-  reader: TestClient,
-  team_id: Text,
-  kind_id: Text,
-  details: Details,
-) -> ExportCall<Text> {
-  Server.components.register(team_id, kind_id, details, as_shown(reader, details.abilities))
-}
-
-pub fn updating(reader: TestClient, id: Text, was: Details, now: Details) -> ExportCall<Details> {
-  Server.components.update(id, Edit.of(was, now), as_shown(reader, now.abilities))
-}
-
-pub fn chips(label: Str) -> Text { css(".chips[aria-label='{label}'] li") }
 
 test "a team registers a component, edits it and removes it" with test_tabs {
   play(() => {
@@ -79,7 +62,7 @@ test "nobody outside a team can touch its components, not even a keeper or a pas
     wren = new_team("Wren")
     (id, leaver) = (wren.build("Trip dates", ["Date ranges"]), new_teammate(wren, "ann"))
     seen = saved(leaver, id)
-    teams.leave_team(leaver, wren.id)
+    leave_team(leaver, wren.id)
     kind_id = entry_named(leaver, "Date picker").id
     for outsider in [leaver, keeper(), new_team("Otter").student] {
       marked = Details { ..seen.details, spare: seen.details.abilities }

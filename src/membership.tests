@@ -1,35 +1,21 @@
-import calls { Edit, Seen }
+import calls { Seen }
 import tasks
 import test_tabs { BrowserTab, css }
 import server/scenarios { Reply, TestClient, becomes_true }
-import ./account { joined, signed_in }
-import ./catalog { entry_named, keeper }
 import ./components
 import ./main { play }
 import ./people
 import ./state { Details, Profile }
 import ./switching
-import ./switching { declaring }
 import ./teams
-import ./teams { leave_team, new_team, TestTeam }
-import ./versions { publish_as }
+import ./testing/accounts { id_of, joined, keeper, signed_in }
+import ./testing/common_list { entry_named }
+import ./testing/library { publish_as }
+import ./testing/test_teams {
+  bring_in, declaring, lead_of, leave_team, new_team, new_teammate, TestTeam, updating,
+}
 
 with scenarios
-
-pub fn id_of(student: TestClient) -> Text { student.send(Server.account.me()).id }
-
-pub fn new_teammate(team: TestTeam, name: Str) -> TestClient {
-  student = joined(name)
-  bring_in(team, student)
-  student
-}
-
-pub fn bring_in(team: TestTeam, student: TestClient) {
-  student.send(Server.membership.ask(team.id))
-  team.student.send(Server.membership.let_in(team.id, id_of(student)))
-}
-
-pub fn lead_of(team: TestTeam) -> Text? { team.student.send(Server.membership.lead(team.id))?.name }
 
 test "a student asks to join, is let in, and is later removed" with test_tabs {
   play(() => {
@@ -181,7 +167,7 @@ test "only the lead takes a teammate out or removes a component, and any member 
     }
 
     saved = bo.send(Server.components.get(ids[0])).component.details
-    _ = bo.send(components.updating(bo, ids[0], saved, Details { ..saved, name: "Trips" }))
+    _ = bo.send(updating(bo, ids[0], saved, Details { ..saved, name: "Trips" }))
 
     (picker, time) = (entry_named(bo, "Date picker"), entry_named(bo, "Time of day"))
     bo.send(Server.switching.set_need(wren.id, picker.id, time.id, false, []))

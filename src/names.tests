@@ -1,15 +1,17 @@
 // Names that look the same, and names that can't be seen.
 import calls { Edit }
 import server/scenarios { Reply, TestClient, anonymous }
-import ./account { joined, signed_in }
-import ./catalog { entry_named, keeper }
+import ./account
+import ./catalog
 import ./components { ComponentPage }
 import ./main { play }
 import ./people
-import ./proposals { proposed }
+import ./proposals
 import ./state { Details, Name, Profile, Wording }
 import ./teams
-import ./teams { new_team, TestTeam }
+import ./testing/accounts { joined, keeper, signed_in }
+import ./testing/common_list { entry_named, proposed }
+import ./testing/test_teams { new_team, registering, TestTeam, updating }
 
 with scenarios
 
@@ -114,9 +116,8 @@ fn give_name(
     }
     :propose_listed | :propose_again => loner.post_call(Server.proposals.propose(:kinds, wording))
     :register_component =>
-      team.student.post_call(components.registering(admin, team.id, built.kind.id, details))
-    :rename_component =>
-      team.student.post_call(components.updating(admin, built.component.id, saved, details))
+      team.student.post_call(registering(admin, team.id, built.kind.id, details))
+    :rename_component => team.student.post_call(updating(admin, built.component.id, saved, details))
     :join => anonymous().post_call(Server.account.join(typed, "cy@example.com", "a-password", none))
     :invite => admin.post_call(Server.people.invite(typed, "cy@example.com", :student))
   }

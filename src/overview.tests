@@ -1,16 +1,13 @@
-import test_tabs { BrowserTab, css }
+import test_tabs { css }
 import server/scenarios { becomes_true }
-import ./account { joined }
-import ./catalog { keeper }
 import ./main { play }
-import ./survey { studio }
-import ./switching { declaring }
-import ./teams { new_team }
-import ./versions { publish_as }
+import ./teams
+import ./testing/accounts { joined, keeper }
+import ./testing/library { publish_as }
+import ./testing/screens { figures }
+import ./testing/test_teams { declaring, new_team, studio }
 
 with scenarios
-
-pub fn figures(tab: BrowserTab) -> List<Text> { tab.texts(css(".stats dd")) }
 
 test "an empty studio shows zeros, and tells a newcomer where to begin" with test_tabs {
   play(() => {

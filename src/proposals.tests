@@ -1,19 +1,13 @@
 import calls { Seen }
 import test_tabs { css }
-import server/scenarios { TestClient, becomes_true }
-import ./account { joined }
-import ./catalog { entry_named, keeper }
+import server/scenarios { becomes_true }
 import ./main { play }
 import ./state { Name }
-import ./teams { new_team }
+import ./testing/accounts { joined, keeper }
+import ./testing/common_list { entry_named, proposed }
+import ./testing/test_teams { new_team }
 
 with scenarios
-
-// Returns the proposal's id.
-pub fn proposed(student: TestClient, name: Name, place: Place = :kinds) -> Text {
-  student.send(Server.proposals.propose(place, Wording { name }))
-  copy (student.send(Server.proposals.list()).last() else panic("it has just been added")).id
-}
 
 test "a student proposes an ability while registering, and ticks it once it's accepted"
     with test_tabs {

@@ -1,31 +1,24 @@
-import calls { ExportCall, Seen }
+import calls { Seen }
 import tasks
 import test_tabs { BrowserTab, css }
 import server/scenarios { TestClient, becomes_true, kill, start, wait }
-import ./catalog { entry_named, ids_of, keeper, reword_as }
-import ./components
-import ./components { chips }
 import ./main { play }
-import ./membership { new_teammate }
-import ./overview { figures }
 import ./state { Details, Name, Wording }
-import ./survey { needed_losses, own_verdict, suggested }
-import ./switching { declaring, kind_tab, needed_by, standing_of, teams_taking_part }
+import ./survey
+import ./switching
 import ./teams
-import ./teams { leave_team, new_team, TestTeam }
-import ./versions { publish_as }
+import ./testing/accounts { keeper }
+import ./testing/common_list { entry_named, ids_of, reword_as }
+import ./testing/library { needed_by, publish_as, teams_taking_part }
+import ./testing/screens { chips, figures, kind_tab, needed_losses, own_verdict, suggested }
+import ./testing/test_teams {
+  bringing_back, declaring, leave_team, new_team, new_teammate, registering, standing_of, TestTeam,
+}
 
 with scenarios
 
 fn removed_names(team: TestTeam) -> List<Text> {
   team.student.send(Server.removals.list(team.id)).map(it => it.name)
-}
-
-// The call behind a listed component's "Bring it back".
-pub fn bringing_back(team: TestTeam, name: Str) -> ExportCall<()> {
-  listed = team.student.send(Server.removals.list(team.id))
-  id = listed.first_where(it => it.name == name)?.id else panic("it isn't listed")
-  Server.removals.bring_back(team.id, id)
 }
 
 fn component_names(client: TestClient) -> List<Text> {
@@ -104,7 +97,7 @@ test "any member brings a component back as it was, and it counts again" with te
     }
 
     kind_id = entry_named(ann, "Date picker").id
-    id = wren.student.send(components.registering(wren.student, wren.id, kind_id, details))
+    id = wren.student.send(registering(wren.student, wren.id, kind_id, details))
     leads = wren.student.open_tab("/components/{id}")
     leads.click("Remove")
     expect leads.has_text(css("dialog"), "bring it back from “Recently removed”, on your team's")
@@ -272,7 +265,7 @@ test "a team that has 100 components has to remove one before another comes back
     wren.remove(wren.build("Trip dates", ["Date ranges"]))
     details = Details { name: "Volume", abilities: ids_of(wren.student, ["Steps"]) }
     registering =
-      components.registering(wren.student, wren.id, entry_named(wren.student, "Slider").id, details)
+      registering(wren.student, wren.id, entry_named(wren.student, "Slider").id, details)
     ids = List.filled_by(100, _ => wren.student.send(registering))
     call = bringing_back(wren, "Trip dates")
     expect wren.student.send(call) fails e

@@ -2,18 +2,21 @@
 import calls { Edit }
 import test_tabs { BrowserTab, css, open_tab }
 import server/scenarios { TestClient, becomes_true, wait }
-import ./account { sign_in_by_form, signed_in }
-import ./catalog { Catalog, entry_named, ids_of, keeper, reword_as }
-import ./components { chips, ComponentPage }
+import ./account
+import ./catalog { Catalog }
+import ./components { ComponentPage }
 import ./main { play }
-import ./membership { new_teammate }
-import ./people { invited }
 import ./state { Announcement, Details, Link, Name, Place, Profile, Wording }
-import ./survey { own_verdict, studio, Survey }
-import ./switching { declaring, kind_tab, needed_by, standing_of }
-import ./teams
-import ./teams { ListedTeam, new_team, TestTeam }
-import ./versions { publish_as, publishing }
+import ./survey { Survey }
+import ./teams { ListedTeam }
+import ./testing/accounts { invited, keeper, sign_in_by_form, signed_in }
+import ./testing/common_list { entry_named, ids_of, reword_as }
+import ./testing/library { needed_by, publish_as, publishing }
+import ./testing/screens { chips, kind_tab, own_verdict }
+import ./testing/test_teams {
+  declaring, new_team, new_teammate, standing_of, studio, TestTeam, updating,
+}
+import ./versions
 
 with scenarios, test_tabs
 
@@ -184,7 +187,7 @@ fn change_under(press: Press, ann: TestTeam, kim: TestClient, round: Int) {
     :remove_component | :edit_component => {
       id = copy kim.send(Server.components.list())[0].id
       saved = kim.send(Server.components.get(id)).component.details
-      _ = ann.student.send(components.updating(kim, id, saved, Details { ..saved, name }))
+      _ = ann.student.send(updating(kim, id, saved, Details { ..saved, name }))
     }
     :leave => _ = new_teammate(ann, "mate{round}")
     :remove_entry => reword_as(kim, "Dialog", Wording { name: "Dialog", description: extra })
@@ -447,7 +450,7 @@ test "a teammate's tick of a reworded ability doesn't stop someone's note a seco
     id = copy kim.send(Server.components.list())[0].id
     saved = kim.send(Server.components.get(id)).component.details
     ticked = Details { ..saved, abilities: ids_of(kim, ["Date ranges", "Confetti"]) }
-    _ = ann.student.send(components.updating(kim, id, saved, ticked))
+    _ = ann.student.send(updating(kim, id, saved, ticked))
     if not is_behind { wait(3s) }
     for _ in 0..2 { tab.click("Save") }
     expect tab.is_visible("Half a thought")

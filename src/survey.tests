@@ -1,37 +1,19 @@
 import tasks
-import test_tabs { BrowserTab, css }
-import server/scenarios { TestClient, becomes_true }
-import ./account { joined }
-import ./catalog { entry_named, keeper }
-import ./components { chips }
+import test_tabs { css }
+import server/scenarios { becomes_true }
+import ./account
 import ./main { play }
 import ./state {
   Ability, Announcement, Component, Details, Kind, Name, Notes, Profile, Team, Version, Wording,
 }
-import ./switching { declaring }
 import ./teams
-import ./teams { leave_team, new_team, TestTeam }
-import ./versions { publish_as }
+import ./testing/accounts { joined, keeper }
+import ./testing/common_list { entry_named }
+import ./testing/library { publish_as }
+import ./testing/screens { chips, needed_losses, own_verdict, spare_losses, suggested }
+import ./testing/test_teams { declaring, leave_team, studio, TestTeam }
 
 with scenarios
-
-pub data Studio { kind_id: Text, moth: TestTeam, otter: TestTeam, wren: TestTeam }
-
-// Three teams need date ranges. Three components need a time of day, but two of them are Wren's.
-// Three teams have dark mode, but Moth can do without it, and needs it only in a dialog.
-pub fn studio() -> Studio {
-  (wren, otter, moth) = (new_team("Wren"), new_team("Otter"), new_team("Moth"))
-  _ = wren.build("Trip dates", ["Date ranges", "Time of day"])
-  _ = wren.build("Alarm", ["Time of day", "Dark mode"], spare: ["Date ranges"])
-  _ = otter.build("Booking", ["Date ranges", "Time of day", "Dark mode"])
-  _ = moth.build("Term dates", ["Date ranges"], spare: ["Dark mode", "Typed entry"])
-  _ = moth.build("Lightbox", ["Dark mode"], kind: "Dialog")
-  Studio { kind_id: entry_named(wren.student, "Date picker").id, moth, otter, wren }
-}
-
-pub fn Studio.open(self, client: TestClient) -> BrowserTab { client.open_tab("/kinds/{@kind_id}") }
-
-pub fn suggested(tab: BrowserTab) -> List<Text> { tab.texts(css(".needs .suggested")) }
 
 test "the table counts each team once, and suggests what three teams need" with test_tabs {
   play(() => {
@@ -89,14 +71,6 @@ test "a kind that nobody has built says so" with test_tabs {
 }
 
 // ## Where each team stands
-
-pub fn needed_losses(tab: BrowserTab) -> List<Text> { tab.texts(css(".losses.needed li span")) }
-
-pub fn spare_losses(tab: BrowserTab) -> List<Text> {
-  tab.texts(css(".losses:not(.needed) li span"))
-}
-
-pub fn own_verdict(tab: BrowserTab) -> Text { tab.texts(css(".standing .verdict")).join("") }
 
 test "each team sees whether it can switch, and exactly what it would lose" with test_tabs {
   play(() => {

@@ -1,34 +1,24 @@
-import calls { Edit, ExportCall, Seen }
+import calls { Seen }
 import tasks
-import test_tabs { BrowserTab, css }
-import server/scenarios { TestClient, becomes_true, kill, start, wait }
-import ./account { signed_in }
-import ./catalog { entry_named, ids_of, keeper }
+import test_tabs { css }
+import server/scenarios { becomes_true, kill, start, wait }
 import ./components
-import ./components { chips }
 import ./main { play }
-import ./membership { new_teammate }
-import ./overview { figures }
-import ./state { Details, Standing }
-import ./survey { needed_losses, own_verdict, spare_losses, studio }
-import ./teams { leave_team, new_team, TestTeam }
-import ./versions { publish_as, publishing }
+import ./overview
+import ./state { Details }
+import ./survey
+import ./teams
+import ./testing/accounts { keeper, signed_in }
+import ./testing/common_list { entry_named, ids_of }
+import ./testing/library { needed_by, publish_as, publishing, teams_taking_part }
+import ./testing/screens {
+  chips, figures, kind_tab, needed_losses, needs_rows, not_had, own_verdict, spare_losses,
+}
+import ./testing/test_teams {
+  declaring, leave_team, new_team, new_teammate, standing_of, studio, TestTeam, updating,
+}
 
 with scenarios
-
-pub fn standing_of(team: TestTeam, kind: Str = "Date picker") -> Standing {
-  teams = team.student.send(Server.survey.get(entry_named(team.student, kind).id)).teams
-  copy (teams.first_where(it => it.id == team.id) else panic("it doesn't take part")).standing
-}
-
-// The call that declares a switch, from what the team sees now.
-pub fn declaring(team: TestTeam, kind: Str = "Date picker") -> ExportCall<()> {
-  kind_id = entry_named(team.student, kind).id
-  found = team.student.send(Server.survey.get(kind_id))
-  number = found.versions.size
-  given_up = found.teams.first_where(it => it.id == team.id)?.standing.fit.given_up else []
-  Server.switching.declare(Seen.of(Offer { team_id: team.id, kind_id, number, given_up }))
-}
 
 test "a team does without what's missing, switches, and goes back" with test_tabs {
   play(() => {
@@ -224,24 +214,6 @@ test "a switch lasts through a lost reply and a restart, and outlasts the last c
 
 // ## Stated needs
 
-pub fn kind_tab(client: TestClient, kind: Str = "Date picker") -> BrowserTab {
-  client.open_tab("/kinds/{entry_named(client, kind).id}")
-}
-
-// How many teams need the ability in a date picker.
-pub fn needed_by(client: TestClient, ability: Str) -> Int {
-  found = client.send(Server.survey.get(entry_named(client, "Date picker").id))
-  found.abilities.first_where(it => it.name == ability)?.team_count else panic("it isn't listed")
-}
-
-pub fn teams_taking_part(client: TestClient) -> List<Text> {
-  client.send(Server.survey.get(entry_named(client, "Date picker").id)).teams.map(it => it.name)
-}
-
-fn needs_rows(tab: BrowserTab) -> List<Text> { tab.texts(css(".needs tbody tr:has(.ability)")) }
-
-fn not_had(tab: BrowserTab) -> List<Text> { tab.texts(css(".not-had li span")) }
-
 test "a stated need counts once, and lasts until the team does without it on the kind's screen"
     with test_tabs {
   play(() => {
@@ -334,7 +306,7 @@ fn take_step(team: TestTeam, step: Step) {
         Details { ..saved, abilities: ids_of(client, ["Date ranges"]) }
       }
 
-      _ = client.send(components.updating(client, id, saved, edited))
+      _ = client.send(updating(client, id, saved, edited))
     }
     :remove => team.remove(built else return)
     :switch => client.send(declaring(team))

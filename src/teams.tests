@@ -1,63 +1,13 @@
-import calls { Edit, ExportCall, Seen }
+import calls { Edit, Seen }
 import tasks
 import test_tabs { css }
-import server/scenarios { TestClient }
-import ./account { joined }
-import ./catalog { as_shown, entry_named, ids_of, keeper }
-import ./components
+import server/scenarios
 import ./main { play }
-import ./state { Details, Name }
 import ./membership
-import ./switching
+import ./testing/accounts { joined, keeper }
+import ./testing/test_teams { leave_team, new_team, TestTeam }
 
 with scenarios
-
-// A team, and the student who started it.
-pub data TestTeam { id: Text, student: TestClient }
-
-pub fn new_team(name: Name) -> TestTeam {
-  student = joined(name.lower_ascii())
-  TestTeam { id: student.send(Server.teams.start(Profile { name })), student }
-}
-
-// Registers a component that has all the abilities in `needs` and `spare`, and returns its id.
-pub fn TestTeam.build(
-  self,
-  name: Name,
-  needs: [Str],
-  spare: [Str] = [],
-  kind: Str = "Date picker",
-) -> Text {
-  spare_ids = ids_of(@student, spare)
-  details = Details { name, abilities: ids_of(@student, needs) + spare_ids, spare: spare_ids }
-  @student.send(components.registering(@student, @id, entry_named(@student, kind).id, details))
-}
-
-pub fn TestTeam.remove(self, component_id: Str) {
-  seen = @student.send(Server.components.get(component_id)).component
-  @student.send(Server.components.remove(Seen.of(seen)))
-}
-
-// The call behind "We need it" and "We can do without it".
-pub fn TestTeam.setting_need(
-  self,
-  ability: Str,
-  is_needed: Bool,
-  kind: Str = "Date picker",
-) -> ExportCall<()> {
-  (kind_id, ability_id) = (entry_named(@student, kind).id, entry_named(@student, ability).id)
-  Server.switching.set_need(@id, kind_id, ability_id, is_needed, as_shown(@student, [ability_id]))
-}
-
-pub fn TestTeam.need(self, ability: Str, kind: Str = "Date picker") {
-  @student.send(@setting_need(ability, true, kind))
-}
-
-pub fn TestTeam.do_without(self, ability: Str) { @student.send(@setting_need(ability, false)) }
-
-pub fn leave_team(student: TestClient, id: Str) {
-  student.send(Server.teams.leave(Seen.of(student.send(Server.teams.get(id)).roster)))
-}
 
 test "a student starts a team, under a name of its own, and describes it" with test_tabs {
   play(() => {

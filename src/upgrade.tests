@@ -3,18 +3,20 @@
 import calls { Edit }
 import test_tabs { css }
 import server/scenarios { TestClient, anonymous, checkpoint, start }
-import ./account { mailed_code, signed_in }
-import ./catalog { entry_named }
+import ./account
+import ./catalog
+import ./components
 import ./main { play_on }
-import ./membership { bring_in, lead_of }
 import ./proposals
 import ./removals
 import ./reset
-import ./state { Details, Profile, Wording }
-import ./survey { needed_losses, own_verdict, spare_losses }
+import ./state { Profile, Wording }
+import ./survey
 import ./teams
-import ./teams { leave_team, TestTeam }
-import ./components
+import ./testing/accounts { mailed_code, signed_in }
+import ./testing/common_list { entry_named }
+import ./testing/screens { needed_losses, own_verdict, spare_losses }
+import ./testing/test_teams { bring_in, lead_of, leave_team, TestTeam }
 
 with scenarios
 

@@ -1,30 +1,16 @@
-import calls { Edit, ExportCall, Seen }
+import calls { Edit, Seen }
 import tasks
 import test_tabs { css }
 import server/scenarios { TestClient, becomes_true, kill, start, wait }
-import ./account { signed_in }
-import ./catalog { as_shown, entry_named, ids_of, keeper }
-import ./components { chips }
 import ./main { play }
-import ./survey { studio }
-import ./switching { declaring }
-import ./teams { new_team }
+import ./survey
+import ./testing/accounts { keeper, signed_in }
+import ./testing/common_list { entry_named }
+import ./testing/library { publish_as, publishing }
+import ./testing/screens { chips }
+import ./testing/test_teams { declaring, new_team, studio }
 
 with scenarios
-
-// The call that publishes a version, from what the client sees now.
-pub fn publishing(
-  client: TestClient,
-  abilities: [Str],
-  kind: Str = "Date picker",
-) -> ExportCall<()> {
-  seen = client.send(Server.survey.get(entry_named(client, kind).id))
-  basis = Basis { kind_id: seen.kind.id, latest_number: seen.versions.size, stakes: seen.stakes }
-  release = Release { abilities: ids_of(client, abilities), announcement: Announcement {} }
-  Server.versions.publish(Seen.of(basis), release, as_shown(client, release.abilities))
-}
-
-pub fn publish_as(kim: TestClient, abilities: [Str]) { kim.send(publishing(kim, abilities)) }
 
 fn date_pickers(client: TestClient) -> List<Published> {
   client.send(Server.survey.get(entry_named(client, "Date picker").id)).versions

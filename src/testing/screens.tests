@@ -1,0 +1,28 @@
+// Opening a screen, and reading it.
+import test_tabs { BrowserTab, css }
+import server/scenarios { TestClient }
+import ./common_list { entry_named }
+
+pub fn chips(label: Str) -> Text { css(".chips[aria-label='{label}'] li") }
+
+pub fn figures(tab: BrowserTab) -> List<Text> { tab.texts(css(".stats dd")) }
+
+// ## A kind's screen
+
+pub fn kind_tab(client: TestClient, kind: Str = "Date picker") -> BrowserTab {
+  client.open_tab("/kinds/{entry_named(client, kind).id}")
+}
+
+pub fn suggested(tab: BrowserTab) -> List<Text> { tab.texts(css(".needs .suggested")) }
+
+pub fn needs_rows(tab: BrowserTab) -> List<Text> { tab.texts(css(".needs tbody tr:has(.ability)")) }
+
+pub fn own_verdict(tab: BrowserTab) -> Text { tab.texts(css(".standing .verdict")).join("") }
+
+pub fn needed_losses(tab: BrowserTab) -> List<Text> { tab.texts(css(".losses.needed li span")) }
+
+pub fn spare_losses(tab: BrowserTab) -> List<Text> {
+  tab.texts(css(".losses:not(.needed) li span"))
+}
+
+pub fn not_had(tab: BrowserTab) -> List<Text> { tab.texts(css(".not-had li span")) }
