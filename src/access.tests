@@ -10,14 +10,14 @@ import ./people
 import ./proposals
 import ./removals
 import ./reset
-import ./state { Announcement, Name, Profile, Wording }
-import ./switching
+import ./state { Announcement, Name, Wording }
 import ./teams
 import ./testing/accounts { id_of, invited, joined, keeper, mailed_code, signed_in }
-import ./testing/common_list { entry_named, proposed }
+import ./testing/common_list { kind_id_of, proposed }
 import ./testing/library { publish_as, publishing }
 import ./testing/test_teams {
-  bringing_back, declaring, new_team, new_teammate, registering, TestTeam, updating,
+  bringing_back, declaring, new_team, new_teammate, registering, taking_back, team_started_by,
+  TestTeam, updating,
 }
 import ./versions
 
@@ -51,7 +51,7 @@ test "each route keeps users apart" with scenarios {
 test "only keepers can tell what a student's email address is" with scenarios {
   set_time_limit(5m)
   two_worlds.run(play, worlds => {
-    (admin, (bo, _), wren) = (signed_in("admin"), invited("bo"), ready_team())
+    (admin, bo, wren) = (signed_in("admin"), invited("bo"), ready_team())
     outsiders = [bo, anonymous()]
     _ = worlds.secretly_either(
       owner: admin,
@@ -188,8 +188,7 @@ const only_for_admins = """
 fn set_up_users(name: Str) -> Customer {
   (user, signed_out, admin) = (joined(name), joined("old-{name}"), signed_in("admin"))
   expect signed_out.post("/_calls/sign_out", "").status() == 204
-  ((clerk, _), (leaver, leaver_id)) =
-    (invited("clerk-{name}", :keeper), invited("left-{name}", :keeper))
+  (clerk, leaver) = (invited("clerk-{name}", :keeper), invited("left-{name}", :keeper))
   set_up_team(name, user, admin)
   Customer {
     people: [user],
@@ -202,14 +201,14 @@ fn set_up_users(name: Str) -> Customer {
       "/_calls/catalog/* except /_calls/catalog/list /_calls/catalog/checklist /_calls/catalog/fixed_abilities",
     ],
     refused: [(signed_out, "/_calls/account/me"), (clerk, only_for_admins)],
-    leavers: [(leaver, admin.new_call(Server.people.set_disabled(leaver_id, true)))],
+    leavers: [(leaver, admin.new_call(Server.people.set_disabled(id_of(leaver), true)))],
   }
 }
 
 // Gives the user a team, and sends an example of each call that needs several ids to agree.
 fn set_up_team(name: Str, user: TestClient, admin: TestClient) {
   team_name = Name.of("Team {name}") else panic("that's short enough")
-  team = TestTeam { id: user.send(Server.teams.start(Profile { name: team_name })), student: user }
+  team = team_started_by(user, team_name)
   (mate, applicant) = (new_teammate(team, "mate-{name}"), joined("new-{name}"))
   user.send(Server.membership.remove_teammate(team.id, id_of(mate)))
   mate.send(Server.membership.ask(team.id))
@@ -218,10 +217,10 @@ fn set_up_team(name: Str, user: TestClient, admin: TestClient) {
 
   kind = Name.of("Kind {name}") else panic("that's short enough")
   admin.send(Server.catalog.add(:kinds, Wording { name: kind }))
-  admin.send(Server.catalog.add(:one_kind(entry_named(user, kind).id), Wording { name: team_name }))
+  admin.send(Server.catalog.add(:one_kind(kind_id_of(user, kind)), Wording { name: team_name }))
   _ = team.build(team_name, ["Dark mode"], kind: kind)
   admin.send(publishing(admin, ["Dark mode"], kind))
-  kind_id = entry_named(user, kind).id
+  kind_id = kind_id_of(user, kind)
   amendment = Edit.of(Announcement {}, Announcement { notes: "Mended." })
   _ = admin.send(Server.versions.amend(kind_id, 1, amendment))
   for _ in 0..2 { team.remove(team.build(kind, ["Dark mode"], kind: kind)) }
@@ -232,5 +231,5 @@ fn set_up_team(name: Str, user: TestClient, admin: TestClient) {
   _ = proposed(user, team_name)
   team.need("Dark mode", kind)
   user.send(declaring(team, kind))
-  user.send(Server.switching.take_back(team.id, kind_id, 1, false))
+  user.send(taking_back(team, kind: kind))
 }

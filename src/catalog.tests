@@ -1,16 +1,17 @@
-import calls { Edit, Seen }
+import calls { Seen }
 import tasks
 import test_tabs { css }
 import server/scenarios { TestClient, anonymous, becomes_true, kill, start }
-import ./components
 import ./main { play }
 import ./state { Details, Name }
 import ./teams
 import ./testing/accounts { joined, keeper }
-import ./testing/common_list { entry_named, ids_of, reword_as }
+import ./testing/common_list {
+  entry_named, ids_of, kind_id_of, removing_entry, reword_as, rewording_entry,
+}
 import ./testing/library { needed_by, publish_as, publishing }
 import ./testing/screens { chips }
-import ./testing/test_teams { new_team, registering, updating }
+import ./testing/test_teams { component_of, new_team, registering, updating }
 
 with scenarios
 
@@ -19,7 +20,7 @@ fn named(name: Name) -> Wording { Wording { name } }
 test "a new server has a common list, which a restart doesn't add again" with test_tabs {
   play(() => {
     kim = keeper()
-    kim.send(Server.catalog.remove(Seen.of(entry_named(kim, "Dialog"))))
+    kim.send(removing_entry(kim, "Dialog"))
     kill()
     start([])
     tab = joined("ann").open_tab("/abilities")
@@ -58,16 +59,13 @@ test "a keeper adds a kind and an ability, rewords it and removes it" with test_
 test "two abilities share a name only if no component could have both" {
   play(() => {
     kim = keeper()
-    dialog = Place.one_kind(entry_named(kim, "Dialog").id)
+    dialog = Place.one_kind(kind_id_of(kim, "Dialog"))
     kim.send(Server.catalog.add(dialog, named("Steps")))
     expect kim.send(Server.catalog.add(dialog, named("steps"))) fails e and e.kind is :invalid
     expect kim.send(Server.catalog.add(:every_kind, named("Sorting"))) fails e
       and e.kind is :invalid
     expect kim.send(Server.catalog.add(:kinds, named("SLIDER"))) fails e and e.kind is :invalid
-    stacking = entry_named(kim, "Stacking")
-    expect kim.send(
-      Server.catalog.reword(stacking.id, Edit.of(stacking.wording, named("Steps")))
-    ) fails e and e.kind is :invalid
+    expect reword_as(kim, "Stacking", named("Steps")) fails e and e.kind is :invalid
   })
 }
 
@@ -85,11 +83,9 @@ test "a kind that has been removed takes its abilities with it, and gets no more
 test "a student can't change the common list" {
   play(() => {
     ann = joined("ann")
-    steps = entry_named(ann, "Steps")
     expect ann.send(Server.catalog.add(:kinds, named("Tabs"))) fails e and e.kind is :forbidden
-    expect ann.send(Server.catalog.remove(Seen.of(steps))) fails e and e.kind is :forbidden
-    expect ann.send(Server.catalog.reword(steps.id, Edit.of(steps.wording, named("Hops")))) fails e
-      and e.kind is :forbidden
+    expect ann.send(removing_entry(ann, "Steps")) fails e and e.kind is :forbidden
+    expect reword_as(ann, "Steps", named("Hops")) fails e and e.kind is :forbidden
   })
 }
 
@@ -117,7 +113,7 @@ test "an ability's wording is fixed while a component has it, and for good once 
     reword_as(kim, "Date picker", named("Calendar"))
 
     kim.send(Server.teams.set_archived(wren.id, false))
-    saved = kim.send(Server.components.get(id)).component.details
+    saved = component_of(kim, id).details
     unticked = Details { ..saved, abilities: ids_of(kim, ["Date ranges"]) }
     _ = wren.student.send(updating(kim, id, saved, unticked))
     reword_as(kim, "Time of day", named("Hours"))
@@ -170,7 +166,7 @@ test "a rewording is refused if a team has ticked the ability since the form was
 }
 
 fn expect_in_use(kim: TestClient, name: Str) {
-  expect kim.send(Server.catalog.remove(Seen.of(entry_named(kim, name)))) fails e
+  expect kim.send(removing_entry(kim, name)) fails e
     and e.message == "“{name}” is in use, so it has to stay on the list."
 }
 
@@ -192,19 +188,19 @@ test "a stated need holds its ability and its kind, even while its team is archi
 
     elk.do_without("Quick presets")
     reword_as(kim, "Quick presets", named("Shortcuts"))
-    kim.send(Server.catalog.remove(Seen.of(entry_named(kim, "Shortcuts"))))
+    kim.send(removing_entry(kim, "Shortcuts"))
 
     elk.need("Dark mode", kind: "Slider")
     expect_in_use(kim, "Slider")
     expect needed_by(kim, "Dark mode") == 0
-    kim.send(Server.catalog.remove(Seen.of(entry_named(kim, "Date picker"))))
+    kim.send(removing_entry(kim, "Date picker"))
   })
 }
 
 test "when a need is stated and its ability or kind removed at once, exactly one of those happens" {
   play(() => {
     (kim, elk) = (keeper(), new_team("Elk"))
-    removing = Server.catalog.remove(Seen.of(entry_named(kim, each("Dark mode", "Date picker"))))
+    removing = removing_entry(kim, each("Dark mode", "Date picker"))
     racers = [(copy elk.student, elk.setting_need("Dark mode", true)), (kim, removing)]
     replies = simulate(only: [], () => tasks.map_index(2, i => racers[i].0.post_call(racers[i].1)))
     if replies[0].status() == 200 {
@@ -218,11 +214,10 @@ test "when a need is stated and its ability or kind removed at once, exactly one
 test "when an ability is reworded as it's ticked, stated or published, exactly one of those happens" {
   play(() => {
     (kim, elk) = (keeper(), new_team("Elk"))
-    entry = entry_named(kim, "Quick presets")
-    rewording = Server.catalog.reword(entry.id, Edit.of(entry.wording, named("Confetti")))
-    details = Details { name: "Trip dates", abilities: [entry.id] }
+    rewording = rewording_entry(kim, "Quick presets", named("Confetti"))
+    details = Details { name: "Trip dates", abilities: ids_of(kim, ["Quick presets"]) }
     (registering, needing, releasing) = (
-      registering(kim, elk.id, entry_named(kim, "Date picker").id, details),
+      registering(kim, elk.id, kind_id_of(kim), details),
       elk.setting_need("Quick presets", true),
       publishing(kim, ["Quick presets"]),
     )

@@ -1,17 +1,15 @@
 import calls { Edit, Seen }
 import test_tabs { css }
-import server/scenarios { TestClient, becomes_true, wait }
+import server/scenarios { becomes_true, wait }
 import ./main { play }
 import ./testing/accounts { joined, keeper }
-import ./testing/common_list { entry_named, ids_of }
+import ./testing/common_list { ids_of, kind_id_of, removing_entry }
 import ./testing/screens { chips }
-import ./testing/test_teams { leave_team, new_team, new_teammate, registering, TestTeam, updating }
+import ./testing/test_teams {
+  component_of, leave_team, new_team, new_teammate, registering, TestTeam, updating,
+}
 
 with scenarios
-
-fn saved(client: TestClient, id: Str) -> Registered {
-  client.send(Server.components.get(id)).component
-}
 
 test "a team registers a component, edits it and removes it" with test_tabs {
   play(() => {
@@ -61,9 +59,9 @@ test "nobody outside a team can touch its components, not even a keeper or a pas
   play(() => {
     wren = new_team("Wren")
     (id, leaver) = (wren.build("Trip dates", ["Date ranges"]), new_teammate(wren, "ann"))
-    seen = saved(leaver, id)
+    seen = component_of(leaver, id)
     leave_team(leaver, wren.id)
-    kind_id = entry_named(leaver, "Date picker").id
+    kind_id = kind_id_of(leaver)
     for outsider in [leaver, keeper(), new_team("Otter").student] {
       marked = Details { ..seen.details, spare: seen.details.abilities }
       expect outsider.send(updating(wren.student, id, seen.details, marked)) fails e
@@ -81,7 +79,7 @@ test "only abilities that are listed for its kind can be ticked, and each is sav
     wren = new_team("Wren")
     expect wren.build("Odd", ["Date ranges", "Sorting"]) fails e and e.kind is :invalid
     id = wren.build("Twice", ["Dark mode", "Date ranges", "Dark mode"])
-    expect saved(wren.student, id).details.abilities
+    expect component_of(wren.student, id).details.abilities
       == ids_of(wren.student, ["Date ranges", "Dark mode"])
   })
 }
@@ -90,14 +88,14 @@ test "a teammate's edit isn't overwritten or removed from a screen that's behind
   play(() => {
     wren = new_team("Wren")
     (id, ann) = (wren.build("Trip dates", ["Date ranges"]), new_teammate(wren, "ann"))
-    seen = saved(ann, id)
+    seen = component_of(ann, id)
     more = Details { ..seen.details, abilities: ids_of(ann, ["Date ranges", "Dark mode"]) }
     _ = wren.student.send(updating(wren.student, id, seen.details, more))
     renaming = updating(wren.student, id, seen.details, Details { ..seen.details, name: "Trips" })
     expect ann.send(renaming) fails e and e.code == "changed_elsewhere"
     expect wren.student.send(Server.components.remove(Seen.of(seen))) fails e
       and e.code == "changed_elsewhere"
-    expect saved(ann, id).details == more
+    expect component_of(ann, id).details == more
   })
 }
 
@@ -155,11 +153,7 @@ test "a form saves a mark only if that was made since the ability was last ticke
       spare: if starts_marked { ["Typed entry"] } else { [] },
     )
     tab = wren.student.open_tab(
-      if is_new {
-        "/register/{entry_named(wren.student, "Date picker").id}"
-      } else {
-        "/components/{id}/edit"
-      }
+      if is_new { "/register/{kind_id_of(wren.student)}" } else { "/components/{id}/edit" }
     )
 
     tab.type("Name", "Alarm")
@@ -222,7 +216,7 @@ test "a keeper can't take away a kind or an ability that a component uses" {
     (kim, _) =
       (keeper(), new_team("Wren").build("Trip dates", ["Date ranges"], spare: ["Dark mode"]))
     for name in ["Date picker", "Date ranges", "Dark mode"] {
-      expect kim.send(Server.catalog.remove(Seen.of(entry_named(kim, name)))) fails e
+      expect kim.send(removing_entry(kim, name)) fails e
         and e.message == "“{name}” is in use, so it has to stay on the list."
     }
   })
@@ -235,7 +229,7 @@ test "a form isn't stuck when an ability that it has ticked is taken off the lis
     tab.type("Name", "Volume")
     tab.click("Steps")
     tab.click("Two thumbs")
-    kim.send(Server.catalog.remove(Seen.of(entry_named(kim, "Steps"))))
+    kim.send(removing_entry(kim, "Steps"))
     expect becomes_true(15s, () => not tab.is_visible("Steps"))
     tab.click("Register")
     expect tab.has_text(css("form"), "Untick it, and try again.")
@@ -258,8 +252,8 @@ test "a team registers up to 100 components, and then has to remove one first" {
   play(() => {
     (wren, otter) = (new_team("Wren"), new_team("Otter"))
     ann = new_teammate(wren, "ann")
-    first = saved(ann, wren.build("Trip dates", ["Dark mode"]))
-    another = registering(wren.student, wren.id, entry_named(ann, "Slider").id, first.details)
+    first = component_of(ann, wren.build("Trip dates", ["Dark mode"]))
+    another = registering(wren.student, wren.id, kind_id_of(ann, "Slider"), first.details)
     for _ in 1..100 { _ = wren.student.send(another) }
     expect ann.send(another) fails e
       and e.message == "A team can register up to 100 components. Remove one first."
@@ -267,7 +261,7 @@ test "a team registers up to 100 components, and then has to remove one first" {
     _ = otter.build("Booking", ["Dark mode"])
     renamed = Details { ..first.details, name: "Trips" }
     _ = ann.send(updating(wren.student, first.id, first.details, renamed))
-    wren.student.send(Server.components.remove(Seen.of(saved(ann, first.id))))
+    wren.remove(first.id)
     _ = ann.send(another)
   })
 }

@@ -2,15 +2,13 @@
 import calls { Edit }
 import test_tabs
 import server/scenarios
-import ./catalog
 import ./main { play }
 import ./proposals
-import ./state { Name, Profile, Wording }
-import ./teams
+import ./state { Name, Wording }
 import ./testing/accounts { joined, keeper, signed_in }
-import ./testing/common_list { entry_named, proposed }
+import ./testing/common_list { proposed, reword_as }
 import ./testing/library { publish_as }
-import ./testing/test_teams { new_team, TestTeam }
+import ./testing/test_teams { new_team, team_started_by }
 
 // A keeper reaches each form from the first screen by pressing `steps`, and then types in `field`.
 table Form      | steps: Str                                     | field: Str {
@@ -31,7 +29,7 @@ test "every form keeps what's typed in it while the rest of the studio works"
   set_time_limit(2m)
   play(() => {
     (admin, ann, kim) = (signed_in("admin"), joined("ann"), keeper())
-    wren = TestTeam { id: kim.send(Server.teams.start(Profile { name: "Wren" })), student: kim }
+    wren = team_started_by(kim, "Wren")
     _ = wren.build("Trip dates", ["Date ranges"])
     _ = proposed(ann, "Tabs")
     for ability in ["Date ranges", "Dark mode"] { publish_as(admin, [ability]) }
@@ -44,9 +42,8 @@ test "every form keeps what's typed in it while the rest of the studio works"
     admin.send(Server.proposals.accept(proposed(ann, "Cards")))
     publish_as(admin, ["Time of day"])
     for name in ["Date picker", "Typed entry"] {
-      entry = entry_named(admin, name)
       reworded = Wording { name: Name.of("New {name}") else panic("that's short enough") }
-      _ = admin.send(Server.catalog.reword(entry.id, Edit.of(entry.wording, reworded)))
+      reword_as(admin, name, reworded)
     }
 
     scenarios.wait(15s)

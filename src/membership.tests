@@ -1,18 +1,16 @@
 import calls { Seen }
 import tasks
 import test_tabs { BrowserTab, css }
-import server/scenarios { Reply, TestClient, becomes_true }
-import ./components
+import server/scenarios { becomes_true }
 import ./main { play }
 import ./people
 import ./state { Details, Profile }
-import ./switching
 import ./teams
 import ./testing/accounts { id_of, joined, keeper, signed_in }
-import ./testing/common_list { entry_named }
 import ./testing/library { publish_as }
 import ./testing/test_teams {
-  bring_in, declaring, lead_of, leave_team, new_team, new_teammate, TestTeam, updating,
+  bring_in, component_of, declaring, lead_of, leave_team, new_team, new_teammate, TestTeam,
+  updating,
 }
 
 with scenarios
@@ -143,11 +141,6 @@ fn expect_lead(tab: BrowserTab, name: Str) {
   expect becomes_true(15s, () => tab.texts(css(".members li:has(.lead) div")) == [name])
 }
 
-fn removing(client: TestClient, component_id: Str) -> Reply {
-  seen = client.send(Server.components.get(component_id)).component
-  client.post_call(Server.components.remove(Seen.of(seen)))
-}
-
 test "only the lead takes a teammate out or removes a component, and any member does the rest" {
   play(() => {
     (wren, kim) = (new_team("Wren"), keeper())
@@ -163,21 +156,22 @@ test "only the lead takes a teammate out or removes a component, and any member 
           and e.message == why
       }
 
-      for id in ids { expect removing(client, id).text_at("message") == why }
+      for id in ids {
+        expect client.post_call(wren.removing(id)).text_at("message") == why
+      }
     }
 
-    saved = bo.send(Server.components.get(ids[0])).component.details
+    saved = component_of(bo, ids[0]).details
     _ = bo.send(updating(bo, ids[0], saved, Details { ..saved, name: "Trips" }))
 
-    (picker, time) = (entry_named(bo, "Date picker"), entry_named(bo, "Time of day"))
-    bo.send(Server.switching.set_need(wren.id, picker.id, time.id, false, []))
+    as_bo.do_without("Time of day")
     publish_as(kim, ["Date ranges"])
     bo.send(declaring(as_bo))
     _ = new_teammate(as_bo, "di")
     leave_team(bo, wren.id)
 
     ann.send(Server.membership.remove_teammate(wren.id, id_of(cy)))
-    expect removing(ann, ids[1]).status() == 200
+    expect ann.post_call(wren.removing(ids[1])).status() == 200
     expect ann.send(Server.teams.get(wren.id)).roster.members.map(it => it.name) == ["di", "wren"]
   })
 }

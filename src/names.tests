@@ -10,7 +10,7 @@ import ./proposals
 import ./state { Details, Name, Profile, Wording }
 import ./teams
 import ./testing/accounts { joined, keeper, signed_in }
-import ./testing/common_list { entry_named, proposed }
+import ./testing/common_list { kind_id_of, proposed, rewording_entry }
 import ./testing/test_teams { new_team, registering, TestTeam, updating }
 
 with scenarios
@@ -41,7 +41,7 @@ test "no team is started or renamed to look like another, or to have no name" {
 test "a keeper can't add an ability that looks like one that its kind has" {
   play(() => {
     kim = keeper()
-    picker_id = entry_named(kim, "Date picker").id
+    picker_id = kind_id_of(kim)
     adding = Server.catalog.add(:one_kind(picker_id), Wording { name: "Date  ranges" })
     expect kim.send(adding) fails e and e.message == "“Date ranges” is already on the list."
   })
@@ -111,8 +111,8 @@ fn give_name(
     :add_kind => admin.post_call(Server.catalog.add(:kinds, wording))
     :add_ability => admin.post_call(Server.catalog.add(:one_kind(built.kind.id), wording))
     :reword_kind | :reword_ability => {
-      entry = entry_named(admin, if way is :reword_kind { "Slider" } else { "Steps" })
-      admin.post_call(Server.catalog.reword(entry.id, Edit.of(entry.wording, wording)))
+      entry_name = if way is :reword_kind { "Slider" } else { "Steps" }
+      admin.post_call(rewording_entry(admin, entry_name, wording))
     }
     :propose_listed | :propose_again => loner.post_call(Server.proposals.propose(:kinds, wording))
     :register_component =>

@@ -2,7 +2,7 @@ import test_tabs
 import server/scenarios { anonymous, checkpoint }
 import ./main { play }
 import ./reset
-import ./testing/accounts { invited, listed_id, mailed_code, signed_in }
+import ./testing/accounts { id_of, invited, mailed_code, signed_in }
 
 test "an admin invites someone as a keeper, demotes them, and disables them"
     with scenarios, test_tabs {
@@ -27,7 +27,7 @@ test "an admin invites someone as a keeper, demotes them, and disables them"
 
 test "keepers can't give a role, or change their equals or an admin" with scenarios {
   play(() => {
-    ((ann, _), _) = (invited("ann", :keeper), invited("bo", :keeper))
+    (ann, _) = (invited("ann", :keeper), invited("bo", :keeper))
     inviting = Server.people.invite("cy", "cy@example.com", :keeper)
     expect ann.send(inviting) fails e and e.kind is :forbidden
     for person in ann.send(Server.people.list()) {
@@ -38,9 +38,9 @@ test "keepers can't give a role, or change their equals or an admin" with scenar
 
 test "an admin can disable another, even the first, but not themselves" with scenarios {
   play(() => {
-    ((ann, ann_id), first) = (invited("ann", :admin), signed_in("admin"))
-    ann.send(Server.people.set_disabled(listed_id(ann, "admin"), true))
+    (ann, first) = (invited("ann", :admin), signed_in("admin"))
+    ann.send(Server.people.set_disabled(id_of(first), true))
     expect first.send(Server.people.list()) fails e and e.kind is :signed_out
-    expect ann.send(Server.people.set_disabled(ann_id, true)) fails e and e.kind is :forbidden
+    expect ann.send(Server.people.set_disabled(id_of(ann), true)) fails e and e.kind is :forbidden
   })
 }

@@ -1,18 +1,16 @@
-import calls { Seen }
 import tasks
 import test_tabs { BrowserTab, css }
 import server/scenarios { TestClient, becomes_true, kill, start, wait }
 import ./main { play }
 import ./state { Details, Name, Wording }
-import ./survey
-import ./switching
 import ./teams
 import ./testing/accounts { keeper }
-import ./testing/common_list { entry_named, ids_of, reword_as }
-import ./testing/library { needed_by, publish_as, teams_taking_part }
+import ./testing/common_list { entry_named, ids_of, kind_id_of, removing_entry, reword_as }
+import ./testing/library { needed_by, publish_as, survey_of, teams_taking_part, versions_of }
 import ./testing/screens { chips, figures, kind_tab, needed_losses, own_verdict, suggested }
 import ./testing/test_teams {
-  bringing_back, declaring, leave_team, new_team, new_teammate, registering, standing_of, TestTeam,
+  bringing_back, declaring, leave_team, new_team, new_teammate, registering, standing_of,
+  taking_back, TestTeam,
 }
 
 with scenarios
@@ -96,7 +94,7 @@ test "any member brings a component back as it was, and it counts again" with te
       spare: ids_of(ann, ["Typed entry"]),
     }
 
-    kind_id = entry_named(ann, "Date picker").id
+    kind_id = kind_id_of(ann)
     id = wren.student.send(registering(wren.student, wren.id, kind_id, details))
     leads = wren.student.open_tab("/components/{id}")
     leads.click("Remove")
@@ -122,7 +120,7 @@ test "any member brings a component back as it was, and it counts again" with te
 }
 
 fn stated_names(team: TestTeam) -> List<Text> {
-  found = team.student.send(Server.survey.get(entry_named(team.student, "Date picker").id))
+  found = survey_of(team.student)
   found.abilities.filter(it => found.stakes[0].stated.has(it.id)).map(it => it.name)
 }
 
@@ -137,8 +135,7 @@ test "the needs that a removal stated stay when the component comes back" {
     wren.student.send(bringing_back(wren, "Trip dates"))
     expect standing_of(wren).verdict is :switched and needed_by(wren.student, "Date ranges") == 1
 
-    kind_id = entry_named(wren.student, "Date picker").id
-    wren.student.send(Server.switching.take_back(wren.id, kind_id, 1, false))
+    wren.student.send(taking_back(wren))
     wren.remove(id)
     expect needed_by(wren.student, "Date ranges") == 1 and stated_names(wren) == ["Date ranges"]
     expect removed_names(wren) == ["Trip dates"]
@@ -215,7 +212,7 @@ test "two members who press get one component, and a keeper's open form is stopp
     publish_as(kim, ["Date ranges", "Dark mode"])
     wren.remove(wren.build("Trip dates", ["Date ranges"]))
     (first, second) = (team_tab(wren.student, wren), team_tab(new_teammate(wren, "ann"), wren))
-    kind_id = entry_named(kim, "Date picker").id
+    kind_id = kind_id_of(kim)
     form = kim.open_tab("/kinds/{kind_id}/publish")
     form.click("Time of day")
 
@@ -227,7 +224,7 @@ test "two members who press get one component, and a keeper's open form is stopp
     expect component_names(kim) == ["Trip dates"]
     for version_count in [1, 2] {
       form.click("Publish version 2")
-      expect kim.send(Server.survey.get(kind_id)).versions.size == version_count
+      expect versions_of(kim).size == version_count
     }
   })
 }
@@ -264,8 +261,7 @@ test "a team that has 100 components has to remove one before another comes back
     wren = new_team("Wren")
     wren.remove(wren.build("Trip dates", ["Date ranges"]))
     details = Details { name: "Volume", abilities: ids_of(wren.student, ["Steps"]) }
-    registering =
-      registering(wren.student, wren.id, entry_named(wren.student, "Slider").id, details)
+    registering = registering(wren.student, wren.id, kind_id_of(wren.student, "Slider"), details)
     ids = List.filled_by(100, _ => wren.student.send(registering))
     call = bringing_back(wren, "Trip dates")
     expect wren.student.send(call) fails e
@@ -304,7 +300,7 @@ test "a component doesn't come back without one of its abilities, or without its
     (wren, kim) = (new_team("Wren"), keeper())
     wren.remove(wren.build("Trip dates", ["Date ranges"], spare: ["Dark mode"]))
     name = each("Date ranges", "Dark mode", "Date picker")
-    kim.send(Server.catalog.remove(Seen.of(entry_named(kim, name))))
+    kim.send(removing_entry(kim, name))
     expect wren.student.send(bringing_back(wren, "Trip dates")) fails e
       and e.message.contains("“{name}”")
       and e.message.contains("has been taken off the common list")
@@ -317,7 +313,7 @@ test "when a component comes back and its ability is removed at once, exactly on
   play(() => {
     (wren, kim) = (new_team("Wren"), keeper())
     wren.remove(wren.build("Trip dates", ["Date ranges"]))
-    removing = Server.catalog.remove(Seen.of(entry_named(kim, "Date ranges")))
+    removing = removing_entry(kim, "Date ranges")
     racers = [(copy wren.student, bringing_back(wren, "Trip dates")), (kim, removing)]
     replies = simulate(only: [], () => tasks.map_index(2, i => racers[i].0.post_call(racers[i].1)))
     if replies[0].status() == 200 {

@@ -10,11 +10,12 @@ import ./state { Announcement, Details, Link, Name, Place, Profile, Wording }
 import ./survey { Survey }
 import ./teams { ListedTeam }
 import ./testing/accounts { invited, keeper, sign_in_by_form, signed_in }
-import ./testing/common_list { entry_named, ids_of, reword_as }
-import ./testing/library { needed_by, publish_as, publishing }
+import ./testing/common_list { entry_named, ids_of, kind_id_of, reword_as }
+import ./testing/library { needed_by, publish_as, publishing, survey_of, versions_of }
 import ./testing/screens { chips, kind_tab, own_verdict }
 import ./testing/test_teams {
-  declaring, new_team, new_teammate, standing_of, studio, TestTeam, updating,
+  component_of, declaring, new_team, new_teammate, standing_of, studio, team_started_by, TestTeam,
+  updating,
 }
 import ./versions
 
@@ -45,16 +46,12 @@ fn sign_in_again(name: Str, tab: BrowserTab) {
   expect not tab.is_visible("Your session has ended.")
 }
 
-fn version_count(client: TestClient, kind_id: Str) -> Int {
-  client.send(Server.survey.get(kind_id)).versions.size
-}
-
 type Meanwhile = nothing | published | stated
 
 test "a keeper who signs in again is stopped once if a version or a need is new" {
   play(() => {
     (world, kim) = (studio(), keeper())
-    tab = kind_tab(invited("bo", :keeper).0)
+    tab = kind_tab(invited("bo", :keeper))
     tab.click("Shape version 1")
     tab.type(notes, "Ranges first.")
     _ = end_session("bo", tab)
@@ -66,15 +63,15 @@ test "a keeper who signs in again is stopped once if a version or a need is new"
     }
 
     sign_in_again("bo", tab)
-    count = version_count(kim, world.kind_id)
+    count = versions_of(kim).size
     if meanwhile is not :nothing {
       tab.click("Publish version {count + 1}")
-      expect version_count(kim, world.kind_id) == count
+      expect versions_of(kim).size == count
       expect tab.has_text(css("form"), "have changed") and tab.value(notes) == "Ranges first."
     }
 
     tab.click("Publish version {count + 1}")
-    expect version_count(kim, world.kind_id) == count + 1 and tab.is_visible("Ranges first.")
+    expect versions_of(kim).size == count + 1 and tab.is_visible("Ranges first.")
   })
 }
 
@@ -164,8 +161,8 @@ table Press        | steps: Str                                    | field: Str 
 
 // Bo is a keeper who leads Wren. This returns another keeper, Wren with his teammate, and his tab.
 fn bo_opens(steps: Str, field: Str) -> (TestClient, TestTeam, BrowserTab) {
-  (kim, bo) = (keeper(), invited("bo", :keeper).0)
-  wren = TestTeam { id: bo.send(Server.teams.start(Profile { name: "Wren" })), student: bo }
+  (kim, bo) = (keeper(), invited("bo", :keeper))
+  wren = team_started_by(bo, "Wren")
   ann = TestTeam { id: wren.id, student: new_teammate(wren, "ann") }
   _ = wren.build("Trip dates", ["Date ranges"])
   publish_as(kim, ["Date ranges", "Dark mode"])
@@ -186,7 +183,7 @@ fn change_under(press: Press, ann: TestTeam, kim: TestClient, round: Int) {
     :start_using => kim.send(publishing(kim, [["Dark mode", "Two thumbs"][round - 1]], "Slider"))
     :remove_component | :edit_component => {
       id = copy kim.send(Server.components.list())[0].id
-      saved = kim.send(Server.components.get(id)).component.details
+      saved = component_of(kim, id).details
       _ = ann.student.send(updating(kim, id, saved, Details { ..saved, name }))
     }
     :leave => _ = new_teammate(ann, "mate{round}")
@@ -200,8 +197,8 @@ fn change_under(press: Press, ann: TestTeam, kim: TestClient, round: Int) {
       description: "One dialog can open another.",
     })
     :amend => {
-      kind_id = entry_named(kim, "Date picker").id
-      saved = copy kim.send(Server.survey.get(kind_id)).versions[0].announcement
+      kind_id = kind_id_of(kim)
+      saved = copy versions_of(kim)[0].announcement
       link = Link.of("https://example.com/{round}") else never
       _ = kim.send(Server.versions.amend(kind_id, 1, Edit.of(saved, Announcement { link })))
     }
@@ -220,9 +217,7 @@ fn register(kim: TestClient) -> Register {
   common = kim.send(Server.catalog.list())
   Register {
     common,
-    surveys: ["Date picker", "Slider"].map(
-      it => kim.send(Server.survey.get(entry_named(kim, it).id))
-    ),
+    surveys: ["Date picker", "Slider"].map(kind => survey_of(kim, kind)),
     teams: kim.send(Server.teams.list()),
     components: kim.send(Server.components.list())
       .map(it => kim.send(Server.components.get(it.id))),
@@ -403,7 +398,7 @@ fn choose(press: Choosing, tab: BrowserTab, name: Str) {
 test "a stop names each reworded ability that's ticked, and one that's ticked later stops it again" {
   play(() => {
     (kim, _, tab) = bo_opens("Register a component > Date picker > Quick presets", "Name")
-    picker = Place.one_kind(entry_named(kim, "Date picker").id)
+    picker = Place.one_kind(kind_id_of(kim))
     kim.send(Server.catalog.add(picker, Wording { name: "Week numbers" }))
     expect becomes_true(15s, () => tab.is_visible("Week numbers"))
     tab.click("Week numbers")
@@ -448,7 +443,7 @@ test "a teammate's tick of a reworded ability doesn't stop someone's note a seco
     if is_behind { fall_behind(tab) }
     reword_as(kim, "Quick presets", Wording { name: "Confetti" })
     id = copy kim.send(Server.components.list())[0].id
-    saved = kim.send(Server.components.get(id)).component.details
+    saved = component_of(kim, id).details
     ticked = Details { ..saved, abilities: ids_of(kim, ["Date ranges", "Confetti"]) }
     _ = ann.student.send(updating(kim, id, saved, ticked))
     if not is_behind { wait(3s) }

@@ -8,16 +8,16 @@ import ./state {
 }
 import ./teams
 import ./testing/accounts { joined, keeper }
-import ./testing/common_list { entry_named }
-import ./testing/library { publish_as }
-import ./testing/screens { chips, needed_losses, own_verdict, spare_losses, suggested }
-import ./testing/test_teams { declaring, leave_team, studio, TestTeam }
+import ./testing/library { publish_as, survey_of }
+import ./testing/screens { chips, kind_tab, needed_losses, own_verdict, spare_losses, suggested }
+import ./testing/test_teams { declaring, leave_team, studio, team_started_by }
 
 with scenarios
 
 test "the table counts each team once, and suggests what three teams need" with test_tabs {
   play(() => {
-    tab = studio().open(joined("ann"))
+    _ = studio()
+    tab = kind_tab(joined("ann"))
     expect tab.is_visible("4 homemade components from 3 teams")
     expect tab.texts(css(".needs th")) == ["Ability", "Needed by", "Moth", "Otter", "Wren"]
     expect tab.texts(css(".needs tbody tr:has(.ability)")) == [
@@ -35,7 +35,7 @@ test "the table counts each team once, and suggests what three teams need" with 
 test "the suggestion follows a team that's archived, restored or left" with test_tabs {
   play(() => {
     (world, kim) = (studio(), keeper())
-    tab = world.open(kim)
+    tab = kind_tab(kim)
     kim.send(Server.teams.set_archived(world.moth.id, true))
     expect becomes_true(15s, () => suggested(tab).is_empty())
     kim.send(Server.teams.set_archived(world.moth.id, false))
@@ -51,11 +51,11 @@ test "one student can't be counted three times by starting team after team" {
     names: List<Name> = ["Wren", "Otter", "Moth"]
     for name in names {
       if ann.send(Server.account.me()).team is some(last) { leave_team(ann, last.id) }
-      team = TestTeam { id: ann.send(Server.teams.start(Profile { name })), student: ann }
+      team = team_started_by(ann, name)
       _ = team.build("Trip dates", ["Date ranges"])
     }
 
-    most_needed = copy ann.send(Server.survey.get(entry_named(ann, "Date picker").id)).abilities[0]
+    most_needed = copy survey_of(ann).abilities[0]
     expect most_needed.team_count == 1 and not most_needed.is_suggested
   })
 }
@@ -63,7 +63,7 @@ test "one student can't be counted three times by starting team after team" {
 test "a kind that nobody has built says so" with test_tabs {
   play(() => {
     ann = joined("ann")
-    tab = ann.open_tab("/kinds/{entry_named(ann, "Slider").id}")
+    tab = kind_tab(ann, "Slider")
     expect tab.is_visible("No team has registered one yet.")
     tab.visit("/kinds/nonsense")
     expect tab.is_visible("That kind of component isn't on the common list.")
@@ -77,14 +77,14 @@ test "each team sees whether it can switch, and exactly what it would lose" with
     world = studio()
     publish_as(keeper(), ["Date ranges", "Dark mode", "Keyboard control"])
 
-    wren = world.open(world.wren.student)
+    wren = kind_tab(world.wren.student)
     expect own_verdict(wren) == "Missing needs"
       and wren.is_visible("Version 1 lacks 1 ability that you need.")
     expect needed_losses(wren) == ["Time of day"] and spare_losses(wren).is_empty()
     expect wren.texts(chips("You keep")) == ["Date ranges", "Dark mode"]
     expect wren.texts(chips("You gain")) == ["Keyboard control"]
 
-    moth = world.open(world.moth.student)
+    moth = kind_tab(world.moth.student)
     expect own_verdict(moth) == "Ready to switch" and not moth.is_visible("You'd lose nothing.")
     expect needed_losses(moth).is_empty() and spare_losses(moth) == ["Typed entry"]
     expect moth.texts(css(".needs tr:has(.version-tag) .ability")) == ["Date ranges", "Dark mode"]
@@ -102,16 +102,17 @@ test "nobody is ready before a version is published, but they can see how the su
     with test_tabs {
   play(() => {
     world = studio()
-    moth = world.open(world.moth.student)
+    moth = kind_tab(world.moth.student)
     expect own_verdict(moth) == "No version yet"
     expect needed_losses(moth).is_empty() and spare_losses(moth) == ["Dark mode", "Typed entry"]
-    expect needed_losses(world.open(world.wren.student)) == ["Time of day", "Dark mode"]
+    expect needed_losses(kind_tab(world.wren.student)) == ["Time of day", "Dark mode"]
   })
 }
 
 test "a keeper sees who could switch as they tick" with test_tabs {
   play(() => {
-    tab = studio().open(keeper())
+    _ = studio()
+    tab = kind_tab(keeper())
     tab.click("Shape version 1")
     expect tab.is_visible("1 of 3 teams could switch")
     tab.click("Time of day")
@@ -134,7 +135,7 @@ test "the forecast names apart the teams that would be left on a version that co
 
     _ = world.wren.build("Birthday", ["Typed entry"])
 
-    tab = world.open(kim)
+    tab = kind_tab(kim)
     tab.click("Shape version 2")
     expect not tab.is_visible("Left staying on an older version")
     tab.click("Dark mode")

@@ -1,4 +1,3 @@
-import calls { Seen }
 import tasks
 import test_tabs { css }
 import server/scenarios { becomes_true, kill, start, wait }
@@ -6,16 +5,16 @@ import ./components
 import ./main { play }
 import ./overview
 import ./state { Details }
-import ./survey
 import ./teams
 import ./testing/accounts { keeper, signed_in }
-import ./testing/common_list { entry_named, ids_of }
-import ./testing/library { needed_by, publish_as, publishing, teams_taking_part }
+import ./testing/common_list { entry_named, ids_of, kind_id_of }
+import ./testing/library { needed_by, publish_as, publishing, survey_of, teams_taking_part }
 import ./testing/screens {
   chips, figures, kind_tab, needed_losses, needs_rows, not_had, own_verdict, spare_losses,
 }
 import ./testing/test_teams {
-  declaring, leave_team, new_team, new_teammate, standing_of, studio, TestTeam, updating,
+  component_of, declaring, leave_team, new_team, new_teammate, standing_of, studio, taking_back,
+  TestTeam, updating,
 }
 
 with scenarios
@@ -24,7 +23,7 @@ test "a team does without what's missing, switches, and goes back" with test_tab
   play(() => {
     world = studio()
     publish_as(keeper(), ["Date ranges", "Dark mode"])
-    tab = world.open(world.wren.student)
+    tab = kind_tab(world.wren.student)
     expect not tab.is_visible("We've switched to version 1")
 
     // Both of Wren's date pickers need it.
@@ -72,7 +71,7 @@ test "only the team itself changes its needs, declares a switch or takes one bac
     calls = [
       declaring(world.moth),
       world.moth.setting_need("Dark mode", true),
-      Server.switching.take_back(world.moth.id, world.kind_id, 1, true),
+      taking_back(world.moth, is_warned: true),
     ]
 
     for outsider in [copy kim, signed_in("admin"), copy world.wren.student] {
@@ -106,7 +105,7 @@ test "a new version doesn't move a team, and shows what an update would cost" wi
     (world, kim) = (studio(), keeper())
     publish_as(kim, ["Date ranges"])
     world.moth.student.send(declaring(world.moth))
-    tab = world.open(world.moth.student)
+    tab = kind_tab(world.moth.student)
     publish_as(kim, ["Dark mode"])
     expect becomes_true(15s, () => own_verdict(tab) == "Staying on version 1")
     expect tab.is_visible("You'd lose, and need")
@@ -119,9 +118,8 @@ test "a new version doesn't move a team, and shows what an update would cost" wi
     expect becomes_true(15s, () => own_verdict(tab) == "Ready to switch")
     tab.click("We've switched to version 3")
     tab.click("Switch")  // Its component has Typed entry, which version 3 lacks.
-    expect world.moth.student.send(
-      Server.switching.take_back(world.moth.id, world.kind_id, 1, true)
-    ) fails e and e.message == "Your team has since moved to version 3."
+    expect world.moth.student.send(taking_back(world.moth, is_warned: true)) fails e
+      and e.message == "Your team has since moved to version 3."
   })
 }
 
@@ -133,7 +131,7 @@ test "a team is told what a newer version takes from the one that it uses" with 
     jay.student.send(declaring(jay))
     publish_as(kim, ["Date ranges", "Dark mode"])
 
-    tab = jay.student.open_tab("/kinds/{entry_named(kim, "Date picker").id}")
+    tab = kind_tab(jay.student)
     expect own_verdict(tab) == "Ready to switch" and not tab.is_visible("You'd lose nothing.")
     expect spare_losses(tab) == ["Keyboard control"] and needed_losses(tab).is_empty()
     expect tab.texts(chips("You keep")) == ["Date ranges"]
@@ -174,9 +172,9 @@ test "a switch that races a new version is never recorded against the one that l
 test "a removal that races a switch does only what its confirmation said" {
   play(() => {
     wren = new_team("Wren")
-    seen = wren.student.send(Server.components.get(wren.build("Alarm", ["Date ranges"]))).component
+    id = wren.build("Alarm", ["Date ranges"])
     publish_as(keeper(), ["Date ranges"])
-    racers = [declaring(wren), Server.components.remove(Seen.of(seen))]
+    racers = [declaring(wren), wren.removing(id)]
     replies = simulate(only: [], () => tasks.map_index(2, i => wren.student.post_call(racers[i])))
     is_removed = replies[1].status() == 200
     expect is_removed or replies[1].text_at("code") == "changed_elsewhere"
@@ -190,7 +188,7 @@ test "a switch lasts through a lost reply and a restart, and outlasts the last c
   play(() => {
     world = studio()
     publish_as(keeper(), ["Date ranges"])
-    tab = world.open(world.moth.student)
+    tab = kind_tab(world.moth.student)
     tab.set_network(:lost_reply(1))
     tab.click("We've switched to version 1")
     wait(45s)
@@ -201,11 +199,9 @@ test "a switch lasts through a lost reply and a restart, and outlasts the last c
 
     ann = copy world.moth.student
     _ = world.moth.build("Timer", ["Date ranges"])
-    for component in ann.send(Server.survey.get(world.kind_id)).teams[0].components {
+    for component in survey_of(ann).teams[0].components {
       expect standing_of(world.moth).verdict is :switched
-      ann.send(
-        Server.components.remove(Seen.of(ann.send(Server.components.get(component.id)).component))
-      )
+      world.moth.remove(component.id)
     }
 
     expect standing_of(world.moth).verdict is :switched and needed_by(ann, "Date ranges") == 3
@@ -251,7 +247,7 @@ test "a stated need counts once, and lasts until the team does without it on the
     // Now that a component has it, the button marks that as well.
     tab.click("Date ranges: We need it")
     expect needs_rows(tab) == ["Date ranges 3 teams Needed Needed Needed"]
-    found = moth.student.send(Server.survey.get(entry_named(moth.student, "Date picker").id))
+    found = survey_of(moth.student)
     expect found.stakes.flat_map(it => it.stated) == ids_of(moth.student, ["Date ranges"])
   })
 }
@@ -290,7 +286,6 @@ type Step = need | do_without | register(is_spare: Bool) | mark | untick | remov
 
 fn take_step(team: TestTeam, step: Step) {
   client = copy team.student
-  kind_id = entry_named(client, "Date picker").id
   built = client.send(Server.components.list()).first()?.id
   match step {
     :need => team.need("Dark mode")
@@ -299,7 +294,7 @@ fn take_step(team: TestTeam, step: Step) {
     :register(false) => _ = team.build("Alarm", ["Date ranges", "Dark mode"])
     :mark | :untick => {
       id = built else return
-      saved = client.send(Server.components.get(id)).component.details
+      saved = component_of(client, id).details
       edited = if step is :mark {
         Details { ..saved, spare: saved.abilities }
       } else {
@@ -310,7 +305,7 @@ fn take_step(team: TestTeam, step: Step) {
     }
     :remove => team.remove(built else return)
     :switch => client.send(declaring(team))
-    :stop => client.send(Server.switching.take_back(team.id, kind_id, 1, false))
+    :stop => client.send(taking_back(team))
   }
 }
 
@@ -428,8 +423,7 @@ test "any member of an active team states a need and ends it, and nobody else do
 test "a need is stated only for a kind and an ability that go together" {
   play(() => {
     elk = new_team("Elk")
-    (picker, dark) =
-      (entry_named(elk.student, "Date picker").id, entry_named(elk.student, "Dark mode").id)
+    (picker, dark) = (kind_id_of(elk.student), entry_named(elk.student, "Dark mode").id)
     expect elk.need(each("Sorting", "Slider")) fails e
       and e.message == "That ability isn't on the list for this kind of component."
     expect elk.student.send(Server.switching.set_need(elk.id, picker, "nonsense", true, [])) fails e
@@ -650,9 +644,7 @@ test "a removal is stopped once if the team has stopped using its version since 
     wren.student.send(declaring(wren))
     tab = wren.student.open_tab("/components/{id}")
     tab.click("Remove")
-    wren.student.send(
-      Server.switching.take_back(wren.id, entry_named(wren.student, "Date picker").id, 1, false)
-    )
+    wren.student.send(taking_back(wren))
     wait(each(0s, 15s))
     tab.click("Remove it")
     expect needed_by(wren.student, "Date ranges") == 1

@@ -11,12 +11,12 @@ import ./proposals
 import ./removals
 import ./reset
 import ./state { Profile, Wording }
-import ./survey
 import ./teams
 import ./testing/accounts { mailed_code, signed_in }
 import ./testing/common_list { entry_named }
-import ./testing/screens { needed_losses, own_verdict, spare_losses }
-import ./testing/test_teams { bring_in, lead_of, leave_team, TestTeam }
+import ./testing/library { survey_of }
+import ./testing/screens { kind_tab, needed_losses, own_verdict, spare_losses }
+import ./testing/test_teams { bring_in, component_of, lead_of, leave_team, TestTeam }
 
 with scenarios
 
@@ -120,10 +120,10 @@ test "a saved team has removed nothing, and its component that has no name can c
     team = old_team("nameless")
     expect team.student.send(Server.removals.list(team.id)).is_empty()
     id = copy team.student.send(Server.components.list())[0].id
-    saved = team.student.send(Server.components.get(id)).component
+    saved = component_of(team.student, id)
     team.remove(id)
     team.student.open_tab("/teams/{team.id}").click("Bring it back: (no name)")
-    expect team.student.send(Server.components.get(id)).component == saved
+    expect component_of(team.student, id) == saved
   })
 }
 
@@ -184,11 +184,10 @@ test "a saved team that was shown as missing needs is staying on its version" wi
     ],
     () => {
       wren = returning("wren")
-      kind_id = entry_named(wren, "Date picker").id
-      tab = wren.open_tab("/kinds/{kind_id}")
+      tab = kind_tab(wren)
       expect own_verdict(tab) == "Staying on version 1"
       expect tab.texts(css(".needs tbody tr")) == ["Date ranges 1 team Needed"]
-      expect wren.send(Server.survey.get(kind_id)).stakes.all(it => it.stated.is_empty())
+      expect survey_of(wren).stakes.all(it => it.stated.is_empty())
       expect needed_losses(tab) == ["Date ranges"] and spare_losses(tab) == ["Dark mode"]
     },
   )

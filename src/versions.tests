@@ -1,24 +1,20 @@
-import calls { Edit, Seen }
+import calls { Edit }
 import tasks
 import test_tabs { css }
-import server/scenarios { TestClient, becomes_true, kill, start, wait }
+import server/scenarios { becomes_true, kill, start, wait }
 import ./main { play }
-import ./survey
 import ./testing/accounts { keeper, signed_in }
-import ./testing/common_list { entry_named }
-import ./testing/library { publish_as, publishing }
-import ./testing/screens { chips }
+import ./testing/common_list { kind_id_of, removing_entry }
+import ./testing/library { publish_as, publishing, versions_of }
+import ./testing/screens { chips, kind_tab }
 import ./testing/test_teams { declaring, new_team, studio }
 
 with scenarios
 
-fn date_pickers(client: TestClient) -> List<Published> {
-  client.send(Server.survey.get(entry_named(client, "Date picker").id)).versions
-}
-
 test "a keeper adjusts the suggestion, publishes it, and then publishes another" with test_tabs {
   play(() => {
-    tab = studio().open(keeper())
+    _ = studio()
+    tab = kind_tab(keeper())
     expect tab.texts(chips("What 3 or more teams need")) == ["Date ranges"]
     tab.click("Shape version 1")
     expect tab.is_checked("Date ranges") and tab.count(css("input:checked")) == 1
@@ -53,13 +49,13 @@ test "a keeper goes on correcting a version's notes when another is published" w
   play(() => {
     kim = keeper()
     publish_as(kim, ["Date ranges"])
-    tab = kim.open_tab("/kinds/{entry_named(kim, "Date picker").id}")
+    tab = kind_tab(kim)
     tab.click("Edit version 1's notes")
     tab.type("Notes for the teams (optional)", "Ranges only.")
     publish_as(signed_in("admin"), ["Date ranges", "Dark mode"])
     expect becomes_true(15s, () => tab.screen().contains("Shared version 2"))
     tab.click("Save")
-    expect date_pickers(kim).map(it => it.announcement.notes) == ["", "Ranges only."]
+    expect versions_of(kim).map(it => it.announcement.notes) == ["", "Ranges only."]
   })
 }
 
@@ -70,9 +66,9 @@ test "a student can't publish a version, or edit its notes" with test_tabs {
     expect publish_as(ann, ["Date ranges"]) fails e and e.kind is :forbidden
     publish_as(keeper(), ["Date ranges"])
     change = Edit.of(Announcement {}, Announcement { link: "https://example.com" })
-    expect ann.send(Server.versions.amend(world.kind_id, 1, change)) fails e
+    expect ann.send(Server.versions.amend(kind_id_of(ann), 1, change)) fails e
       and e.kind is :forbidden
-    tab = world.open(ann)
+    tab = kind_tab(ann)
     expect not tab.is_visible("Shape version 2") and not tab.is_visible("Edit version 1's notes")
   })
 }
@@ -84,9 +80,8 @@ test "a version has abilities of its own kind, and differs from the last" {
     publish_as(kim, ["Date ranges", "Dark mode"])
     expect publish_as(kim, ["Dark mode", "Date ranges"]) fails e
       and e.message == "Version 1 already has exactly these abilities."
-    expect kim.send(
-      Server.catalog.remove(Seen.of(entry_named(kim, each("Dark mode", "Date picker"))))
-    ) fails e and e.message.contains("is in use")
+    expect kim.send(removing_entry(kim, each("Dark mode", "Date picker"))) fails e
+      and e.message.contains("is in use")
   })
 }
 
@@ -113,14 +108,14 @@ test "an open form is stopped once by a stated need or a new switch" with test_t
   play(() => {
     (elk, kim) = (new_team("Elk"), keeper())
     publish_as(kim, ["Date ranges", "Dark mode"])
-    tab = kim.open_tab("/kinds/{entry_named(kim, "Date picker").id}/publish")
+    tab = kim.open_tab("/kinds/{kind_id_of(kim)}/publish")
     tab.click("Time of day")
     if each(true, false) { elk.need("Typed entry") } else { elk.student.send(declaring(elk)) }
     wait(each(0s, 15s))
     tab.click("Publish version 2")
-    expect date_pickers(kim).size == 1 and tab.count(css(".forecast li")) == 1
+    expect versions_of(kim).size == 1 and tab.count(css(".forecast li")) == 1
     tab.click("Publish version 2")
-    expect date_pickers(kim).size == 2
+    expect versions_of(kim).size == 2
   })
 }
 
@@ -131,7 +126,7 @@ test "when two keepers publish at once, only one makes version 1" {
       calls = [publishing(keepers[0], ["Date ranges"]), publishing(keepers[1], ["Dark mode"])]
       replies = tasks.map_index(2, i => keepers[i].post_call(calls[i]))
       expect replies.count(reply => reply.status() == 200) == 1
-      expect date_pickers(keepers[0]).size == 1
+      expect versions_of(keepers[0]).size == 1
     })
   })
 }
@@ -139,10 +134,10 @@ test "when two keepers publish at once, only one makes version 1" {
 test "when an ability is published and removed at once, exactly one of those happens" {
   play(() => {
     keepers = [keeper(), signed_in("admin")]
-    removing = Server.catalog.remove(Seen.of(entry_named(keepers[1], "Dark mode")))
+    removing = removing_entry(keepers[1], "Dark mode")
     calls = [publishing(keepers[0], ["Dark mode"]), removing]
     replies = simulate(only: [], () => tasks.map_index(2, i => keepers[i].post_call(calls[i])))
-    if date_pickers(keepers[0]).is_empty() {
+    if versions_of(keepers[0]).is_empty() {
       expect replies[0].contains("isn't on the list") and replies[1].status() == 200
     } else {
       expect replies[0].status() == 200 and replies[1].contains("is in use")
@@ -159,6 +154,6 @@ test "a version is published once, even if the server crashes or its disk fails"
     same_press.send(call)
     kill()
     start([])
-    expect date_pickers(kim).map(version => version.number) == [1]
+    expect versions_of(kim).map(version => version.number) == [1]
   })
 }

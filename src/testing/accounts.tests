@@ -23,22 +23,16 @@ pub fn signed_in(name: Str) -> TestClient {
   as_user(name).with_login(anonymous().post_call(signing_in))
 }
 
-// Returns someone whom the admin has invited, and their account's id.
-pub fn invited(name: Str, role: Role = :student) -> (TestClient, Text) {
+pub fn invited(name: Str, role: Role = :student) -> TestClient {
   (admin, since) = (signed_in("admin"), checkpoint())
   admin.send(Server.people.invite(name, "{name}@example.com", role))
   anonymous().send(Server.reset.set_password(mailed_code(name, since), "a-password"))
-  (signed_in(name), listed_id(admin, name))
+  signed_in(name)
 }
 
-pub fn listed_id(staff: TestClient, name: Str) -> Text {
-  everyone = staff.send(Server.people.list())
-  copy (everyone.first_where(it => it.email == "{name}@example.com") else panic("not listed")).id
-}
+pub fn keeper() -> TestClient { invited("kim", :keeper) }
 
-pub fn keeper() -> TestClient { invited("kim", :keeper).0 }
-
-pub fn id_of(student: TestClient) -> Text { student.send(Server.account.me()).id }
+pub fn id_of(person: TestClient) -> Text { person.send(Server.account.me()).id }
 
 pub fn post_join(name: Str, code: Text?, domain: Str = "example.com") -> Reply {
   anonymous().post_call(Server.account.join(name, "{name}@{domain}", "a-password", code))

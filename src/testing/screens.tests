@@ -1,7 +1,7 @@
 // Opening a screen, and reading it.
 import test_tabs { BrowserTab, css }
 import server/scenarios { TestClient }
-import ./common_list { entry_named }
+import ./common_list { date_picker, kind_id_of }
 
 pub fn chips(label: Str) -> Text { css(".chips[aria-label='{label}'] li") }
 
@@ -9,8 +9,8 @@ pub fn figures(tab: BrowserTab) -> List<Text> { tab.texts(css(".stats dd")) }
 
 // ## A kind's screen
 
-pub fn kind_tab(client: TestClient, kind: Str = "Date picker") -> BrowserTab {
-  client.open_tab("/kinds/{entry_named(client, kind).id}")
+pub fn kind_tab(client: TestClient, kind: Str = date_picker) -> BrowserTab {
+  client.open_tab("/kinds/{kind_id_of(client, kind)}")
 }
 
 pub fn suggested(tab: BrowserTab) -> List<Text> { tab.texts(css(".needs .suggested")) }

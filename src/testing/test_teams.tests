@@ -1,26 +1,27 @@
 // Teams, and all that they do. A name that ends in "ing" gives the call without sending it.
 import calls { Edit, ExportCall, Seen }
-import test_tabs { BrowserTab }
 import server/scenarios { TestClient }
-import ../components
+import ../components { Registered }
 import ../membership
 import ../removals
 import ../state { Details, Name, Profile, Standing }
-import ../survey
 import ../switching { Offer }
 import ../teams
 import ./accounts { id_of, joined }
-import ./common_list { as_shown, entry_named, ids_of }
+import ./common_list { as_shown, date_picker, entry_named, ids_of, kind_id_of }
+import ./library { survey_of }
 
-// A team, and the student who started it.
+// A team, and the member who acts for it.
 pub data TestTeam { id: Text, student: TestClient }
 
-pub fn new_team(name: Name) -> TestTeam {
-  student = joined(name.lower_ascii())
+// Its founder is a new student, who has the team's name in lowercase.
+pub fn new_team(name: Name) -> TestTeam { team_started_by(joined(name.lower_ascii()), name) }
+
+pub fn team_started_by(student: TestClient, name: Name) -> TestTeam {
   TestTeam { id: student.send(Server.teams.start(Profile { name })), student }
 }
 
-pub data Studio { kind_id: Text, moth: TestTeam, otter: TestTeam, wren: TestTeam }
+pub data Studio { moth: TestTeam, otter: TestTeam, wren: TestTeam }
 
 // Three teams need date ranges. Three components need a time of day, but two of them are Wren's.
 // Three teams have dark mode, but Moth can do without it, and needs it only in a dialog.
@@ -31,10 +32,8 @@ pub fn studio() -> Studio {
   _ = otter.build("Booking", ["Date ranges", "Time of day", "Dark mode"])
   _ = moth.build("Term dates", ["Date ranges"], spare: ["Dark mode", "Typed entry"])
   _ = moth.build("Lightbox", ["Dark mode"], kind: "Dialog")
-  Studio { kind_id: entry_named(wren.student, "Date picker").id, moth, otter, wren }
+  Studio { moth, otter, wren }
 }
-
-pub fn Studio.open(self, client: TestClient) -> BrowserTab { client.open_tab("/kinds/{@kind_id}") }
 
 // ## Members
 
@@ -63,11 +62,15 @@ pub fn TestTeam.build(
   name: Name,
   needs: [Str],
   spare: [Str] = [],
-  kind: Str = "Date picker",
+  kind: Str = date_picker,
 ) -> Text {
   spare_ids = ids_of(@student, spare)
   details = Details { name, abilities: ids_of(@student, needs) + spare_ids, spare: spare_ids }
-  @student.send(registering(@student, @id, entry_named(@student, kind).id, details))
+  @student.send(registering(@student, @id, kind_id_of(@student, kind), details))
+}
+
+pub fn component_of(client: TestClient, id: Str) -> Registered {
+  client.send(Server.components.get(id)).component
 }
 
 // The calls behind Register and Save, in the words that `reader` sees now.
@@ -84,10 +87,11 @@ pub fn updating(reader: TestClient, id: Text, was: Details, now: Details) -> Exp
   Server.components.update(id, Edit.of(was, now), as_shown(reader, now.abilities))
 }
 
-pub fn TestTeam.remove(self, component_id: Str) {
-  seen = @student.send(Server.components.get(component_id)).component
-  @student.send(Server.components.remove(Seen.of(seen)))
+pub fn TestTeam.removing(self, component_id: Str) -> ExportCall<()> {
+  Server.components.remove(Seen.of(component_of(@student, component_id)))
 }
+
+pub fn TestTeam.remove(self, component_id: Str) { @student.send(@removing(component_id)) }
 
 // The call behind a listed component's "Bring it back".
 pub fn bringing_back(team: TestTeam, name: Str) -> ExportCall<()> {
@@ -103,28 +107,36 @@ pub fn TestTeam.setting_need(
   self,
   ability: Str,
   is_needed: Bool,
-  kind: Str = "Date picker",
+  kind: Str = date_picker,
 ) -> ExportCall<()> {
-  (kind_id, ability_id) = (entry_named(@student, kind).id, entry_named(@student, ability).id)
+  (kind_id, ability_id) = (kind_id_of(@student, kind), entry_named(@student, ability).id)
   Server.switching.set_need(@id, kind_id, ability_id, is_needed, as_shown(@student, [ability_id]))
 }
 
-pub fn TestTeam.need(self, ability: Str, kind: Str = "Date picker") {
+pub fn TestTeam.need(self, ability: Str, kind: Str = date_picker) {
   @student.send(@setting_need(ability, true, kind))
 }
 
 pub fn TestTeam.do_without(self, ability: Str) { @student.send(@setting_need(ability, false)) }
 
 // The call that declares a switch, from what the team sees now.
-pub fn declaring(team: TestTeam, kind: Str = "Date picker") -> ExportCall<()> {
-  kind_id = entry_named(team.student, kind).id
-  found = team.student.send(Server.survey.get(kind_id))
-  number = found.versions.size
+pub fn declaring(team: TestTeam, kind: Str = date_picker) -> ExportCall<()> {
+  found = survey_of(team.student, kind)
+  (kind_id, number) = (found.kind.id, found.versions.size)
   given_up = found.teams.first_where(it => it.id == team.id)?.standing.fit.given_up else []
   Server.switching.declare(Seen.of(Offer { team_id: team.id, kind_id, number, given_up }))
 }
 
-pub fn standing_of(team: TestTeam, kind: Str = "Date picker") -> Standing {
-  teams = team.student.send(Server.survey.get(entry_named(team.student, kind).id)).teams
+// The call that stops using version 1.
+pub fn taking_back(
+  team: TestTeam,
+  is_warned: Bool = false,
+  kind: Str = date_picker,
+) -> ExportCall<()> {
+  Server.switching.take_back(team.id, kind_id_of(team.student, kind), 1, is_warned)
+}
+
+pub fn standing_of(team: TestTeam, kind: Str = date_picker) -> Standing {
+  teams = survey_of(team.student, kind).teams
   copy (teams.first_where(it => it.id == team.id) else panic("it doesn't take part")).standing
 }
