@@ -1,5 +1,4 @@
 import calls { Seen }
-import tasks
 import test_tabs { css }
 import server/scenarios { TestClient, anonymous, becomes_true, kill, start }
 import ./main { play }
@@ -10,6 +9,7 @@ import ./testing/common_list {
   entry_named, ids_of, kind_id_of, removing_entry, reword_as, rewording_entry,
 }
 import ./testing/library { needed_by, publish_as, publishing }
+import ./testing/races { race }
 import ./testing/screens { chips }
 import ./testing/test_teams { component_of, new_team, registering, updating }
 
@@ -201,8 +201,8 @@ test "when a need is stated and its ability or kind removed at once, exactly one
   play(() => {
     (kim, elk) = (keeper(), new_team("Elk"))
     removing = removing_entry(kim, each("Dark mode", "Date picker"))
-    racers = [(copy elk.student, elk.setting_need("Dark mode", true)), (kim, removing)]
-    replies = simulate(only: [], () => tasks.map_index(2, i => racers[i].0.post_call(racers[i].1)))
+    stating = elk.setting_need("Dark mode", true)
+    replies = race([elk.student.new_call(stating), kim.new_call(removing)])
     if replies[0].status() == 200 {
       expect replies[1].contains("is in use")
     } else {
@@ -216,18 +216,12 @@ test "when an ability is reworded as it's ticked, stated or published, exactly o
     (kim, elk) = (keeper(), new_team("Elk"))
     rewording = rewording_entry(kim, "Quick presets", named("Confetti"))
     details = Details { name: "Trip dates", abilities: ids_of(kim, ["Quick presets"]) }
-    (registering, needing, releasing) = (
-      registering(kim, elk.id, kind_id_of(kim), details),
-      elk.setting_need("Quick presets", true),
-      publishing(kim, ["Quick presets"]),
-    )
-    way = each(0..3)
-    replies = simulate(only: [], () => tasks.map_index(2, i => match (i, way) {
-      (0, _) => kim.post_call(rewording)
-      (_, 0) => elk.student.post_call(registering)
-      (_, 1) => elk.student.post_call(needing)
-      else => kim.post_call(releasing)
-    }))
+    presses = [
+      elk.student.new_call(registering(kim, elk.id, kind_id_of(kim), details)),
+      elk.student.new_call(elk.setting_need("Quick presets", true)),
+      kim.new_call(publishing(kim, ["Quick presets"])),
+    ]
+    replies = race([kim.new_call(rewording), presses[each(0..3)]])
 
     if replies[0].status() == 200 {
       expect replies[1].contains("It now reads “Confetti”")

@@ -1,5 +1,4 @@
 import calls { Seen }
-import tasks
 import test_tabs { BrowserTab, css }
 import server/scenarios { becomes_true }
 import ./main { play }
@@ -8,6 +7,7 @@ import ./state { Details, Profile }
 import ./teams
 import ./testing/accounts { id_of, joined, keeper, signed_in }
 import ./testing/library { publish_as }
+import ./testing/races { race }
 import ./testing/test_teams {
   bring_in, component_of, declaring, lead_of, leave_team, new_team, new_teammate, TestTeam,
   updating,
@@ -85,16 +85,13 @@ test "someone who is in a team can't ask to join another" {
 
 test "when two teammates remove each other at once, the lead is left" {
   play(() => {
-    simulate(only: [], () => {
-      wren = new_team("Wren")
-      pair = [new_teammate(wren, "ann"), copy wren.student]
-      ids = pair.map(id_of)
-      _ = tasks.map_index(
-        2,
-        i => pair[i].post_call(Server.membership.remove_teammate(wren.id, ids[1 - i])),
-      )
-      expect pair[0].send(Server.teams.get(wren.id)).roster.members.map(it => it.name) == ["wren"]
-    })
+    wren = new_team("Wren")
+    ann = new_teammate(wren, "ann")
+    _ = race([
+      ann.new_call(Server.membership.remove_teammate(wren.id, id_of(wren.student))),
+      wren.student.new_call(Server.membership.remove_teammate(wren.id, id_of(ann))),
+    ])
+    expect ann.send(Server.teams.get(wren.id)).roster.members.map(it => it.name) == ["wren"]
   })
 }
 
@@ -207,16 +204,12 @@ test "a stand-in's removal that races the lead's being enabled is saved whole or
     (wren, kim) = (new_team("Wren"), keeper())
     (lead_id, bo) = (id_of(wren.student), new_teammate(wren, "bo"))
     kim.send(Server.people.set_disabled(lead_id, true))
-    simulate(only: [], () => {
-      replies = tasks.map_index(2, i => if i == 0 {
-        bo.post_call(Server.membership.remove_teammate(wren.id, lead_id))
-      } else {
-        kim.post_call(Server.people.set_disabled(lead_id, false))
-      })
-
-      expect replies[0].status() == 200 or replies[0].contains("Ask wren.")
-      expect lead_of(TestTeam { id: wren.id, student: bo })
-        == if replies[0].status() == 200 { "bo" } else { "wren" }
-    })
+    replies = race([
+      bo.new_call(Server.membership.remove_teammate(wren.id, lead_id)),
+      kim.new_call(Server.people.set_disabled(lead_id, false)),
+    ])
+    expect replies[0].status() == 200 or replies[0].contains("Ask wren.")
+    expect lead_of(TestTeam { id: wren.id, student: bo })
+      == if replies[0].status() == 200 { "bo" } else { "wren" }
   })
 }

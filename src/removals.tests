@@ -1,4 +1,3 @@
-import tasks
 import test_tabs { BrowserTab, css }
 import server/scenarios { TestClient, becomes_true, kill, start, wait }
 import ./main { play }
@@ -7,6 +6,7 @@ import ./teams
 import ./testing/accounts { keeper }
 import ./testing/common_list { entry_named, ids_of, kind_id_of, removing_entry, reword_as }
 import ./testing/library { needed_by, publish_as, survey_of, teams_taking_part, versions_of }
+import ./testing/races { race }
 import ./testing/screens { chips, figures, kind_tab, needed_losses, own_verdict, suggested }
 import ./testing/test_teams {
   bringing_back, declaring, leave_team, new_team, new_teammate, registering, standing_of,
@@ -236,7 +236,7 @@ test "of presses at the same time one works, and a late one doesn't undo a later
     id = wren.build("Trip dates", ["Date ranges"])
     wren.remove(id)
     call = bringing_back(wren, "Trip dates")
-    replies = simulate(only: [], () => tasks.map_index(3, i => members[i].post_call(call)))
+    replies = race(members.map(it => it.new_call(call)))
     expect replies.map(it => it.status()).sorted() == [200, 404, 404]
     expect component_names(wren.student) == ["Trip dates"] and removed_names(wren).is_empty()
     wren.remove(id)
@@ -261,8 +261,8 @@ test "a team that has 100 components has to remove one before another comes back
     wren = new_team("Wren")
     wren.remove(wren.build("Trip dates", ["Date ranges"]))
     details = Details { name: "Volume", abilities: ids_of(wren.student, ["Steps"]) }
-    registering = registering(wren.student, wren.id, kind_id_of(wren.student, "Slider"), details)
-    ids = List.filled_by(100, _ => wren.student.send(registering))
+    another = registering(wren.student, wren.id, kind_id_of(wren.student, "Slider"), details)
+    ids = List.filled_by(100, _ => wren.student.send(another))
     call = bringing_back(wren, "Trip dates")
     expect wren.student.send(call) fails e
       and e.message == "A team can register up to 100 components. Remove one first."
@@ -313,9 +313,10 @@ test "when a component comes back and its ability is removed at once, exactly on
   play(() => {
     (wren, kim) = (new_team("Wren"), keeper())
     wren.remove(wren.build("Trip dates", ["Date ranges"]))
-    removing = removing_entry(kim, "Date ranges")
-    racers = [(copy wren.student, bringing_back(wren, "Trip dates")), (kim, removing)]
-    replies = simulate(only: [], () => tasks.map_index(2, i => racers[i].0.post_call(racers[i].1)))
+    replies = race([
+      wren.student.new_call(bringing_back(wren, "Trip dates")),
+      kim.new_call(removing_entry(kim, "Date ranges")),
+    ])
     if replies[0].status() == 200 {
       expect replies[1].contains("is in use")
     } else {

@@ -1,4 +1,3 @@
-import tasks
 import test_tabs { css }
 import server/scenarios { becomes_true, kill, start, wait }
 import ./components
@@ -9,6 +8,7 @@ import ./teams
 import ./testing/accounts { keeper, signed_in }
 import ./testing/common_list { entry_named, ids_of, kind_id_of }
 import ./testing/library { needed_by, publish_as, publishing, survey_of, teams_taking_part }
+import ./testing/races { race }
 import ./testing/screens {
   chips, figures, kind_tab, needed_losses, needs_rows, not_had, own_verdict, spare_losses,
 }
@@ -148,24 +148,21 @@ test "a team is told what a newer version takes from the one that it uses" with 
 
 test "a switch that races a new version is never recorded against the one that lacks a need" {
   play(() => {
-    simulate(only: [], () => {
-      (world, kim) = (studio(), keeper())
-      publish_as(kim, ["Date ranges"])
-      racers = [
-        (copy world.moth.student, declaring(world.moth)),
-        (copy kim, publishing(kim, ["Dark mode"])),
-      ]
-      replies = tasks.map_index(2, i => racers[i].0.post_call(racers[i].1))
-      has_switched = replies[0].status() == 200
-      if has_switched {
-        expect replies[1].text_at("code") == "changed_elsewhere"
-        publish_as(kim, ["Dark mode"])
-      }
+    (world, kim) = (studio(), keeper())
+    publish_as(kim, ["Date ranges"])
+    replies = race([
+      world.moth.student.new_call(declaring(world.moth)),
+      kim.new_call(publishing(kim, ["Dark mode"])),
+    ])
+    has_switched = replies[0].status() == 200
+    if has_switched {
+      expect replies[1].text_at("code") == "changed_elsewhere"
+      publish_as(kim, ["Dark mode"])
+    }
 
-      standing = standing_of(world.moth)
-      expect standing.verdict == if has_switched { :staying(1) } else { :blocked }
-      expect standing.switch?.number == if has_switched { some(1) } else { none }
-    })
+    standing = standing_of(world.moth)
+    expect standing.verdict == if has_switched { :staying(1) } else { :blocked }
+    expect standing.switch?.number == if has_switched { some(1) } else { none }
   })
 }
 
@@ -174,8 +171,7 @@ test "a removal that races a switch does only what its confirmation said" {
     wren = new_team("Wren")
     id = wren.build("Alarm", ["Date ranges"])
     publish_as(keeper(), ["Date ranges"])
-    racers = [declaring(wren), wren.removing(id)]
-    replies = simulate(only: [], () => tasks.map_index(2, i => wren.student.post_call(racers[i])))
+    replies = race([declaring(wren), wren.removing(id)].map(it => wren.student.new_call(it)))
     is_removed = replies[1].status() == 200
     expect is_removed or replies[1].text_at("code") == "changed_elsewhere"
     expect replies[0].status() == 200 and standing_of(wren).verdict is :switched
@@ -438,13 +434,12 @@ test "teammates who state and end needs at once lose none of each other's" {
     elk = new_team("Elk")
     elk.need("Typed entry")
     ann = new_teammate(elk, "ann")
-    racers = [
-      (copy elk.student, elk.setting_need("Dark mode", true)),
-      (copy ann, elk.setting_need("Dark mode", true)),
-      (copy ann, elk.setting_need("Typed entry", false)),
-      (copy elk.student, elk.setting_need("Time of day", true)),
-    ]
-    replies = simulate(only: [], () => tasks.map_index(4, i => racers[i].0.post_call(racers[i].1)))
+    replies = race([
+      elk.student.new_call(elk.setting_need("Dark mode", true)),
+      ann.new_call(elk.setting_need("Dark mode", true)),
+      ann.new_call(elk.setting_need("Typed entry", false)),
+      elk.student.new_call(elk.setting_need("Time of day", true)),
+    ])
     expect replies.all(reply => reply.status() == 200)
     expect ["Dark mode", "Typed entry", "Time of day"].map(it => needed_by(ann, it)) == [1, 0, 1]
   })

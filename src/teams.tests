@@ -1,10 +1,10 @@
 import calls { Edit, Seen }
-import tasks
 import test_tabs { css }
 import server/scenarios
 import ./main { play }
 import ./membership
 import ./testing/accounts { joined, keeper }
+import ./testing/races { race }
 import ./testing/test_teams { leave_team, new_team, TestTeam }
 
 with scenarios
@@ -30,13 +30,11 @@ test "a student starts a team, under a name of its own, and describes it" with t
 
 test "one student can't be in two teams, even by starting both at once" {
   play(() => {
-    simulate(only: [], () => {
-      ann = joined("ann")
-      profiles = [Profile { name: "Wren" }, Profile { name: "Otter" }]
-      replies = tasks.map_index(2, i => ann.post_call(Server.teams.start(profiles[i])))
-      expect replies.count(reply => reply.status() == 200) == 1
-      expect ann.send(Server.teams.list()).size == 1
-    })
+    ann = joined("ann")
+    profiles = [Profile { name: "Wren" }, Profile { name: "Otter" }]
+    replies = race(profiles.map(it => ann.new_call(Server.teams.start(it))))
+    expect replies.count(reply => reply.status() == 200) == 1
+    expect ann.send(Server.teams.list()).size == 1
   })
 }
 

@@ -1,11 +1,11 @@
 import calls { Edit }
-import tasks
 import test_tabs { css }
 import server/scenarios { becomes_true, kill, start, wait }
 import ./main { play }
 import ./testing/accounts { keeper, signed_in }
 import ./testing/common_list { kind_id_of, removing_entry }
 import ./testing/library { publish_as, publishing, versions_of }
+import ./testing/races { race }
 import ./testing/screens { chips, kind_tab }
 import ./testing/test_teams { declaring, new_team, studio }
 
@@ -121,23 +121,24 @@ test "an open form is stopped once by a stated need or a new switch" with test_t
 
 test "when two keepers publish at once, only one makes version 1" {
   play(() => {
-    simulate(only: [], () => {
-      keepers = [keeper(), signed_in("admin")]
-      calls = [publishing(keepers[0], ["Date ranges"]), publishing(keepers[1], ["Dark mode"])]
-      replies = tasks.map_index(2, i => keepers[i].post_call(calls[i]))
-      expect replies.count(reply => reply.status() == 200) == 1
-      expect versions_of(keepers[0]).size == 1
-    })
+    (kim, admin) = (keeper(), signed_in("admin"))
+    replies = race([
+      kim.new_call(publishing(kim, ["Date ranges"])),
+      admin.new_call(publishing(admin, ["Dark mode"])),
+    ])
+    expect replies.count(reply => reply.status() == 200) == 1
+    expect versions_of(kim).size == 1
   })
 }
 
 test "when an ability is published and removed at once, exactly one of those happens" {
   play(() => {
-    keepers = [keeper(), signed_in("admin")]
-    removing = removing_entry(keepers[1], "Dark mode")
-    calls = [publishing(keepers[0], ["Dark mode"]), removing]
-    replies = simulate(only: [], () => tasks.map_index(2, i => keepers[i].post_call(calls[i])))
-    if versions_of(keepers[0]).is_empty() {
+    (kim, admin) = (keeper(), signed_in("admin"))
+    replies = race([
+      kim.new_call(publishing(kim, ["Dark mode"])),
+      admin.new_call(removing_entry(admin, "Dark mode")),
+    ])
+    if versions_of(kim).is_empty() {
       expect replies[0].contains("isn't on the list") and replies[1].status() == 200
     } else {
       expect replies[0].status() == 200 and replies[1].contains("is in use")
