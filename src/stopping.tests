@@ -14,14 +14,12 @@ import ./testing/common_list { entry_named, ids_of, kind_id_of, reword_as }
 import ./testing/library { needed_by, publish_as, publishing, survey_of, versions_of }
 import ./testing/screens { chips, kind_tab, own_verdict }
 import ./testing/test_teams {
-  component_of, declaring, new_team, new_teammate, standing_of, studio, team_started_by, TestTeam,
-  updating,
+  component_of, declaring, new_team, new_teammate, standing_of, studio, TestTeam, updating,
 }
+import ./testing/ways { bo_opens, half_typed, keeps_typing, version_notes, Way }
 import ./versions
 
 with scenarios, test_tabs
-
-const notes = "Notes for the teams (optional)"
 
 // The tab's own calls work, but it only hears of others' changes once a scene has waited.
 fn fall_behind(tab: BrowserTab) {
@@ -53,7 +51,7 @@ test "a keeper who signs in again is stopped once if a version or a need is new"
     (world, kim) = (studio(), keeper())
     tab = kind_tab(invited("bo", :keeper))
     tab.click("Shape version 1")
-    tab.type(notes, "Ranges first.")
+    tab.type(version_notes, "Ranges first.")
     _ = end_session("bo", tab)
     meanwhile = each(Meanwhile.all)
     match meanwhile {
@@ -67,7 +65,8 @@ test "a keeper who signs in again is stopped once if a version or a need is new"
     if meanwhile is not :nothing {
       tab.click("Publish version {count + 1}")
       expect versions_of(kim).size == count
-      expect tab.has_text(css("form"), "have changed") and tab.value(notes) == "Ranges first."
+      expect tab.has_text(css("form"), "have changed")
+        and tab.value(version_notes) == "Ranges first."
     }
 
     tab.click("Publish version {count + 1}")
@@ -143,35 +142,20 @@ test "a team's own change after signing in again doesn't stop its switch" {
   })
 }
 
-// Every press that's stopped once. Bo gets to it from the first screen by `steps`, and may type in
-// a `field`. `asks` is any button that opens a confirmation, and `button` is how the label of the
-// last one begins.
-table Press        | steps: Str                                    | field: Str                       | asks: Str       | button: Str {
-  publish          | "Date picker > Shape version 2 > Time of day" | "Notes for the teams (optional)" | ""              | "Publish version"
-  switch           | "Date picker"                                 | ""                               | ""              | "We've switched"
-  start_using      | "Slider"                                      | ""                               | ""              | "Start using"
-  remove_component | "Components > Trip dates"                     | ""                               | "Remove"        | "Remove it"
-  leave            | "My team"                                     | ""                               | "Leave team"    | "Leave"
-  remove_entry     | "Abilities"                                   | ""                               | "Remove Dialog" | "Remove"
-  edit_component   | "Components > Trip dates > Edit"              | "Notes (optional)"               | ""              | "Save"
-  describe_team    | "My team > Edit details"                      | "What you're making"             | ""              | "Save"
-  reword           | "Abilities > Reword Stacking"                 | "What it means"                  | ""              | "Save"
-  amend            | "Date picker > Edit version 1's notes"        | "Notes for the teams (optional)" | ""              | "Save"
-}
-
-// Bo is a keeper who leads Wren. This returns another keeper, Wren with his teammate, and his tab.
-fn bo_opens(steps: Str, field: Str) -> (TestClient, TestTeam, BrowserTab) {
-  (kim, bo) = (keeper(), invited("bo", :keeper))
-  wren = team_started_by(bo, "Wren")
-  ann = TestTeam { id: wren.id, student: new_teammate(wren, "ann") }
-  _ = wren.build("Trip dates", ["Date ranges"])
-  publish_as(kim, ["Date ranges", "Dark mode"])
-  kim.send(publishing(kim, ["Steps"], "Slider"))
-
-  tab = bo.open_tab("/")
-  for step in steps.split_text(" > ") { tab.click(step) }
-  if field != "" { tab.type(field, "Half a thought") }
-  (kim, ann, tab)
+// Every press that's stopped once. Bo gets to it by its `way`, and may `tick` an ability there.
+// `asks` is any button that opens a confirmation, and `button` is how the label of the last one
+// begins.
+table Press        | way: Way        | tick: Str?    | asks: Str?      | button: Str {
+  publish          | :publish        | "Time of day" | none            | "Publish version"
+  switch           | :picker         | none          | none            | "We've switched"
+  start_using      | :slider         | none          | none            | "Start using"
+  remove_component | :component      | none          | "Remove"        | "Remove it"
+  leave            | :team           | none          | "Leave team"    | "Leave"
+  remove_entry     | :common_list    | none          | "Remove Dialog" | "Remove"
+  edit_component   | :edit_component | none          | none            | "Save"
+  describe_team    | :edit_team      | none          | none            | "Save"
+  reword           | :reword         | none          | none            | "Save"
+  amend            | :latest_notes   | none          | none            | "Save"
 }
 
 // Someone else changes what the press rests on, in a way that still allows it. `round` is 1 or 2.
@@ -192,15 +176,14 @@ fn change_under(press: Press, ann: TestTeam, kim: TestClient, round: Int) {
       saved = kim.send(Server.teams.get(ann.id)).profile
       _ = ann.student.send(Server.teams.describe(ann.id, Edit.of(saved, Profile { name })))
     }
-    :reword => reword_as(kim, ["Stacking", "Name 1"][round - 1], Wording {
+    :reword => reword_as(kim, ["Time of day", "Name 1"][round - 1], Wording {
       name,
-      description: "One dialog can open another.",
+      description: "Picks hours and minutes too.",
     })
     :amend => {
-      kind_id = kind_id_of(kim)
       saved = copy versions_of(kim)[0].announcement
       link = Link.of("https://example.com/{round}") else never
-      _ = kim.send(Server.versions.amend(kind_id, 1, Edit.of(saved, Announcement { link })))
+      _ = kim.send(Server.versions.amend(kind_id_of(kim), 2, Edit.of(saved, Announcement { link })))
     }
   }
 }
@@ -241,7 +224,7 @@ test "after signing in again, any press is stopped once if its grounds changed, 
   set_time_limit(5m)
   play(() => {
     (press, story) = (each(Press.all), each(Story.all))
-    (kim, ann, tab) = bo_opens(press.steps, press.field)
+    (kim, ann, tab) = bo_opens(press.way, press.tick)
     if story is :under_a_confirmation { ask(press, tab) }
     if story is :before_it_ends | :before_and_while_out {
       change_under(press, ann, kim, 1)
@@ -283,7 +266,7 @@ test "after signing in again, any press is stopped once if its grounds changed, 
     finish(press, tab)
     if story is not :no_change {
       expect register(kim) == before and tab.screen().contains("changed")
-      if press.field != "" { expect tab.value(press.field) == "Half a thought" }
+      expect keeps_typing(tab, press.way)
       ask(press, tab)
       finish(press, tab)
     }
@@ -293,7 +276,7 @@ test "after signing in again, any press is stopped once if its grounds changed, 
 }
 
 fn ask(press: Press, tab: BrowserTab) {
-  if press.asks != "" { tab.click(press.asks) }
+  if press.asks is some(button) { tab.click(button) }
 }
 
 fn finish(press: Press, tab: BrowserTab) {
@@ -324,13 +307,12 @@ test "a form is stopped once if an ability that it has ticked is reworded" {
   })
 }
 
-// Every press that ticks, states or publishes an ability, in the columns of `Press`. Each is for
-// Quick presets.
-table Choosing   | steps: Str                                       | field: Str                       | button: Str {
-  register       | "Register a component > Date picker > Quick presets" | "Name"                       | "Register"
-  edit_component | "Components > Trip dates > Edit > Quick presets" | "Notes (optional)"               | "Save"
-  publish        | "Date picker > Shape version 2 > Quick presets"  | "Notes for the teams (optional)" | "Publish version 2"
-  need           | "Date picker"                                    | ""                               | "We need it"
+// Every press that ticks, states or publishes an ability. Each is for Quick presets.
+table Choosing   | way: Way        | tick: Str?      | button: Str {
+  register       | :register       | "Quick presets" | "Register"
+  edit_component | :edit_component | "Quick presets" | "Save"
+  publish        | :publish        | "Quick presets" | "Publish version 3"
+  need           | :picker         | none            | "We need it"
 }
 
 type Rewording = name | description | put_back | another_ability
@@ -342,7 +324,7 @@ test "nobody ticks, states or publishes an ability in words that have changed si
   set_time_limit(5m)
   play(() => {
     (press, rewording, setting) = (each(Choosing.all), each(Rewording.all), each(Setting.all))
-    (kim, ann, tab) = bo_opens(press.steps, press.field)
+    (kim, ann, tab) = bo_opens(press.way, press.tick)
     is_behind = setting is :behind | :behind_with_other_change
     if is_behind { fall_behind(tab) }
     if setting is :signed_out { _ = end_session("bo", tab) }
@@ -379,10 +361,8 @@ test "nobody ticks, states or publishes an ability in words that have changed si
     if is_reworded or has_other_change {
       expect register(kim) == before
       expect tab.screen().contains("“{wording.name}” ({wording.description})") == is_reworded
-      if press.field != "" {
-        expect tab.value(press.field) == "Half a thought" and tab.is_checked(wording.name)
-      }
-
+      expect keeps_typing(tab, press.way)
+      if press.tick is not none { expect tab.is_checked(wording.name) }
       choose(press, tab, wording.name)
     }
 
@@ -397,7 +377,7 @@ fn choose(press: Choosing, tab: BrowserTab, name: Str) {
 
 test "a stop names each reworded ability that's ticked, and one that's ticked later stops it again" {
   play(() => {
-    (kim, _, tab) = bo_opens("Register a component > Date picker > Quick presets", "Name")
+    (kim, _, tab) = bo_opens(:register, tick: "Quick presets")
     picker = Place.one_kind(kind_id_of(kim))
     kim.send(Server.catalog.add(picker, Wording { name: "Week numbers" }))
     expect becomes_true(15s, () => tab.is_visible("Week numbers"))
@@ -422,7 +402,7 @@ test "a stop names each reworded ability that's ticked, and one that's ticked la
 
 test "among its losses too, a team is stopped from needing what's reworded, but not from doing without" {
   play(() => {
-    (kim, ann, tab) = bo_opens("Date picker", "")
+    (kim, ann, tab) = bo_opens(:picker)
     reword_as(kim, "Quick presets", Wording { name: "Confetti" })
     reword_as(kim, "Typed entry", Wording { name: "Streamers" })
     _ = ann.build("Party", ["Streamers"], spare: ["Confetti"])
@@ -438,7 +418,7 @@ test "among its losses too, a team is stopped from needing what's reworded, but 
 
 test "a teammate's tick of a reworded ability doesn't stop someone's note a second time" {
   play(() => {
-    (kim, ann, tab) = bo_opens("Components > Trip dates > Edit", "Notes (optional)")
+    (kim, ann, tab) = bo_opens(:edit_component)
     is_behind = each(false, true)
     if is_behind { fall_behind(tab) }
     reword_as(kim, "Quick presets", Wording { name: "Confetti" })
@@ -448,7 +428,6 @@ test "a teammate's tick of a reworded ability doesn't stop someone's note a seco
     _ = ann.student.send(updating(kim, id, saved, ticked))
     if not is_behind { wait(3s) }
     for _ in 0..2 { tab.click("Save") }
-    expect tab.is_visible("Half a thought")
-      and tab.texts(chips("Needed")) == ["Date ranges", "Confetti"]
+    expect tab.is_visible(half_typed) and tab.texts(chips("Needed")) == ["Date ranges", "Confetti"]
   })
 }
