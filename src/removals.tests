@@ -7,7 +7,9 @@ import ./testing/accounts { keeper }
 import ./testing/common_list { entry_named, ids_of, kind_id_of, removing_entry, reword_as }
 import ./testing/library { needed_by, publish_as, survey_of, teams_taking_part, versions_of }
 import ./testing/races { race }
-import ./testing/screens { chips, figures, kind_tab, needed_losses, own_verdict, suggested }
+import ./testing/screens {
+  chips, figures, kind_tab, needed_losses, needs_rows, own_verdict, suggested,
+}
 import ./testing/test_teams {
   bringing_back, declaring, leave_team, new_team, new_teammate, registering, standing_of,
   taking_back, TestTeam,
@@ -75,6 +77,69 @@ test "a team that has only removed components is deleted when its last member le
     kim.send(Server.teams.set_archived(elk.id, each(false, true)))
     leave_team(elk.student, elk.id)
     expect kim.send(Server.teams.list()).is_empty()
+  })
+}
+
+// ## What becomes of its needs
+
+test "a removed component's needs are kept only by a team that uses a version" with test_tabs {
+  play(() => {
+    (wren, otter) = (new_team("Wren"), new_team("Otter"))
+    wrens = wren.build("Trip dates", ["Date ranges"], spare: ["Typed entry"])
+    otters = otter.build("Booking", ["Date ranges"])
+    publish_as(keeper(), ["Date ranges", "Dark mode"])
+    wren.student.send(declaring(wren))
+
+    tab = wren.student.open_tab("/components/{wrens}")
+    tab.click("Remove")
+    expect tab.has_text(css("dialog"), "will become your stated needs")
+    tab.click("Remove it")
+    tab.click("Date picker")
+    expect own_verdict(tab) == "Switched" and tab.count(css(".losses")) == 0
+    expect needs_rows(tab) == ["Date ranges v1 2 teams Stated Needed"]
+    tab.click("Stop using version 1")
+    tab.click("Stop using it")
+    expect own_verdict(tab) == "Ready to switch" and needed_by(wren.student, "Date ranges") == 2
+
+    other = otter.student.open_tab("/components/{otters}")
+    other.click("Remove")
+    expect other.has_text(css("dialog"), "What it needs will stop counting")
+    other.click("Remove it")
+    expect needed_by(wren.student, "Date ranges") == 1
+      and teams_taking_part(wren.student) == ["Wren"]
+  })
+}
+
+test "a removal is stopped once if the team has stopped using its version since it was asked"
+    with test_tabs {
+  play(() => {
+    wren = new_team("Wren")
+    id = wren.build("Trip dates", ["Date ranges"])
+    publish_as(keeper(), ["Date ranges"])
+    wren.student.send(declaring(wren))
+    tab = wren.student.open_tab("/components/{id}")
+    tab.click("Remove")
+    wren.student.send(taking_back(wren))
+    wait(each(0s, 15s))
+    tab.click("Remove it")
+    expect needed_by(wren.student, "Date ranges") == 1
+    tab.click("Remove")
+    expect tab.has_text(css("dialog"), "What it needs will stop counting")
+    tab.click("Remove it")
+    expect needed_by(wren.student, "Date ranges") == 0
+  })
+}
+
+test "a removal that races a switch does only what its confirmation said" {
+  play(() => {
+    wren = new_team("Wren")
+    id = wren.build("Alarm", ["Date ranges"])
+    publish_as(keeper(), ["Date ranges"])
+    replies = race([declaring(wren), wren.removing(id)].map(it => wren.student.new_call(it)))
+    is_removed = replies[1].status() == 200
+    expect is_removed or replies[1].text_at("code") == "changed_elsewhere"
+    expect replies[0].status() == 200 and standing_of(wren).verdict is :switched
+    expect needed_by(wren.student, "Date ranges") == if is_removed { 0 } else { 1 }
   })
 }
 

@@ -1,21 +1,16 @@
+// Declaring a switch, and taking it back. The tests of `set_need` are in stated_needs.tests.
 import test_tabs { css }
 import server/scenarios { becomes_true, kill, start, wait }
-import ./components
 import ./main { play }
 import ./overview
-import ./state { Details }
 import ./teams
 import ./testing/accounts { keeper, signed_in }
-import ./testing/common_list { entry_named, ids_of, kind_id_of }
 import ./testing/library { needed_by, publish_as, publishing, survey_of, teams_taking_part }
 import ./testing/races { race }
 import ./testing/screens {
   chips, figures, kind_tab, needed_losses, needs_rows, not_had, own_verdict, spare_losses,
 }
-import ./testing/test_teams {
-  component_of, declaring, leave_team, new_team, new_teammate, standing_of, studio, taking_back,
-  TestTeam, updating,
-}
+import ./testing/test_teams { declaring, new_team, standing_of, studio, taking_back }
 
 with scenarios
 
@@ -41,15 +36,6 @@ test "a team does without what's missing, switches, and goes back" with test_tab
     tab.click("Go back to our own")
     tab.click("Go back")
     expect standing_of(world.wren).switch is none
-  })
-}
-
-test "doing without an ability in one kind leaves the team's other kinds alone" {
-  play(() => {
-    world = studio()
-    world.moth.do_without("Dark mode")
-    expect standing_of(world.moth, "Dialog").fit.lost.size == 1
-    expect world.moth.need("Sorting") fails e and e.kind is :invalid
   })
 }
 
@@ -100,6 +86,70 @@ test "a team doesn't agree to a version or a loss that it hasn't seen" {
   })
 }
 
+test "a switch lasts through a lost reply and a restart, and outlasts the last component"
+    with test_tabs {
+  play(() => {
+    world = studio()
+    publish_as(keeper(), ["Date ranges"])
+    tab = kind_tab(world.moth.student)
+    tab.set_network(:lost_reply(1))
+    tab.click("We've switched to version 1")
+    wait(45s)
+    expect own_verdict(tab) == "Switched"
+    tab.close()
+    kill()
+    start([])
+
+    ann = copy world.moth.student
+    _ = world.moth.build("Timer", ["Date ranges"])
+    for component in survey_of(ann).teams[0].components {
+      expect standing_of(world.moth).verdict is :switched
+      world.moth.remove(component.id)
+    }
+
+    expect standing_of(world.moth).verdict is :switched and needed_by(ann, "Date ranges") == 3
+  })
+}
+
+test "a team that has built nothing starts using a version, and stops" with test_tabs {
+  play(() => {
+    (elk, kim) = (new_team("Elk"), keeper())
+    publish_as(kim, ["Date ranges", "Dark mode"])
+    (tab, desk) = (kind_tab(elk.student), kim.open_tab("/"))
+    expect teams_taking_part(kim).is_empty() and own_verdict(tab) == ""
+    expect desk.is_visible("0 switched · 0 ready · 0 staying · 0 missing needs")
+
+    tab.click("Start using version 1")
+    expect own_verdict(tab) == "Switched" and needs_rows(tab).is_empty()
+    expect tab.texts(css(".needs th")) == ["Ability", "Needed by", "Elk (you)"]
+    expect tab.texts(css(".standings tbody tr"))
+      == ["Elk Nothing Version 1 Switched Nothing Nothing Nothing"]
+    expect tab.is_visible("0 homemade components from 0 teams")
+    expect becomes_true(15s, () => figures(desk) == ["1", "0", "1", "1"])
+    desk.visit("/teams/{elk.id}")
+    expect desk.texts(css(".holding")) == ["Date picker No component of its own Switched"]
+
+    tab.click("Stop using version 1")
+    expect not tab.has_text(css("dialog"), "no way back")
+    tab.click("Stop using it")
+    expect teams_taking_part(kim).is_empty() and tab.is_visible("Start using version 1")
+    expect kim.send(Server.overview.of_team(elk.id)).is_empty()
+
+    tab.click("Time of day: We need it")
+    expect own_verdict(tab) == "Missing needs" and not_had(tab) == ["Time of day"]
+    expect tab.is_visible("You'd lose nothing.") and not tab.is_visible("Start using version 1")
+    expect tab.texts(css(".standings tbody tr"))
+      == ["Elk Nothing Nothing Missing needs Nothing Time of day Nothing"]
+    expect elk.student.send(declaring(elk)) fails e
+      and e.message == "Version 1 is missing something that your team needs."
+    expect elk.student.send(declaring(elk, "Slider")) fails e
+      and e.message == "There's no shared version to switch to yet."
+    expect kind_tab(elk.student, "Slider").count(css(".standing")) == 0
+  })
+}
+
+// ## When a newer version is published
+
 test "a new version doesn't move a team, and shows what an update would cost" with test_tabs {
   play(() => {
     (world, kim) = (studio(), keeper())
@@ -143,182 +193,6 @@ test "a team is told what a newer version takes from the one that it uses" with 
     tab.click("Switch")
     expect tab.count(css(".losses")) == 0 and tab.count(chips("You gain")) == 0
     expect tab.texts(chips("You keep")) == ["Date ranges", "Dark mode"]
-  })
-}
-
-test "a switch that races a new version is never recorded against the one that lacks a need" {
-  play(() => {
-    (world, kim) = (studio(), keeper())
-    publish_as(kim, ["Date ranges"])
-    replies = race([
-      world.moth.student.new_call(declaring(world.moth)),
-      kim.new_call(publishing(kim, ["Dark mode"])),
-    ])
-    has_switched = replies[0].status() == 200
-    if has_switched {
-      expect replies[1].text_at("code") == "changed_elsewhere"
-      publish_as(kim, ["Dark mode"])
-    }
-
-    standing = standing_of(world.moth)
-    expect standing.verdict == if has_switched { :staying(1) } else { :blocked }
-    expect standing.switch?.number == if has_switched { some(1) } else { none }
-  })
-}
-
-test "a removal that races a switch does only what its confirmation said" {
-  play(() => {
-    wren = new_team("Wren")
-    id = wren.build("Alarm", ["Date ranges"])
-    publish_as(keeper(), ["Date ranges"])
-    replies = race([declaring(wren), wren.removing(id)].map(it => wren.student.new_call(it)))
-    is_removed = replies[1].status() == 200
-    expect is_removed or replies[1].text_at("code") == "changed_elsewhere"
-    expect replies[0].status() == 200 and standing_of(wren).verdict is :switched
-    expect needed_by(wren.student, "Date ranges") == if is_removed { 0 } else { 1 }
-  })
-}
-
-test "a switch lasts through a lost reply and a restart, and outlasts the last component"
-    with test_tabs {
-  play(() => {
-    world = studio()
-    publish_as(keeper(), ["Date ranges"])
-    tab = kind_tab(world.moth.student)
-    tab.set_network(:lost_reply(1))
-    tab.click("We've switched to version 1")
-    wait(45s)
-    expect own_verdict(tab) == "Switched"
-    tab.close()
-    kill()
-    start([])
-
-    ann = copy world.moth.student
-    _ = world.moth.build("Timer", ["Date ranges"])
-    for component in survey_of(ann).teams[0].components {
-      expect standing_of(world.moth).verdict is :switched
-      world.moth.remove(component.id)
-    }
-
-    expect standing_of(world.moth).verdict is :switched and needed_by(ann, "Date ranges") == 3
-  })
-}
-
-// ## Stated needs
-
-test "a stated need counts once, and lasts until the team does without it on the kind's screen"
-    with test_tabs {
-  play(() => {
-    for team in [new_team("Wren"), new_team("Otter")] {
-      _ = team.build("Trip dates", ["Date ranges"])
-    }
-
-    moth = new_team("Moth")
-    tab = kind_tab(moth.student)
-    address = tab.address()
-    expect tab.count(css(".own-needs li")) == 10 and not tab.is_visible("Sorting: We need it")
-    tab.click("Date ranges: We need it")
-    expect tab.texts(css(".needs th"))[2..] == ["Moth (you)", "Otter", "Wren"]
-    expect needs_rows(tab) == ["Date ranges 3 teams Stated Needed Needed"]
-    expect tab.texts(css(".needs .suggested")) == ["Date ranges"]
-    expect tab.is_visible("2 homemade components from 2 teams")
-    expect tab.texts(css(".standings tbody tr"))[0] == "Moth Nothing"
-    tab.click("Library")
-    expect tab.texts(css(".kind-card"))[0]
-      == "Date picker 2 built by 2 teams Suggested for version 1 Date ranges Your team No version yet"
-
-    id = moth.build("Term dates", ["Date ranges"])
-    tab.visit(address)
-    expect needs_rows(tab) == ["Date ranges 3 teams Needed Needed Needed"]
-    tab.visit("/components/{id}/edit")
-    tab.click("Can do without Date ranges")
-    tab.click("Save")
-    tab.visit(address)
-    expect needs_rows(tab) == ["Date ranges 3 teams Stated Needed Needed"]
-
-    tab.click("Date ranges: We can do without it")
-    expect needs_rows(tab) == ["Date ranges 2 teams Spare Needed Needed"]
-    expect tab.count(css(".needs .suggested")) == 0
-
-    // Now that a component has it, the button marks that as well.
-    tab.click("Date ranges: We need it")
-    expect needs_rows(tab) == ["Date ranges 3 teams Needed Needed Needed"]
-    found = survey_of(moth.student)
-    expect found.stakes.flat_map(it => it.stated) == ids_of(moth.student, ["Date ranges"])
-  })
-}
-
-test "a need that's pressed for outlasts the component that has the ability, and its mark"
-    with test_tabs {
-  play(() => {
-    wren = new_team("Wren")
-    _ = wren.build("Alarm", ["Date ranges"])
-    id = wren.build("Trip dates", ["Date ranges"], spare: ["Blocked dates"])
-    publish_as(keeper(), ["Date ranges"])
-    tab = kind_tab(wren.student)
-    address = tab.address()
-    tab.click(each("We need Blocked dates", "Blocked dates: We need it"))
-    expect needs_rows(tab)[1] == "Blocked dates 1 team Needed"
-
-    if each(true, false) {
-      wren.remove(id)
-      expect becomes_true(15s, () => not_had(tab) == ["Blocked dates"])
-    } else {
-      tab.visit("/components/{id}/edit")
-      tab.click("Can do without Blocked dates")
-      tab.click("Save")
-    }
-
-    tab.visit(address)
-    expect own_verdict(tab) == "Missing needs"
-    expect needs_rows(tab)[1] == "Blocked dates 1 team Stated"
-    tab.click("We can do without Blocked dates")
-    expect own_verdict(tab) == "Ready to switch" and needed_by(wren.student, "Blocked dates") == 0
-  })
-}
-
-// What a team can do about Dark mode, in its first component or in the kind as a whole.
-type Step = need | do_without | register(is_spare: Bool) | mark | untick | remove | switch | stop
-
-fn take_step(team: TestTeam, step: Step) {
-  client = copy team.student
-  built = client.send(Server.components.list()).first()?.id
-  match step {
-    :need => team.need("Dark mode")
-    :do_without => team.do_without("Dark mode")
-    :register(true) => _ = team.build("Alarm", ["Date ranges"], spare: ["Dark mode"])
-    :register(false) => _ = team.build("Alarm", ["Date ranges", "Dark mode"])
-    :mark | :untick => {
-      id = built else return
-      saved = component_of(client, id).details
-      edited = if step is :mark {
-        Details { ..saved, spare: saved.abilities }
-      } else {
-        Details { ..saved, abilities: ids_of(client, ["Date ranges"]) }
-      }
-
-      _ = client.send(updating(client, id, saved, edited))
-    }
-    :remove => team.remove(built else return)
-    :switch => client.send(declaring(team))
-    :stop => client.send(taking_back(team))
-  }
-}
-
-test "whatever a team does next, it needs what it pressed for until it does without that" (
-  before: [Step; 3],
-  after: [Step; 4],
-) {
-  play(() => {
-    wren = new_team("Wren")
-    publish_as(keeper(), ["Date ranges", "Dark mode"])
-    var is_promised = false
-    for step in before.list() + [Step.need] + after.list() {
-      take_step(wren, step)
-      if step is :need | :do_without { is_promised = step is :need }
-      if is_promised { expect needed_by(wren.student, "Dark mode") == 1 }
-      if step is :do_without { expect needed_by(wren.student, "Dark mode") == 0 }
-    }
   })
 }
 
@@ -372,130 +246,6 @@ test "a team that relies on what it gained stays on its version, until it can do
     tab.click("Switch")
     expect own_verdict(tab) == "Switched" and tab.count(css(".losses")) == 0
     expect tab.count(chips("You gain")) == 0
-  })
-}
-
-test "only an active team's members are offered its needs to change" with test_tabs {
-  play(() => {
-    (elk, kim) = (new_team("Elk"), keeper())
-    elk.need("Dark mode")
-    expect kind_tab(kim).count(css(".own-needs")) == 0
-    expect kim.open_tab("/").texts(css(".kind-card"))[0]
-      == "Date picker None registered yet Dark mode 1 team"
-    kim.send(Server.teams.set_archived(elk.id, true))
-    expect kind_tab(elk.student).count(css(".own-needs, .standing")) == 0
-    expect kim.open_tab("/teams/{elk.id}").texts(css(".holding"))
-      == ["Date picker No component of its own No version yet"]
-  })
-}
-
-test "any member of an active team states a need and ends it, and nobody else does" {
-  play(() => {
-    (elk, kim) = (new_team("Elk"), keeper())
-    ann = new_teammate(elk, "ann")
-    (stating, ending) =
-      (elk.setting_need("Dark mode", true), elk.setting_need("Time of day", false))
-    ann.send(elk.setting_need("Time of day", true))
-    for outsider in [new_team("Wren").student, copy kim] {
-      for call in [copy stating, copy ending] {
-        expect outsider.send(call) fails e and e.kind is :forbidden
-      }
-    }
-
-    kim.send(Server.teams.set_archived(elk.id, true))
-    for member in [copy ann, copy elk.student] {
-      for call in [copy stating, copy ending] {
-        expect member.send(call) fails e and e.message.contains("archived")
-      }
-    }
-
-    kim.send(Server.teams.set_archived(elk.id, false))
-    expect needed_by(kim, "Time of day") == 1 and needed_by(kim, "Dark mode") == 0
-    ann.send(ending)
-    expect teams_taking_part(kim).is_empty()
-  })
-}
-
-test "a need is stated only for a kind and an ability that go together" {
-  play(() => {
-    elk = new_team("Elk")
-    (picker, dark) = (kind_id_of(elk.student), entry_named(elk.student, "Dark mode").id)
-    expect elk.need(each("Sorting", "Slider")) fails e
-      and e.message == "That ability isn't on the list for this kind of component."
-    expect elk.student.send(Server.switching.set_need(elk.id, picker, "nonsense", true, [])) fails e
-      and e.kind is :invalid
-    expect elk.student.send(Server.switching.set_need(elk.id, "nonsense", dark, true, [])) fails e
-      and e.kind is :not_found
-  })
-}
-
-test "teammates who state and end needs at once lose none of each other's" {
-  play(() => {
-    elk = new_team("Elk")
-    elk.need("Typed entry")
-    ann = new_teammate(elk, "ann")
-    replies = race([
-      elk.student.new_call(elk.setting_need("Dark mode", true)),
-      ann.new_call(elk.setting_need("Dark mode", true)),
-      ann.new_call(elk.setting_need("Typed entry", false)),
-      elk.student.new_call(elk.setting_need("Time of day", true)),
-    ])
-    expect replies.all(reply => reply.status() == 200)
-    expect ["Dark mode", "Typed entry", "Time of day"].map(it => needed_by(ann, it)) == [1, 0, 1]
-  })
-}
-
-test "a stated need stops a publishing once, and keeps a team that everyone has left" {
-  play(() => {
-    (elk, kim) = (new_team("Elk"), keeper())
-    publish_as(kim, ["Date ranges", "Dark mode"])
-    stale = publishing(kim, ["Date ranges"])
-    elk.need("Time of day")
-    expect kim.send(stale) fails e and e.code == "changed_elsewhere"
-    publish_as(kim, ["Date ranges"])
-
-    leave_team(elk.student, elk.id)
-    expect kim.send(Server.teams.get(elk.id)).roster.is_archived
-    expect needed_by(kim, "Time of day") == 0 and teams_taking_part(kim).is_empty()
-  })
-}
-
-// ## A switch with no component
-
-test "a team that has built nothing starts using a version, and stops" with test_tabs {
-  play(() => {
-    (elk, kim) = (new_team("Elk"), keeper())
-    publish_as(kim, ["Date ranges", "Dark mode"])
-    (tab, desk) = (kind_tab(elk.student), kim.open_tab("/"))
-    expect teams_taking_part(kim).is_empty() and own_verdict(tab) == ""
-    expect desk.is_visible("0 switched · 0 ready · 0 staying · 0 missing needs")
-
-    tab.click("Start using version 1")
-    expect own_verdict(tab) == "Switched" and needs_rows(tab).is_empty()
-    expect tab.texts(css(".needs th")) == ["Ability", "Needed by", "Elk (you)"]
-    expect tab.texts(css(".standings tbody tr"))
-      == ["Elk Nothing Version 1 Switched Nothing Nothing Nothing"]
-    expect tab.is_visible("0 homemade components from 0 teams")
-    expect becomes_true(15s, () => figures(desk) == ["1", "0", "1", "1"])
-    desk.visit("/teams/{elk.id}")
-    expect desk.texts(css(".holding")) == ["Date picker No component of its own Switched"]
-
-    tab.click("Stop using version 1")
-    expect not tab.has_text(css("dialog"), "no way back")
-    tab.click("Stop using it")
-    expect teams_taking_part(kim).is_empty() and tab.is_visible("Start using version 1")
-    expect kim.send(Server.overview.of_team(elk.id)).is_empty()
-
-    tab.click("Time of day: We need it")
-    expect own_verdict(tab) == "Missing needs" and not_had(tab) == ["Time of day"]
-    expect tab.is_visible("You'd lose nothing.") and not tab.is_visible("Start using version 1")
-    expect tab.texts(css(".standings tbody tr"))
-      == ["Elk Nothing Nothing Missing needs Nothing Time of day Nothing"]
-    expect elk.student.send(declaring(elk)) fails e
-      and e.message == "Version 1 is missing something that your team needs."
-    expect elk.student.send(declaring(elk, "Slider")) fails e
-      and e.message == "There's no shared version to switch to yet."
-    expect kind_tab(elk.student, "Slider").count(css(".standing")) == 0
   })
 }
 
@@ -587,65 +337,22 @@ test "a team stops using an older version only once it has been warned" with tes
   })
 }
 
-test "a switch alone stops a publishing once, and keeps a team that everyone has left" {
+test "a switch that races a new version is never recorded against the one that lacks a need" {
   play(() => {
-    (elk, kim) = (new_team("Elk"), keeper())
-    publish_as(kim, ["Date ranges", "Dark mode"])
-    stale = publishing(kim, ["Date ranges"])
-    elk.student.send(declaring(elk))
-    expect kim.send(stale) fails e and e.code == "changed_elsewhere"
+    (world, kim) = (studio(), keeper())
     publish_as(kim, ["Date ranges"])
+    replies = race([
+      world.moth.student.new_call(declaring(world.moth)),
+      kim.new_call(publishing(kim, ["Dark mode"])),
+    ])
+    has_switched = replies[0].status() == 200
+    if has_switched {
+      expect replies[1].text_at("code") == "changed_elsewhere"
+      publish_as(kim, ["Dark mode"])
+    }
 
-    leave_team(elk.student, elk.id)
-    expect kim.send(Server.teams.get(elk.id)).roster.is_archived
-    expect kim.send(Server.overview.get()).switch_count == 0 and teams_taking_part(kim).is_empty()
-  })
-}
-
-test "a removed component's needs are kept only by a team that uses a version" with test_tabs {
-  play(() => {
-    (wren, otter) = (new_team("Wren"), new_team("Otter"))
-    wrens = wren.build("Trip dates", ["Date ranges"], spare: ["Typed entry"])
-    otters = otter.build("Booking", ["Date ranges"])
-    publish_as(keeper(), ["Date ranges", "Dark mode"])
-    wren.student.send(declaring(wren))
-
-    tab = wren.student.open_tab("/components/{wrens}")
-    tab.click("Remove")
-    expect tab.has_text(css("dialog"), "will become your stated needs")
-    tab.click("Remove it")
-    tab.click("Date picker")
-    expect own_verdict(tab) == "Switched" and tab.count(css(".losses")) == 0
-    expect needs_rows(tab) == ["Date ranges v1 2 teams Stated Needed"]
-    tab.click("Stop using version 1")
-    tab.click("Stop using it")
-    expect own_verdict(tab) == "Ready to switch" and needed_by(wren.student, "Date ranges") == 2
-
-    other = otter.student.open_tab("/components/{otters}")
-    other.click("Remove")
-    expect other.has_text(css("dialog"), "What it needs will stop counting")
-    other.click("Remove it")
-    expect needed_by(wren.student, "Date ranges") == 1
-      and teams_taking_part(wren.student) == ["Wren"]
-  })
-}
-
-test "a removal is stopped once if the team has stopped using its version since it was asked"
-    with test_tabs {
-  play(() => {
-    wren = new_team("Wren")
-    id = wren.build("Trip dates", ["Date ranges"])
-    publish_as(keeper(), ["Date ranges"])
-    wren.student.send(declaring(wren))
-    tab = wren.student.open_tab("/components/{id}")
-    tab.click("Remove")
-    wren.student.send(taking_back(wren))
-    wait(each(0s, 15s))
-    tab.click("Remove it")
-    expect needed_by(wren.student, "Date ranges") == 1
-    tab.click("Remove")
-    expect tab.has_text(css("dialog"), "What it needs will stop counting")
-    tab.click("Remove it")
-    expect needed_by(wren.student, "Date ranges") == 0
+    standing = standing_of(world.moth)
+    expect standing.verdict == if has_switched { :staying(1) } else { :blocked }
+    expect standing.switch?.number == if has_switched { some(1) } else { none }
   })
 }

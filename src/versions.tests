@@ -2,12 +2,14 @@ import calls { Edit }
 import test_tabs { css }
 import server/scenarios { becomes_true, kill, start, wait }
 import ./main { play }
+import ./overview
+import ./teams
 import ./testing/accounts { keeper, signed_in }
 import ./testing/common_list { kind_id_of, removing_entry }
-import ./testing/library { publish_as, publishing, versions_of }
+import ./testing/library { needed_by, publish_as, publishing, teams_taking_part, versions_of }
 import ./testing/races { race }
 import ./testing/screens { chips, kind_tab }
-import ./testing/test_teams { declaring, new_team, studio }
+import ./testing/test_teams { declaring, leave_team, new_team, studio }
 
 with scenarios
 
@@ -101,6 +103,36 @@ test "a keeper doesn't publish on switches that have changed since they looked" 
     stale = publishing(kim, ["Dark mode"])
     world.moth.student.send(declaring(world.moth))
     expect kim.send(stale) fails e and e.code == "changed_elsewhere"
+  })
+}
+
+test "a stated need stops a publishing once, and keeps a team that everyone has left" {
+  play(() => {
+    (elk, kim) = (new_team("Elk"), keeper())
+    publish_as(kim, ["Date ranges", "Dark mode"])
+    stale = publishing(kim, ["Date ranges"])
+    elk.need("Time of day")
+    expect kim.send(stale) fails e and e.code == "changed_elsewhere"
+    publish_as(kim, ["Date ranges"])
+
+    leave_team(elk.student, elk.id)
+    expect kim.send(Server.teams.get(elk.id)).roster.is_archived
+    expect needed_by(kim, "Time of day") == 0 and teams_taking_part(kim).is_empty()
+  })
+}
+
+test "a switch alone stops a publishing once, and keeps a team that everyone has left" {
+  play(() => {
+    (elk, kim) = (new_team("Elk"), keeper())
+    publish_as(kim, ["Date ranges", "Dark mode"])
+    stale = publishing(kim, ["Date ranges"])
+    elk.student.send(declaring(elk))
+    expect kim.send(stale) fails e and e.code == "changed_elsewhere"
+    publish_as(kim, ["Date ranges"])
+
+    leave_team(elk.student, elk.id)
+    expect kim.send(Server.teams.get(elk.id)).roster.is_archived
+    expect kim.send(Server.overview.get()).switch_count == 0 and teams_taking_part(kim).is_empty()
   })
 }
 
