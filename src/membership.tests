@@ -35,6 +35,21 @@ test "a student asks to join, is let in, and is later removed" with test_tabs {
   })
 }
 
+test "someone who has asked to join is led to that team, and withdraws there" with test_tabs {
+  play(() => {
+    (wren, ann) = (new_team("Wren"), joined("ann"))
+    ann.send(Server.membership.ask(wren.id))
+    tab = ann.open_tab("/")
+    expect tab.is_visible("You've asked to join a team. Someone in it has to let you in.")
+    tab.click("See that team")
+    expect tab.address() == "/teams/{wren.id}"
+    tab.click("Withdraw")
+    expect wren.student.send(Server.membership.applicants(wren.id)).is_empty()
+    tab.click("Library")
+    expect tab.is_visible("Find your team")
+  })
+}
+
 test "nobody gets in by themselves, through a keeper, or without asking" {
   play(() => {
     (wren, ann) = (new_team("Wren"), joined("ann"))

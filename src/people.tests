@@ -1,8 +1,8 @@
-import test_tabs
+import test_tabs { css }
 import server/scenarios { anonymous, checkpoint }
 import ./main { play }
 import ./reset
-import ./testing/accounts { id_of, invited, mailed_code, signed_in }
+import ./testing/accounts { id_of, invited, joined, keeper, mailed_code, signed_in }
 
 test "an admin invites someone as a keeper, demotes them, and disables them"
     with scenarios, test_tabs {
@@ -22,6 +22,19 @@ test "an admin invites someone as a keeper, demotes them, and disables them"
     expect ann.send(Server.people.list()) fails e and e.kind is :forbidden
     office.click("Disable ann@example.com")
     expect ann.send(Server.people.list()) fails e and e.kind is :signed_out
+  })
+}
+
+test "a keeper deletes an invitation, which frees its address" with scenarios, test_tabs {
+  play(() => {
+    office = keeper().open_tab("/people")
+    office.type("Their name", "Gus")
+    office.type("Their email", "gus@example.com")
+    office.click("Invite")
+    expect office.is_visible("gus@example.com · student, invited")
+    office.click("Delete gus@example.com")
+    expect not office.has_text(css(".members"), "Gus") and office.count(css(".members li")) == 2
+    expect joined("gus").send(Server.account.me()).name == "gus"
   })
 }
 

@@ -4,7 +4,7 @@ import server/scenarios { becomes_true }
 import ./main { play }
 import ./state { Name }
 import ./testing/accounts { joined, keeper }
-import ./testing/common_list { entry_named, proposed }
+import ./testing/common_list { entry_named, kind_id_of, proposed, removing_entry }
 import ./testing/test_teams { new_team }
 
 with scenarios
@@ -76,6 +76,23 @@ test "a proposal can't put a name on the list twice, or an ability under a kind 
     kim.send(Server.catalog.remove(Seen.of(slider)))
     expect kim.send(Server.proposals.accept(haptics)) fails e and e.kind is :not_found
     kim.send(Server.proposals.decline(haptics, ""))
+  })
+}
+
+test "a proposal is still listed when every kind has been removed" with test_tabs {
+  play(() => {
+    (ann, kim) = (joined("ann"), keeper())
+    _ = proposed(ann, "Haptics", :one_kind(kind_id_of(ann, "Slider")))
+    for kind in ["Date picker", "Dropdown", "Data table", "Dialog", "File upload", "Slider"] {
+      kim.send(removing_entry(kim, kind))
+    }
+
+    tab = ann.open_tab("/abilities")
+    expect tab.texts(css("article h2")) == ["Every kind"]
+    expect tab.texts(css(".proposals li div"))
+      == ["Haptics A kind that has been removed · from ann"]
+    tab.click("Library")
+    expect tab.is_visible("There are no kinds of component on the common list.")
   })
 }
 

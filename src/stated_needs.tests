@@ -1,7 +1,7 @@
 // "We need it" and "We can do without it".
 import test_tabs { css }
-import server/scenarios { becomes_true }
-import ./components
+import server/scenarios { becomes_true, wait }
+import ./components { ComponentPage }
 import ./main { play }
 import ./state { Details }
 import ./switching
@@ -10,7 +10,9 @@ import ./testing/accounts { keeper }
 import ./testing/common_list { entry_named, ids_of, kind_id_of }
 import ./testing/library { needed_by, publish_as, survey_of, teams_taking_part }
 import ./testing/races { race }
-import ./testing/screens { kind_tab, needs_rows, not_had, own_verdict }
+import ./testing/screens {
+  kind_tab, needed_losses, needs_rows, not_had, own_verdict, spare_losses, suggested,
+}
 import ./testing/test_teams {
   component_of, declaring, new_team, new_teammate, standing_of, studio, taking_back, TestTeam,
   updating,
@@ -86,6 +88,53 @@ test "a need that's pressed for outlasts the component that has the ability, and
     expect needs_rows(tab)[1] == "Blocked dates 1 team Stated"
     tab.click("We can do without Blocked dates")
     expect own_verdict(tab) == "Ready to switch" and needed_by(wren.student, "Blocked dates") == 0
+  })
+}
+
+test "a press changes only the components of its kind whose mark it has to change" {
+  play(() => {
+    wren = new_team("Wren")
+    ids = [
+      wren.build("Trip dates", ["Date ranges"], spare: ["Dark mode"]),
+      wren.build("Alarm", ["Dark mode"]),
+      wren.build("Birthday", ["Date ranges"]),
+      wren.build("Volume", ["Steps"], spare: ["Dark mode"], kind: "Slider"),
+    ]
+    ann = TestTeam { id: wren.id, student: new_teammate(wren, "ann") }
+    registered = pages_of(ann, ids)
+    wait(1h)
+
+    ann.need("Dark mode")
+    needing = pages_of(ann, ids)
+    expect needing[0].component.details.spare.is_empty() and needing[1..] == registered[1..]
+    expect needing.map(it => it.editor) == ["ann", "wren", "wren", "wren"]
+
+    ann.do_without("Dark mode")
+    sparing = pages_of(ann, ids)
+    dark_mode = ids_of(ann.student, ["Dark mode"])
+    expect sparing[..2].all(it => it.component.details.spare == dark_mode and it.editor == "ann")
+    expect sparing[2..] == registered[2..]
+  })
+}
+
+fn pages_of(team: TestTeam, component_ids: [Text]) -> List<ComponentPage> {
+  component_ids.map(id => team.student.send(Server.components.get(id)))
+}
+
+test "a team does without what the suggestion lacks, and still has nothing to switch to"
+    with test_tabs {
+  play(() => {
+    otter = studio().otter
+    tab = kind_tab(otter.student)
+    expect suggested(tab) == ["Date ranges"]
+    expect tab.is_visible("Nothing is published yet. This is how the suggestion would suit you.")
+    expect tab.texts(css(".losses h3")) == ["You'd lose, and need"]
+    expect needed_losses(tab) == ["Time of day", "Dark mode"]
+
+    for name in ["Time of day", "Dark mode"] { tab.click("We can do without {name}") }
+    expect tab.texts(css(".losses h3")) == ["You'd lose, and haven't said you need"]
+    expect spare_losses(tab) == ["Time of day", "Dark mode"]
+    expect own_verdict(tab) == "No version yet" and tab.count(css(".standing footer button")) == 0
   })
 }
 

@@ -307,6 +307,25 @@ test "a form is stopped once if an ability that it has ticked is reworded" {
   })
 }
 
+test "a reworded ability stops no press once it's unticked" {
+  play(() => {
+    (kim, _, tab) = bo_opens(:register, tick: "Quick presets")
+    tab.click("Dark mode")
+    reword_as(kim, "Quick presets", Wording { name: "Confetti", description: "Pops." })
+    wait(3s)
+    if each(true, false) {
+      tab.click("Register")
+      expect tab.texts(css(".form-error")) == [
+        "Nothing was saved, because an ability has been reworded since you opened this. It now reads “Confetti” (Pops.). Check it, and try again.",
+      ]
+    }
+
+    tab.click("Confetti")
+    tab.click("Register")
+    expect tab.texts(css(".chips li")) == ["Dark mode"]
+  })
+}
+
 // Every press that ticks, states or publishes an ability. Each is for Quick presets.
 table Choosing   | way: Way        | tick: Str?      | button: Str {
   register       | :register       | "Quick presets" | "Register"

@@ -337,6 +337,32 @@ test "a team stops using an older version only once it has been warned" with tes
   })
 }
 
+test "a team that goes back to its own component is warned, and then switches in one press"
+    with test_tabs {
+  play(() => {
+    (wren, kim) = (new_team("Wren"), keeper())
+    _ = wren.build("Trip dates", ["Date ranges"])
+    publish_as(kim, ["Date ranges", "Dark mode"])
+    wren.student.send(declaring(wren))
+    publish_as(kim, ["Date ranges"])
+
+    tab = kind_tab(wren.student)
+    tab.click("Go back to our own")
+    expect tab.is_visible("Stop using version 1?")
+    expect tab.has_text(css("dialog"), "There's no way back to it")
+    tab.click("Cancel")
+    expect standing_of(wren).switch?.number == 1
+
+    tab.click("Go back to our own")
+    tab.click("Go back")
+    expect tab.texts(css(".standings tbody tr"))
+      == ["Wren Trip dates Its own Ready to switch Nothing Nothing Nothing"]
+    expect own_verdict(tab) == "Ready to switch" and tab.is_visible("You'd lose nothing.")
+    tab.click("We've switched to version 2")
+    expect own_verdict(tab) == "Switched" and standing_of(wren).switch?.number == 2
+  })
+}
+
 test "a switch that races a new version is never recorded against the one that lacks a need" {
   play(() => {
     (world, kim) = (studio(), keeper())
