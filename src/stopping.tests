@@ -380,6 +380,7 @@ test "nobody ticks, states or publishes an ability in words that have changed si
     if is_reworded or has_other_change {
       expect register(kim) == before
       expect tab.screen().contains("“{wording.name}” ({wording.description})") == is_reworded
+      expect tab.has_text(css(".toasts"), "Also, an ability") == (is_reworded and has_other_change)
       expect keeps_typing(tab, press.way)
       if press.tick is not none { expect tab.is_checked(wording.name) }
       choose(press, tab, wording.name)
