@@ -153,16 +153,10 @@ pub fn checked_ticks(db: State, kind_id: Str, ticked: [Text]) -> List<Text> {
 pub fn check_as_shown(db: State, ability_ids: [Text], shown: [Label]) {
   claim succeeds == every id in ability_ids { db.reads_as_shown(id, shown) }
 
-  current = db.abilities.get_all(ability_ids).map(((ability_id, ability)) => Label {
-    ability_id,
-    name: ability.wording.name,
-    description: ability.wording.description,
-  })
-
+  current = db.abilities.get_all(ability_ids)
+    .map(((id, ability)) => Label(id, ability.wording.name, ability.wording.description))
   changed = labels.reworded(current, shown)
-  if not changed.is_empty() {
-    fail calls.invalid("Nothing was saved, because {labels.news(changed)} Check it, and try again.")
-  }
+  if not changed.is_empty() { fail calls.invalid(labels.refusal_for(changed)) }
 }
 
 // The abilities that can be ticked for a kind, with its own first.

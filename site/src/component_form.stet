@@ -3,6 +3,7 @@ import calls { Edit }
 import editing { Draft }
 import router
 import widgets/toasts
+import ../../share/labels { Label }
 import ../../src/account
 import ../../src/catalog { Entry, KindSummary }
 import ../../src/components
@@ -11,7 +12,7 @@ import ./catalog_forms { AddButton }
 import ./component_screen { Ticks }
 import ./layout { Field, Shell }
 import ./parts { KindHeading, RemovedTicks, TeamPrompt }
-import ./rewordings { label_of, reading }
+import ./rewordings { rewording_stop }
 import ./sketches { KindSketch }
 import ./surveys { without }
 
@@ -54,10 +55,10 @@ view Register(kind_id: Text) at "/register/{kind_id}" in Shell {
 
 view RegisterForm(team_id: Text, kind: KindSummary, abilities: List<Entry>) {
   var draft = Draft<Details>.blank()
-  live words = reading(abilities.map(label_of))
+  live stop = rewording_stop(labels_of(abilities))
 
   fn register(details: Details) {
-    await @words.send(details.abilities, shown => {
+    await @stop.send(details.abilities, shown => {
       id = await Server.components.register(team_id, kind.id, details, shown)
       toasts.show("Your component is in the register.", kind: :success)
       router.push("/components/{id}")
@@ -90,30 +91,22 @@ view EditComponent(id: Text) at "/components/{id}/edit" in Shell {
 
 view EditForm(id: Text, saved: Details, abilities: List<Entry>) {
   var draft = Draft.of(saved)
-  var first_seen = (copy saved.abilities, copy saved.spare)
-  live words = reading(abilities.map(label_of))
+  live stop = rewording_stop(labels_of(abilities))
   live ticked = @draft.abilities.value() else []
 
   fn save(change: Edit<Details>) {
-    await @words.send(@ticked, shown => { await Server.components.update(id, change, shown) })
+    await @stop.send(@ticked, shown => { await Server.components.update(id, change, shown) })
     router.push("/components/{id}")
   }
 
-  // If both have changed the ticks, the form asks whose to keep, but doesn't show what theirs are.
-  if @first_seen != (saved.abilities, saved.spare) {
-    <aside class="prompt stack" role="status">
-      <strong>"These ticks were saved while you were editing."</strong>
-      <Ticks details={saved} abilities={abilities}/>
-    </aside>
-  }
+  <TicksSavedMeanwhile saved={saved} abilities={abilities}/>
   <form
     class="full-width"
     edits={edit @draft}
     key={id}
     on.submit={
-      // A teammate's change stops the press before `save` is called, and one stop has to do for
-      // both.
-      on_exit(() => @words.tell(@ticked))
+      // A teammate's change ends this handler as `form` is read, and no `catch` sees that.
+      on_exit(() => @stop.warn_of_untold(@ticked))
       await save(form)
     }
   >
@@ -122,6 +115,22 @@ view EditForm(id: Text, saved: Details, abilities: List<Entry>) {
       <button type="button" on.click={router.push("/components/{id}")}>"Cancel"</button>
     </DetailsFields>
   </form>
+}
+
+fn labels_of(abilities: [Entry]) -> List<Label> {
+  abilities.map(it => Label(it.id, it.wording.name, it.wording.description))
+}
+
+// If both have changed the ticks, the form asks whose to keep, but doesn't show what theirs are.
+view TicksSavedMeanwhile(saved: Details, abilities: List<Entry>) {
+  var ticks_when_opened = (copy saved.abilities, copy saved.spare)
+
+  if @ticks_when_opened != (saved.abilities, saved.spare) {
+    <aside class="prompt stack" role="status">
+      <strong>"These ticks were saved while you were editing."</strong>
+      <Ticks details={saved} abilities={abilities}/>
+    </aside>
+  }
 }
 
 // `children` are the form's buttons.

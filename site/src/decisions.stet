@@ -1,4 +1,5 @@
-// Stops a press once if what it rests on has changed since the person looked.
+// Stops a press once if the record that it decides on has changed since the person looked. The
+// wording of abilities has a stop of its own, and rewordings.stet says how the two go together.
 import calls
 import calls { CallError, Seen }
 import ../../src/account

@@ -2,17 +2,23 @@
 import ../../share/needs { Use }
 import ../../src/survey { Survey }
 import ../../src/switching
-import ./rewordings { reading }
+import ./rewordings { rewording_stop }
 import ./surveys { stake_of }
 
 // What "We need it" and "We can do without it" do, wherever they are on the screen.
-pub fn set_need(words: reading, team_id: Text, kind_id: Text, ability_id: Text, is_needed: Bool) {
-  await words.send(if is_needed { [ability_id] } else { [] }, shown => {
+pub fn set_need(
+  stop: rewording_stop,
+  team_id: Text,
+  kind_id: Text,
+  ability_id: Text,
+  is_needed: Bool,
+) {
+  await stop.send(if is_needed { [ability_id] } else { [] }, shown => {
     await Server.switching.set_need(team_id, kind_id, ability_id, is_needed, shown)
   })
 }
 
-pub view OwnNeeds(survey: Survey, team_id: Text, words: reading) {
+pub view OwnNeeds(survey: Survey, team_id: Text, stop: rewording_stop) {
   live stake = stake_of(survey, team_id)
 
   <ul class="choices own-needs">
@@ -32,7 +38,7 @@ pub view OwnNeeds(survey: Survey, team_id: Text, words: reading) {
         <button
           class="small"
           aria-label="{ability.name}: {choice}"
-          on.click={await set_need(words, team_id, survey.kind.id, ability.id, not is_needed)}
+          on.click={await set_need(stop, team_id, survey.kind.id, ability.id, not is_needed)}
         >
           {choice}
         </button>

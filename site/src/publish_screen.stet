@@ -12,7 +12,7 @@ import ./decisions { deciding_on }
 import ./layout { Shell }
 import ./needs_table { Tally }
 import ./parts { KindHeading, RemovedTicks }
-import ./rewordings { reading }
+import ./rewordings { rewording_stop }
 import ./surveys {
   labels_of, latest_number, names_of, published_ids, stake_of, suggested_ids, unpublished_ids,
 }
@@ -42,7 +42,7 @@ view PublishForm(survey: Survey) {
   live decision =
     deciding_on(Basis { kind_id: @kind_id, latest_number: @latest, stakes: survey.stakes })
 
-  live words = reading(labels_of(survey))
+  live stop = rewording_stop(labels_of(survey))
 
   // Teams may rely on what's already published, so only the keeper takes any of that away.
   var draft = Draft<Release>.blank().preset((edit new) => {
@@ -50,7 +50,7 @@ view PublishForm(survey: Survey) {
   })
 
   fn publish(release: Release) {
-    await @words.send(release.abilities, shown => {
+    await @stop.send(release.abilities, shown => {
       await @decision.send(seen => await Server.versions.publish(seen, release, shown))
     })
 

@@ -8,11 +8,11 @@ import ../../src/switching { Offer }
 import ./decisions { deciding_on }
 import ./own_needs { set_need }
 import ./parts { Chips }
-import ./rewordings { reading }
+import ./rewordings { rewording_stop }
 import ./surveys { latest_number, names_of, published_ids, stake_of, suggested_ids }
 import ./verdicts { tone, VerdictBadge }
 
-pub view StandingPanel(survey: Survey, team: SurveyedTeam, words: reading) {
+pub view StandingPanel(survey: Survey, team: SurveyedTeam, stop: rewording_stop) {
   live verdict = team.standing.verdict
   live number = latest_number(survey)
   live suggested = suggested_ids(survey)
@@ -33,13 +33,13 @@ pub view StandingPanel(survey: Survey, team: SurveyedTeam, words: reading) {
       }
     </p>
     if @verdict is not :waiting {
-      <Comparison survey={survey} team={team} compared={team.standing.fit} words={words}/>
+      <Comparison survey={survey} team={team} compared={team.standing.fit} stop={stop}/>
     } else if not @suggested.is_empty() {
       <Comparison
         survey={survey}
         team={team}
         compared={fit.compare(stake_of(survey, team.id), @suggested)}
-        words={words}
+        stop={stop}
       />
     }
     <SwitchControls
@@ -51,20 +51,14 @@ pub view StandingPanel(survey: Survey, team: SurveyedTeam, words: reading) {
   </article>
 }
 
-view Comparison(survey: Survey, team: SurveyedTeam, compared: Fit, words: reading) {
+view Comparison(survey: Survey, team: SurveyedTeam, compared: Fit, stop: rewording_stop) {
   live uses_latest = team.standing.switch?.number == latest_number(survey)
   live lose = if @uses_latest { "You've lost" } else { "You'd lose" }
 
   if not compared.lost.is_empty() {
     <div class="losses needed">
       <h3>"{@lose}, and need"</h3>
-      <Choices
-        survey={survey}
-        team_id={team.id}
-        ids={compared.lost}
-        is_needed={true}
-        words={words}
-      />
+      <Choices survey={survey} team_id={team.id} ids={compared.lost} is_needed={true} stop={stop}/>
     </div>
   }
   if not compared.given_up.is_empty() {
@@ -75,7 +69,7 @@ view Comparison(survey: Survey, team: SurveyedTeam, compared: Fit, words: readin
         team_id={team.id}
         ids={compared.given_up}
         is_needed={false}
-        words={words}
+        stop={stop}
       />
     </div>
   }
@@ -92,7 +86,7 @@ view Comparison(survey: Survey, team: SurveyedTeam, compared: Fit, words: readin
         team_id={team.id}
         ids={compared.not_had}
         is_needed={true}
-        words={words}
+        stop={stop}
       />
     </div>
   }
@@ -101,7 +95,13 @@ view Comparison(survey: Survey, team: SurveyedTeam, compared: Fit, words: readin
 }
 
 // Each has a button with which the team changes its mind.
-view Choices(survey: Survey, team_id: Text, ids: List<Text>, is_needed: Bool, words: reading) {
+view Choices(
+  survey: Survey,
+  team_id: Text,
+  ids: List<Text>,
+  is_needed: Bool,
+  stop: rewording_stop,
+) {
   live choice = if is_needed { "We can do without" } else { "We need" }
 
   <ul class="choices">
@@ -111,7 +111,7 @@ view Choices(survey: Survey, team_id: Text, ids: List<Text>, is_needed: Bool, wo
         <button
           class="small"
           aria-label="{@choice} {ability.name}"
-          on.click={await set_need(words, team_id, survey.kind.id, ability.id, not is_needed)}
+          on.click={await set_need(stop, team_id, survey.kind.id, ability.id, not is_needed)}
         >
           "{@choice} it"
         </button>

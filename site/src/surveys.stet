@@ -14,11 +14,7 @@ pub fn names_of(survey: Survey, ids: [Text]) -> List<Text> {
 }
 
 pub fn labels_of(survey: Survey) -> List<Label> {
-  survey.abilities.map(it => Label {
-    ability_id: it.id,
-    name: it.name,
-    description: it.description,
-  })
+  survey.abilities.map(it => Label(it.id, it.name, it.description))
 }
 
 pub fn suggested_ids(survey: Survey) -> List<Text> {

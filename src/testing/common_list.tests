@@ -28,11 +28,9 @@ pub fn ids_of(client: TestClient, names: [Str]) -> List<Text> {
 pub fn as_shown(client: TestClient, ids: [Text]) -> List<Label> {
   common = client.send(Server.catalog.list())
   abilities = common.kinds.flat_map(it => it.abilities) + common.for_every_kind
-  abilities.filter(it => ids.has(it.id)).map(it => Label {
-    ability_id: it.id,
-    name: it.wording.name,
-    description: it.wording.description,
-  })
+  abilities
+    .filter(it => ids.has(it.id))
+    .map(it => Label(it.id, it.wording.name, it.wording.description))
 }
 
 pub fn rewording_entry(client: TestClient, name: Str, wording: Wording) -> ExportCall<Wording> {
