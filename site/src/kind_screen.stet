@@ -9,7 +9,7 @@ import ./parts { KindHeading }
 import ./rewordings { rewording_stop }
 import ./standing_panel { NewcomerPanel, StandingPanel }
 import ./standings_table { StandingsTable }
-import ./surveys { labels_of }
+import ./surveys { labels_of, team_of }
 import ./version_panel { History, VersionPanel }
 
 view KindScreen(id: Text) at "/kinds/{id}" in Shell {
@@ -33,7 +33,7 @@ view KindScreen(id: Text) at "/kinds/{id}" in Shell {
   </KindHeading>
   <div class="panels">
     <VersionPanel survey={@found} is_keeper={@me.is_keeper}/>
-    if @found.teams.first_where(team => team.id == @me.team?.id) is some(team) {
+    if team_of(@found, @me.team?.id) is some(team) {
       <StandingPanel survey={@found} team={team} stop={@stop}/>
     } else if @me.team is some(team) and not team.is_archived and not @found.versions.is_empty() {
       <NewcomerPanel survey={@found} team_id={team.id}/>

@@ -1,15 +1,12 @@
 // Tells a team whether it can switch, and exactly what it would lose.
-import widgets/dialog
-import widgets/relative_time { RelativeTime }
 import ../../share/fit
 import ../../share/fit { Fit }
 import ../../src/survey { Survey, SurveyedTeam }
-import ../../src/switching { Offer }
-import ./decisions { deciding_on }
 import ./own_needs { set_need }
 import ./parts { Chips }
 import ./rewordings { rewording_stop }
 import ./surveys { latest_number, names_of, published_ids, stake_of, suggested_ids }
+import ./switch_controls { DeclaredSwitch, SwitchButton }
 import ./verdicts { tone, VerdictBadge }
 
 pub view StandingPanel(survey: Survey, team: SurveyedTeam, stop: rewording_stop) {
@@ -42,12 +39,17 @@ pub view StandingPanel(survey: Survey, team: SurveyedTeam, stop: rewording_stop)
         stop={stop}
       />
     }
-    <SwitchControls
-      kind_id={survey.kind.id}
-      number={@number}
-      team={team}
-      losses={names_of(survey, team.standing.fit.given_up)}
-    />
+    <footer class="stack">
+      <SwitchButton survey={survey} team_id={team.id}/>
+      if team.standing.switch is some(switch) {
+        <DeclaredSwitch
+          survey={survey}
+          team_id={team.id}
+          switch={switch}
+          has_built={not team.components.is_empty()}
+        />
+      }
+    </footer>
   </article>
 }
 
@@ -120,78 +122,9 @@ view Choices(
   </ul>
 }
 
-// `losses` names all that the team would lose, if it's ready.
-view SwitchControls(kind_id: Text, number: Int, team: SurveyedTeam, losses: List<Text>) {
-  live decision =
-    deciding_on(Offer { team_id: team.id, kind_id, number, given_up: team.standing.fit.given_up })
-
-  live has_built = not team.components.is_empty()
-
-  <footer class="stack">
-    if team.standing.verdict is :ready {
-      <button
-        class="primary"
-        on.click={
-          if team.standing.switch is some(switch) and not losses.is_empty() {
-            names = losses.map(name => "“{name}”").join(", ")
-            if not await dialog.confirm(
-              "Switch to version {number}?",
-              "You'd lose {names}. There's no way back to version {switch.number}, since a team can only start using the latest version.",
-              accept: "Switch",
-              is_destructive: true,
-            ) {
-              return
-            }
-          }
-
-          await @decision.send(seen => await Server.switching.declare(seen))
-        }
-      >
-        if @has_built or team.standing.switch is not none {
-          "We've switched to version {number}"
-        } else {
-          "Start using version {number}"
-        }
-      </button>
-    }
-    if team.standing.switch is some(switch) {
-      <small class="muted">
-        "{switch.declarer} declared the switch to version {switch.number} "
-        <RelativeTime at={switch.declared_at} is_past={true}/>
-        ". "
-        <button
-          class="link"
-          on.click={
-            (used, is_older) = (switch.number, switch.number < number)
-            detail = if is_older {
-              "There's no way back to it, since a team can only start using the latest version. Your needs will stay."
-            } else {
-              "Your needs will stay."
-            }
-
-            accept = if @has_built { "Go back" } else { "Stop using it" }
-            if await dialog.confirm(
-              "Stop using version {used}?",
-              detail,
-              accept: accept,
-              is_destructive: is_older,
-            ) {
-              await Server.switching.take_back(team.id, kind_id, used, is_older)
-            }
-          }
-        >
-          if @has_built { "Go back to our own" } else { "Stop using version {switch.number}" }
-        </button>
-      </small>
-    }
-  </footer>
-}
-
 // A team that doesn't take part has no standing, but needs nothing, so it can start on the latest.
 pub view NewcomerPanel(survey: Survey, team_id: Text) {
   live number = latest_number(survey)
-  live decision =
-    deciding_on(Offer { team_id, kind_id: survey.kind.id, number: @number, given_up: [] })
 
   <article class="card stack standing waiting">
     <h2>"Your team"</h2>
@@ -199,13 +132,6 @@ pub view NewcomerPanel(survey: Survey, team_id: Text) {
       "You don't have to build your own. Use version {@number}, or say below what you need."
     </p>
     <Chips label="You gain" names={names_of(survey, published_ids(survey))} tone="success"/>
-    <footer class="stack">
-      <button
-        class="primary"
-        on.click={await @decision.send(seen => await Server.switching.declare(seen))}
-      >
-        "Start using version {@number}"
-      </button>
-    </footer>
+    <footer class="stack"><SwitchButton survey={survey} team_id={team_id}/></footer>
   </article>
 }

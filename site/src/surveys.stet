@@ -1,7 +1,12 @@
 // What the screens read off a Survey.
 import ../../share/labels { Label }
 import ../../share/needs { Stake }
-import ../../src/survey { Survey }
+import ../../src/survey { Survey, SurveyedTeam }
+
+// It's none for a team that doesn't take part.
+pub fn team_of(survey: Survey, team_id: Text?) -> SurveyedTeam? {
+  survey.teams.first_where(team => team.id == team_id)
+}
 
 // It's empty for a team that doesn't take part.
 pub fn stake_of(survey: Survey, team_id: Str) -> Stake {
