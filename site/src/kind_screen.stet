@@ -2,14 +2,14 @@
 import icons { Icon }
 import ../../src/account
 import ../../src/survey
+import ./comparison { Comparison }
 import ./layout { Shell }
 import ./needs_table { NeedsTable }
-import ./own_needs { OwnNeeds }
+import ./own_needs { need_setter, OwnNeeds }
 import ./parts { KindHeading }
-import ./rewordings { rewording_stop }
 import ./standing_panel { NewcomerPanel, StandingPanel }
 import ./standings_table { StandingsTable }
-import ./surveys { labels_of, team_of }
+import ./surveys { team_of }
 import ./version_panel { History, VersionPanel }
 
 view KindScreen(id: Text) at "/kinds/{id}" in Shell {
@@ -19,7 +19,7 @@ view KindScreen(id: Text) at "/kinds/{id}" in Shell {
     @found.stakes.sum(it => it.builds.size).with_noun("homemade component", "homemade components")
 
   live builder_count = @found.stakes.count(it => not it.builds.is_empty())
-  live stop = rewording_stop(labels_of(@found))
+  live setter = need_setter(@found)
 
   <title>{@found.kind.name}</title>
   <KindHeading
@@ -34,7 +34,9 @@ view KindScreen(id: Text) at "/kinds/{id}" in Shell {
   <div class="panels">
     <VersionPanel survey={@found} is_keeper={@me.is_keeper}/>
     if team_of(@found, @me.team?.id) is some(team) {
-      <StandingPanel survey={@found} team={team} stop={@stop}/>
+      <StandingPanel survey={@found} team={team}>
+        <Comparison survey={@found} team={team} setter={@setter}/>
+      </StandingPanel>
     } else if @me.team is some(team) and not team.is_archived and not @found.versions.is_empty() {
       <NewcomerPanel survey={@found} team_id={team.id}/>
     }
@@ -45,7 +47,7 @@ view KindScreen(id: Text) at "/kinds/{id}" in Shell {
         <h2>"What your team needs"</h2>
         <p>"You needn't have built it. A need that you state lasts until you end it here."</p>
       </hgroup>
-      <OwnNeeds survey={@found} team_id={team.id} stop={@stop}/>
+      <OwnNeeds survey={@found} team_id={team.id} setter={@setter}/>
     </section>
   }
   <section>

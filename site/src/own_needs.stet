@@ -3,22 +3,21 @@ import ../../share/needs { Use }
 import ../../src/survey { Survey }
 import ../../src/switching
 import ./rewordings { rewording_stop }
-import ./surveys { stake_of }
+import ./surveys { labels_of, stake_of }
 
-// What "We need it" and "We can do without it" do, wherever they are on the screen.
-pub fn set_need(
-  stop: rewording_stop,
-  team_id: Text,
-  kind_id: Text,
-  ability_id: Text,
-  is_needed: Bool,
-) {
-  await stop.send(if is_needed { [ability_id] } else { [] }, shown => {
-    await Server.switching.set_need(team_id, kind_id, ability_id, is_needed, shown)
-  })
+// What "We need it" and "We can do without it" do. All those buttons on a screen share one of
+// these, so that a rewording stops just one press among them.
+pub helper need_setter(survey: Survey) {
+  live stop = rewording_stop(labels_of(survey))
+
+  pub fn set(team_id: Text, ability_id: Text, is_needed: Bool) {
+    await @stop.send(if is_needed { [ability_id] } else { [] }, shown => {
+      await Server.switching.set_need(team_id, survey.kind.id, ability_id, is_needed, shown)
+    })
+  }
 }
 
-pub view OwnNeeds(survey: Survey, team_id: Text, stop: rewording_stop) {
+pub view OwnNeeds(survey: Survey, team_id: Text, setter: need_setter) {
   live stake = stake_of(survey, team_id)
 
   <ul class="choices own-needs">
@@ -38,7 +37,7 @@ pub view OwnNeeds(survey: Survey, team_id: Text, stop: rewording_stop) {
         <button
           class="small"
           aria-label="{ability.name}: {choice}"
-          on.click={await set_need(stop, team_id, survey.kind.id, ability.id, not is_needed)}
+          on.click={await setter.set(team_id, ability.id, not is_needed)}
         >
           {choice}
         </button>
