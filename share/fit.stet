@@ -25,13 +25,6 @@ pub fn compare(stake: Stake, offered: [Text]) -> Fit {
       and result.not_had.has(id) == (not is_had and is_needed and not is_offered)
   }
 
-  // Nothing that the team has built disappears without its being told.
-  claim every build in stake.builds {
-    every id in build.abilities {
-      offered.has(id) or result.lost.has(id) or result.given_up.has(id)
-    }
-  }
-
   // A screen says how many are missing.
   claim result.lost.all_distinct(id => id) and result.not_had.all_distinct(id => id)
 

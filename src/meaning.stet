@@ -142,15 +142,14 @@ pub spec fn State.has_today(self, team_id: Str, kind_id: Str, ability_id: Str) -
   @has_built(team_id, kind_id, ability_id) or @used_has(team_id, kind_id, ability_id)
 }
 
-// A team is told of all that it has today and the latest version lacks, and of no other loss.
-pub spec fn State.tells_every_loss(self, told: Standing, team_id: Str, kind_id: Str) -> Bool {
-  every id: Text {
-    is_told_lost(told, id) == (@has_today(team_id, kind_id, id) and not @latest_has(kind_id, id))
-  }
-}
+// So a team is told of all that it has today and the latest version lacks, and of no other loss.
+pub proof fn true_fit_tells_every_loss(db: State, told: Fit, team_id: Str, kind_id: Str) {
+  require db.is_true_fit(told, team_id, kind_id)
 
-pub spec fn is_told_lost(told: Standing, ability_id: Str) -> Bool {
-  told.fit.lost.has(ability_id) or told.fit.given_up.has(ability_id)
+  claim every id: Text {
+    (told.lost.has(id) or told.given_up.has(id))
+      == (db.has_today(team_id, kind_id, id) and not db.latest_has(kind_id, id))
+  }
 }
 
 // The row on the team's list of removed components, which has to be private to that team.

@@ -7,9 +7,7 @@ import ./testing/accounts { keeper }
 import ./testing/common_list { entry_named, ids_of, kind_id_of, removing_entry, reword_as }
 import ./testing/library { needed_by, publish_as, survey_of, teams_taking_part, versions_of }
 import ./testing/races { race }
-import ./testing/screens {
-  chips, figures, kind_tab, needed_losses, needs_rows, own_verdict, suggested,
-}
+import ./testing/screens { chips, figures, kind_tab, lost, needs_rows, own_verdict, suggested }
 import ./testing/test_teams {
   bringing_back, declaring, leave_team, new_team, new_teammate, registering, standing_of,
   taking_back, TestTeam,
@@ -216,7 +214,7 @@ test "a team keeps its version when a component comes back that needs more" with
     expect own_verdict(kind_tab(wren.student)) == "Switched"
     wren.student.send(bringing_back(wren, "Alarm"))
     tab = kind_tab(wren.student)
-    expect own_verdict(tab) == "Missing needs" and needed_losses(tab) == ["Time of day"]
+    expect own_verdict(tab) == "Missing needs" and lost(tab) == ["Time of day"]
     expect standing_of(wren).switch?.number == 1
     expect figures(wren.student.open_tab("/"))[3] == "1"
   })

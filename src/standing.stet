@@ -10,7 +10,6 @@ pub data Declaration { number: Int, declarer: Text, declared_at: Moment }
 pub fn State.standing(self, team_id: Str, kind_id: Str) -> Standing {
   claim @is_true_verdict(result.verdict, team_id, kind_id)
   claim @is_true_fit(result.fit, team_id, kind_id)
-  claim @tells_every_loss(result, team_id, kind_id)
   claim result.switch?.number == @switches.row((kind_id, team_id))?.number
 
   (stake, number) = (@stake(team_id, kind_id), @latest_number(kind_id))

@@ -10,9 +10,7 @@ import ./testing/accounts { keeper }
 import ./testing/common_list { entry_named, ids_of, kind_id_of }
 import ./testing/library { needed_by, publish_as, survey_of, teams_taking_part }
 import ./testing/races { race }
-import ./testing/screens {
-  kind_tab, needed_losses, needs_rows, not_had, own_verdict, spare_losses, suggested,
-}
+import ./testing/screens { given_up, kind_tab, lost, needs_rows, not_had, own_verdict, suggested }
 import ./testing/test_teams {
   component_of, declaring, new_team, new_teammate, standing_of, studio, taking_back, TestTeam,
   updating,
@@ -129,11 +127,11 @@ test "a team does without what the suggestion lacks, and still has nothing to sw
     expect suggested(tab) == ["Date ranges"]
     expect tab.is_visible("Nothing is published yet. This is how the suggestion would suit you.")
     expect tab.texts(css(".losses h3")) == ["You'd lose, and need"]
-    expect needed_losses(tab) == ["Time of day", "Dark mode"]
+    expect lost(tab) == ["Time of day", "Dark mode"]
 
     for name in ["Time of day", "Dark mode"] { tab.click("We can do without {name}") }
     expect tab.texts(css(".losses h3")) == ["You'd lose, and haven't said you need"]
-    expect spare_losses(tab) == ["Time of day", "Dark mode"]
+    expect given_up(tab) == ["Time of day", "Dark mode"]
     expect own_verdict(tab) == "No version yet" and tab.count(css(".standing footer button")) == 0
   })
 }

@@ -137,7 +137,6 @@ spec fn is_true_standing(db: State, team: SurveyedTeam, kind_id: Str) -> Bool {
   opaque
   db.is_true_verdict(team.standing.verdict, team.id, kind_id)
     and db.is_true_fit(team.standing.fit, team.id, kind_id)
-    and db.tells_every_loss(team.standing, team.id, kind_id)
     and team.standing.switch?.number == db.switches.row((kind_id, team.id))?.number
 }
 
@@ -149,6 +148,6 @@ pub proof fn no_loss_goes_unnamed(db: State, survey: Survey, team: SurveyedTeam,
   require db.has_today(team.id, survey.kind.id, ability_id)
   require not db.latest_has(survey.kind.id, ability_id)
 
-  claim state.is_told_lost(team.standing, ability_id)
+  claim team.standing.fit.lost.has(ability_id) or team.standing.fit.given_up.has(ability_id)
   claim any demand in survey.abilities { demand.id == ability_id }
 }

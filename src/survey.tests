@@ -9,7 +9,7 @@ import ./state {
 import ./teams
 import ./testing/accounts { joined, keeper }
 import ./testing/library { publish_as, survey_of }
-import ./testing/screens { chips, kind_tab, needed_losses, own_verdict, spare_losses, suggested }
+import ./testing/screens { chips, given_up, kind_tab, lost, own_verdict, suggested }
 import ./testing/test_teams { declaring, leave_team, studio, team_started_by }
 
 with scenarios
@@ -80,13 +80,13 @@ test "each team sees whether it can switch, and exactly what it would lose" with
     wren = kind_tab(world.wren.student)
     expect own_verdict(wren) == "Missing needs"
       and wren.is_visible("Version 1 lacks 1 ability that you need.")
-    expect needed_losses(wren) == ["Time of day"] and spare_losses(wren).is_empty()
+    expect lost(wren) == ["Time of day"] and given_up(wren).is_empty()
     expect wren.texts(chips("You keep")) == ["Date ranges", "Dark mode"]
     expect wren.texts(chips("You gain")) == ["Keyboard control"]
 
     moth = kind_tab(world.moth.student)
     expect own_verdict(moth) == "Ready to switch" and not moth.is_visible("You'd lose nothing.")
-    expect needed_losses(moth).is_empty() and spare_losses(moth) == ["Typed entry"]
+    expect lost(moth).is_empty() and given_up(moth) == ["Typed entry"]
     expect moth.texts(css(".needs tr:has(.version-tag) .ability")) == ["Date ranges", "Dark mode"]
     expect wren.texts(css(".needs th"))[2..] == ["Wren (you)", "Moth", "Otter"]
     expect wren.texts(css(".needs tbody tr"))[1] == "Time of day 2 teams Needed No Needed"
@@ -104,8 +104,8 @@ test "nobody is ready before a version is published, but they can see how the su
     world = studio()
     moth = kind_tab(world.moth.student)
     expect own_verdict(moth) == "No version yet"
-    expect needed_losses(moth).is_empty() and spare_losses(moth) == ["Dark mode", "Typed entry"]
-    expect needed_losses(kind_tab(world.wren.student)) == ["Time of day", "Dark mode"]
+    expect lost(moth).is_empty() and given_up(moth) == ["Dark mode", "Typed entry"]
+    expect lost(kind_tab(world.wren.student)) == ["Time of day", "Dark mode"]
   })
 }
 

@@ -8,7 +8,7 @@ import ./testing/accounts { keeper, signed_in }
 import ./testing/library { needed_by, publish_as, publishing, survey_of, teams_taking_part }
 import ./testing/races { race }
 import ./testing/screens {
-  chips, figures, kind_tab, needed_losses, needs_rows, not_had, own_verdict, spare_losses,
+  chips, figures, given_up, kind_tab, lost, needs_rows, not_had, own_verdict,
 }
 import ./testing/test_teams { declaring, new_team, standing_of, studio, taking_back }
 
@@ -23,7 +23,7 @@ test "a team does without what's missing, switches, and goes back" with test_tab
 
     // Both of Wren's date pickers need it.
     tab.click("We can do without Time of day")
-    expect own_verdict(tab) == "Ready to switch" and spare_losses(tab) == ["Time of day"]
+    expect own_verdict(tab) == "Ready to switch" and given_up(tab) == ["Time of day"]
     tab.click("We've switched to version 1")
     expect own_verdict(tab) == "Switched"
       and tab.has_text(css(".standing"), "wren declared the switch to version 1")
@@ -32,7 +32,7 @@ test "a team does without what's missing, switches, and goes back" with test_tab
 
     expect tab.is_visible("You've lost, and haven't said you need")
     tab.click("We need Time of day")
-    expect own_verdict(tab) == "Missing needs" and needed_losses(tab) == ["Time of day"]
+    expect own_verdict(tab) == "Missing needs" and lost(tab) == ["Time of day"]
     tab.click("Go back to our own")
     tab.click("Go back")
     expect standing_of(world.wren).switch is none
@@ -162,7 +162,7 @@ test "a new version doesn't move a team, and shows what an update would cost" wi
       and not tab.is_visible("We've switched to version 2")
     expect world.moth.student.send(declaring(world.moth)) fails e
       and e.message == "Version 2 is missing something that your team needs."
-    expect needed_losses(tab) == ["Date ranges"] and standing_of(world.moth).switch?.number == 1
+    expect lost(tab) == ["Date ranges"] and standing_of(world.moth).switch?.number == 1
 
     publish_as(kim, ["Date ranges", "Dark mode"])
     expect becomes_true(15s, () => own_verdict(tab) == "Ready to switch")
@@ -183,7 +183,7 @@ test "a team is told what a newer version takes from the one that it uses" with 
 
     tab = kind_tab(jay.student)
     expect own_verdict(tab) == "Ready to switch" and not tab.is_visible("You'd lose nothing.")
-    expect spare_losses(tab) == ["Keyboard control"] and needed_losses(tab).is_empty()
+    expect given_up(tab) == ["Keyboard control"] and lost(tab).is_empty()
     expect tab.texts(chips("You keep")) == ["Date ranges"]
     expect tab.texts(chips("You gain")) == ["Dark mode"]
     expect tab.texts(css(".standings tbody tr:has(a)"))
@@ -215,7 +215,7 @@ test "a team that relies on what it gained stays on its version, until it can do
     expect becomes_true(15s, () => own_verdict(tab) == "Staying on version 1")
     expect not tab.is_visible("We've switched to version 2")
     expect wren.student.send(declaring(wren)) fails e and e.kind is :invalid
-    expect needed_losses(tab) == ["Dark mode"] and spare_losses(tab).is_empty()
+    expect lost(tab) == ["Dark mode"] and given_up(tab).is_empty()
     expect tab.texts(chips("You keep")) == ["Date ranges"]
       and tab.texts(chips("You gain")) == ["Time of day"]
     desk.click("Library")
@@ -227,7 +227,7 @@ test "a team that relies on what it gained stays on its version, until it can do
     expect own_verdict(tab) == "Missing needs"
       and tab.is_visible("Version 2 lacks 2 abilities that you need.")
     expect not_had(tab) == ["Typed entry"]
-    expect needed_losses(tab) == ["Dark mode"] and spare_losses(tab).is_empty()
+    expect lost(tab) == ["Dark mode"] and given_up(tab).is_empty()
     expect tab.texts(css(".standings tbody tr"))
       == ["Wren Trip dates Version 1 Missing needs Dark mode Typed entry Nothing"]
     expect becomes_true(
@@ -238,7 +238,7 @@ test "a team that relies on what it gained stays on its version, until it can do
 
     tab.click("We can do without Typed entry")
     tab.click("We can do without Dark mode")
-    expect own_verdict(tab) == "Ready to switch" and spare_losses(tab) == ["Dark mode"]
+    expect own_verdict(tab) == "Ready to switch" and given_up(tab) == ["Dark mode"]
     tab.click("We need Dark mode")
     expect own_verdict(tab) == "Staying on version 1"
     tab.click("We can do without Dark mode")
@@ -258,7 +258,7 @@ test "a team is asked before it gives up its version for one that has less" with
     tab = kind_tab(elk.student)
     expect own_verdict(tab) == "Ready to switch"
     expect tab.texts(css(".losses h3")) == ["You'd lose, and haven't said you need"]
-    expect spare_losses(tab) == ["Date ranges", "Time of day", "Typed entry"]
+    expect given_up(tab) == ["Date ranges", "Time of day", "Typed entry"]
 
     tab.click("We've switched to version 2")
     expect tab.has_text(
@@ -294,7 +294,7 @@ test "a team is asked exactly when it would lose something for good, and isn't t
     publish_as(kim, latest)
 
     tab = kind_tab(elk.student)
-    expect spare_losses(tab) == losses
+    expect given_up(tab) == losses
     expect tab.is_visible("You'd lose, and haven't said you need") == not losses.is_empty()
     tab.click(css(".standing .primary"))
     is_asked = uses_first and not losses.is_empty()

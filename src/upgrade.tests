@@ -15,7 +15,7 @@ import ./teams
 import ./testing/accounts { mailed_code, signed_in }
 import ./testing/common_list { entry_named }
 import ./testing/library { survey_of }
-import ./testing/screens { kind_tab, needed_losses, own_verdict, spare_losses }
+import ./testing/screens { given_up, kind_tab, lost, own_verdict }
 import ./testing/test_teams { bring_in, component_of, lead_of, leave_team, TestTeam }
 
 with scenarios
@@ -188,7 +188,7 @@ test "a saved team that was shown as missing needs is staying on its version" wi
       expect own_verdict(tab) == "Staying on version 1"
       expect tab.texts(css(".needs tbody tr")) == ["Date ranges 1 team Needed"]
       expect survey_of(wren).stakes.all(it => it.stated.is_empty())
-      expect needed_losses(tab) == ["Date ranges"] and spare_losses(tab) == ["Dark mode"]
+      expect lost(tab) == ["Date ranges"] and given_up(tab) == ["Dark mode"]
     },
   )
 }

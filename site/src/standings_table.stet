@@ -48,9 +48,9 @@ pub view StandingsTable(survey: Survey) {
   live about_version = [
     data_table.column("in_use", "Uses"),
     data_table.column("tone", "Standing"),
-    data_table.column("needed", "Needs, and would lose", cell_class: "wrap", has_data: false),
-    data_table.column("awaited", "Needs, and hasn't had yet", cell_class: "wrap", has_data: false),
-    data_table.column("spare", "Would give up", cell_class: "wrap", has_data: false),
+    data_table.column("lost", "Needs, and would lose", cell_class: "wrap", has_data: false),
+    data_table.column("not_had", "Needs, and hasn't had yet", cell_class: "wrap", has_data: false),
+    data_table.column("given_up", "Would give up", cell_class: "wrap", has_data: false),
   ]
   live columns = if survey.versions.is_empty() {
     @about_teams.list()
@@ -69,8 +69,8 @@ pub view StandingsTable(survey: Survey) {
         "built" => <ComponentLinks components={row.components}/>
         "in_use" => "{row.in_use}"
         "tone" => <VerdictBadge verdict={row.verdict}/>
-        "needed" => <Names names={row.lost}/>
-        "awaited" => <Names names={row.not_had}/>
+        "lost" => <Names names={row.lost}/>
+        "not_had" => <Names names={row.not_had}/>
         else => <Names names={row.given_up}/>
       }
     }

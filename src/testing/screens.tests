@@ -19,10 +19,10 @@ pub fn needs_rows(tab: BrowserTab) -> List<Text> { tab.texts(css(".needs tbody t
 
 pub fn own_verdict(tab: BrowserTab) -> Text { tab.texts(css(".standing .verdict")).join("") }
 
-pub fn needed_losses(tab: BrowserTab) -> List<Text> { tab.texts(css(".losses.needed li span")) }
+// These three read the lists that a Fit has under the same names.
 
-pub fn spare_losses(tab: BrowserTab) -> List<Text> {
-  tab.texts(css(".losses:not(.needed) li span"))
-}
+pub fn lost(tab: BrowserTab) -> List<Text> { tab.texts(css(".losses.needed li span")) }
+
+pub fn given_up(tab: BrowserTab) -> List<Text> { tab.texts(css(".losses:not(.needed) li span")) }
 
 pub fn not_had(tab: BrowserTab) -> List<Text> { tab.texts(css(".not-had li span")) }
