@@ -7,7 +7,7 @@ import server/private_rows { Private }
 import ../share/naming
 import ./account
 import ./roles { Role }
-import ./state { Component, JoinRequest, Proposal, Removal, State, Team }
+import ./state { Component, JoinRequest, max_components_per_team, Proposal, Removal, State, Team }
 
 pub fn is_keeper(user: User) -> Bool { user.role >= Role.keeper.rank() }
 pub fn is_admin(user: User) -> Bool { user.role >= Role.admin.rank() }
@@ -49,6 +49,14 @@ pub fn check_leads(db: State, accounts: members.Members, user: User, team_id: St
   if lead_id == user.id { return }
   lead = naming.shown(account.name_of(db, lead_id else ""))
   fail calls.forbidden("Only your team's lead can do that. Ask {lead}.")
+}
+
+pub fn check_has_room(db: State, team_id: Str) {
+  if db.components.count_by(it => it.team, team_id) >= max_components_per_team {
+    fail calls.invalid(
+      "A team can register up to {max_components_per_team} components. Remove one first."
+    )
+  }
 }
 
 pub fn component(db: State, id: Str) -> Component {

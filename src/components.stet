@@ -3,13 +3,12 @@ import calls { Edit, Seen }
 import server/backend { Tx, User }
 import ../share/labels { Label }
 import ../share/naming
-import ../share/needs { Stake }
 import ./access
 import ./account
 import ./catalog
 import ./catalog { Entry, KindSummary }
 import ./removals
-import ./state { Component, Details, max_components_per_team, State }
+import ./state { Component, Details, State }
 
 // A component as someone saw it when they chose to remove it. `keeps_needs` is whether its team
 // uses a shared version of its kind, so that its needs would become stated needs.
@@ -82,7 +81,7 @@ export mutation register(
 
   access.own_team(db, user, team_id)
   _ = catalog.kind(db, kind_id)
-  check_has_room(db, team_id)
+  access.check_has_room(db, team_id)
   tidied = checked(db, kind_id, details, saved_name: none)
   catalog.check_as_shown(db, tidied.abilities, shown)
   id = tx.new_id()
@@ -128,77 +127,17 @@ spec fn ticks_only_as_shown(before: State, after: State, shown: [Label]) -> Bool
   }
 }
 
-// A team that uses a shared version goes on needing from that what it needed from the component.
 export mutation remove(user: User, edit db: State, edit tx: Tx, seen: Seen<Registered>) {
-  claim if succeeds {
-    (old db).components.row(seen.value.id) is some(was) and leaves_only_its_needs(old db, db, was)
-  }
+  claim if succeeds { removals.is_removed(old db, db, seen.value.id) }
 
-  claim if succeeds {
-    (old db).components.row(seen.value.id) is some(was)
-      and db.stated_needs.differs_only_at((old db).stated_needs, (was.kind_id, was.team_id))
-  }
-
-  // The rules say that it's listed as it was.
-  claim if succeeds {
-    (old db).components.row(seen.value.id) is some(was) and any removal_id: Text {
-      db.listed_removal(was.team_id, removal_id)?.component_id == seen.value.id
-    }
-  }
-
-  // The proofs of the rules rest on these.
+  // For the proof in rules.stet that every change keeps `is_valid`.
   claim if succeeds and (old db).is_valid() { db.is_valid() }
-  claim if succeeds {
-    (old db).components.row(seen.value.id) is some(was)
-      and db.components.differs_only_at((old db).components, seen.value.id)
-      and (db.switches.row((was.kind_id, was.team_id)) is none or every need: Text {
-        db.has_need(was.team_id, was.kind_id, need)
-          == (old db).has_need(was.team_id, was.kind_id, need)
-      })
-  }
 
   id = seen.value.id
   saved = access.own_component(db, user, id)
   access.check_leads(db, tx.members, user, saved.team_id)
-  current = registered(db, id, saved)
-  seen.check_unchanged(current)
-  removals.record(edit db, edit tx, user, id, saved)
-  db.components.remove(id)
-  if current.keeps_needs {
-    (team_id, kind_id) = (saved.team_id, saved.kind_id)
-    carried = Stake { team_id, builds: [saved.build()], stated: db.stated_by(team_id, kind_id) }
-    prove if (old db).is_valid() {
-      db.is_valid() and every need: Text {
-        if carried.needs(need) { db.is_listed_for(kind_id, need) }
-      }
-    }
-
-    db.set_stated(team_id, kind_id, carried.all_needs())
-    prove db.stated_needs.differs_only_at((old db).stated_needs, (kind_id, team_id))
-    prove if (old db).is_valid() { db.is_valid() }
-    prove every ability_id: Text {
-      db.has_need(team_id, kind_id, ability_id) == (old db).has_need(team_id, kind_id, ability_id)
-    }
-  }
-}
-
-// Its needs become stated needs if its team uses a version, and nothing else is stated or ended.
-spec fn leaves_only_its_needs(before: State, after: State, removed: Component) -> Bool {
-  Component { team_id, kind_id, details, .. } = removed
-  is_kept = before.switches.row((kind_id, team_id)) is not none
-  every id: Text {
-    after.has_stated(team_id, kind_id, id)
-      == (before.has_stated(team_id, kind_id, id)
-        or (is_kept and details.abilities.has(id) and not details.spare.has(id)))
-  }
-}
-
-pub fn check_has_room(db: State, team_id: Str) {
-  if db.components.count_by(it => it.team, team_id) >= max_components_per_team {
-    fail calls.invalid(
-      "A team can register up to {max_components_per_team} components. Remove one first."
-    )
-  }
+  seen.check_unchanged(registered(db, id, saved))
+  removals.remove(edit db, edit tx, user, id, saved)
 }
 
 fn registered(db: State, id: Str, saved: Component) -> Registered {

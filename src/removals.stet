@@ -1,12 +1,13 @@
-// The components that a team has removed lately, which only its own members see and bring back.
+// Removing a component, and the list of those that a team has removed lately, which only its own
+// members see and bring back.
 import calls
 import server/backend { Tx, User }
 import server/private_rows { Private }
 import ./access
 import ./account
 import ./catalog
-import ./components
 import ./state { Component, max_components_per_team, max_removals_per_team, Removal, State }
+import ./stated_needs
 
 pub data ListedRemoval { key id: Text, name: Text, kind: Text, remover: Text, removed_at: Moment }
 
@@ -67,7 +68,7 @@ export mutation bring_back(user: User, edit db: State, edit tx: Tx, team_id: Tex
 
   removal = access.own_removal(db, user, team_id, id)
   check_means_the_same(db, removal)
-  components.check_has_room(db, team_id)
+  access.check_has_room(db, team_id)
   Removal { component_id, kind_id, details, .. } = removal
   db.components.insert(component_id, Component {
     team_id,
@@ -107,15 +108,44 @@ fn check_means_the_same(db: State, removal: Removal) {
   }
 }
 
+// ## Removing
+
+// `components.remove` calls this once it has found that the user may remove the component.
+pub fn remove(edit db: State, edit tx: Tx, user: User, id: Str, saved: Component) {
+  proved require db.components.row(id) == saved
+  claim if succeeds { is_removed(old db, db, id) }
+  claim if succeeds and (old db).is_valid() { db.is_valid() }
+
+  record(edit db, edit tx, user, id, saved)
+  db.components.remove(id)
+  stated_needs.keep_needs_of(edit db, saved)
+}
+
+// No other component changes, and this one is on its team's list. If the team uses a version, its
+// needs are as they were, as the rule `removal_keeps_switch_and_needs` asks.
+pub spec fn is_removed(before: State, after: State, id: Str) -> Bool {
+  was = before.components.row(id) else return false
+  Component { team_id, kind_id, .. } = was
+  after.components.differs_only_at(before.components, id)
+    and (any removal_id: Text {
+      after.listed_removal(team_id, removal_id)?.component_id == id
+    })
+    and stated_needs.states_its_needs(before, after, was)
+    and (after.switches.row((kind_id, team_id)) is none or every need: Text {
+      after.has_need(team_id, kind_id, need) == before.has_need(team_id, kind_id, need)
+    })
+}
+
 // Puts a component that the user is removing at the top of their team's list.
-pub fn record(edit db: State, edit tx: Tx, user: User, component_id: Str, removed: Component) {
+fn record(edit db: State, edit tx: Tx, user: User, component_id: Str, removed: Component) {
   claim if succeeds {
     any id: Text {
       db.listed_removal(removed.team_id, id)?.component_id == component_id
     }
   }
 
-  // The proofs of the rules rest on these. The one row that's new has the component as it is.
+  // The rules `removals_are_own` and `removals_are_faithful` rest on this. The one row that's new
+  // has the component as it is.
   claim if succeeds {
     every key: (Text, Text) {
       (was, now) = ((old db).removals.row(key), db.removals.row(key))
@@ -135,6 +165,7 @@ pub fn record(edit db: State, edit tx: Tx, user: User, component_id: Str, remove
     }
   }
 
+  // The rule `stays_in_bounds` rests on this.
   claim if succeeds {
     db.removals.count_under(removed.team_id)
       <= max(max_removals_per_team, (old db).removals.count_under(removed.team_id))

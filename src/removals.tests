@@ -1,5 +1,6 @@
 import test_tabs { BrowserTab, css }
 import server/scenarios { TestClient, becomes_true, kill, start, wait }
+import ./components
 import ./main { play }
 import ./state { Details, Name, Wording }
 import ./teams
