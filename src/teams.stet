@@ -9,7 +9,7 @@ import ./state { max_teams_per_founder, Profile, State, Team }
 
 pub data Member { key id: Text, name: Text }
 
-// A team as someone saw it when they chose to leave it or to archive it.
+// Who is in a team. Leaving is stopped once if this has changed since the person looked.
 pub data Roster { key id: Text, members: List<Member>, is_archived: Bool }
 
 pub data ListedTeam { profile: Profile, roster: Roster, is_mine: Bool, may_act: Bool }

@@ -10,11 +10,11 @@ import ../../src/components
 import ../../src/state { Details, Place }
 import ./catalog_forms { AddButton }
 import ./component_screen { Ticks }
+import ./id_lists { without }
 import ./layout { Field, Shell }
 import ./parts { KindHeading, RemovedTicks, TeamPrompt }
 import ./rewordings { rewording_stop }
 import ./sketches { KindSketch }
-import ./surveys { without }
 
 view ChooseKind() at "/register" in Shell {
   live me = await Server.account.me()

@@ -1,4 +1,4 @@
-// Signing in and joining. Either one loads the page afresh, at the same address.
+// Signing in and joining, for a visitor or for someone whose session has ended.
 import calls
 import ../../src/account
 import ./decisions

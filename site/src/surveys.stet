@@ -2,6 +2,7 @@
 import ../../share/labels { Label }
 import ../../share/needs { Stake }
 import ../../src/survey { Survey, SurveyedTeam }
+import ./id_lists { without }
 
 // It's none for a team that doesn't take part.
 pub fn team_of(survey: Survey, team_id: Text?) -> SurveyedTeam? {
@@ -33,8 +34,4 @@ pub fn latest_number(survey: Survey) -> Int { survey.versions.first()?.number el
 // The abilities that are suggested, and aren't in the latest version.
 pub fn unpublished_ids(survey: Survey) -> List<Text> {
   without(suggested_ids(survey), published_ids(survey))
-}
-
-pub fn without(ids: [Text], left_out: [Text]) -> List<Text> {
-  ids.filter(id => not left_out.has(id))
 }

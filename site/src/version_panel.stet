@@ -7,9 +7,10 @@ import ../../share/needs { quorum }
 import ../../src/state { Announcement }
 import ../../src/survey { Survey }
 import ../../src/versions { Published }
+import ./id_lists { without }
 import ./layout { Field }
 import ./parts { Chips, OutsideLink }
-import ./surveys { latest_number, names_of, unpublished_ids, without }
+import ./surveys { latest_number, names_of, unpublished_ids }
 
 pub view VersionPanel(survey: Survey, is_keeper: Bool) {
   live next = names_of(survey, unpublished_ids(survey))
