@@ -34,7 +34,7 @@ Everywhere:
 Needs:
 - A team needs an ability if it has stated so or any of its components of that kind needs it, even if another can do without it. A team that has switched still counts toward what it needs.
 - Unticking an ability clears its "can do without" mark.
-- "We need it" can be said of any ability that's listed for the kind. It makes a stated need, which only "We can do without it" ends. Each of those presses also sets the mark on every component of that kind that the team has with that ability, and changes no other component.
+- "We need it" can be said of any ability that's listed for the kind. It makes a stated need, which only "We can do without it" ends. Each of those presses also sets the mark on every component of that kind that the team has with that ability. A component whose mark was right already keeps its last editor.
 - "Who needs what" marks a need as stated only if none of the team's components needs it.
 - A kind's tables, card and forecast have exactly the active teams that take part, but "built by" and "components from" count only builders. A team's screen has every kind that it takes part in, and if there's none it says "This team has no components.", to everyone.
 
@@ -64,7 +64,7 @@ The common list and names:
 - A saved name that clashes or is blank may be kept, even by a component that's brought back, but can't be taken again once it's given up. A link to a blank team or component says "(no name)". Only a person whose name is blank can choose another, under Your account. A blank proposal can't be accepted.
 
 People and teams:
-- Someone whose address can't join is told why, and is mailed no code. An account that already exists still signs in.
+- An address is matched with JOIN_DOMAINS without regard to case. Someone who can't join is told why, and is mailed no code. An account that already exists still signs in.
 - A person asks one team at a time, and any member can let them in.
 - The team's screen shows who leads, and other members are told to ask them to take someone out or remove a component. Someone who leaves and returns starts afresh. Members who were saved before the order of joining was kept come ahead of all others, with the founder first, if known, and the rest in the order of their accounts' ids.
 - A disabled account stays in its team. A team whose members are all disabled has no lead, and counts until a keeper archives it.

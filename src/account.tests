@@ -1,20 +1,9 @@
-import test_tabs { BrowserTab, open_tab }
+import test_tabs { open_tab }
 import server/scenarios { anonymous, checkpoint, start, wait }
 import ./main { play }
 import ./people
 import ./reset
-import ./testing/accounts { joined, keeper, mailed_code, post_join, sign_in_by_form }
-
-fn join_by_form(tab: BrowserTab, name: Str) {
-  tab.click("Create an account")
-  tab.type("Email", "{name}@example.com")
-  tab.type("Name", name)
-  tab.type("Password", "a-password")
-  since = checkpoint()
-  tab.click("Join")
-  tab.type("Code", mailed_code(name, since))
-  tab.click("Join")
-}
+import ./testing/accounts { join_by_form, joined, keeper, mailed_code, post_join, sign_in_by_form }
 
 test "a visitor joins by the form, and a sign-out clears every tab" with scenarios, test_tabs {
   play(() => {
