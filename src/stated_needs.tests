@@ -32,7 +32,7 @@ test "a stated need counts once, and lasts until the team does without it on the
     tab.click("Date ranges: We need it")
     expect tab.texts(css(".needs th"))[2..] == ["Moth (you)", "Otter", "Wren"]
     expect needs_rows(tab) == ["Date ranges 3 teams Stated Needed Needed"]
-    expect tab.texts(css(".needs .suggested")) == ["Date ranges"]
+    expect suggested(tab) == ["Date ranges"]
     expect tab.is_visible("2 homemade components from 2 teams")
     expect tab.texts(css(".standings tbody tr"))[0] == "Moth Nothing"
     tab.click("Library")
@@ -50,7 +50,7 @@ test "a stated need counts once, and lasts until the team does without it on the
 
     tab.click("Date ranges: We can do without it")
     expect needs_rows(tab) == ["Date ranges 2 teams Spare Needed Needed"]
-    expect tab.count(css(".needs .suggested")) == 0
+    expect suggested(tab).is_empty()
 
     // Now that a component has it, the button marks that as well.
     tab.click("Date ranges: We need it")

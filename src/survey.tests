@@ -9,7 +9,7 @@ import ./state {
 import ./teams
 import ./testing/accounts { joined, keeper }
 import ./testing/library { publish_as, survey_of }
-import ./testing/screens { chips, given_up, kind_tab, lost, own_verdict, suggested }
+import ./testing/screens { chips, given_up, kind_tab, lost, needs_rows, own_verdict, suggested }
 import ./testing/test_teams { declaring, leave_team, studio, team_started_by }
 
 with scenarios
@@ -20,7 +20,7 @@ test "the table counts each team once, and suggests what three teams need" with 
     tab = kind_tab(joined("ann"))
     expect tab.is_visible("4 homemade components from 3 teams")
     expect tab.texts(css(".needs th")) == ["Ability", "Needed by", "Moth", "Otter", "Wren"]
-    expect tab.texts(css(".needs tbody tr:has(.ability)")) == [
+    expect needs_rows(tab) == [
       "Date ranges 3 teams Needed Needed Needed",
       "Time of day 2 teams No Needed Needed",
       "Dark mode 2 teams Spare Needed Needed",
